@@ -1,0 +1,31 @@
+# Notes
+
+## Open questions
+- **What is a student told if a supervisor left them off their list?** The brief says that students learn which limit blocked each higher choice, and also that they never see a supervisor's ranking. So the reason is worked out from the placements alone. If the project or its supervisor ended up full, the student is told that, whether or not they were on the list. Otherwise they're told that no place was offered, from which they can work out that they were left off. No true answer avoids that.
+- **How private is "privately"?** We took the strictest reading. Only its author sees a list, so the coordinator sees none, and a supervisor isn't told who has listed their projects. A student who wants a supervisor to know can send them a note.
+- **What happens to a student who isn't placed?** The brief doesn't say. Nobody is placed by hand, and a closed round can't be reopened. The coordinator can open another round, which students who have a place sit out. Sizes and loads count one round's students only, so supervisors say afresh what they have room for.
+
+## Rules that must always hold
+1. No project gets more students than its size.
+2. No supervisor gets more students than their load, over all of their projects.
+3. Nobody is placed with someone they left off their list. That goes for students and for supervisors.
+4. Nobody has two places.
+5. A student misses a higher choice only if it was withdrawn, its supervisor left them off, or the project or the supervisor filled up with students whom the supervisor prefers.
+6. The result is the same whatever order the lists arrived in.
+7. A student is told what blocked each of their higher choices, and what they're told is true.
+8. Students never see a supervisor's ranking, and nobody sees anyone else's list.
+9. Only its owner changes a list, a project, a load, a profile or a note.
+10. Only a coordinator lets people take part, and opens or closes a round.
+11. Once a round is closed, its lists, projects and placements never change.
+
+## Other rules
+Who may see and do what:
+- **A visitor** can sign in or create an account, and sees nothing else.
+- **Someone who has joined** sees nothing of the school until a coordinator makes them a student or a supervisor.
+- **A student** sees the projects, their supervisors and both limits. They rank projects, write a profile and send notes to supervisors. After the round they see their own place, and nobody else's.
+- **A supervisor** sees the projects, every student's name, address and profile, and the notes about their own projects. They advertise projects, set their load and keep one ranking of students for all of their projects. After the round they see their own students.
+- **A coordinator** invites people, says who is a student or a supervisor, and opens and closes rounds. They see who has made a list, every placement, and how many students got their first choice, their second and so on. A coordinator can be a supervisor too.
+
+Rounds:
+- One round is open at a time.
+- The date that lists are due is a reminder. They can be changed until a coordinator closes the round.
