@@ -1,0 +1,44 @@
+// A round is one run of the matching. A coordinator opens it, and says when lists are due.
+import calls { Edit }
+import time
+import server/backend { Now, Staff, User }
+import ./access
+import ./state { State }
+
+pub type Schedule = state.Schedule
+
+pub data Round { key number: Int, schedule: Schedule, closed_at: Moment? }
+
+pub fn Round.new(number: Int, saved: state.Round) -> Round {
+  Round { number, schedule: saved.schedule, closed_at: saved.closed_at }
+}
+
+export query latest(_user: User, db: State) -> Round? {
+  number = db.latest_round()
+  Round(number, try db.rounds.get(number))
+}
+
+export mutation open(_staff: Staff, edit db: State, now: Now, schedule: Schedule) {
+  if db.is_open(db.latest_round()) { fail calls.invalid("A round is already open.") }
+  check_not_past(schedule.due, now)
+  db.rounds.insert(db.latest_round() + 1, state.Round { schedule })
+}
+
+export mutation reschedule(
+  _staff: Staff,
+  edit db: State,
+  now: Now,
+  number: Int,
+  change: Edit<Schedule>,
+) -> Schedule {
+  saved = access.round_to_change(db, number)
+  schedule = change.over(saved.schedule)
+  if schedule.due != saved.schedule.due { check_not_past(schedule.due, now) }
+  db.rounds.put(number, state.Round { schedule })
+  schedule
+}
+
+// The server doesn't know the school's time zone, so a day has only passed once it has everywhere.
+fn check_not_past(due: time.Date, now: Moment) {
+  if due < time.date(now - 12h) { fail calls.invalid("That date has passed.", field: "due") }
+}

@@ -1,0 +1,37 @@
+// The rules about saved data. They run after every change, whichever mutation made it, and if one
+// is broken, nothing is saved. Those that say `keeps_rule` are also proved for every mutation.
+part of state
+
+pub State is saved_state.Stored {
+  keeps_members = true
+  keeps_jobs = true
+  staff_role = Role.coordinator.rank()
+
+  fn rules(before: State, after: State, edit tx: Tx) {
+    // A new table won't compile until it's listed here.
+    State { names, rounds } = after
+    is_coordinator = tx.role >= Role.coordinator.rank()
+
+    only_own_name = names.all_changes(before.names, (id, _, _) => id == tx.user_id)
+    tx.guard_rule("only a coordinator sets someone else's name", only_own_name or is_coordinator)
+
+    kept_coordinated = tx.keeps_rule(
+      "only a coordinator opens, changes or closes a round",
+      rounds.all_changes(before.rounds, (_, _, _) => is_coordinator),
+    )
+    proved require kept_coordinated
+
+    kept_final = tx.keeps_rule(
+      "a closed round never changes",
+      rounds.all_old_rows(before.rounds, round => round.closed_at is none),
+    )
+    proved require kept_final
+
+    last = before.latest_round()
+    one_at_a_time = rounds.all_changes(before.rounds, (number, was, now) => {
+      now is not none and (was is not none or (number == last + 1 and not after.is_open(last)))
+    })
+
+    tx.guard_rule("each round opens after the last has closed, and is kept", one_at_a_time)
+  }
+}
