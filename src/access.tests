@@ -1,9 +1,9 @@
 import server/access_test { Customer }
-import server/scenarios { anonymous }
+import server/scenarios { Reply, TestClient, anonymous }
 import server/two_worlds
 import ./account { joined, signed_in }
 import ./main { play }
-import ./people { invited }
+import ./people { invited, Invitee }
 
 // This fails if a user can see or change what's another's, or use what's only for coordinators. It
 // finds each export by itself. What the app is meant to share is listed here.
@@ -18,17 +18,21 @@ test "each route keeps users apart" with scenarios {
 
 // The test above lets a `:shared` route send anything. This one plays a scene twice, changing only
 // a secret, and fails if any route then sends an outsider something different.
-test "only a coordinator can tell what a member's email address is" with scenarios {
+test "a student can't tell what another's email address is" with scenarios {
   set_time_limit(5m)
   two_worlds.run(play, worlds => {
-    (admin, (bo, _)) = (signed_in("admin"), invited("bo"))
+    (admin, (bo, _)) = (signed_in("admin"), invited("bo", :student))
     _ = worlds.secretly_either(
       owner: admin,
       outsiders: [bo, anonymous()],
-      () => admin.post_call(Server.people.invite("Ann", "ann@example.com", :member)),
-      () => admin.post_call(Server.people.invite("Ann", "amy@example.com", :member)),
+      () => invite_ann("ann@example.com", admin),
+      () => invite_ann("amy@example.com", admin),
     )
   })
+}
+
+fn invite_ann(email: Str, coordinator: TestClient) -> Reply {
+  coordinator.post_call(Server.people.invite([Invitee { name: "Ann", email }], :student))
 }
 
 // This is called for each of two users, on one server. If the test can't make an export work, it
@@ -36,7 +40,7 @@ test "only a coordinator can tell what a member's email address is" with scenari
 fn set_up_users(name: Str) -> Customer {
   (user, signed_out, admin) = (joined(name), joined("old-{name}"), signed_in("admin"))
   expect signed_out.post("/_calls/sign_out", "").status() == 204
-  (leaver, leaver_id) = invited("left-{name}", :coordinator)
+  (leaver, leaver_id) = invited("left-{name}", :supervisor)
   Customer {
     people: [user],
     staff: [copy admin],  // They may see every user's data.

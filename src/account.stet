@@ -1,20 +1,27 @@
 // Joining, signing in, and a user's own account.
-import calls
+import calls { Edit }
 import server/backend { Password, Session, User }
 import ../share/joining { anyone_may_join }
+import ./access
 import ./account_mail
-import ./roles
 import ./state { database, State }
 
 pub type UserName = state.UserName
+pub type Side = state.Side
 
 pub fn name_of(db: State, user_id: Str) -> Text { db.names.get(user_id) else "" }
 
-pub data Me { name: UserName, is_coordinator: Bool }
+pub data Me { name: UserName, side: Side?, is_coordinator: Bool }
 
 export query me(user: User, db: State) -> Me {
   name = db.names.get(user.id) else panic("every account is given a name")
-  Me { name, is_coordinator: roles.with_rank(user.role) is :coordinator }
+  Me { name, side: db.side_of(user.id), is_coordinator: access.is_coordinator(user) }
+}
+
+export mutation rename(user: User, edit db: State, name: Edit<UserName>) -> UserName {
+  new_name = name.over(me(user, db).name)
+  db.names.put(user.id, new_name)
+  new_name
 }
 
 // The page calls this twice: the first call mails a code, and the second brings it. Without that, a

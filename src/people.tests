@@ -1,17 +1,23 @@
-import test_tabs { open_tab }
+import test_tabs { css }
 import server/scenarios { TestClient, anonymous, checkpoint }
-import ./account { mailed_code, signed_in }
+import ./account { joined, mailed_code, signed_in }
 import ./main { play }
 import ./people
 import ./reset
-import ./roles { Role }
+import ./rounds { opened }
 
 // Returns someone whom the coordinator has invited, and their account's id.
-pub fn invited(name: Str, role: Role = :member) -> (TestClient, Text) {
+pub fn invited(name: Str, side: Side? = none) -> (TestClient, Text) {
   (admin, since) = (signed_in("admin"), checkpoint())
-  admin.send(Server.people.invite(name, "{name}@example.com", role))
+  admin.send(Server.people.invite([Invitee { name, email: "{name}@example.com" }], side))
   anonymous().send(Server.reset.set_password(mailed_code(name, since), "a-password"))
   (signed_in(name), id_of(admin, name))
+}
+
+pub fn invited_coordinator(name: Str) -> (TestClient, Text) {
+  (client, id) = invited(name)
+  signed_in("admin").send(Server.people.set_role(id, :coordinator))
+  (client, id)
 }
 
 fn id_of(staff: TestClient, name: Str) -> Text {
@@ -19,28 +25,65 @@ fn id_of(staff: TestClient, name: Str) -> Text {
   copy (everyone.first_where(it => it.email == "{name}@example.com") else panic("not listed")).id
 }
 
-test "a coordinator invites another, demotes them, and disables them" with scenarios, test_tabs {
+test "a coordinator pastes a class list, and everyone on it is invited" with scenarios, test_tabs {
   play(() => {
-    (office, since) = (signed_in("admin").open_tab("/account"), checkpoint())
-    office.click("People")
-    office.type("Their name", "ann")
-    office.type("Their email", "ann@example.com")
-    office.type("Their role", "coordinator")
-    office.click("Invite")
-    anonymous().send(Server.reset.set_password(mailed_code("ann", since), "a-password"))
+    (tab, since) = (signed_in("admin").open_tab("/people"), checkpoint())
+    tab.click("Invite people")
+    tab.type("Names and addresses", "Ann Lee, ann@example.com\nBo")
+    tab.click("Send invitations")
+    expect tab.is_visible("Line 2 needs a name and then an address.")
+    tab.type("Names and addresses", "Ann Lee, ann@example.com\nMe admin@example.com")
+    tab.click("Send invitations")
+    expect tab.is_visible("Nobody was invited, since admin@example.com already has an account.")
+    tab.type("Names and addresses", "Ann Lee, ann@example.com\n\nBo Ng <bo@example.com>")
+    tab.click("Send invitations")
+    expect tab.texts(css("tbody strong")) == ["Ann Lee", "Bo Ng", "Coordinator"]
 
+    anonymous().send(Server.reset.set_password(mailed_code("bo", since), "a-password"))
+    expect signed_in("bo").send(Server.account.me()).side == :student
+  })
+}
+
+test "someone who joins sees nothing until they're let in" with scenarios, test_tabs {
+  play(() => {
+    (coordinator, ann) = (opened(), joined("ann"))
+    tab = ann.open_tab("/")
+    expect tab.is_visible("You're nearly in") and ann.send(Server.rounds.latest()) is none
+    letting_in = Server.people.set_side(id_of(coordinator, "ann"), :supervisor)
+    expect ann.send(letting_in) fails e and e.kind is :forbidden
+
+    coordinator.open_tab("/people").click("Let ann@example.com in as a student")
+    expect scenarios.becomes_true(15s, () => tab.is_visible("Spring theses"))
+    expect ann.send(Server.account.me()).side == :student
+  })
+}
+
+test "a coordinator promotes someone, demotes them and disables them" with scenarios, test_tabs {
+  play(() => {
+    (coordinator, (_, id)) = (signed_in("admin"), invited("ann", :supervisor))
+    tab = coordinator.open_tab("/people")
+    tab.click("Change ann@example.com")
+    tab.click("Make a coordinator")
+    tab.click("Make them a coordinator")
     ann = signed_in("ann")
     expect ann.send(Server.people.list()).size == 2
-    office.click("Make ann@example.com member")
+
+    tab.click("Change ann@example.com")
+    tab.click("Remove as coordinator")
     expect ann.send(Server.people.list()) fails e and e.kind is :forbidden
-    office.click("Disable ann@example.com")
+
+    tab.click("Change ann@example.com")
+    tab.click("Disable account")
+    tab.click("Disable")
     expect ann.send(Server.people.list()) fails e and e.kind is :signed_out
+    expect coordinator.send(Server.people.list()).all(person => person.side is none)
+    expect coordinator.send(Server.people.set_side(id, :student)) fails e and e.kind is :invalid
   })
 }
 
 test "a coordinator can disable another, even the first, but not themselves" with scenarios {
   play(() => {
-    ((ann, ann_id), first) = (invited("ann", :coordinator), signed_in("admin"))
+    ((ann, ann_id), first) = (invited_coordinator("ann"), signed_in("admin"))
     ann.send(Server.people.set_disabled(id_of(ann, "admin"), true))
     expect first.send(Server.people.list()) fails e and e.kind is :signed_out
     expect ann.send(Server.people.set_disabled(ann_id, true)) fails e and e.kind is :forbidden

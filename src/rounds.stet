@@ -13,7 +13,8 @@ pub fn Round.new(number: Int, saved: state.Round) -> Round {
   Round { number, schedule: saved.schedule, closed_at: saved.closed_at }
 }
 
-export query latest(_user: User, db: State) -> Round? {
+export query latest(user: User, db: State) -> Round? {
+  if not access.is_in_school(db, user) { return none }
   number = db.latest_round()
   Round(number, try db.rounds.get(number))
 }

@@ -9,11 +9,17 @@ pub State is saved_state.Stored {
 
   fn rules(before: State, after: State, edit tx: Tx) {
     // A new table won't compile until it's listed here.
-    State { names, rounds } = after
+    State { names, participants, rounds } = after
     is_coordinator = tx.role >= Role.coordinator.rank()
 
     only_own_name = names.all_changes(before.names, (id, _, _) => id == tx.user_id)
     tx.guard_rule("only a coordinator sets someone else's name", only_own_name or is_coordinator)
+
+    kept_admissions = tx.keeps_rule(
+      "only a coordinator lets people take part",
+      participants.all_changes(before.participants, (_, _, _) => is_coordinator),
+    )
+    proved require kept_admissions
 
     kept_coordinated = tx.keeps_rule(
       "only a coordinator opens, changes or closes a round",

@@ -15,16 +15,28 @@ pub type UserName = Text
 pub type Title = Text
   where not it.is_blank() and it.char_count() <= 120, "Enter a title of up to 120 characters."
 
+pub type Side = student | supervisor
+
+// Someone whom a coordinator has let take part. Their address tells apart two who share a name.
+pub data Participant { side: Side, email: Text }
+
 pub data Schedule { title: Title, due: time.Date }
 
 pub data Round { schedule: Schedule, closed_at: Moment? = none }
 
 pub type State {
-  pub names: store.Table<Text, UserName> = store.Table(),  // by user id
-  pub rounds: store.Table<Int, Round> = store.Table(),     // by number, from 1
+  pub names: store.Table<Text, UserName> = store.Table(),            // by user id
+  pub participants: store.Table<Text, Participant> = store.Table(),  // by user id
+  pub rounds: store.Table<Int, Round> = store.Table(),               // by number, from 1
 }
 
 pub State is store.Tables
+
+pub fn State.side_of(self, user_id: Str) -> Side? {
+  claim result == @participants.row(user_id)?.side
+
+  @participants.get(user_id)?.side
+}
 
 // This is 0 until the first round has been opened.
 pub fn State.latest_round(self) -> Int { @rounds.size() }

@@ -28,6 +28,12 @@ test "only a coordinator sets someone else's name" {
   expect not is_allowed("bo", db => db.names.put("ann", "Ann"))
 }
 
+test "only a coordinator lets people take part" {
+  supervisor = Participant { side: :supervisor, email: "ann@example.com" }
+  expect is_allowed("cora", db => db.participants.put("ann", supervisor))
+  expect not is_allowed("ann", db => db.participants.put("ann", supervisor))
+}
+
 test "only a coordinator closes a round" {
   expect is_allowed("cora", db => db.rounds.put(2, closed_round()))
   expect not is_allowed("ann", db => db.rounds.put(2, closed_round()))
