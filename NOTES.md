@@ -29,3 +29,7 @@ Who may see and do what:
 Rounds:
 - One round is open at a time.
 - The date that lists are due is a reminder. They can be changed until a coordinator closes the round.
+
+Projects:
+- A project has 1 to 10 places. A load is 0 to 30 students, and is 1 until the supervisor sets it.
+- A project can be withdrawn and restored, but not deleted.

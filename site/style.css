@@ -13,3 +13,19 @@
 .sign-in-again > .row { order: -1 }
 .sign-in-again::backdrop { background: var(--background) }
 fieldset[name=code] { display: contents }
+
+/* A main column, and beside it a panel that stays in view. */
+.with-aside { display: grid; gap: 2rem; align-items: start }
+.with-aside > * { min-width: 0 }
+
+@media (min-width: 56rem) {
+  .with-aside { grid-template-columns: 1fr 23rem }
+  .with-aside > aside { position: sticky; top: 5rem }
+}
+
+.summary { display: grid; gap: 0.375rem; min-width: 0; overflow-wrap: anywhere }
+.summary h3 { font-size: 1.125rem; line-height: 1.3 }
+.withdrawn { color: var(--muted-foreground) }
+.tags { display: flex; flex-wrap: wrap; align-items: center; gap: 0.25rem 0.75rem; font-size: 0.875rem; color: var(--muted-foreground) }
+.short-fields { --column-width: 8rem; --gap: 1rem }
+textarea.tall { min-height: 10rem }

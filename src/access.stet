@@ -3,7 +3,7 @@
 import calls
 import server/backend { User }
 import ./roles
-import ./state { Round, State }
+import ./state { Project, Round, State }
 
 // ## People
 
@@ -14,10 +14,48 @@ pub fn is_in_school(db: State, user: User) -> Bool {
   is_coordinator(user) or db.participants.has(user.id)
 }
 
+// A caller who takes part as a supervisor. Only this module can make one.
+pub check Supervisor { pub readonly id: Text }
+
+pub fn supervisor(db: State, user: User) -> Supervisor {
+  if db.side_of(user.id) != :supervisor { fail calls.forbidden("Only supervisors can do that.") }
+  Supervisor { id: user.id }
+}
+
 // ## Rounds
+
+// The number of the round that's open. Whatever adds to a round asks for this first.
+pub fn open_round(db: State) -> Int {
+  round = db.latest_round()
+  if round == 0 {
+    fail calls.forbidden("The coordinator hasn't opened a round yet.")
+  }
+
+  check_open(db, round)
+  round
+}
+
+fn check_open(db: State, round: Int) {
+  if not db.is_open(round) {
+    fail calls.forbidden("The round has closed, so that can no longer be changed.")
+  }
+}
 
 pub fn round_to_change(db: State, number: Int) -> Round {
   round = db.rounds.get(number) else fail calls.not_found("There's no such round.")
   if round.closed_at is not none { fail calls.forbidden("That round has already closed.") }
   round
+}
+
+// ## Projects
+
+pub fn own_project(db: State, me: Supervisor, id: Str) -> Project {
+  if db.projects.get(id) is some(project) and project.supervisor_id == me.id { return project }
+  fail calls.not_found("That isn't one of your projects.")
+}
+
+pub fn project_to_change(db: State, me: Supervisor, id: Str) -> Project {
+  project = own_project(db, me, id)
+  check_open(db, project.round)
+  project
 }

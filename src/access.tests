@@ -3,13 +3,15 @@ import server/scenarios { Reply, TestClient, anonymous }
 import server/two_worlds
 import ./account { joined, signed_in }
 import ./main { play }
+import ./projects { advertise }
+import ./rounds { opened }
 import ./people { invited, Invitee }
 
 // This fails if a user can see or change what's another's, or use what's only for coordinators. It
 // finds each export by itself. What the app is meant to share is listed here.
 test "each route keeps users apart" with scenarios {
   set_time_limit(5m)
-  access_test.run(play, set_up_users, [
+  access_test.run(play_in_open_round, set_up_users, [
     :shared("/_calls/account/join"),
     :shared("/_calls/reset/*"),
     :shared("/_calls/rounds/latest"),
@@ -35,14 +37,24 @@ fn invite_ann(email: Str, coordinator: TestClient) -> Reply {
   coordinator.post_call(Server.people.invite([Invitee { name: "Ann", email }], :student))
 }
 
+fn play_in_open_round(scene: fn()) {
+  play(() => {
+    _ = opened()
+    scene()
+  })
+}
+
 // This is called for each of two users, on one server. If the test can't make an export work, it
 // prints a line to add here, and a release waits for that.
 fn set_up_users(name: Str) -> Customer {
-  (user, signed_out, admin) = (joined(name), joined("old-{name}"), signed_in("admin"))
+  (signed_out, admin) = (joined("old-{name}"), signed_in("admin"))
+  (supervisor, _) = invited(name, :supervisor)
   expect signed_out.post("/_calls/sign_out", "").status() == 204
   (leaver, leaver_id) = invited("left-{name}", :supervisor)
+  _ = advertise(supervisor, "Project of {name}")
+  _ = advertise(leaver, "Project of left-{name}")
   Customer {
-    people: [user],
+    people: [supervisor],
     staff: [copy admin],  // They may see every user's data.
     staff_only: ["/_calls/people/*", "/_calls/rounds/open", "/_calls/rounds/reschedule"],
     refused: [(signed_out, "/_calls/account/me")],

@@ -9,7 +9,7 @@ pub State is saved_state.Stored {
 
   fn rules(before: State, after: State, edit tx: Tx) {
     // A new table won't compile until it's listed here.
-    State { names, participants, rounds } = after
+    State { names, participants, rounds, projects, loads } = after
     is_coordinator = tx.role >= Role.coordinator.rank()
 
     only_own_name = names.all_changes(before.names, (id, _, _) => id == tx.user_id)
@@ -39,5 +39,34 @@ pub State is saved_state.Stored {
     })
 
     tx.guard_rule("each round opens after the last has closed, and is kept", one_at_a_time)
+
+    only_own_projects = projects.all_changes(before.projects, (_, was, now) => {
+      project = now else return false
+      stays_put = was is none or (was?.round, was?.supervisor_id) == (project.round, tx.user_id)
+      stays_put
+        and before.may_write(tx.user_id, :supervisor, (project.round, project.supervisor_id))
+    })
+
+    kept_projects = tx.keeps_rule(
+      "only its supervisor changes a project, and only while its round is open",
+      only_own_projects,
+    )
+    proved require kept_projects
+
+    kept_loads = tx.keeps_rule(
+      "only a supervisor changes their load, and only while its round is open",
+      loads.all_changes(
+        before.loads,
+        (key, _, _) => before.may_write(tx.user_id, :supervisor, key),
+      ),
+    )
+    proved require kept_loads
   }
+}
+
+// Whether the row is the user's own, in a round that's open, and they're on the side that has such
+// rows.
+fn State.may_write(self, user_id: Str, side: Side, key: InRound) -> Bool {
+  (round, owner_id) = key
+  owner_id == user_id and @side_of(user_id) == side and @is_open(round)
 }

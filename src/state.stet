@@ -6,6 +6,7 @@ import time
 import server/members
 import server/saved_state { Tx }
 import server/store
+import ../share/physics { Area, Method }
 import ./roles { Role }
 
 // A form shows the message that follows each `where`.
@@ -14,6 +15,10 @@ pub type UserName = Text
 
 pub type Title = Text
   where not it.is_blank() and it.char_count() <= 120, "Enter a title of up to 120 characters."
+
+pub type Prose = Text where it.char_count() <= 4_000, "Keep this to 4,000 characters."
+pub type ProjectSize = Int where 1 <= it <= 10, "Choose from 1 to 10 places."
+pub type Load = Int where 0 <= it <= 30, "Choose from 0 to 30 students."
 
 pub type Side = student | supervisor
 
@@ -24,10 +29,31 @@ pub data Schedule { title: Title, due: time.Date }
 
 pub data Round { schedule: Schedule, closed_at: Moment? = none }
 
+pub data Advert {
+  title: Title,
+  area: Area,
+  method: Method,
+  description: Prose,
+  size: ProjectSize = 1,
+}
+
+pub data Project { round: Int, supervisor_id: Text, advert: Advert, is_withdrawn: Bool = false }
+pub data ProjectIndexes { round: store.Index<Int> }
+
+pub ProjectIndexes is store.Indexes<Text, Project> {
+  fn add_keys(edit self, _id: Text, project: Project) { @round.add(project.round) }
+}
+
+// The key of a row that one person has in one round, which is the round's number and their id.
+pub type InRound = (Int, Text)
+
 pub type State {
   pub names: store.Table<Text, UserName> = store.Table(),            // by user id
   pub participants: store.Table<Text, Participant> = store.Table(),  // by user id
   pub rounds: store.Table<Int, Round> = store.Table(),               // by number, from 1
+  // by id
+  pub projects: store.Table<Text, Project, store.InMemory, ProjectIndexes> = store.Table(),
+  pub loads: store.Table<InRound, Load> = store.Table(),
 }
 
 pub State is store.Tables
@@ -46,6 +72,21 @@ pub fn State.is_open(self, round: Int) -> Bool {
   claim result == (@rounds.row(round) is some(saved) and saved.closed_at is none)
 
   @rounds.get(round) is some(saved) and saved.closed_at is none
+}
+
+// Each project comes with its id. They're in the order that they were advertised.
+pub fn State.projects_in(self, round: Int) -> List<(Text, Project)> {
+  @projects.all_with_key(it => it.round, round).to_list()
+}
+
+pub fn State.projects_of(self, round: Int, supervisor_id: Str) -> List<(Text, Project)> {
+  @projects_in(round).filter(((_, project)) => project.supervisor_id == supervisor_id)
+}
+
+// Until a supervisor says otherwise, they take one student, which is the least that they can mean
+// by advertising a project.
+pub fn State.load_of(self, round: Int, supervisor_id: Str) -> Load {
+  @loads.get((round, supervisor_id)) else 1
 }
 
 pub const database = saved_state.Database<State>.new()

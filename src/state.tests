@@ -1,15 +1,30 @@
 // These tests break each rule in rules.stet on purpose. The mutations never do, so nothing else
 // would notice if a rule were weakened or removed.
+import ./projects { advert }
 import ./rounds { schedule }
 
 fn open_round() -> Round { Round { schedule: schedule() } }
 fn closed_round() -> Round { Round { schedule: schedule(), closed_at: Moment.epoch() } }
 
-// Round 1 has closed, and round 2 is open.
+fn project(round: Int, supervisor_id: Str) -> Project {
+  Project { round, supervisor_id, advert: advert("Radium") }
+}
+
+// Round 1 has closed, and round 2 is open. Curie has a project in each.
 fn sample_state() -> State {
   var db = State {}
   db.rounds.put(1, closed_round())
   db.rounds.put(2, open_round())
+  for id in ["curie", "bohr"] {
+    db.participants.put(id, Participant { side: :supervisor, email: id })
+  }
+
+  for id in ["ann", "bo"] {
+    db.participants.put(id, Participant { side: :student, email: id })
+  }
+
+  db.projects.put("past", project(1, "curie"))
+  db.projects.put("radium", project(2, "curie"))
   db
 }
 
@@ -51,4 +66,20 @@ test "each round opens after the last has closed, and is kept" {
     db.rounds.put(2, closed_round())
     db.rounds.put(number, open_round())
   })
+}
+
+test "only its supervisor changes a project, and only while its round is open" {
+  expect is_allowed("curie", db => db.projects.put("new", project(2, "curie")))
+  expect not is_allowed("curie", db => db.projects.put("new", project(1, "curie")))
+  expect not is_allowed("curie", db => db.projects.put("past", project(2, "curie")))
+  expect not is_allowed("curie", db => db.projects.remove("radium"))
+  expect not is_allowed("bohr", db => db.projects.put("new", project(2, "curie")))
+  expect not is_allowed("bohr", db => db.projects.put("radium", project(2, "bohr")))
+  expect not is_allowed("ann", db => db.projects.put("new", project(2, "ann")))
+}
+
+test "only a supervisor changes their load, and only while its round is open" {
+  expect is_allowed("curie", db => db.loads.put((2, "curie"), 3))
+  expect not is_allowed("curie", db => db.loads.put((1, "curie"), 3))
+  expect not is_allowed(each("bohr", "cora"), db => db.loads.put((2, "curie"), 3))
 }

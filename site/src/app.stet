@@ -3,7 +3,9 @@ import calls { CallError }
 import site
 import ./layout { Layout }
 import ./account_screen
+import ./advert_screens
 import ./home_screen
+import ./my_projects_screen
 import ./people_screen
 import ./reset_screens
 import ./round_screen

@@ -1,0 +1,87 @@
+// The forms in which a supervisor advertises a project, and edits one.
+import editing { Draft }
+import router
+import ../../share/physics { Area, Method }
+import ../../src/projects { Advert }
+import ./layout { Field, Shell }
+
+view NewAdvertScreen() at "/my-projects/new" in Shell {
+  var draft = Draft<Advert>.blank()
+
+  <title>"Advertise a project"</title>
+  <main class="flow narrow">
+    <h1>"Advertise a project"</h1>
+    <form
+      class="card"
+      edits={edit @draft}
+      key={1}
+      on.submit={
+        _ = await Server.projects.add(form)
+        form.reset()
+        router.push("/my-projects")
+      }
+    >
+      <AdvertFields advert={edit @draft} action="Advertise"/>
+    </form>
+  </main>
+}
+
+view EditAdvertScreen(id: Text) at "/my-projects/edit/{id}" in Shell {
+  live project = await Server.projects.one(id)
+  var draft = Draft.of(@project.advert)
+
+  <title>"Edit a project"</title>
+  <main class="flow narrow">
+    <h1>"Edit a project"</h1>
+    <form
+      class="card"
+      edits={edit @draft}
+      key={@project.id}
+      on.submit={
+        await Server.projects.change(@project.id, form)
+        router.push("/my-projects")
+      }
+    >
+      <AdvertFields advert={edit @draft} action="Save"/>
+    </form>
+  </main>
+}
+
+view AdvertFields(edit advert: Draft<Advert>, action: Str) {
+  <Field label="Title" value={edit @advert.title} required/>
+  <div class="columns short-fields">
+    <div>
+      <label>
+        "Area"
+        <select value={edit @advert.area} required>
+          <option value="">"Choose…"</option>
+          for area in Area.all { <option value={area.name}>{area.label}</option> }
+        </select>
+      </label>
+    </div>
+    <div>
+      <label>
+        "Method"
+        <select value={edit @advert.method} required>
+          <option value="">"Choose…"</option>
+          for method in Method.all { <option value={method.name}>{method.label}</option> }
+        </select>
+      </label>
+    </div>
+    <Field label="Places" type="number" value={edit @advert.size} required/>
+  </div>
+  <div>
+    <label>
+      "Description"
+      <textarea
+        class="tall"
+        placeholder="What is the question, what will the student do, and what should they know already?"
+        value={edit @advert.description}
+      ></textarea>
+    </label>
+  </div>
+  <footer>
+    <button type="button" on.click={router.push("/my-projects")}>"Cancel"</button>
+    <button class="primary">{action}</button>
+  </footer>
+}

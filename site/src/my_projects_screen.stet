@@ -1,0 +1,102 @@
+// A supervisor's own projects, and their load.
+import editing { Draft }
+import icons { Icon }
+import widgets/toasts
+import ../../src/projects { Offer, OwnProject }
+import ./layout { Field, Shell }
+import ./project_tags { places, ProjectTags }
+
+view MyProjectsScreen() at "/my-projects" in Shell {
+  live offer = await Server.projects.mine()
+
+  <title>"My projects"</title>
+  <main class="flow">
+    <header>
+      <hgroup>
+        <h1>"My projects"</h1>
+        <p>"Advertise as many as you like. Your load limits how many students you get."</p>
+      </hgroup>
+      if @offer.is_open {
+        <a class="button primary" href="/my-projects/new">
+          <Icon name={icons.plus}/>"Advertise a project"
+        </a>
+      }
+    </header>
+    if not @offer.is_open {
+      <p class="alert">"Projects can only be changed while a round is open."</p>
+    }
+    <div class="with-aside">
+      <div class="stack">
+        if @offer.projects.is_empty() {
+          <p class="empty">"You haven't advertised a project in this round."</p>
+        } else {
+          <ul class="list">
+            for project in @offer.projects {
+              <ProjectRow project={project} is_open={@offer.is_open}/>
+            }
+          </ul>
+        }
+      </div>
+      <LoadCard offer={@offer}/>
+    </div>
+  </main>
+}
+
+view ProjectRow(project: OwnProject, is_open: Bool) {
+  live title = project.advert.title
+  live verb = if project.is_withdrawn { "Restore" } else { "Withdraw" }
+
+  <li>
+    <div class="summary" class.withdrawn={project.is_withdrawn}>
+      <h3>{@title}</h3>
+      <ProjectTags advert={project.advert}/>
+    </div>
+    if project.is_withdrawn { <span class="badge warning">"Withdrawn"</span> }
+    if is_open {
+      <a
+        class="button ghost small"
+        href="/my-projects/edit/{project.id}"
+        aria-label="Edit {@title}"
+      >
+        "Edit"
+      </a>
+      <button
+        class="ghost small"
+        aria-label="{@verb} {@title}"
+        on.click={await Server.projects.set_withdrawn(project.id, not project.is_withdrawn)}
+      >
+        {@verb}
+      </button>
+    }
+  </li>
+}
+
+view LoadCard(offer: Offer) {
+  var draft = Draft.of(offer.load)
+  live offered = offer.projects.filter(it => not it.is_withdrawn).sum(it => Int(it.advert.size))
+
+  <aside>
+    <form
+      class="card"
+      edits={edit @draft}
+      key={1}
+      on.submit={
+        await Server.projects.set_load(form)
+        toasts.show("Your load has been saved.", kind: :success)
+      }
+    >
+      <h2>"Your load"</h2>
+      <Field
+        label="Students in all"
+        type="number"
+        value={edit @draft}
+        disabled={not offer.is_open}
+        required
+      />
+      <p class="muted">
+        "You're offering {places(@offered)}, and at most {min(@offered, offer.load)} will be filled."
+      </p>
+      if offer.is_open { <footer><button>"Save load"</button></footer> }
+    </form>
+  </aside>
+}

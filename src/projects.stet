@@ -1,0 +1,60 @@
+// The projects that a supervisor advertises, and their load, which is how many students they can
+// take over all of them.
+import calls { Edit }
+import server/backend { Tx, User }
+import ./access
+import ./state { State }
+
+pub type Advert = state.Advert
+pub type Load = state.Load
+
+pub data OwnProject { key id: Text, advert: Advert, is_withdrawn: Bool }
+
+fn OwnProject.new(id: Str, saved: state.Project) -> OwnProject {
+  OwnProject { id, advert: saved.advert, is_withdrawn: saved.is_withdrawn }
+}
+
+// What a supervisor offers in the latest round.
+pub data Offer { is_open: Bool, load: Load, projects: List<OwnProject> }
+
+export query mine(user: User, db: State) -> Offer {
+  (me, round) = (access.supervisor(db, user), db.latest_round())
+  Offer {
+    is_open: db.is_open(round),
+    load: db.load_of(round, me.id),
+    projects: db.projects_of(round, me.id).map(((id, saved)) => OwnProject(id, saved)),
+  }
+}
+
+export query one(user: User, db: State, id: Text) -> OwnProject {
+  OwnProject(id, access.own_project(db, access.supervisor(db, user), id))
+}
+
+export mutation add(user: User, edit db: State, edit tx: Tx, advert: Advert) -> Text {
+  me = access.supervisor(db, user)
+  (round, id) = (access.open_round(db), tx.new_id())
+  db.projects.insert(id, state.Project { round, supervisor_id: me.id, advert })
+  id
+}
+
+export mutation change(user: User, edit db: State, id: Text, advert: Edit<Advert>) -> Advert {
+  var project = access.project_to_change(db, access.supervisor(db, user), id)
+  project.advert = advert.over(project.advert)
+  db.projects.put(id, project)
+  project.advert
+}
+
+// A project is never deleted, so that students who have listed it can see what became of it.
+export mutation set_withdrawn(user: User, edit db: State, id: Text, is_withdrawn: Bool) {
+  var project = access.project_to_change(db, access.supervisor(db, user), id)
+  project.is_withdrawn = is_withdrawn
+  db.projects.put(id, project)
+}
+
+export mutation set_load(user: User, edit db: State, load: Edit<Load>) -> Load {
+  me = access.supervisor(db, user)
+  round = access.open_round(db)
+  new_load = load.over(db.load_of(round, me.id))
+  db.loads.put((round, me.id), new_load)
+  new_load
+}

@@ -1,0 +1,107 @@
+import test_tabs { css }
+import server/scenarios { TestClient, wait }
+import ./main { play }
+import ./people { invited }
+import ./rounds { opened }
+
+with scenarios
+
+pub fn advert(title: state.Title, size: state.ProjectSize = 1) -> Advert {
+  Advert { title, area: :optics, method: :theory, description: "All about {title}.", size }
+}
+
+// Returns the project's id.
+pub fn advertise(supervisor: TestClient, title: state.Title, size: state.ProjectSize = 1) -> Text {
+  supervisor.send(Server.projects.add(advert(title, size: size)))
+}
+
+pub fn choose_load(supervisor: TestClient, load: Load) {
+  was = supervisor.send(Server.projects.mine()).load
+  _ = supervisor.send(Server.projects.set_load(Edit.of(was, load)))
+}
+
+test "a supervisor advertises a project, corrects a mistake, and edits it" with test_tabs {
+  play(() => {
+    _ = opened()
+    tab = invited("curie", :supervisor).0.open_tab("/my-projects")
+    tab.click("Advertise a project")
+    tab.type("Title", "Cold atoms")
+    tab.type("Area", "optics")
+    tab.type("Method", "experiment")
+    tab.type("Description", "Trap them.")
+    tab.type("Places", "0")
+    tab.click("Advertise")
+    expect tab.is_visible("Choose from 1 to 10 places.") and tab.value("Title") == "Cold atoms"
+    tab.type("Places", "2")
+    tab.click("Advertise")
+    expect tab.texts(css(".list .tags > *")) == ["Atoms and optics", "Experiment", "2 places"]
+
+    tab.click("Edit Cold atoms")
+    tab.type("Title", "Colder atoms")
+    tab.click("Save")
+    expect tab.texts(css(".list h3")) == ["Colder atoms"]
+  })
+}
+
+test "a supervisor sees how their load compares with the places on offer" with test_tabs {
+  play(() => {
+    (_, (curie, _)) = (opened(), invited("curie", :supervisor))
+    for (title, size) in [("Radium", 2), ("Polonium", 3), ("X-rays", 1)] {
+      _ = advertise(curie, title, size: size)
+    }
+
+    tab = curie.open_tab("/my-projects")
+    expect tab.is_visible("You're offering 6 places, and at most 1 will be filled.")
+    tab.type("Students in all", "4")
+    tab.click("Save load")
+    expect tab.is_visible("You're offering 6 places, and at most 4 will be filled.")
+    tab.click("Withdraw Polonium")
+    expect tab.is_visible("You're offering 3 places, and at most 3 will be filled.")
+    tab.click("Restore Polonium")
+    expect tab.is_visible("You're offering 6 places, and at most 4 will be filled.")
+  })
+}
+
+test "only a supervisor advertises, only in an open round, and only they change their project" {
+  play(() => {
+    ((curie, _), (bohr, _)) = (invited("curie", :supervisor), invited("bohr", :supervisor))
+    expect advertise(curie, "Radium") fails e and e.message.contains("hasn't opened a round")
+    (coordinator, (ann, _)) = (opened(), invited("ann", :student))
+    id = advertise(curie, "Radium")
+    for other in [copy coordinator, copy ann] {
+      expect advertise(other, "Mine") fails e and e.message == "Only supervisors can do that."
+    }
+
+    for other in [coordinator, ann, bohr] {
+      expect other.send(Server.projects.set_withdrawn(id, true)) fails _
+      expect other.send(Server.projects.change(id, Edit.of(advert("Radium"), advert("X")))) fails _
+    }
+
+    radium = OwnProject { id, advert: advert("Radium"), is_withdrawn: false }
+    expect curie.send(Server.projects.mine()).projects == [radium]
+  })
+}
+
+test "a project is advertised once, whatever the network does" with test_tabs {
+  play(() => {
+    (_, (curie, _)) = (opened(), invited("curie", :supervisor))
+    tab = curie.open_tab("/my-projects/new")
+    tab.type("Title", "Radium")
+    tab.type("Area", "optics")
+    tab.type("Method", "theory")
+    tab.set_network(each(:lost_request(1), :lost_reply(1), :repeat(5s)))
+    tab.click("Advertise")
+    wait(45s)
+    expect curie.send(Server.projects.mine()).projects.size == 1
+  })
+}
+
+test "an edit from a screen that's out of date doesn't undo a newer one" {
+  play(() => {
+    (_, (curie, _)) = (opened(), invited("curie", :supervisor))
+    (id, first) = (advertise(curie, "Radium"), advert("Radium"))
+    _ = curie.send(Server.projects.change(id, Edit.of(first, advert("Radium", size: 2))))
+    expect curie.send(Server.projects.change(id, Edit.of(first, advert("Radon")))) fails e
+      and e.code == "changed_elsewhere"
+  })
+}
