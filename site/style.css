@@ -29,3 +29,16 @@ fieldset[name=code] { display: contents }
 .tags { display: flex; flex-wrap: wrap; align-items: center; gap: 0.25rem 0.75rem; font-size: 0.875rem; color: var(--muted-foreground) }
 .short-fields { --column-width: 8rem; --gap: 1rem }
 textarea.tall { min-height: 10rem }
+
+.filter-bar { display: grid; grid-template-columns: 1fr auto; gap: 0.5rem }
+.summary h3 a { color: inherit; text-decoration: none }
+.summary h3 a:hover { color: var(--primary-text); text-decoration: underline }
+.tags strong { color: var(--foreground); font-weight: 500 }
+.excerpt { display: -webkit-box; -webkit-box-orient: vertical; -webkit-line-clamp: 2; overflow: hidden; font-size: 0.875rem; color: var(--muted-foreground) }
+.prose { max-width: 42rem; white-space: pre-line; overflow-wrap: anywhere; line-height: 1.65 }
+.back { --gap: 0.25rem; width: fit-content; text-decoration: none }
+.person { display: flex; align-items: center; gap: 0.75rem; min-width: 0 }
+.person > div { display: grid; min-width: 0; overflow-wrap: anywhere }
+.limits { display: grid; grid-template-columns: 1fr auto; gap: 0.5rem 1rem; font-size: 0.875rem }
+.limits dt { color: var(--muted-foreground) }
+.limits dd { font-weight: 600; text-align: end }

@@ -14,6 +14,12 @@ pub fn is_in_school(db: State, user: User) -> Bool {
   is_coordinator(user) or db.participants.has(user.id)
 }
 
+pub fn check_in_school(db: State, user: User) {
+  if not is_in_school(db, user) {
+    fail calls.forbidden("The coordinator hasn't let you in yet.")
+  }
+}
+
 // A caller who takes part as a supervisor. Only this module can make one.
 pub check Supervisor { pub readonly id: Text }
 
@@ -49,13 +55,17 @@ pub fn round_to_change(db: State, number: Int) -> Round {
 
 // ## Projects
 
+pub fn project(db: State, id: Str) -> Project {
+  db.projects.get(id) else fail calls.not_found("There's no such project.")
+}
+
 pub fn own_project(db: State, me: Supervisor, id: Str) -> Project {
-  if db.projects.get(id) is some(project) and project.supervisor_id == me.id { return project }
+  if db.projects.get(id) is some(saved) and saved.supervisor_id == me.id { return saved }
   fail calls.not_found("That isn't one of your projects.")
 }
 
 pub fn project_to_change(db: State, me: Supervisor, id: Str) -> Project {
-  project = own_project(db, me, id)
-  check_open(db, project.round)
-  project
+  saved = own_project(db, me, id)
+  check_open(db, saved.round)
+  saved
 }

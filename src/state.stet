@@ -83,6 +83,14 @@ pub fn State.projects_of(self, round: Int, supervisor_id: Str) -> List<(Text, Pr
   @projects_in(round).filter(((_, project)) => project.supervisor_id == supervisor_id)
 }
 
+pub fn State.is_on_offer(self, project: Project) -> Bool {
+  not project.is_withdrawn and @side_of(project.supervisor_id) == :supervisor
+}
+
+pub fn State.projects_on_offer(self, round: Int) -> List<(Text, Project)> {
+  @projects_in(round).filter(((_, project)) => @is_on_offer(project))
+}
+
 // Until a supervisor says otherwise, they take one student, which is the least that they can mean
 // by advertising a project.
 pub fn State.load_of(self, round: Int, supervisor_id: Str) -> Load {

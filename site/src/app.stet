@@ -4,9 +4,11 @@ import site
 import ./layout { Layout }
 import ./account_screen
 import ./advert_screens
+import ./catalog_screen
 import ./home_screen
 import ./my_projects_screen
 import ./people_screen
+import ./project_screen
 import ./reset_screens
 import ./round_screen
 import ./sign_in { SignInForm }

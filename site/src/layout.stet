@@ -31,6 +31,9 @@ pub view Shell(children: view()) in Layout {
     <header>
       <a class="brand" href="/"><Icon name={icons.atom}/>"Thesis Match"</a>
       <nav>
+        if @me.side is not none or @me.is_coordinator {
+          <NavLink section="projects"><Icon name={icons.telescope}/>"Projects"</NavLink>
+        }
         if @me.side == :supervisor {
           <NavLink section="my-projects"><Icon name={icons.flask_conical}/>"My projects"</NavLink>
         }

@@ -1,10 +1,18 @@
+// The words and labels that describe a project wherever it's shown.
+import ../../share/physics { Area }
 import ../../src/projects { Advert }
 
 pub fn places(count: Int) -> Text { count.with_noun("place", "places") }
+pub fn students(count: Int) -> Text { count.with_noun("student", "students") }
 
-pub view ProjectTags(advert: Advert) {
+pub view AreaBadge(area: Area) {
+  <span class="badge hue-{Int(area) % 6 + 1}">{area.label}</span>
+}
+
+pub view ProjectTags(advert: Advert, supervisor: Str? = none) {
   <p class="tags">
-    <span class="badge hue-{Int(advert.area) % 6 + 1}">{advert.area.label}</span>
+    if supervisor is some(name) { <strong>{name}</strong> }
+    <AreaBadge area={advert.area}/>
     <span>{advert.method.label}</span>
     <span>{places(advert.size)}</span>
   </p>

@@ -1,0 +1,50 @@
+// All the projects on offer.
+import locale
+import ../../share/physics { Area }
+import ../../src/catalog { Listing }
+import ./filter_bar { FilterBar, has_every_word }
+import ./layout { Shell }
+import ./project_tags { ProjectTags }
+
+view CatalogScreen(edit search: Text = "", edit area: Area? = none) at "/projects" in Shell {
+  live listings = await Server.catalog.list()
+  live shown = matching(@listings, @search, @area)
+
+  <title>"Projects"</title>
+  <main class="flow">
+    <hgroup>
+      <h1>"Projects"</h1>
+      <p>"{@listings.size.with_noun("project", "projects")} on offer"</p>
+    </hgroup>
+    <div class="stack">
+      <FilterBar label="Search projects" search={edit @search} area={edit @area}/>
+      if @listings.is_empty() {
+        <p class="empty">"No projects have been advertised yet."</p>
+      } else if @shown.is_empty() {
+        <p class="empty">"No project matches that."</p>
+      }
+      <ul class="list catalog">
+        for listing in @shown { <li><ListingSummary listing={listing}/></li> }
+      </ul>
+    </div>
+  </main>
+}
+
+fn matching(listings: [Listing], search: Str, area: Area?) -> List<Listing> {
+  var found = listings.filter(listing => {
+    advert = listing.advert
+    text = "{advert.title} {listing.supervisor} {advert.method.label} {advert.description}"
+    (area is none or area == advert.area) and has_every_word(text, search)
+  })
+
+  locale.sort_by(edit found, listing => listing.advert.title)
+  found
+}
+
+view ListingSummary(listing: Listing) {
+  <div class="summary">
+    <h3><a href="/projects/{listing.id}">{listing.advert.title}</a></h3>
+    <ProjectTags advert={listing.advert} supervisor={listing.supervisor}/>
+    <p class="excerpt">{listing.advert.description}</p>
+  </div>
+}

@@ -1,0 +1,48 @@
+// One project in full.
+import avatar { Avatar }
+import icons { Icon }
+import ../../src/catalog { Listing }
+import ./layout { Shell }
+import ./project_tags { ProjectTags, students }
+
+view ProjectScreen(id: Text) at "/projects/{id}" in Shell {
+  live listing = await Server.catalog.one(id)
+  live advert = @listing.advert
+
+  <title>{@advert.title}</title>
+  <main class="flow">
+    <a class="row back" href="/projects"><Icon name={icons.arrow_left}/>"All projects"</a>
+    <header>
+      <div class="summary"><h1>{@advert.title}</h1><ProjectTags advert={@advert}/></div>
+    </header>
+    if not @listing.is_on_offer {
+      <p class="alert warning">"This project has been withdrawn."</p>
+    }
+    <div class="with-aside">
+      <div class="stack">
+        <p class="prose">{@advert.description}</p>
+      </div>
+      <SupervisorCard listing={@listing}/>
+    </div>
+  </main>
+}
+
+view SupervisorCard(listing: Listing) {
+  <aside class="card stack">
+    <div class="person">
+      <Avatar name={listing.supervisor}/>
+      <div>
+        <strong>{listing.supervisor}</strong>
+        if listing.supervisor_email is some(email) {
+          <small><a href="mailto:{email}">{email}</a></small>
+        }
+      </div>
+    </div>
+    <dl class="limits">
+      <dt>"This project takes up to"</dt>
+      <dd>{students(listing.advert.size)}</dd>
+      <dt>"All their projects take up to"</dt>
+      <dd>{students(listing.load)}</dd>
+    </dl>
+  </aside>
+}

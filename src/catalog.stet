@@ -1,0 +1,36 @@
+// The projects as the whole school sees them.
+import server/backend { User }
+import ./access
+import ./account
+import ./state { Advert, Project, State }
+
+pub data Listing {
+  key id: Text,
+  advert: Advert,
+  is_on_offer: Bool,
+  supervisor: Text,
+  supervisor_email: Text?,
+  load: Int,
+}
+
+pub fn Listing.new(db: State, id: Str, project: Project) -> Listing {
+  Listing {
+    id,
+    advert: project.advert,
+    is_on_offer: db.is_on_offer(project),
+    supervisor: account.name_of(db, project.supervisor_id),
+    supervisor_email: db.participants.get(project.supervisor_id)?.email,
+    load: db.load_of(project.round, project.supervisor_id),
+  }
+}
+
+// The projects that are on offer in the latest round.
+export query list(user: User, db: State) -> List<Listing> {
+  access.check_in_school(db, user)
+  db.projects_on_offer(db.latest_round()).map(((id, project)) => Listing(db, id, project))
+}
+
+export query one(user: User, db: State, id: Text) -> Listing {
+  access.check_in_school(db, user)
+  Listing(db, id, access.project(db, id))
+}
