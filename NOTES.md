@@ -34,3 +34,7 @@ Projects:
 - A project has 1 to 10 places. A load is 0 to 30 students, and is 1 until the supervisor sets it.
 - A project can be withdrawn and restored, but not deleted.
 - If a supervisor is disabled or stops taking part, their projects count as withdrawn.
+
+Lists:
+- Each change to a list is saved at once, so there's nothing to submit. A list has no ties.
+- A withdrawn project stays on the lists that have it, and is skipped.

@@ -18,8 +18,12 @@ fieldset[name=code] { display: contents }
 .with-aside { display: grid; gap: 2rem; align-items: start }
 .with-aside > * { min-width: 0 }
 
-@media (min-width: 56rem) {
-  .with-aside { grid-template-columns: 1fr 23rem }
+@media (width < 56rem) {
+  .with-aside > .if-room { display: none }
+}
+
+@media (width >= 56rem) {
+  .with-aside { grid-template-columns: 1fr 25rem }
   .with-aside > aside { position: sticky; top: 5rem }
 }
 
@@ -42,3 +46,14 @@ textarea.tall { min-height: 10rem }
 .limits { display: grid; grid-template-columns: 1fr auto; gap: 0.5rem 1rem; font-size: 0.875rem }
 .limits dt { color: var(--muted-foreground) }
 .limits dd { font-weight: 600; text-align: end }
+
+.ranking h2 { font-size: 1.25rem }
+aside .ranked { max-height: calc(100dvh - 20rem); overflow-y: auto }
+.ranked.fixed { display: grid; gap: 0.75rem; padding: 0; list-style: none }
+.ranked.fixed > li { display: flex; align-items: center; gap: 0.75rem }
+.rank { display: grid; flex: none; place-items: center; width: 1.625rem; height: 1.625rem; border-radius: 50%; background: var(--primary); color: var(--primary-foreground); font-size: 0.8125rem; font-weight: 600 }
+.entry { display: grid; flex: 1; min-width: 0; line-height: 1.3; overflow-wrap: anywhere }
+.entry strong { font-size: 0.875rem; font-weight: 550 }
+.entry-buttons { display: flex; flex: none }
+.privacy { display: flex; gap: 0.5rem; font-size: 0.8125rem; color: var(--muted-foreground) }
+.privacy svg { flex: none; width: 1rem; height: 1rem; margin-top: 0.125rem }

@@ -2,6 +2,7 @@
 // test the user themselves.
 import calls
 import server/backend { User }
+import server/private_rows { Private }
 import ./roles
 import ./state { Project, Round, State }
 
@@ -20,8 +21,17 @@ pub fn check_in_school(db: State, user: User) {
   }
 }
 
-// A caller who takes part as a supervisor. Only this module can make one.
+// Callers who take part as a student, and as a supervisor. Only this module can make one.
+pub check Student { pub readonly id: Text }
 pub check Supervisor { pub readonly id: Text }
+
+pub fn as_student(db: State, user: User) -> Student? {
+  if db.side_of(user.id) == :student { Student { id: user.id } } else { none }
+}
+
+pub fn student(db: State, user: User) -> Student {
+  as_student(db, user) else fail calls.forbidden("Only students can do that.")
+}
 
 pub fn supervisor(db: State, user: User) -> Supervisor {
   if db.side_of(user.id) != :supervisor { fail calls.forbidden("Only supervisors can do that.") }
@@ -59,6 +69,15 @@ pub fn project(db: State, id: Str) -> Project {
   db.projects.get(id) else fail calls.not_found("There's no such project.")
 }
 
+pub fn project_on_offer(db: State, round: Int, id: Str) -> Project {
+  saved = project(db, id)
+  if saved.round != round or not db.is_on_offer(saved) {
+    fail calls.invalid("That project is no longer on offer.")
+  }
+
+  saved
+}
+
 pub fn own_project(db: State, me: Supervisor, id: Str) -> Project {
   if db.projects.get(id) is some(saved) and saved.supervisor_id == me.id { return saved }
   fail calls.not_found("That isn't one of your projects.")
@@ -68,4 +87,19 @@ pub fn project_to_change(db: State, me: Supervisor, id: Str) -> Project {
   saved = own_project(db, me, id)
   check_open(db, saved.round)
   saved
+}
+
+// ## Private rows
+// main.stet lists every function that can look inside one.
+
+pub fn own_choices(db: State, me: Student, round: Int) -> List<Text> {
+  stored = db.choices.get((round, me.id)) else return []
+  read_as_student(me, stored)?.ids else panic("a list is saved under its owner's id")
+}
+
+pub fn read_as_student<T>(me: Student, stored: Private<T>) -> read T? {
+  from stored
+  claim (result is not none) == (stored.owner == me.id)
+
+  stored.read(private_rows.read_as(me.id))
 }

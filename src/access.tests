@@ -2,6 +2,7 @@ import server/access_test { Customer }
 import server/scenarios { Reply, TestClient, anonymous }
 import server/two_worlds
 import ./account { joined, signed_in }
+import ./choices { choose }
 import ./main { play }
 import ./projects { advertise }
 import ./rounds { opened }
@@ -16,6 +17,7 @@ test "each route keeps users apart" with scenarios {
     :shared("/_calls/reset/*"),
     :shared("/_calls/rounds/latest"),
     :shared("/_calls/catalog/*"),
+    :shared_input("POST /_calls/choices/change", "add"),
   ])
 }
 
@@ -52,10 +54,11 @@ fn set_up_users(name: Str) -> Customer {
   (supervisor, _) = invited(name, :supervisor)
   expect signed_out.post("/_calls/sign_out", "").status() == 204
   (leaver, leaver_id) = invited("left-{name}", :supervisor)
-  _ = advertise(supervisor, "Project of {name}")
+  (student, _) = invited("student-{name}", :student)
+  choose(student, [advertise(supervisor, "Project of {name}")])
   _ = advertise(leaver, "Project of left-{name}")
   Customer {
-    people: [supervisor],
+    people: [supervisor, student],
     staff: [copy admin],  // They may see every user's data.
     staff_only: ["/_calls/people/*", "/_calls/rounds/open", "/_calls/rounds/reschedule"],
     refused: [(signed_out, "/_calls/account/me")],

@@ -9,7 +9,7 @@ pub State is saved_state.Stored {
 
   fn rules(before: State, after: State, edit tx: Tx) {
     // A new table won't compile until it's listed here.
-    State { names, participants, rounds, projects, loads } = after
+    State { names, participants, rounds, projects, loads, choices } = after
     is_coordinator = tx.role >= Role.coordinator.rank()
 
     only_own_name = names.all_changes(before.names, (id, _, _) => id == tx.user_id)
@@ -61,6 +61,16 @@ pub State is saved_state.Stored {
       ),
     )
     proved require kept_loads
+
+    only_own_choices = choices.all_changes(before.choices, (key, _, now) => {
+      before.may_write(tx.user_id, :student, key) and (now is none or now?.owner == tx.user_id)
+    })
+
+    kept_choices = tx.keeps_rule(
+      "only a student changes their list, and only while its round is open",
+      only_own_choices,
+    )
+    proved require kept_choices
   }
 }
 

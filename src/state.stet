@@ -4,6 +4,7 @@ part rules
 
 import time
 import server/members
+import server/private_rows { Private }
 import server/saved_state { Tx }
 import server/store
 import ../share/physics { Area, Method }
@@ -47,6 +48,20 @@ pub ProjectIndexes is store.Indexes<Text, Project> {
 // The key of a row that one person has in one round, which is the round's number and their id.
 pub type InRound = (Int, Text)
 
+// The ids on someone's list, with the best first. A student's are of projects.
+pub data Preferences { ids: List<Text> }
+
+pub type Lists = store.Table<InRound, Private<Preferences>>
+
+// An empty list has no row, so a coordinator can tell who has made one without looking inside.
+pub fn save_list(edit lists: Lists, key: InRound, ids: List<Text>) {
+  if ids.is_empty() {
+    lists.remove(key)
+  } else {
+    lists.put(key, Private(key.1, Preferences { ids }))
+  }
+}
+
 pub type State {
   pub names: store.Table<Text, UserName> = store.Table(),            // by user id
   pub participants: store.Table<Text, Participant> = store.Table(),  // by user id
@@ -54,6 +69,7 @@ pub type State {
   // by id
   pub projects: store.Table<Text, Project, store.InMemory, ProjectIndexes> = store.Table(),
   pub loads: store.Table<InRound, Load> = store.Table(),
+  pub choices: Lists = store.Table(),  // students' lists
 }
 
 pub State is store.Tables

@@ -83,3 +83,14 @@ test "only a supervisor changes their load, and only while its round is open" {
   expect not is_allowed("curie", db => db.loads.put((1, "curie"), 3))
   expect not is_allowed(each("bohr", "cora"), db => db.loads.put((2, "curie"), 3))
 }
+
+test "only a student changes their list, and only while its round is open" {
+  expect is_allowed("ann", db => save_list(edit db.choices, (2, "ann"), ["radium"]))
+  expect not is_allowed("ann", db => save_list(edit db.choices, (1, "ann"), ["past"]))
+  expect not is_allowed(each("bo", "cora"), db => save_list(edit db.choices, (2, "ann"), [
+    "radium",
+  ]))
+  expect not is_allowed("ann", db => db.choices.put((2, "ann"), Private("bo", Preferences {
+    ids: [],
+  })))
+}

@@ -4,10 +4,13 @@ import ../../share/physics { Area }
 import ../../src/catalog { Listing }
 import ./filter_bar { FilterBar, has_every_word }
 import ./layout { Shell }
+import ./my_choices { ChooseButton, MyChoices }
 import ./project_tags { ProjectTags }
+import ../../src/choices
 
 view CatalogScreen(edit search: Text = "", edit area: Area? = none) at "/projects" in Shell {
   live listings = await Server.catalog.list()
+  live choices = await Server.choices.mine()
   live shown = matching(@listings, @search, @area)
 
   <title>"Projects"</title>
@@ -16,16 +19,26 @@ view CatalogScreen(edit search: Text = "", edit area: Area? = none) at "/project
       <h1>"Projects"</h1>
       <p>"{@listings.size.with_noun("project", "projects")} on offer"</p>
     </hgroup>
-    <div class="stack">
-      <FilterBar label="Search projects" search={edit @search} area={edit @area}/>
-      if @listings.is_empty() {
-        <p class="empty">"No projects have been advertised yet."</p>
-      } else if @shown.is_empty() {
-        <p class="empty">"No project matches that."</p>
+    <div class.with-aside={@choices is not none}>
+      <div class="stack">
+        <FilterBar label="Search projects" search={edit @search} area={edit @area}/>
+        if @listings.is_empty() {
+          <p class="empty">"No projects have been advertised yet."</p>
+        } else if @shown.is_empty() {
+          <p class="empty">"No project matches that."</p>
+        }
+        <ul class="list catalog">
+          for listing in @shown {
+            <li>
+              <ListingSummary listing={listing}/>
+              if @choices is some(choices) { <ChooseButton listing={listing} choices={choices}/> }
+            </li>
+          }
+        </ul>
+      </div>
+      if @choices is some(choices) {
+        <aside class="if-room"><MyChoices choices={choices} others={@listings}/></aside>
       }
-      <ul class="list catalog">
-        for listing in @shown { <li><ListingSummary listing={listing}/></li> }
-      </ul>
     </div>
   </main>
 }

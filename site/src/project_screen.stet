@@ -3,10 +3,13 @@ import avatar { Avatar }
 import icons { Icon }
 import ../../src/catalog { Listing }
 import ./layout { Shell }
+import ./my_choices { ChooseButton }
 import ./project_tags { ProjectTags, students }
+import ../../src/choices
 
 view ProjectScreen(id: Text) at "/projects/{id}" in Shell {
   live listing = await Server.catalog.one(id)
+  live choices = await Server.choices.mine()
   live advert = @listing.advert
 
   <title>{@advert.title}</title>
@@ -14,6 +17,7 @@ view ProjectScreen(id: Text) at "/projects/{id}" in Shell {
     <a class="row back" href="/projects"><Icon name={icons.arrow_left}/>"All projects"</a>
     <header>
       <div class="summary"><h1>{@advert.title}</h1><ProjectTags advert={@advert}/></div>
+      if @choices is some(choices) { <ChooseButton listing={@listing} choices={choices}/> }
     </header>
     if not @listing.is_on_offer {
       <p class="alert warning">"This project has been withdrawn."</p>

@@ -1,0 +1,49 @@
+// A student's list, and the button that adds a project to it.
+import ../../src/catalog { Listing }
+import ../../src/choices { Choices }
+import ./ranked_list { AddButton, Entry, RankedList, with_pending }
+
+helper chosen(choices: Choices) {
+  live pending = Server.choices.change.pending.map(call => call.args.step)
+  pub live is_saving = not @pending.is_empty()
+  pub live ids = with_pending(choices.listings.map(listing => listing.id), @pending)
+}
+
+// `others` has any project that may be added from this screen, so that it can be shown at once.
+pub view MyChoices(choices: Choices, others: List<Listing> = []) {
+  live list = chosen(choices)
+  live known = choices.listings + others
+  live entries = @list.ids.filter_map(id => @known.first_where(it => it.id == id).map(entry_for))
+
+  <RankedList
+    title="Your list"
+    entries={@entries}
+    may_change={choices.may_change}
+    is_saving={@list.is_saving}
+    empty="You haven't listed any projects."
+    on.change={Server.choices.change(value)}
+  >
+    "Only you can see this. Put what you want most first, since aiming high can't cost you a lower choice. You won't be given a project that you leave off."
+  </RankedList>
+}
+
+fn entry_for(listing: Listing) -> Entry {
+  Entry {
+    id: listing.id,
+    title: listing.advert.title,
+    detail: listing.supervisor,
+    warning: if listing.is_on_offer { none } else { "Withdrawn, so it will be skipped" },
+  }
+}
+
+pub view ChooseButton(listing: Listing, choices: Choices) {
+  live list = chosen(choices)
+
+  <AddButton
+    id={listing.id}
+    title={listing.advert.title}
+    ids={@list.ids}
+    may_add={choices.may_change and listing.is_on_offer}
+    on.add={Server.choices.change(:add(listing.id))}
+  />
+}

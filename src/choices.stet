@@ -1,0 +1,29 @@
+// A student's private list of projects, with the one that they want most first.
+import calls
+import server/backend { User }
+import ../share/ordering { Change }
+import ./access
+import ./catalog { Listing }
+import ./state { State }
+
+pub data Choices { may_change: Bool, listings: List<Listing> }
+
+// The list for the latest round, or none for someone who isn't a student.
+export query mine(user: User, db: State) -> Choices? {
+  me = try access.as_student(db, user)
+  round = db.latest_round()
+  ids = access.own_choices(db, me, round)
+  Choices {
+    may_change: db.is_open(round),
+    listings: ids.map(id => Listing(db, id, access.project(db, id))),
+  }
+}
+
+export mutation change(user: User, edit db: State, step: Change) {
+  me = access.student(db, user)
+  round = access.open_round(db)
+  if step is :add(id) { _ = access.project_on_offer(db, round, id) }
+  ids = ordering.changed(access.own_choices(db, me, round), step)
+    else fail calls.invalid("Your list has been changed somewhere else, so nothing was moved.")
+  state.save_list(edit db.choices, (round, me.id), ids)
+}

@@ -1,0 +1,98 @@
+import tasks
+import test_tabs { BrowserTab, css }
+import server/scenarios { TestClient, becomes_true, kill, start, wait }
+import ./main { play }
+import ./people { invited }
+import ./projects { advertise }
+import ./rounds { opened }
+
+with scenarios
+
+pub fn choose(student: TestClient, project_ids: [Text]) {
+  for id in project_ids { student.send(Server.choices.change(:add(id))) }
+}
+
+pub fn ranked(tab: BrowserTab) -> List<Text> { tab.texts(css(".ranked strong")) }
+
+fn saved_titles(student: TestClient) -> List<Text> {
+  choices = student.send(Server.choices.mine()) else panic("that isn't a student")
+  choices.listings.map(listing => Text(listing.advert.title))
+}
+
+// Returns a student, a supervisor, and the ids of that supervisor's projects A, B and C.
+fn set_up() -> (TestClient, TestClient, List<Text>) {
+  (_, (curie, _), (ann, _)) = (opened(), invited("curie", :supervisor), invited("ann", :student))
+  ids = [advertise(curie, "A"), advertise(curie, "B"), advertise(curie, "C")]
+  (ann, curie, ids)
+}
+
+test "a student adds projects, reorders them and removes one" with test_tabs {
+  play(() => {
+    (ann, _, _) = set_up()
+    tab = ann.open_tab("/projects")
+    for title in ["B", "C", "A"] { tab.click("Add {title}") }
+    expect ranked(tab) == ["B", "C", "A"]
+    expect tab.texts(css(".catalog .position")) == ["3rd", "1st", "2nd"]
+
+    tab.click("Move A up")
+    tab.click("Move B down")
+    expect ranked(tab) == ["A", "B", "C"]
+    tab.click("Move B down")
+    tab.click("Remove A")
+    expect ranked(tab) == ["C", "B"]
+    kill()
+    start([])
+    expect saved_titles(ann) == ["C", "B"]
+  })
+}
+
+test "quick changes are saved as they were shown, whatever the network does" with test_tabs {
+  play(() => {
+    (ann, _, _) = set_up()
+    tab = ann.open_tab("/projects")
+    tab.set_network(each(:lost_request(1), :lost_reply(1), :late_request(5s), :repeat(5s)))
+    for button in ["Add C", "Add A", "Add B", "Move B up", "Move B up", "Remove C"] {
+      tab.click(button)
+    }
+
+    expect ranked(tab) == ["B", "A"]
+    wait(1m)
+    expect ranked(tab) == ["B", "A"] and saved_titles(ann) == ["B", "A"]
+  })
+}
+
+test "a change goes back if it can't be saved" with test_tabs {
+  play(() => {
+    tab = set_up().0.open_tab("/projects")
+    tab.set_network(:offline)
+    tab.click("Add A")
+    expect ranked(tab) == ["A"] and tab.is_visible("Saving…")
+    wait(1m)
+    expect ranked(tab).is_empty() and tab.has_text(css("body"), "The server can't be reached")
+  })
+}
+
+test "changes from several devices at once are all kept" {
+  play(() => {
+    (ann, _, ids) = set_up()
+    _ = tasks.map_index(6, i => ann.send(Server.choices.change(:add(ids[i % 3]))))
+    expect saved_titles(ann).sorted() == ["A", "B", "C"]
+
+    ann.send(Server.choices.change(:remove(ids[0])))
+    expect ann.send(Server.choices.change(:move(ids[1], ids[0]))) fails e
+      and e.message.contains("changed somewhere else")
+  })
+}
+
+test "a withdrawn project is marked on the lists that have it, and can't be added" with test_tabs {
+  play(() => {
+    (ann, curie, ids) = set_up()
+    choose(ann, [ids[0]])
+    tab = ann.open_tab("/projects")
+    for id in ids[..2] { curie.send(Server.projects.set_withdrawn(id, true)) }
+    expect becomes_true(15s, () => tab.is_visible("Withdrawn, so it will be skipped"))
+    expect choose(ann, [ids[1]]) fails e and e.message == "That project is no longer on offer."
+    expect choose(ann, ["made up"]) fails e and e.kind is :not_found
+    expect choose(curie, [ids[2]]) fails e and e.message == "Only students can do that."
+  })
+}
