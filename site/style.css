@@ -20,6 +20,7 @@ fieldset[name=code] { display: contents }
 
 @media (width < 56rem) {
   .with-aside > .if-room { display: none }
+  .with-aside > .first-on-phone { order: -1 }
 }
 
 @media (width >= 56rem) {
@@ -57,3 +58,5 @@ aside .ranked { max-height: calc(100dvh - 20rem); overflow-y: auto }
 .entry-buttons { display: flex; flex: none }
 .privacy { display: flex; gap: 0.5rem; font-size: 0.8125rem; color: var(--muted-foreground) }
 .privacy svg { flex: none; width: 1rem; height: 1rem; margin-top: 0.125rem }
+.about { white-space: pre-line; font-size: 0.875rem; color: var(--muted-foreground) }
+.more { justify-self: start; font-size: 0.875rem }

@@ -97,7 +97,19 @@ pub fn own_choices(db: State, me: Student, round: Int) -> List<Text> {
   read_as_student(me, stored)?.ids else panic("a list is saved under its owner's id")
 }
 
+pub fn own_ranking(db: State, me: Supervisor, round: Int) -> List<Text> {
+  stored = db.rankings.get((round, me.id)) else return []
+  read_as_supervisor(me, stored)?.ids else panic("a list is saved under its owner's id")
+}
+
 pub fn read_as_student<T>(me: Student, stored: Private<T>) -> read T? {
+  from stored
+  claim (result is not none) == (stored.owner == me.id)
+
+  stored.read(private_rows.read_as(me.id))
+}
+
+pub fn read_as_supervisor<T>(me: Supervisor, stored: Private<T>) -> read T? {
   from stored
   claim (result is not none) == (stored.owner == me.id)
 

@@ -5,6 +5,7 @@ import ./account { joined, signed_in }
 import ./choices { choose }
 import ./main { play }
 import ./projects { advertise }
+import ./rankings { rank }
 import ./rounds { opened }
 import ./people { invited, Invitee }
 
@@ -18,6 +19,8 @@ test "each route keeps users apart" with scenarios {
     :shared("/_calls/rounds/latest"),
     :shared("/_calls/catalog/*"),
     :shared_input("POST /_calls/choices/change", "add"),
+    :shared_input("POST /_calls/rankings/change", "add"),
+    :shared_reply("POST /_calls/rankings/mine"),  // Supervisors see every student.
   ])
 }
 
@@ -54,7 +57,8 @@ fn set_up_users(name: Str) -> Customer {
   (supervisor, _) = invited(name, :supervisor)
   expect signed_out.post("/_calls/sign_out", "").status() == 204
   (leaver, leaver_id) = invited("left-{name}", :supervisor)
-  (student, _) = invited("student-{name}", :student)
+  (student, student_id) = invited("student-{name}", :student)
+  rank(supervisor, [student_id])
   choose(student, [advertise(supervisor, "Project of {name}")])
   _ = advertise(leaver, "Project of left-{name}")
   Customer {

@@ -9,7 +9,9 @@ import ./state { database, State }
 pub type UserName = state.UserName
 pub type Side = state.Side
 
-pub fn name_of(db: State, user_id: Str) -> Text { db.names.get(user_id) else "" }
+pub fn name_of(db: State, user_id: Str) -> Text {
+  db.names.get(user_id) else "Someone who has left"
+}
 
 pub data Me { name: UserName, side: Side?, is_coordinator: Bool }
 

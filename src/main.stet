@@ -18,7 +18,7 @@ import ./routes
 import ./state { database }
 
 // Nothing else can look inside someone's list.
-claim never uses private_rows.read_as except [access.read_as_student]
+claim never uses private_rows.read_as except [access.read_as_student, access.read_as_supervisor]
 
 fn main() {
   system.private_file_modes()  // so that this machine's other users can't read what it saves

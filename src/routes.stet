@@ -6,7 +6,9 @@ import ./account_mail
 import ./catalog
 import ./choices
 import ./people
+import ./profiles
 import ./projects
+import ./rankings
 import ./reset
 import ./rounds
 import ./state { database }
@@ -24,7 +26,9 @@ pub fn add(edit router: backend.Router) {
   catalog.add_routes(edit router)
   choices.add_routes(edit router)
   people.add_routes(edit router)
+  profiles.add_routes(edit router)
   projects.add_routes(edit router)
+  rankings.add_routes(edit router)
   reset.add_routes(edit router)
   rounds.add_routes(edit router)
   backend.add_sign_out(edit router, database)

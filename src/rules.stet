@@ -9,7 +9,7 @@ pub State is saved_state.Stored {
 
   fn rules(before: State, after: State, edit tx: Tx) {
     // A new table won't compile until it's listed here.
-    State { names, participants, rounds, projects, loads, choices } = after
+    State { names, participants, profiles, rounds, projects, loads, choices, rankings } = after
     is_coordinator = tx.role >= Role.coordinator.rank()
 
     only_own_name = names.all_changes(before.names, (id, _, _) => id == tx.user_id)
@@ -20,6 +20,12 @@ pub State is saved_state.Stored {
       participants.all_changes(before.participants, (_, _, _) => is_coordinator),
     )
     proved require kept_admissions
+
+    kept_profiles = tx.keeps_rule(
+      "only a student changes their profile",
+      profiles.all_changes(before.profiles, (id, _, _) => id == tx.user_id),
+    )
+    proved require kept_profiles
 
     kept_coordinated = tx.keeps_rule(
       "only a coordinator opens, changes or closes a round",
@@ -62,15 +68,17 @@ pub State is saved_state.Stored {
     )
     proved require kept_loads
 
-    only_own_choices = choices.all_changes(before.choices, (key, _, now) => {
-      before.may_write(tx.user_id, :student, key) and (now is none or now?.owner == tx.user_id)
-    })
-
     kept_choices = tx.keeps_rule(
       "only a student changes their list, and only while its round is open",
-      only_own_choices,
+      before.allows_lists(tx.user_id, :student, before.choices, choices),
     )
     proved require kept_choices
+
+    kept_rankings = tx.keeps_rule(
+      "only a supervisor changes their ranking, and only while its round is open",
+      before.allows_lists(tx.user_id, :supervisor, before.rankings, rankings),
+    )
+    proved require kept_rankings
   }
 }
 
@@ -79,4 +87,10 @@ pub State is saved_state.Stored {
 fn State.may_write(self, user_id: Str, side: Side, key: InRound) -> Bool {
   (round, owner_id) = key
   owner_id == user_id and @side_of(user_id) == side and @is_open(round)
+}
+
+fn State.allows_lists(self, user_id: Str, side: Side, before: Lists, after: Lists) -> Bool {
+  after.all_changes(before, (key, _, now) => {
+    @may_write(user_id, side, key) and (now is none or now?.owner == user_id)
+  })
 }

@@ -26,6 +26,8 @@ pub type Side = student | supervisor
 // Someone whom a coordinator has let take part. Their address tells apart two who share a name.
 pub data Participant { side: Side, email: Text }
 
+pub data Profile { area: Area? = none, about: Prose = "" }
+
 pub data Schedule { title: Title, due: time.Date }
 
 pub data Round { schedule: Schedule, closed_at: Moment? = none }
@@ -48,7 +50,8 @@ pub ProjectIndexes is store.Indexes<Text, Project> {
 // The key of a row that one person has in one round, which is the round's number and their id.
 pub type InRound = (Int, Text)
 
-// The ids on someone's list, with the best first. A student's are of projects.
+// The ids on someone's list, with the best first. A student ranks projects, and a supervisor ranks
+// students.
 pub data Preferences { ids: List<Text> }
 
 pub type Lists = store.Table<InRound, Private<Preferences>>
@@ -65,11 +68,13 @@ pub fn save_list(edit lists: Lists, key: InRound, ids: List<Text>) {
 pub type State {
   pub names: store.Table<Text, UserName> = store.Table(),            // by user id
   pub participants: store.Table<Text, Participant> = store.Table(),  // by user id
+  pub profiles: store.Table<Text, Profile> = store.Table(),          // by student id
   pub rounds: store.Table<Int, Round> = store.Table(),               // by number, from 1
   // by id
   pub projects: store.Table<Text, Project, store.InMemory, ProjectIndexes> = store.Table(),
   pub loads: store.Table<InRound, Load> = store.Table(),
-  pub choices: Lists = store.Table(),  // students' lists
+  pub choices: Lists = store.Table(),   // students' lists
+  pub rankings: Lists = store.Table(),  // supervisors' lists
 }
 
 pub State is store.Tables
@@ -78,6 +83,14 @@ pub fn State.side_of(self, user_id: Str) -> Side? {
   claim result == @participants.row(user_id)?.side
 
   @participants.get(user_id)?.side
+}
+
+pub fn State.is_student_in(self, _round: Int, user_id: Str) -> Bool {
+  @side_of(user_id) == :student
+}
+
+pub fn State.students_in(self, round: Int) -> List<Text> {
+  @participants.all().keys().filter(id => @is_student_in(round, id))
 }
 
 // This is 0 until the first round has been opened.

@@ -94,3 +94,17 @@ test "only a student changes their list, and only while its round is open" {
     ids: [],
   })))
 }
+
+test "only a supervisor changes their ranking, and only while its round is open" {
+  expect is_allowed("curie", db => save_list(edit db.rankings, (2, "curie"), ["ann"]))
+  expect not is_allowed("curie", db => save_list(edit db.rankings, (1, "curie"), ["ann"]))
+  expect not is_allowed(
+    each("ann", "bohr", "cora"),
+    db => save_list(edit db.rankings, (2, "curie"), ["ann"]),
+  )
+}
+
+test "only a student changes their profile" {
+  expect is_allowed("ann", db => db.profiles.put("ann", Profile {}))
+  expect not is_allowed(each("bo", "cora"), db => db.profiles.put("ann", Profile {}))
+}

@@ -8,10 +8,12 @@ import ./catalog_screen
 import ./home_screen
 import ./my_projects_screen
 import ./people_screen
+import ./profile_screen
 import ./project_screen
 import ./reset_screens
 import ./round_screen
 import ./sign_in { SignInForm }
+import ./students_screen
 
 const config = site.Config {}
 

@@ -36,6 +36,10 @@ pub view Shell(children: view()) in Layout {
         }
         if @me.side == :supervisor {
           <NavLink section="my-projects"><Icon name={icons.flask_conical}/>"My projects"</NavLink>
+          <NavLink section="students"><Icon name={icons.list_ordered}/>"Students"</NavLink>
+        }
+        if @me.side == :student {
+          <NavLink section="profile"><Icon name={icons.user_round}/>"Profile"</NavLink>
         }
         if @me.is_coordinator {
           <NavLink section="round"><Icon name={icons.gauge}/>"Round"</NavLink>

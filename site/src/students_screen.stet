@@ -1,0 +1,108 @@
+// Where a supervisor reads about the students, and ranks those whom they would take.
+import avatar { Avatar }
+import locale
+import ../../share/physics { Area }
+import ../../src/rankings { Candidate, Ranking }
+import ./filter_bar { FilterBar, has_every_word }
+import ./layout { Shell }
+import ./project_tags { AreaBadge }
+import ./ranked_list { AddButton, Entry, RankedList, with_pending }
+
+view StudentsScreen(edit search: Text = "", edit area: Area? = none) at "/students" in Shell {
+  live ranking = await Server.rankings.mine()
+  live pending = Server.rankings.change.pending.map(call => call.args.step)
+  live ids = with_pending(@ranking.ranked.map(student => student.id), @pending)
+  live shown = matching(@ranking.candidates, @search, @area)
+
+  <title>"Students"</title>
+  <main class="flow">
+    <hgroup>
+      <h1>"Students"</h1>
+      <p>"Their lists are private, so rank everyone whom you'd be glad to supervise."</p>
+    </hgroup>
+    <div class="with-aside">
+      <div class="stack">
+        <FilterBar label="Search students" search={edit @search} area={edit @area}/>
+        if @ranking.candidates.is_empty() {
+          <p class="empty">"There are no students to rank."</p>
+        } else if @shown.is_empty() {
+          <p class="empty">"No student matches that."</p>
+        }
+        <ul class="list catalog">
+          for student in @shown {
+            <li>
+              <CandidateSummary student={student}/>
+              <AddButton
+                id={student.id}
+                title={student.name}
+                ids={@ids}
+                may_add={@ranking.may_change}
+                on.add={Server.rankings.change(:add(student.id))}
+              />
+            </li>
+          }
+        </ul>
+      </div>
+      <aside class="first-on-phone">
+        <RankedList
+          title="Your ranking"
+          entries={@ids.map(id => entry_for(@ranking, id))}
+          may_change={@ranking.may_change}
+          is_saving={not @pending.is_empty()}
+          empty="You haven't ranked any students."
+          on.change={Server.rankings.change(value)}
+        >
+          "Only you can see this, and it applies to all of your projects. You won't be given a student whom you leave off, though they may be able to tell from their result."
+        </RankedList>
+      </aside>
+    </div>
+  </main>
+}
+
+fn matching(candidates: [Candidate], search: Str, area: Area?) -> List<Candidate> {
+  var found = candidates.filter(student => {
+    text = "{student.name} {student.email} {student.profile.about}"
+    (area is none or area == student.profile.area) and has_every_word(text, search)
+  })
+
+  locale.sort_by(edit found, student => student.name)
+  found
+}
+
+fn entry_for(ranking: Ranking, id: Str) -> Entry {
+  if ranking.candidates.first_where(it => it.id == id) is some(student) {
+    return Entry { id, title: student.name, detail: student.email }
+  }
+
+  title = ranking.ranked.first_where(it => it.id == id)?.name else ""
+  Entry { id, title, detail: "", warning: "Not in this round, so they'll be skipped" }
+}
+
+view CandidateSummary(student: Candidate) {
+  <Avatar name={student.name}/>
+  <div class="summary">
+    <h3>{student.name}</h3>
+    <p class="tags">
+      if student.profile.area is some(area) { <AreaBadge area={area}/> }
+      <a href="mailto:{student.email}">{student.email}</a>
+    </p>
+    if not student.profile.about.is_blank() { <About text={student.profile.about}/> }
+  </div>
+}
+
+// A long profile is cut short until it's asked for, so that the list can still be skimmed.
+view About(text: Str) {
+  var is_expanded = false
+  live is_long = text.char_count() > 240 or text.lines().size > 3
+
+  <p class="about" class.excerpt={@is_long and not @is_expanded}>{text}</p>
+  if @is_long {
+    <button
+      class="link more"
+      aria-expanded={@is_expanded}
+      on.click={@is_expanded = not @is_expanded}
+    >
+      if @is_expanded { "Show less" } else { "Show more" }
+    </button>
+  }
+}

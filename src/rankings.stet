@@ -1,0 +1,43 @@
+// A supervisor's private ranking of students, which applies to all of their projects.
+import calls
+import server/backend { User }
+import ../share/ordering { Change }
+import ./access
+import ./account
+import ./profiles { Profile, profile_of }
+import ./state { State }
+
+pub data Candidate { key id: Text, name: Text, email: Text, profile: Profile }
+
+// A ranked student may have stopped taking part, and is then no longer a candidate.
+pub data Ranked { key id: Text, name: Text }
+
+pub data Ranking { may_change: Bool, ranked: List<Ranked>, candidates: List<Candidate> }
+
+// The ranking for the latest round. Nothing in it depends on any student's list.
+export query mine(user: User, db: State) -> Ranking {
+  (me, round) = (access.supervisor(db, user), db.latest_round())
+  Ranking {
+    may_change: db.is_open(round),
+    ranked: access.own_ranking(db, me, round)
+      .map(id => Ranked { id, name: account.name_of(db, id) }),
+    candidates: db.students_in(round).map(id => Candidate {
+      id,
+      name: account.name_of(db, id),
+      email: db.participants.get(id)?.email else panic("a student is a participant"),
+      profile: profile_of(db, id),
+    }),
+  }
+}
+
+export mutation change(user: User, edit db: State, step: Change) {
+  me = access.supervisor(db, user)
+  round = access.open_round(db)
+  if step is :add(id) and not db.is_student_in(round, id) {
+    fail calls.invalid("They aren't a student in this round.")
+  }
+
+  ids = ordering.changed(access.own_ranking(db, me, round), step)
+    else fail calls.invalid("Your ranking has been changed somewhere else, so nothing was moved.")
+  state.save_list(edit db.rankings, (round, me.id), ids)
+}
