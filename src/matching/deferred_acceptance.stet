@@ -1,11 +1,13 @@
 // Deferred acceptance with two limits, one on each project and one on each supervisor. This is the
 // student-oriented algorithm of Abraham, Irving and Manlove, in "Two algorithms for the
 // Student-Project Allocation problem" (2007).
+import ./counting { sum_gets_smaller }
 import ./fairness {
-  above_on_project, above_with_supervisor, is_closed_to, is_full_above, is_mutual, is_stable,
-  is_within_limits,
+  choices_missed, is_best_for_students, is_fair, above_on_project, above_with_supervisor,
+  is_closed_to, is_full_above, is_mutual, is_stable, is_within_limits,
 }
 import ./market { count_on_project, Market, Places }
+import ./optimality { is_no_worse_than, rejection_is_final }
 
 // How many projects have turned each student away. Those are the first ones on their list.
 type Rejections = Map<Text, Int>
@@ -15,6 +17,8 @@ pub fn assign(market: Market) -> Places {
   claim is_within_limits(market, result)
   claim is_mutual(market, result)
   claim is_stable(market, result)
+  claim is_best_for_students(market, result)
+  claim terminates
 
   var places = Places(), rejections = Rejections()
   while next_application(market, places, rejections) is some((student, project)) {
@@ -30,12 +34,45 @@ pub fn assign(market: Market) -> Places {
       }
     }
 
+    invariant every fair: Places {
+      if is_fair(market, fair) {
+        every other: Text {
+          (rejections.get(other) else 0) <= choices_missed(market, fair, other)
+        }
+      }
+    }
+
+    decreases market.choices.entry_list()
+      .sum(entry => untried(market, places, rejections, entry.key))
+
+    spec (held_before, rejected_before) = (places, rejections)
     if apply(market, edit places, student, project) is some(rejected) {
+      spec lost = market.choices_of(rejected)[rejections.get(rejected) else 0]
+      prove every fair: Places {
+        if is_fair(market, fair) { fair.get(rejected) != lost }
+      } by {
+        if is_fair(market, fair) {
+          prove is_no_worse_than(market, places, fair)
+          rejection_is_final(market, places, fair, rejected, lost)
+        }
+      }
+
       rejections.get_or_insert(rejected, 0) += 1
     }
+
+    proof sum_gets_smaller(
+      market.choices.entry_list(),
+      entry => untried(market, held_before, rejected_before, entry.key),
+      entry => untried(market, places, rejections, entry.key),
+    )
   }
 
   places
+}
+
+// How many of a student's choices they haven't applied to yet.
+spec fn untried(market: Market, places: Places, rejections: Rejections, student: Str) -> Int {
+  market.choices_of(student).size - (rejections.get(student) else 0) - Int(places.has(student))
 }
 
 fn next_choice(market: Market, rejections: Rejections, student: Str) -> read Text? {

@@ -31,6 +31,17 @@ pub spec fn is_fair(market: Market, places: Places) -> Bool {
   is_within_limits(market, places) and is_mutual(market, places) and is_stable(market, places)
 }
 
+// No student would do better in any other fair matching.
+pub spec fn is_best_for_students(market: Market, places: Places) -> Bool {
+  is_fair(market, places) and every other: Places {
+    if is_fair(market, other) {
+      every student: Text {
+        choices_missed(market, places, student) <= choices_missed(market, other, student)
+      }
+    }
+  }
+}
+
 // This is 0 for a student who got their first choice, and counts their whole list if they got none.
 pub spec fn choices_missed(market: Market, places: Places, student: Str) -> Int {
   claim 0 <= result <= market.choices_of(student).size
@@ -60,7 +71,12 @@ pub spec fn above_on_project(market: Market, places: Places, project: Str, rank:
   })
 }
 
-pub spec fn above_with_supervisor(market: Market, places: Places, supervisor: Str, rank: Int) -> Int {
+pub spec fn above_with_supervisor(
+  market: Market,
+  places: Places,
+  supervisor: Str,
+  rank: Int,
+) -> Int {
   places.count((student, held) => {
     market.supervisor_of(held) == supervisor and market.rank(supervisor, student) < rank
   })

@@ -7,7 +7,7 @@ pub data Supervisor { load: Size, ranking: List<Text> }
 
 pub data Market {
   choices: Map<Text, List<Text>> = Map(),  // each student's projects, with the best first
-  projects: Map<Text, Project> = Map(),  // only those that are on offer
+  projects: Map<Text, Project> = Map(),    // only those that are on offer
   supervisors: Map<Text, Supervisor> = Map(),
 }
 
