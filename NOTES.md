@@ -38,3 +38,6 @@ Projects:
 Lists:
 - Each change to a list is saved at once, so there's nothing to submit. A list has no ties.
 - A withdrawn project stays on the lists that have it, and is skipped.
+
+Results:
+- If a project and its supervisor both ended up full, a student is told that the project was.

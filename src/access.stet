@@ -51,6 +51,15 @@ pub fn open_round(db: State) -> Int {
   round
 }
 
+pub fn open_round_for(db: State, me: Student) -> Int {
+  round = open_round(db)
+  if not db.is_student_in(round, me.id) {
+    fail calls.forbidden("You already have a place, so you aren't in this round.")
+  }
+
+  round
+}
+
 fn check_open(db: State, round: Int) {
   if not db.is_open(round) {
     fail calls.forbidden("The round has closed, so that can no longer be changed.")

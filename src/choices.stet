@@ -14,14 +14,14 @@ export query mine(user: User, db: State) -> Choices? {
   round = db.latest_round()
   ids = access.own_choices(db, me, round)
   Choices {
-    may_change: db.is_open(round),
+    may_change: db.is_open(round) and db.is_student_in(round, me.id),
     listings: ids.map(id => Listing(db, id, access.project(db, id))),
   }
 }
 
 export mutation change(user: User, edit db: State, step: Change) {
   me = access.student(db, user)
-  round = access.open_round(db)
+  round = access.open_round_for(db, me)
   if step is :add(id) { _ = access.project_on_offer(db, round, id) }
   ids = ordering.changed(access.own_choices(db, me, round), step)
     else fail calls.invalid("Your list has been changed somewhere else, so nothing was moved.")

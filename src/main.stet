@@ -13,12 +13,18 @@ import server/http
 import server/private_rows
 import server/saved_state
 import ./access
+import ./closing
 import ./people
 import ./routes
 import ./state { database }
 
 // Nothing else can look inside someone's list.
-claim never uses private_rows.read_as except [access.read_as_student, access.read_as_supervisor]
+claim never uses private_rows.read_as except [
+  access.read_as_student,
+  access.read_as_supervisor,
+  closing.read_list,
+  state.State.rules,
+]
 
 fn main() {
   system.private_file_modes()  // so that this machine's other users can't read what it saves

@@ -5,6 +5,7 @@ import ./account
 import ./account_mail
 import ./catalog
 import ./choices
+import ./closing
 import ./people
 import ./profiles
 import ./projects
@@ -25,6 +26,7 @@ pub fn add(edit router: backend.Router) {
   account.add_routes(edit router)
   catalog.add_routes(edit router)
   choices.add_routes(edit router)
+  closing.add_routes(edit router)
   people.add_routes(edit router)
   profiles.add_routes(edit router)
   projects.add_routes(edit router)

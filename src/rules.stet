@@ -9,7 +9,19 @@ pub State is saved_state.Stored {
 
   fn rules(before: State, after: State, edit tx: Tx) {
     // A new table won't compile until it's listed here.
-    State { names, participants, profiles, rounds, projects, loads, choices, rankings } = after
+    State {
+      names,
+      participants,
+      profiles,
+      rounds,
+      projects,
+      loads,
+      choices,
+      rankings,
+      outcomes,
+      placements,
+    } = after
+
     is_coordinator = tx.role >= Role.coordinator.rank()
 
     only_own_name = names.all_changes(before.names, (id, _, _) => id == tx.user_id)
@@ -79,6 +91,48 @@ pub State is saved_state.Stored {
       before.allows_lists(tx.user_id, :supervisor, before.rankings, rankings),
     )
     proved require kept_rankings
+
+    made_at_closing = placements.all_changes(before.placements, (_, was, now) => {
+      was is none and now is some(placement) and is_closing(before, after, placement.round)
+    })
+      and outcomes.all_changes(
+        before.outcomes,
+        (key, was, _) => was is none and is_closing(before, after, key.0),
+      )
+    kept_results =
+      tx.keeps_rule("results are made as their round closes, and never change", made_at_closing)
+    proved require kept_results
+
+    // The matching is proved to keep the next three. These check that it was given the right lists
+    // and limits, and that its answer was saved correctly.
+    within_sizes = placements.all_new_values(
+      before.placements,
+      it => it.project_id,
+      id => {
+        projects.get(id) is some(project)
+          and placements.count_by(it => it.project, id) <= project.advert.size
+      },
+    )
+    tx.guard_rule("no project gets more students than its size", within_sizes)
+
+    within_loads = placements.all_new_values(
+      before.placements,
+      it => (it.round, it.supervisor_id),
+      key => {
+        placements.count_by(it => it.supervisor, key) <= after.load_of(key.0, key.1)
+      },
+    )
+    tx.guard_rule("no supervisor gets more students than their load", within_loads)
+
+    is_mutual = placements.all_changes(before.placements, (student_id, _, now) => {
+      Placement { round, project_id, supervisor_id } = now else return true
+      project = projects.get(project_id) else return false
+      (project.round, project.supervisor_id, project.is_withdrawn) == (round, supervisor_id, false)
+        and is_listed(choices, (round, student_id), project_id)
+        and is_listed(rankings, (round, supervisor_id), student_id)
+    })
+
+    tx.guard_rule("nobody is placed with someone they left off their list", is_mutual)
   }
 }
 
@@ -93,4 +147,13 @@ fn State.allows_lists(self, user_id: Str, side: Side, before: Lists, after: List
   after.all_changes(before, (key, _, now) => {
     @may_write(user_id, side, key) and (now is none or now?.owner == user_id)
   })
+}
+
+fn is_closing(before: State, after: State, round: Int) -> Bool {
+  before.is_open(round) and after.rounds.get(round)?.closed_at is not none
+}
+
+fn is_listed(lists: Lists, key: InRound, id: Str) -> Bool {
+  stored = lists.get(key) else return false
+  stored.read(private_rows.read_as(key.1)) is some(list) and list.ids.has(id)
 }

@@ -8,6 +8,7 @@ import server/private_rows { Private }
 import server/saved_state { Tx }
 import server/store
 import ../share/physics { Area, Method }
+import ./matching/obstacles { Obstacle }
 import ./roles { Role }
 
 // A form shows the message that follows each `where`.
@@ -30,7 +31,8 @@ pub data Profile { area: Area? = none, about: Prose = "" }
 
 pub data Schedule { title: Title, due: time.Date }
 
-pub data Round { schedule: Schedule, closed_at: Moment? = none }
+// `placed_by_choice` counts the students who got their first choice, their second and so on.
+pub data Round { schedule: Schedule, closed_at: Moment? = none, placed_by_choice: List<Int> = [] }
 
 pub data Advert {
   title: Title,
@@ -65,6 +67,21 @@ pub fn save_list(edit lists: Lists, key: InRound, ids: List<Text>) {
   }
 }
 
+pub data Placement { round: Int, project_id: Text, supervisor_id: Text }
+pub data PlacementIndexes { project: store.Index<Text>, supervisor: store.Index<InRound> }
+
+pub PlacementIndexes is store.Indexes<Text, Placement> {
+  fn add_keys(edit self, _student_id: Text, placement: Placement) {
+    @project.add(placement.project_id)
+    @supervisor.add((placement.round, placement.supervisor_id))
+  }
+}
+
+pub data Miss { project_id: Text, obstacle: Obstacle }
+
+// Each student in a closed round has one. It's private, since it repeats the top of their list.
+pub data Outcome { missed: List<Miss> }
+
 pub type State {
   pub names: store.Table<Text, UserName> = store.Table(),            // by user id
   pub participants: store.Table<Text, Participant> = store.Table(),  // by user id
@@ -75,6 +92,10 @@ pub type State {
   pub loads: store.Table<InRound, Load> = store.Table(),
   pub choices: Lists = store.Table(),   // students' lists
   pub rankings: Lists = store.Table(),  // supervisors' lists
+  pub outcomes: store.Table<InRound, Private<Outcome>> = store.Table(),
+
+  // The key is the student's id, so nobody can have two places.
+  pub placements: store.Table<Text, Placement, store.InMemory, PlacementIndexes> = store.Table(),
 }
 
 pub State is store.Tables
@@ -85,8 +106,9 @@ pub fn State.side_of(self, user_id: Str) -> Side? {
   @participants.get(user_id)?.side
 }
 
-pub fn State.is_student_in(self, _round: Int, user_id: Str) -> Bool {
-  @side_of(user_id) == :student
+// A student who was placed in an earlier round sits out the later ones.
+pub fn State.is_student_in(self, round: Int, user_id: Str) -> Bool {
+  @side_of(user_id) == :student and (@placements.get(user_id)?.round else round) >= round
 }
 
 pub fn State.students_in(self, round: Int) -> List<Text> {

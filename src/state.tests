@@ -10,7 +10,7 @@ fn project(round: Int, supervisor_id: Str) -> Project {
   Project { round, supervisor_id, advert: advert("Radium") }
 }
 
-// Round 1 has closed, and round 2 is open. Curie has a project in each.
+// Round 1 has closed, and round 2 is open. Curie has a load of 1, and projects of 1 place.
 fn sample_state() -> State {
   var db = State {}
   db.rounds.put(1, closed_round())
@@ -25,17 +25,26 @@ fn sample_state() -> State {
 
   db.projects.put("past", project(1, "curie"))
   db.projects.put("radium", project(2, "curie"))
+  db.projects.put("xrays", project(2, "curie"))
+  for id in ["ann", "bo", "cy"] { save_list(edit db.choices, (2, id), ["radium", "xrays"]) }
+  save_list(edit db.choices, (2, "di"), ["xrays"])
+  save_list(edit db.rankings, (2, "curie"), ["ann", "bo", "di", "ed"])
+  db.placements.put("ed", Placement { round: 1, project_id: "past", supervisor_id: "curie" })
   db
 }
 
 // Returns whether the rules let this user make the edit. "cora" is the coordinator.
 fn is_allowed(user_id: Str, make_edit: fn(edit State)) -> Bool {
+  broken_rule(user_id, make_edit) is none
+}
+
+fn broken_rule(user_id: Str, make_edit: fn(edit State)) -> Text? {
   role: Role = if user_id == "cora" { :coordinator } else { :member }
   before = sample_state()
   var after = copy before, tx = saved_state.fake_tx(user_id, Moment.epoch(), role.rank())
   make_edit(edit after)
   saved_state.run_rules(before, after, edit tx)
-  tx.broken_rule is none
+  tx.broken_rule.map(rule => "{rule.text()}")
 }
 
 test "only a coordinator sets someone else's name" {
@@ -85,7 +94,7 @@ test "only a supervisor changes their load, and only while its round is open" {
 }
 
 test "only a student changes their list, and only while its round is open" {
-  expect is_allowed("ann", db => save_list(edit db.choices, (2, "ann"), ["radium"]))
+  expect is_allowed("ann", db => save_list(edit db.choices, (2, "ann"), ["xrays"]))
   expect not is_allowed("ann", db => save_list(edit db.choices, (1, "ann"), ["past"]))
   expect not is_allowed(each("bo", "cora"), db => save_list(edit db.choices, (2, "ann"), [
     "radium",
@@ -107,4 +116,39 @@ test "only a supervisor changes their ranking, and only while its round is open"
 test "only a student changes their profile" {
   expect is_allowed("ann", db => db.profiles.put("ann", Profile {}))
   expect not is_allowed(each("bo", "cora"), db => db.profiles.put("ann", Profile {}))
+}
+
+fn place(edit db: State, student_id: Str, project_id: Str) {
+  db.placements.put(student_id, Placement { round: 2, project_id, supervisor_id: "curie" })
+}
+
+// Returns the rule that's broken by closing round 2 with these students on these projects.
+fn closing_breaks(places: [(Str, Str)]) -> Text? {
+  broken_rule("cora", db => {
+    db.rounds.put(2, closed_round())
+    for (student_id, project_id) in places { place(edit db, student_id, project_id) }
+  })
+}
+
+test "results are made as their round closes, and never change" {
+  expect closing_breaks([("ann", "radium")]) is none
+  expect closing_breaks([("ed", "radium")])
+    == "results are made as their round closes, and never change"
+  expect not is_allowed("cora", db => place(edit db, "ann", "radium"))
+  expect not is_allowed("cora", db => db.placements.remove("ed"))
+  expect not is_allowed("cora", db => db.outcomes.put((each(1, 2), "ann"), Private("ann", Outcome {
+    missed: [],
+  })))
+}
+
+test "nobody goes over a limit" {
+  expect closing_breaks([("ann", "radium"), ("bo", "radium")])
+    == "no project gets more students than its size"
+  expect closing_breaks([("ann", "radium"), ("bo", "xrays")])
+    == "no supervisor gets more students than their load"
+}
+
+test "nobody is placed with someone they left off their list" {
+  expect closing_breaks([(each("cy", "di"), "radium")])
+    == "nobody is placed with someone they left off their list"
 }

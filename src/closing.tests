@@ -1,0 +1,83 @@
+import calls { Edit }
+import test_tabs { css }
+import server/scenarios { TestClient }
+import ./choices { choose }
+import ./main { play }
+import ./people { invited }
+import ./projects { advert, advertise, choose_load }
+import ./rankings { rank }
+import ./rounds { latest_round, opened, schedule }
+
+with scenarios
+
+pub fn close_round(coordinator: TestClient) {
+  coordinator.send(Server.closing.close(Seen.of(latest_round(coordinator))))
+}
+
+test "a coordinator closes the round, once they've confirmed it" with test_tabs {
+  play(() => {
+    coordinator = opened()
+    tab = coordinator.open_tab("/round")
+    tab.click("Close the round")
+    tab.click("Cancel")
+    expect latest_round(coordinator).closed_at is none
+    tab.click("Close the round")
+    tab.click("Close and assign places")
+    expect tab.has_text(css("hgroup"), "Places were assigned on Mar 1, 2027")
+  })
+}
+
+test "only a coordinator closes a round, and not if its date was moved since they looked" {
+  play(() => {
+    (coordinator, (curie, _)) = (opened(), invited("curie", :supervisor))
+    expect close_round(curie) fails e and e.kind is :forbidden
+    closing = Server.closing.close(Seen.of(latest_round(coordinator)))
+    later = Edit.of(schedule(), schedule(due: "2027-04-01"))
+    _ = coordinator.send(Server.rounds.reschedule(1, later))
+    expect coordinator.send(closing) fails e and e.code == "changed_elsewhere"
+  })
+}
+
+test "a screen that still shows the last round can't close the next one" {
+  play(() => {
+    coordinator = opened()
+    closing = Server.closing.close(Seen.of(latest_round(coordinator)))
+    coordinator.send(closing)
+    coordinator.send(Server.rounds.open(schedule()))
+    expect coordinator.send(closing) fails e and e.message == "That round has already closed."
+  })
+}
+
+test "nothing in a round can be changed once it has closed" {
+  play(() => {
+    (coordinator, (curie, _)) = (opened(), invited("curie", :supervisor))
+    (ann, ann_id) = invited("ann", :student)
+    radium = advertise(curie, "Radium")
+    close_round(coordinator)
+
+    closed = "The round has closed, so that can no longer be changed."
+    expect choose(ann, [radium]) fails e and e.message == closed
+    expect rank(curie, [ann_id]) fails e and e.message == closed
+    expect choose_load(curie, 2) fails e and e.message == closed
+    expect advertise(curie, "Radon") fails e and e.message == closed
+    expect curie.send(Server.projects.set_withdrawn(radium, true)) fails e and e.message == closed
+    resizing = Server.projects.change(radium, Edit.of(advert("Radium"), advert("Radium", size: 2)))
+    expect curie.send(resizing) fails e and e.message == closed
+  })
+}
+
+test "a student who has a place sits out later rounds" {
+  play(() => {
+    (coordinator, (curie, _)) = (opened(), invited("curie", :supervisor))
+    ((ann, ann_id), _) = (invited("ann", :student), invited("bo", :student))
+    choose(ann, [advertise(curie, "Radium")])
+    rank(curie, [ann_id])
+    close_round(coordinator)
+    coordinator.send(Server.rounds.open(schedule()))
+
+    expect curie.send(Server.rankings.mine()).candidates.map(it => it.name) == ["bo"]
+    expect rank(curie, [ann_id]) fails e and e.kind is :invalid
+    expect choose(ann, [advertise(curie, "Radon")]) fails e
+      and e.message == "You already have a place, so you aren't in this round."
+  })
+}
