@@ -36,8 +36,8 @@ fieldset[name=code] { display: contents }
 textarea.tall { min-height: 10rem }
 
 .filter-bar { display: grid; grid-template-columns: 1fr auto; gap: 0.5rem }
-.summary h3 a { color: inherit; text-decoration: none }
-.summary h3 a:hover { color: var(--primary-text); text-decoration: underline }
+.summary :is(h2, h3) a { color: inherit; text-decoration: none }
+.summary :is(h2, h3) a:hover { color: var(--primary-text); text-decoration: underline }
 .tags strong { color: var(--foreground); font-weight: 500 }
 .excerpt { display: -webkit-box; -webkit-box-orient: vertical; -webkit-line-clamp: 2; overflow: hidden; font-size: 0.875rem; color: var(--muted-foreground) }
 .prose { max-width: 42rem; white-space: pre-line; overflow-wrap: anywhere; line-height: 1.65 }
@@ -60,3 +60,15 @@ aside .ranked { max-height: calc(100dvh - 20rem); overflow-y: auto }
 .privacy svg { flex: none; width: 1rem; height: 1rem; margin-top: 0.125rem }
 .about { white-space: pre-line; font-size: 0.875rem; color: var(--muted-foreground) }
 .more { justify-self: start; font-size: 0.875rem }
+
+.result { padding: clamp(1.25rem, 4vw, 2.25rem) }
+.result h2 { font-size: clamp(1.375rem, 3vw, 1.875rem); line-height: 1.2 }
+.result.placed { border-color: color-mix(in oklab, var(--primary) 35%, var(--border)); background: linear-gradient(120deg, color-mix(in oklab, var(--primary) 12%, var(--card)), var(--card) 75%) }
+.eyebrow { font-size: 0.8125rem; font-weight: 600; letter-spacing: 0.06em; text-transform: uppercase; color: var(--primary-text) }
+.missed .rank { background: var(--muted); color: var(--muted-foreground) }
+.tiles { display: grid; grid-template-columns: repeat(auto-fill, minmax(min(19rem, 100%), 1fr)); gap: 1rem }
+.tiles > * { align-content: start }
+.seats { display: inline-flex; align-items: center; gap: 0.5rem; font-size: 0.875rem; white-space: nowrap; color: var(--muted-foreground) }
+.dots { display: inline-flex; flex-wrap: wrap; gap: 0.1875rem }
+.dots i { width: 0.75rem; height: 0.75rem; border: 1.5px solid var(--primary-text); border-radius: 50% }
+.dots .taken { background: var(--primary-text) }

@@ -4,7 +4,7 @@ import calls
 import server/backend { User }
 import server/private_rows { Private }
 import ./roles
-import ./state { Project, Round, State }
+import ./state { Outcome, Placement, Project, Round, State }
 
 // ## People
 
@@ -33,9 +33,12 @@ pub fn student(db: State, user: User) -> Student {
   as_student(db, user) else fail calls.forbidden("Only students can do that.")
 }
 
+pub fn as_supervisor(db: State, user: User) -> Supervisor? {
+  if db.side_of(user.id) == :supervisor { Supervisor { id: user.id } } else { none }
+}
+
 pub fn supervisor(db: State, user: User) -> Supervisor {
-  if db.side_of(user.id) != :supervisor { fail calls.forbidden("Only supervisors can do that.") }
-  Supervisor { id: user.id }
+  as_supervisor(db, user) else fail calls.forbidden("Only supervisors can do that.")
 }
 
 // ## Rounds
@@ -98,12 +101,26 @@ pub fn project_to_change(db: State, me: Supervisor, id: Str) -> Project {
   saved
 }
 
+// ## Placements
+
+pub fn own_placement(db: State, me: Student) -> Placement? { db.placements.get(me.id) }
+
+pub fn students_on_own_project(db: State, me: Supervisor, project_id: Str) -> List<Text> {
+  _ = own_project(db, me, project_id)
+  db.placements.all_with_key(it => it.project, project_id).keys()
+}
+
 // ## Private rows
 // main.stet lists every function that can look inside one.
 
 pub fn own_choices(db: State, me: Student, round: Int) -> List<Text> {
   stored = db.choices.get((round, me.id)) else return []
   read_as_student(me, stored)?.ids else panic("a list is saved under its owner's id")
+}
+
+pub fn own_outcome(db: State, me: Student, round: Int) -> Outcome? {
+  stored = try db.outcomes.get((round, me.id))
+  copy read_as_student(me, stored)
 }
 
 pub fn own_ranking(db: State, me: Supervisor, round: Int) -> List<Text> {

@@ -13,16 +13,18 @@ pub data Listing {
   load: Int,
 }
 
-pub fn Listing.new(db: State, id: Str, project: Project) -> Listing {
+fn Listing.new(db: State, id: Str, project: Project) -> Listing {
   Listing {
     id,
     advert: project.advert,
     is_on_offer: db.is_on_offer(project),
     supervisor: account.name_of(db, project.supervisor_id),
-    supervisor_email: db.participants.get(project.supervisor_id)?.email,
+    supervisor_email: db.email_of(project.supervisor_id),
     load: db.load_of(project.round, project.supervisor_id),
   }
 }
+
+pub fn listing(db: State, id: Str) -> Listing { Listing(db, id, access.project(db, id)) }
 
 // The projects that are on offer in the latest round.
 export query list(user: User, db: State) -> List<Listing> {
@@ -32,5 +34,5 @@ export query list(user: User, db: State) -> List<Listing> {
 
 export query one(user: User, db: State, id: Text) -> Listing {
   access.check_in_school(db, user)
-  Listing(db, id, access.project(db, id))
+  listing(db, id)
 }

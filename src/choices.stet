@@ -15,7 +15,7 @@ export query mine(user: User, db: State) -> Choices? {
   ids = access.own_choices(db, me, round)
   Choices {
     may_change: db.is_open(round) and db.is_student_in(round, me.id),
-    listings: ids.map(id => Listing(db, id, access.project(db, id))),
+    listings: ids.map(id => catalog.listing(db, id)),
   }
 }
 

@@ -13,6 +13,10 @@ pub fn Round.new(number: Int, saved: state.Round) -> Round {
   Round { number, schedule: saved.schedule, closed_at: saved.closed_at }
 }
 
+pub fn newest_first(db: State) -> List<Round> {
+  db.rounds.all().reversed().map(row => Round(row.key(), row.value()))
+}
+
 export query latest(user: User, db: State) -> Round? {
   if not access.is_in_school(db, user) { return none }
   number = db.latest_round()

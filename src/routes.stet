@@ -6,6 +6,7 @@ import ./account_mail
 import ./catalog
 import ./choices
 import ./closing
+import ./home
 import ./people
 import ./profiles
 import ./projects
@@ -27,6 +28,7 @@ pub fn add(edit router: backend.Router) {
   catalog.add_routes(edit router)
   choices.add_routes(edit router)
   closing.add_routes(edit router)
+  home.add_routes(edit router)
   people.add_routes(edit router)
   profiles.add_routes(edit router)
   projects.add_routes(edit router)

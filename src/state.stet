@@ -106,6 +106,8 @@ pub fn State.side_of(self, user_id: Str) -> Side? {
   @participants.get(user_id)?.side
 }
 
+pub fn State.email_of(self, user_id: Str) -> Text? { @participants.get(user_id)?.email }
+
 // A student who was placed in an earlier round sits out the later ones.
 pub fn State.is_student_in(self, round: Int, user_id: Str) -> Bool {
   @side_of(user_id) == :student and (@placements.get(user_id)?.round else round) >= round

@@ -1,25 +1,44 @@
-// The first screen, which shows each person what they have to do next.
+// The first screen, which shows each person what they have to do next, or else their result.
 import ../../src/account
-import ../../src/rounds
+import ../../src/home { Overview }
 import ./layout { Shell }
 import ./round_status { RoundStatus }
+import ./student_result { StudentResultView }
+import ./supervisor_result { SupervisorResultView }
 
-view HomeScreen() at "/" in Shell {
+view HomeScreen(round: Int? = none) at "/" in Shell {
   live me = await Server.account.me()
-  live latest = await Server.rounds.latest()
+  live overview = await Server.home.overview(round)
 
   <main class="flow">
-    if @me.side is none and not @me.is_coordinator {
+    if @overview is some(overview) {
+      <RoundOverview overview={overview}/>
+    } else if @me.side is none and not @me.is_coordinator {
       <div class="empty">
         <h1>"You're nearly in"</h1>
         <p>
           "The coordinator has to let you in as a student or a supervisor. This page will change when they have."
         </p>
       </div>
-    } else if @latest is some(round) {
-      <hgroup><h1>{round.schedule.title}</h1><RoundStatus round={round}/></hgroup>
     } else {
       <p class="empty">"The coordinator hasn't opened a round yet."</p>
     }
   </main>
+}
+
+view RoundOverview(overview: Overview) {
+  <hgroup><h1>{overview.round.schedule.title}</h1><RoundStatus round={overview.round}/></hgroup>
+  match overview.standing {
+    :student_result(result) => <StudentResultView result={result}/>
+    :supervisor_result(result) => <SupervisorResultView result={result}/>
+    :absent => <p class="empty">"You aren't in this round."</p>
+  }
+  if not overview.other_rounds.is_empty() {
+    <nav class="row" aria-label="Other rounds">
+      <span class="muted">"Other rounds:"</span>
+      for other in overview.other_rounds {
+        <a href="/?round={other.number}">{other.schedule.title}</a>
+      }
+    </nav>
+  }
 }

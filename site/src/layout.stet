@@ -31,6 +31,9 @@ pub view Shell(children: view()) in Layout {
     <header>
       <a class="brand" href="/"><Icon name={icons.atom}/>"Thesis Match"</a>
       <nav>
+        if @me.side is not none {
+          <NavLink section=""><Icon name={icons.house}/>"Home"</NavLink>
+        }
         if @me.side is not none or @me.is_coordinator {
           <NavLink section="projects"><Icon name={icons.telescope}/>"Projects"</NavLink>
         }

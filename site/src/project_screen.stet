@@ -1,9 +1,9 @@
 // One project in full.
-import avatar { Avatar }
 import icons { Icon }
 import ../../src/catalog { Listing }
 import ./layout { Shell }
 import ./my_choices { ChooseButton }
+import ./parts { Contact }
 import ./project_tags { ProjectTags, students }
 import ../../src/choices
 
@@ -33,15 +33,7 @@ view ProjectScreen(id: Text) at "/projects/{id}" in Shell {
 
 view SupervisorCard(listing: Listing) {
   <aside class="card stack">
-    <div class="person">
-      <Avatar name={listing.supervisor}/>
-      <div>
-        <strong>{listing.supervisor}</strong>
-        if listing.supervisor_email is some(email) {
-          <small><a href="mailto:{email}">{email}</a></small>
-        }
-      </div>
-    </div>
+    <Contact name={listing.supervisor} email={listing.supervisor_email}/>
     <dl class="limits">
       <dt>"This project takes up to"</dt>
       <dd>{students(listing.advert.size)}</dd>

@@ -1,0 +1,52 @@
+// What a student and a supervisor are shown of a closed round.
+import extra/text_order
+import ./access { Student, Supervisor }
+import ./account
+import ./catalog { Listing }
+import ./matching/obstacles { Obstacle }
+import ./state { State }
+
+pub data MissedChoice { listing: Listing, obstacle: Obstacle }
+
+// `missed` is the top of the student's list, down to their place.
+pub data StudentResult { place: Listing?, missed: List<MissedChoice> }
+
+// Returns none if they weren't in that round, or it hasn't closed.
+pub fn for_student(db: State, me: Student, round: Int) -> StudentResult? {
+  outcome = try access.own_outcome(db, me, round)
+  StudentResult {
+    place: if access.own_placement(db, me) is some(placement) and placement.round == round {
+      catalog.listing(db, placement.project_id)
+    } else {
+      none
+    },
+    missed: outcome.missed.map(miss => MissedChoice {
+      listing: catalog.listing(db, miss.project_id),
+      obstacle: miss.obstacle,
+    }),
+  }
+}
+
+pub data Supervisee { key id: Text, name: Text, email: Text? }
+pub data FilledProject { key id: Text, title: Text, size: Int, students: List<Supervisee> }
+pub data SupervisorResult { load: Int, projects: List<FilledProject> }
+
+pub fn for_supervisor(db: State, me: Supervisor, round: Int) -> SupervisorResult {
+  offered = db.projects_of(round, me.id).filter(((_, project)) => not project.is_withdrawn)
+  SupervisorResult {
+    load: db.load_of(round, me.id),
+    projects: offered.map(((id, project)) => FilledProject {
+      id,
+      title: project.advert.title,
+      size: project.advert.size,
+      students: supervisees(db, access.students_on_own_project(db, me, id)),
+    }),
+  }
+}
+
+fn supervisees(db: State, ids: [Text]) -> List<Supervisee> {
+  var students =
+    ids.map(id => Supervisee { id, name: account.name_of(db, id), email: db.email_of(id) })
+  text_order.sort_by(edit students, student => student.name)
+  students
+}

@@ -1,0 +1,157 @@
+import calls
+import tasks
+import test_tabs { BrowserTab, css }
+import server/scenarios { TestClient, becomes_true, kill, start }
+import ./closing { close_round }
+import ./main { play }
+import ./people { invited }
+import ./rounds { latest_round, schedule }
+import ./school { advertised_school, lists, ranked_school, School }
+import ./home
+import ./choices
+
+with scenarios
+
+fn result_of(student: TestClient) -> StudentResult {
+  standing = student.send(Server.home.overview(none))?.standing
+  some(:student_result(found)) = standing else panic("they have no result")
+  found
+}
+
+fn places(school: School) -> List<Text> {
+  ["ann", "bo", "cy", "di", "ed"].map(
+    name => "{result_of(school.people[name]).place?.advert.title else "none"}"
+  )
+}
+
+const expected_places: List<Text> = ["Radium", "X-rays", "Atoms", "none", "none"]
+
+fn reasons(tab: BrowserTab) -> List<Text> { tab.texts(css(".missed .reason")) }
+
+test "each student sees their place, and what blocked each higher choice" with test_tabs {
+  play(() => {
+    school = ranked_school()
+    close_round(school.coordinator)
+
+    ann = school.people["ann"].open_tab("/")
+    expect ann.texts(css(".result h2")) == ["Radium"] and ann.is_visible("Your 1st choice")
+    expect reasons(ann).is_empty()
+
+    cy = school.people["cy"].open_tab("/")
+    expect cy.texts(css(".result h2")) == ["Atoms"] and cy.is_visible("Your 4th choice")
+    expect cy.texts(css(".result .person strong")) == ["bohr"]
+    expect cy.texts(css(".missed h3")) == ["Ether", "X-rays", "Radium"]
+    expect cy.texts(css(".missed .badge")) == ["Withdrawn", "Supervisor's load", "Project's size"]
+    expect reasons(cy) == [
+      "It was withdrawn before the round closed.",
+      "The project had room, but curie takes 2 students in all, and that load was filled.",
+      "Its only place went to another student.",
+    ]
+  })
+}
+
+test "a student who has no place is told why" with test_tabs {
+  play(() => {
+    school = ranked_school()
+    close_round(school.coordinator)
+
+    di = school.people["di"].open_tab("/")
+    expect di.is_visible("You weren't placed in this round")
+    expect di.texts(css(".missed .badge")) == ["No offer", "Supervisor's load"]
+    expect school.people["ed"].open_tab("/").has_text(css(".result"), "Your list was empty")
+    expect invited("flo", :student).0.open_tab("/").is_visible("You aren't in this round.")
+  })
+}
+
+test "a supervisor sees their own students as soon as the round closes" with test_tabs {
+  play(() => {
+    school = ranked_school()
+    curie = school.people["curie"].open_tab("/")
+    close_round(school.coordinator)
+    expect becomes_true(15s, () => curie.is_visible("You have 2 students"))
+    expect curie.texts(css(".filled h3")) == ["Radium", "X-rays"]
+    expect curie.texts(css(".filled .seats")) == ["1 of 1", "1 of 2"]
+    expect curie.texts(css(".filled .person strong")) == ["ann", "bo"]
+
+    bohr = school.people["bohr"].open_tab("/")
+    expect bohr.texts(css(".result .seats")) == ["1 of 3"]
+      and bohr.texts(css(".filled h3")) == ["Atoms"]
+  })
+}
+
+test "the places are the same if the lists arrive in reverse, or all at once" {
+  play(() => {
+    school = advertised_school()
+    if each(false, true) {
+      for (author, list) in lists.reversed() { school.hand_in(author, list) }
+    } else {
+      _ = tasks.map_index(lists.size, i => school.hand_in(lists[i].0, lists[i].1))
+    }
+
+    school.withdraw_ether()
+    close_round(school.coordinator)
+    expect places(school) == expected_places
+  })
+}
+
+test "a change that races the closing is either counted or refused" {
+  play(() => {
+    school = ranked_school()
+    closing = Server.closing.close(calls.Seen.of(latest_round(school.coordinator)))
+    removing = Server.choices.change(:remove(school.ids["Radium"]))
+    simulate(only: [], () => {
+      replies = tasks.map_index(3, i => {
+        if i == 1 {
+          school.people["ann"].post_call(removing)
+        } else {
+          school.coordinator.post_call(closing)
+        }
+      })
+
+      expect (replies[0].status() == 200) != (replies[2].status() == 200)
+      without_ann: List<Text> = ["none", "Radium", "X-rays", "none", "none"]
+      expect places(school)
+        == if replies[1].status() == 200 { without_ann } else { expected_places }
+    })
+  })
+}
+
+test "a round closes once and in full, even if the server crashes or its disk fails" {
+  set_time_limit(3m)
+  play(() => {
+    school = ranked_school()
+    closing = Server.closing.close(calls.Seen.of(latest_round(school.coordinator)))
+    same_call = school.coordinator.with_header("idempotency-key", "closing")
+    _ = simulate(() => same_call.post_call(closing))
+    same_call.send(closing)
+    kill()
+    start([])
+    expect places(school) == expected_places
+  })
+}
+
+test "those who have left are left out, and their places go to others" {
+  play(() => {
+    school = ranked_school()
+    school.coordinator.send(Server.people.set_side(school.ids["ann"], none))
+    school.coordinator.send(Server.people.set_disabled(school.ids["bohr"], true))
+    close_round(school.coordinator)
+    expect result_of(school.people["bo"]).place?.advert.title == "Radium"
+    expect result_of(school.people["di"]).missed.map(it => it.obstacle)
+      == [:withdrawn, :supervisor_full]
+  })
+}
+
+test "results can still be read when the next round opens" with test_tabs {
+  play(() => {
+    school = ranked_school()
+    close_round(school.coordinator)
+    school.coordinator.send(Server.rounds.open(schedule(title: "Second chance")))
+    expect school.people["bo"].open_tab("/").texts(css(".result h2")) == ["X-rays"]
+
+    di = school.people["di"].open_tab("/")
+    expect di.texts(css("h1")) == ["Second chance"]
+    di.click("Spring theses")
+    expect di.texts(css(".missed h3")) == ["Atoms", "X-rays"]
+  })
+}

@@ -1,0 +1,65 @@
+// A small school whose result has been worked out by hand, for the tests to share.
+//
+//   Supervisor  Load  Projects                       Ranking
+//   curie       2     Radium (1 place), X-rays (2)   ann, bo, cy, di
+//   bohr        3     Atoms (2), Ether (withdrawn)   cy, bo
+//
+//   Student  List                          Result
+//   ann      Radium                        Radium
+//   bo       Radium, X-rays, Atoms         X-rays, since Radium is full
+//   cy       Ether, X-rays, Radium, Atoms  Atoms, since curie is full
+//   di       Atoms, X-rays                 none, since bohr left them off
+//   ed       none                          none
+import server/scenarios { TestClient }
+import ./choices { choose }
+import ./people { invited }
+import ./projects { advertise, choose_load }
+import ./rankings { rank }
+import ./rounds { opened }
+
+pub data School { coordinator: TestClient, people: Map<Text, TestClient>, ids: Map<Text, Text> }
+
+// The round is open and has its projects, but there are no lists yet.
+pub fn advertised_school() -> School {
+  var school = School { coordinator: opened(), people: Map(), ids: Map() }
+  for name in ["curie", "bohr", "ed", "di", "cy", "bo", "ann"] {
+    (client, id) = invited(name, if name is "curie" | "bohr" { :supervisor } else { :student })
+    school.people[name] = client
+    school.ids[name] = id
+  }
+
+  (curie, bohr) = (copy school.people["curie"], copy school.people["bohr"])
+  school.ids["Radium"] = advertise(curie, "Radium")
+  school.ids["X-rays"] = advertise(curie, "X-rays", size: 2)
+  school.ids["Atoms"] = advertise(bohr, "Atoms", size: 2)
+  school.ids["Ether"] = advertise(bohr, "Ether")
+  choose_load(curie, 2)
+  choose_load(bohr, 3)
+  school
+}
+
+pub const lists: List<(Text, List<Text>)> = [
+  ("curie", ["ann", "bo", "cy", "di"]),
+  ("bohr", ["cy", "bo"]),
+  ("ann", ["Radium"]),
+  ("bo", ["Radium", "X-rays", "Atoms"]),
+  ("cy", ["Ether", "X-rays", "Radium", "Atoms"]),
+  ("di", ["Atoms", "X-rays"]),
+]
+
+pub fn School.hand_in(self, author: Str, list: [Text]) {
+  ids = list.map(name => @ids[name])
+  if author is "curie" | "bohr" { rank(@people[author], ids) } else { choose(@people[author], ids) }
+}
+
+pub fn School.withdraw_ether(self) {
+  @people["bohr"].send(Server.projects.set_withdrawn(@ids["Ether"], true))
+}
+
+// The round is ready to be closed.
+pub fn ranked_school() -> School {
+  school = advertised_school()
+  for (author, list) in lists { school.hand_in(author, list) }
+  school.withdraw_ether()
+  school
+}
