@@ -72,3 +72,13 @@ aside .ranked { max-height: calc(100dvh - 20rem); overflow-y: auto }
 .dots { display: inline-flex; flex-wrap: wrap; gap: 0.1875rem }
 .dots i { width: 0.75rem; height: 0.75rem; border: 1.5px solid var(--primary-text); border-radius: 50% }
 .dots .taken { background: var(--primary-text) }
+
+.roomy { --gap: 2.5rem }
+.roomy > * { --gap: 1rem }
+.tick { display: grid; flex: none; place-items: center; width: 1.625rem; height: 1.625rem; border: 1.5px dashed var(--input); border-radius: 50% }
+.tick.done { border: 0; background: var(--primary); color: var(--primary-foreground) }
+.tick svg { width: 1rem; height: 1rem }
+.how { display: grid; grid-template-columns: repeat(auto-fit, minmax(11rem, 1fr)); gap: 1.25rem; padding: 0; list-style: none; counter-reset: step; font-size: 0.875rem; color: var(--muted-foreground) }
+.how li { margin: 0; counter-increment: step }
+.how li::before { content: counter(step); display: block; font: 1.75rem/1.2 var(--font-heading); color: var(--primary-text) }
+.how strong { display: block; color: var(--foreground) }

@@ -2,21 +2,22 @@
 import calls
 import server/backend { User }
 import ../share/ordering { Change }
-import ./access
+import ./access { Student }
 import ./catalog { Listing }
 import ./state { State }
 
 pub data Choices { may_change: Bool, listings: List<Listing> }
 
-// The list for the latest round, or none for someone who isn't a student.
-export query mine(user: User, db: State) -> Choices? {
-  me = try access.as_student(db, user)
-  round = db.latest_round()
-  ids = access.own_choices(db, me, round)
+pub fn Choices.new(db: State, me: Student, round: Int) -> Choices {
   Choices {
     may_change: db.is_open(round) and db.is_student_in(round, me.id),
-    listings: ids.map(id => catalog.listing(db, id)),
+    listings: access.own_choices(db, me, round).map(id => catalog.listing(db, id)),
   }
+}
+
+// The list for the latest round, or none for someone who isn't a student.
+export query mine(user: User, db: State) -> Choices? {
+  Choices(db, try access.as_student(db, user), db.latest_round())
 }
 
 export mutation change(user: User, edit db: State, step: Change) {

@@ -1,12 +1,29 @@
 // Where someone stands in a round, for their first screen.
 import calls
 import server/backend { User }
-import ./access
+import ./access { Student, Supervisor }
+import ./choices { Choices }
+import ./profiles { Profile, profile_of }
 import ./results { StudentResult, SupervisorResult }
 import ./rounds { Round }
 import ./state { State }
 
-pub type Standing = student_result(StudentResult) | supervisor_result(SupervisorResult) | absent
+pub data StudentProgress { has_profile: Bool, choices: Choices, projects_on_offer: Int }
+
+pub data SupervisorProgress {
+  projects: Int,
+  load: Int,
+  has_set_load: Bool,
+  ranked: Int,
+  students: Int,
+}
+
+pub type Standing =
+  | choosing(StudentProgress)
+  | offering(SupervisorProgress)
+  | student_result(StudentResult)
+  | supervisor_result(SupervisorResult)
+  | absent
 
 pub data Overview { round: Round, standing: Standing, other_rounds: List<Round> }
 
@@ -28,11 +45,31 @@ fn usual_round(db: State, user: User) -> Int {
 }
 
 fn standing_in(db: State, user: User, round: Int) -> Standing {
-  if db.is_open(round) { return :absent }
-  if access.as_supervisor(db, user) is some(supervisor) {
-    return :supervisor_result(results.for_supervisor(db, supervisor, round))
+  if access.as_student(db, user) is some(me) { return student_standing(db, me, round) }
+  if access.as_supervisor(db, user) is some(me) { return supervisor_standing(db, me, round) }
+  :absent
+}
+
+fn student_standing(db: State, me: Student, round: Int) -> Standing {
+  if results.for_student(db, me, round) is some(result) { return :student_result(result) }
+  if not db.is_open(round) or not db.is_student_in(round, me.id) { return :absent }
+  :choosing(StudentProgress {
+    has_profile: profile_of(db, me.id) != Profile {},
+    choices: Choices(db, me, round),
+    projects_on_offer: db.projects_on_offer(round).size,
+  })
+}
+
+fn supervisor_standing(db: State, me: Supervisor, round: Int) -> Standing {
+  if not db.is_open(round) {
+    return :supervisor_result(results.for_supervisor(db, me, round))
   }
 
-  student = access.as_student(db, user) else return :absent
-  :student_result(results.for_student(db, student, round) else return :absent)
+  :offering(SupervisorProgress {
+    projects: db.offered_by(round, me.id).size,
+    load: db.load_of(round, me.id),
+    has_set_load: db.loads.has((round, me.id)),
+    ranked: access.own_ranking(db, me, round).count(id => db.is_student_in(round, id)),
+    students: db.students_in(round).size,
+  })
 }

@@ -32,10 +32,9 @@ pub data FilledProject { key id: Text, title: Text, size: Int, students: List<Su
 pub data SupervisorResult { load: Int, projects: List<FilledProject> }
 
 pub fn for_supervisor(db: State, me: Supervisor, round: Int) -> SupervisorResult {
-  offered = db.projects_of(round, me.id).filter(((_, project)) => not project.is_withdrawn)
   SupervisorResult {
     load: db.load_of(round, me.id),
-    projects: offered.map(((id, project)) => FilledProject {
+    projects: db.offered_by(round, me.id).map(((id, project)) => FilledProject {
       id,
       title: project.advert.title,
       size: project.advert.size,

@@ -136,6 +136,10 @@ pub fn State.projects_of(self, round: Int, supervisor_id: Str) -> List<(Text, Pr
   @projects_in(round).filter(((_, project)) => project.supervisor_id == supervisor_id)
 }
 
+pub fn State.offered_by(self, round: Int, supervisor_id: Str) -> List<(Text, Project)> {
+  @projects_of(round, supervisor_id).filter(((_, project)) => not project.is_withdrawn)
+}
+
 pub fn State.is_on_offer(self, project: Project) -> Bool {
   not project.is_withdrawn and @side_of(project.supervisor_id) == :supervisor
 }

@@ -1,7 +1,9 @@
 // The first screen, which shows each person what they have to do next, or else their result.
+import router
 import ../../src/account
 import ../../src/home { Overview }
 import ./layout { Shell }
+import ./next_steps { StudentSteps, SupervisorSteps }
 import ./round_status { RoundStatus }
 import ./student_result { StudentResultView }
 import ./supervisor_result { SupervisorResultView }
@@ -9,6 +11,10 @@ import ./supervisor_result { SupervisorResultView }
 view HomeScreen(round: Int? = none) at "/" in Shell {
   live me = await Server.account.me()
   live overview = await Server.home.overview(round)
+
+  task go_to_round {
+    if @me.is_coordinator and @me.side is none { router.replace("/round") }
+  }
 
   <main class="flow">
     if @overview is some(overview) {
@@ -29,6 +35,8 @@ view HomeScreen(round: Int? = none) at "/" in Shell {
 view RoundOverview(overview: Overview) {
   <hgroup><h1>{overview.round.schedule.title}</h1><RoundStatus round={overview.round}/></hgroup>
   match overview.standing {
+    :choosing(progress) => <StudentSteps progress={progress}/>
+    :offering(progress) => <SupervisorSteps progress={progress}/>
     :student_result(result) => <StudentResultView result={result}/>
     :supervisor_result(result) => <SupervisorResultView result={result}/>
     :absent => <p class="empty">"You aren't in this round."</p>

@@ -1,0 +1,94 @@
+// What a student or a supervisor still has to do while the round is open.
+import icons { Icon }
+import ../../src/home { StudentProgress, SupervisorProgress }
+import ./my_choices { MyChoices }
+import ./project_tags { students }
+
+pub view StudentSteps(progress: StudentProgress) {
+  live listed = progress.choices.listings.count(listing => listing.is_on_offer)
+
+  <div class="with-aside">
+    <div class="stack roomy">
+      <ol class="list steps">
+        <Step
+          title="Introduce yourself"
+          is_done={progress.has_profile}
+          link="Edit profile"
+          href="/profile"
+        >
+          "Supervisors read your profile when they rank students."
+        </Step>
+        <Step
+          title="Rank the projects that you'd take"
+          is_done={@listed > 0}
+          link="Browse projects"
+          href="/projects"
+        >
+          "You've listed {@listed} of the {progress.projects_on_offer} on offer. Popular ones fill up, so list several, with more than one supervisor."
+        </Step>
+      </ol>
+      <HowItWorks/>
+    </div>
+    <aside><MyChoices choices={progress.choices}/></aside>
+  </div>
+}
+
+pub view SupervisorSteps(progress: SupervisorProgress) {
+  <ol class="list steps">
+    <Step
+      title="Advertise your projects"
+      is_done={progress.projects > 0}
+      link="Edit projects"
+      href="/my-projects"
+    >
+      "You have {progress.projects.with_noun("project", "projects")} on offer."
+    </Step>
+    <Step title="Set your load" is_done={progress.has_set_load} link="Set load" href="/my-projects">
+      "You'll get at most {students(progress.load)}, over all of your projects."
+    </Step>
+    <Step
+      title="Rank the students"
+      is_done={progress.ranked > 0}
+      link="Rank students"
+      href="/students"
+    >
+      "You've ranked {progress.ranked} of {progress.students}. Only those can be placed with you."
+    </Step>
+  </ol>
+  <HowItWorks/>
+}
+
+view Step(title: Str, is_done: Bool, link: Str, href: Href, children: view()) {
+  <li>
+    <span
+      class="tick"
+      class.done={is_done}
+      role="img"
+      aria-label={if is_done { "Done" } else { "To do" }}
+    >
+      if is_done { <Icon name={icons.check}/> }
+    </span>
+    <div class="summary"><h3>{title}</h3><p class="muted">children()</p></div>
+    <a class="button" href={href}>{link}</a>
+  </li>
+}
+
+pub view HowItWorks() {
+  <div class="stack">
+    <h2>"How places are assigned"</h2>
+    <ol class="how">
+      <li>
+        <strong>"Students apply down their lists."</strong>
+        "This happens by itself when the round closes, so it makes no difference who was first."
+      </li>
+      <li>
+        <strong>"Places are held, not given."</strong>
+        "If a project or its supervisor is over the limit, the lowest ranked student is let go."
+      </li>
+      <li>
+        <strong>"Whoever is displaced moves on."</strong>
+        "They apply to their next choice. When nobody is left to apply, the places are final."
+      </li>
+    </ol>
+  </div>
+}
