@@ -66,7 +66,8 @@ fn set_up_users(name: Str) -> Customer {
     people: [supervisor, student],
     staff: [copy admin],  // They may see every user's data.
     staff_only: [
-      "/_calls/people/*", "/_calls/closing/*", "/_calls/rounds/open", "/_calls/rounds/reschedule",
+      "/_calls/people/*", "/_calls/closing/*", "/_calls/progress/*", "/_calls/rounds/open",
+      "/_calls/rounds/reschedule",
     ],
     refused: [(signed_out, "/_calls/account/me")],
     leavers: [(leaver, admin.new_call(Server.people.set_disabled(leaver_id, true)))],

@@ -9,6 +9,7 @@ import ./closing
 import ./home
 import ./people
 import ./profiles
+import ./progress
 import ./projects
 import ./rankings
 import ./reset
@@ -31,6 +32,7 @@ pub fn add(edit router: backend.Router) {
   home.add_routes(edit router)
   people.add_routes(edit router)
   profiles.add_routes(edit router)
+  progress.add_routes(edit router)
   projects.add_routes(edit router)
   rankings.add_routes(edit router)
   reset.add_routes(edit router)

@@ -56,7 +56,7 @@ view PeopleScreen() at "/people" in Shell {
   </main>
 }
 
-fn is_waiting(person: Person) -> Bool {
+pub fn is_waiting(person: Person) -> Bool {
   person.side is none and person.role is :member and not person.is_disabled
 }
 

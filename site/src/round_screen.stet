@@ -1,20 +1,23 @@
 // Where a coordinator runs the round.
-import calls
-import widgets/dialog
-import ../../src/closing
+import ../../src/people
+import ../../src/progress
 import ../../src/rounds { Round }
 import ./layout { Shell }
+import ./open_round { OpenRound }
+import ./people_screen { is_waiting }
 import ./round_status { RoundStatus }
-import ./schedule_forms { OpenRoundForm, ScheduleDialog }
+import ./schedule_forms { OpenRoundForm }
 
 view RoundScreen() at "/round" in Shell {
   live latest = await Server.rounds.latest()
+  live progress = await Server.progress.latest()
+  live everyone = await Server.people.list()
 
   <title>"Round"</title>
   <main class="flow">
     if @latest is some(round) {
       if round.closed_at is none {
-        <OpenRound round={round}/>
+        <OpenRound round={round} progress={@progress} waiting={@everyone.count(is_waiting)}/>
       } else {
         <ClosedRound round={round}/>
       }
@@ -28,33 +31,6 @@ view RoundScreen() at "/round" in Shell {
       <OpenRoundForm/>
     }
   </main>
-}
-
-view OpenRound(round: Round) {
-  live decision = calls.deciding_on(round)
-  var is_editing = false
-
-  action close() {
-    skip if running
-
-    detail = "Every list is locked, and everyone sees their result at once. This can't be undone."
-    if await dialog.confirm(
-      "Close {round.schedule.title}?",
-      detail,
-      accept: "Close and assign places",
-    ) {
-      await Server.closing.close(@decision.seen)
-    }
-  }
-
-  <header>
-    <hgroup><h1>{round.schedule.title}</h1><RoundStatus round={round}/></hgroup>
-    <button on.click={@is_editing = true}>"Change title or date"</button>
-    <button class="primary" on.click={close()}>"Close the round"</button>
-  </header>
-  if @is_editing {
-    <ScheduleDialog round={round} on.close={@is_editing = false}/>
-  }
 }
 
 view ClosedRound(round: Round) {

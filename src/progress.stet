@@ -1,0 +1,49 @@
+// How far everyone has got in the open round, for the coordinator. It shows who has made a list,
+// but nothing of what's on one.
+import fields
+import server/backend { Staff }
+import ./account
+import ./state { State }
+
+pub data StudentRow { key id: Text, name: Text, email: Text?, has_list: Bool }
+
+// `places` is the most students that they can get, given both their load and their projects' sizes.
+pub data SupervisorRow {
+  key id: Text,
+  name: Text,
+  projects: Int,
+  load: Int,
+  places: Int,
+  has_ranking: Bool,
+}
+
+pub StudentRow is fields.Fields
+pub SupervisorRow is fields.Fields
+
+pub data Progress { students: List<StudentRow>, supervisors: List<SupervisorRow> }
+
+export query latest(_staff: Staff, db: State) -> Progress {
+  round = db.latest_round()
+  supervisor_ids = db.participants.all().keys().filter(id => db.side_of(id) == :supervisor)
+  Progress {
+    students: db.students_in(round).map(id => StudentRow {
+      id,
+      name: account.name_of(db, id),
+      email: db.email_of(id),
+      has_list: db.choices.has((round, id)),
+    }),
+    supervisors: supervisor_ids.map(id => supervisor_row(db, round, id)),
+  }
+}
+
+fn supervisor_row(db: State, round: Int, id: Str) -> SupervisorRow {
+  (offered, load) = (db.offered_by(round, id), db.load_of(round, id))
+  SupervisorRow {
+    id,
+    name: account.name_of(db, id),
+    projects: offered.size,
+    load,
+    places: min(load, offered.sum(((_, project)) => Int(project.advert.size))),
+    has_ranking: db.rankings.has((round, id)),
+  }
+}
