@@ -48,7 +48,6 @@ textarea.tall { min-height: 10rem }
 .limits dt { color: var(--muted-foreground) }
 .limits dd { font-weight: 600; text-align: end }
 
-.ranking h2 { font-size: 1.25rem }
 aside .ranked { max-height: calc(100dvh - 20rem); overflow-y: auto }
 .ranked.fixed { display: grid; gap: 0.75rem; padding: 0; list-style: none }
 .ranked.fixed > li { display: flex; align-items: center; gap: 0.75rem }
@@ -62,7 +61,6 @@ aside .ranked { max-height: calc(100dvh - 20rem); overflow-y: auto }
 .more { justify-self: start; font-size: 0.875rem }
 
 .result { padding: clamp(1.25rem, 4vw, 2.25rem) }
-.result h2 { font-size: clamp(1.375rem, 3vw, 1.875rem); line-height: 1.2 }
 .result.placed { border-color: color-mix(in oklab, var(--primary) 35%, var(--border)); background: linear-gradient(120deg, color-mix(in oklab, var(--primary) 12%, var(--card)), var(--card) 75%) }
 .eyebrow { font-size: 0.8125rem; font-weight: 600; letter-spacing: 0.06em; text-transform: uppercase; color: var(--primary-text) }
 .missed .rank { background: var(--muted); color: var(--muted-foreground) }
@@ -82,3 +80,13 @@ aside .ranked { max-height: calc(100dvh - 20rem); overflow-y: auto }
 .how li { margin: 0; counter-increment: step }
 .how li::before { content: counter(step); display: block; font: 1.75rem/1.2 var(--font-heading); color: var(--primary-text) }
 .how strong { display: block; color: var(--foreground) }
+
+.card h2 { font-size: 1.25rem }
+.card.result h2 { font-size: clamp(1.375rem, 3vw, 1.875rem); line-height: 1.2 }
+.bars, .loads { display: grid; gap: 0.625rem; padding: 0; font-size: 0.875rem }
+.bars > div { display: grid; grid-template-columns: 5.5rem 1fr; align-items: center }
+.bars dd { display: grid; grid-template-columns: 1fr 2rem; align-items: center; text-align: end; font-weight: 600 }
+.bars span { overflow: hidden; border-radius: 0.25rem; background: var(--muted) }
+.bars i { display: block; height: 1rem; background: var(--primary) }
+.bars .unplaced i { background: var(--warning) }
+.loads li { display: flex; justify-content: space-between; gap: 1rem; margin: 0 }

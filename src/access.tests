@@ -16,7 +16,6 @@ test "each route keeps users apart" with scenarios {
   access_test.run(play_in_open_round, set_up_users, [
     :shared("/_calls/account/join"),
     :shared("/_calls/reset/*"),
-    :shared("/_calls/rounds/latest"),
     :shared("/_calls/catalog/*"),
     :shared_input("POST /_calls/choices/change", "add"),
     :shared_input("POST /_calls/rankings/change", "add"),
@@ -66,8 +65,8 @@ fn set_up_users(name: Str) -> Customer {
     people: [supervisor, student],
     staff: [copy admin],  // They may see every user's data.
     staff_only: [
-      "/_calls/people/*", "/_calls/closing/*", "/_calls/progress/*", "/_calls/rounds/open",
-      "/_calls/rounds/reschedule",
+      "/_calls/people/*", "/_calls/closing/*", "/_calls/progress/*", "/_calls/rounds/*",
+      "/_calls/report/*", "/rounds/*",
     ],
     refused: [(signed_out, "/_calls/account/me")],
     leavers: [(leaver, admin.new_call(Server.people.set_disabled(leaver_id, true)))],

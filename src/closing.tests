@@ -30,8 +30,8 @@ test "a coordinator closes the round, once they've confirmed it" with test_tabs 
 test "only a coordinator closes a round, and not if its date was moved since they looked" {
   play(() => {
     (coordinator, (curie, _)) = (opened(), invited("curie", :supervisor))
-    expect close_round(curie) fails e and e.kind is :forbidden
     closing = Server.closing.close(Seen.of(latest_round(coordinator)))
+    expect curie.send(closing) fails e and e.kind is :forbidden
     later = Edit.of(schedule(), schedule(due: "2027-04-01"))
     _ = coordinator.send(Server.rounds.reschedule(1, later))
     expect coordinator.send(closing) fails e and e.code == "changed_elsewhere"

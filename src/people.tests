@@ -5,6 +5,7 @@ import ./main { play }
 import ./people
 import ./reset
 import ./rounds { opened }
+import ./home
 
 // Returns someone whom the coordinator has invited, and their account's id.
 pub fn invited(name: Str, side: Side? = none) -> (TestClient, Text) {
@@ -48,7 +49,7 @@ test "someone who joins sees nothing until they're let in" with scenarios, test_
   play(() => {
     (coordinator, ann) = (opened(), joined("ann"))
     tab = ann.open_tab("/")
-    expect tab.is_visible("You're nearly in") and ann.send(Server.rounds.latest()) is none
+    expect tab.is_visible("You're nearly in") and ann.send(Server.home.overview(none)) is none
     letting_in = Server.people.set_side(id_of(coordinator, "ann"), :supervisor)
     expect ann.send(letting_in) fails e and e.kind is :forbidden
 

@@ -1,7 +1,7 @@
 // A round is one run of the matching. A coordinator opens it, and says when lists are due.
 import calls { Edit }
 import time
-import server/backend { Now, Staff, User }
+import server/backend { Now, Staff }
 import ./access
 import ./state { State }
 
@@ -17,11 +17,7 @@ pub fn newest_first(db: State) -> List<Round> {
   db.rounds.all().reversed().map(row => Round(row.key(), row.value()))
 }
 
-export query latest(user: User, db: State) -> Round? {
-  if not access.is_in_school(db, user) { return none }
-  number = db.latest_round()
-  Round(number, try db.rounds.get(number))
-}
+export query list(_staff: Staff, db: State) -> List<Round> { newest_first(db) }
 
 export mutation open(_staff: Staff, edit db: State, now: Now, schedule: Schedule) {
   if db.is_open(db.latest_round()) { fail calls.invalid("A round is already open.") }

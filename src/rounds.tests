@@ -16,9 +16,7 @@ pub fn opened() -> TestClient {
   coordinator
 }
 
-pub fn latest_round(someone: TestClient) -> Round {
-  someone.send(Server.rounds.latest()) else panic("no round has been opened")
-}
+pub fn latest_round(coordinator: TestClient) -> Round { coordinator.send(Server.rounds.list())[0] }
 
 test "a coordinator opens a round, and moves its date" with test_tabs {
   play(() => {

@@ -12,6 +12,7 @@ import ./profiles
 import ./progress
 import ./projects
 import ./rankings
+import ./report
 import ./reset
 import ./rounds
 import ./state { database }
@@ -35,6 +36,8 @@ pub fn add(edit router: backend.Router) {
   progress.add_routes(edit router)
   projects.add_routes(edit router)
   rankings.add_routes(edit router)
+  report.add_routes(edit router)
+  report.add_download(edit router)
   reset.add_routes(edit router)
   rounds.add_routes(edit router)
   backend.add_sign_out(edit router, database)

@@ -10,6 +10,7 @@ import ./my_projects_screen
 import ./people_screen
 import ./profile_screen
 import ./project_screen
+import ./report_screen
 import ./reset_screens
 import ./round_screen
 import ./sign_in { SignInForm }

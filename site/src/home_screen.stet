@@ -4,7 +4,7 @@ import ../../src/account
 import ../../src/home { Overview }
 import ./layout { Shell }
 import ./next_steps { StudentSteps, SupervisorSteps }
-import ./round_status { RoundStatus }
+import ./round_status { OtherRounds, RoundStatus }
 import ./student_result { StudentResultView }
 import ./supervisor_result { SupervisorResultView }
 
@@ -41,12 +41,9 @@ view RoundOverview(overview: Overview) {
     :supervisor_result(result) => <SupervisorResultView result={result}/>
     :absent => <p class="empty">"You aren't in this round."</p>
   }
-  if not overview.other_rounds.is_empty() {
-    <nav class="row" aria-label="Other rounds">
-      <span class="muted">"Other rounds:"</span>
-      for other in overview.other_rounds {
-        <a href="/?round={other.number}">{other.schedule.title}</a>
-      }
-    </nav>
-  }
+  <OtherRounds rounds={overview.other_rounds}>
+    view link(other) {
+      <a href="/?round={other.number}">{other.schedule.title}</a>
+    }
+  </OtherRounds>
 }

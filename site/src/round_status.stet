@@ -19,3 +19,12 @@ pub view RoundStatus(round: Round) {
     }
   </p>
 }
+
+pub view OtherRounds(rounds: List<Round>, link: view(Round)) {
+  if not rounds.is_empty() {
+    <nav class="row" aria-label="Other rounds">
+      <span class="muted">"Other rounds:"</span>
+      for other in rounds { link(other) }
+    </nav>
+  }
+}

@@ -1,11 +1,17 @@
 // The forms in which a coordinator opens a round, and changes its title or its date.
 import editing { Draft }
+import router
 import widgets/dialog
 import ../../src/rounds { Round }
 import ./layout { Field }
 
 pub view OpenRoundForm() {
-  <form class="card" on.submit={await Server.rounds.open(form)}>
+  <form
+    on.submit={
+      await Server.rounds.open(form)
+      router.replace("/round")
+    }
+  >
     <div class="columns">
       <Field label="Title" name="title" placeholder="Master's theses, autumn" required/>
       <Field label="Lists are due" name="due" type="date" required/>
@@ -13,6 +19,18 @@ pub view OpenRoundForm() {
     <p class="muted">"The date is a reminder. Lists can be changed until you close the round."</p>
     <footer><button class="primary">"Open the round"</button></footer>
   </form>
+}
+
+pub view NextRoundDialog(on.close) {
+  <dialog.Dialog aria-label="The next round" on.close={on.close()}>
+    <div class="stack">
+      <h2>"The next round"</h2>
+      <p>
+        "Open one for next year, or for the students who weren't placed. Those who have a place keep it, and sit out. Projects, loads and lists start empty."
+      </p>
+      <OpenRoundForm/>
+    </div>
+  </dialog.Dialog>
 }
 
 pub view ScheduleDialog(round: Round, on.close) {
