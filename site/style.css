@@ -90,3 +90,4 @@ aside .ranked { max-height: calc(100dvh - 20rem); overflow-y: auto }
 .bars i { display: block; height: 1rem; background: var(--primary) }
 .bars .unplaced i { background: var(--warning) }
 .loads li { display: flex; justify-content: space-between; gap: 1rem; margin: 0 }
+.note { margin: 0.25rem 0 0; padding: 0.5rem 0.75rem; border-inline-start: 3px solid var(--primary); border-radius: 0 var(--radius) var(--radius) 0; background: var(--muted); color: inherit; font-size: 0.875rem; font-style: normal; white-space: pre-line }

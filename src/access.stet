@@ -4,7 +4,7 @@ import calls
 import server/backend { User }
 import server/private_rows { Private }
 import ./roles
-import ./state { Outcome, Placement, Project, Round, State }
+import ./state { NoteText, Outcome, Placement, Project, Round, State }
 
 // ## People
 
@@ -99,6 +99,18 @@ pub fn project_to_change(db: State, me: Supervisor, id: Str) -> Project {
   saved = own_project(db, me, id)
   check_open(db, saved.round)
   saved
+}
+
+// ## Notes
+
+pub fn own_note(db: State, me: Student, project_id: Str) -> NoteText {
+  db.notes.get((project_id, me.id)) else ""
+}
+
+// Each note comes with its author's id.
+pub fn notes_on_own_project(db: State, me: Supervisor, project_id: Str) -> List<(Text, Text)> {
+  _ = own_project(db, me, project_id)
+  db.notes.all().under(project_id).map(row => (row.key().1, Text(row.value())))
 }
 
 // ## Placements

@@ -18,6 +18,7 @@ test "each route keeps users apart" with scenarios {
     :shared("/_calls/reset/*"),
     :shared("/_calls/catalog/*"),
     :shared_input("POST /_calls/choices/change", "add"),
+    :shared_input("POST /_calls/notes/*", "project_id"),
     :shared_input("POST /_calls/rankings/change", "add"),
     :shared_reply("POST /_calls/rankings/mine"),  // Supervisors see every student.
     :shared_reply("POST /_calls/home/overview"),  // It counts the students and the projects.

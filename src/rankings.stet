@@ -2,12 +2,13 @@
 import calls
 import server/backend { User }
 import ../share/ordering { Change }
-import ./access
+import ./access { Supervisor }
 import ./account
 import ./profiles { Profile, profile_of }
 import ./state { State }
 
-pub data Candidate { key id: Text, name: Text, email: Text, profile: Profile }
+pub data Note { key project_id: Text, project: Text, text: Text }
+pub data Candidate { key id: Text, name: Text, email: Text, profile: Profile, notes: List<Note> }
 
 // A ranked student may have stopped taking part, and is then no longer a candidate.
 pub data Ranked { key id: Text, name: Text }
@@ -17,6 +18,7 @@ pub data Ranking { may_change: Bool, ranked: List<Ranked>, candidates: List<Cand
 // The ranking for the latest round. Nothing in it depends on any student's list.
 export query mine(user: User, db: State) -> Ranking {
   (me, round) = (access.supervisor(db, user), db.latest_round())
+  notes = notes_by_student(db, me, round)
   Ranking {
     may_change: db.is_open(round),
     ranked: access.own_ranking(db, me, round)
@@ -26,8 +28,21 @@ export query mine(user: User, db: State) -> Ranking {
       name: account.name_of(db, id),
       email: db.email_of(id) else panic("a student is a participant"),
       profile: profile_of(db, id),
+      notes: notes.get(id) else [],
     }),
   }
+}
+
+fn notes_by_student(db: State, me: Supervisor, round: Int) -> Map<Text, List<Note>> {
+  var notes = Map<Text, List<Note>>()
+  for (project_id, project) in db.offered_by(round, me.id) {
+    for (student_id, text) in access.notes_on_own_project(db, me, project_id) {
+      notes.get_or_insert(student_id, [])
+        .push(Note { project_id, project: project.advert.title, text })
+    }
+  }
+
+  notes
 }
 
 export mutation change(user: User, edit db: State, step: Change) {

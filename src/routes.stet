@@ -7,6 +7,7 @@ import ./catalog
 import ./choices
 import ./closing
 import ./home
+import ./notes
 import ./people
 import ./profiles
 import ./progress
@@ -31,6 +32,7 @@ pub fn add(edit router: backend.Router) {
   choices.add_routes(edit router)
   closing.add_routes(edit router)
   home.add_routes(edit router)
+  notes.add_routes(edit router)
   people.add_routes(edit router)
   profiles.add_routes(edit router)
   progress.add_routes(edit router)

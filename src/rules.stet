@@ -15,6 +15,7 @@ pub State is saved_state.Stored {
       profiles,
       rounds,
       projects,
+      notes,
       loads,
       choices,
       rankings,
@@ -70,6 +71,17 @@ pub State is saved_state.Stored {
       only_own_projects,
     )
     proved require kept_projects
+
+    only_own_notes = notes.all_changes(before.notes, ((project_id, student_id), _, _) => {
+      before.projects.get(project_id) is some(project)
+        and before.may_write(tx.user_id, :student, (project.round, student_id))
+    })
+
+    kept_notes = tx.keeps_rule(
+      "only a student changes their note, and only while its round is open",
+      only_own_notes,
+    )
+    proved require kept_notes
 
     kept_loads = tx.keeps_rule(
       "only a supervisor changes their load, and only while its round is open",

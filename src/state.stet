@@ -19,6 +19,7 @@ pub type Title = Text
   where not it.is_blank() and it.char_count() <= 120, "Enter a title of up to 120 characters."
 
 pub type Prose = Text where it.char_count() <= 4_000, "Keep this to 4,000 characters."
+pub type NoteText = Text where it.char_count() <= 600, "Keep your note to 600 characters."
 pub type ProjectSize = Int where 1 <= it <= 10, "Choose from 1 to 10 places."
 pub type Load = Int where 0 <= it <= 30, "Choose from 0 to 30 students."
 
@@ -89,6 +90,7 @@ pub type State {
   pub rounds: store.Table<Int, Round> = store.Table(),               // by number, from 1
   // by id
   pub projects: store.Table<Text, Project, store.InMemory, ProjectIndexes> = store.Table(),
+  pub notes: store.Table<(Text, Text), NoteText> = store.Table(),  // by project id and student id
   pub loads: store.Table<InRound, Load> = store.Table(),
   pub choices: Lists = store.Table(),   // students' lists
   pub rankings: Lists = store.Table(),  // supervisors' lists

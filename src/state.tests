@@ -152,3 +152,9 @@ test "nobody is placed with someone they left off their list" {
   expect closing_breaks([(each("cy", "di"), "radium")])
     == "nobody is placed with someone they left off their list"
 }
+
+test "only a student changes their note, and only while its round is open" {
+  expect is_allowed("ann", db => db.notes.put(("radium", "ann"), "Hello"))
+  expect not is_allowed("ann", db => db.notes.put(("past", "ann"), "Hello"))
+  expect not is_allowed(each("bo", "curie"), db => db.notes.put(("radium", "ann"), "Hello"))
+}

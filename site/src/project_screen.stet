@@ -1,8 +1,10 @@
 // One project in full.
 import icons { Icon }
 import ../../src/catalog { Listing }
+import ../../src/notes
 import ./layout { Shell }
 import ./my_choices { ChooseButton }
+import ./note_form { NoteForm }
 import ./parts { Contact }
 import ./project_tags { ProjectTags, students }
 import ../../src/choices
@@ -10,6 +12,7 @@ import ../../src/choices
 view ProjectScreen(id: Text) at "/projects/{id}" in Shell {
   live listing = await Server.catalog.one(id)
   live choices = await Server.choices.mine()
+  live note = await Server.notes.mine(id)
   live advert = @listing.advert
 
   <title>{@advert.title}</title>
@@ -23,8 +26,11 @@ view ProjectScreen(id: Text) at "/projects/{id}" in Shell {
       <p class="alert warning">"This project has been withdrawn."</p>
     }
     <div class="with-aside">
-      <div class="stack">
+      <div class="stack roomy">
         <p class="prose">{@advert.description}</p>
+        if @note is some(note) and @choices?.may_change == true and @listing.is_on_offer {
+          <NoteForm listing={@listing} note={note}/>
+        }
       </div>
       <SupervisorCard listing={@listing}/>
     </div>

@@ -59,6 +59,7 @@ view StudentsScreen(edit search: Text = "", edit area: Area? = none) at "/studen
   </main>
 }
 
+// Those who have sent a note come first.
 fn matching(candidates: [Candidate], search: Str, area: Area?) -> List<Candidate> {
   var found = candidates.filter(student => {
     text = "{student.name} {student.email} {student.profile.about}"
@@ -66,6 +67,7 @@ fn matching(candidates: [Candidate], search: Str, area: Area?) -> List<Candidate
   })
 
   locale.sort_by(edit found, student => student.name)
+  found.sort_by(student => student.notes.is_empty())
   found
 }
 
@@ -87,6 +89,11 @@ view CandidateSummary(student: Candidate) {
       <a href="mailto:{student.email}">{student.email}</a>
     </p>
     if not student.profile.about.is_blank() { <About text={student.profile.about}/> }
+    for note in student.notes {
+      <blockquote class="note">
+        <strong>"About {note.project}"</strong><p>{note.text}</p>
+      </blockquote>
+    }
   </div>
 }
 

@@ -1,0 +1,32 @@
+// A note that a student sends to a project's supervisor. Lists are private, so this is how a
+// supervisor hears that someone is interested. It has no effect on the matching.
+import calls { Edit }
+import server/backend { User }
+import ./access
+import ./state { State }
+
+pub type NoteText = state.NoteText
+
+// This is blank if they haven't written one, and none for someone who isn't a student.
+export query mine(user: User, db: State, project_id: Text) -> NoteText? {
+  access.own_note(db, try access.as_student(db, user), project_id)
+}
+
+// Saving a blank note takes it back.
+export mutation change(
+  user: User,
+  edit db: State,
+  project_id: Text,
+  text: Edit<NoteText>,
+) -> NoteText {
+  me = access.student(db, user)
+  _ = access.project_on_offer(db, access.open_round_for(db, me), project_id)
+  new_text = text.over(access.own_note(db, me, project_id))
+  if new_text.is_blank() {
+    db.notes.remove((project_id, me.id))
+    return ""
+  }
+
+  db.notes.put((project_id, me.id), new_text)
+  new_text
+}
