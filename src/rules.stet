@@ -8,25 +8,22 @@ pub State is saved_state.Stored {
   staff_role = Role.coordinator.rank()
 
   fn rules(before: State, after: State, edit tx: Tx) {
-    // A new table won't compile until it's listed here.
+    // A new table won't compile until it's listed here, as a reminder to give it a rule.
     State {
       names,
       participants,
       profiles,
       rounds,
-      projects,
-      notes,
       loads,
       choices,
       rankings,
+      projects: _,
+      notes: _,
       outcomes,
       placements,
     } = after
 
-    is_coordinator = tx.role >= Role.coordinator.rank()
-
-    only_own_name = names.all_changes(before.names, (id, _, _) => id == tx.user_id)
-    tx.guard_rule("only a coordinator sets someone else's name", only_own_name or is_coordinator)
+    (user, is_coordinator) = (tx.user_id, tx.role >= Role.coordinator.rank())
 
     kept_admissions = tx.keeps_rule(
       "only a coordinator lets people take part",
@@ -36,117 +33,73 @@ pub State is saved_state.Stored {
 
     kept_profiles = tx.keeps_rule(
       "only a student changes their profile",
-      profiles.all_changes(before.profiles, (id, _, _) => id == tx.user_id),
+      profiles.all_changes(before.profiles, (id, _, _) => id == user),
     )
     proved require kept_profiles
 
-    kept_coordinated = tx.keeps_rule(
-      "only a coordinator opens, changes or closes a round",
-      rounds.all_changes(before.rounds, (_, _, _) => is_coordinator),
+    kept_rounds = tx.keeps_rule(
+      "only a coordinator opens or changes a round, and a closed one never changes",
+      rounds.all_changes(before.rounds, (_, was, _) => is_coordinator and was?.closed_at is none),
     )
-    proved require kept_coordinated
+    proved require kept_rounds
 
-    kept_final = tx.keeps_rule(
-      "a closed round never changes",
-      rounds.all_old_rows(before.rounds, round => round.closed_at is none),
+    kept_offers = tx.keeps_rule(
+      "only a supervisor changes their projects and load, and only in an open round",
+      are_own_projects(before, after, user)
+        and loads.all_changes(
+          before.loads,
+          (key, _, _) => before.may_write(user, :supervisor, key),
+        ),
     )
-    proved require kept_final
+    proved require kept_offers
 
-    last = before.latest_round()
-    one_at_a_time = rounds.all_changes(before.rounds, (number, was, now) => {
-      now is not none and (was is not none or (number == last + 1 and not after.is_open(last)))
-    })
-
-    tx.guard_rule("each round opens after the last has closed, and is kept", one_at_a_time)
-
-    only_own_projects = projects.all_changes(before.projects, (_, was, now) => {
-      project = now else return false
-      stays_put = was is none or (was?.round, was?.supervisor_id) == (project.round, tx.user_id)
-      stays_put
-        and before.may_write(tx.user_id, :supervisor, (project.round, project.supervisor_id))
-    })
-
-    kept_projects = tx.keeps_rule(
-      "only its supervisor changes a project, and only while its round is open",
-      only_own_projects,
+    kept_lists = tx.keeps_rule(
+      "only its author changes a list or a note, and only in an open round",
+      before.allows_lists(user, :student, before.choices, choices)
+        and before.allows_lists(user, :supervisor, before.rankings, rankings)
+        and are_own_notes(before, after, user),
     )
-    proved require kept_projects
+    proved require kept_lists
 
-    only_own_notes = notes.all_changes(before.notes, ((project_id, student_id), _, _) => {
-      before.projects.get(project_id) is some(project)
-        and before.may_write(tx.user_id, :student, (project.round, student_id))
-    })
-
-    kept_notes = tx.keeps_rule(
-      "only a student changes their note, and only while its round is open",
-      only_own_notes,
-    )
-    proved require kept_notes
-
-    kept_loads = tx.keeps_rule(
-      "only a supervisor changes their load, and only while its round is open",
-      loads.all_changes(
-        before.loads,
-        (key, _, _) => before.may_write(tx.user_id, :supervisor, key),
-      ),
-    )
-    proved require kept_loads
-
-    kept_choices = tx.keeps_rule(
-      "only a student changes their list, and only while its round is open",
-      before.allows_lists(tx.user_id, :student, before.choices, choices),
-    )
-    proved require kept_choices
-
-    kept_rankings = tx.keeps_rule(
-      "only a supervisor changes their ranking, and only while its round is open",
-      before.allows_lists(tx.user_id, :supervisor, before.rankings, rankings),
-    )
-    proved require kept_rankings
-
-    made_at_closing = placements.all_changes(before.placements, (_, was, now) => {
+    placed_at_closing = placements.all_changes(before.placements, (_, was, now) => {
       was is none and now is some(placement) and is_closing(before, after, placement.round)
     })
-      and outcomes.all_changes(
-        before.outcomes,
-        (key, was, _) => was is none and is_closing(before, after, key.0),
-      )
-    kept_results =
-      tx.keeps_rule("results are made as their round closes, and never change", made_at_closing)
+
+    explained_at_closing = outcomes.all_changes(before.outcomes, (key, was, _) => {
+      was is none and is_closing(before, after, key.0)
+    })
+
+    kept_results = tx.keeps_rule(
+      "results are made as their round closes, and never change",
+      placed_at_closing and explained_at_closing,
+    )
     proved require kept_results
+
+    only_own_name = names.all_changes(before.names, (id, _, _) => id == user)
+    tx.guard_rule("only a coordinator sets someone else's name", only_own_name or is_coordinator)
+    tx.guard_rule(
+      "each round opens after the last has closed, and is kept",
+      are_in_turn(before, after),
+    )
 
     // The matching is proved to keep the next three. These check that it was given the right lists
     // and limits, and that its answer was saved correctly.
-    within_sizes = placements.all_new_values(
-      before.placements,
-      it => it.project_id,
-      id => {
-        projects.get(id) is some(project)
-          and placements.count_by(it => it.project, id) <= project.advert.size
-      },
+    tx.guard_rule(
+      "no project gets more students than its size",
+      all_placed(before, after, fits_project),
     )
-    tx.guard_rule("no project gets more students than its size", within_sizes)
-
-    within_loads = placements.all_new_values(
-      before.placements,
-      it => (it.round, it.supervisor_id),
-      key => {
-        placements.count_by(it => it.supervisor, key) <= after.load_of(key.0, key.1)
-      },
+    tx.guard_rule(
+      "no supervisor gets more students than their load",
+      all_placed(before, after, fits_load),
     )
-    tx.guard_rule("no supervisor gets more students than their load", within_loads)
-
-    is_mutual = placements.all_changes(before.placements, (student_id, _, now) => {
-      Placement { round, project_id, supervisor_id } = now else return true
-      project = projects.get(project_id) else return false
-      (project.round, project.supervisor_id, project.is_withdrawn) == (round, supervisor_id, false)
-        and is_listed(choices, (round, student_id), project_id)
-        and is_listed(rankings, (round, supervisor_id), student_id)
-    })
-
-    tx.guard_rule("nobody is placed with someone they left off their list", is_mutual)
+    tx.guard_rule(
+      "nobody is placed with someone they left off their list",
+      all_placed(before, after, is_mutual),
+    )
   }
 }
+
+// ## Who may change what
 
 // Whether the row is the user's own, in a round that's open, and they're on the side that has such
 // rows.
@@ -161,8 +114,58 @@ fn State.allows_lists(self, user_id: Str, side: Side, before: Lists, after: List
   })
 }
 
+fn are_own_projects(before: State, after: State, user_id: Str) -> Bool {
+  after.projects.all_changes(before.projects, (_, was, now) => {
+    Project { round, supervisor_id, .. } = now else return false
+    stays_put = was is none or (was?.round, was?.supervisor_id) == (round, supervisor_id)
+    stays_put and before.may_write(user_id, :supervisor, (round, supervisor_id))
+  })
+}
+
+fn are_own_notes(before: State, after: State, user_id: Str) -> Bool {
+  after.notes.all_changes(before.notes, ((project_id, student_id), _, _) => {
+    project = before.projects.get(project_id) else return false
+    before.may_write(user_id, :student, (project.round, student_id))
+  })
+}
+
+// ## Rounds and their results
+
+fn are_in_turn(before: State, after: State) -> Bool {
+  last = before.latest_round()
+  after.rounds.all_changes(before.rounds, (number, was, now) => {
+    now is not none and (was is not none or (number == last + 1 and not after.is_open(last)))
+  })
+}
+
 fn is_closing(before: State, after: State, round: Int) -> Bool {
   before.is_open(round) and after.rounds.get(round)?.closed_at is not none
+}
+
+// Tests each placement that has just been made, along with its student's id.
+fn all_placed(before: State, after: State, rule: fn(State, Str, Placement) -> Bool) -> Bool {
+  after.placements.all_changes(before.placements, (student_id, _, now) => {
+    rule(after, student_id, now else return true)
+  })
+}
+
+fn fits_project(db: State, _student_id: Str, placement: Placement) -> Bool {
+  project = db.projects.get(placement.project_id) else return false
+  db.placements.count_by(it => it.project, placement.project_id) <= project.advert.size
+}
+
+fn fits_load(db: State, _student_id: Str, placement: Placement) -> Bool {
+  Placement { round, supervisor_id, .. } = placement
+  db.placements.count_by(it => it.supervisor, (round, supervisor_id))
+    <= db.load_of(round, supervisor_id)
+}
+
+fn is_mutual(db: State, student_id: Str, placement: Placement) -> Bool {
+  Placement { round, project_id, supervisor_id } = placement
+  project = db.projects.get(project_id) else return false
+  (project.round, project.supervisor_id, project.is_withdrawn) == (round, supervisor_id, false)
+    and is_listed(db.choices, (round, student_id), project_id)
+    and is_listed(db.rankings, (round, supervisor_id), student_id)
 }
 
 fn is_listed(lists: Lists, key: InRound, id: Str) -> Bool {
