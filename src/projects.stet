@@ -14,8 +14,8 @@ fn OwnProject.new(id: Str, saved: state.Project) -> OwnProject {
   OwnProject { id, advert: saved.advert, is_withdrawn: saved.is_withdrawn }
 }
 
-// What a supervisor offers in the latest round.
-pub data Offer { is_open: Bool, load: Load, projects: List<OwnProject> }
+// What a supervisor offers in the latest round. `earlier` has what they could advertise again.
+pub data Offer { is_open: Bool, load: Load, projects: List<OwnProject>, earlier: List<OwnProject> }
 
 export query mine(user: User, db: State) -> Offer {
   (me, round) = (access.supervisor(db, user), db.latest_round())
@@ -23,7 +23,21 @@ export query mine(user: User, db: State) -> Offer {
     is_open: db.is_open(round),
     load: db.load_of(round, me.id),
     projects: db.projects_of(round, me.id).map(((id, saved)) => OwnProject(id, saved)),
+    earlier: if db.is_open(round) { earlier_projects(db, me.id, round) } else { [] },
   }
+}
+
+// The last version of each project that they offered before this round, and haven't in it.
+fn earlier_projects(db: State, supervisor_id: Str, round: Int) -> List<OwnProject> {
+  var titles = Set.of(db.projects_of(round, supervisor_id).map(((_, saved)) => saved.advert.title))
+  var found = List<OwnProject>()
+  for earlier in reverse 1..round {
+    for (id, saved) in db.offered_by(earlier, supervisor_id) {
+      if titles.add(saved.advert.title) { found.push(OwnProject(id, saved)) }
+    }
+  }
+
+  found
 }
 
 export query one(user: User, db: State, id: Text) -> OwnProject {

@@ -1,8 +1,9 @@
 import test_tabs { css }
 import server/scenarios { TestClient, wait }
+import ./closing { close_round }
 import ./main { play }
 import ./people { invited }
-import ./rounds { opened }
+import ./rounds { opened, schedule }
 
 with scenarios
 
@@ -103,5 +104,22 @@ test "an edit from a screen that's out of date doesn't undo a newer one" {
     _ = curie.send(Server.projects.change(id, Edit.of(first, advert("Radium", size: 2))))
     expect curie.send(Server.projects.change(id, Edit.of(first, advert("Radon")))) fails e
       and e.code == "changed_elsewhere"
+  })
+}
+
+test "a supervisor advertises a project again in a later round" with test_tabs {
+  play(() => {
+    (coordinator, (curie, _)) = (opened(), invited("curie", :supervisor))
+    _ = (advertise(curie, "Radium"), advertise(curie, "Radon"))
+    choose_load(curie, 4)
+    close_round(coordinator)
+    coordinator.send(Server.rounds.open(schedule()))
+
+    tab = curie.open_tab("/my-projects")
+    expect tab.is_visible("You're offering 0 places, and at most 0 will be filled.")
+    expect tab.value("Students in all") == "1"
+    tab.click("Advertise Radon again")
+    expect tab.texts(css(".earlier h3")) == ["Radium"]
+    expect curie.send(Server.projects.mine()).projects.map(it => it.advert) == [advert("Radon")]
   })
 }

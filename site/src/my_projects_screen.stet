@@ -26,7 +26,7 @@ view MyProjectsScreen() at "/my-projects" in Shell {
       <p class="alert">"Projects can only be changed while a round is open."</p>
     }
     <div class="with-aside">
-      <div class="stack">
+      <div class="stack roomy">
         if @offer.projects.is_empty() {
           <p class="empty">"You haven't advertised a project in this round."</p>
         } else {
@@ -36,6 +36,7 @@ view MyProjectsScreen() at "/my-projects" in Shell {
             }
           </ul>
         }
+        if not @offer.earlier.is_empty() { <EarlierProjects projects={@offer.earlier}/> }
       </div>
       <LoadCard offer={@offer}/>
     </div>
@@ -69,6 +70,31 @@ view ProjectRow(project: OwnProject, is_open: Bool) {
       </button>
     }
   </li>
+}
+
+view EarlierProjects(projects: List<OwnProject>) {
+  <div class="stack earlier">
+    <h2>"From earlier rounds"</h2>
+    <p class="muted">
+      "Students whom you already have don't count toward this round's limits, so check each project's size."
+    </p>
+    <ul class="list">
+      for project in projects {
+        <li>
+          <div class="summary">
+            <h3>{project.advert.title}</h3><ProjectTags advert={project.advert}/>
+          </div>
+          <button
+            class="small"
+            aria-label="Advertise {project.advert.title} again"
+            on.click={_ = await Server.projects.add(project.advert)}
+          >
+            "Advertise again"
+          </button>
+        </li>
+      }
+    </ul>
+  </div>
 }
 
 view LoadCard(offer: Offer) {
