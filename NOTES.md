@@ -41,3 +41,4 @@ Lists:
 
 Results:
 - If a project and its supervisor both ended up full, a student is told that the project was.
+- When a round closes, its students and the supervisors who offered a project get an email. It has a link, and not their result.

@@ -15,6 +15,7 @@ import ./projects
 import ./rankings
 import ./report
 import ./reset
+import ./result_mail
 import ./rounds
 import ./state { database }
 
@@ -45,6 +46,7 @@ pub fn add(edit router: backend.Router) {
   backend.add_sign_out(edit router, database)
   router.background(() => account_mail.send_codes(database))
   router.background(() => account_mail.send_links(database))
+  router.background(() => result_mail.send_all())
 }
 
 // Says who sent each request.
