@@ -26,6 +26,9 @@ pub check Student { pub readonly id: Text }
 pub check Supervisor { pub readonly id: Text }
 
 pub fn as_student(db: State, user: User) -> Student? {
+  claim result?.id
+    == if db.participants.row(user.id)?.side == :student { some(user.id) } else { none }
+
   if db.side_of(user.id) == :student { Student { id: user.id } } else { none }
 }
 
@@ -34,6 +37,9 @@ pub fn student(db: State, user: User) -> Student {
 }
 
 pub fn as_supervisor(db: State, user: User) -> Supervisor? {
+  claim result?.id
+    == if db.participants.row(user.id)?.side == :supervisor { some(user.id) } else { none }
+
   if db.side_of(user.id) == :supervisor { Supervisor { id: user.id } } else { none }
 }
 

@@ -1,16 +1,18 @@
+import calls { Edit }
 import server/access_test { Customer }
-import server/scenarios { Reply, TestClient, anonymous }
-import server/two_worlds
+import server/scenarios
 import ./account { joined, signed_in }
 import ./choices { choose }
 import ./main { play }
+import ./people { invited }
 import ./projects { advertise }
 import ./rankings { rank }
 import ./rounds { opened }
-import ./people { invited, Invitee }
+import ./notes
 
 // This fails if a user can see or change what's another's, or use what's only for coordinators. It
-// finds each export by itself. What the app is meant to share is listed here.
+// finds each export by itself. What the app is meant to share is listed here, and secrecy.tests
+// checks that those routes keep the lists private.
 test "each route keeps users apart" with scenarios {
   set_time_limit(5m)
   access_test.run(play_in_open_round, set_up_users, [
@@ -23,25 +25,6 @@ test "each route keeps users apart" with scenarios {
     :shared_reply("POST /_calls/rankings/mine"),  // Supervisors see every student.
     :shared_reply("POST /_calls/home/overview"),  // It counts the students and the projects.
   ])
-}
-
-// The test above lets a `:shared` route send anything. This one plays a scene twice, changing only
-// a secret, and fails if any route then sends an outsider something different.
-test "a student can't tell what another's email address is" with scenarios {
-  set_time_limit(5m)
-  two_worlds.run(play, worlds => {
-    (admin, (bo, _)) = (signed_in("admin"), invited("bo", :student))
-    _ = worlds.secretly_either(
-      owner: admin,
-      outsiders: [bo, anonymous()],
-      () => invite_ann("ann@example.com", admin),
-      () => invite_ann("amy@example.com", admin),
-    )
-  })
-}
-
-fn invite_ann(email: Str, coordinator: TestClient) -> Reply {
-  coordinator.post_call(Server.people.invite([Invitee { name: "Ann", email }], :student))
 }
 
 fn play_in_open_round(scene: fn()) {
@@ -59,8 +42,12 @@ fn set_up_users(name: Str) -> Customer {
   expect signed_out.post("/_calls/sign_out", "").status() == 204
   (leaver, leaver_id) = invited("left-{name}", :supervisor)
   (student, student_id) = invited("student-{name}", :student)
+  project_id = advertise(supervisor, "Project of {name}")
   rank(supervisor, [student_id])
-  choose(student, [advertise(supervisor, "Project of {name}")])
+  supervisor.send(Server.rankings.change(:move(student_id, none)))
+  choose(student, [project_id])
+  student.send(Server.choices.change(:move(project_id, none)))
+  _ = student.send(Server.notes.change(project_id, Edit.of("", "Note of {name}")))
   _ = advertise(leaver, "Project of left-{name}")
   Customer {
     people: [supervisor, student],
