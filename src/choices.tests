@@ -32,7 +32,7 @@ test "a student adds projects, reorders them and removes one" with test_tabs {
     tab = ann.open_tab("/projects")
     for title in ["B", "C", "A"] { tab.click("Add {title}") }
     expect ranked(tab) == ["B", "C", "A"]
-    expect tab.texts(css(".catalog .position")) == ["3rd", "1st", "2nd"]
+    expect tab.texts(css(".catalog .position")) == ["Your 3rd", "Your 1st", "Your 2nd"]
 
     tab.click("Move A up")
     tab.click("Move B down")

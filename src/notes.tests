@@ -16,7 +16,7 @@ test "a note is seen by that project's supervisor alone, until it's taken back" 
 
     curie = school.people["curie"].open_tab("/students")
     expect curie.texts(css(".catalog h3")) == ["di", "ann", "bo", "cy", "ed"]
-    expect curie.texts(css(".note > *")) == ["About Radium", "Could we meet?"]
+    expect curie.texts(css(".note > *")) == ["About “Radium”", "Could we meet?"]
     expect school.people["bohr"].open_tab("/students").count(css(".note")) == 0
     expect school.people["ann"].send(Server.notes.mine(radium)) == ""
 

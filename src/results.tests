@@ -34,11 +34,13 @@ test "each student sees their place, and what blocked each higher choice" with t
     close_round(school.coordinator)
 
     ann = school.people["ann"].open_tab("/")
-    expect ann.texts(css(".result h2")) == ["Radium"] and ann.is_visible("Your 1st choice")
+    expect ann.texts(css(".result h2")) == ["Radium"]
+      and ann.is_visible("You've been placed on your 1st choice")
     expect reasons(ann).is_empty()
 
     cy = school.people["cy"].open_tab("/")
-    expect cy.texts(css(".result h2")) == ["Atoms"] and cy.is_visible("Your 4th choice")
+    expect cy.texts(css(".result h2")) == ["Atoms"]
+      and cy.is_visible("You've been placed on your 4th choice")
     expect cy.texts(css(".result .person strong")) == ["bohr"]
     expect cy.texts(css(".missed h3")) == ["Ether", "X-rays", "Radium"]
     expect cy.texts(css(".missed .badge")) == ["Withdrawn", "Supervisor's load", "Project's size"]

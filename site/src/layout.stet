@@ -1,10 +1,10 @@
 // What goes around the screens.
-import avatar { Avatar }
 import icons { Icon }
 import router
 import widgets/dialog
 import widgets/toasts
 import ../../src/account
+import ./parts { Initials }
 import ./sign_in { SignInAgain }
 
 // Goes around every screen, including those for visitors.
@@ -51,7 +51,7 @@ pub view Shell(children: view()) in Layout {
       </nav>
       <a class="row account-link" href="/account" aria-label="Your account">
         <span class="wide-only">{@me.name}</span>
-        <Avatar name={@me.name}/>
+        <Initials name={@me.name}/>
       </a>
     </header>
     children()

@@ -9,7 +9,7 @@ pub view StudentSteps(progress: StudentProgress) {
 
   <div class="with-aside">
     <div class="stack roomy">
-      <ol class="list steps">
+      <ol class="steps">
         <Step
           title="Introduce yourself"
           is_done={progress.has_profile}
@@ -29,12 +29,12 @@ pub view StudentSteps(progress: StudentProgress) {
       </ol>
       <HowItWorks/>
     </div>
-    <aside><MyChoices choices={progress.choices}/></aside>
+    <aside class.first-on-phone={@listed > 0}><MyChoices choices={progress.choices}/></aside>
   </div>
 }
 
 pub view SupervisorSteps(progress: SupervisorProgress) {
-  <ol class="list steps">
+  <ol class="steps">
     <Step
       title="Advertise your projects"
       is_done={progress.projects > 0}
@@ -59,7 +59,7 @@ pub view SupervisorSteps(progress: SupervisorProgress) {
 }
 
 view Step(title: Str, is_done: Bool, link: Str, href: Href, children: view()) {
-  <li>
+  <li class="card">
     <span
       class="tick"
       class.done={is_done}
@@ -68,8 +68,11 @@ view Step(title: Str, is_done: Bool, link: Str, href: Href, children: view()) {
     >
       if is_done { <Icon name={icons.check}/> }
     </span>
-    <div class="summary"><h3>{title}</h3><p class="muted">children()</p></div>
-    <a class="button" href={href}>{link}</a>
+    <div class="summary">
+      <h3>{title}</h3>
+      <p class="muted">children()</p>
+      <a class="button small" href={href}>{link}</a>
+    </div>
   </li>
 }
 

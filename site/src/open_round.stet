@@ -84,10 +84,10 @@ view Totals(progress: Progress) {
 view Supervisors(rows: List<SupervisorRow>) {
   live columns = [
     data_table.column("name", "Name"),
-    data_table.column("projects", "Projects", numeric: true),
-    data_table.column("load", "Load", numeric: true),
-    data_table.column("places", "Places", numeric: true),
-    data_table.column("has_ranking", "Ranking"),
+    data_table.column("projects", "Projects", width: 100, numeric: true),
+    data_table.column("load", "Load", width: 80, numeric: true),
+    data_table.column("places", "Places", width: 90, numeric: true),
+    data_table.column("has_ranking", "Ranking", width: 130),
   ]
   live table =
     data_table.table(rows, row => row.id, @columns, default_sort: "name", is_paged: false)

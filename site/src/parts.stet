@@ -11,9 +11,16 @@ pub view Seats(taken: Int, limit: Int) {
   </span>
 }
 
+// Titles are left out, or every supervisor's initials would begin with D or P.
+pub view Initials(name: Str) {
+  <Avatar
+    name={name.words().list().filter(word => word is not "Dr" | "Dr." | "Prof" | "Prof.").join(" ")}
+  />
+}
+
 pub view Contact(name: Str, email: Text?) {
   <div class="person">
-    <Avatar name={name}/>
+    <Initials name={name}/>
     <div>
       <strong>{name}</strong>
       if email is some(address) { <small><a href="mailto:{address}">{address}</a></small> }

@@ -9,6 +9,7 @@ import ../../src/account { Side }
 import ../../src/people { Person }
 import ./invite_dialog { InviteDialog }
 import ./layout { Shell }
+import ./parts { Contact }
 
 data PersonRow { name: Text, email: Text, part: Text, person: Person }
 
@@ -32,6 +33,7 @@ view PeopleScreen() at "/people" in Shell {
     data_table.column("part", "Takes part as", filter: true),
     data_table.actions_column("Change"),
   ]
+  live waiting = @everyone.filter(is_waiting)
   live rows = @everyone.map(person => PersonRow(person))
   live table = data_table.table(@rows, row => row.person.id, @columns, default_sort: "name")
   var is_inviting = false
@@ -42,11 +44,18 @@ view PeopleScreen() at "/people" in Shell {
       <hgroup><h1>"People"</h1><p>"Only students and supervisors take part in a round."</p></hgroup>
       <button class="primary" on.click={@is_inviting = true}>"Invite people"</button>
     </header>
+    if not @waiting.is_empty() {
+      <div class="card stack">
+        <h2>"Waiting to be let in"</h2>
+        <ul class="list">
+          for person in @waiting { <Newcomer person={person}/> }
+        </ul>
+      </div>
+    }
     <DataTable table={@table} label="People">
       view cell(row, field) {
         match field {
           "name" => <NameCell person={row.person}/>
-          "part" if is_waiting(row.person) => <LetIn person={row.person}/>
           "actions" => <PersonMenu person={row.person}/>
           else => "{@table.cell_text(row, field)}"
         }
@@ -57,7 +66,10 @@ view PeopleScreen() at "/people" in Shell {
 }
 
 pub fn is_waiting(person: Person) -> Bool {
-  person.side is none and person.role is :member and not person.is_disabled
+  person.side is none
+    and person.role is :member
+    and not person.is_disabled
+    and not person.is_invited
 }
 
 view NameCell(person: Person) {
@@ -69,18 +81,28 @@ view NameCell(person: Person) {
   </span>
 }
 
-view LetIn(person: Person) {
-  <span class="row">
-    for side in Side.all {
+view Newcomer(person: Person) {
+  <li>
+    <Contact name={person.name} email={person.email}/>
+    <span class="row">
+      for side in Side.all {
+        <button
+          class="small"
+          aria-label="Let {person.email} in as a {side.name}"
+          on.click={await Server.people.set_side(person.id, side)}
+        >
+          "Let in as a {side.name}"
+        </button>
+      }
       <button
-        class="small"
-        aria-label="Let {person.email} in as a {side.name}"
-        on.click={await Server.people.set_side(person.id, side)}
+        class="ghost small"
+        aria-label="Turn {person.email} away"
+        on.click={await Server.people.set_disabled(person.id, true)}
       >
-        "Let in as a {side.name}"
+        "Turn away"
       </button>
-    }
-  </span>
+    </span>
+  </li>
 }
 
 view PersonMenu(person: Person) {

@@ -18,10 +18,7 @@ view ProjectScreen(id: Text) at "/projects/{id}" in Shell {
   <title>{@advert.title}</title>
   <main class="flow">
     <a class="row back" href="/projects"><Icon name={icons.arrow_left}/>"All projects"</a>
-    <header>
-      <div class="summary"><h1>{@advert.title}</h1><ProjectTags advert={@advert}/></div>
-      if @choices is some(choices) { <ChooseButton listing={@listing} choices={choices}/> }
-    </header>
+    <div class="summary"><h1>{@advert.title}</h1><ProjectTags advert={@advert}/></div>
     if not @listing.is_on_offer {
       <p class="alert warning">"This project has been withdrawn."</p>
     }
@@ -32,13 +29,15 @@ view ProjectScreen(id: Text) at "/projects/{id}" in Shell {
           <NoteForm listing={@listing} note={note}/>
         }
       </div>
-      <SupervisorCard listing={@listing}/>
+      <SupervisorCard listing={@listing}>
+        if @choices is some(choices) { <ChooseButton listing={@listing} choices={choices}/> }
+      </SupervisorCard>
     </div>
   </main>
 }
 
-view SupervisorCard(listing: Listing) {
-  <aside class="card stack">
+view SupervisorCard(listing: Listing, children: view()) {
+  <aside class="card stack first-on-phone">
     <Contact name={listing.supervisor} email={listing.supervisor_email}/>
     <dl class="limits">
       <dt>"This project takes up to"</dt>
@@ -46,5 +45,6 @@ view SupervisorCard(listing: Listing) {
       <dt>"All their projects take up to"</dt>
       <dd>{students(listing.load)}</dd>
     </dl>
+    <div class="row">children()</div>
   </aside>
 }

@@ -39,12 +39,12 @@ pub view RankedList(
   children: view(),
 ) {
   <div class="card stack ranking">
-    <header class="row">
+    <div class="row">
       <h2>{title}</h2>
       <small class="end muted" role="status">
         if is_saving { "Saving…" } else if may_change and not entries.is_empty() { "Saved" }
       </small>
-    </header>
+    </div>
     if entries.is_empty() {
       <p class="empty">{empty}</p>
     } else if may_change {
@@ -114,7 +114,7 @@ view EntryButtons(entries: List<Entry>, entry: Entry, at: Int, on.change: Change
 // Shows where something is on the list, or else offers to add it.
 pub view AddButton(id: Str, title: Str, ids: List<Text>, may_add: Bool, on.add) {
   if ids.find(id) is some(at) {
-    <span class="badge primary position" title="Its place on your list">{ordinal(at + 1)}</span>
+    <span class="badge primary position">"Your {ordinal(at + 1)}"</span>
   } else if may_add {
     <button class="small" aria-label="Add {title}" on.click={on.add()}>
       <Icon name={icons.plus}/>"Add"

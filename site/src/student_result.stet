@@ -1,5 +1,6 @@
 // A student's place, and what blocked each of their higher choices.
 import ../../src/catalog { Listing }
+import ../../src/matching/obstacles { Obstacle }
 import ../../src/results { MissedChoice, StudentResult }
 import ./parts { Contact }
 import ./project_tags { ProjectTags, students }
@@ -35,7 +36,7 @@ pub view StudentResultView(result: StudentResult) {
 
 view Place(listing: Listing, choice: Int) {
   <div class="card stack result placed">
-    <p class="eyebrow">"Your {ordinal(choice)} choice"</p>
+    <p class="eyebrow">"You've been placed on your {ordinal(choice)} choice"</p>
     <div class="summary">
       <h2><a href="/projects/{listing.id}">{listing.advert.title}</a></h2>
       <ProjectTags advert={listing.advert}/>
@@ -51,15 +52,20 @@ view Missed(choice: MissedChoice, at: Int) {
     <span class="rank">"{at + 1}"</span>
     <div class="summary">
       <h3><a href="/projects/{@listing.id}">{@listing.advert.title}</a></h3>
-      <p class="reason muted">{reason(choice)}</p>
+      <p class="tags">
+        <ObstacleBadge obstacle={choice.obstacle}/><span class="reason">{reason(choice)}</span>
+      </p>
     </div>
-    match choice.obstacle {
-      :project_full => <span class="badge primary">"Project's size"</span>
-      :supervisor_full => <span class="badge warning">"Supervisor's load"</span>
-      :not_offered => <span class="badge">"No offer"</span>
-      :withdrawn => <span class="badge">"Withdrawn"</span>
-    }
   </li>
+}
+
+view ObstacleBadge(obstacle: Obstacle) {
+  match obstacle {
+    :project_full => <span class="badge primary">"Project's size"</span>
+    :supervisor_full => <span class="badge warning">"Supervisor's load"</span>
+    :not_offered => <span class="badge">"No offer"</span>
+    :withdrawn => <span class="badge">"Withdrawn"</span>
+  }
 }
 
 fn reason(choice: MissedChoice) -> Text {

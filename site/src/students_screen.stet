@@ -1,10 +1,10 @@
 // Where a supervisor reads about the students, and ranks those whom they would take.
-import avatar { Avatar }
 import locale
 import ../../share/physics { Area }
 import ../../src/rankings { Candidate, Ranking }
 import ./filter_bar { FilterBar, has_every_word }
 import ./layout { Shell }
+import ./parts { Initials }
 import ./project_tags { AreaBadge }
 import ./ranked_list { AddButton, Entry, RankedList, with_pending }
 
@@ -81,7 +81,7 @@ fn entry_for(ranking: Ranking, id: Str) -> Entry {
 }
 
 view CandidateSummary(student: Candidate) {
-  <Avatar name={student.name}/>
+  <Initials name={student.name}/>
   <div class="summary">
     <h3>{student.name}</h3>
     <p class="tags">
@@ -91,7 +91,7 @@ view CandidateSummary(student: Candidate) {
     if not student.profile.about.is_blank() { <About text={student.profile.about}/> }
     for note in student.notes {
       <blockquote class="note">
-        <strong>"About {note.project}"</strong><p>{note.text}</p>
+        <strong>"About “{note.project}”"</strong><p>{note.text}</p>
       </blockquote>
     }
   </div>

@@ -1,0 +1,18 @@
+// What a visitor sees.
+import icons { Icon }
+import ./next_steps { HowItWorks }
+import ./sign_in { SignInForm }
+
+pub view Welcome() {
+  <main class="welcome">
+    <div class="stack pitch">
+      <Icon name={icons.atom}/>
+      <h1>"Find your thesis project"</h1>
+      <p class="muted">
+        "Students rank projects, and supervisors rank students, all in private. Nobody is placed with someone they left off their list."
+      </p>
+    </div>
+    <SignInForm/>
+    <HowItWorks/>
+  </main>
+}
