@@ -6,6 +6,7 @@ import ./state { Advert, Project, State }
 
 pub data Listing {
   key id: Text,
+  round: Int,
   advert: Advert,
   is_on_offer: Bool,
   supervisor: Text,
@@ -16,6 +17,7 @@ pub data Listing {
 fn Listing.new(db: State, id: Str, project: Project) -> Listing {
   Listing {
     id,
+    round: project.round,
     advert: project.advert,
     is_on_offer: db.is_on_offer(project),
     supervisor: account.name_of(db, project.supervisor_id),

@@ -6,10 +6,11 @@ import ./access { Student }
 import ./catalog { Listing }
 import ./state { State }
 
-pub data Choices { may_change: Bool, listings: List<Listing> }
+pub data Choices { round: Int, may_change: Bool, listings: List<Listing> }
 
 pub fn Choices.new(db: State, me: Student, round: Int) -> Choices {
   Choices {
+    round,
     may_change: db.is_open(round) and db.is_student_in(round, me.id),
     listings: access.own_choices(db, me, round).map(id => catalog.listing(db, id)),
   }

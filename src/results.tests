@@ -155,5 +155,14 @@ test "results can still be read when the next round opens" with test_tabs {
     expect di.texts(css("h1")) == ["Second chance"]
     di.click("Spring theses")
     expect di.texts(css(".missed h3")) == ["Atoms", "X-rays"]
+
+    // Last round's projects can be read, but not chosen.
+    di.click("Atoms")
+    expect di.is_visible("All about Atoms.")
+      and not di.is_visible("Add Atoms")
+      and not di.is_visible("Your note")
+    choosing = Server.choices.change(:add(school.ids["Atoms"]))
+    expect school.people["di"].send(choosing) fails e
+      and e.message == "That project is no longer on offer."
   })
 }

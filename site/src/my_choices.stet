@@ -36,6 +36,10 @@ fn entry_for(listing: Listing) -> Entry {
   }
 }
 
+pub fn may_choose(choices: Choices, listing: Listing) -> Bool {
+  choices.may_change and listing.is_on_offer and listing.round == choices.round
+}
+
 pub view ChooseButton(listing: Listing, choices: Choices) {
   live list = chosen(choices)
 
@@ -43,7 +47,7 @@ pub view ChooseButton(listing: Listing, choices: Choices) {
     id={listing.id}
     title={listing.advert.title}
     ids={@list.ids}
-    may_add={choices.may_change and listing.is_on_offer}
+    may_add={may_choose(choices, listing)}
     on.add={Server.choices.change(:add(listing.id))}
   />
 }

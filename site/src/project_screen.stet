@@ -3,7 +3,7 @@ import icons { Icon }
 import ../../src/catalog { Listing }
 import ../../src/notes
 import ./layout { Shell }
-import ./my_choices { ChooseButton }
+import ./my_choices { ChooseButton, may_choose }
 import ./note_form { NoteForm }
 import ./parts { Contact }
 import ./project_tags { ProjectTags, students }
@@ -25,7 +25,7 @@ view ProjectScreen(id: Text) at "/projects/{id}" in Shell {
     <div class="with-aside">
       <div class="stack roomy">
         <p class="prose">{@advert.description}</p>
-        if @note is some(note) and @choices?.may_change == true and @listing.is_on_offer {
+        if @note is some(note) and @choices is some(choices) and may_choose(choices, @listing) {
           <NoteForm listing={@listing} note={note}/>
         }
       </div>
