@@ -1,6 +1,8 @@
 import tasks
 import test_tabs { BrowserTab, css }
 import server/scenarios { TestClient, becomes_true, kill, start, wait }
+import ./account { signed_in }
+import ./closing { close_round }
 import ./main { play }
 import ./people { invited }
 import ./projects { advertise }
@@ -43,6 +45,32 @@ test "a student adds projects, reorders them and removes one" with test_tabs {
     kill()
     start([])
     expect saved_titles(ann) == ["C", "B"]
+  })
+}
+
+test "a student drags a project to the top of their list" with test_tabs {
+  play(() => {
+    (ann, _, ids) = set_up()
+    choose(ann, ids)
+    tab = ann.open_tab("/")
+    tab.drag(css(".ranked strong", text: "C"), css(".ranking h2"))
+    wait(1s)
+    expect ranked(tab) == ["C", "A", "B"] and saved_titles(ann) == ["C", "A", "B"]
+    expect tab.texts(css(".ranked .rank")) == ["1", "2", "3"]
+  })
+}
+
+test "a list that was open when the round closed says so, and is locked" with test_tabs {
+  play(() => {
+    (ann, _, ids) = set_up()
+    choose(ann, [ids[0]])
+    tab = ann.open_tab("/projects")
+    tab.set_network(:late_request(2s))
+    tab.click("Add B")
+    close_round(signed_in("admin"))
+    expect becomes_true(10s, () => tab.has_text(css("body"), "The round has closed"))
+    expect becomes_true(15s, () => ranked(tab) == ["A"] and not tab.is_visible("Remove A"))
+    expect not tab.is_visible("Add C")
   })
 }
 

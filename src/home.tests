@@ -36,7 +36,13 @@ test "a supervisor sees what they've done, and a student who left doesn't count"
       "You've ranked 1 of 4. Only those can be placed with you.",
     ]
     expect bohr.count(css(".tick.done")) == 3
-    expect invited("dirac", :supervisor).0.open_tab("/").count(css(".tick.done")) == 0
+
+    dirac = invited("dirac", :supervisor).0.open_tab("/")
+    expect dirac.count(css(".tick.done")) == 0
+    dirac.click("Set load")
+    dirac.click("Save load")
+    dirac.click("Home")
+    expect dirac.count(css(".tick.done")) == 1
   })
 }
 

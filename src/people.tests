@@ -6,6 +6,7 @@ import ./people
 import ./reset
 import ./rounds { opened }
 import ./home
+import ./progress
 
 // Returns someone whom the coordinator has invited, and their account's id.
 pub fn invited(name: Str, side: Side? = none) -> (TestClient, Text) {
@@ -56,6 +57,24 @@ test "someone who joins sees nothing until they're let in" with scenarios, test_
     coordinator.open_tab("/people").click("Let ann@example.com in as a student")
     expect scenarios.becomes_true(15s, () => tab.is_visible("Spring theses"))
     expect ann.send(Server.account.me()).side == :student
+  })
+}
+
+test "a coordinator turns a stranger away, and withdraws an invitation" with scenarios, test_tabs {
+  play(() => {
+    (coordinator, stranger) = (signed_in("admin"), joined("mal"))
+    coordinator.send(
+      Server.people.invite([Invitee { name: "Bo", email: "bo@example.com" }], :student)
+    )
+    tab = coordinator.open_tab("/people")
+    tab.click("Turn mal@example.com away")
+    expect stranger.send(Server.account.me()) fails e and e.kind is :signed_out
+    expect not tab.is_visible("Waiting to be let in")
+
+    tab.click("Change bo@example.com")
+    tab.click("Withdraw invitation")
+    expect tab.texts(css("tbody strong")) == ["Coordinator", "mal"]
+    expect coordinator.send(Server.progress.latest()).students.is_empty()
   })
 }
 

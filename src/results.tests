@@ -5,6 +5,7 @@ import server/scenarios { TestClient, becomes_true, kill, start }
 import ./closing { close_round }
 import ./main { play }
 import ./people { invited }
+import ./projects { choose_load }
 import ./rounds { latest_round, schedule }
 import ./school { advertised_school, lists, ranked_school, School }
 import ./home
@@ -62,6 +63,18 @@ test "a student who has no place is told why" with test_tabs {
     expect di.texts(css(".missed .badge")) == ["No offer", "Supervisor's load"]
     expect school.people["ed"].open_tab("/").has_text(css(".result"), "Your list was empty")
     expect invited("flo", :student).0.open_tab("/").is_visible("You aren't in this round.")
+  })
+}
+
+test "a student is told if a supervisor took nobody, or a larger project filled" with test_tabs {
+  play(() => {
+    school = ranked_school()
+    choose_load(school.people["curie"], 0)
+    close_round(school.coordinator)
+    expect reasons(school.people["di"].open_tab("/")) == [
+      "Its 2 places went to other students.",
+      "The project had room, but curie took no students in this round.",
+    ]
   })
 }
 
