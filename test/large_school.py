@@ -1,0 +1,138 @@
+#!/usr/bin/env python3
+# Runs a round at a large school through the built server, and compares each student's place with a
+# version of deferred acceptance that's written differently, in which everyone applies at once.
+import concurrent.futures, contextlib, csv, http.client, io, json, os, random, re, subprocess, time, uuid
+
+STUDENTS, SUPERVISORS, PROJECTS_EACH, CHOICES, RANKED = 300, 50, 4, 12, 100
+PASSWORD = "a-long-password"
+
+
+class Client:
+    """Each has its own loopback address, as it would if each person had their own machine."""
+
+    def __init__(self, number):
+        self.address = (f"127.0.{number // 250}.{number % 250 + 1}", 0)
+        self.headers = {}
+
+    def request(self, method, path, body=None):
+        headers = {**self.headers, "content-type": "application/json", "idempotency-key": str(uuid.uuid4())}
+        connection = http.client.HTTPConnection("127.0.0.1", os.environ["PORT"], 60, self.address)
+        with contextlib.closing(connection):
+            connection.request(method, path, body, headers)
+            reply = connection.getresponse()
+            text = reply.read().decode("utf-8-sig")
+        assert reply.status == 200, (path, reply.status, text)
+        if cookie := reply.getheader("set-cookie"):
+            self.headers["cookie"] = cookie.split(";")[0]
+        return text
+
+    def call(self, export, **arguments):
+        return json.loads(self.request("POST", f"/_calls/{export}", json.dumps(arguments)))
+
+    def sign_in(self, name):
+        self.call("account/sign_in", email=f"{name}@example.com", password=PASSWORD)
+        return self
+
+
+def wait_for(answer):
+    for _ in range(600):
+        with contextlib.suppress(ConnectionError):
+            if found := answer():
+                return found
+        time.sleep(0.1)
+    raise TimeoutError()
+
+
+def in_parallel(work, items):
+    with concurrent.futures.ThreadPoolExecutor(4) as pool:
+        return dict(zip(items, pool.map(work, items)))
+
+
+def enroll(coordinator, students, supervisors):
+    """Invites everyone, and returns a signed-in client for each name."""
+    for side, names in [("student", students), ("supervisor", supervisors)]:
+        invitees = [{"name": name, "email": f"{name}@example.com"} for name in names]
+        coordinator.call("people/invite", invitees=invitees, side=side)
+
+    everyone = students + supervisors
+
+    def mailed_codes():
+        codes = dict(re.findall(r"(\w+)@example\.com.*\n.*/reset#([\w.-]+)", open("log").read()))
+        return len(codes) == len(everyone) and codes
+
+    codes = wait_for(mailed_codes)
+
+    def accept(name):
+        client = Client(1 + everyone.index(name))
+        client.call("reset/set_password", code=codes[name], password=PASSWORD)
+        return client.sign_in(name)
+
+    return in_parallel(accept, everyone)
+
+
+def expected_places(choices, rankings, projects, loads):
+    remaining = {student: list(titles) for student, titles in choices.items()}
+    while True:
+        applied = {student: titles[0] for student, titles in remaining.items() if titles}
+        held = {}
+        for supervisor, ranking in rankings.items():
+            taken = []
+            for student in ranking:
+                title = applied.get(student)
+                if title and projects[title]["supervisor"] == supervisor:
+                    if len(taken) < loads[supervisor] and taken.count(title) < projects[title]["size"]:
+                        taken.append(title)
+                        held[student] = title
+        if held == applied:
+            return held
+        for student in applied.keys() - held.keys():
+            remaining[student].pop(0)
+
+
+def run_round():
+    rng = random.Random(1)
+    students = [f"student{n}" for n in range(STUDENTS)]
+    supervisors = [f"supervisor{n}" for n in range(SUPERVISORS)]
+    projects = {
+        f"{name} {n}": {"supervisor": name, "size": rng.randint(1, 3)}
+        for name in supervisors
+        for n in range(PROJECTS_EACH)
+    }
+    loads = {name: rng.randint(2, 7) for name in supervisors}
+    choices = {name: rng.sample(list(projects), CHOICES) for name in students}
+    rankings = {name: rng.sample(students, RANKED) for name in supervisors}
+
+    coordinator = wait_for(lambda: Client(0).sign_in("admin"))
+    coordinator.call("rounds/open", schedule={"title": "Theses", "due": "2999-01-01"})
+    clients = enroll(coordinator, students, supervisors)
+    ids = {person["name"]: person["id"] for person in coordinator.call("people/list")}
+    for name, load in loads.items():
+        clients[name].call("projects/set_load", load={"was": 1, "now": load})
+    for title, project in projects.items():
+        advert = {"title": title, "area": "optics", "method": "theory", "description": "", "size": project["size"]}
+        ids[title] = clients[project["supervisor"]].call("projects/add", advert=advert)
+
+    def hand_in(name):
+        export, entries = ("choices/change", choices[name]) if name in choices else ("rankings/change", rankings[name])
+        for entry in entries:
+            clients[name].call(export, step={"add": ids[entry]})
+
+    in_parallel(hand_in, students + supervisors)
+    started = time.monotonic()
+    coordinator.call("closing/close", seen=coordinator.call("rounds/list")[0])
+    print(f"Closing took {time.monotonic() - started:.2f} s.")
+
+    rows = list(csv.DictReader(io.StringIO(coordinator.request("GET", "/rounds/1/placements.csv"))))
+    places = {row["Student"]: row["Project"] for row in rows if row["Project"]}
+    assert len(rows) == STUDENTS and STUDENTS / 2 < len(places) < STUDENTS, len(places)
+    assert places == expected_places(choices, rankings, projects, loads)
+
+
+settings = {"ADMIN_EMAIL": "admin@example.com", "ADMIN_PASSWORD": PASSWORD, "SMTP": "log"}
+with open("log", "w") as log:
+    server = subprocess.Popen([os.environ["PROGRAM"]], env={**os.environ, **settings}, stdout=log, stderr=log)
+    try:
+        run_round()
+    finally:
+        server.kill()
+        server.wait()
