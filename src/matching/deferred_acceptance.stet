@@ -3,8 +3,8 @@
 // Student-Project Allocation problem" (2007).
 import ./counting { sum_gets_smaller }
 import ./fairness {
-  choices_missed, is_best_for_students, is_fair, above_on_project, above_with_supervisor,
-  is_closed_to, is_full_above, is_mutual, is_stable, is_within_limits,
+  above_on_project, above_with_supervisor, choices_missed, is_best_for_students, is_closed_to,
+  is_fair, is_full_above, is_mutual, is_stable, is_within_limits,
 }
 import ./market { count_on_project, Market, Places }
 import ./optimality { is_no_worse_than, rejection_is_final }
@@ -28,12 +28,14 @@ pub fn assign(market: Market) -> Places {
       0 <= (rejections.get(other) else 0) <= market.choices_of(other).size
     }
 
+    // A project that has turned a student away stays closed to them.
     invariant every other: Text {
       every i in 0..(rejections.get(other) else 0) {
         is_closed_to(market, places, other, market.choices_of(other)[i])
       }
     }
 
+    // No fair matching gives a student a project that has turned them away.
     invariant every fair: Places {
       if is_fair(market, fair) {
         every other: Text {
@@ -124,6 +126,7 @@ fn apply(market: Market, edit places: Places, student: Str, project: Str) -> Tex
       and is_closed_to(market, places, rejected, (old places).get(rejected) else project)
   }
 
+  // Whoever leaves is replaced by someone better, so no door that was closed opens again.
   claim every other: Text {
     every rank: Int {
       if is_full_above(market, old places, other, rank) {

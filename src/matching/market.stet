@@ -33,6 +33,11 @@ pub fn Market.ranking_of(self, supervisor: Str) -> [Text] {
 
 // The best student's rank is 0. Those who were left off come after all the others.
 pub fn Market.rank(self, supervisor: Str, student: Str) -> Int {
+  // The matching and its proofs both call this, so only these claims would notice a mistake in it.
+  spec listed = @ranking_of(supervisor)
+  claim if listed.has(student) { listed.get(result) == student } else { result == listed.size }
+  claim every above in 0..result { listed[above] != student }
+
   ranking = @ranking_of(supervisor)
   ranking.find(student) else ranking.size
 }
