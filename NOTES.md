@@ -26,9 +26,14 @@ Who may see and do what:
 - **A supervisor** sees the projects, every student's name, address and profile, and the notes about their own projects. They advertise projects, set their load and keep one ranking of students for all of their projects. After the round they see their own students.
 - **A coordinator** invites people, says who is a student or a supervisor, and opens and closes rounds. They see who has made a list, every placement, and how many students got their first choice, their second and so on. A coordinator can be a supervisor too.
 
+People:
+- A pasted list of people is invited in full or not at all.
+- Disabling someone takes them out of the round. If they're enabled, they have to be let in again, and then find their list as they left it.
+- A place stands even if its student or its supervisor later stops taking part.
+
 Rounds:
 - One round is open at a time.
-- The date that lists are due is a reminder. They can be changed until a coordinator closes the round.
+- The date that lists are due is a reminder. They can be changed until a coordinator closes the round. The date can be moved, but not into the past.
 
 Projects:
 - A project has 1 to 10 places. A load is 0 to 30 students, and is 1 until the supervisor sets it.
@@ -37,7 +42,8 @@ Projects:
 
 Lists:
 - Each change to a list is saved at once, so there's nothing to submit. A list has no ties.
-- A withdrawn project stays on the lists that have it, and is skipped.
+- A withdrawn project stays on the lists that have it, and is skipped. So is a ranked student who no longer takes part.
+- A note has no effect on the matching, and saving a blank one takes it back.
 
 Results:
 - If a project and its supervisor both ended up full, a student is told that the project was.

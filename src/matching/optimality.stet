@@ -65,6 +65,7 @@ proof fn project_keeps_up(market: Market, places: Places, other: Places, project
   }
 
   if above_on_project(market, other, project, rank) >= market.size_of(project) {
+    // The project is full in `other`, and can't be more than full in `places`.
     prove above_on_project(market, places, project, rank) <= count_on_project(places, project)
     return
   }
