@@ -55,6 +55,7 @@ fieldset[name=code] { display: contents }
 
 .list > li { padding-block: 1rem }
 .list > li > :is(button, .button, .badge) { align-self: start }
+.list > li > .row { flex-wrap: wrap; max-width: 100% }
 .summary { display: grid; gap: 0.375rem; min-width: 0; overflow-wrap: anywhere }
 .summary h3 { font-size: 1.0625rem; line-height: 1.5; text-wrap: wrap }
 .summary :is(h2, h3) a { color: inherit; text-decoration: none }

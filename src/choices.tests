@@ -70,7 +70,7 @@ test "a list that was open when the round closed says so, and is locked" with te
     close_round(signed_in("admin"))
     expect becomes_true(10s, () => tab.has_text(css("body"), "The round has closed"))
     expect becomes_true(15s, () => ranked(tab) == ["A"] and not tab.is_visible("Remove A"))
-    expect not tab.is_visible("Add C")
+    expect tab.is_visible("Locked") and not tab.is_visible("Add C")
   })
 }
 

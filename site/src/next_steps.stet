@@ -19,7 +19,7 @@ pub view StudentSteps(progress: StudentProgress) {
           "Supervisors read your profile when they rank students."
         </Step>
         <Step
-          title="Rank the projects that you'd take"
+          title="Rank the projects"
           is_done={@listed > 0}
           link="Browse projects"
           href="/projects"
@@ -89,7 +89,7 @@ pub view HowItWorks() {
         "If a project or its supervisor is over the limit, the lowest ranked student is let go."
       </li>
       <li>
-        <strong>"Whoever is displaced moves on."</strong>
+        <strong>"The displaced move on."</strong>
         "They apply to their next choice. When nobody is left to apply, the places are final."
       </li>
     </ol>

@@ -42,7 +42,13 @@ pub view RankedList(
     <div class="row">
       <h2>{title}</h2>
       <small class="end muted" role="status">
-        if is_saving { "Saving…" } else if may_change and not entries.is_empty() { "Saved" }
+        if not may_change {
+          "Locked"
+        } else if is_saving {
+          "Saving…"
+        } else if not entries.is_empty() {
+          "Saved"
+        }
       </small>
     </div>
     if entries.is_empty() {
