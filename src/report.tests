@@ -3,6 +3,7 @@ import server/scenarios { anonymous }
 import ./choices { choose }
 import ./closing { close_round }
 import ./main { play }
+import ./people { invited }
 import ./projects { advertise }
 import ./rankings { rank }
 import ./rounds { opened }
@@ -13,6 +14,8 @@ with scenarios
 test "a coordinator sees every placement, and how full each supervisor is" with test_tabs {
   play(() => {
     school = ranked_school()
+    (dirac, _) = invited("dirac", :supervisor)
+    dirac.send(Server.projects.set_withdrawn(advertise(dirac, "Spinors"), true))
     close_round(school.coordinator)
     tab = school.coordinator.open_tab("/round")
     expect tab.texts(css(".bars dt"))

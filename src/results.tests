@@ -2,19 +2,20 @@ import calls
 import tasks
 import test_tabs { BrowserTab, css }
 import server/scenarios { TestClient, becomes_true, kill, start }
+import ./choices { choose }
 import ./closing { close_round }
 import ./main { play }
 import ./people { invited }
-import ./projects { choose_load }
+import ./projects { advertise, choose_load }
+import ./rankings { rank }
 import ./rounds { latest_round, schedule }
 import ./school { advertised_school, lists, ranked_school, School }
 import ./home
-import ./choices
 
 with scenarios
 
-fn result_of(student: TestClient) -> StudentResult {
-  standing = student.send(Server.home.overview(none))?.standing
+fn result_of(student: TestClient, round: Int? = none) -> StudentResult {
+  standing = student.send(Server.home.overview(round))?.standing
   some(:student_result(found)) = standing else panic("they have no result")
   found
 }
@@ -43,6 +44,7 @@ test "each student sees their place, and what blocked each higher choice" with t
     expect cy.texts(css(".result h2")) == ["Atoms"]
       and cy.is_visible("You've been placed on your 4th choice")
     expect cy.texts(css(".result .person strong")) == ["bohr"]
+    expect cy.texts(css(".missed .rank")) == ["1", "2", "3"]
     expect cy.texts(css(".missed h3")) == ["Ether", "X-rays", "Radium"]
     expect cy.texts(css(".missed .badge")) == ["Withdrawn", "Supervisor's load", "Project's size"]
     expect reasons(cy) == [
@@ -86,6 +88,7 @@ test "a supervisor sees their own students as soon as the round closes" with tes
     expect becomes_true(15s, () => curie.is_visible("You have 2 students"))
     expect curie.texts(css(".filled h3")) == ["Radium", "X-rays"]
     expect curie.texts(css(".filled .seats")) == ["1 of 1", "1 of 2"]
+    expect curie.count(css(".filled .dots i")) == 3 and curie.count(css(".filled .taken")) == 2
     expect curie.texts(css(".filled .person strong")) == ["ann", "bo"]
 
     bohr = school.people["bohr"].open_tab("/")
@@ -177,5 +180,23 @@ test "results can still be read when the next round opens" with test_tabs {
     choosing = Server.choices.change(:add(school.ids["Atoms"]))
     expect school.people["di"].send(choosing) fails e
       and e.message == "That project is no longer on offer."
+  })
+}
+
+test "a later round has its own limits, and a place in it doesn't show in an earlier one" {
+  play(() => {
+    school = ranked_school()
+    (curie, di, ed) = (school.people["curie"], school.people["di"], school.people["ed"])
+    close_round(school.coordinator)
+    school.coordinator.send(Server.rounds.open(schedule()))
+    radon = advertise(curie, "Radon", size: 2)
+    for student in [copy di, copy ed] { choose(student, [radon]) }
+    rank(curie, [school.ids["di"], school.ids["ed"]])
+    close_round(school.coordinator)
+
+    // Curie's load was 2, and is now 1.
+    expect result_of(di).place?.advert.title == "Radon"
+    expect result_of(ed).missed.map(it => it.obstacle) == [:supervisor_full]
+    expect result_of(di, round: 1).place is none
   })
 }
