@@ -16,7 +16,7 @@
 8. Students never see a supervisor's ranking, and nobody sees anyone else's list.
 9. Only its owner changes a list, a project, a load, a profile or a note.
 10. Only a coordinator lets people take part, and opens or closes a round.
-11. Once a round is closed, its lists, projects and placements never change.
+11. Once a round is closed, its lists, projects and placements never change, and it's shown with the people who were taking part when it closed.
 
 ## Other rules
 Who may see and do what:
@@ -33,12 +33,13 @@ People:
 
 Rounds:
 - One round is open at a time.
+- A closed round keeps its projects, its people and their addresses on every screen, whoever joins, leaves or changes sides later. Names and profiles belong to people, so it shows those as they are now. A round that was closed before the app saved who took part goes by who takes part now.
 - The date that lists are due is a reminder. They can be changed until a coordinator closes the round. The date can be moved, but not into the past.
 
 Projects:
 - A project has 1 to 10 places. A load is 0 to 30 students, and is 1 until the supervisor sets it.
 - A project can be withdrawn and restored, but not deleted.
-- If a supervisor is disabled or stops taking part, their projects count as withdrawn.
+- If a supervisor is disabled or stops taking part, their projects in the open round count as withdrawn. If it closes meanwhile, they stay so.
 
 Lists:
 - Each change to a list is saved at once, so there's nothing to submit. A list has no ties.

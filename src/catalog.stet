@@ -21,7 +21,7 @@ fn Listing.new(db: State, id: Str, project: Project) -> Listing {
     advert: project.advert,
     is_on_offer: db.is_on_offer(project),
     supervisor: account.name_of(db, project.supervisor_id),
-    supervisor_email: db.email_of(project.supervisor_id),
+    supervisor_email: db.email_in(project.round, project.supervisor_id),
     load: db.load_of(project.round, project.supervisor_id),
   }
 }

@@ -9,7 +9,7 @@ import ./matching/market { Market, Places }
 import ./matching/obstacles { missed_choices, obstacle }
 import ./result_mail
 import ./rounds { Round }
-import ./state { InRound, Lists, Miss, Outcome, Placement, State }
+import ./state { InRound, Lists, Miss, Outcome, Placement, Roster, State }
 
 // If another coordinator has just moved the date, `seen` keeps this from closing the round early.
 export mutation close(_staff: Staff, edit db: State, edit tx: Tx, seen: Seen<Round>) {
@@ -31,6 +31,7 @@ export mutation close(_staff: Staff, edit db: State, edit tx: Tx, seen: Seen<Rou
     )
   }
 
+  db.rosters.insert(number, Roster { people: db.participants.all().to_map() })
   round.closed_at = tx.now
   round.placed_by_choice = count_by_choice(gathered, places)
   db.rounds.put(number, round)

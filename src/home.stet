@@ -61,6 +61,7 @@ fn student_standing(db: State, me: Student, round: Int) -> Standing {
 }
 
 fn supervisor_standing(db: State, me: Supervisor, round: Int) -> Standing {
+  if db.side_in(round, me.id) != :supervisor { return :absent }
   if not db.is_open(round) {
     return :supervisor_result(results.for_supervisor(db, me, round))
   }

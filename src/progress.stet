@@ -24,12 +24,12 @@ pub data Progress { students: List<StudentRow>, supervisors: List<SupervisorRow>
 
 export query latest(_staff: Staff, db: State) -> Progress {
   round = db.latest_round()
-  supervisor_ids = db.participants.all().keys().filter(id => db.side_of(id) == :supervisor)
+  supervisor_ids = db.people_in(round).filter(id => db.side_in(round, id) == :supervisor)
   Progress {
     students: db.students_in(round).map(id => StudentRow {
       id,
       name: account.name_of(db, id),
-      email: db.email_of(id),
+      email: db.email_in(round, id),
       has_list: db.choices.has((round, id)),
     }),
     supervisors: supervisor_ids.map(id => supervisor_row(db, round, id)),

@@ -10,8 +10,8 @@ pub type Load = state.Load
 
 pub data OwnProject { key id: Text, advert: Advert, is_withdrawn: Bool }
 
-fn OwnProject.new(id: Str, saved: state.Project) -> OwnProject {
-  OwnProject { id, advert: saved.advert, is_withdrawn: saved.is_withdrawn }
+fn OwnProject.new(db: State, id: Str, saved: state.Project) -> OwnProject {
+  OwnProject { id, advert: saved.advert, is_withdrawn: not db.is_on_offer(saved) }
 }
 
 // What a supervisor offers in the latest round. `earlier` has what they could advertise again.
@@ -22,7 +22,7 @@ export query mine(user: User, db: State) -> Offer {
   Offer {
     is_open: db.is_open(round),
     load: db.load_of(round, me.id),
-    projects: db.projects_of(round, me.id).map(((id, saved)) => OwnProject(id, saved)),
+    projects: db.projects_of(round, me.id).map(((id, saved)) => OwnProject(db, id, saved)),
     earlier: if db.is_open(round) { earlier_projects(db, me.id, round) } else { [] },
   }
 }
@@ -33,7 +33,7 @@ fn earlier_projects(db: State, supervisor_id: Str, round: Int) -> List<OwnProjec
   var found = List<OwnProject>()
   for earlier in reverse 1..round {
     for (id, saved) in db.offered_by(earlier, supervisor_id) {
-      if titles.add(saved.advert.title) { found.push(OwnProject(id, saved)) }
+      if titles.add(saved.advert.title) { found.push(OwnProject(db, id, saved)) }
     }
   }
 
@@ -41,7 +41,7 @@ fn earlier_projects(db: State, supervisor_id: Str, round: Int) -> List<OwnProjec
 }
 
 export query one(user: User, db: State, id: Text) -> OwnProject {
-  OwnProject(id, access.own_project(db, access.supervisor(db, user), id))
+  OwnProject(db, id, access.own_project(db, access.supervisor(db, user), id))
 }
 
 export mutation add(user: User, edit db: State, edit tx: Tx, advert: Advert) -> Text {

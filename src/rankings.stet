@@ -26,7 +26,7 @@ export query mine(user: User, db: State) -> Ranking {
     candidates: db.students_in(round).map(id => Candidate {
       id,
       name: account.name_of(db, id),
-      email: db.email_of(id) else panic("a student is a participant"),
+      email: db.email_in(round, id) else panic("a student is a participant"),
       profile: profile_of(db, id),
       notes: notes.get(id) else [],
     }),

@@ -67,7 +67,7 @@ fn student_places(db: State, round: Int) -> List<StudentPlace> {
 }
 
 fn student_place(db: State, round: Int, id: Str) -> StudentPlace {
-  (student, email) = (account.name_of(db, id), db.email_of(id) else "")
+  (student, email) = (account.name_of(db, id), db.email_in(round, id) else "")
   var row = StudentPlace { id, student, email, project: "", supervisor: "" }
   if db.placements.get(id) is some(placement) and placement.round == round {
     project = db.projects.get(placement.project_id) else panic("projects are never deleted")
@@ -79,7 +79,7 @@ fn student_place(db: State, round: Int, id: Str) -> StudentPlace {
 }
 
 fn supervisor_loads(db: State, round: Int) -> List<SupervisorLoad> {
-  offered = db.projects_in(round).filter(((_, project)) => not project.is_withdrawn)
+  offered = db.projects_on_offer(round)
   var rows = List<SupervisorLoad>()
   for id in Set.of(offered.map(((_, project)) => project.supervisor_id)) {
     taken = db.placements.count_by(it => it.supervisor, (round, id))

@@ -23,7 +23,7 @@ pub fn send_all() {
 
 fn send(mailer: Mailer, site_url: Href, job: jobs.Job<Text>) {
   // There's no address for someone who has stopped taking part since the round closed.
-  email = database.state().email_of(job.value) else return
+  email = database.state().participants.get(job.value)?.email else return
   address =
     smtp.Address.parse_international(email) else fail jobs.give_up(error.other("bad address"))
   message = smtp.Mail {

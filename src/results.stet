@@ -38,14 +38,14 @@ pub fn for_supervisor(db: State, me: Supervisor, round: Int) -> SupervisorResult
       id,
       title: project.advert.title,
       size: project.advert.size,
-      students: supervisees(db, access.students_on_own_project(db, me, id)),
+      students: supervisees(db, round, access.students_on_own_project(db, me, id)),
     }),
   }
 }
 
-fn supervisees(db: State, ids: [Text]) -> List<Supervisee> {
+fn supervisees(db: State, round: Int, ids: [Text]) -> List<Supervisee> {
   var students =
-    ids.map(id => Supervisee { id, name: account.name_of(db, id), email: db.email_of(id) })
+    ids.map(id => Supervisee { id, name: account.name_of(db, id), email: db.email_in(round, id) })
   text_order.sort_by(edit students, student => student.name)
   students
 }

@@ -14,6 +14,7 @@ pub State is saved_state.Stored {
       participants,
       profiles,
       rounds,
+      rosters,
       loads,
       choices,
       rankings,
@@ -69,9 +70,13 @@ pub State is saved_state.Stored {
       was is none and is_closing(before, after, key.0)
     })
 
+    listed_at_closing = rosters.all_changes(before.rosters, (round, was, _) => {
+      was is none and is_closing(before, after, round)
+    })
+
     kept_results = tx.keeps_rule(
       "results are made as their round closes, and never change",
-      placed_at_closing and explained_at_closing,
+      placed_at_closing and explained_at_closing and listed_at_closing,
     )
     proved require kept_results
 

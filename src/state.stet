@@ -28,6 +28,9 @@ pub type Side = student | supervisor
 // Someone whom a coordinator has let take part. Their address tells apart two who share a name.
 pub data Participant { side: Side, email: Text }
 
+// Those who were taking part when a round closed, by user id.
+pub data Roster { people: Map<Text, Participant> }
+
 pub data Profile { area: Area? = none, about: Prose = "" }
 
 pub data Schedule { title: Title, due: time.Date }
@@ -88,6 +91,7 @@ pub type State {
   pub participants: store.Table<Text, Participant> = store.Table(),  // by user id
   pub profiles: store.Table<Text, Profile> = store.Table(),          // by student id
   pub rounds: store.Table<Int, Round> = store.Table(),               // by number, from 1
+  pub rosters: store.Table<Int, Roster> = store.Table(),             // by round
   // by id
   pub projects: store.Table<Text, Project, store.InMemory, ProjectIndexes> = store.Table(),
   pub notes: store.Table<(Text, Text), NoteText> = store.Table(),  // by project id and student id
@@ -108,15 +112,31 @@ pub fn State.side_of(self, user_id: Str) -> Side? {
   @participants.get(user_id)?.side
 }
 
-pub fn State.email_of(self, user_id: Str) -> Text? { @participants.get(user_id)?.email }
+// Whatever shows a round asks this who is in it. A closed round goes by its roster, so that it
+// looks the same whoever joins or leaves later. One that has no roster goes by who takes part now.
+pub fn State.participant_in(self, round: Int, user_id: Str) -> Participant? {
+  @rosters.read(round, roster => copy roster.people.get(user_id)) else @participants.get(user_id)
+}
+
+pub fn State.side_in(self, round: Int, user_id: Str) -> Side? {
+  @participant_in(round, user_id)?.side
+}
+
+pub fn State.email_in(self, round: Int, user_id: Str) -> Text? {
+  @participant_in(round, user_id)?.email
+}
+
+pub fn State.people_in(self, round: Int) -> List<Text> {
+  @rosters.read(round, roster => roster.people.keys()) else @participants.all().keys()
+}
 
 // A student who was placed in an earlier round sits out the later ones.
 pub fn State.is_student_in(self, round: Int, user_id: Str) -> Bool {
-  @side_of(user_id) == :student and (@placements.get(user_id)?.round else round) >= round
+  @side_in(round, user_id) == :student and (@placements.get(user_id)?.round else round) >= round
 }
 
 pub fn State.students_in(self, round: Int) -> List<Text> {
-  @participants.all().keys().filter(id => @is_student_in(round, id))
+  @people_in(round).filter(id => @is_student_in(round, id))
 }
 
 // This is 0 until the first round has been opened.
@@ -143,7 +163,7 @@ pub fn State.offered_by(self, round: Int, supervisor_id: Str) -> List<(Text, Pro
 }
 
 pub fn State.is_on_offer(self, project: Project) -> Bool {
-  not project.is_withdrawn and @side_of(project.supervisor_id) == :supervisor
+  not project.is_withdrawn and @side_in(project.round, project.supervisor_id) == :supervisor
 }
 
 pub fn State.projects_on_offer(self, round: Int) -> List<(Text, Project)> {

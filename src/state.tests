@@ -14,6 +14,7 @@ fn project(round: Int, supervisor_id: Str) -> Project {
 fn sample_state() -> State {
   var db = State {}
   db.rounds.put(1, closed_round())
+  db.rosters.put(1, Roster { people: Map() })
   db.rounds.put(2, open_round())
   for id in ["curie", "bohr"] {
     db.participants.put(id, Participant { side: :supervisor, email: id })
@@ -139,6 +140,24 @@ test "results are made as their round closes, and never change" {
   expect not is_allowed("cora", db => db.outcomes.put((each(1, 2), "ann"), Private("ann", Outcome {
     missed: [],
   })))
+}
+
+test "a roster is made as its round closes, and never changes" {
+  expect is_allowed("cora", db => {
+    db.rounds.put(2, closed_round())
+    db.rosters.put(2, Roster { people: Map() })
+  })
+
+  expect not is_allowed("cora", db => db.rosters.remove(1))
+  people = sample_state().participants.all().to_map()
+  expect not is_allowed("cora", db => db.rosters.put(each(1, 2), Roster { people }))
+}
+
+test "a round that closed before rosters were kept goes by who takes part now" {
+  var db = sample_state()
+  expect db.projects_on_offer(1).is_empty() and db.students_in(1).is_empty()
+  db.rosters.remove(1)
+  expect db.projects_on_offer(1).size == 1 and db.students_in(1) == ["ann", "bo"]
 }
 
 test "nobody goes over a limit" {

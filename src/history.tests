@@ -1,0 +1,88 @@
+// What people are shown of a closed round stays as it was, whoever joins or leaves afterward.
+import test_tabs { css }
+import server/scenarios
+import ./catalog { Listing }
+import ./choices { Choices }
+import ./closing { close_round }
+import ./home { Overview }
+import ./main { play }
+import ./people { invited }
+import ./progress { Progress }
+import ./rankings { Ranking }
+import ./report { Report }
+import ./projects
+import ./school { ranked_school, School }
+import ./state
+
+with scenarios
+
+data Shown {
+  catalog: List<Listing>,
+  atoms: Listing,
+  choices: Choices?,
+  results: List<Overview?>,
+  ranking: Ranking,
+  progress: Progress,
+  report: Report,
+  sheet: Text,
+}
+
+// Round 1, as cy, di, curie and the coordinator see it.
+fn shown(school: School) -> Shown {
+  (cy, coordinator) = (school.people["cy"], school.coordinator)
+  Shown {
+    catalog: cy.send(Server.catalog.list()),
+    atoms: cy.send(Server.catalog.one(school.ids["Atoms"])),
+    choices: cy.send(Server.choices.mine()),
+    results: ["cy", "di", "curie"].map(name => school.people[name].send(Server.home.overview(1))),
+    ranking: school.people["curie"].send(Server.rankings.mine()),
+    progress: coordinator.send(Server.progress.latest()),
+    report: coordinator.send(Server.report.of_round(1)),
+    sheet: coordinator.get("/rounds/1/placements.csv").body,
+  }
+}
+
+test "a closed round looks the same after people leave, change sides or join" {
+  play(() => {
+    school = ranked_school()
+    close_round(school.coordinator)
+    at_closing = shown(school)
+    expect at_closing.catalog.map(it => Text(it.advert.title)) == ["Radium", "X-rays", "Atoms"]
+
+    for id in [school.ids["bohr"], school.ids["ann"]] {
+      for side in [none, some(state.Side.student), some(state.Side.supervisor)] {
+        school.coordinator.send(Server.people.set_side(id, side))
+        expect shown(school) == at_closing
+      }
+
+      school.coordinator.send(Server.people.set_disabled(id, true))
+      expect shown(school) == at_closing
+    }
+
+    _ = (invited("flo", :student), invited("dirac", :supervisor))
+    expect shown(school) == at_closing
+  })
+}
+
+test "a supervisor who was out at closing stays out of that round" with test_tabs {
+  play(() => {
+    school = ranked_school()
+    school.coordinator.send(Server.people.set_side(school.ids["bohr"], none))
+    close_round(school.coordinator)
+    at_closing = shown(school)
+    school.coordinator.send(Server.people.set_side(school.ids["bohr"], :supervisor))
+    expect shown(school) == at_closing
+    expect at_closing.report.supervisors.map(it => it.name) == ["curie"]
+
+    di = school.people["di"].open_tab("/")
+    expect di.texts(css(".missed .badge")) == ["Withdrawn", "Supervisor's load"]
+    di.click("Atoms")
+    expect di.is_visible("This project has been withdrawn.")
+    di.click("All projects")
+    expect di.texts(css(".catalog h3")) == ["Radium", "X-rays"]
+
+    bohr = school.people["bohr"]
+    expect bohr.open_tab("/").is_visible("You aren't in this round.")
+    expect bohr.send(Server.projects.mine()).projects.map(it => it.is_withdrawn) == [true, true]
+  })
+}
