@@ -4,33 +4,37 @@ import calls { Seen }
 import server/backend { Staff, Tx }
 import server/private_rows { Private }
 import ./access
+import ./fair_closing {
+  are_choices_of, are_misses_of, are_places_saved, are_reasons_saved, are_supervisors_of,
+  is_closed_fairly, is_market_of, needs_place, offered_project, saved_list, saved_misses,
+}
 import ./matching/deferred_acceptance
 import ./matching/market { Market, Places }
 import ./matching/obstacles { missed_choices, obstacle }
 import ./result_mail
 import ./rounds { Round }
-import ./state { InRound, Lists, Miss, Outcome, Placement, Roster, State }
+import ./state { InRound, Lists, Miss, Outcome, Outcomes, Placement, Placements, Roster, State }
 
 // If another coordinator has just moved the date, `seen` keeps this from closing the round early.
 export mutation close(_staff: Staff, edit db: State, edit tx: Tx, seen: Seen<Round>) {
+  spec closed = seen.value.number
+  claim if succeeds {
+    not db.is_open(closed) and is_closed_fairly(old db, db, closed)
+  }
+
+  // It's only refused if the round has closed, or isn't as the coordinator saw it.
+  claim if (old db).rounds.row(closed) is some(saved) and saved.closed_at is none {
+    succeeds == (seen.value == Round(closed, saved))
+  }
+
   number = seen.value.number
   var round = access.round_to_change(db, number)
   seen.check_unchanged(Round(number, round))
 
   gathered = gather(db, number)
   places = deferred_acceptance.assign(gathered)
-  for student_id, project_id in places {
-    supervisor_id = gathered.supervisor_of(project_id)
-    db.placements.insert(student_id, Placement { round: number, project_id, supervisor_id })
-  }
-
-  for student_id, _ in gathered.choices {
-    db.outcomes.insert(
-      (number, student_id),
-      Private(student_id, outcome(gathered, places, student_id)),
-    )
-  }
-
+  save_places(edit db.placements, number, gathered, places)
+  save_reasons(edit db.outcomes, number, gathered, places)
   db.rosters.insert(number, Roster { people: db.participants.all().to_map() })
   round.closed_at = tx.now
   round.placed_by_choice = count_by_choice(gathered, places)
@@ -40,9 +44,25 @@ export mutation close(_staff: Staff, edit db: State, edit tx: Tx, seen: Seen<Rou
 
 // Leaves out withdrawn projects, and anyone who no longer takes part.
 fn gather(db: State, round: Int) -> Market {
-  var gathered = Market {}
-  for id in db.students_in(round) { gathered.choices[id] = read_list(db.choices, (round, id)) }
-  for (id, project) in db.projects_on_offer(round) {
+  require not db.rosters.has(round)
+  claim is_market_of(db, round, result)
+
+  var gathered = Market { choices: gather_choices(db, round) }
+  offered = db.projects_on_offer(round)
+  prove every (id, project) in offered {
+    offered_project(db, round, id)
+      == market.Project { supervisor: project.supervisor_id, size: project.advert.size }
+  }
+
+  prove every id: Text {
+    offered_project(db, round, id) is none or any (other, _) in offered { other == id }
+  }
+
+  for done, (id, project) in offered {
+    invariant every i in 0..done { gathered.projects.has(offered[i].0) }
+    invariant every other, it in gathered.projects { offered_project(db, round, other) == it }
+    invariant are_supervisors_of(db, round, gathered.supervisors)
+
     supervisor = project.supervisor_id
     gathered.projects[id] = market.Project { supervisor, size: project.advert.size }
     gathered.supervisors[supervisor] = market.Supervisor {
@@ -54,12 +74,51 @@ fn gather(db: State, round: Int) -> Market {
   gathered
 }
 
+fn gather_choices(db: State, round: Int) -> Map<Text, List<Text>> {
+  proved require not db.rosters.has(round)
+  claim are_choices_of(db, round, result)
+
+  students = db.students_in(round)
+  prove every id: Text { students.has(id) == needs_place(db, round, id) }
+  Map.of(students, id => (id, read_list(db.choices, (round, id))))
+}
+
 fn read_list(lists: Lists, key: InRound) -> List<Text> {
+  claim result == saved_list(lists, key)
+
   stored = lists.get(key) else return []
   stored.read(private_rows.read_as(key.1))?.ids else panic("a list is saved under its owner's id")
 }
 
+fn save_places(edit placements: Placements, round: Int, gathered: Market, places: Places) {
+  claim are_places_saved(old placements, placements, round, gathered, places)
+
+  for student_id, project_id in places {
+    supervisor_id = gathered.supervisor_of(project_id)
+    placements.insert(student_id, Placement { round, project_id, supervisor_id })
+  }
+}
+
+fn save_reasons(edit outcomes: Outcomes, round: Int, gathered: Market, places: Places) {
+  claim are_reasons_saved(old outcomes, outcomes, round, gathered, places)
+
+  for student_id, _ in gathered.choices {
+    invariant every key: InRound {
+      if key.0 == round and gathered.choices.has(key.1) and not _rest.has(key.1) {
+        saved_misses(outcomes, key) is some(missed)
+          and are_misses_of(gathered, places, key.1, missed)
+      } else {
+        outcomes.row(key) == (old outcomes).row(key)
+      }
+    }
+
+    outcomes.insert((round, student_id), Private(student_id, outcome(gathered, places, student_id)))
+  }
+}
+
 fn outcome(gathered: Market, places: Places, student_id: Str) -> Outcome {
+  claim are_misses_of(gathered, places, student_id, result.missed)
+
   missed = missed_choices(gathered, places, student_id)
   Outcome {
     missed: missed.map(project_id => Miss {

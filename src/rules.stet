@@ -80,6 +80,13 @@ pub State is saved_state.Stored {
     )
     proved require kept_results
 
+    // No mutation closes a round in any other way. This is proved, and has no guard.
+    if not tx.skips_proof {
+      proved require every round: Int {
+        if is_closing(before, after, round) { is_closed_fairly(before, after, round) }
+      }
+    }
+
     only_own_name = names.all_changes(before.names, (id, _, _) => id == user)
     tx.guard_rule("only a coordinator sets someone else's name", only_own_name or is_coordinator)
     tx.guard_rule(

@@ -8,6 +8,7 @@ import server/private_rows { Private }
 import server/saved_state { Tx }
 import server/store
 import ../share/physics { Area, Method }
+import ./fair_closing { is_closed_fairly }
 import ./matching/obstacles { Obstacle }
 import ./roles { Role }
 
@@ -81,10 +82,14 @@ pub PlacementIndexes is store.Indexes<Text, Placement> {
   }
 }
 
+pub type Placements = store.Table<Text, Placement, store.InMemory, PlacementIndexes>
+
 pub data Miss { project_id: Text, obstacle: Obstacle }
 
 // Each student in a closed round has one. It's private, since it repeats the top of their list.
 pub data Outcome { missed: List<Miss> }
+
+pub type Outcomes = store.Table<InRound, Private<Outcome>>
 
 pub type State {
   pub names: store.Table<Text, UserName> = store.Table(),            // by user id
@@ -98,10 +103,10 @@ pub type State {
   pub loads: store.Table<InRound, Load> = store.Table(),
   pub choices: Lists = store.Table(),   // students' lists
   pub rankings: Lists = store.Table(),  // supervisors' lists
-  pub outcomes: store.Table<InRound, Private<Outcome>> = store.Table(),
+  pub outcomes: Outcomes = store.Table(),
 
   // The key is the student's id, so nobody can have two places.
-  pub placements: store.Table<Text, Placement, store.InMemory, PlacementIndexes> = store.Table(),
+  pub placements: Placements = store.Table(),
 }
 
 pub State is store.Tables
