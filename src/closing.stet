@@ -5,8 +5,9 @@ import server/backend { Staff, Tx }
 import server/private_rows { Private }
 import ./access
 import ./fair_closing {
-  are_choices_of, are_misses_of, are_places_saved, are_reasons_saved, are_supervisors_of,
-  is_closed_fairly, is_market_of, needs_place, offered_project, saved_list, saved_misses,
+  added_to_project, added_to_supervisor, are_choices_of, are_misses_of, are_places_counted,
+  are_places_saved, are_reasons_saved, are_supervisors_of, is_closed_fairly, is_market_of,
+  needs_place, offered_project, saved_list, saved_misses,
 }
 import ./matching/deferred_acceptance
 import ./matching/market { Market, Places }
@@ -92,8 +93,20 @@ fn read_list(lists: Lists, key: InRound) -> List<Text> {
 
 fn save_places(edit placements: Placements, round: Int, gathered: Market, places: Places) {
   claim are_places_saved(old placements, placements, round, gathered, places)
+  claim are_places_counted(old placements, placements, gathered, places)
 
   for student_id, project_id in places {
+    invariant every id: Text {
+      added_to_project(old placements, placements, id)
+        == places.count((student, held) => not _rest.has(student) and held == id)
+    }
+
+    invariant every id: Text {
+      added_to_supervisor(old placements, placements, id) == places.count(
+        (student, held) => not _rest.has(student) and gathered.supervisor_of(held) == id
+      )
+    }
+
     supervisor_id = gathered.supervisor_of(project_id)
     placements.insert(student_id, Placement { round, project_id, supervisor_id })
   }

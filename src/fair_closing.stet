@@ -2,7 +2,7 @@
 // used in proofs. They read the tables for themselves, so don't have them call the code's helpers.
 import server/private_rows { Private }
 import ./matching/fairness { choices_missed, is_best_for_students }
-import ./matching/market { Market, Places, Supervisor }
+import ./matching/market { count_on_project, Market, Places, Supervisor }
 import ./matching/obstacles { obstacle }
 import ./state { InRound, Lists, Miss, Outcomes, Placement, Placements, State }
 
@@ -24,6 +24,7 @@ pub spec fn is_assigned_by(
   is_market_of(before, round, market)
     and is_best_for_students(market, places)
     and are_places_saved(before.placements, after.placements, round, market, places)
+    and are_places_counted(before.placements, after.placements, market, places)
     and are_reasons_saved(before.outcomes, after.outcomes, round, market, places)
 }
 
@@ -89,6 +90,27 @@ pub spec fn are_places_saved(
       none => before.row(id)
     }
   }
+}
+
+// The saved rows add up as the matching's places do.
+pub spec fn are_places_counted(
+  before: Placements,
+  after: Placements,
+  market: Market,
+  places: Places,
+) -> Bool {
+  every id: Text {
+    added_to_project(before, after, id) == count_on_project(places, id)
+      and added_to_supervisor(before, after, id) == market.count_with_supervisor(places, id)
+  }
+}
+
+pub spec fn added_to_project(before: Placements, after: Placements, id: Str) -> Int {
+  after.sum(it => Int(it.project_id == id)) - before.sum(it => Int(it.project_id == id))
+}
+
+pub spec fn added_to_supervisor(before: Placements, after: Placements, id: Str) -> Int {
+  after.sum(it => Int(it.supervisor_id == id)) - before.sum(it => Int(it.supervisor_id == id))
 }
 
 // Each student in the round has an outcome, and no other is added or changed.

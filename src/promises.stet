@@ -1,0 +1,94 @@
+// What must never happen to a student or a supervisor when a round closes. These are worded from
+// their side, in terms of the saved rows and not of the matching. They hold of every closing, since
+// State.rules shows that each is `is_closed_fairly`. Nothing calls them, and `stet prove` proves
+// them.
+import ./fair_closing {
+  added_to_project, added_to_supervisor, is_closed_fairly, needs_place, offered_project, saved_list,
+  saved_misses,
+}
+import ./matching/obstacles { Obstacle }
+import ./state { State }
+
+pub proof fn nobody_gets_too_many(before: State, after: State, round: Int, id: Str) {
+  require is_closed_fairly(before, after, round)
+  claim added_to_project(before.placements, after.placements, id)
+    <= (before.projects.row(id)?.advert.size else 0)
+  claim added_to_supervisor(before.placements, after.placements, id)
+    <= (before.loads.row((round, id)) else 1)
+}
+
+pub proof fn nobody_is_placed_against_their_will(
+  before: State,
+  after: State,
+  round: Int,
+  student: Str,
+) {
+  require is_closed_fairly(before, after, round)
+  claim if after.placements.row(student) != before.placements.row(student) {
+    after.placements.row(student) is some(place)
+      and before.projects.row(place.project_id) is some(project)
+      and (project.round, project.supervisor_id) == (round, place.supervisor_id)
+      and not project.is_withdrawn
+      and saved_list(before.choices, (round, student)).has(place.project_id)
+      and saved_list(before.rankings, (round, place.supervisor_id)).has(student)
+  }
+}
+
+// What a student is told they missed is the top of their own list, down to their place or its end.
+pub proof fn nobody_is_forgotten(before: State, after: State, round: Int, student: Str) {
+  require is_closed_fairly(before, after, round)
+  require before.participants.row(student)?.side == :student, before.placements.row(student) is none
+
+  spec list = saved_list(before.choices, (round, student))
+  claim saved_misses(after.outcomes, (round, student)) is some(missed)
+    and (every i in 0..missed.size { list.get(i) == missed[i].project_id })
+    and list.get(missed.size) == after.placements.row(student)?.project_id
+}
+
+// If a student whom the supervisor ranked missed a project, whoever got it was ranked above them.
+pub proof fn nobody_is_passed_over(
+  before: State,
+  after: State,
+  round: Int,
+  student: Str,
+  rival: Str,
+) {
+  require is_closed_fairly(before, after, round), needs_place(before, round, student)
+  require before.placements.row(rival) is none
+
+  claim if after.placements.row(rival) is some(place)
+      and saved_misses(after.outcomes, (round, student)) is some(missed)
+      and missed.any(miss => miss.project_id == place.project_id)
+      and saved_list(before.rankings, (round, place.supervisor_id)).find(student) is some(rank) {
+    saved_list(before.rankings, (round, place.supervisor_id))[..rank].has(rival)
+  }
+}
+
+// Each reason is true of the places that were saved.
+pub proof fn nobody_is_misled(before: State, after: State, round: Int, student: Str, choice: Int) {
+  require is_closed_fairly(before, after, round), needs_place(before, round, student)
+
+  claim if saved_misses(after.outcomes, (round, student)) is some(missed)
+      and missed.get(choice) is some(miss) {
+    miss.obstacle == plain_reason(before, after, round, miss.project_id)
+      and if miss.obstacle == :not_offered {
+        before.projects.row(miss.project_id) is some(project)
+          and not saved_list(before.rankings, (round, project.supervisor_id)).has(student)
+      }
+  }
+}
+
+// This reads the places, the limits and who takes part, and no list.
+spec fn plain_reason(before: State, after: State, round: Int, id: Str) -> Obstacle {
+  project = offered_project(before, round, id) else return :withdrawn
+  if added_to_project(before.placements, after.placements, id) == project.size {
+    return :project_full
+  }
+
+  load = before.loads.row((round, project.supervisor)) else 1
+  if added_to_supervisor(before.placements, after.placements, project.supervisor) == load {
+    return :supervisor_full
+  }
+
+  :not_offered
+}
