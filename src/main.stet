@@ -17,6 +17,7 @@ import ./closing
 import ./people
 import ./promises
 import ./routes
+import ./secrecy
 import ./state { database }
 
 // Nothing else can look inside someone's list.
