@@ -5,9 +5,9 @@ import server/backend { Staff, Tx }
 import server/private_rows { Private }
 import ./access
 import ./fair_closing {
-  added_to_project, added_to_supervisor, are_choices_of, are_misses_of, are_places_counted,
-  are_places_saved, are_reasons_saved, are_supervisors_of, is_closed_fairly, is_market_of,
-  needs_place, offered_project, saved_list, saved_misses,
+  added_to_project, added_to_supervisor, are_choices_counted, are_choices_of, are_misses_of,
+  are_places_counted, are_places_saved, are_reasons_saved, are_supervisors_of, is_closed_fairly,
+  is_market_of, needs_place, offered_project, saved_list, saved_misses,
 }
 import ./matching/deferred_acceptance
 import ./matching/market { Market, Places }
@@ -21,6 +21,19 @@ export mutation close(_staff: Staff, edit db: State, edit tx: Tx, seen: Seen<Rou
   spec closed = seen.value.number
   claim if succeeds {
     not db.is_open(closed) and is_closed_fairly(old db, db, closed)
+  }
+
+  // It saves nothing else, so no list is copied to where others could see it.
+  claim identical(db, State {
+    ..old db,
+    placements: db.placements,
+    outcomes: db.outcomes,
+    rosters: db.rosters,
+    rounds: db.rounds,
+  })
+
+  claim every key: Int {
+    db.rounds.row(key)?.schedule == (old db).rounds.row(key)?.schedule
   }
 
   // It's only refused if the round has closed, or isn't as the coordinator saw it.
@@ -142,6 +155,8 @@ fn outcome(gathered: Market, places: Places, student_id: Str) -> Outcome {
 }
 
 fn count_by_choice(gathered: Market, places: Places) -> List<Int> {
+  claim are_choices_counted(gathered, places, result)
+
   choices = places.map((student_id, _) => missed_choices(gathered, places, student_id).size)
   last = choices.max() else return []
   List.filled_by(last + 1, choice => choices.count(got => got == choice))

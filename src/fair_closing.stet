@@ -25,6 +25,8 @@ pub spec fn is_assigned_by(
     and is_best_for_students(market, places)
     and are_places_saved(before.placements, after.placements, round, market, places)
     and are_places_counted(before.placements, after.placements, market, places)
+    and after.rounds.row(round) is some(closed)
+    and are_choices_counted(market, places, closed.placed_by_choice)
     and are_reasons_saved(before.outcomes, after.outcomes, round, market, places)
 }
 
@@ -111,6 +113,14 @@ pub spec fn added_to_project(before: Placements, after: Placements, id: Str) -> 
 
 pub spec fn added_to_supervisor(before: Placements, after: Placements, id: Str) -> Int {
   after.sum(it => Int(it.supervisor_id == id)) - before.sum(it => Int(it.supervisor_id == id))
+}
+
+// How many students got their first choice, their second and so on, with nobody left over.
+pub spec fn are_choices_counted(market: Market, places: Places, counts: [Int]) -> Bool {
+  (every student, _ in places { choices_missed(market, places, student) < counts.size })
+    and every i in 0..counts.size {
+      counts[i] == places.count((student, _) => choices_missed(market, places, student) == i)
+    }
 }
 
 // Each student in the round has an outcome, and no other is added or changed.

@@ -6,6 +6,8 @@ import ./fair_closing {
   added_to_project, added_to_supervisor, is_closed_fairly, needs_place, offered_project, saved_list,
   saved_misses,
 }
+import ./matching/fairness { is_fair, is_full_above }
+import ./matching/market { Market, Places }
 import ./matching/obstacles { Obstacle }
 import ./state { State }
 
@@ -61,6 +63,18 @@ pub proof fn nobody_is_passed_over(
       and missed.any(miss => miss.project_id == place.project_id)
       and saved_list(before.rankings, (round, place.supervisor_id)).find(student) is some(rank) {
     saved_list(before.rankings, (round, place.supervisor_id))[..rank].has(rival)
+  }
+
+  prove every market: Market {
+    every places: Places {
+      every rank: Int {
+        if is_fair(market, places)
+            and places.get(rival) is some(project)
+            and is_full_above(market, places, project, rank) {
+          market.rank(market.supervisor_of(project), rival) < rank
+        }
+      }
+    }
   }
 }
 

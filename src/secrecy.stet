@@ -1,19 +1,24 @@
 // Proves that nobody's list shows in what anyone else is sent, not even through a count, an order
 // or a refusal. Each proof makes a call in two worlds, which differ in other people's private rows,
 // and compares the replies. Nothing calls this code, and `stet prove` proves it.
-import server/backend { Staff, User }
+import calls { Edit }
+import server/backend { Now, Staff, Tx, User }
+import ../share/ordering { Change }
 import ./account
 import ./catalog
 import ./choices
+import ./fair_closing { is_closed_fairly, needs_place, saved_misses }
 import ./home
 import ./notes
-import ./profiles
+import ./people
+import ./profiles { Profile }
 import ./progress
 import ./projects
 import ./rankings
 import ./report
+import ./roles { Role }
 import ./rounds
-import ./state { InRound, Lists, State }
+import ./state { Advert, InRound, Lists, Load, NoteText, Schedule, Side, State, UserName }
 
 spec fn differ_only_in_private_rows(db: State, other: State) -> Bool {
   identical(other, State {
@@ -110,4 +115,156 @@ spec fn have_same_authors(lists: Lists, others: Lists) -> Bool {
 fn agree<T, E>(db: State, other: State, query: fn(State) -> T fails E) -> ProofOnly<Bool> {
   (first, second) = (reply(() => query(db)), reply(() => query(other)))
   proof_only(identical(first, second))
+}
+
+// ## Mutations
+
+// Both worlds have their own copy of the transaction.
+pub data Worlds { db: State, other: State, tx: Tx }
+
+// Whoever makes a call, it mustn't copy a list to where the onlooker could see it later. The
+// replies are compared too, unless the call is about a list that isn't the onlooker's.
+fn Worlds.stay_alike<T, E>(
+  edit self,
+  onlooker_id: Str,
+  mutation: fn(edit State, edit Tx) -> T fails E,
+  may_differ: Bool = false,
+) -> ProofOnly<Bool> {
+  spec were_alike = are_alike_to(onlooker_id, @db, @other)
+  var other_tx = copy @tx
+  first = reply(() => mutation(edit @db, edit @tx))
+
+  // allow(lost-edit): nothing here is saved.
+  second = reply(() => mutation(edit @other, edit other_tx))
+  proof_only(
+    if were_alike {
+      are_alike_to(onlooker_id, @db, @other) and (may_differ or identical(first, second))
+    }
+  )
+}
+
+pub fn choosing_hides_lists(
+  edit worlds: Worlds,
+  onlooker_id: Str,
+  user: User,
+  step: Change,
+) -> ProofOnly<Bool> fails nothing {
+  claim result
+
+  worlds.stay_alike(
+    onlooker_id,
+    (db, _) => choices.change(user, edit db, step),
+    may_differ: user.id != onlooker_id,
+  )
+}
+
+pub fn ranking_hides_lists(
+  edit worlds: Worlds,
+  onlooker_id: Str,
+  user: User,
+  step: Change,
+) -> ProofOnly<Bool> fails nothing {
+  claim result
+
+  worlds.stay_alike(
+    onlooker_id,
+    (db, _) => rankings.change(user, edit db, step),
+    may_differ: user.id != onlooker_id,
+  )
+}
+
+// Every other mutation that takes a User and the State. Add a case for each new one.
+pub type Mutation =
+  | rename(Edit<UserName>)
+  | send_note(project_id: Text, text: Edit<NoteText>)
+  | describe(Edit<Profile>)
+  | advertise(Advert)
+  | reword(id: Text, advert: Edit<Advert>)
+  | withdraw(id: Text, is_withdrawn: Bool)
+  | set_load(Edit<Load>)
+
+pub fn mutations_hide_lists(
+  edit worlds: Worlds,
+  onlooker_id: Str,
+  user: User,
+  mutation: Mutation,
+) -> ProofOnly<Bool> fails nothing {
+  claim result
+
+  match mutation {
+    :rename(name) => worlds.stay_alike(onlooker_id, (db, _) => account.rename(user, edit db, name))
+    :send_note(id, text) =>
+      worlds.stay_alike(onlooker_id, (db, _) => notes.change(user, edit db, id, text))
+    :describe(profile) =>
+      worlds.stay_alike(onlooker_id, (db, _) => profiles.change(user, edit db, profile))
+    :advertise(advert) =>
+      worlds.stay_alike(onlooker_id, (db, tx) => projects.add(user, edit db, edit tx, advert))
+    :reword(id, advert) =>
+      worlds.stay_alike(onlooker_id, (db, _) => projects.change(user, edit db, id, advert))
+    :withdraw(id, is_withdrawn) => worlds.stay_alike(
+      onlooker_id,
+      (db, _) => projects.set_withdrawn(user, edit db, id, is_withdrawn),
+    )
+    :set_load(load) =>
+      worlds.stay_alike(onlooker_id, (db, _) => projects.set_load(user, edit db, load))
+  }
+}
+
+// This leaves out `people.invite`, which reads the mail settings, and closing, which is below.
+pub type StaffMutation =
+  | open(Schedule)
+  | reschedule(round: Int, change: Edit<Schedule>)
+  | set_side(id: Text, side: Side?)
+  | set_role(id: Text, role: Role)
+  | set_disabled(id: Text, is_disabled: Bool)
+  | uninvite(id: Text)
+
+pub fn staff_mutations_hide_lists(
+  edit worlds: Worlds,
+  onlooker_id: Str,
+  staff: Staff,
+  now: Now,
+  mutation: StaffMutation,
+) -> ProofOnly<Bool> fails nothing {
+  claim result
+
+  match mutation {
+    :open(schedule) =>
+      worlds.stay_alike(onlooker_id, (db, _) => rounds.open(staff, edit db, now, schedule))
+    :reschedule(round, change) => worlds.stay_alike(
+      onlooker_id,
+      (db, _) => rounds.reschedule(staff, edit db, now, round, change),
+    )
+    :set_side(id, side) =>
+      worlds.stay_alike(onlooker_id, (db, tx) => people.set_side(staff, edit db, edit tx, id, side))
+    :set_role(id, role) =>
+      worlds.stay_alike(onlooker_id, (db, tx) => people.set_role(staff, edit db, edit tx, id, role))
+    :set_disabled(id, is_disabled) => worlds.stay_alike(
+      onlooker_id,
+      (db, tx) => people.set_disabled(staff, edit db, edit tx, id, is_disabled),
+    )
+    :uninvite(id) =>
+      worlds.stay_alike(onlooker_id, (db, tx) => people.withdraw(staff, edit db, edit tx, id))
+  }
+}
+
+// ## Closing
+
+// Of course the places depend on the lists. But if two worlds end up with the same places, a
+// student is told the same about the choices that they missed, whatever anyone else's list was.
+pub proof fn reasons_hide_lists(
+  db: State,
+  closed: State,
+  other: State,
+  other_closed: State,
+  round: Int,
+  student: Str,
+) {
+  require are_alike_to(student, db, other),
+    needs_place(db, round, student),
+    db.placements.row(student) is none
+  require is_closed_fairly(db, closed, round), is_closed_fairly(other, other_closed, round)
+  require identical(closed.placements, other_closed.placements)
+  claim saved_misses(closed.outcomes, (round, student))
+    == saved_misses(other_closed.outcomes, (round, student))
 }
