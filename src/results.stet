@@ -3,6 +3,7 @@ import extra/text_order
 import ./access { Student, Supervisor }
 import ./account
 import ./catalog { Listing }
+import ./fair_closing { saved_misses }
 import ./matching/obstacles { Obstacle }
 import ./state { State }
 
@@ -13,6 +14,23 @@ pub data StudentResult { place: Listing?, missed: List<MissedChoice> }
 
 // Returns none if they weren't in that round, or it hasn't closed.
 pub fn for_student(db: State, me: Student, round: Int) -> StudentResult? {
+  spec saved = saved_misses(db.outcomes, (round, me.id))
+  claim if succeeds { (result is none) == (saved is none) }
+  claim if succeeds and result is some(shown) and saved is some(missed) {
+    shown.missed.size == missed.size and every i, miss in missed {
+      (shown.missed[i].listing.id, shown.missed[i].obstacle) == (miss.project_id, miss.obstacle)
+    }
+  }
+
+  claim if succeeds and result is some(shown) {
+    shown.place?.id
+      == if db.placements.row(me.id)?.round == round {
+        db.placements.row(me.id)?.project_id
+      } else {
+        none
+      }
+  }
+
   outcome = try access.own_outcome(db, me, round)
   StudentResult {
     place: if access.own_placement(db, me) is some(placement) and placement.round == round {

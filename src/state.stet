@@ -172,6 +172,16 @@ pub fn State.is_on_offer(self, project: Project) -> Bool {
 }
 
 pub fn State.projects_on_offer(self, round: Int) -> List<(Text, Project)> {
+  claim every (id, project) in result {
+    identical(@projects.row(id), some(project)) and project.round == round and @is_on_offer(project)
+  }
+
+  claim every id: Text {
+    if @projects.row(id) is some(project) and project.round == round and @is_on_offer(project) {
+      any (other, _) in result { other == id }
+    }
+  }
+
   @projects_in(round).filter(((_, project)) => @is_on_offer(project))
 }
 

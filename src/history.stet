@@ -1,0 +1,51 @@
+// Proves that a closed round is shown as it was when it closed, whoever takes part by now. Nothing
+// calls this code, and `stet prove` proves it.
+import server/backend { User }
+import ./catalog
+import ./fair_closing { is_closed_fairly, offered_project }
+import ./state { State }
+
+// The round closed between `before` and `closed`, and `later` is any time after that. State.rules
+// keeps a closed round's roster and projects as they are, and anything else may have changed.
+spec fn is_later(before: State, closed: State, later: State, round: Int) -> Bool {
+  is_closed_fairly(before, closed, round)
+    and identical(later.rosters.row(round), closed.rosters.row(round))
+    and every id: Text {
+      if later.projects.row(id)?.round == round or before.projects.row(id)?.round == round {
+        identical(later.projects.row(id), before.projects.row(id))
+      }
+    }
+}
+
+pub proof fn people_stay(before: State, closed: State, later: State, round: Int, id: Str) {
+  require is_later(before, closed, later, round)
+  claim later.participant_in(round, id) == before.participants.row(id)
+  claim later.people_in(round).has(id) == before.participants.has(id)
+}
+
+// The Projects screen has just the projects that the matching was given.
+pub proof fn catalog_stays(before: State, closed: State, later: State, user: User, id: Str) {
+  spec round = later.latest_round()
+
+  require is_later(before, closed, later, round)
+
+  claim if catalog.list(user, later) returns listings {
+    listings.any(it => it.id == id) == (offered_project(before, round, id) is not none)
+  }
+}
+
+// A project's own screen calls it withdrawn just when those who missed it are told that it was.
+pub proof fn listing_stays(
+  before: State,
+  closed: State,
+  later: State,
+  round: Int,
+  user: User,
+  id: Text,
+) {
+  require is_later(before, closed, later, round)
+  claim if catalog.one(user, later, id) returns listing {
+    listing.round != round
+      or listing.is_on_offer == (offered_project(before, round, id) is not none)
+  }
+}
