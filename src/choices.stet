@@ -4,6 +4,7 @@ import server/backend { User }
 import ../share/ordering { Change }
 import ./access { Student }
 import ./catalog { Listing }
+import ./fair_closing { saved_list }
 import ./state { State }
 
 pub data Choices { round: Int, may_change: Bool, listings: List<Listing> }
@@ -22,6 +23,11 @@ export query mine(user: User, db: State) -> Choices? {
 }
 
 export mutation change(user: User, edit db: State, step: Change) {
+  spec key = ((old db).latest_round(), user.id)
+  claim if succeeds {
+    ordering.changed(saved_list(old db.choices, key), step) == saved_list(db.choices, key)
+  }
+
   me = access.student(db, user)
   round = access.open_round_for(db, me)
   if step is :add(id) { _ = access.project_on_offer(db, round, id) }

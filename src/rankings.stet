@@ -4,6 +4,7 @@ import server/backend { User }
 import ../share/ordering { Change }
 import ./access { Supervisor }
 import ./account
+import ./fair_closing { saved_list }
 import ./profiles { Profile, profile_of }
 import ./state { State }
 
@@ -46,6 +47,11 @@ fn notes_by_student(db: State, me: Supervisor, round: Int) -> Map<Text, List<Not
 }
 
 export mutation change(user: User, edit db: State, step: Change) {
+  spec key = ((old db).latest_round(), user.id)
+  claim if succeeds {
+    ordering.changed(saved_list(old db.rankings, key), step) == saved_list(db.rankings, key)
+  }
+
   me = access.supervisor(db, user)
   round = access.open_round(db)
   if step is :add(id) and not db.is_student_in(round, id) {

@@ -88,14 +88,18 @@ pub State is saved_state.Stored {
     }
 
     only_own_name = names.all_changes(before.names, (id, _, _) => id == user)
-    tx.guard_rule("only a coordinator sets someone else's name", only_own_name or is_coordinator)
-    tx.guard_rule(
+    kept_names =
+      tx.keeps_rule("only a coordinator sets someone else's name", only_own_name or is_coordinator)
+    proved require kept_names
+
+    kept_turns = tx.keeps_rule(
       "each round opens after the last has closed, and is kept",
       are_in_turn(before, after),
     )
+    proved require kept_turns
 
-    // The matching is proved to keep the next three. These check that it was given the right lists
-    // and limits, and that its answer was saved correctly.
+    // promises.stet proves that closing keeps the next three. They're checked as well, since these
+    // also count any rows that an earlier release saved.
     tx.guard_rule(
       "no project gets more students than its size",
       all_placed(before, after, fits_project),
