@@ -1,11 +1,14 @@
 // Each test plays a scene twice, changing only a secret. The outsiders then call every query and
-// mutation, and the test fails if they're sent anything different.
+// mutation, and the test fails if they're sent anything different. Unlike the proofs in
+// secrecy.stet, these find a new export by themselves.
 import server/scenarios { Reply, TestClient, anonymous }
 import server/two_worlds
 import ./account { signed_in }
 import ./closing { close_round }
 import ./main { play }
 import ./people { invited, Invitee }
+import ./projects { advert, advertise }
+import ./rounds { schedule }
 import ./school { advertised_school, ranked_school, School }
 import ./rankings
 import ./choices
@@ -14,6 +17,16 @@ with scenarios
 
 fn clients(school: School, names: [Str]) -> List<TestClient> {
   names.map(name => school.people[name])
+}
+
+// two_worlds can't make up these calls' arguments if nobody's attempt works.
+fn try_projects(outsiders: [TestClient], project_id: Str) {
+  for outsider in outsiders {
+    _ = outsider.post_call(Server.projects.add(advert("Radon")))
+    _ = outsider.post_call(
+      Server.projects.change(project_id, Edit.of(advert("Radium"), advert("Radon")))
+    )
+  }
 }
 
 // Closing is left out, since whether ann is then placed does depend on the ranking.
@@ -50,6 +63,7 @@ test "a result says no more about a ranking than the placements do" {
     )
 
     close_round(school.coordinator)
+    try_projects(clients(school, ["cy", "di"]), school.ids["Radium"])
   })
 }
 
@@ -67,6 +81,90 @@ test "nobody else can tell what's on a student's list" {
   })
 }
 
+// Either way, cy misses three choices and gets Atoms.
+test "a result doesn't show anyone else which choices a student missed" {
+  set_time_limit(5m)
+  two_worlds.run(play, worlds => {
+    school = ranked_school()
+    (cy, ids) = (school.people["cy"], school.ids)
+    outsiders = clients(school, ["bo", "curie", "bohr"]) + [school.coordinator]
+    _ = worlds.secretly_either(
+      owner: cy,
+      outsiders: outsiders,
+      () => cy.post_call(Server.choices.change(:move(ids["Radium"], ids["Ether"]))),
+      () => cy.post_call(Server.choices.change(:move(ids["X-rays"], ids["Ether"]))),
+    )
+
+    close_round(school.coordinator)
+    expect school.coordinator.send(Server.report.of_round(1)).placed_by_choice == [1, 1, 0, 1]
+    try_projects(outsiders, ids["Radium"])
+  })
+}
+
+// Opens a second round, in which di and ed both want Radon. Curie has room for one, and ranks di.
+fn open_second_round(edit school: School) {
+  close_round(school.coordinator)
+  school.coordinator.send(Server.rounds.open(schedule()))
+  school.ids["Radon"] = advertise(school.people["curie"], "Radon", size: 2)
+  for student in ["di", "ed"] { school.hand_in(student, ["Radon"]) }
+  school.hand_in("curie", ["di"])
+}
+
+test "a ranking stays secret in the next round, even from a student who becomes a supervisor" {
+  set_time_limit(5m)
+  two_worlds.run(play, worlds => {
+    var school = ranked_school()
+    (curie, ids) = (copy school.people["curie"], copy school.ids)
+    _ = worlds.secretly_either(
+      owner: curie,
+      outsiders: clients(school, ["cy", "di"]) + [school.coordinator],
+      () => curie.post_call(Server.rankings.change(:move(ids["di"], ids["cy"]))),
+      () => curie.post_call(Server.rankings.change(:remove(ids["di"]))),
+    )
+
+    _ = curie.send(Server.rankings.mine())  // Not even curie can read it once the next round opens.
+    open_second_round(edit school)
+    school.coordinator.send(Server.people.set_side(ids["cy"], :supervisor))
+  })
+}
+
+// Di isn't placed in the first round, whichever of their choices they drop.
+test "a student's list stays secret in the next round" {
+  set_time_limit(5m)
+  two_worlds.run(play, worlds => {
+    var school = ranked_school()
+    (di, ids) = (copy school.people["di"], copy school.ids)
+    _ = worlds.secretly_either(
+      owner: di,
+      outsiders: clients(school, ["ed", "curie"]) + [school.coordinator],
+      () => di.post_call(Server.choices.change(:remove(ids["Atoms"]))),
+      () => di.post_call(Server.choices.change(:remove(ids["X-rays"]))),
+    )
+
+    open_second_round(edit school)
+  })
+}
+
+// Di fills curie's load, so ed is told the same whether or not curie ranked them.
+test "a second round's result says no more about a ranking than its placements do" {
+  set_time_limit(5m)
+  two_worlds.run(play, worlds => {
+    var school = ranked_school()
+    open_second_round(edit school)
+    curie = school.people["curie"]
+    outsiders = clients(school, ["ed", "bohr"]) + [school.coordinator]
+    _ = worlds.secretly(
+      owner: curie,
+      outsiders: outsiders,
+      () => curie.post_call(Server.rankings.change(:add(school.ids["ed"]))),
+    )
+
+    close_round(school.coordinator)
+    expect school.coordinator.send(Server.report.of_round(2)).placed_by_choice == [1]
+    try_projects(outsiders, school.ids["Radon"])
+  })
+}
+
 test "a student can't tell what another's email address is" {
   set_time_limit(5m)
   two_worlds.run(play, worlds => {
@@ -77,6 +175,8 @@ test "a student can't tell what another's email address is" {
       () => invite_ann("ann@example.com", admin),
       () => invite_ann("amy@example.com", admin),
     )
+
+    try_projects([bo], "made up")
   })
 }
 
