@@ -1,9 +1,10 @@
 #!/usr/bin/env python3
-# Runs a round at a large school through the built server, and compares each student's place with a
-# version of deferred acceptance that's written differently, in which everyone applies at once.
-import concurrent.futures, contextlib, csv, http.client, io, json, os, random, re, subprocess, time, uuid
+# Runs two rounds at a large school through the built server. Each student's place and reasons are
+# compared with a version of deferred acceptance that's written differently, in which everyone
+# applies at once.
+import collections, concurrent.futures, contextlib, csv, http.client, io, json, os, random, re, subprocess, time, uuid
 
-STUDENTS, SUPERVISORS, PROJECTS_EACH, CHOICES, RANKED = 300, 50, 4, 12, 100
+STUDENTS, SUPERVISORS, PROJECTS_EACH, CHOICES = 300, 50, 4, 12
 PASSWORD = "a-long-password"
 
 
@@ -79,7 +80,7 @@ def expected_places(choices, rankings, projects, loads):
             taken = []
             for student in ranking:
                 title = applied.get(student)
-                if title and projects[title]["supervisor"] == supervisor:
+                if title in projects and projects[title]["supervisor"] == supervisor:
                     if len(taken) < loads[supervisor] and taken.count(title) < projects[title]["size"]:
                         taken.append(title)
                         held[student] = title
@@ -89,25 +90,45 @@ def expected_places(choices, rankings, projects, loads):
             remaining[student].pop(0)
 
 
-def run_round():
-    rng = random.Random(1)
-    students = [f"student{n}" for n in range(STUDENTS)]
-    supervisors = [f"supervisor{n}" for n in range(SUPERVISORS)]
+def expected_reasons(titles, place, places, projects, loads):
+    """What blocked each of the titles above `place`."""
+    on_project = collections.Counter(places.values())
+    with_supervisor = collections.Counter(projects[title]["supervisor"] for title in places.values())
+
+    def reason(title):
+        if title not in projects:
+            return "withdrawn"
+        if on_project[title] == projects[title]["size"]:
+            return "project_full"
+        supervisor = projects[title]["supervisor"]
+        return "supervisor_full" if with_supervisor[supervisor] == loads[supervisor] else "not_offered"
+
+    return [(title, reason(title)) for title in titles[: titles.index(place) if place else None]]
+
+
+def shown_result(student, number):
+    result = student.call("home/overview", round=number)["standing"]["student_result"]
+    missed = [(it["listing"]["advert"]["title"], it["obstacle"]) for it in result["missed"]]
+    return result.get("place") and result["place"]["advert"]["title"], missed
+
+
+def run_round(number, rng, coordinator, clients, students, supervisors):
+    """Returns the students who still need a place."""
     projects = {
-        f"{name} {n}": {"supervisor": name, "size": rng.randint(1, 3)}
+        f"{name} {number}.{n}": {"supervisor": name, "size": rng.randint(1, 3)}
         for name in supervisors
         for n in range(PROJECTS_EACH)
     }
-    loads = {name: rng.randint(2, 7) for name in supervisors}
+    loads = {name: rng.randint(0, 7) for name in supervisors}
     choices = {name: rng.sample(list(projects), CHOICES) for name in students}
-    rankings = {name: rng.sample(students, RANKED) for name in supervisors}
+    rankings = {name: rng.sample(students, len(students) // 3) for name in supervisors}
+    choices[students[0]] = []
 
-    coordinator = wait_for(lambda: Client(0).sign_in("admin"))
     coordinator.call("rounds/open", schedule={"title": "Theses", "due": "2999-01-01"})
-    clients = enroll(coordinator, students, supervisors)
     ids = {person["name"]: person["id"] for person in coordinator.call("people/list")}
     for name, load in loads.items():
-        clients[name].call("projects/set_load", load={"was": 1, "now": load})
+        if load != 1:
+            clients[name].call("projects/set_load", load={"was": 1, "now": load})
     for title, project in projects.items():
         advert = {"title": title, "area": "optics", "method": "theory", "description": "", "size": project["size"]}
         ids[title] = clients[project["supervisor"]].call("projects/add", advert=advert)
@@ -118,21 +139,53 @@ def run_round():
             clients[name].call(export, step={"add": ids[entry]})
 
     in_parallel(hand_in, students + supervisors)
+
+    # Some projects are withdrawn, and some people are out at closing and then come back.
+    for title in rng.sample(list(projects), 10):
+        clients[projects.pop(title)["supervisor"]].call("projects/set_withdrawn", id=ids[title], is_withdrawn=True)
+    absent = {name: "student" for name in students[-3:]} | {name: "supervisor" for name in rng.sample(supervisors, 3)}
+    for name in absent:
+        coordinator.call("people/set_side", id=ids[name], side=None)
     started = time.monotonic()
     coordinator.call("closing/close", seen=coordinator.call("rounds/list")[0])
-    print(f"Closing took {time.monotonic() - started:.2f} s.")
+    print(f"Closing round {number} took {time.monotonic() - started:.2f} s.")
+    for name, side in absent.items():
+        coordinator.call("people/set_side", id=ids[name], side=side)
 
-    rows = list(csv.DictReader(io.StringIO(coordinator.request("GET", "/rounds/1/placements.csv"))))
-    places = {row["Student"]: row["Project"] for row in rows if row["Project"]}
-    assert len(rows) == STUDENTS and STUDENTS / 2 < len(places) < STUDENTS, len(places)
-    assert places == expected_places(choices, rankings, projects, loads)
+    choices = {name: titles for name, titles in choices.items() if name not in absent}
+    projects = {title: it for title, it in projects.items() if it["supervisor"] not in absent}
+    places = expected_places(choices, rankings, projects, loads)
+    assert len(choices) / 3 < len(places) < len(choices), len(places)
+
+    rows = csv.DictReader(io.StringIO(coordinator.request("GET", f"/rounds/{number}/placements.csv")))
+    assert {row["Student"]: row["Project"] for row in rows} == {name: places.get(name, "") for name in choices}
+    assert {it["advert"]["title"] for it in coordinator.call("catalog/list")} == projects.keys()
+
+    reasons_seen = set()
+    for name, titles in choices.items():
+        missed = expected_reasons(titles, places.get(name), places, projects, loads)
+        assert shown_result(clients[name], number) == (places.get(name), missed), name
+        reasons_seen.update(reason for _, reason in missed)
+    assert len(reasons_seen) == 4, reasons_seen
+
+    return [name for name in students if name not in places]
+
+
+def run_school():
+    rng = random.Random(1)
+    students = [f"student{n}" for n in range(STUDENTS)]
+    supervisors = [f"supervisor{n}" for n in range(SUPERVISORS)]
+    coordinator = wait_for(lambda: Client(0).sign_in("admin"))
+    clients = enroll(coordinator, students, supervisors)
+    unplaced = run_round(1, rng, coordinator, clients, students, supervisors)
+    run_round(2, rng, coordinator, clients, unplaced, supervisors)
 
 
 settings = {"ADMIN_EMAIL": "admin@example.com", "ADMIN_PASSWORD": PASSWORD, "SMTP": "log"}
 with open("log", "w") as log:
     server = subprocess.Popen([os.environ["PROGRAM"]], env={**os.environ, **settings}, stdout=log, stderr=log)
     try:
-        run_round()
+        run_school()
     finally:
         server.kill()
         server.wait()
