@@ -50,8 +50,8 @@ fn set_up_users(name: Str) -> Customer {
   _ = student.send(Server.notes.change(project_id, Edit.of("", "Note of {name}")))
   _ = advertise(leaver, "Project of left-{name}")
   Customer {
-    people: [supervisor, student],
-    staff: [copy admin],  // They may see every user's data.
+    people: [student, supervisor],  // In the other order, it finds nothing of a student's to read.
+    staff: [copy admin],            // They may see every user's data.
     staff_only: [
       "/_calls/people/*", "/_calls/closing/*", "/_calls/progress/*", "/_calls/rounds/*",
       "/_calls/report/*", "/rounds/*",

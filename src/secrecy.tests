@@ -12,6 +12,7 @@ import ./rounds { schedule }
 import ./school { advertised_school, ranked_school, School }
 import ./rankings
 import ./choices
+import ./notes
 
 with scenarios
 
@@ -162,6 +163,19 @@ test "a second round's result says no more about a ranking than its placements d
     close_round(school.coordinator)
     expect school.coordinator.send(Server.report.of_round(2)).placed_by_choice == [1]
     try_projects(outsiders, school.ids["Radon"])
+  })
+}
+
+test "only a project's supervisor can tell that a student has sent a note about it" {
+  set_time_limit(5m)
+  two_worlds.run(play, worlds => {
+    school = advertised_school()
+    ann = school.people["ann"]
+    _ = worlds.secretly(
+      owner: ann,
+      outsiders: clients(school, ["bo", "bohr"]) + [school.coordinator],
+      () => ann.post_call(Server.notes.change(school.ids["Radium"], Edit.of("", "Could we meet?"))),
+    )
   })
 }
 
