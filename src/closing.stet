@@ -6,8 +6,8 @@ import server/private_rows { Private }
 import ./access
 import ./fair_closing {
   added_to_project, added_to_supervisor, are_choices_counted, are_choices_of, are_misses_of,
-  are_places_counted, are_places_saved, are_reasons_saved, are_supervisors_of, is_closed_fairly,
-  is_market_of, needs_place, offered_project, saved_list, saved_misses,
+  are_places_counted, are_places_saved, are_reasons_saved, is_closed_fairly, is_market_of,
+  needs_place, offered_project, saved_list, saved_misses,
 }
 import ./matching/deferred_acceptance
 import ./matching/market { Market, Places }
@@ -63,19 +63,9 @@ fn gather(db: State, round: Int) -> Market {
 
   var gathered = Market { choices: gather_choices(db, round) }
   offered = db.projects_on_offer(round)
-  prove every (id, project) in offered {
-    offered_project(db, round, id)
-      == market.Project { supervisor: project.supervisor_id, size: project.advert.size }
-  }
-
-  prove every id: Text {
-    offered_project(db, round, id) is none or any (other, _) in offered { other == id }
-  }
-
   for done, (id, project) in offered {
     invariant every i in 0..done { gathered.projects.has(offered[i].0) }
     invariant every other, it in gathered.projects { offered_project(db, round, other) == it }
-    invariant are_supervisors_of(db, round, gathered.supervisors)
 
     supervisor = project.supervisor_id
     gathered.projects[id] = market.Project { supervisor, size: project.advert.size }

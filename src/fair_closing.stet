@@ -14,7 +14,7 @@ pub spec fn is_closed_fairly(before: State, after: State, round: Int) -> Bool {
   }
 }
 
-pub spec fn is_assigned_by(
+spec fn is_assigned_by(
   before: State,
   after: State,
   round: Int,
@@ -45,7 +45,7 @@ pub spec fn are_choices_of(db: State, round: Int, choices: Map<Text, List<Text>>
     and every id, list in choices { list == saved_list(db.choices, (round, id)) }
 }
 
-pub spec fn are_supervisors_of(db: State, round: Int, supervisors: Map<Text, Supervisor>) -> Bool {
+spec fn are_supervisors_of(db: State, round: Int, supervisors: Map<Text, Supervisor>) -> Bool {
   every id, supervisor in supervisors {
     supervisor.load == (db.loads.row((round, id)) else 1)
       and supervisor.ranking == saved_list(db.rankings, (round, id))

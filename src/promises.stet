@@ -6,9 +6,9 @@ import ./fair_closing {
   added_to_project, added_to_supervisor, is_closed_fairly, needs_place, offered_project, saved_list,
   saved_misses,
 }
-import ./matching/fairness { is_fair, is_full_above }
+import ./matching/fairness { choices_missed, is_fair, is_full_above }
 import ./matching/market { Market, Places }
-import ./matching/obstacles { Obstacle }
+import ./matching/obstacles { obstacle, Obstacle, obstacles_are_true }
 import ./state { State }
 
 pub proof fn nobody_gets_too_many(before: State, after: State, round: Int, id: Str) {
@@ -65,6 +65,7 @@ pub proof fn nobody_is_passed_over(
     saved_list(before.rankings, (round, place.supervisor_id))[..rank].has(rival)
   }
 
+  // Whoever holds a project is one of those who fill it, or fill its supervisor's load.
   prove every market: Market {
     every places: Places {
       every rank: Int {
@@ -89,6 +90,22 @@ pub proof fn nobody_is_misled(before: State, after: State, round: Int, student: 
         before.projects.row(miss.project_id) is some(project)
           and not saved_list(before.rankings, (round, project.supervisor_id)).has(student)
       }
+  }
+
+  // The matching only says "not offered" to a student who was left off.
+  prove every market: Market {
+    every places: Places {
+      if is_fair(market, places)
+          and 0 <= choice < choices_missed(market, places, student)
+          and market.choices_of(student).get(choice) is some(project)
+          and obstacle(market, places, project) == :not_offered {
+        not market.ranking_of(market.supervisor_of(project)).has(student)
+      }
+    }
+  } by {
+    if is_fair(market, places) and 0 <= choice < choices_missed(market, places, student) {
+      obstacles_are_true(market, places, student, choice)
+    }
   }
 }
 
