@@ -2,7 +2,8 @@
 
 ## Open questions
 - **What is a student told if a supervisor left them off their list?** The brief says that students learn which limit blocked each higher choice, and also that they never see a supervisor's ranking. So the reason is worked out from the placements alone. If the project or its supervisor ended up full, the student is told that, whether or not they were on the list. Otherwise they're told that no place was offered, from which they can work out that they were left off. No true answer avoids that.
-- **How private is "privately"?** We took the strictest reading. Only its author sees a list, so the coordinator sees none, and a supervisor isn't told who has listed their projects. A student who wants a supervisor to know can send them a note.
+- **How private is "privately"?** We took the strictest reading. Only its author sees a list, so the coordinator sees none, and a supervisor isn't told who has listed their projects. A student who wants a supervisor to know can send them a note. The coordinator does see how many students got their first choice, their second and so on, so if few were placed, they can tell how high someone had listed their own project.
+- **Should someone who has left still be shown in a closed round?** We say yes, since their place stands. So those who could see their address or profile in that round still can.
 - **What happens to a student who isn't placed?** The brief doesn't say. Nobody is placed by hand, and a closed round can't be reopened. The coordinator can open another round, which students who have a place sit out. Sizes and loads count one round's students only, so supervisors say afresh what they have room for.
 
 ## Rules that must always hold

@@ -15,23 +15,48 @@ Open http://127.0.0.1:8081 and sign in with those, as the coordinator. Open a ro
 - The reason for each missed choice is true. Given the same places and limits, it's the same whatever the rankings were.
 - The matching always ends.
 
-It shows these of every mutation (src/rules.stet):
-- Only a coordinator lets people take part, or opens, changes or closes a round.
-- Only its owner changes a list, a note, a project, a load or a profile.
-- Results are saved only as their round closes. After that they never change, and nor do that round's lists, notes, projects or loads.
+It shows these of closing a round, whichever mutation does it (src/fair_closing.stet and src/promises.stet):
+- The matching is given the saved list of every student who takes part and has no place yet, every project on offer, and those supervisors' saved loads and rankings.
+- Just its places are saved, along with the counts of first choices and so on. Every student in the round gets a reason for each higher choice, in their list's order.
+- So in the saved rows, closing adds no more students than a size or a load, places nobody against either list, and gives no project to someone whom its supervisor ranked below a student who missed it. Each reason is true of the saved places.
 
-Lists are saved as private rows. The compiler checks that only closing a round, the rules, and two functions in src/access.stet can open one. Those two are proved to open only the row of the student or supervisor that they're given.
+A coordinator's request to close an open round is only refused if its title or date has changed since they looked.
+
+It shows these of every mutation (src/rules.stet):
+- Only a coordinator lets people take part, sets someone else's name, or opens, changes or closes a round. A new round takes the next number, once the last has closed.
+- Only its owner changes a list, a note, a project, a load or a profile.
+- Results, and the roster of who took part, are saved only as their round closes. After that they never change, and nor do that round's lists, notes, projects or loads.
+
+It shows these of what people do and see:
+- An accepted change to a list is saved as it was asked for, and leaves the other entries in their order.
+- A student's result has just their saved place and reasons.
+- A closed round's people, and which of its projects are shown as on offer, are those of its closing, whoever takes part later (src/history.stet). That leaves out a round that was closed before rosters were saved.
+
+It shows that lists are secret (src/secrecy.stet), in any round:
+- What a student's or a supervisor's queries and mutations send back, including a refusal, doesn't depend on anyone else's list or reasons. None copies a list to another table.
+- A coordinator's progress, report and list of rounds depend on who has made a list, and not on what's in one. Their mutations' replies don't depend on anyone else's list.
+- Closing turns the lists into places, counts and reasons, and saves nothing else of them. Given the same places, a student's reasons are the same whatever anyone else's list was. The places and the coordinator's counts do say something about the lists, as NOTES.md explains.
+
+Lists and reasons are saved as private rows. The compiler checks that only closing a round, the rules, and two functions in src/access.stet can open one. Those two are proved to open only the row of the student or supervisor that they're given.
+
+### Where the proofs stop
+- They take Stet's store and sign-in on trust, and say nothing of a call that panics or of how long one takes. The rules are about this release's changes, and not about rows that are already saved.
+- The proofs of secrecy cover the exports that src/secrecy.stet names, so a new one has to be added there. They leave out the list of people, invitations, the CSV, the mail, and joining, signing in and passwords. Nor do they show that the coordinator's report is the same whatever students' reasons were.
+
+## What's checked at run time
+Each closing also checks both limits and both lists against all of the saved rows, and saves nothing if one is broken.
 
 ## What's only tested
-- Gathering the saved lists for the matching, and saving its answer (src/closing.stet). Each closing also checks both limits and both lists against the saved rows, and saves nothing if one is broken.
-- That no reply gives away someone else's list, beyond what the placements show (src/secrecy.tests), and who may see everything else.
+- That the routes which those proofs leave out give away no list, and that a note or an address is private. src/secrecy.tests plays each scene twice with a different secret, and finds new routes by itself. It doesn't compare mail.
+- Who may see everything else, and that valid requests other than closing are accepted.
+- That a supervisor's result and the coordinator's report show the saved places, and that the rest of a closed round's screens stay the same as people come and go (src/history.tests).
 - That no student gains by handing in a false list.
-- The page and its wording, the counts, the CSV and the mail, and what happens in a race, a crash or a bad network.
+- The page and its wording, the progress counts, the CSV and the mail, and what happens in a race, a crash or a bad network.
 
-The matching is also compared with a search of every possible matching, and test/large_school.py runs a round of 300 students through the built server. Run the tests with `stet test --scripts`.
+The matching is also compared with a search of every possible matching. test/large_school.py runs 300 students through two rounds on the built server, and compares every place and reason with a version of its own. Run the tests with `stet test --scripts`.
 
 ## The code
-src/ is the server. Start at state.stet, rules.stet and access.stet. Each other file there serves a screen or two in site/src/, and share/ has what both sides use. After changing a saved type, run `stet accept`.
+src/ is the server. Start at state.stet, rules.stet and access.stet. fair_closing.stet, promises.stet, history.stet and secrecy.stet are only for proofs. Each other file there serves a screen or two in site/src/, and share/ has what both sides use. After changing a saved type, run `stet accept`.
 
 The page uses Stet's look, data_table, sortable, dialog, menus, toasts, avatar and icons. It leaves these parts:
 - combobox's MultiSelect, for making a list, since people choose by reading descriptions and profiles, and the order matters.
