@@ -41,7 +41,7 @@ Lists and reasons are saved as private rows. The compiler checks that only closi
 
 ### Where the proofs stop
 - They take Stet's store and sign-in on trust, and say nothing of a call that panics or of how long one takes. The rules are about this release's changes, and not about rows that are already saved.
-- The proofs of secrecy cover the exports that src/secrecy.stet names, so a new one has to be added there. They leave out the list of people, invitations, the CSV, the mail, and joining, signing in and passwords. Nor do they show that the coordinator's report is the same whatever students' reasons were.
+- The proofs of secrecy cover the exports that src/secrecy.stet names, so a new one has to be added there. They leave out the list of people, invitations, the wording of a refusal to close, the CSV, the mail, and joining, signing in and passwords. Nor do they show that the coordinator's report is the same whatever students' reasons were.
 
 ## What's checked at run time
 Each closing also checks both limits and both lists against all of the saved rows, and saves nothing if one is broken.
