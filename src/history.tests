@@ -86,3 +86,15 @@ test "a supervisor who was out at closing stays out of that round" with test_tab
     expect bohr.send(Server.projects.mine()).projects.map(it => it.is_withdrawn) == [true, true]
   })
 }
+
+test "a student who becomes a supervisor still sees the place that they got" with test_tabs {
+  play(() => {
+    school = ranked_school()
+    close_round(school.coordinator)
+    school.coordinator.send(Server.people.set_side(school.ids["bo"], :supervisor))
+
+    bo = school.people["bo"].open_tab("/?round=1")
+    expect bo.texts(css(".result h2")) == ["X-rays"]
+    expect bo.texts(css(".missed h3")) == ["Radium"]
+  })
+}
