@@ -2,13 +2,16 @@
 // calls this code, and `stet prove` proves it.
 import server/backend { User }
 import ./catalog
-import ./fair_closing { is_closed_fairly, offered_project }
+import ./fair_closing { is_closed_fairly, needs_place, offered_project }
+import ./home
 import ./state { State }
 
 // The round closed between `before` and `closed`, and `later` is any time after that. State.rules
-// keeps a closed round's roster and projects as they are, and anything else may have changed.
+// keeps a closed round, its roster and its projects as they are, and anything else may have
+// changed.
 spec fn is_later(before: State, closed: State, later: State, round: Int) -> Bool {
   is_closed_fairly(before, closed, round)
+    and identical(later.rounds.row(round), closed.rounds.row(round))
     and identical(later.rosters.row(round), closed.rosters.row(round))
     and every id: Text {
       if later.projects.row(id)?.round == round or before.projects.row(id)?.round == round {
@@ -47,5 +50,22 @@ pub proof fn listing_stays(
   claim if catalog.one(user, later, id) returns listing {
     listing.round != round
       or listing.is_on_offer == (offered_project(before, round, id) is not none)
+  }
+}
+
+// Whoever was in a round is shown their result, whichever side they take part on by now.
+pub proof fn result_stays(before: State, closed: State, later: State, round: Int, user: User) {
+  require is_later(before, closed, later, round), closed.rounds.row(round)?.closed_at is not none
+  require identical(later.outcomes.row((round, user.id)), closed.outcomes.row((round, user.id)))
+  require later.participants.has(user.id), later.rounds.size() > 0
+
+  spec place = later.placements.row(user.id)
+  claim if home.overview(user, later, round) returns shown {
+    if needs_place(before, round, user.id) {
+      shown?.standing is some(:student_result(found))
+        and found.place?.id == if place?.round == round { place?.project_id } else { none }
+    } else if before.participants.row(user.id)?.side == :supervisor {
+      shown?.standing is some(:supervisor_result(_))
+    }
   }
 }

@@ -98,3 +98,17 @@ test "a student who becomes a supervisor still sees the place that they got" wit
     expect bo.texts(css(".missed h3")) == ["Radium"]
   })
 }
+
+test "everyone's own result stays the same, whichever side they're moved to" {
+  play(() => {
+    school = ranked_school()
+    close_round(school.coordinator)
+    for name, person in school.people {
+      at_closing = person.send(Server.home.overview(1))
+      for side in state.Side.all {
+        school.coordinator.send(Server.people.set_side(school.ids[name], side))
+        expect person.send(Server.home.overview(1)) == at_closing
+      }
+    }
+  })
+}
