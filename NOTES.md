@@ -31,6 +31,7 @@ People:
 - A pasted list of people is invited in full or not at all.
 - Disabling someone takes them out of the round. If they're enabled, they have to be let in again, and then find their list as they left it.
 - A place stands even if its student or its supervisor later stops taking part.
+- Someone who changes sides still sees the result that they had in each closed round. Someone who stops taking part sees nothing, not even that.
 
 Rounds:
 - One round is open at a time.

@@ -30,7 +30,8 @@ It shows these of every mutation (src/rules.stet):
 It shows these of what people do and see:
 - An accepted change to a list is saved as it was asked for, and leaves the other entries in their order.
 - A student's result has just their saved place and reasons.
-- A closed round's people, and which of its projects are shown as on offer, are those of its closing, whoever takes part later (src/history.stet). That leaves out a round that was closed before rosters were saved.
+- A closed round's students and supervisors are shown their results for as long as they take part, on either side.
+- A closed round's people, and which of its projects are shown as on offer, are those of its closing, whoever takes part later (src/history.stet). These last two leave out a round that was closed before rosters were saved.
 
 It shows that lists are secret (src/secrecy.stet), in any round:
 - What a student's or a supervisor's queries and mutations send back, including a refusal, doesn't depend on anyone else's list or reasons. None copies a list to another table.

@@ -21,7 +21,8 @@ pub fn check_in_school(db: State, user: User) {
   }
 }
 
-// Callers who take part as a student, and as a supervisor. Only this module can make one.
+// Callers who take part as a student, and as a supervisor, or who did in the round that they've
+// asked about. Only this module can make one.
 pub check Student { pub readonly id: Text }
 pub check Supervisor { pub readonly id: Text }
 
@@ -45,6 +46,18 @@ pub fn as_supervisor(db: State, user: User) -> Supervisor? {
 
 pub fn supervisor(db: State, user: User) -> Supervisor {
   as_supervisor(db, user) else fail calls.forbidden("Only supervisors can do that.")
+}
+
+pub type Part = student(Student) | supervisor(Supervisor) | absent
+
+// A closed round goes by the side that someone was on when it closed, so their result stays theirs.
+pub fn part_in(db: State, user: User, round: Int) -> Part {
+  if not is_in_school(db, user) { return :absent }
+  match db.side_in(round, user.id) {
+    some(:student) => :student(Student { id: user.id })
+    some(:supervisor) => :supervisor(Supervisor { id: user.id })
+    none => :absent
+  }
 }
 
 // ## Rounds

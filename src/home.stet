@@ -45,9 +45,11 @@ fn usual_round(db: State, user: User) -> Int {
 }
 
 fn standing_in(db: State, user: User, round: Int) -> Standing {
-  if access.as_student(db, user) is some(me) { return student_standing(db, me, round) }
-  if access.as_supervisor(db, user) is some(me) { return supervisor_standing(db, me, round) }
-  :absent
+  match access.part_in(db, user, round) {
+    :student(me) => student_standing(db, me, round)
+    :supervisor(me) => supervisor_standing(db, me, round)
+    :absent => :absent
+  }
 }
 
 fn student_standing(db: State, me: Student, round: Int) -> Standing {
@@ -61,7 +63,6 @@ fn student_standing(db: State, me: Student, round: Int) -> Standing {
 }
 
 fn supervisor_standing(db: State, me: Supervisor, round: Int) -> Standing {
-  if db.side_in(round, me.id) != :supervisor { return :absent }
   if not db.is_open(round) {
     return :supervisor_result(results.for_supervisor(db, me, round))
   }
