@@ -109,3 +109,14 @@ test "a coordinator can disable another, even the first, but not themselves" wit
     expect ann.send(Server.people.set_disabled(ann_id, true)) fails e and e.kind is :forbidden
   })
 }
+
+test "a list that gives two people the same address is refused" with scenarios, test_tabs {
+  play(() => {
+    tab = signed_in("admin").open_tab("/people")
+    tab.click("Invite people")
+    tab.type("Names and addresses", "Ann Lee, lee@example.com\nBo Lee, lee@example.com")
+    tab.click("Send invitations")
+    expect tab.texts(css("tbody strong")) == ["Coordinator"]
+    expect tab.is_visible("Nobody was invited, since lee@example.com is on the list twice.")
+  })
+}
