@@ -120,3 +120,42 @@ test "a list that gives two people the same address is refused" with scenarios, 
     expect tab.is_visible("Nobody was invited, since lee@example.com is on the list twice.")
   })
 }
+
+// Before the list is pasted, Cy has been invited, and the coordinator has an account.
+table Address | written: Str        | mailbox: Str | may_invite: Bool {
+  ann         | "ann@example.com"   | "ann"        | true
+  loud_ann    | "ANN@Example.com"   | "ann"        | true
+  bo          | "bo@example.com"    | "bo"         | true
+  cy          | "cy@example.com"    | "cy"         | true
+  coordinator | "admin@example.com" | "admin"      | false
+  malformed   | "di@"               | "di"         | false
+}
+
+type Addresses = List<Address> where it.size <= 4
+
+test "either each line gets its own account, or nobody is invited" (addresses: Addresses)
+    with scenarios {
+  play(() => {
+    coordinator = signed_in("admin")
+    coordinator.send(Server.people.invite([Invitee { name: "Cy", email: "cy@example.com" }], none))
+    before = coordinator.send(Server.people.list())
+
+    var invitees = List<Invitee>()
+    for line, address in addresses {
+      invitees.push(Invitee { name: "Line {line}", email: address.written })
+    }
+
+    reply = coordinator.post_call(Server.people.invite(invitees, :student))
+    after = coordinator.send(Server.people.list())
+    if reply.status() == 200 {
+      students = after.filter(person => person.side == :student)
+      expect students.map(it => (it.name, it.email.lower_ascii())).sorted()
+        == invitees.map(it => (Text(it.name), it.email.lower_ascii()))
+    } else {
+      expect reply.status() == 400 and after == before
+    }
+
+    are_distinct = Set.of(addresses.map(it => Text(it.mailbox))).size == addresses.size
+    expect (reply.status() == 200) == (are_distinct and addresses.all(it => it.may_invite))
+  })
+}
