@@ -28,7 +28,8 @@ Who may see and do what:
 - **A coordinator** invites people, says who is a student or a supervisor, and opens and closes rounds. They see who has made a list, every placement, and how many students got their first choice, their second and so on. A coordinator can be a supervisor too.
 
 People:
-- A pasted list of people is invited in full or not at all.
+- A pasted list of people is invited in full or not at all. It's refused if it has an address twice, or one that already has an account.
+- Inviting someone again before they've accepted sends a new link, and replaces their name and their side.
 - Disabling someone takes them out of the round. If they're enabled, they have to be let in again, and then find their list as they left it.
 - A place stands even if its student or its supervisor later stops taking part.
 - Someone who changes sides still sees the result that they had in each closed round. Someone who stops taking part sees nothing, not even that.

@@ -67,6 +67,7 @@ data Invitations { invitees: List<Invitee>, side: Side? }
 
 Invitations is backend.Change {
   fn save(self, staff: Staff, edit db: State, edit tx: Tx) {
+    var invited_ids = Set<Text>()
     for Invitee { name, email } in @invitees {
       member = password_reset.invite(edit tx, email, members.as_staff(staff), database) catch e {
         fail match e.status {
@@ -74,6 +75,11 @@ Invitations is backend.Change {
           400 => calls.invalid("Nobody was invited, since {email} isn't an email address.")
           else => fail e
         }
+      }
+
+      // This compares accounts, since an address can be spelled in more than one way.
+      if not invited_ids.add(member.id) {
+        fail calls.invalid("Nobody was invited, since {email} is on the list twice.")
       }
 
       db.names.put(member.id, name)
