@@ -1,6 +1,6 @@
 import calls { Edit }
 import test_tabs { css }
-import server/scenarios { TestClient }
+import server/scenarios { TestClient, wait }
 import ./choices { choose }
 import ./main { play }
 import ./people { invited }
@@ -45,6 +45,21 @@ test "a screen that still shows the last round can't close the next one" {
     coordinator.send(closing)
     coordinator.send(Server.rounds.open(schedule()))
     expect coordinator.send(closing) fails e and e.message == "That round has already closed."
+  })
+}
+
+test "a screen that still shows the last round can't rank a student in the next" with test_tabs {
+  play(() => {
+    (coordinator, (curie, _), _) =
+      (opened(), invited("curie", :supervisor), invited("ann", :student))
+    tab = curie.open_tab("/students")
+    tab.set_network(:offline)
+    close_round(coordinator)
+    coordinator.send(Server.rounds.open(schedule()))
+    tab.click("Add ann")
+    tab.set_network(:ok)
+    wait(10s)
+    expect curie.send(Server.rankings.mine()).ranked.is_empty()
   })
 }
 
