@@ -1,12 +1,13 @@
 import calls { Edit }
-import test_tabs { css }
-import server/scenarios { TestClient, wait }
-import ./choices { choose }
+import test_tabs { BrowserTab, css }
+import server/scenarios { TestClient, becomes_true, wait }
+import ./choices { Choices, choose }
 import ./main { play }
 import ./people { invited }
-import ./projects { advert, advertise, choose_load }
-import ./rankings { rank }
+import ./projects { advert, advertise, choose_load, Offer }
+import ./rankings { rank, Ranking }
 import ./rounds { latest_round, opened, schedule }
+import ./school { ranked_school, School }
 
 with scenarios
 
@@ -94,5 +95,69 @@ test "a student who has a place sits out later rounds" {
     expect rank(curie, [ann_id]) fails e and e.kind is :invalid
     expect choose(ann, [advertise(curie, "Radon")]) fails e
       and e.message == "You already have a place, so you aren't in this round."
+  })
+}
+
+type Press =
+  | add_student
+  | drop_student
+  | set_load
+  | advertise
+  | withdraw
+  | add_project
+  | drop_project
+  | send_note
+
+// Returns a tab that's ready for the press, and the button.
+fn ready_for(press: Press, school: School) -> (BrowserTab, Text) {
+  (curie, di) = (school.people["curie"], school.people["di"])
+  match press {
+    :add_student => (curie.open_tab("/students"), "Add ed")
+    :drop_student => (curie.open_tab("/students"), "Remove di")
+    :set_load => (filled_in(curie, "/my-projects", [("Students in all", "7")]), "Save load")
+    :advertise => (
+      filled_in(curie, "/my-projects/new", [
+        ("Title", "Neon"), ("Area", "optics"), ("Method", "theory"),
+      ]),
+      "Advertise",
+    )
+    :withdraw => (curie.open_tab("/my-projects"), "Withdraw Radium")
+    :add_project => (di.open_tab("/projects"), "Add Radium")
+    :drop_project => (di.open_tab("/projects"), "Remove Atoms")
+    :send_note =>
+      (filled_in(di, "/projects/{school.ids["Radium"]}", [("Your note", "Hello")]), "Send note")
+  }
+}
+
+fn filled_in(person: TestClient, path: Str, fields: [(Str, Str)]) -> BrowserTab {
+  tab = person.open_tab(path)
+  for (label, text) in fields { tab.type(label, text) }
+  tab
+}
+
+fn latest_entries(school: School) -> (Offer, Ranking, Choices?) {
+  curie = school.people["curie"]
+  (
+    curie.send(Server.projects.mine()),
+    curie.send(Server.rankings.mine()),
+    school.people["di"].send(Server.choices.mine()),
+  )
+}
+
+test "whatever is pressed on the last round's screen is refused, and leaves the next alone"
+    with test_tabs {
+  play(() => {
+    var school = ranked_school()
+    (tab, button) = ready_for(each(Press.all), school)
+    tab.set_network(:offline)
+    school.open_second_round()
+    choose_load(school.people["curie"], 2)  // The old screen has this load too.
+    before = latest_entries(school)
+
+    tab.click(button)
+    tab.set_network(:ok)
+    is_told = becomes_true(10s, () => tab.has_text(css("body"), "The round has closed"))
+    expect latest_entries(school) == before
+    expect is_told
   })
 }

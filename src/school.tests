@@ -12,10 +12,11 @@
 //   ed       none                          none
 import server/scenarios { TestClient }
 import ./choices { choose }
+import ./closing { close_round }
 import ./people { invited }
 import ./projects { advertise, choose_load }
 import ./rankings { rank }
-import ./rounds { opened }
+import ./rounds { opened, schedule }
 
 pub data School { coordinator: TestClient, people: Map<Text, TestClient>, ids: Map<Text, Text> }
 
@@ -62,4 +63,13 @@ pub fn ranked_school() -> School {
   for (author, list) in lists { school.hand_in(author, list) }
   school.withdraw_ether()
   school
+}
+
+// Opens a second round, in which di and ed both want Radon. Curie has room for one, and ranks di.
+pub fn School.open_second_round(edit self) {
+  close_round(@coordinator)
+  @coordinator.send(Server.rounds.open(schedule()))
+  @ids["Radon"] = advertise(@people["curie"], "Radon", size: 2)
+  for student in ["di", "ed"] { @hand_in(student, ["Radon"]) }
+  @hand_in("curie", ["di"])
 }

@@ -8,7 +8,6 @@ import ./closing { close_round }
 import ./main { play }
 import ./people { invited, Invitee }
 import ./projects { advert, advertise }
-import ./rounds { schedule }
 import ./school { advertised_school, ranked_school, School }
 import ./rankings
 import ./choices
@@ -102,15 +101,6 @@ test "a result doesn't show anyone else which choices a student missed" {
   })
 }
 
-// Opens a second round, in which di and ed both want Radon. Curie has room for one, and ranks di.
-fn open_second_round(edit school: School) {
-  close_round(school.coordinator)
-  school.coordinator.send(Server.rounds.open(schedule()))
-  school.ids["Radon"] = advertise(school.people["curie"], "Radon", size: 2)
-  for student in ["di", "ed"] { school.hand_in(student, ["Radon"]) }
-  school.hand_in("curie", ["di"])
-}
-
 test "a ranking stays secret in the next round, even from a student who becomes a supervisor" {
   set_time_limit(5m)
   two_worlds.run(play, worlds => {
@@ -124,7 +114,7 @@ test "a ranking stays secret in the next round, even from a student who becomes 
     )
 
     _ = curie.send(Server.rankings.mine())  // Not even curie can read it once the next round opens.
-    open_second_round(edit school)
+    school.open_second_round()
     school.coordinator.send(Server.people.set_side(ids["cy"], :supervisor))
   })
 }
@@ -142,7 +132,7 @@ test "a student's list stays secret in the next round" {
       () => di.post_call(Server.choices.change(:remove(ids["X-rays"]))),
     )
 
-    open_second_round(edit school)
+    school.open_second_round()
   })
 }
 
@@ -151,7 +141,7 @@ test "a second round's result says no more about a ranking than its placements d
   set_time_limit(5m)
   two_worlds.run(play, worlds => {
     var school = ranked_school()
-    open_second_round(edit school)
+    school.open_second_round()
     curie = school.people["curie"]
     outsiders = clients(school, ["ed", "bohr"]) + [school.coordinator]
     _ = worlds.secretly(
