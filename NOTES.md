@@ -36,6 +36,7 @@ People:
 
 Rounds:
 - One round is open at a time.
+- A change is for the round that its screen showed. If that has closed, it's refused, even once the next has opened.
 - A closed round keeps its projects, its people and their addresses on every screen, whoever joins, leaves or changes sides later. Names and profiles belong to people, so it shows those as they are now. A round that was closed before the app saved who took part goes by who takes part now.
 - The date that lists are due is a reminder. They can be changed until a coordinator closes the round. The date can be moved, but not into the past.
 

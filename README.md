@@ -28,7 +28,7 @@ It shows these of every mutation (src/rules.stet):
 - Results, and the roster of who took part, are saved only as their round closes. After that they never change, and nor do that round's lists, notes, projects or loads.
 
 It shows these of what people do and see:
-- An accepted change to a list is saved as it was asked for, and leaves the other entries in their order.
+- An accepted change to a list is saved as it was asked for, in the round that it names, and leaves the other entries in their order.
 - A student's result has just their saved place and reasons.
 - A closed round's students and supervisors are shown their results for as long as they take part, on either side.
 - A closed round's people, and which of its projects are shown as on offer, are those of its closing, whoever takes part later (src/history.stet). These last two leave out a round that was closed before rosters were saved.

@@ -62,29 +62,22 @@ pub fn part_in(db: State, user: User, round: Int) -> Part {
 
 // ## Rounds
 
-// The number of the round that's open. Whatever adds to a round asks for this first.
-pub fn open_round(db: State) -> Int {
-  round = db.latest_round()
-  if round == 0 {
+// Whatever adds to a round asks this first, of the round that the caller's screen showed. That may
+// no longer be the latest one.
+pub fn check_open(db: State, round: Int) {
+  if not db.rounds.has(round) {
     fail calls.forbidden("The coordinator hasn't opened a round yet.")
   }
 
-  check_open(db, round)
-  round
-}
-
-pub fn open_round_for(db: State, me: Student) -> Int {
-  round = open_round(db)
-  if not db.is_student_in(round, me.id) {
-    fail calls.forbidden("You already have a place, so you aren't in this round.")
-  }
-
-  round
-}
-
-fn check_open(db: State, round: Int) {
   if not db.is_open(round) {
     fail calls.forbidden("The round has closed, so that can no longer be changed.")
+  }
+}
+
+pub fn check_open_to(db: State, me: Student, round: Int) {
+  check_open(db, round)
+  if not db.is_student_in(round, me.id) {
+    fail calls.forbidden("You already have a place, so you aren't in this round.")
   }
 }
 

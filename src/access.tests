@@ -5,7 +5,7 @@ import ./account { joined, signed_in }
 import ./choices { choose }
 import ./main { play }
 import ./people { invited }
-import ./projects { advertise }
+import ./projects { advertise, choose_load }
 import ./rankings { rank }
 import ./rounds { opened }
 import ./notes
@@ -43,10 +43,11 @@ fn set_up_users(name: Str) -> Customer {
   (leaver, leaver_id) = invited("left-{name}", :supervisor)
   (student, student_id) = invited("student-{name}", :student)
   project_id = advertise(supervisor, "Project of {name}")
+  choose_load(supervisor, 2)
   rank(supervisor, [student_id])
-  supervisor.send(Server.rankings.change(:move(student_id, none)))
+  supervisor.send(Server.rankings.change(1, :move(student_id, none)))
   choose(student, [project_id])
-  student.send(Server.choices.change(:move(project_id, none)))
+  student.send(Server.choices.change(1, :move(project_id, none)))
   _ = student.send(Server.notes.change(project_id, Edit.of("", "Note of {name}")))
   _ = advertise(leaver, "Project of left-{name}")
   Customer {

@@ -14,7 +14,7 @@ test "a student browses what's on offer, searches it and reads about a project" 
     ((curie, _), (bohr, _)) = (invited("curie", :supervisor), invited("bohr", :supervisor))
     choose_load(curie, 3)
     _ = advertise(curie, "Radium", size: 2)
-    _ = bohr.send(Server.projects.add(Advert { ..advert("Pulsars"), area: :astrophysics }))
+    _ = bohr.send(Server.projects.add(1, Advert { ..advert("Pulsars"), area: :astrophysics }))
     bohr.send(Server.projects.set_withdrawn(advertise(bohr, "Ether"), true))
     (leaver, leaver_id) = invited("leaver", :supervisor)
     _ = advertise(leaver, "N-rays")

@@ -22,14 +22,14 @@ export query mine(user: User, db: State) -> Choices? {
   Choices(db, try access.as_student(db, user), db.latest_round())
 }
 
-export mutation change(user: User, edit db: State, step: Change) {
-  spec key = ((old db).latest_round(), user.id)
+export mutation change(user: User, edit db: State, round: Int, step: Change) {
+  spec key = (round, user.id)
   claim if succeeds {
     ordering.changed(saved_list(old db.choices, key), step) == saved_list(db.choices, key)
   }
 
   me = access.student(db, user)
-  round = access.open_round_for(db, me)
+  access.check_open_to(db, me, round)
   if step is :add(id) { _ = access.project_on_offer(db, round, id) }
   ids = ordering.changed(access.own_choices(db, me, round), step)
     else fail calls.invalid("Your list has been changed somewhere else, so nothing was moved.")

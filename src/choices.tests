@@ -10,8 +10,8 @@ import ./rounds { opened }
 
 with scenarios
 
-pub fn choose(student: TestClient, project_ids: [Text]) {
-  for id in project_ids { student.send(Server.choices.change(:add(id))) }
+pub fn choose(student: TestClient, project_ids: [Text], round: Int = 1) {
+  for id in project_ids { student.send(Server.choices.change(round, :add(id))) }
 }
 
 pub fn ranked(tab: BrowserTab) -> List<Text> { tab.texts(css(".ranked strong")) }
@@ -103,11 +103,11 @@ test "a change goes back if it can't be saved" with test_tabs {
 test "changes from several devices at once are all kept" {
   play(() => {
     (ann, _, ids) = set_up()
-    _ = tasks.map_index(6, i => ann.send(Server.choices.change(:add(ids[i % 3]))))
+    _ = tasks.map_index(6, i => ann.send(Server.choices.change(1, :add(ids[i % 3]))))
     expect saved_titles(ann).sorted() == ["A", "B", "C"]
 
-    ann.send(Server.choices.change(:remove(ids[0])))
-    expect ann.send(Server.choices.change(:move(ids[1], ids[0]))) fails e
+    ann.send(Server.choices.change(1, :remove(ids[0])))
+    expect ann.send(Server.choices.change(1, :move(ids[1], ids[0]))) fails e
       and e.message.contains("changed somewhere else")
   })
 }

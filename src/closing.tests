@@ -92,8 +92,8 @@ test "a student who has a place sits out later rounds" {
     coordinator.send(Server.rounds.open(schedule()))
 
     expect curie.send(Server.rankings.mine()).candidates.map(it => it.name) == ["bo"]
-    expect rank(curie, [ann_id]) fails e and e.kind is :invalid
-    expect choose(ann, [advertise(curie, "Radon")]) fails e
+    expect rank(curie, [ann_id], round: 2) fails e and e.kind is :invalid
+    expect choose(ann, [advertise(curie, "Radon", round: 2)], round: 2) fails e
       and e.message == "You already have a place, so you aren't in this round."
   })
 }

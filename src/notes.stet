@@ -20,7 +20,9 @@ export mutation change(
   text: Edit<NoteText>,
 ) -> NoteText {
   me = access.student(db, user)
-  _ = access.project_on_offer(db, access.open_round_for(db, me), project_id)
+  round = access.project(db, project_id).round
+  access.check_open_to(db, me, round)
+  _ = access.project_on_offer(db, round, project_id)
   new_text = text.over(access.own_note(db, me, project_id))
   if new_text.is_blank() {
     db.notes.remove((project_id, me.id))

@@ -15,11 +15,18 @@ fn OwnProject.new(db: State, id: Str, saved: state.Project) -> OwnProject {
 }
 
 // What a supervisor offers in the latest round. `earlier` has what they could advertise again.
-pub data Offer { is_open: Bool, load: Load, projects: List<OwnProject>, earlier: List<OwnProject> }
+pub data Offer {
+  round: Int,
+  is_open: Bool,
+  load: Load,
+  projects: List<OwnProject>,
+  earlier: List<OwnProject>,
+}
 
 export query mine(user: User, db: State) -> Offer {
   (me, round) = (access.supervisor(db, user), db.latest_round())
   Offer {
+    round,
     is_open: db.is_open(round),
     load: db.load_of(round, me.id),
     projects: db.projects_of(round, me.id).map(((id, saved)) => OwnProject(db, id, saved)),
@@ -44,9 +51,10 @@ export query one(user: User, db: State, id: Text) -> OwnProject {
   OwnProject(db, id, access.own_project(db, access.supervisor(db, user), id))
 }
 
-export mutation add(user: User, edit db: State, edit tx: Tx, advert: Advert) -> Text {
+export mutation add(user: User, edit db: State, edit tx: Tx, round: Int, advert: Advert) -> Text {
   me = access.supervisor(db, user)
-  (round, id) = (access.open_round(db), tx.new_id())
+  access.check_open(db, round)
+  id = tx.new_id()
   db.projects.insert(id, state.Project { round, supervisor_id: me.id, advert })
   id
 }
@@ -65,9 +73,9 @@ export mutation set_withdrawn(user: User, edit db: State, id: Text, is_withdrawn
   db.projects.put(id, project)
 }
 
-export mutation set_load(user: User, edit db: State, load: Edit<Load>) -> Load {
+export mutation set_load(user: User, edit db: State, round: Int, load: Edit<Load>) -> Load {
   me = access.supervisor(db, user)
-  round = access.open_round(db)
+  access.check_open(db, round)
   new_load = load.over(db.load_of(round, me.id))
   db.loads.put((round, me.id), new_load)
   new_load

@@ -12,13 +12,18 @@ pub fn advert(title: state.Title, size: state.ProjectSize = 1) -> Advert {
 }
 
 // Returns the project's id.
-pub fn advertise(supervisor: TestClient, title: state.Title, size: state.ProjectSize = 1) -> Text {
-  supervisor.send(Server.projects.add(advert(title, size: size)))
+pub fn advertise(
+  supervisor: TestClient,
+  title: state.Title,
+  size: state.ProjectSize = 1,
+  round: Int = 1,
+) -> Text {
+  supervisor.send(Server.projects.add(round, advert(title, size: size)))
 }
 
 pub fn choose_load(supervisor: TestClient, load: Load) {
-  was = supervisor.send(Server.projects.mine()).load
-  _ = supervisor.send(Server.projects.set_load(Edit.of(was, load)))
+  offer = supervisor.send(Server.projects.mine())
+  _ = supervisor.send(Server.projects.set_load(offer.round, Edit.of(offer.load, load)))
 }
 
 test "a supervisor advertises a project, corrects a mistake, and edits it" with test_tabs {

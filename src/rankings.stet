@@ -14,13 +14,14 @@ pub data Candidate { key id: Text, name: Text, email: Text, profile: Profile, no
 // A ranked student may have stopped taking part, and is then no longer a candidate.
 pub data Ranked { key id: Text, name: Text }
 
-pub data Ranking { may_change: Bool, ranked: List<Ranked>, candidates: List<Candidate> }
+pub data Ranking { round: Int, may_change: Bool, ranked: List<Ranked>, candidates: List<Candidate> }
 
 // The ranking for the latest round. Nothing in it depends on any student's list.
 export query mine(user: User, db: State) -> Ranking {
   (me, round) = (access.supervisor(db, user), db.latest_round())
   notes = notes_by_student(db, me, round)
   Ranking {
+    round,
     may_change: db.is_open(round),
     ranked: access.own_ranking(db, me, round)
       .map(id => Ranked { id, name: account.name_of(db, id) }),
@@ -46,14 +47,14 @@ fn notes_by_student(db: State, me: Supervisor, round: Int) -> Map<Text, List<Not
   notes
 }
 
-export mutation change(user: User, edit db: State, step: Change) {
-  spec key = ((old db).latest_round(), user.id)
+export mutation change(user: User, edit db: State, round: Int, step: Change) {
+  spec key = (round, user.id)
   claim if succeeds {
     ordering.changed(saved_list(old db.rankings, key), step) == saved_list(db.rankings, key)
   }
 
   me = access.supervisor(db, user)
-  round = access.open_round(db)
+  access.check_open(db, round)
   if step is :add(id) and not db.is_student_in(round, id) {
     fail calls.invalid("They aren't a student in this round.")
   }

@@ -7,8 +7,8 @@ import ./rounds { opened }
 
 with scenarios
 
-pub fn rank(supervisor: TestClient, student_ids: [Text]) {
-  for id in student_ids { supervisor.send(Server.rankings.change(:add(id))) }
+pub fn rank(supervisor: TestClient, student_ids: [Text], round: Int = 1) {
+  for id in student_ids { supervisor.send(Server.rankings.change(round, :add(id))) }
 }
 
 test "a supervisor reads the students' profiles, and ranks some of them" with test_tabs {

@@ -44,8 +44,8 @@ test "a second round has its own report, and leaves the first one's alone" with 
     tab.type("Title", "Second chance")
     tab.type("Lists are due", "2027-04-01")
     tab.click("Open the round")
-    choose(school.people["di"], [advertise(school.people["curie"], "Radon")])
-    rank(school.people["curie"], [school.ids["di"]])
+    choose(school.people["di"], [advertise(school.people["curie"], "Radon", round: 2)], round: 2)
+    rank(school.people["curie"], [school.ids["di"]], round: 2)
     tab.click("Close the round")
     tab.click("Close and assign places")
     expect tab.texts(css("tbody td")) == ["di", "Radon", "curie", "ed", "Not placed", ""]

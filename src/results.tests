@@ -116,7 +116,7 @@ test "a change that races the closing is either counted or refused" {
   play(() => {
     school = ranked_school()
     closing = Server.closing.close(calls.Seen.of(latest_round(school.coordinator)))
-    removing = Server.choices.change(:remove(school.ids["Radium"]))
+    removing = Server.choices.change(1, :remove(school.ids["Radium"]))
     simulate(only: [], () => {
       replies = tasks.map_index(3, i => {
         if i == 1 {
@@ -177,7 +177,7 @@ test "results can still be read when the next round opens" with test_tabs {
     expect di.is_visible("All about Atoms.")
       and not di.is_visible("Add Atoms")
       and not di.is_visible("Your note")
-    choosing = Server.choices.change(:add(school.ids["Atoms"]))
+    choosing = Server.choices.change(2, :add(school.ids["Atoms"]))
     expect school.people["di"].send(choosing) fails e
       and e.message == "That project is no longer on offer."
   })
@@ -189,9 +189,9 @@ test "a later round has its own limits, and a place in it doesn't show in an ear
     (curie, di, ed) = (school.people["curie"], school.people["di"], school.people["ed"])
     close_round(school.coordinator)
     school.coordinator.send(Server.rounds.open(schedule()))
-    radon = advertise(curie, "Radon", size: 2)
-    for student in [copy di, copy ed] { choose(student, [radon]) }
-    rank(curie, [school.ids["di"], school.ids["ed"]])
+    radon = advertise(curie, "Radon", size: 2, round: 2)
+    for student in [copy di, copy ed] { choose(student, [radon], round: 2) }
+    rank(curie, [school.ids["di"], school.ids["ed"]], round: 2)
     close_round(school.coordinator)
 
     // Curie's load was 2, and is now 1.

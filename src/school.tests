@@ -48,9 +48,13 @@ pub const lists: List<(Text, List<Text>)> = [
   ("di", ["Atoms", "X-rays"]),
 ]
 
-pub fn School.hand_in(self, author: Str, list: [Text]) {
+pub fn School.hand_in(self, author: Str, list: [Text], round: Int = 1) {
   ids = list.map(name => @ids[name])
-  if author is "curie" | "bohr" { rank(@people[author], ids) } else { choose(@people[author], ids) }
+  if author is "curie" | "bohr" {
+    rank(@people[author], ids, round: round)
+  } else {
+    choose(@people[author], ids, round: round)
+  }
 }
 
 pub fn School.withdraw_ether(self) {
@@ -69,7 +73,7 @@ pub fn ranked_school() -> School {
 pub fn School.open_second_round(edit self) {
   close_round(@coordinator)
   @coordinator.send(Server.rounds.open(schedule()))
-  @ids["Radon"] = advertise(@people["curie"], "Radon", size: 2)
-  for student in ["di", "ed"] { @hand_in(student, ["Radon"]) }
-  @hand_in("curie", ["di"])
+  @ids["Radon"] = advertise(@people["curie"], "Radon", size: 2, round: 2)
+  for student in ["di", "ed"] { @hand_in(student, ["Radon"], round: 2) }
+  @hand_in("curie", ["di"], round: 2)
 }

@@ -147,13 +147,14 @@ pub fn choosing_hides_lists(
   edit worlds: Worlds,
   onlooker_id: Str,
   user: User,
+  round: Int,
   step: Change,
 ) -> ProofOnly<Bool> fails nothing {
   claim result
 
   worlds.stay_alike(
     onlooker_id,
-    (db, _) => choices.change(user, edit db, step),
+    (db, _) => choices.change(user, edit db, round, step),
     may_differ: user.id != onlooker_id,
   )
 }
@@ -162,13 +163,14 @@ pub fn ranking_hides_lists(
   edit worlds: Worlds,
   onlooker_id: Str,
   user: User,
+  round: Int,
   step: Change,
 ) -> ProofOnly<Bool> fails nothing {
   claim result
 
   worlds.stay_alike(
     onlooker_id,
-    (db, _) => rankings.change(user, edit db, step),
+    (db, _) => rankings.change(user, edit db, round, step),
     may_differ: user.id != onlooker_id,
   )
 }
@@ -178,10 +180,10 @@ pub type Mutation =
   | rename(Edit<UserName>)
   | send_note(project_id: Text, text: Edit<NoteText>)
   | describe(Edit<Profile>)
-  | advertise(Advert)
+  | advertise(round: Int, advert: Advert)
   | reword(id: Text, advert: Edit<Advert>)
   | withdraw(id: Text, is_withdrawn: Bool)
-  | set_load(Edit<Load>)
+  | set_load(round: Int, load: Edit<Load>)
 
 pub fn mutations_hide_lists(
   edit worlds: Worlds,
@@ -197,16 +199,18 @@ pub fn mutations_hide_lists(
       worlds.stay_alike(onlooker_id, (db, _) => notes.change(user, edit db, id, text))
     :describe(profile) =>
       worlds.stay_alike(onlooker_id, (db, _) => profiles.change(user, edit db, profile))
-    :advertise(advert) =>
-      worlds.stay_alike(onlooker_id, (db, tx) => projects.add(user, edit db, edit tx, advert))
+    :advertise(round, advert) => worlds.stay_alike(
+      onlooker_id,
+      (db, tx) => projects.add(user, edit db, edit tx, round, advert),
+    )
     :reword(id, advert) =>
       worlds.stay_alike(onlooker_id, (db, _) => projects.change(user, edit db, id, advert))
     :withdraw(id, is_withdrawn) => worlds.stay_alike(
       onlooker_id,
       (db, _) => projects.set_withdrawn(user, edit db, id, is_withdrawn),
     )
-    :set_load(load) =>
-      worlds.stay_alike(onlooker_id, (db, _) => projects.set_load(user, edit db, load))
+    :set_load(round, load) =>
+      worlds.stay_alike(onlooker_id, (db, _) => projects.set_load(user, edit db, round, load))
   }
 }
 

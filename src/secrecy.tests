@@ -22,7 +22,7 @@ fn clients(school: School, names: [Str]) -> List<TestClient> {
 // two_worlds can't make up these calls' arguments if nobody's attempt works.
 fn try_projects(outsiders: [TestClient], project_id: Str) {
   for outsider in outsiders {
-    _ = outsider.post_call(Server.projects.add(advert("Radon")))
+    _ = outsider.post_call(Server.projects.add(1, advert("Radon")))
     _ = outsider.post_call(
       Server.projects.change(project_id, Edit.of(advert("Radium"), advert("Radon")))
     )
@@ -41,8 +41,8 @@ test "nobody else can tell whom a supervisor has ranked" {
       _ = worlds.secretly_either(
         owner: curie,
         outsiders: clients(school, ["ann", "bohr"]) + [school.coordinator],
-        () => curie.post_call(Server.rankings.change(:add(school.ids["ann"]))),
-        () => curie.post_call(Server.rankings.change(:add(school.ids["bo"]))),
+        () => curie.post_call(Server.rankings.change(1, :add(school.ids["ann"]))),
+        () => curie.post_call(Server.rankings.change(1, :add(school.ids["bo"]))),
       )
     },
     except: ["POST /_calls/closing/close"],
@@ -58,8 +58,8 @@ test "a result says no more about a ranking than the placements do" {
     _ = worlds.secretly_either(
       owner: curie,
       outsiders: clients(school, ["cy", "di"]),
-      () => curie.post_call(Server.rankings.change(:move(school.ids["di"], school.ids["cy"]))),
-      () => curie.post_call(Server.rankings.change(:remove(school.ids["di"]))),
+      () => curie.post_call(Server.rankings.change(1, :move(school.ids["di"], school.ids["cy"]))),
+      () => curie.post_call(Server.rankings.change(1, :remove(school.ids["di"]))),
     )
 
     close_round(school.coordinator)
@@ -75,8 +75,8 @@ test "nobody else can tell what's on a student's list" {
     _ = worlds.secretly_either(
       owner: ann,
       outsiders: clients(school, ["bo", "curie"]) + [school.coordinator],
-      () => ann.post_call(Server.choices.change(:add(school.ids["Radium"]))),
-      () => ann.post_call(Server.choices.change(:add(school.ids["Atoms"]))),
+      () => ann.post_call(Server.choices.change(1, :add(school.ids["Radium"]))),
+      () => ann.post_call(Server.choices.change(1, :add(school.ids["Atoms"]))),
     )
   })
 }
@@ -91,8 +91,8 @@ test "a result doesn't show anyone else which choices a student missed" {
     _ = worlds.secretly_either(
       owner: cy,
       outsiders: outsiders,
-      () => cy.post_call(Server.choices.change(:move(ids["Radium"], ids["Ether"]))),
-      () => cy.post_call(Server.choices.change(:move(ids["X-rays"], ids["Ether"]))),
+      () => cy.post_call(Server.choices.change(1, :move(ids["Radium"], ids["Ether"]))),
+      () => cy.post_call(Server.choices.change(1, :move(ids["X-rays"], ids["Ether"]))),
     )
 
     close_round(school.coordinator)
@@ -109,8 +109,8 @@ test "a ranking stays secret in the next round, even from a student who becomes 
     _ = worlds.secretly_either(
       owner: curie,
       outsiders: clients(school, ["cy", "di"]) + [school.coordinator],
-      () => curie.post_call(Server.rankings.change(:move(ids["di"], ids["cy"]))),
-      () => curie.post_call(Server.rankings.change(:remove(ids["di"]))),
+      () => curie.post_call(Server.rankings.change(1, :move(ids["di"], ids["cy"]))),
+      () => curie.post_call(Server.rankings.change(1, :remove(ids["di"]))),
     )
 
     _ = curie.send(Server.rankings.mine())  // Not even curie can read it once the next round opens.
@@ -128,8 +128,8 @@ test "a student's list stays secret in the next round" {
     _ = worlds.secretly_either(
       owner: di,
       outsiders: clients(school, ["ed", "curie"]) + [school.coordinator],
-      () => di.post_call(Server.choices.change(:remove(ids["Atoms"]))),
-      () => di.post_call(Server.choices.change(:remove(ids["X-rays"]))),
+      () => di.post_call(Server.choices.change(1, :remove(ids["Atoms"]))),
+      () => di.post_call(Server.choices.change(1, :remove(ids["X-rays"]))),
     )
 
     school.open_second_round()
@@ -147,7 +147,7 @@ test "a second round's result says no more about a ranking than its placements d
     _ = worlds.secretly(
       owner: curie,
       outsiders: outsiders,
-      () => curie.post_call(Server.rankings.change(:add(school.ids["ed"]))),
+      () => curie.post_call(Server.rankings.change(2, :add(school.ids["ed"]))),
     )
 
     close_round(school.coordinator)

@@ -128,15 +128,15 @@ def run_round(number, rng, coordinator, clients, students, supervisors):
     ids = {person["name"]: person["id"] for person in coordinator.call("people/list")}
     for name, load in loads.items():
         if load != 1:
-            clients[name].call("projects/set_load", load={"was": 1, "now": load})
+            clients[name].call("projects/set_load", round=number, load={"was": 1, "now": load})
     for title, project in projects.items():
         advert = {"title": title, "area": "optics", "method": "theory", "description": "", "size": project["size"]}
-        ids[title] = clients[project["supervisor"]].call("projects/add", advert=advert)
+        ids[title] = clients[project["supervisor"]].call("projects/add", round=number, advert=advert)
 
     def hand_in(name):
         export, entries = ("choices/change", choices[name]) if name in choices else ("rankings/change", rankings[name])
         for entry in entries:
-            clients[name].call(export, step={"add": ids[entry]})
+            clients[name].call(export, round=number, step={"add": ids[entry]})
 
     in_parallel(hand_in, students + supervisors)
 

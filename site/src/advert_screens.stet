@@ -6,6 +6,7 @@ import ../../src/projects { Advert }
 import ./layout { Field, Shell }
 
 view NewAdvertScreen() at "/my-projects/new" in Shell {
+  live offer = await Server.projects.mine()
   var draft = Draft<Advert>.blank()
 
   <title>"Advertise a project"</title>
@@ -16,7 +17,7 @@ view NewAdvertScreen() at "/my-projects/new" in Shell {
       edits={edit @draft}
       key={1}
       on.submit={
-        _ = await Server.projects.add(form)
+        _ = await Server.projects.add(@offer.round, form)
         form.reset()
         router.push("/my-projects")
       }

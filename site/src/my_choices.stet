@@ -21,7 +21,7 @@ pub view MyChoices(choices: Choices, others: List<Listing> = []) {
     may_change={choices.may_change}
     is_saving={@list.is_saving}
     empty="You haven't listed any projects."
-    on.change={Server.choices.change(value)}
+    on.change={Server.choices.change(choices.round, value)}
   >
     "Only you can see this. Put what you want most first, since aiming high can't cost you a lower choice. You won't be given a project that you leave off."
   </RankedList>
@@ -48,6 +48,6 @@ pub view ChooseButton(listing: Listing, choices: Choices) {
     title={listing.advert.title}
     ids={@list.ids}
     may_add={may_choose(choices, listing)}
-    on.add={Server.choices.change(:add(listing.id))}
+    on.add={Server.choices.change(choices.round, :add(listing.id))}
   />
 }

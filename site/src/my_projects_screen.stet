@@ -36,7 +36,7 @@ view MyProjectsScreen() at "/my-projects" in Shell {
             }
           </ul>
         }
-        if not @offer.earlier.is_empty() { <EarlierProjects projects={@offer.earlier}/> }
+        if not @offer.earlier.is_empty() { <EarlierProjects offer={@offer}/> }
       </div>
       <LoadCard offer={@offer}/>
     </div>
@@ -72,14 +72,14 @@ view ProjectRow(project: OwnProject, is_open: Bool) {
   </li>
 }
 
-view EarlierProjects(projects: List<OwnProject>) {
+view EarlierProjects(offer: Offer) {
   <div class="stack earlier">
     <h2>"From earlier rounds"</h2>
     <p class="muted">
       "Students whom you already have don't count toward this round's limits, so check each project's size."
     </p>
     <ul class="list">
-      for project in projects {
+      for project in offer.earlier {
         <li>
           <div class="summary">
             <h3>{project.advert.title}</h3><ProjectTags advert={project.advert}/>
@@ -87,7 +87,7 @@ view EarlierProjects(projects: List<OwnProject>) {
           <button
             class="small"
             aria-label="Advertise {project.advert.title} again"
-            on.click={_ = await Server.projects.add(project.advert)}
+            on.click={_ = await Server.projects.add(offer.round, project.advert)}
           >
             "Advertise again"
           </button>
@@ -105,9 +105,9 @@ view LoadCard(offer: Offer) {
     <form
       class="card"
       edits={edit @draft}
-      key={1}
+      key={offer.round}
       on.submit={
-        await Server.projects.set_load(form)
+        await Server.projects.set_load(offer.round, form)
         toasts.show("Your load has been saved.", kind: :success)
       }
     >

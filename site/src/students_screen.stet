@@ -37,7 +37,7 @@ view StudentsScreen(edit search: Text = "", edit area: Area? = none) at "/studen
                 title={student.name}
                 ids={@ids}
                 may_add={@ranking.may_change}
-                on.add={Server.rankings.change(:add(student.id))}
+                on.add={Server.rankings.change(@ranking.round, :add(student.id))}
               />
             </li>
           }
@@ -50,7 +50,7 @@ view StudentsScreen(edit search: Text = "", edit area: Area? = none) at "/studen
           may_change={@ranking.may_change}
           is_saving={not @pending.is_empty()}
           empty="You haven't ranked any students."
-          on.change={Server.rankings.change(value)}
+          on.change={Server.rankings.change(@ranking.round, value)}
         >
           "Only you can see this, and it applies to all of your projects. You won't be given a student whom you leave off, though they may be able to tell from their result."
         </RankedList>
