@@ -7,11 +7,9 @@ import ./home
 import ./state { State }
 
 // The round closed between `before` and `closed`, and `later` is any time after that. State.rules
-// keeps a closed round, its roster and its projects as they are, and anything else may have
-// changed.
+// keeps a closed round's roster and projects as they are, and anything else may have changed.
 spec fn is_later(before: State, closed: State, later: State, round: Int) -> Bool {
   is_closed_fairly(before, closed, round)
-    and identical(later.rounds.row(round), closed.rounds.row(round))
     and identical(later.rosters.row(round), closed.rosters.row(round))
     and every id: Text {
       if later.projects.row(id)?.round == round or before.projects.row(id)?.round == round {
@@ -55,9 +53,9 @@ pub proof fn listing_stays(
 
 // Whoever was in a round is shown their result, whichever side they take part on by now.
 pub proof fn result_stays(before: State, closed: State, later: State, round: Int, user: User) {
-  require is_later(before, closed, later, round), closed.rounds.row(round)?.closed_at is not none
+  require is_later(before, closed, later, round), later.rounds.row(round)?.closed_at is not none
   require identical(later.outcomes.row((round, user.id)), closed.outcomes.row((round, user.id)))
-  require later.participants.has(user.id), later.rounds.size() > 0
+  require later.participants.has(user.id)
 
   spec place = later.placements.row(user.id)
   claim if home.overview(user, later, round) returns shown {
