@@ -3,12 +3,15 @@
 ## Open questions
 - **What is a student told if a supervisor left them off their list?** The brief says that students learn which limit blocked each higher choice, and also that they never see a supervisor's ranking. So the reason is worked out from the placements alone. If the project or its supervisor ended up full, the student is told that, whether or not they were on the list. Otherwise they're told that no place was offered, from which they can work out that they were left off. No true answer avoids that.
 - **How private is "privately"?** We took the strictest reading. Only its author sees a list, so the coordinator sees none, and a supervisor isn't told who has listed their projects. A student who wants a supervisor to know can send them a note. The coordinator does see how many students got their first choice, their second and so on, so if few were placed, they can tell how high someone had listed their own project.
-- **Should someone who has left still be shown in a closed round?** We say yes, since their place stands. So those who could see their address or profile in that round still can.
-- **What happens to a student who isn't placed?** The brief doesn't say. Nobody is placed by hand, and a closed round can't be reopened. The coordinator can open another round, which students who have a place sit out. Sizes and loads count one round's students only, so supervisors say afresh what they have room for.
+- **Should someone who has left still be shown in a closed round?** We say yes, since their place stands. So their address and profile can still be seen in that round, even by students or supervisors who joined after it closed. A student's can until the next round opens.
+- **Should someone who no longer takes part still see their own result?** We say no, since that's how a coordinator ends someone's access. So a placed student who is set to "Doesn't take part" sees "You're nearly in", and is listed as waiting to be let in. The alternative is to show them their result until they're disabled.
+- **What happens to a student who isn't placed?** The brief doesn't say. Nobody is placed by hand, and a closed round can't be reopened. The coordinator can open another round, which students who have a place sit out.
+- **Should a later round count the students whom a supervisor already has?** We say no, since the app can't tell a second chance from next year's round. Supervisors say afresh what they have room for. So one who was full, and advertises a project again and ranks someone, gets another student without having set a load, even on a project that was full.
+- **Was any round closed before the app saved who took part?** Such a round goes by who takes part now. If one of its supervisors leaves, their projects are shown as withdrawn, even to the students who got them, and the report drops their load. The places stay. If you have such a round, it needs a roster, which someone would have to confirm.
 
 ## Rules that must always hold
-1. No project gets more students than its size.
-2. No supervisor gets more students than their load, over all of their projects.
+1. In a round, no project gets more students than its size.
+2. In a round, no supervisor gets more students than their load, over all of their projects.
 3. Nobody is placed with someone they left off their list. That goes for students and for supervisors.
 4. Nobody has two places.
 5. A student misses a higher choice only if it was withdrawn, its supervisor left them off, or the project or the supervisor filled up with students whom the supervisor prefers.
@@ -32,12 +35,12 @@ People:
 - Inviting someone again before they've accepted sends a new link, and replaces their name and their side.
 - Disabling someone takes them out of the round. If they're enabled, they have to be let in again, and then find their list as they left it.
 - A place stands even if its student or its supervisor later stops taking part.
-- Someone who changes sides still sees the result that they had in each closed round. Someone who stops taking part sees nothing, not even that.
+- Someone who changes sides still sees the result that they had in each closed round.
 
 Rounds:
 - One round is open at a time.
 - A change is for the round that its screen showed. If that has closed, it's refused, even once the next has opened.
-- A closed round keeps its projects, its people and their addresses on every screen, whoever joins, leaves or changes sides later. Names and profiles belong to people, so it shows those as they are now. A round that was closed before the app saved who took part goes by who takes part now.
+- A closed round keeps its projects, its people and their addresses on every screen, whoever joins, leaves or changes sides later. Names and profiles belong to people, so it shows those as they are now.
 - The date that lists are due is a reminder. They can be changed until a coordinator closes the round. The date can be moved, but not into the past.
 
 Projects:

@@ -12,7 +12,7 @@ Open http://127.0.0.1:8081 and sign in with those, as the coordinator. Open a ro
 - A student only gets a project that they listed, and whose supervisor ranked them.
 - A student only misses a higher choice if it isn't on offer, its supervisor left them off, or it or its supervisor is full of students whom that supervisor prefers.
 - No student would do better in any other matching that keeps those three rules. So the result is the same whatever order the lists arrived in.
-- The reason for each missed choice is true. Given the same places and limits, it's the same whatever the rankings were.
+- The reason for each missed choice is true. Given the same places and limits, it's the same whatever the rankings were. So a student who was left off is told of a limit if one was reached, and can otherwise tell that they were left off.
 - The matching always ends.
 
 It shows these of closing a round, whichever mutation does it (src/fair_closing.stet and src/promises.stet):
@@ -30,7 +30,7 @@ It shows these of every mutation (src/rules.stet):
 It shows these of what people do and see:
 - An accepted change to a list is saved as it was asked for, in the round that it names, and leaves the other entries in their order.
 - A student's result has just their saved place and reasons.
-- A closed round's students and supervisors are shown their results for as long as they take part, on either side.
+- Someone who was in a closed round is still shown their result if they change sides.
 - A closed round's people, and which of its projects are shown as on offer, are those of its closing, whoever takes part later (src/history.stet). These last two leave out a round that was closed before rosters were saved.
 
 It shows that lists are secret (src/secrecy.stet), in any round:
@@ -41,6 +41,7 @@ It shows that lists are secret (src/secrecy.stet), in any round:
 Lists and reasons are saved as private rows. The compiler checks that only closing a round, the rules, and two functions in src/access.stet can open one. Those two are proved to open only the row of the student or supervisor that they're given.
 
 ### Where the proofs stop
+- Sizes and loads are kept one round at a time. Nothing limits a supervisor's total over several rounds.
 - They take Stet's store and sign-in on trust, and say nothing of a call that panics or of how long one takes. The rules are about this release's changes, and not about rows that are already saved.
 - The proofs of secrecy cover the exports that src/secrecy.stet names, so a new one has to be added there. They leave out the list of people, invitations, the wording of a refusal to close, the CSV, the mail, and joining, signing in and passwords. Nor do they show that the coordinator's report is the same whatever students' reasons were.
 
@@ -51,6 +52,7 @@ Each closing also checks both limits and both lists against all of the saved row
 - That the routes which those proofs leave out give away no list, and that a note or an address is private. src/secrecy.tests plays each scene twice with a different secret, and finds new routes by itself. It doesn't compare mail.
 - Who may see everything else, and that valid requests other than closing are accepted.
 - That a supervisor's result and the coordinator's report show the saved places, and that the rest of a closed round's screens stay the same as people come and go (src/history.tests).
+- That a screen which is out of date can't change the next round, and that a pasted list is invited in full or not at all.
 - That no student gains by handing in a false list.
 - The page and its wording, the progress counts, the CSV and the mail, and what happens in a race, a crash or a bad network.
 
