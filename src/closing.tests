@@ -44,7 +44,7 @@ test "a screen that still shows the last round can't close the next one" {
     coordinator = opened()
     closing = Server.closing.close(Seen.of(latest_round(coordinator)))
     coordinator.send(closing)
-    coordinator.send(Server.rounds.open(schedule()))
+    coordinator.send(Server.rounds.open(schedule(), :new_intake))
     expect coordinator.send(closing) fails e and e.message == "That round has already closed."
   })
 }
@@ -56,7 +56,7 @@ test "a screen that still shows the last round can't rank a student in the next"
     tab = curie.open_tab("/students")
     tab.set_network(:offline)
     close_round(coordinator)
-    coordinator.send(Server.rounds.open(schedule()))
+    coordinator.send(Server.rounds.open(schedule(), :new_intake))
     tab.click("Add ann")
     tab.set_network(:ok)
     wait(10s)
@@ -89,7 +89,7 @@ test "a student who has a place sits out later rounds" {
     choose(ann, [advertise(curie, "Radium")])
     rank(curie, [ann_id])
     close_round(coordinator)
-    coordinator.send(Server.rounds.open(schedule()))
+    coordinator.send(Server.rounds.open(schedule(), :new_intake))
 
     expect curie.send(Server.rankings.mine()).candidates.map(it => it.name) == ["bo"]
     expect rank(curie, [ann_id], round: 2) fails e and e.kind is :invalid

@@ -118,7 +118,7 @@ test "a supervisor advertises a project again in a later round" with test_tabs {
     _ = (advertise(curie, "Radium"), advertise(curie, "Radon"))
     choose_load(curie, 4)
     close_round(coordinator)
-    coordinator.send(Server.rounds.open(schedule()))
+    coordinator.send(Server.rounds.open(schedule(), :new_intake))
 
     tab = curie.open_tab("/my-projects")
     expect tab.is_visible("You're offering 0 places, and at most 0 will be filled.")

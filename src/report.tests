@@ -41,6 +41,7 @@ test "a second round has its own report, and leaves the first one's alone" with 
     first = school.coordinator.send(Server.report.of_round(1))
     tab = school.coordinator.open_tab("/round")
     tab.click("Open another round")
+    tab.click("New intake")
     tab.type("Title", "Second chance")
     tab.type("Lists are due", "2027-04-01")
     tab.click("Open the round")

@@ -164,7 +164,7 @@ test "results can still be read when the next round opens" with test_tabs {
   play(() => {
     school = ranked_school()
     close_round(school.coordinator)
-    school.coordinator.send(Server.rounds.open(schedule(title: "Second chance")))
+    school.coordinator.send(Server.rounds.open(schedule(title: "Second chance"), :new_intake))
     expect school.people["bo"].open_tab("/").texts(css(".result h2")) == ["X-rays"]
 
     di = school.people["di"].open_tab("/")
@@ -188,7 +188,7 @@ test "a later round has its own limits, and a place in it doesn't show in an ear
     school = ranked_school()
     (curie, di, ed) = (school.people["curie"], school.people["di"], school.people["ed"])
     close_round(school.coordinator)
-    school.coordinator.send(Server.rounds.open(schedule()))
+    school.coordinator.send(Server.rounds.open(schedule(), :new_intake))
     radon = advertise(curie, "Radon", size: 2, round: 2)
     for student in [copy di, copy ed] { choose(student, [radon], round: 2) }
     rank(curie, [school.ids["di"], school.ids["ed"]], round: 2)

@@ -7,10 +7,17 @@ import ./state { State }
 
 pub type Schedule = state.Schedule
 
-pub data Round { key number: Int, schedule: Schedule, closed_at: Moment? }
+pub type Kind = follow_up | new_intake
+
+pub data Round { key number: Int, schedule: Schedule, closed_at: Moment?, is_follow_up: Bool }
 
 pub fn Round.new(number: Int, saved: state.Round) -> Round {
-  Round { number, schedule: saved.schedule, closed_at: saved.closed_at }
+  Round {
+    number,
+    schedule: saved.schedule,
+    closed_at: saved.closed_at,
+    is_follow_up: saved.is_follow_up(),
+  }
 }
 
 pub fn newest_first(db: State) -> List<Round> {
@@ -19,10 +26,21 @@ pub fn newest_first(db: State) -> List<Round> {
 
 export query list(_staff: Staff, db: State) -> List<Round> { newest_first(db) }
 
-export mutation open(_staff: Staff, edit db: State, now: Now, schedule: Schedule) {
-  if db.is_open(db.latest_round()) { fail calls.invalid("A round is already open.") }
+// Only the first round can do without a `kind`.
+export mutation open(_staff: Staff, edit db: State, now: Now, schedule: Schedule, kind: Kind?) {
+  last = db.latest_round()
+  if db.is_open(last) { fail calls.invalid("A round is already open.") }
   check_not_past(schedule.due, now)
-  db.rounds.insert(db.latest_round() + 1, state.Round { schedule })
+  if last > 0 and kind is none {
+    fail calls.invalid("Choose “Follow-up” or “New intake”.", field: "kind")
+  }
+
+  if kind == :follow_up {
+    if last == 0 { fail calls.invalid("There's no round to follow up.") }
+    db.rounds.insert(last + 1, state.Round { schedule, earlier_rounds: db.intake_through(last) })
+  } else {
+    db.rounds.insert(last + 1, state.Round { schedule })
+  }
 }
 
 export mutation reschedule(
@@ -35,7 +53,7 @@ export mutation reschedule(
   saved = access.round_to_change(db, number)
   schedule = change.over(saved.schedule)
   if schedule.due != saved.schedule.due { check_not_past(schedule.due, now) }
-  db.rounds.put(number, state.Round { schedule })
+  db.rounds.put(number, state.Round { ..saved, schedule })
   schedule
 }
 

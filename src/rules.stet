@@ -98,6 +98,12 @@ pub State is saved_state.Stored {
     )
     proved require kept_turns
 
+    kept_intakes = tx.keeps_rule(
+      "a round starts an intake or joins the last round's, and stays in it",
+      are_in_intakes(before, after),
+    )
+    proved require kept_intakes
+
     // promises.stet proves that closing keeps the next three. They're checked as well, since these
     // also count any rows that an earlier release saved.
     tx.guard_rule(
@@ -151,6 +157,14 @@ fn are_in_turn(before: State, after: State) -> Bool {
   last = before.latest_round()
   after.rounds.all_changes(before.rounds, (number, was, now) => {
     now is not none and (was is not none or (number == last + 1 and not after.is_open(last)))
+  })
+}
+
+fn are_in_intakes(before: State, after: State) -> Bool {
+  after.rounds.all_changes(before.rounds, (number, was, now) => {
+    round = now else return true
+    if was is some(saved) { return round.earlier_rounds == saved.earlier_rounds }
+    not round.is_follow_up() or round.earlier_rounds == before.intake_through(number - 1)
   })
 }
 

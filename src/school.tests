@@ -72,7 +72,7 @@ pub fn ranked_school() -> School {
 // Opens a second round, in which di and ed both want Radon. Curie has room for one, and ranks di.
 pub fn School.open_second_round(edit self) {
   close_round(@coordinator)
-  @coordinator.send(Server.rounds.open(schedule()))
+  @coordinator.send(Server.rounds.open(schedule(), :new_intake))
   @ids["Radon"] = advertise(@people["curie"], "Radon", size: 2, round: 2)
   for student in ["di", "ed"] { @hand_in(student, ["Radon"], round: 2) }
   @hand_in("curie", ["di"], round: 2)

@@ -216,7 +216,7 @@ pub fn mutations_hide_lists(
 
 // This leaves out `people.invite`, which reads the mail settings, and closing, which is below.
 pub type StaffMutation =
-  | open(Schedule)
+  | open(schedule: Schedule, kind: rounds.Kind?)
   | reschedule(round: Int, change: Edit<Schedule>)
   | set_side(id: Text, side: Side?)
   | set_role(id: Text, role: Role)
@@ -233,8 +233,8 @@ pub fn staff_mutations_hide_lists(
   claim result
 
   match mutation {
-    :open(schedule) =>
-      worlds.stay_alike(onlooker_id, (db, _) => rounds.open(staff, edit db, now, schedule))
+    :open(schedule, kind) =>
+      worlds.stay_alike(onlooker_id, (db, _) => rounds.open(staff, edit db, now, schedule, kind))
     :reschedule(round, change) => worlds.stay_alike(
       onlooker_id,
       (db, _) => rounds.reschedule(staff, edit db, now, round, change),

@@ -36,8 +36,15 @@ pub data Profile { area: Area? = none, about: Prose = "" }
 
 pub data Schedule { title: Title, due: time.Date }
 
-// `placed_by_choice` counts the students who got their first choice, their second and so on.
-pub data Round { schedule: Schedule, closed_at: Moment? = none, placed_by_choice: List<Int> = [] }
+// An intake is a round together with the follow-ups that come straight after it.
+pub data Round {
+  schedule: Schedule,
+  closed_at: Moment? = none,
+  placed_by_choice: List<Int> = [],  // how many got their first choice, their second and so on
+  earlier_rounds: List<Int> = [],    // those of its own intake, so only a follow-up has any
+}
+
+pub fn Round.is_follow_up(self) -> Bool { not @earlier_rounds.is_empty() }
 
 pub data Advert {
   title: Title,
@@ -152,6 +159,13 @@ pub fn State.is_open(self, round: Int) -> Bool {
   claim result == (@rounds.row(round) is some(saved) and saved.closed_at is none)
 
   @rounds.get(round) is some(saved) and saved.closed_at is none
+}
+
+// The rounds of its intake, up to and including this one.
+pub fn State.intake_through(self, round: Int) -> List<Int> { @earlier_rounds(round) + [round] }
+
+pub fn State.earlier_rounds(self, round: Int) -> List<Int> {
+  @rounds.get(round)?.earlier_rounds else []
 }
 
 // Each project comes with its id. They're in the order that they were advertised.

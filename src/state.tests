@@ -78,6 +78,19 @@ test "each round opens after the last has closed, and is kept" {
   })
 }
 
+test "a round starts an intake or joins the last round's, and stays in it" {
+  expect not is_allowed("cora", db => db.rounds.put(2, Round {
+    ..open_round(),
+    earlier_rounds: [1],
+  }))
+
+  earlier = each(1, 2)
+  expect (earlier == 2) == is_allowed("cora", db => {
+    db.rounds.put(2, closed_round())
+    db.rounds.put(3, Round { ..open_round(), earlier_rounds: [earlier] })
+  })
+}
+
 test "only its supervisor changes a project, and only while its round is open" {
   expect is_allowed("curie", db => db.projects.put("new", project(2, "curie")))
   expect not is_allowed("curie", db => db.projects.put("new", project(1, "curie")))

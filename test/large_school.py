@@ -124,7 +124,7 @@ def run_round(number, rng, coordinator, clients, students, supervisors):
     rankings = {name: rng.sample(students, len(students) // 3) for name in supervisors}
     choices[students[0]] = []
 
-    coordinator.call("rounds/open", schedule={"title": "Theses", "due": "2999-01-01"})
+    coordinator.call("rounds/open", schedule={"title": "Theses", "due": "2999-01-01"}, kind="new_intake")
     ids = {person["name"]: person["id"] for person in coordinator.call("people/list")}
     for name, load in loads.items():
         if load != 1:

@@ -45,5 +45,5 @@ view FirstRound() {
       <a href="/people">"Invite them"</a> " now or later."
     </p>
   </hgroup>
-  <div class="card"><OpenRoundForm/></div>
+  <div class="card"><OpenRoundForm is_first={true}/></div>
 }

@@ -1,12 +1,13 @@
 import locale
 import ../../src/rounds { Round }
 
-// Says whether a round is open, and when lists are due.
+// Says whether a round is a follow-up, whether it's open, and when lists are due.
 pub view RoundStatus(round: Round) {
   var today = locale.local_date(Clock.now())
   live due = round.schedule.due
 
   <p>
+    if round.is_follow_up { <span class="badge primary">"Follow-up"</span> " " }
     if round.closed_at is some(closed_at) {
       <span class="badge">"Closed"</span>
       " Places were assigned on {locale.moment_date(closed_at)}"

@@ -5,13 +5,14 @@ import widgets/dialog
 import ../../src/rounds { Round }
 import ./layout { Field }
 
-pub view OpenRoundForm() {
+pub view OpenRoundForm(is_first: Bool) {
   <form
     on.submit={
       await Server.rounds.open(form)
       router.replace("/round")
     }
   >
+    if not is_first { <KindChoice/> }
     <div class="columns">
       <Field label="Title" name="title" placeholder="Master's theses, autumn" required/>
       <Field label="Lists are due" name="due" type="date" required/>
@@ -21,14 +22,34 @@ pub view OpenRoundForm() {
   </form>
 }
 
+view KindChoice() {
+  <fieldset class="kinds">
+    <legend>"Kind of round"</legend>
+    <label>
+      <input type="radio" name="kind" value="follow_up" aria-describedby="follow-up-hint"/>
+      "Follow-up"
+    </label>
+    <small id="follow-up-hint" class="muted">
+      "For the students who weren't placed. Projects and loads carry over, and the places already given count against them."
+    </small>
+    <label>
+      <input type="radio" name="kind" value="new_intake" aria-describedby="new-intake-hint"/>
+      "New intake"
+    </label>
+    <small id="new-intake-hint" class="muted">
+      "For a new year. Projects and loads start afresh, and earlier places don't count."
+    </small>
+  </fieldset>
+}
+
 pub view NextRoundDialog(on.close) {
   <dialog.Dialog aria-label="The next round" on.close={on.close()}>
     <div class="stack">
       <h2>"The next round"</h2>
       <p>
-        "Open one for next year, or for the students who weren't placed. Those who have a place keep it, and sit out. Projects, loads and lists start empty."
+        "Students who have a place keep it, and sit out. Lists start empty. The kind of round can't be changed later."
       </p>
-      <OpenRoundForm/>
+      <OpenRoundForm is_first={false}/>
     </div>
   </dialog.Dialog>
 }
