@@ -1,9 +1,9 @@
 // A round is one run of the matching. A coordinator opens it, and says when lists are due.
 import calls { Edit }
 import time
-import server/backend { Now, Staff }
+import server/backend { Now, Staff, Tx }
 import ./access
-import ./state { State }
+import ./state { Project, State }
 
 pub type Schedule = state.Schedule
 
@@ -27,7 +27,7 @@ pub fn newest_first(db: State) -> List<Round> {
 export query list(_staff: Staff, db: State) -> List<Round> { newest_first(db) }
 
 // Only the first round can do without a `kind`.
-export mutation open(_staff: Staff, edit db: State, now: Now, schedule: Schedule, kind: Kind?) {
+export mutation open(_staff: Staff, edit db: State, edit tx: Tx, now: Now, schedule: Schedule, kind: Kind?) {
   last = db.latest_round()
   if db.is_open(last) { fail calls.invalid("A round is already open.") }
   check_not_past(schedule.due, now)
@@ -38,8 +38,25 @@ export mutation open(_staff: Staff, edit db: State, now: Now, schedule: Schedule
   if kind == :follow_up {
     if last == 0 { fail calls.invalid("There's no round to follow up.") }
     db.rounds.insert(last + 1, state.Round { schedule, earlier_rounds: db.intake_through(last) })
+    carry_over(edit db, edit tx, last)
   } else {
     db.rounds.insert(last + 1, state.Round { schedule })
+  }
+}
+
+// Copies a round's projects and loads into the next. That includes those of a supervisor who is out,
+// since they may come back.
+fn carry_over(edit db: State, edit tx: Tx, last: Int) {
+  copies = db.projects_in(last).map(((id, project)) => Project {
+    ..project,
+    round: last + 1,
+    is_withdrawn: not db.is_on_offer(project),
+    earlier_ids: project.earlier_ids + [id],
+  })
+
+  for project in copies { db.projects.insert(tx.new_id(), project) }
+  for ((_, supervisor_id), load) in db.loads.all().under(last).to_list() {
+    db.loads.insert((last + 1, supervisor_id), load)
   }
 }
 

@@ -15,7 +15,7 @@ pub State is saved_state.Stored {
       profiles,
       rounds,
       rosters,
-      loads,
+      loads: _,
       choices,
       rankings,
       projects: _,
@@ -46,11 +46,7 @@ pub State is saved_state.Stored {
 
     kept_offers = tx.keeps_rule(
       "only a supervisor changes their projects and load, and only in an open round",
-      are_own_projects(before, after, user)
-        and loads.all_changes(
-          before.loads,
-          (key, _, _) => before.may_write(user, :supervisor, key),
-        ),
+      are_own_projects(before, after, user) and are_own_loads(before, after, user),
     )
     proved require kept_offers
 
@@ -138,9 +134,30 @@ fn State.allows_lists(self, user_id: Str, side: Side, before: Lists, after: List
 
 fn are_own_projects(before: State, after: State, user_id: Str) -> Bool {
   after.projects.all_changes(before.projects, (_, was, now) => {
-    Project { round, supervisor_id, .. } = now else return false
+    project = now else return false
+    if was is none and is_carried_over(before, after, project) { return true }
+    Project { round, supervisor_id, earlier_ids, .. } = project
     stays_put = was is none or (was?.round, was?.supervisor_id) == (round, supervisor_id)
-    stays_put and before.may_write(user_id, :supervisor, (round, supervisor_id))
+    keeps_its_past = earlier_ids == (was?.earlier_ids else [])
+    stays_put and keeps_its_past and before.may_write(user_id, :supervisor, (round, supervisor_id))
+  })
+}
+
+// A follow-up is opening with this project, just as the last round left it.
+fn is_carried_over(before: State, after: State, project: Project) -> Bool {
+  last_id = project.earlier_ids.last() else return false
+  last = before.projects.get(last_id) else return false
+  is_opening_follow_up(before, after, project.round)
+    and project.round == last.round + 1
+    and (project.supervisor_id, project.advert) == (last.supervisor_id, last.advert)
+    and project.is_withdrawn != before.is_on_offer(last)
+    and project.earlier_ids == last.earlier_ids + [last_id]
+}
+
+fn are_own_loads(before: State, after: State, user_id: Str) -> Bool {
+  after.loads.all_changes(before.loads, ((round, id), _, now) => {
+    before.may_write(user_id, :supervisor, (round, id))
+      or (is_opening_follow_up(before, after, round) and now == before.loads.get((round - 1, id)))
   })
 }
 
@@ -166,6 +183,10 @@ fn are_in_intakes(before: State, after: State) -> Bool {
     if was is some(saved) { return round.earlier_rounds == saved.earlier_rounds }
     not round.is_follow_up() or round.earlier_rounds == before.intake_through(number - 1)
   })
+}
+
+fn is_opening_follow_up(before: State, after: State, round: Int) -> Bool {
+  not before.rounds.has(round) and after.rounds.get(round) is some(opened) and opened.is_follow_up()
 }
 
 fn is_closing(before: State, after: State, round: Int) -> Bool {

@@ -11,6 +11,7 @@
 //   di       Atoms, X-rays                 none, since bohr left them off
 //   ed       none                          none
 import server/scenarios { TestClient }
+import ./catalog
 import ./choices { choose }
 import ./closing { close_round }
 import ./people { invited }
@@ -20,15 +21,21 @@ import ./rounds { opened, schedule }
 
 pub data School { coordinator: TestClient, people: Map<Text, TestClient>, ids: Map<Text, Text> }
 
-// The round is open and has its projects, but there are no lists yet.
-pub fn advertised_school() -> School {
+// The round is open. Curie and bohr are supervisors, and anyone else is a student.
+pub fn school_of(names: [Str]) -> School {
   var school = School { coordinator: opened(), people: Map(), ids: Map() }
-  for name in ["curie", "bohr", "ed", "di", "cy", "bo", "ann"] {
+  for name in names {
     (client, id) = invited(name, if name is "curie" | "bohr" { :supervisor } else { :student })
     school.people[name] = client
     school.ids[name] = id
   }
 
+  school
+}
+
+// The round is open and has its projects, but there are no lists yet.
+pub fn advertised_school() -> School {
+  var school = school_of(["curie", "bohr", "ed", "di", "cy", "bo", "ann"])
   (curie, bohr) = (copy school.people["curie"], copy school.people["bohr"])
   school.ids["Radium"] = advertise(curie, "Radium")
   school.ids["X-rays"] = advertise(curie, "X-rays", size: 2)
@@ -76,4 +83,10 @@ pub fn School.open_second_round(edit self) {
   @ids["Radon"] = advertise(@people["curie"], "Radon", size: 2, round: 2)
   for student in ["di", "ed"] { @hand_in(student, ["Radon"], round: 2) }
   @hand_in("curie", ["di"], round: 2)
+}
+
+// Opens a follow-up. Each title on offer then stands for the project's id in that round.
+pub fn School.follow_up(edit self) {
+  @coordinator.send(Server.rounds.open(schedule(title: "Second chance"), :follow_up))
+  for listing in @coordinator.send(Server.catalog.list()) { @ids[listing.advert.title] = listing.id }
 }

@@ -234,7 +234,7 @@ pub fn staff_mutations_hide_lists(
 
   match mutation {
     :open(schedule, kind) =>
-      worlds.stay_alike(onlooker_id, (db, _) => rounds.open(staff, edit db, now, schedule, kind))
+      worlds.stay_alike(onlooker_id, (db, tx) => rounds.open(staff, edit db, edit tx, now, schedule, kind))
     :reschedule(round, change) => worlds.stay_alike(
       onlooker_id,
       (db, _) => rounds.reschedule(staff, edit db, now, round, change),

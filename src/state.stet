@@ -54,7 +54,15 @@ pub data Advert {
   size: ProjectSize = 1,
 }
 
-pub data Project { round: Int, supervisor_id: Text, advert: Advert, is_withdrawn: Bool = false }
+// A follow-up has its own copy of each project, so that editing one changes no closed round.
+pub data Project {
+  round: Int,
+  supervisor_id: Text,
+  advert: Advert,
+  is_withdrawn: Bool = false,
+  earlier_ids: List<Text> = [],  // its ids in the earlier rounds of its intake, oldest first
+}
+
 pub data ProjectIndexes { round: store.Index<Int> }
 
 pub ProjectIndexes is store.Indexes<Text, Project> {

@@ -107,6 +107,38 @@ test "only a supervisor changes their load, and only while its round is open" {
   expect not is_allowed(each("bohr", "cora"), db => db.loads.put((2, "curie"), 3))
 }
 
+// Returns whether the coordinator may make the edit while opening round 3.
+fn may_open_with(earlier_rounds: List<Int>, make_edit: fn(edit State)) -> Bool {
+  is_allowed("cora", db => {
+    db.rounds.put(2, closed_round())
+    db.rounds.put(3, Round { ..open_round(), earlier_rounds })
+    make_edit(edit db)
+  })
+}
+
+test "only a follow-up opens with projects and loads, and just as the last round left them" {
+  radium = Project { ..project(3, "curie"), earlier_ids: ["radium"] }
+  expect may_open_with([2], db => db.projects.put("new", radium))
+  expect not may_open_with([], db => db.projects.put("new", radium))
+  expect not may_open_with([2], db => db.projects.put("radium", radium))
+  expect not may_open_with([2], db => db.loads.put((3, "curie"), 3))
+
+  altered = each(
+    Project { ..radium, supervisor_id: "bohr" },
+    Project { ..radium, advert: advert("Radium", size: 2) },
+    Project { ..radium, is_withdrawn: true },
+    Project { ..radium, earlier_ids: [] },
+    Project { ..radium, earlier_ids: ["past"] },
+    Project { ..radium, earlier_ids: ["past", "radium"] },
+  )
+  expect not may_open_with([2], db => db.projects.put("new", altered))
+}
+
+test "a supervisor can't change which earlier places count against a project" {
+  linked = Project { ..project(2, "curie"), earlier_ids: ["past"] }
+  expect not is_allowed("curie", db => db.projects.put(each("radium", "new"), linked))
+}
+
 test "only a student changes their list, and only while its round is open" {
   expect is_allowed("ann", db => save_list(edit db.choices, (2, "ann"), ["xrays"]))
   expect not is_allowed("ann", db => save_list(edit db.choices, (1, "ann"), ["past"]))

@@ -1,0 +1,98 @@
+// Most of these tests start from this closed round, in which cy and di weren't placed.
+//
+//   Supervisor  Load  Projects                         Students
+//   curie       2     Radium (1 place), Polonium (2)   ann, on Radium
+//   bohr        1     Atoms (2)                        bo, on Atoms
+import calls { Edit }
+import server/scenarios
+import ./closing { close_round }
+import ./main { play }
+import ./projects { advert, advertise, choose_load }
+import ./rounds { schedule }
+import ./school { School, school_of }
+import ./choices
+import ./notes
+import ./people
+import ./rankings
+import ./state
+
+with scenarios
+
+fn closed_school() -> School {
+  var school = school_of(["curie", "bohr", "ann", "bo", "cy", "di"])
+  (curie, bohr) = (copy school.people["curie"], copy school.people["bohr"])
+  school.ids["Radium"] = advertise(curie, "Radium")
+  school.ids["Polonium"] = advertise(curie, "Polonium", size: 2)
+  school.ids["Atoms"] = advertise(bohr, "Atoms", size: 2)
+  choose_load(curie, 2)
+  for (student, title) in [("ann", "Radium"), ("bo", "Atoms"), ("cy", "Radium")] {
+    school.hand_in(student, [title])
+  }
+
+  school.hand_in("curie", ["ann"])
+  school.hand_in("bohr", ["bo"])
+  _ = school.people["cy"].send(Server.notes.change(school.ids["Radium"], Edit.of("", "Hello")))
+  close_round(school.coordinator)
+  school
+}
+
+fn followed_up_school() -> School {
+  var school = closed_school()
+  school.follow_up()
+  school
+}
+
+// A supervisor's load and projects in the latest round.
+fn offer_of(school: School, supervisor: Str) -> List<Text> {
+  offer = school.people[supervisor].send(Server.projects.mine())
+  ["load {offer.load}"] + offer.projects.map(
+    it => "{it.advert.title} {it.advert.size}{if it.is_withdrawn { " withdrawn" } else { "" }}"
+  )
+}
+
+fn reword(school: School, supervisor: Str, title: Str, new_advert: state.Advert) {
+  (client, id) = (school.people[supervisor], school.ids[title])
+  saved = client.send(Server.projects.one(id)).advert
+  _ = client.send(Server.projects.change(id, Edit.of(saved, new_advert)))
+}
+
+test "a follow-up starts with the last round's projects and loads, and no lists or notes" {
+  play(() => {
+    var school = followed_up_school()
+    (curie, cy) = (copy school.people["curie"], copy school.people["cy"])
+    expect offer_of(school, "curie") == ["load 2", "Radium 1", "Polonium 2"]
+    expect offer_of(school, "bohr") == ["load 1", "Atoms 2"]
+    expect curie.send(Server.rankings.mine()).ranked.is_empty()
+    expect cy.send(Server.choices.mine())?.listings.size == 0
+    expect cy.send(Server.notes.mine(school.ids["Radium"])) == ""
+
+    reword(school, "curie", "Radium", advert("Radon", size: 3))
+    curie.send(Server.projects.set_withdrawn(school.ids["Polonium"], true))
+    _ = advertise(curie, "Neon", round: 2)
+    choose_load(curie, 4)
+    close_round(school.coordinator)
+    school.follow_up()
+    expect offer_of(school, "curie") == ["load 4", "Radon 3", "Polonium 2 withdrawn", "Neon 1"]
+
+    close_round(school.coordinator)
+    school.coordinator.send(Server.rounds.open(schedule(), :new_intake))
+    expect offer_of(school, "curie") == ["load 1"]
+  })
+}
+
+test "a supervisor who comes back finds their projects, withdrawn if they missed a closing" {
+  play(() => {
+    var school = closed_school()
+    (coordinator, id) = (copy school.coordinator, copy school.ids["curie"])
+    coordinator.send(Server.people.set_side(id, none))
+    school.follow_up()
+    coordinator.send(Server.people.set_side(id, :supervisor))
+    expect offer_of(school, "curie") == ["load 2", "Radium 1", "Polonium 2"]
+
+    coordinator.send(Server.people.set_side(id, none))
+    close_round(coordinator)
+    school.follow_up()
+    coordinator.send(Server.people.set_side(id, :supervisor))
+    expect offer_of(school, "curie") == ["load 2", "Radium 1 withdrawn", "Polonium 2 withdrawn"]
+  })
+}
