@@ -8,6 +8,7 @@ import server/scenarios
 import ./closing { close_round }
 import ./main { play }
 import ./projects { advert, advertise, choose_load }
+import ./results { result_of }
 import ./rounds { schedule }
 import ./school { School, school_of }
 import ./choices
@@ -94,5 +95,22 @@ test "a supervisor who comes back finds their projects, withdrawn if they missed
     school.follow_up()
     coordinator.send(Server.people.set_side(id, :supervisor))
     expect offer_of(school, "curie") == ["load 2", "Radium 1 withdrawn", "Polonium 2 withdrawn"]
+  })
+}
+
+test "a place that was given in the first round isn't given again" {
+  play(() => {
+    var school = school_of(["curie", "ann", "bo"])
+    school.ids["Radium"] = advertise(school.people["curie"], "Radium")
+    school.hand_in("ann", ["Radium"])
+    school.hand_in("curie", ["ann"])
+    close_round(school.coordinator)
+
+    school.follow_up()
+    school.hand_in("bo", ["Radium"], round: 2)
+    school.hand_in("curie", ["bo"], round: 2)
+    close_round(school.coordinator)
+    expect result_of(school.people["ann"]).place?.advert.title == "Radium"
+    expect result_of(school.people["bo"]).place is none
   })
 }

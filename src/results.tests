@@ -14,7 +14,7 @@ import ./home
 
 with scenarios
 
-fn result_of(student: TestClient, round: Int? = none) -> StudentResult {
+pub fn result_of(student: TestClient, round: Int? = none) -> StudentResult {
   standing = student.send(Server.home.overview(round))?.standing
   some(:student_result(found)) = standing else panic("they have no result")
   found
@@ -28,7 +28,7 @@ fn places(school: School) -> List<Text> {
 
 const expected_places: List<Text> = ["Radium", "X-rays", "Atoms", "none", "none"]
 
-fn reasons(tab: BrowserTab) -> List<Text> { tab.texts(css(".missed .reason")) }
+pub fn reasons(tab: BrowserTab) -> List<Text> { tab.texts(css(".missed .reason")) }
 
 test "each student sees their place, and what blocked each higher choice" with test_tabs {
   play(() => {
