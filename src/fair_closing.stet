@@ -65,6 +65,17 @@ pub spec fn offered_project(db: State, round: Int, id: Str) -> market.Project? {
   market.Project { supervisor: project.supervisor_id, size: project.advert.size }
 }
 
+// The places that the earlier rounds of its intake gave on a project, and with a supervisor.
+pub spec fn earlier_on_project(db: State, id: Str) -> Int {
+  project = db.projects.row(id) else return 0
+  project.earlier_ids.sum(earlier => db.placements.count_by(it => it.project, earlier))
+}
+
+pub spec fn earlier_with_supervisor(db: State, round: Int, id: Str) -> Int {
+  saved = db.rounds.row(round) else return 0
+  saved.earlier_rounds.sum(earlier => db.placements.count_by(it => it.supervisor, (earlier, id)))
+}
+
 pub spec fn saved_list(lists: Lists, key: InRound) -> List<Text> {
   stored = lists.row(key) else return []
   stored.read(private_rows.read_as(key.1))?.ids else []

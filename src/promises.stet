@@ -3,7 +3,7 @@
 // State.rules shows that each is `is_closed_fairly`. Nothing calls them, and `stet prove` proves
 // them.
 import ./fair_closing {
-  added_to_project, added_to_supervisor, is_closed_fairly, needs_place, offered_project, saved_list,
+  added_to_project, added_to_supervisor, earlier_on_project, earlier_with_supervisor, is_closed_fairly, needs_place, offered_project, saved_list,
   saved_misses,
 }
 import ./matching/fairness { choices_missed, is_fair, is_full_above }
@@ -17,6 +17,22 @@ pub proof fn nobody_gets_too_many(before: State, after: State, round: Int, id: S
     <= (before.projects.row(id)?.advert.size else 0)
   claim added_to_supervisor(before.placements, after.placements, id)
     <= (before.loads.row((round, id)) else 1)
+}
+
+// Whoever gets a student is within their limit, counting those from earlier in the intake.
+pub proof fn no_intake_is_overfilled(before: State, after: State, round: Int, id: Str) {
+  require is_closed_fairly(before, after, round)
+
+  spec on_project = added_to_project(before.placements, after.placements, id)
+  claim if on_project > 0 {
+    earlier_on_project(before, id) + on_project <= (before.projects.row(id)?.advert.size else 0)
+  }
+
+  spec with_supervisor = added_to_supervisor(before.placements, after.placements, id)
+  claim if with_supervisor > 0 {
+    earlier_with_supervisor(before, round, id) + with_supervisor
+      <= (before.loads.row((round, id)) else 1)
+  }
 }
 
 pub proof fn nobody_is_placed_against_their_will(
