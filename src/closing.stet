@@ -6,7 +6,7 @@ import server/private_rows { Private }
 import ./access
 import ./fair_closing {
   added_to_project, added_to_supervisor, are_choices_counted, are_choices_of, are_misses_of,
-  are_places_counted, are_places_saved, are_reasons_saved, is_closed_fairly, is_market_of,
+  are_places_counted, are_places_saved, are_reasons_saved, is_closed_fairly, is_market_of, is_project_of,
   needs_place, offered_project, saved_list, saved_misses,
 }
 import ./matching/deferred_acceptance
@@ -56,7 +56,8 @@ export mutation close(_staff: Staff, edit db: State, edit tx: Tx, seen: Seen<Rou
   for id in gathered.choices.keys() + gathered.supervisors.keys() { result_mail.queue(edit tx, id) }
 }
 
-// Leaves out withdrawn projects, and anyone who no longer takes part.
+// Leaves out withdrawn projects, and anyone who no longer takes part. Places that were given earlier
+// in the intake are taken off the limits, so nobody can be displaced from one.
 fn gather(db: State, round: Int) -> Market {
   require not db.rosters.has(round)
   claim is_market_of(db, round, result)
@@ -65,12 +66,12 @@ fn gather(db: State, round: Int) -> Market {
   offered = db.projects_on_offer(round)
   for done, (id, project) in offered {
     invariant every i in 0..done { gathered.projects.has(offered[i].0) }
-    invariant every other, it in gathered.projects { offered_project(db, round, other) == it }
+    invariant every other, it in gathered.projects { is_project_of(db, round, other, it) }
 
     supervisor = project.supervisor_id
-    gathered.projects[id] = market.Project { supervisor, size: project.advert.size }
+    gathered.projects[id] = market.Project { supervisor, size: db.places_left(project) }
     gathered.supervisors[supervisor] = market.Supervisor {
-      load: db.load_of(round, supervisor),
+      load: db.load_left(round, supervisor),
       ranking: read_list(db.rankings, (round, supervisor)),
     }
   }

@@ -32,10 +32,12 @@ spec fn is_assigned_by(
 
 // ## What the matching is given
 
-// It has every student's list, every project on offer, and its supervisor's load and ranking.
+// It has every student's list, every project on offer, and its supervisor's load and ranking. Each
+// size and load is what the intake's earlier rounds have left of it.
 pub spec fn is_market_of(db: State, round: Int, market: Market) -> Bool {
   are_choices_of(db, round, market.choices)
-    and (every id: Text { market.projects.get(id) == offered_project(db, round, id) })
+    and (every id: Text { market.projects.has(id) == (offered_project(db, round, id) is not none) })
+    and (every id, project in market.projects { is_project_of(db, round, id, project) })
     and (every _, project in market.projects { market.supervisors.has(project.supervisor) })
     and are_supervisors_of(db, round, market.supervisors)
 }
@@ -45,9 +47,15 @@ pub spec fn are_choices_of(db: State, round: Int, choices: Map<Text, List<Text>>
     and every id, list in choices { list == saved_list(db.choices, (round, id)) }
 }
 
+pub spec fn is_project_of(db: State, round: Int, id: Str, project: market.Project) -> Bool {
+  offered_project(db, round, id) is some(offered)
+    and project.supervisor == offered.supervisor
+    and project.size == offered.size - earlier_on_project(db, id)
+}
+
 spec fn are_supervisors_of(db: State, round: Int, supervisors: Map<Text, Supervisor>) -> Bool {
   every id, supervisor in supervisors {
-    supervisor.load == (db.loads.row((round, id)) else 1)
+    supervisor.load == (db.loads.row((round, id)) else 1) - earlier_with_supervisor(db, round, id)
       and supervisor.ranking == saved_list(db.rankings, (round, id))
   }
 }

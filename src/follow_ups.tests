@@ -4,11 +4,13 @@
 //   curie       2     Radium (1 place), Polonium (2)   ann, on Radium
 //   bohr        1     Atoms (2)                        bo, on Atoms
 import calls { Edit }
+import tasks
+import test_tabs { css }
 import server/scenarios
 import ./closing { close_round }
 import ./main { play }
 import ./projects { advert, advertise, choose_load }
-import ./results { result_of }
+import ./results { reasons, result_of }
 import ./rounds { schedule }
 import ./school { School, school_of }
 import ./choices
@@ -112,5 +114,83 @@ test "a place that was given in the first round isn't given again" {
     close_round(school.coordinator)
     expect result_of(school.people["ann"]).place?.advert.title == "Radium"
     expect result_of(school.people["bo"]).place is none
+  })
+}
+
+// Cy and di both list Radium, Atoms and Polonium, both supervisors rank them, and round 2 closes.
+fn compete(school: School) {
+  for name in ["cy", "di"] {
+    school.hand_in(name, ["Radium", "Atoms", "Polonium"], round: 2)
+  }
+
+  for name in ["curie", "bohr"] { school.hand_in(name, ["cy", "di"], round: 2) }
+  close_round(school.coordinator)
+}
+
+// What blocked each of a student's higher choices, and then their place.
+fn outcome_of(school: School, student: Str) -> List<Text> {
+  found = result_of(school.people[student])
+  found.missed.map(it => Text(it.obstacle.name)) + ["{found.place?.advert.title else "unplaced"}"]
+}
+
+test "earlier places count against both limits, and in the reasons" with test_tabs {
+  play(() => {
+    school = followed_up_school()
+    compete(school)
+    expect outcome_of(school, "cy") == ["project_full", "supervisor_full", "Polonium"]
+    di = school.people["di"].open_tab("/")
+    expect di.is_visible("You weren't placed in this round")
+    expect reasons(di) == [
+      "Its only place went to another student.",
+      "The project had room, but bohr takes 1 student in all, and that load was filled.",
+      "The project had room, but curie takes 2 students in all, and that load was filled.",
+    ]
+  })
+}
+
+test "a limit can be raised, but not set below the students that it has" with test_tabs {
+  play(() => {
+    var school = followed_up_school()
+    choose_load(school.people["bohr"], 3)
+    compete(school)
+    expect outcome_of(school, "cy") == ["project_full", "Atoms"]
+    expect outcome_of(school, "di") == ["project_full", "project_full", "Polonium"]
+
+    school.follow_up()
+    bohr = school.people["bohr"].open_tab("/my-projects")
+    bohr.type("Students in all", "1")
+    bohr.click("Save load")
+    expect bohr.is_visible("You already have 2 students, so your load can't be lower than that.")
+    bohr.type("Students in all", "2")
+    bohr.click("Save load")
+    bohr.click("Edit Atoms")
+    bohr.type("Places", "1")
+    bohr.click("Save")
+    expect bohr.is_visible("It already has 2 students, so it can't have fewer places.")
+    expect offer_of(school, "bohr") == ["load 2", "Atoms 2"]
+  })
+}
+
+test "a second follow-up counts the places from both rounds before it" {
+  play(() => {
+    var school = followed_up_school()
+    compete(school)
+    school.follow_up()
+    school.hand_in("di", ["Polonium"], round: 3)
+    school.hand_in("curie", ["di"], round: 3)
+    is_raised = each(false, true)
+    if is_raised { choose_load(school.people["curie"], 3) }
+    close_round(school.coordinator)
+    expect outcome_of(school, "di").join(", ")
+      == if is_raised { "Polonium" } else { "supervisor_full, unplaced" }
+  })
+}
+
+test "if several requests open a follow-up at once, its projects are copied once" {
+  play(() => {
+    (school, opening) = (closed_school(), Server.rounds.open(schedule(), :follow_up))
+    statuses = tasks.map_index(3, _ => school.coordinator.post_call(opening).status())
+    expect statuses.sorted() == [200, 400, 400]
+    expect offer_of(school, "curie") == ["load 2", "Radium 1", "Polonium 2"]
   })
 }

@@ -62,6 +62,12 @@ export mutation add(user: User, edit db: State, edit tx: Tx, round: Int, advert:
 export mutation change(user: User, edit db: State, id: Text, advert: Edit<Advert>) -> Advert {
   var project = access.project_to_change(db, access.supervisor(db, user), id)
   project.advert = advert.over(project.advert)
+  placed = db.placed_on(project.earlier_ids)
+  if project.advert.size < placed {
+    students = placed.with_noun("student", "students")
+    fail calls.invalid("It already has {students}, so it can't have fewer places.", field: "size")
+  }
+
   db.projects.put(id, project)
   project.advert
 }
@@ -77,6 +83,12 @@ export mutation set_load(user: User, edit db: State, round: Int, load: Edit<Load
   me = access.supervisor(db, user)
   access.check_open(db, round)
   new_load = load.over(db.load_of(round, me.id))
+  placed = db.placed_with(db.earlier_rounds(round), me.id)
+  if new_load < placed {
+    students = placed.with_noun("student", "students")
+    fail calls.invalid("You already have {students}, so your load can't be lower than that.")
+  }
+
   db.loads.put((round, me.id), new_load)
   new_load
 }

@@ -95,7 +95,7 @@ pub proof fn nobody_is_passed_over(
   }
 }
 
-// Each reason is true of the places that were saved.
+// Each reason is true of the places that were saved, in this round and earlier in its intake.
 pub proof fn nobody_is_misled(before: State, after: State, round: Int, student: Str, choice: Int) {
   require is_closed_fairly(before, after, round), needs_place(before, round, student)
 
@@ -128,12 +128,12 @@ pub proof fn nobody_is_misled(before: State, after: State, round: Int, student: 
 // This reads the places, the limits and who takes part, and no list.
 spec fn plain_reason(before: State, after: State, round: Int, id: Str) -> Obstacle {
   project = offered_project(before, round, id) else return :withdrawn
-  if added_to_project(before.placements, after.placements, id) == project.size {
-    return :project_full
-  }
+  on_project = added_to_project(before.placements, after.placements, id)
+  if earlier_on_project(before, id) + on_project == project.size { return :project_full }
 
   load = before.loads.row((round, project.supervisor)) else 1
-  if added_to_supervisor(before.placements, after.placements, project.supervisor) == load {
+  with_supervisor = added_to_supervisor(before.placements, after.placements, project.supervisor)
+  if earlier_with_supervisor(before, round, project.supervisor) + with_supervisor == load {
     return :supervisor_full
   }
 

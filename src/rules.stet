@@ -100,6 +100,12 @@ pub State is saved_state.Stored {
     )
     proved require kept_intakes
 
+    kept_places = tx.keeps_rule(
+      "no size or load is set below the students that it already has",
+      are_earlier_places_kept(before, after),
+    )
+    proved require kept_places
+
     // promises.stet proves that closing keeps the next three. They're checked as well, since these
     // also count any rows that an earlier release saved.
     tx.guard_rule(
@@ -193,6 +199,17 @@ fn is_closing(before: State, after: State, round: Int) -> Bool {
   before.is_open(round) and after.rounds.get(round)?.closed_at is not none
 }
 
+// This is about edits. A follow-up's copies have the limits that the last round closed within.
+fn are_earlier_places_kept(before: State, after: State) -> Bool {
+  in_sizes = after.projects.all_changes(before.projects, (_, was, now) => {
+    was is none or before.places_left(now else return true) >= 0
+  })
+
+  in_sizes and after.loads.all_changes(before.loads, ((round, id), _, _) => {
+    not before.is_open(round) or after.load_left(round, id) >= 0
+  })
+}
+
 // Tests each placement that has just been made, along with its student's id.
 fn all_placed(before: State, after: State, rule: fn(State, Str, Placement) -> Bool) -> Bool {
   after.placements.all_changes(before.placements, (student_id, _, now) => {
@@ -202,13 +219,13 @@ fn all_placed(before: State, after: State, rule: fn(State, Str, Placement) -> Bo
 
 fn fits_project(db: State, _student_id: Str, placement: Placement) -> Bool {
   project = db.projects.get(placement.project_id) else return false
-  db.placements.count_by(it => it.project, placement.project_id) <= project.advert.size
+  db.placements.count_by(it => it.project, placement.project_id) <= db.places_left(project)
 }
 
 fn fits_load(db: State, _student_id: Str, placement: Placement) -> Bool {
   Placement { round, supervisor_id, .. } = placement
   db.placements.count_by(it => it.supervisor, (round, supervisor_id))
-    <= db.load_of(round, supervisor_id)
+    <= db.load_left(round, supervisor_id)
 }
 
 fn is_mutual(db: State, student_id: Str, placement: Placement) -> Bool {

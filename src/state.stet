@@ -213,6 +213,23 @@ pub fn State.load_of(self, round: Int, supervisor_id: Str) -> Load {
   @loads.get((round, supervisor_id)) else 1
 }
 
+pub fn State.placed_on(self, project_ids: [Text]) -> Int {
+  project_ids.sum(id => @placements.count_by(it => it.project, id))
+}
+
+pub fn State.placed_with(self, rounds: [Int], supervisor_id: Str) -> Int {
+  rounds.sum(round => @placements.count_by(it => it.supervisor, (round, supervisor_id)))
+}
+
+// Sizes and loads are totals for the intake. These are what its earlier rounds have left of them.
+pub fn State.places_left(self, project: Project) -> Int {
+  project.advert.size - @placed_on(project.earlier_ids)
+}
+
+pub fn State.load_left(self, round: Int, supervisor_id: Str) -> Int {
+  @load_of(round, supervisor_id) - @placed_with(@earlier_rounds(round), supervisor_id)
+}
+
 pub const database = saved_state.Database<State>.new()
 
 // Users sign in with an email address that they've shown is theirs. Their session is in a cookie.

@@ -40,8 +40,11 @@ fn is_allowed(user_id: Str, make_edit: fn(edit State)) -> Bool {
 }
 
 fn broken_rule(user_id: Str, make_edit: fn(edit State)) -> Text? {
+  broken_rule_from(sample_state(), user_id, make_edit)
+}
+
+fn broken_rule_from(before: State, user_id: Str, make_edit: fn(edit State)) -> Text? {
   role: Role = if user_id == "cora" { :coordinator } else { :member }
-  before = sample_state()
   var after = copy before, tx = saved_state.fake_tx(user_id, Moment.epoch(), role.rank())
   make_edit(edit after)
   saved_state.run_rules(before, after, edit tx)
@@ -210,6 +213,49 @@ test "nobody goes over a limit" {
     == "no project gets more students than its size"
   expect closing_breaks([("ann", "radium"), ("bo", "xrays")])
     == "no supervisor gets more students than their load"
+}
+
+// Round 2 follows up round 1, in which ed took Radium's only place and all of curie's load.
+fn follow_up_state() -> State {
+  var db = sample_state()
+  db.rounds.put(2, Round { ..open_round(), earlier_rounds: [1] })
+  db.projects.put("radium", Project { ..project(2, "curie"), earlier_ids: ["past"] })
+  db
+}
+
+test "nobody goes over a limit that an earlier round has reached" {
+  (project_id, rule) = each(
+    ("radium", "no project gets more students than its size"),
+    ("xrays", "no supervisor gets more students than their load"),
+  )
+  expect rule == broken_rule_from(follow_up_state(), "cora", db => {
+    db.rounds.put(2, Round { ..closed_round(), earlier_rounds: [1] })
+    place(edit db, "ann", project_id)
+  })
+}
+
+test "no size or load is set below the students that it already has" {
+  var before = follow_up_state()
+  radium = Project {
+    ..project(2, "curie"),
+    advert: advert("Radium", size: 3),
+    earlier_ids: ["past"],
+  }
+
+  before.projects.put("radium", radium)
+  before.loads.put((2, "curie"), 3)
+  before.placements.put("flo", Placement { round: 1, project_id: "past", supervisor_id: "curie" })
+
+  limit = each(1, 2)
+  resized = Project { ..radium, advert: advert("Radium", size: limit) }
+  rule: Text? = if limit == 1 {
+    "no size or load is set below the students that it already has"
+  } else {
+    none
+  }
+
+  expect broken_rule_from(before, "curie", db => db.projects.put("radium", resized)) == rule
+  expect broken_rule_from(before, "curie", db => db.loads.put((2, "curie"), limit)) == rule
 }
 
 test "nobody is placed with someone they left off their list" {
