@@ -194,3 +194,25 @@ test "if several requests open a follow-up at once, its projects are copied once
     expect offer_of(school, "curie") == ["load 2", "Radium 1", "Polonium 2"]
   })
 }
+
+test "a follow-up's results list its own students, and count the whole intake" with test_tabs {
+  play(() => {
+    school = followed_up_school()
+    compete(school)
+    sheet = school.coordinator.get("/rounds/2/placements.csv").body.replace("\"", "")
+    expect sheet.lines()[1..] == ["cy,cy@example.com,Polonium,curie", "di,di@example.com,,"]
+    tab = school.coordinator.open_tab("/round")
+    expect tab.is_visible("1 of 2 students were placed")
+    expect tab.texts(css(".loads li > *")) == ["bohr", "1 of 1", "curie", "2 of 2"]
+    tab.click("Spring theses")
+    expect tab.texts(css(".loads li > *")) == ["bohr", "1 of 1", "curie", "1 of 2"]
+
+    curie = school.people["curie"].open_tab("/")
+    expect curie.is_visible("You have 1 student from this round")
+    expect curie.texts(css(".seats")) == ["2 of 2", "1 of 1", "1 of 2"]
+    expect curie.texts(css(".filled .card > p")) == ["It already had 1 student."]
+    expect curie.texts(css(".filled .person strong")) == ["cy"]
+    curie.click("Spring theses")
+    expect curie.texts(css(".seats")) == ["1 of 2", "1 of 1", "0 of 2"]
+  })
+}

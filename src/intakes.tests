@@ -10,6 +10,8 @@ import ./projects { advert, advertise }
 import ./results { result_of }
 import ./rounds { schedule }
 import ./school { School, school_of }
+import ./home
+import ./report
 import ./state { Advert, Load }
 
 data ModelProject { advert: Advert, is_withdrawn: Bool = false, students: Int = 0 }
@@ -84,18 +86,39 @@ fn Model.run_round(
   unplaced
 }
 
+// What curie and the coordinator are shown of a closed round.
+fn shown_of(school: School, round: Int) -> (results.SupervisorResult, report.Report) {
+  standing = school.people["curie"].send(Server.home.overview(round))?.standing
+  some(:supervisor_result(hers)) = standing else panic("she has no result")
+  theirs = school.coordinator.send(Server.report.of_round(round))
+  (hers, report.Report { ..theirs, other_rounds: [] })
+}
+
+fn Model.expect_totals(self, school: School, round: Int) {
+  (hers, theirs) = shown_of(school, round)
+  expect hers.taken == @students() and theirs.supervisors.all(it => it.taken == @students())
+  expect hers.projects.map(it => it.taken)
+    == @projects.filter(it => not it.is_withdrawn).map(it => it.students)
+}
+
 test "each round gives out just the room that its intake has left" (seed: u64) with scenarios {
   set_time_limit(5m)
   play(() => {
     var students: List<Text> = ["ann", "bo", "cy", "di", "ed"]
     school = school_of(["curie", "ann", "bo", "cy", "di", "ed"])
     var rng = random.new(seed), model = Model {}
+    var at_closing = List<(results.SupervisorResult, report.Report)>()
     for round in 1..=4 {
       model.edit_offer(school, round, edit rng)
       students = model.run_round(school, round, students, edit rng)
+      model.expect_totals(school, round)
+      at_closing.push(shown_of(school, round))
+
       kind: rounds.Kind = if rng.below(4) == 0 { :new_intake } else { :follow_up }
       school.coordinator.send(Server.rounds.open(schedule(), kind))
       if kind == :new_intake { model = Model {} }
     }
+
+    for at, shown in at_closing { expect shown_of(school, at + 1) == shown }
   })
 }

@@ -17,6 +17,7 @@ pub data StudentPlace { key id: Text, student: Text, email: Text, project: Text,
 
 pub StudentPlace is fields.Fields
 
+// `taken` counts the intake up to and including the round.
 pub data SupervisorLoad { key id: Text, name: Text, taken: Int, load: Int }
 
 pub data Report {
@@ -82,7 +83,7 @@ fn supervisor_loads(db: State, round: Int) -> List<SupervisorLoad> {
   offered = db.projects_on_offer(round)
   var rows = List<SupervisorLoad>()
   for id in Set.of(offered.map(((_, project)) => project.supervisor_id)) {
-    taken = db.placements.count_by(it => it.supervisor, (round, id))
+    taken = db.placed_with(db.intake_through(round), id)
     rows.push(SupervisorLoad {
       id,
       name: account.name_of(db, id),

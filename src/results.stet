@@ -46,16 +46,27 @@ pub fn for_student(db: State, me: Student, round: Int) -> StudentResult? {
 }
 
 pub data Supervisee { key id: Text, name: Text, email: Text? }
-pub data FilledProject { key id: Text, title: Text, size: Int, students: List<Supervisee> }
-pub data SupervisorResult { load: Int, projects: List<FilledProject> }
+
+// `students` are the round's own, and each `taken` also counts the earlier rounds of its intake.
+pub data FilledProject {
+  key id: Text,
+  title: Text,
+  size: Int,
+  taken: Int,
+  students: List<Supervisee>,
+}
+
+pub data SupervisorResult { load: Int, taken: Int, projects: List<FilledProject> }
 
 pub fn for_supervisor(db: State, me: Supervisor, round: Int) -> SupervisorResult {
   SupervisorResult {
     load: db.load_of(round, me.id),
+    taken: db.placed_with(db.intake_through(round), me.id),
     projects: db.offered_by(round, me.id).map(((id, project)) => FilledProject {
       id,
       title: project.advert.title,
       size: project.advert.size,
+      taken: db.placed_on(project.earlier_ids + [id]),
       students: supervisees(db, round, access.students_on_own_project(db, me, id)),
     }),
   }

@@ -10,12 +10,14 @@ pub view SupervisorResultView(result: SupervisorResult) {
     <h2>
       if @count == 0 {
         "You have no students from this round"
+      } else if @count < result.taken {
+        "You have {students(@count)} from this round"
       } else {
         "You have {students(@count)}"
       }
     </h2>
     <p class="row">
-      <span class="muted">"Your load"</span><Seats taken={@count} limit={result.load}/>
+      <span class="muted">"Your load"</span><Seats taken={result.taken} limit={result.load}/>
     </p>
   </div>
   <div class="tiles filled">
@@ -27,9 +29,11 @@ view ProjectCard(project: FilledProject) {
   <div class="card stack">
     <div class="summary">
       <h3><a href="/projects/{project.id}">{project.title}</a></h3>
-      <Seats taken={project.students.size} limit={project.size}/>
+      <Seats taken={project.taken} limit={project.size}/>
     </div>
     for student in project.students { <Contact name={student.name} email={student.email}/> }
-    if project.students.is_empty() { <p class="muted">"Nobody was placed here."</p> }
+    earlier = project.taken - project.students.size
+    if earlier > 0 { <p class="muted">"It already had {students(earlier)}."</p> }
+    if project.taken == 0 { <p class="muted">"Nobody was placed here."</p> }
   </div>
 }
