@@ -79,6 +79,8 @@ fieldset[name=code] { display: contents }
 .limits { display: grid; grid-template-columns: 1fr auto; align-items: baseline; gap: 0.5rem 1rem }
 .limits dt { margin: 0; font-size: 0.875rem }
 .limits dd { font-weight: 600; text-align: end }
+.limits .places-left { margin-inline-start: 0.5rem }
+.places-left { width: fit-content }
 .short-fields { --column-width: 8rem; --gap: 1rem }
 textarea.tall { min-height: 10rem }
 

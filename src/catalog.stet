@@ -12,9 +12,14 @@ pub data Listing {
   supervisor: Text,
   supervisor_email: Text?,
   load: Int,
+
+  // These are none unless its round is an open follow-up.
+  places_left: Int?,
+  load_left: Int?,
 }
 
 fn Listing.new(db: State, id: Str, project: Project) -> Listing {
+  shows_room = db.is_open_follow_up(project.round)
   Listing {
     id,
     round: project.round,
@@ -23,6 +28,8 @@ fn Listing.new(db: State, id: Str, project: Project) -> Listing {
     supervisor: account.name_of(db, project.supervisor_id),
     supervisor_email: db.email_in(project.round, project.supervisor_id),
     load: db.load_of(project.round, project.supervisor_id),
+    places_left: if shows_room { db.places_left(project) } else { none },
+    load_left: if shows_room { db.load_left(project.round, project.supervisor_id) } else { none },
   }
 }
 

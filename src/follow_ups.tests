@@ -5,7 +5,7 @@
 //   bohr        1     Atoms (2)                        bo, on Atoms
 import calls { Edit }
 import tasks
-import test_tabs { css }
+import test_tabs { BrowserTab, css }
 import server/scenarios
 import ./closing { close_round }
 import ./main { play }
@@ -214,5 +214,32 @@ test "a follow-up's results list its own students, and count the whole intake" w
     expect curie.texts(css(".filled .person strong")) == ["cy"]
     curie.click("Spring theses")
     expect curie.texts(css(".seats")) == ["1 of 2", "1 of 1", "0 of 2"]
+  })
+}
+
+fn places_left(tab: BrowserTab) -> List<Text> { tab.texts(css(".places-left")) }
+
+test "while a follow-up is open, each size and load has the places that are left" with test_tabs {
+  play(() => {
+    school = followed_up_school()
+    cy = school.people["cy"].open_tab("/projects")
+    expect cy.texts(css(".catalog h3")) == ["Atoms", "Polonium", "Radium"]
+    expect places_left(cy) == ["1 place left", "2 places left", "0 places left"]
+    cy.click("Add Radium")
+    expect choices.ranked(cy) == ["Radium"]
+    cy.click("Atoms")
+    expect cy.texts(css(".limits .places-left")) == ["1 place left", "0 places left"]
+
+    curie = school.people["curie"].open_tab("/")
+    expect curie.has_text(css(".steps"), "You have 1 place left.")
+    curie.click("My projects")
+    expect places_left(curie) == ["0 places left", "2 places left", "1 place left"]
+    curie.click("Edit Radium")
+    expect places_left(curie) == ["0 places left"]
+
+    close_round(school.coordinator)
+    cy.visit("/projects")
+    curie.visit("/my-projects")
+    expect places_left(cy).is_empty() and places_left(curie).is_empty()
   })
 }

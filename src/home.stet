@@ -13,6 +13,7 @@ pub data StudentProgress { has_profile: Bool, choices: Choices, projects_on_offe
 pub data SupervisorProgress {
   projects: Int,
   load: Int,
+  load_left: Int?,  // only in a follow-up
   has_set_load: Bool,
   ranked: Int,
   students: Int,
@@ -70,6 +71,7 @@ fn supervisor_standing(db: State, me: Supervisor, round: Int) -> Standing {
   :offering(SupervisorProgress {
     projects: db.offered_by(round, me.id).size,
     load: db.load_of(round, me.id),
+    load_left: if db.is_open_follow_up(round) { db.load_left(round, me.id) } else { none },
     has_set_load: db.loads.has((round, me.id)),
     ranked: access.own_ranking(db, me, round).count(id => db.is_student_in(round, id)),
     students: db.students_in(round).size,

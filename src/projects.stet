@@ -8,10 +8,12 @@ import ./state { State }
 pub type Advert = state.Advert
 pub type Load = state.Load
 
-pub data OwnProject { key id: Text, advert: Advert, is_withdrawn: Bool }
+// `places_left` is none unless its round is an open follow-up, and so is an Offer's `load_left`.
+pub data OwnProject { key id: Text, advert: Advert, is_withdrawn: Bool, places_left: Int? = none }
 
 fn OwnProject.new(db: State, id: Str, saved: state.Project) -> OwnProject {
-  OwnProject { id, advert: saved.advert, is_withdrawn: not db.is_on_offer(saved) }
+  places_left: Int? = if db.is_open_follow_up(saved.round) { db.places_left(saved) } else { none }
+  OwnProject { id, advert: saved.advert, is_withdrawn: not db.is_on_offer(saved), places_left }
 }
 
 // What a supervisor offers in the latest round. `earlier` has what they could advertise again.
@@ -19,6 +21,7 @@ pub data Offer {
   round: Int,
   is_open: Bool,
   load: Load,
+  load_left: Int?,
   projects: List<OwnProject>,
   earlier: List<OwnProject>,
 }
@@ -29,6 +32,7 @@ export query mine(user: User, db: State) -> Offer {
     round,
     is_open: db.is_open(round),
     load: db.load_of(round, me.id),
+    load_left: if db.is_open_follow_up(round) { db.load_left(round, me.id) } else { none },
     projects: db.projects_of(round, me.id).map(((id, saved)) => OwnProject(db, id, saved)),
     earlier: if db.is_open(round) { earlier_projects(db, me.id, round) } else { [] },
   }

@@ -169,6 +169,10 @@ pub fn State.is_open(self, round: Int) -> Bool {
   @rounds.get(round) is some(saved) and saved.closed_at is none
 }
 
+pub fn State.is_open_follow_up(self, round: Int) -> Bool {
+  @is_open(round) and not @earlier_rounds(round).is_empty()
+}
+
 // The rounds of its intake, up to and including this one.
 pub fn State.intake_through(self, round: Int) -> List<Int> { @earlier_rounds(round) + [round] }
 

@@ -4,6 +4,7 @@ import router
 import ../../share/physics { Area, Method }
 import ../../src/projects { Advert }
 import ./layout { Field, Shell }
+import ./project_tags { PlacesLeft }
 
 view NewAdvertScreen() at "/my-projects/new" in Shell {
   live offer = await Server.projects.mine()
@@ -43,12 +44,12 @@ view EditAdvertScreen(id: Text) at "/my-projects/edit/{id}" in Shell {
         router.push("/my-projects")
       }
     >
-      <AdvertFields advert={edit @draft} action="Save"/>
+      <AdvertFields advert={edit @draft} action="Save" places_left={@project.places_left}/>
     </form>
   </main>
 }
 
-view AdvertFields(edit advert: Draft<Advert>, action: Str) {
+view AdvertFields(edit advert: Draft<Advert>, action: Str, places_left: Int? = none) {
   <Field label="Title" value={edit @advert.title} required/>
   <div class="columns short-fields">
     <div>
@@ -69,7 +70,10 @@ view AdvertFields(edit advert: Draft<Advert>, action: Str) {
         </select>
       </label>
     </div>
-    <Field label="Places" type="number" value={edit @advert.size} required/>
+    <div class="summary">
+      <Field label="Places" type="number" value={edit @advert.size} required/>
+      <PlacesLeft count={places_left}/>
+    </div>
   </div>
   <div>
     <label>

@@ -4,7 +4,7 @@ import icons { Icon }
 import widgets/toasts
 import ../../src/projects { Offer, OwnProject }
 import ./layout { Field, Shell }
-import ./project_tags { places, ProjectTags }
+import ./project_tags { places, PlacesLeft, ProjectTags }
 
 view MyProjectsScreen() at "/my-projects" in Shell {
   live offer = await Server.projects.mine()
@@ -50,7 +50,7 @@ view ProjectRow(project: OwnProject, is_open: Bool) {
   <li>
     <div class="summary" class.withdrawn={project.is_withdrawn}>
       <h3>{@title}</h3>
-      <ProjectTags advert={project.advert}/>
+      <ProjectTags advert={project.advert} places_left={project.places_left}/>
     </div>
     if project.is_withdrawn { <span class="badge warning">"Withdrawn"</span> }
     if is_open {
@@ -119,8 +119,10 @@ view LoadCard(offer: Offer) {
         disabled={not offer.is_open}
         required
       />
+      <PlacesLeft count={offer.load_left}/>
       <p class="muted">
         "You're offering {places(@offered)}, and at most {min(@offered, offer.load)} will be filled."
+        if offer.load_left is not none { " That includes those filled earlier in this intake." }
       </p>
       if offer.is_open { <footer><button>"Save load"</button></footer> }
     </form>

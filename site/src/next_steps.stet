@@ -2,7 +2,7 @@
 import icons { Icon }
 import ../../src/home { StudentProgress, SupervisorProgress }
 import ./my_choices { MyChoices }
-import ./project_tags { students }
+import ./project_tags { places, students }
 
 pub view StudentSteps(progress: StudentProgress) {
   live listed = progress.choices.listings.count(listing => listing.is_on_offer)
@@ -45,6 +45,7 @@ pub view SupervisorSteps(progress: SupervisorProgress) {
     </Step>
     <Step title="Set your load" is_done={progress.has_set_load} link="Set load" href="/my-projects">
       "You'll get at most {students(progress.load)}, over all of your projects."
+      if progress.load_left is some(left) { " You have {places(left)} left." }
     </Step>
     <Step
       title="Rank the students"

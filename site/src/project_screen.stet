@@ -6,7 +6,7 @@ import ./layout { Shell }
 import ./my_choices { ChooseButton, may_choose }
 import ./note_form { NoteForm }
 import ./parts { Contact }
-import ./project_tags { ProjectTags, students }
+import ./project_tags { PlacesLeft, ProjectTags, students }
 import ../../src/choices
 
 view ProjectScreen(id: Text) at "/projects/{id}" in Shell {
@@ -18,7 +18,7 @@ view ProjectScreen(id: Text) at "/projects/{id}" in Shell {
   <title>{@advert.title}</title>
   <main class="flow">
     <a class="row back" href="/projects"><Icon name={icons.arrow_left}/>"All projects"</a>
-    <div class="summary"><h1>{@advert.title}</h1><ProjectTags advert={@advert}/></div>
+    <div class="summary"><h1>{@advert.title}</h1><ProjectTags advert={@advert} places_left={@listing.places_left}/></div>
     if not @listing.is_on_offer {
       <p class="alert warning">"This project has been withdrawn."</p>
     }
@@ -41,9 +41,9 @@ view SupervisorCard(listing: Listing, children: view()) {
     <Contact name={listing.supervisor} email={listing.supervisor_email}/>
     <dl class="limits">
       <dt>"This project takes up to"</dt>
-      <dd>{students(listing.advert.size)}</dd>
+      <dd>{students(listing.advert.size)}<PlacesLeft count={listing.places_left}/></dd>
       <dt>"All their projects take up to"</dt>
-      <dd>{students(listing.load)}</dd>
+      <dd>{students(listing.load)}<PlacesLeft count={listing.load_left}/></dd>
     </dl>
     <div class="row">children()</div>
   </aside>

@@ -9,11 +9,19 @@ pub view AreaBadge(area: Area) {
   <span class="badge hue-{Int(area) % 6 + 1}">{area.label}</span>
 }
 
-pub view ProjectTags(advert: Advert, supervisor: Str? = none) {
+// Goes beside a size or a load. There's only a count while a follow-up is open.
+pub view PlacesLeft(count: Int?) {
+  if count is some(left) {
+    <span class="badge places-left" class.warning={left == 0}>"{places(left)} left"</span>
+  }
+}
+
+pub view ProjectTags(advert: Advert, supervisor: Str? = none, places_left: Int? = none) {
   <p class="tags">
     if supervisor is some(name) { <strong>{name}</strong> }
     <AreaBadge area={advert.area}/>
     <span>{advert.method.label}</span>
     <span>{places(advert.size)}</span>
+    <PlacesLeft count={places_left}/>
   </p>
 }
