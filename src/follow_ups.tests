@@ -16,6 +16,7 @@ import ./school { School, school_of }
 import ./choices
 import ./notes
 import ./people
+import ./progress
 import ./rankings
 import ./state
 
@@ -241,5 +242,41 @@ test "while a follow-up is open, each size and load has the places that are left
     cy.visit("/projects")
     curie.visit("/my-projects")
     expect places_left(cy).is_empty() and places_left(curie).is_empty()
+  })
+}
+
+test "a supervisor with no room isn't shown as owing a ranking" with test_tabs {
+  play(() => {
+    school = followed_up_school()
+    tab = school.coordinator.open_tab("/round")
+    expect tab.texts(css(".stats dd")) == ["0 of 2", "0 of 1", "3", "1"]
+    expect tab.texts(css(".supervisors tbody td")) == [
+      "bohr", "1", "1", "0", "No room",
+      "curie", "2", "2", "1", "Not yet",
+    ]
+    tab.click("Close the round")
+    expect tab.has_text(css("dialog"), "1 supervisor has projects but no ranking")
+
+    for (name, is_full) in [("bohr", true), ("curie", false)] {
+      home = school.people[name].open_tab("/")
+      expect home.has_text(css(".steps"), "You have no room left") == is_full
+      expect home.count(css(".steps li:last-child .tick.done")) == Int(is_full)
+    }
+  })
+}
+
+fn owing(school: School) -> List<Text> {
+  rows = school.coordinator.send(Server.progress.latest()).supervisors
+  rows.filter(row => row.owes_ranking).map(row => row.name)
+}
+
+test "having room takes a place left in the load, and one on a project" {
+  play(() => {
+    school = followed_up_school()
+    choose_load(school.people["bohr"], 2)
+    expect owing(school) == ["curie", "bohr"]
+    school.people["curie"].send(Server.projects.set_withdrawn(school.ids["Polonium"], true))
+    _ = people.invited("dirac", :supervisor)  // who may yet advertise one
+    expect owing(school) == ["bohr", "dirac"]
   })
 }

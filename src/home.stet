@@ -15,6 +15,7 @@ pub data SupervisorProgress {
   load: Int,
   load_left: Int?,  // only in a follow-up
   has_set_load: Bool,
+  needs_ranking: Bool,
   ranked: Int,
   students: Int,
 }
@@ -68,11 +69,13 @@ fn supervisor_standing(db: State, me: Supervisor, round: Int) -> Standing {
     return :supervisor_result(results.for_supervisor(db, me, round))
   }
 
+  offered = db.offered_by(round, me.id)
   :offering(SupervisorProgress {
-    projects: db.offered_by(round, me.id).size,
+    projects: offered.size,
     load: db.load_of(round, me.id),
     load_left: if db.is_open_follow_up(round) { db.load_left(round, me.id) } else { none },
     has_set_load: db.loads.has((round, me.id)),
+    needs_ranking: db.needs_ranking(round, me.id, offered),
     ranked: access.own_ranking(db, me, round).count(id => db.is_student_in(round, id)),
     students: db.students_in(round).size,
   })

@@ -15,6 +15,7 @@ pub data SupervisorRow {
   load: Int,
   places: Int,
   has_ranking: Bool,
+  owes_ranking: Bool,
 }
 
 pub StudentRow is fields.Fields
@@ -37,13 +38,14 @@ export query latest(_staff: Staff, db: State) -> Progress {
 }
 
 fn supervisor_row(db: State, round: Int, id: Str) -> SupervisorRow {
-  (offered, load) = (db.offered_by(round, id), db.load_of(round, id))
+  (offered, has_ranking) = (db.offered_by(round, id), db.rankings.has((round, id)))
   SupervisorRow {
     id,
     name: account.name_of(db, id),
     projects: offered.size,
-    load,
-    places: min(load, offered.sum(((_, project)) => Int(project.advert.size))),
-    has_ranking: db.rankings.has((round, id)),
+    load: db.load_of(round, id),
+    places: db.room_of(round, id, offered),
+    has_ranking,
+    owes_ranking: not has_ranking and db.needs_ranking(round, id, offered),
   }
 }

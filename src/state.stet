@@ -234,6 +234,19 @@ pub fn State.load_left(self, round: Int, supervisor_id: Str) -> Int {
   @load_of(round, supervisor_id) - @placed_with(@earlier_rounds(round), supervisor_id)
 }
 
+// The most students that a supervisor can get in a round, given their load and their projects.
+pub fn State.room_of(self, round: Int, supervisor_id: Str, offered: [(Text, Project)]) -> Int {
+  on_projects = offered.sum(((_, project)) => @places_left(project))
+  min(@load_left(round, supervisor_id), on_projects)
+}
+
+// A follow-up doesn't ask for one from a supervisor whose load or projects are full.
+pub fn State.needs_ranking(self, round: Int, supervisor_id: Str, offered: [(Text, Project)]) -> Bool {
+  if @earlier_rounds(round).is_empty() { return true }
+  if offered.is_empty() { return @load_left(round, supervisor_id) > 0 }
+  @room_of(round, supervisor_id, offered) > 0
+}
+
 pub const database = saved_state.Database<State>.new()
 
 // Users sign in with an email address that they've shown is theirs. Their session is in a cookie.

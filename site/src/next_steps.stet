@@ -49,11 +49,15 @@ pub view SupervisorSteps(progress: SupervisorProgress) {
     </Step>
     <Step
       title="Rank the students"
-      is_done={progress.ranked > 0}
+      is_done={progress.ranked > 0 or not progress.needs_ranking}
       link="Rank students"
       href="/students"
     >
-      "You've ranked {progress.ranked} of {progress.students}. Only those can be placed with you."
+      if progress.needs_ranking {
+        "You've ranked {progress.ranked} of {progress.students}. Only those can be placed with you."
+      } else {
+        "You have no room left, so you needn't rank anyone unless you make some."
+      }
     </Step>
   </ol>
   <HowItWorks/>

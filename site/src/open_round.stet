@@ -55,7 +55,7 @@ fn closing_warning(progress: Progress) -> Text {
     )
   }
 
-  supervisors = progress.supervisors.count(it => it.projects > 0 and not it.has_ranking)
+  supervisors = progress.supervisors.count(it => it.projects > 0 and it.owes_ranking)
   if supervisors > 0 {
     who = supervisors.with_noun("supervisor has", "supervisors have")
     warning.add("{who} projects but no ranking, and will get nobody. ")
@@ -66,6 +66,7 @@ fn closing_warning(progress: Progress) -> Text {
 
 view Totals(progress: Progress) {
   Progress { students, supervisors } = progress
+  ranked = supervisors.count(it => it.has_ranking)
 
   <dl class="stats">
     <div>
@@ -74,7 +75,7 @@ view Totals(progress: Progress) {
     </div>
     <div>
       <dt>"Supervisors with a ranking"</dt>
-      <dd>"{supervisors.count(it => it.has_ranking)} of {supervisors.size}"</dd>
+      <dd>"{ranked} of {ranked + supervisors.count(it => it.owes_ranking)}"</dd>
     </div>
     <div><dt>"Projects on offer"</dt><dd>"{supervisors.sum(it => it.projects)}"</dd></div>
     <div><dt>"Places within both limits"</dt><dd>"{supervisors.sum(it => it.places)}"</dd></div>
@@ -102,7 +103,8 @@ view Supervisors(rows: List<SupervisorRow>) {
       view cell(row, field) {
         match field {
           "has_ranking" if row.has_ranking => <span class="status success">"Made"</span>
-          "has_ranking" => <span class="status warning">"Not yet"</span>
+          "has_ranking" if row.owes_ranking => <span class="status warning">"Not yet"</span>
+          "has_ranking" => <span class="status">"No room"</span>
           else => "{@table.cell_text(row, field)}"
         }
       }
