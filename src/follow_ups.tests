@@ -18,6 +18,7 @@ import ./notes
 import ./people
 import ./progress
 import ./rankings
+import ./report
 import ./state
 
 with scenarios
@@ -278,5 +279,59 @@ test "having room takes a place left in the load, and one on a project" {
     school.people["curie"].send(Server.projects.set_withdrawn(school.ids["Polonium"], true))
     _ = people.invited("dirac", :supervisor)  // who may yet advertise one
     expect owing(school) == ["bohr", "dirac"]
+  })
+}
+
+fn offered_again(school: School) -> List<Text> {
+  school.people["curie"].send(Server.projects.mine()).earlier.map(it => Text(it.advert.title))
+}
+
+test "a place counts after its student leaves, and its project is renamed and withdrawn"
+    with test_tabs {
+  play(() => {
+    var school = closed_school()
+    school.coordinator.send(Server.people.set_disabled(school.ids["ann"], true))
+    school.follow_up()
+    reword(school, "curie", "Radium", advert("Radon"))
+    school.people["curie"].send(Server.projects.set_withdrawn(school.ids["Radium"], true))
+    close_round(school.coordinator)
+
+    school.follow_up()
+    expect offered_again(school).is_empty()
+    curie = school.people["curie"].open_tab("/my-projects")
+    curie.click("Restore Radon")
+    expect offer_of(school, "curie") == ["load 2", "Radon 1", "Polonium 2"]
+    expect places_left(curie) == ["0 places left", "2 places left", "1 place left"]
+    first = school.coordinator.send(Server.report.of_round(1)).students[0]
+    expect first.student == "ann" and first.project == "Radium"
+  })
+}
+
+test "a new intake counts none of the earlier places" with test_tabs {
+  play(() => {
+    var school = closed_school()
+    school.coordinator.send(Server.rounds.open(schedule(), :new_intake))
+    expect offer_of(school, "curie") == ["load 1"] and offer_of(school, "bohr") == ["load 1"]
+    school.people["curie"].open_tab("/my-projects").click("Advertise Radium again")
+    school.people["cy"].open_tab("/projects").click("Add Radium")
+    school.hand_in("curie", ["cy"], round: 2)
+    close_round(school.coordinator)
+    expect outcome_of(school, "cy") == ["Radium"]
+    expect school.coordinator.open_tab("/round").texts(css(".loads li > *")) == ["curie", "1 of 1"]
+
+    school.follow_up()
+    reword(school, "curie", "Radium", advert("Radon"))
+    expect offered_again(school) == ["Polonium"]
+  })
+}
+
+test "the next intake can advertise each project again, as it was last on offer" {
+  play(() => {
+    school = followed_up_school()
+    reword(school, "curie", "Radium", advert("Radon"))
+    school.people["curie"].send(Server.projects.set_withdrawn(school.ids["Polonium"], true))
+    close_round(school.coordinator)
+    school.coordinator.send(Server.rounds.open(schedule(), :new_intake))
+    expect offered_again(school) == ["Radon", "Polonium"]
   })
 }

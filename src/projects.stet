@@ -38,12 +38,16 @@ export query mine(user: User, db: State) -> Offer {
   }
 }
 
-// The last version of each project that they offered before this round, and haven't in it.
+// The last version of each project that they offered before this intake, and don't have in it.
 fn earlier_projects(db: State, supervisor_id: Str, round: Int) -> List<OwnProject> {
-  var titles = Set.of(db.projects_of(round, supervisor_id).map(((_, saved)) => saved.advert.title))
-  var found = List<OwnProject>()
-  for earlier in reverse 1..round {
+  intake = db.intake_through(round)
+  in_intake = intake.flat_map(number => db.projects_of(number, supervisor_id))
+  var titles = Set.of(in_intake.map(((_, saved)) => saved.advert.title))
+  var found = List<OwnProject>(), older_versions = Set<Text>()
+  for earlier in reverse 1..intake[0] {
     for (id, saved) in db.offered_by(earlier, supervisor_id) {
+      if older_versions.has(id) { continue }
+      for older in saved.earlier_ids { older_versions.add(older) }
       if titles.add(saved.advert.title) { found.push(OwnProject(db, id, saved)) }
     }
   }

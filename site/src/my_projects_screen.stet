@@ -74,9 +74,9 @@ view ProjectRow(project: OwnProject, is_open: Bool) {
 
 view EarlierProjects(offer: Offer) {
   <div class="stack earlier">
-    <h2>"From earlier rounds"</h2>
+    <h2>"From earlier intakes"</h2>
     <p class="muted">
-      "Students whom you already have don't count toward this round's limits, so check each project's size."
+      "Students from earlier intakes don't count toward this one's limits, so check each project's size."
     </p>
     <ul class="list">
       for project in offer.earlier {
