@@ -1,18 +1,20 @@
 // What people are shown of a closed round stays as it was, whoever joins or leaves afterward.
 import test_tabs { css }
-import server/scenarios
+import server/scenarios { anonymous, checkpoint }
+import ./account { mailed_code }
 import ./catalog { Listing }
 import ./choices { Choices }
 import ./closing { close_round }
 import ./home { Overview }
 import ./main { play }
-import ./people { invited }
+import ./people { invited, Invitee }
 import ./progress { Progress }
 import ./rankings { Ranking }
 import ./report { Report }
 import ./projects
 import ./school { ranked_school, School }
 import ./state
+import ./reset
 
 with scenarios
 
@@ -110,5 +112,29 @@ test "everyone's own result stays the same, whichever side they're moved to" {
         expect person.send(Server.home.overview(1)) == at_closing
       }
     }
+  })
+}
+
+// Returns the id of Eve's account. She hasn't accepted.
+fn invite_eve(school: School, side: state.Side?) -> Text {
+  eve = Invitee { name: "Eve Late", email: "eve@example.com" }
+  school.coordinator.send(Server.people.invite([eve], side))
+  people.id_of(school.coordinator, "eve")
+}
+
+test "a closed round still names a student whose invitation is withdrawn" {
+  play(() => {
+    (school, since) = (ranked_school(), checkpoint())
+    id = invite_eve(school, :student)
+    code = mailed_code("eve", since)
+    close_round(school.coordinator)
+    at_closing = shown(school)
+    school.coordinator.send(Server.people.withdraw(id))
+    expect shown(school).sheet.contains("Eve Late")
+    expect shown(school) == at_closing
+
+    expect anonymous().send(Server.reset.set_password(code, "a-password")) fails _
+    expect invited("eve", :student).0.send(Server.account.me()).name == "eve"
+    expect shown(school) == at_closing
   })
 }
