@@ -138,3 +138,15 @@ test "a closed round still names a student whose invitation is withdrawn" {
     expect shown(school) == at_closing
   })
 }
+
+test "a closed round names an invitee on either side, even one who has since been taken out" {
+  play(() => {
+    school = ranked_school()
+    id = invite_eve(school, each(state.Side.all))
+    close_round(school.coordinator)
+    at_closing = shown(school)
+    if each(false, true) { school.coordinator.send(Server.people.set_side(id, none)) }
+    school.coordinator.send(Server.people.withdraw(id))
+    expect shown(school) == at_closing
+  })
+}

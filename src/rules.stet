@@ -88,6 +88,15 @@ pub State is saved_state.Stored {
       tx.keeps_rule("only a coordinator sets someone else's name", only_own_name or is_coordinator)
     proved require kept_names
 
+    kept_record = tx.keeps_rule(
+      "everyone who was in a closed round keeps a name",
+      names.all_changes(
+        before.names,
+        (id, _, now) => now is not none or not after.was_in_closed_round(id),
+      ),
+    )
+    proved require kept_record
+
     kept_turns = tx.keeps_rule(
       "each round opens after the last has closed, and is kept",
       are_in_turn(before, after),

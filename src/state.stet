@@ -150,6 +150,15 @@ pub fn State.people_in(self, round: Int) -> List<Text> {
   @rosters.read(round, roster => roster.people.keys()) else @participants.all().keys()
 }
 
+pub fn State.was_in_closed_round(self, user_id: Str) -> Bool {
+  // The rules and the code both call this, so only this claim would notice a mistake in it.
+  claim result == any round: Int {
+    @rosters.row(round) is some(roster) and roster.people.has(user_id)
+  }
+
+  @rosters.all().values().any(roster => roster.people.has(user_id))
+}
+
 // A student who was placed in an earlier round sits out the later ones.
 pub fn State.is_student_in(self, round: Int, user_id: Str) -> Bool {
   @side_in(round, user_id) == :student and (@placements.get(user_id)?.round else round) >= round
@@ -241,7 +250,12 @@ pub fn State.room_of(self, round: Int, supervisor_id: Str, offered: [(Text, Proj
 }
 
 // A follow-up doesn't ask for one from a supervisor whose load or projects are full.
-pub fn State.needs_ranking(self, round: Int, supervisor_id: Str, offered: [(Text, Project)]) -> Bool {
+pub fn State.needs_ranking(
+  self,
+  round: Int,
+  supervisor_id: Str,
+  offered: [(Text, Project)],
+) -> Bool {
   if @earlier_rounds(round).is_empty() { return true }
   if offered.is_empty() { return @load_left(round, supervisor_id) > 0 }
   @room_of(round, supervisor_id, offered) > 0

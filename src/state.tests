@@ -56,6 +56,14 @@ test "only a coordinator sets someone else's name" {
   expect not is_allowed("bo", db => db.names.put("ann", "Ann"))
 }
 
+test "everyone who was in a closed round keeps a name" {
+  var before = sample_state()
+  before.rosters.put(1, Roster { people: before.participants.all().to_map() })
+  id = each("ann", "curie", "newcomer")
+  before.names.put(id, "A name")
+  expect (broken_rule_from(before, "cora", db => db.names.remove(id)) is none) == (id == "newcomer")
+}
+
 test "only a coordinator lets people take part" {
   supervisor = Participant { side: :supervisor, email: "ann@example.com" }
   expect is_allowed("cora", db => db.participants.put("ann", supervisor))
