@@ -88,10 +88,11 @@ Invitations is backend.Change {
   }
 }
 
-// Removes someone who hasn't accepted, which ends their link and frees their address.
+// Removes someone who hasn't accepted, which ends their link and frees their address. A closed
+// round that they were in goes on naming them.
 export mutation withdraw(staff: Staff, edit db: State, edit tx: Tx, id: Text) {
   members.withdraw_invitation(edit tx, id, members.as_staff(staff), database)
-  db.names.remove(id)
+  if not db.was_in_closed_round(id) { db.names.remove(id) }
   db.participants.remove(id)
 }
 
