@@ -6,8 +6,9 @@ import server/private_rows { Private }
 import ./access
 import ./fair_closing {
   added_to_project, added_to_supervisor, are_choices_counted, are_choices_of, are_misses_of,
-  are_places_counted, are_places_saved, are_reasons_saved, is_closed_fairly, is_market_of, is_project_of,
-  needs_place, offered_project, saved_list, saved_misses,
+  are_places_counted, are_places_saved, are_reasons_saved, are_supervisors_of, earlier_on_project,
+  earlier_with_supervisor, is_closed_fairly, is_market_of, is_project_of, needs_place,
+  offered_project, saved_list, saved_misses,
 }
 import ./matching/deferred_acceptance
 import ./matching/market { Market, Places }
@@ -56,22 +57,30 @@ export mutation close(_staff: Staff, edit db: State, edit tx: Tx, seen: Seen<Rou
   for id in gathered.choices.keys() + gathered.supervisors.keys() { result_mail.queue(edit tx, id) }
 }
 
-// Leaves out withdrawn projects, and anyone who no longer takes part. Places that were given earlier
-// in the intake are taken off the limits, so nobody can be displaced from one.
+// Leaves out withdrawn projects, and anyone who no longer takes part. Places that were given
+// earlier in the intake are taken off the limits, so nobody can be displaced from one.
 fn gather(db: State, round: Int) -> Market {
   require not db.rosters.has(round)
   claim is_market_of(db, round, result)
 
   var gathered = Market { choices: gather_choices(db, round) }
+  (given, earlier) = (db.placements.all().to_list(), db.earlier_rounds(round))
   offered = db.projects_on_offer(round)
   for done, (id, project) in offered {
     invariant every i in 0..done { gathered.projects.has(offered[i].0) }
     invariant every other, it in gathered.projects { is_project_of(db, round, other, it) }
+    invariant every _, it in gathered.projects { gathered.supervisors.has(it.supervisor) }
+    invariant are_supervisors_of(db, round, gathered.supervisors)
 
     supervisor = project.supervisor_id
-    gathered.projects[id] = market.Project { supervisor, size: db.places_left(project) }
+    on_project = given.count(((_, it)) => project.earlier_ids.has(it.project_id))
+    with_them = given.count(((_, it)) => it.supervisor_id == supervisor and earlier.has(it.round))
+    prove on_project == earlier_on_project(db, id)
+    prove with_them == earlier_with_supervisor(db, round, supervisor)
+
+    gathered.projects[id] = market.Project { supervisor, size: project.advert.size - on_project }
     gathered.supervisors[supervisor] = market.Supervisor {
-      load: db.load_left(round, supervisor),
+      load: db.load_of(round, supervisor) - with_them,
       ranking: read_list(db.rankings, (round, supervisor)),
     }
   }

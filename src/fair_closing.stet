@@ -36,7 +36,9 @@ spec fn is_assigned_by(
 // size and load is what the intake's earlier rounds have left of it.
 pub spec fn is_market_of(db: State, round: Int, market: Market) -> Bool {
   are_choices_of(db, round, market.choices)
-    and (every id: Text { market.projects.has(id) == (offered_project(db, round, id) is not none) })
+    and (every id: Text {
+      market.projects.has(id) == (offered_project(db, round, id) is not none)
+    })
     and (every id, project in market.projects { is_project_of(db, round, id, project) })
     and (every _, project in market.projects { market.supervisors.has(project.supervisor) })
     and are_supervisors_of(db, round, market.supervisors)
@@ -53,7 +55,7 @@ pub spec fn is_project_of(db: State, round: Int, id: Str, project: market.Projec
     and project.size == offered.size - earlier_on_project(db, id)
 }
 
-spec fn are_supervisors_of(db: State, round: Int, supervisors: Map<Text, Supervisor>) -> Bool {
+pub spec fn are_supervisors_of(db: State, round: Int, supervisors: Map<Text, Supervisor>) -> Bool {
   every id, supervisor in supervisors {
     supervisor.load == (db.loads.row((round, id)) else 1) - earlier_with_supervisor(db, round, id)
       and supervisor.ranking == saved_list(db.rankings, (round, id))
@@ -76,12 +78,12 @@ pub spec fn offered_project(db: State, round: Int, id: Str) -> market.Project? {
 // The places that the earlier rounds of its intake gave on a project, and with a supervisor.
 pub spec fn earlier_on_project(db: State, id: Str) -> Int {
   project = db.projects.row(id) else return 0
-  project.earlier_ids.sum(earlier => db.placements.count_by(it => it.project, earlier))
+  db.placements.entries().count(((_, it)) => project.earlier_ids.has(it.project_id))
 }
 
 pub spec fn earlier_with_supervisor(db: State, round: Int, id: Str) -> Int {
-  saved = db.rounds.row(round) else return 0
-  saved.earlier_rounds.sum(earlier => db.placements.count_by(it => it.supervisor, (earlier, id)))
+  earlier = db.rounds.row(round)?.earlier_rounds else []
+  db.placements.entries().count(((_, it)) => it.supervisor_id == id and earlier.has(it.round))
 }
 
 pub spec fn saved_list(lists: Lists, key: InRound) -> List<Text> {

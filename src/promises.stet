@@ -3,8 +3,8 @@
 // State.rules shows that each is `is_closed_fairly`. Nothing calls them, and `stet prove` proves
 // them.
 import ./fair_closing {
-  added_to_project, added_to_supervisor, earlier_on_project, earlier_with_supervisor, is_closed_fairly, needs_place, offered_project, saved_list,
-  saved_misses,
+  added_to_project, added_to_supervisor, earlier_on_project, earlier_with_supervisor,
+  is_closed_fairly, needs_place, offered_project, saved_list, saved_misses,
 }
 import ./matching/fairness { choices_missed, is_fair, is_full_above }
 import ./matching/market { Market, Places }
@@ -126,7 +126,7 @@ pub proof fn nobody_is_misled(before: State, after: State, round: Int, student: 
 }
 
 // This reads the places, the limits and who takes part, and no list.
-spec fn plain_reason(before: State, after: State, round: Int, id: Str) -> Obstacle {
+pub spec fn plain_reason(before: State, after: State, round: Int, id: Str) -> Obstacle {
   project = offered_project(before, round, id) else return :withdrawn
   on_project = added_to_project(before.placements, after.placements, id)
   if earlier_on_project(before, id) + on_project == project.size { return :project_full }

@@ -3,7 +3,7 @@ import calls { Edit }
 import time
 import server/backend { Now, Staff, Tx }
 import ./access
-import ./state { Project, State }
+import ./state { InRound, Loads, Project, Projects, State }
 
 pub type Schedule = state.Schedule
 
@@ -27,7 +27,14 @@ pub fn newest_first(db: State) -> List<Round> {
 export query list(_staff: Staff, db: State) -> List<Round> { newest_first(db) }
 
 // Only the first round can do without a `kind`.
-export mutation open(_staff: Staff, edit db: State, edit tx: Tx, now: Now, schedule: Schedule, kind: Kind?) {
+export mutation open(
+  _staff: Staff,
+  edit db: State,
+  edit tx: Tx,
+  now: Now,
+  schedule: Schedule,
+  kind: Kind?,
+) {
   last = db.latest_round()
   if db.is_open(last) { fail calls.invalid("A round is already open.") }
   check_not_past(schedule.due, now)
@@ -44,8 +51,8 @@ export mutation open(_staff: Staff, edit db: State, edit tx: Tx, now: Now, sched
   }
 }
 
-// Copies a round's projects and loads into the next. That includes those of a supervisor who is out,
-// since they may come back.
+// Copies a round's projects and loads into the next. That includes those of a supervisor who is
+// out, since they may come back.
 fn carry_over(edit db: State, edit tx: Tx, last: Int) {
   copies = db.projects_in(last).map(((id, project)) => Project {
     ..project,
@@ -54,9 +61,28 @@ fn carry_over(edit db: State, edit tx: Tx, last: Int) {
     earlier_ids: project.earlier_ids + [id],
   })
 
-  for project in copies { db.projects.insert(tx.new_id(), project) }
-  for ((_, supervisor_id), load) in db.loads.all().under(last).to_list() {
-    db.loads.insert((last + 1, supervisor_id), load)
+  add_projects(edit db.projects, edit tx, copies)
+  copy_loads(edit db.loads, last)
+}
+
+fn add_projects(edit projects: Projects, edit tx: Tx, added: [Project]) {
+  claim every id: Text {
+    identical(projects.row(id), (old projects).row(id))
+      or ((old projects).row(id) is none
+        and any it in added { identical(projects.row(id), some(it)) })
+  }
+
+  for project in added { projects.insert(tx.new_id(), project) }
+}
+
+fn copy_loads(edit loads: Loads, last: Int) {
+  claim every key: InRound {
+    loads.row(key) == (old loads).row(key)
+      or (key.0 == last + 1 and loads.row(key) == (old loads).row((last, key.1)))
+  }
+
+  for ((_, supervisor_id), load) in loads.all().under(last).to_list() {
+    loads.insert((last + 1, supervisor_id), load)
   }
 }
 

@@ -211,7 +211,8 @@ fn is_closing(before: State, after: State, round: Int) -> Bool {
 // This is about edits. A follow-up's copies have the limits that the last round closed within.
 fn are_earlier_places_kept(before: State, after: State) -> Bool {
   in_sizes = after.projects.all_changes(before.projects, (_, was, now) => {
-    was is none or before.places_left(now else return true) >= 0
+    project = now else return true
+    was is none or was?.advert.size == project.advert.size or before.places_left(project) >= 0
   })
 
   in_sizes and after.loads.all_changes(before.loads, ((round, id), _, _) => {

@@ -88,5 +88,7 @@ pub fn School.open_second_round(edit self) {
 // Opens a follow-up. Each title on offer then stands for the project's id in that round.
 pub fn School.follow_up(edit self) {
   @coordinator.send(Server.rounds.open(schedule(title: "Second chance"), :follow_up))
-  for listing in @coordinator.send(Server.catalog.list()) { @ids[listing.advert.title] = listing.id }
+  for listing in @coordinator.send(Server.catalog.list()) {
+    @ids[listing.advert.title] = listing.id
+  }
 }

@@ -14,6 +14,7 @@ import ./people
 import ./profiles { Profile }
 import ./progress
 import ./projects
+import ./promises { nobody_is_forgotten, nobody_is_misled, plain_reason }
 import ./rankings
 import ./report
 import ./roles { Role }
@@ -233,8 +234,10 @@ pub fn staff_mutations_hide_lists(
   claim result
 
   match mutation {
-    :open(schedule, kind) =>
-      worlds.stay_alike(onlooker_id, (db, tx) => rounds.open(staff, edit db, edit tx, now, schedule, kind))
+    :open(schedule, kind) => worlds.stay_alike(
+      onlooker_id,
+      (db, tx) => rounds.open(staff, edit db, edit tx, now, schedule, kind),
+    )
     :reschedule(round, change) => worlds.stay_alike(
       onlooker_id,
       (db, _) => rounds.reschedule(staff, edit db, now, round, change),
@@ -271,4 +274,19 @@ pub proof fn reasons_hide_lists(
   require identical(closed.placements, other_closed.placements)
   claim saved_misses(closed.outcomes, (round, student))
     == saved_misses(other_closed.outcomes, (round, student))
+
+  // They missed the same choices in both worlds, and no reason reads a list.
+  nobody_is_forgotten(db, closed, round, student)
+  nobody_is_forgotten(other, other_closed, round, student)
+  prove every id: Text {
+    plain_reason(db, closed, round, id) == plain_reason(other, other_closed, round, id)
+  }
+
+  missed = saved_misses(closed.outcomes, (round, student)) else return
+  other_missed = saved_misses(other_closed.outcomes, (round, student)) else return
+  prove missed.size == other_missed.size
+  prove every i in 0..missed.size { missed[i] == other_missed[i] } by {
+    nobody_is_misled(db, closed, round, student, i)
+    nobody_is_misled(other, other_closed, round, student, i)
+  }
 }

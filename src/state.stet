@@ -69,8 +69,12 @@ pub ProjectIndexes is store.Indexes<Text, Project> {
   fn add_keys(edit self, _id: Text, project: Project) { @round.add(project.round) }
 }
 
+pub type Projects = store.Table<Text, Project, store.InMemory, ProjectIndexes>
+
 // The key of a row that one person has in one round, which is the round's number and their id.
 pub type InRound = (Int, Text)
+
+pub type Loads = store.Table<InRound, Load>
 
 // The ids on someone's list, with the best first. A student ranks projects, and a supervisor ranks
 // students.
@@ -112,10 +116,9 @@ pub type State {
   pub profiles: store.Table<Text, Profile> = store.Table(),          // by student id
   pub rounds: store.Table<Int, Round> = store.Table(),               // by number, from 1
   pub rosters: store.Table<Int, Roster> = store.Table(),             // by round
-  // by id
-  pub projects: store.Table<Text, Project, store.InMemory, ProjectIndexes> = store.Table(),
-  pub notes: store.Table<(Text, Text), NoteText> = store.Table(),  // by project id and student id
-  pub loads: store.Table<InRound, Load> = store.Table(),
+  pub projects: Projects = store.Table(),                            // by id
+  pub notes: store.Table<(Text, Text), NoteText> = store.Table(),    // by project id and student id
+  pub loads: Loads = store.Table(),
   pub choices: Lists = store.Table(),   // students' lists
   pub rankings: Lists = store.Table(),  // supervisors' lists
   pub outcomes: Outcomes = store.Table(),
@@ -186,6 +189,8 @@ pub fn State.is_open_follow_up(self, round: Int) -> Bool {
 pub fn State.intake_through(self, round: Int) -> List<Int> { @earlier_rounds(round) + [round] }
 
 pub fn State.earlier_rounds(self, round: Int) -> List<Int> {
+  claim result == (@rounds.row(round)?.earlier_rounds else [])
+
   @rounds.get(round)?.earlier_rounds else []
 }
 

@@ -57,7 +57,11 @@ fn matching(listings: [Listing], search: Str, area: Area?) -> List<Listing> {
 view ListingSummary(listing: Listing) {
   <div class="summary">
     <h3><a href="/projects/{listing.id}">{listing.advert.title}</a></h3>
-    <ProjectTags advert={listing.advert} supervisor={listing.supervisor} places_left={listing.places_left}/>
+    <ProjectTags
+      advert={listing.advert}
+      supervisor={listing.supervisor}
+      places_left={listing.places_left}
+    />
     <p class="excerpt">{listing.advert.description}</p>
   </div>
 }

@@ -18,7 +18,9 @@ view ProjectScreen(id: Text) at "/projects/{id}" in Shell {
   <title>{@advert.title}</title>
   <main class="flow">
     <a class="row back" href="/projects"><Icon name={icons.arrow_left}/>"All projects"</a>
-    <div class="summary"><h1>{@advert.title}</h1><ProjectTags advert={@advert} places_left={@listing.places_left}/></div>
+    <div class="summary">
+      <h1>{@advert.title}</h1><ProjectTags advert={@advert} places_left={@listing.places_left}/>
+    </div>
     if not @listing.is_on_offer {
       <p class="alert warning">"This project has been withdrawn."</p>
     }
