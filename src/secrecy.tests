@@ -156,6 +156,26 @@ test "a second round's result says no more about a ranking than its placements d
   })
 }
 
+// Curie is full from the first round, so ed is told the same whether or not she ranked them.
+test "a follow-up's result says no more about a ranking than the intake's placements do" {
+  set_time_limit(5m)
+  two_worlds.run(play, worlds => {
+    var school = ranked_school()
+    close_round(school.coordinator)
+    school.follow_up()
+    school.hand_in("ed", ["Radium", "X-rays"], round: 2)
+    (curie, outsiders) = (school.people["curie"], clients(school, ["ed", "bohr"]))
+    _ = worlds.secretly(
+      owner: curie,
+      outsiders: outsiders,
+      () => curie.post_call(Server.rankings.change(2, :add(school.ids["ed"]))),
+    )
+
+    close_round(school.coordinator)
+    try_projects(outsiders, school.ids["Radium"])
+  })
+}
+
 test "only a project's supervisor can tell that a student has sent a note about it" {
   set_time_limit(5m)
   two_worlds.run(play, worlds => {
