@@ -1,7 +1,7 @@
 #!/usr/bin/env python3
-# Runs two rounds at a large school through the built server. Each student's place and reasons are
-# compared with a version of deferred acceptance that's written differently, in which everyone
-# applies at once.
+# Runs a round, its follow-up and a new intake at a large school, through the built server. Each
+# student's place and reasons are compared with a version of deferred acceptance that's written
+# differently, in which everyone applies at once.
 import collections, concurrent.futures, contextlib, csv, http.client, io, json, os, random, re, subprocess, time, uuid
 
 STUDENTS, SUPERVISORS, PROJECTS_EACH, CHOICES = 300, 50, 4, 12
@@ -112,26 +112,53 @@ def shown_result(student, number):
     return result.get("place") and result["place"]["advert"]["title"], missed
 
 
-def run_round(number, rng, coordinator, clients, students, supervisors):
-    """Returns the students who still need a place."""
+def open_round(coordinator, kind):
+    coordinator.call("rounds/open", schedule={"title": "Theses", "due": "2999-01-01"}, kind=kind)
+
+
+def open_intake(number, rng, coordinator, clients, supervisors):
+    """Returns the projects and the loads."""
     projects = {
         f"{name} {number}.{n}": {"supervisor": name, "size": rng.randint(1, 3)}
         for name in supervisors
         for n in range(PROJECTS_EACH)
     }
     loads = {name: rng.randint(0, 7) for name in supervisors}
-    choices = {name: rng.sample(list(projects), CHOICES) for name in students}
-    rankings = {name: rng.sample(students, len(students) // 3) for name in supervisors}
-    choices[students[0]] = []
 
-    coordinator.call("rounds/open", schedule={"title": "Theses", "due": "2999-01-01"}, kind="new_intake")
-    ids = {person["name"]: person["id"] for person in coordinator.call("people/list")}
+    open_round(coordinator, "new_intake")
     for name, load in loads.items():
         if load != 1:
             clients[name].call("projects/set_load", round=number, load={"was": 1, "now": load})
     for title, project in projects.items():
         advert = {"title": title, "area": "optics", "method": "theory", "description": "", "size": project["size"]}
-        ids[title] = clients[project["supervisor"]].call("projects/add", round=number, advert=advert)
+        clients[project["supervisor"]].call("projects/add", round=number, advert=advert)
+    return projects, loads
+
+
+def open_follow_up(number, rng, coordinator, clients, projects, loads, places):
+    """Some supervisors raise their loads. Returns what `places` have left of each limit."""
+    open_round(coordinator, "follow_up")
+    projects_left = {title: dict(project) for title, project in projects.items()}
+    loads_left = {name: load + rng.randint(0, 4) for name, load in loads.items()}
+    for name, load in loads_left.items():
+        clients[name].call("projects/set_load", round=number, load={"was": loads[name], "now": load})
+    for title in places.values():
+        projects_left[title]["size"] -= 1
+        loads_left[projects[title]["supervisor"]] -= 1
+
+    shown = {it["advert"]["title"]: (it["places_left"], it["load_left"]) for it in coordinator.call("catalog/list")}
+    assert shown == {title: (it["size"], loads_left[it["supervisor"]]) for title, it in projects_left.items()}
+    return projects_left, loads_left
+
+
+def run_round(number, rng, coordinator, clients, students, projects, loads):
+    """Returns the places that were given, and the projects that were still on offer."""
+    supervisors, projects = list(loads), dict(projects)
+    choices = {name: rng.sample(list(projects), CHOICES) for name in students}
+    rankings = {name: rng.sample(students, len(students) // 3) for name in supervisors}
+    choices[students[0]] = []
+    ids = {person["name"]: person["id"] for person in coordinator.call("people/list")}
+    ids |= {it["advert"]["title"]: it["id"] for it in coordinator.call("catalog/list")}
 
     def hand_in(name):
         export, entries = ("choices/change", choices[name]) if name in choices else ("rankings/change", rankings[name])
@@ -168,7 +195,7 @@ def run_round(number, rng, coordinator, clients, students, supervisors):
         reasons_seen.update(reason for _, reason in missed)
     assert len(reasons_seen) == 4, reasons_seen
 
-    return [name for name in students if name not in places]
+    return places, projects
 
 
 def run_school():
@@ -177,8 +204,17 @@ def run_school():
     supervisors = [f"supervisor{n}" for n in range(SUPERVISORS)]
     coordinator = wait_for(lambda: Client(0).sign_in("admin"))
     clients = enroll(coordinator, students, supervisors)
-    unplaced = run_round(1, rng, coordinator, clients, students, supervisors)
-    run_round(2, rng, coordinator, clients, unplaced, supervisors)
+
+    projects, loads = open_intake(1, rng, coordinator, clients, supervisors)
+    places, projects = run_round(1, rng, coordinator, clients, students, projects, loads)
+    students = [name for name in students if name not in places]
+
+    projects, loads = open_follow_up(2, rng, coordinator, clients, projects, loads, places)
+    places, _ = run_round(2, rng, coordinator, clients, students, projects, loads)
+    students = [name for name in students if name not in places]
+
+    projects, loads = open_intake(3, rng, coordinator, clients, supervisors)
+    run_round(3, rng, coordinator, clients, students, projects, loads)
 
 
 settings = {"ADMIN_EMAIL": "admin@example.com", "ADMIN_PASSWORD": PASSWORD, "SMTP": "log"}
