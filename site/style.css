@@ -109,6 +109,10 @@ textarea.tall { min-height: 10rem }
 .how li::before { content: counter(step); display: block; font: 1.75rem/1.2 var(--font-heading); color: var(--primary-text) }
 .how strong { display: block; color: var(--foreground) }
 
+/* Opening a round */
+
+.kinds small.muted { margin-block: -0.625rem 0.25rem; padding-inline-start: 1.625rem }
+
 /* Results */
 
 .result { padding: clamp(1.25rem, 4vw, 2.25rem) }
