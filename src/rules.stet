@@ -196,7 +196,8 @@ fn are_in_intakes(before: State, after: State) -> Bool {
   after.rounds.all_changes(before.rounds, (number, was, now) => {
     round = now else return true
     if was is some(saved) { return round.earlier_rounds == saved.earlier_rounds }
-    not round.is_follow_up() or round.earlier_rounds == before.intake_through(number - 1)
+    last = number - 1
+    not round.is_follow_up() or round.earlier_rounds == before.earlier_rounds(last) + [last]
   })
 }
 
