@@ -2,6 +2,7 @@
 
 ## Open questions
 - **If a supervisor was out when a round closed, are their projects withdrawn in its follow-up?** We say yes, since that's how the round left them. So one who comes back has to restore each. The alternative is to put them back on offer as soon as the supervisor is let in.
+- **Should a name that was already lost be put back?** An invitation that was withdrawn before names were kept left only its address in the closed round, so that row still says "Someone who has left". The app has no way to enter the name again.
 
 ## Rules that must always hold
 1. Over all the rounds of an intake, no project has more students than its size.

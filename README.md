@@ -1,6 +1,6 @@
 # Thesis Match
 
-A web app that assigns thesis places at a graduate school. Supervisors advertise projects and say how many students they can take in all. Students rank projects, and supervisors rank students, each in private. When the coordinator closes the round, deferred acceptance assigns the places, and each student is told what blocked their higher choices. NOTES.md has the rules, and the questions that the brief left open.
+A web app that assigns thesis places at a graduate school. Supervisors advertise projects and say how many students they can take in all. Students rank projects, and supervisors rank students, each in private. When the coordinator closes the round, deferred acceptance assigns the places, and each student is told what blocked their higher choices. The unplaced can get a follow-up, which gives out the room that's left. A round and its follow-ups are an intake. NOTES.md has the rules, and any open question.
 
     ADMIN_EMAIL=you@example.com ADMIN_PASSWORD=a-long-password stet run --watch
 
@@ -16,22 +16,24 @@ Open http://127.0.0.1:8081 and sign in with those, as the coordinator. Open a ro
 - The matching always ends.
 
 It shows these of closing a round, whichever mutation does it (src/fair_closing.stet and src/promises.stet):
-- The matching is given the saved list of every student who takes part and has no place yet, every project on offer, and those supervisors' saved loads and rankings.
+- The matching is given the saved list of every student who takes part and has no place yet, every project on offer, and those supervisors' saved rankings. Each size and load that it's given is the saved one, less the places from the intake's earlier rounds.
 - Just its places are saved, along with the counts of first choices and so on. Every student in the round gets a reason for each higher choice, in their list's order.
-- So in the saved rows, closing adds no more students than a size or a load, places nobody against either list, and gives no project to someone whom its supervisor ranked below a student who missed it. Each reason is true of the saved places.
+- So in the saved rows, closing takes no project or supervisor over its limit for the intake, places nobody against either list, and gives no project to someone whom its supervisor ranked below a student who missed it. Each reason is true of the intake's saved places.
 
 A coordinator's request to close an open round is only refused if its title or date has changed since they looked.
 
 It shows these of every mutation (src/rules.stet):
-- Only a coordinator lets people take part, sets someone else's name, or opens, changes or closes a round. A new round takes the next number, once the last has closed.
-- Only its owner changes a list, a note, a project, a load or a profile.
+- Only a coordinator lets people take part, sets someone else's name, or opens, changes or closes a round. A new round takes the next number, once the last has closed. It starts an intake or joins the last round's, and stays in it.
+- Only its owner changes a list, a note, a project, a load or a profile. The exception is opening a follow-up, which can only add copies of the last round's projects and loads, each project linked to its earlier versions. That link never changes.
+- No size or load is changed to less than the students that it already has.
+- Nobody who was in a closed round loses their name.
 - Results, and the roster of who took part, are saved only as their round closes. After that they never change, and nor do that round's lists, notes, projects or loads.
 
 It shows these of what people do and see:
 - An accepted change to a list is saved as it was asked for, in the round that it names, and leaves the other entries in their order.
 - A student's result has just their saved place and reasons.
 - Someone who was in a closed round is still shown their result if they change sides.
-- A closed round's people, and which of its projects are shown as on offer, are those of its closing, whoever takes part later (src/history.stet). These last two leave out a round that was closed before rosters were saved.
+- A closed round's people, and which of its projects are shown as on offer, are those of its closing, whoever takes part later (src/history.stet).
 
 It shows that lists are secret (src/secrecy.stet), in any round:
 - What a student's or a supervisor's queries and mutations send back, including a refusal, doesn't depend on anyone else's list or reasons. None copies a list to another table.
@@ -41,22 +43,23 @@ It shows that lists are secret (src/secrecy.stet), in any round:
 Lists and reasons are saved as private rows. The compiler checks that only closing a round, the rules, and two functions in src/access.stet can open one. Those two are proved to open only the row of the student or supervisor that they're given.
 
 ### Where the proofs stop
-- Sizes and loads are kept one round at a time. Nothing limits a supervisor's total over several rounds.
+- An intake's limits are proved of each closing and each edit, and not as one claim about a whole run of rounds. That a follow-up gets every project and load is only tested. So is the count of earlier students that an edit is held to, which the rule shares with the code.
 - They take Stet's store and sign-in on trust, and say nothing of a call that panics or of how long one takes. The rules are about this release's changes, and not about rows that are already saved.
 - The proofs of secrecy cover the exports that src/secrecy.stet names, so a new one has to be added there. They leave out the list of people, invitations, the wording of a refusal to close, the CSV, the mail, and joining, signing in and passwords. Nor do they show that the coordinator's report is the same whatever students' reasons were.
 
 ## What's checked at run time
-Each closing also checks both limits and both lists against all of the saved rows, and saves nothing if one is broken.
+Each closing also checks both limits, over the whole intake, and both lists against all of the saved rows, and saves nothing if one is broken.
 
 ## What's only tested
 - That the routes which those proofs leave out give away no list, and that a note or an address is private. src/secrecy.tests plays each scene twice with a different secret, and finds new routes by itself. It doesn't compare mail.
 - Who may see everything else, and that valid requests other than closing are accepted.
 - That a supervisor's result and the coordinator's report show the saved places, and that the rest of a closed round's screens stay the same as people come and go (src/history.tests).
 - That a screen which is out of date can't change the next round, and that a pasted list is invited in full or not at all.
+- That the coordinator's choice of a follow-up or a new intake is the one that's saved, the places that are shown as left or taken, who owes a ranking, and what can be advertised again (src/follow_ups.tests).
 - That no student gains by handing in a false list.
 - The page and its wording, the progress counts, the CSV and the mail, and what happens in a race, a crash or a bad network.
 
-The matching is also compared with a search of every possible matching. test/large_school.py runs 300 students through two rounds on the built server, and compares every place and reason with a version of its own. Run the tests with `stet test --scripts`.
+The matching is also compared with a search of every possible matching. src/intakes.tests compares random runs of rounds with a model. test/large_school.py runs 300 students through a round, a follow-up and a new intake on the built server, and compares every place and reason with a version of its own. Run the tests with `stet test --scripts`.
 
 ## The code
 src/ is the server. Start at state.stet, rules.stet and access.stet. fair_closing.stet, promises.stet, history.stet and secrecy.stet are only for proofs. Each other file there serves a screen or two in site/src/, and share/ has what both sides use. After changing a saved type, run `stet accept`.
