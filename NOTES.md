@@ -1,8 +1,8 @@
 # Notes
 
 ## Open questions
-- **If a supervisor was out when a round closed, are their projects withdrawn in its follow-up?** We say yes, since that's how the round left them. So one who comes back has to restore each. The alternative is to put them back on offer as soon as the supervisor is let in.
-- **Should a name that was already lost be put back?** An invitation that was withdrawn before names were kept left only its address in the closed round, so that row still says "Someone who has left". The app has no way to enter the name again.
+- **Should students be told that results can hint at their order?** No screen shows it, so we tell them "never the order", as the ticket asks. But once a round has closed, a supervisor whose top applicant was placed elsewhere can tell that they preferred that place.
+- **May a coordinator's counts follow students who leave?** We say yes, as applicants do. So a coordinator who takes one student out of a locked round can tell, from the counts that drop, which supervisors they applied to. Counts that were fixed at the lock would hide that, but would go out of date.
 
 ## Rules that must always hold
 1. Over all the rounds of an intake, no project has more students than its size.
@@ -12,10 +12,12 @@
 5. A student misses a higher choice only if it was withdrawn, its supervisor left them off, or the project or the supervisor filled up with students whom the supervisor prefers or who were placed earlier in the intake.
 6. The result is the same whatever order the lists arrived in.
 7. A student is told what blocked each of their higher choices, and what they're told is true.
-8. Students never see a supervisor's ranking, and nobody sees anyone else's list.
+8. Students never see a supervisor's ranking, and nobody sees anyone else's list. The only exception is for applicants: a supervisor is shown who listed their own projects, and a coordinator how many, and only once a two-stage round is locked.
 9. Only its owner changes a list, a project, a load, a profile or a note. Opening a follow-up copies projects and loads into it, as the last round left them.
-10. Only a coordinator lets people take part, and opens or closes a round.
+10. Only a coordinator lets people take part, and opens, locks or closes a round.
 11. Once a round is closed, its lists, projects and placements never change, whatever is done in a follow-up. It's shown with the people who were taking part when it closed, and goes on naming them.
+12. Until a round closes, nothing that anyone else is sent depends on the order of a student's list.
+13. A locked list never changes, and it's the one that closing uses.
 
 ## Other rules
 Who may see and do what:
@@ -23,13 +25,13 @@ Who may see and do what:
 - **Someone who has joined** sees nothing of the school until a coordinator makes them a student or a supervisor.
 - **A student** sees the projects, their supervisors and both limits. They rank projects, write a profile and send notes to supervisors. After the round they see their own place, and nobody else's.
 - **A supervisor** sees the projects, every student's name, address and profile, and the notes about their own projects. They advertise projects, set their load and keep one ranking of students for all of their projects. After the round they see their own students.
-- **A coordinator** invites people, says who is a student or a supervisor, and opens and closes rounds. They see who has made a list, every placement, and how many students got their first choice, their second and so on. A coordinator can be a supervisor too.
-- Only its author sees a list, so a coordinator sees none, and a supervisor isn't told who has listed their projects. If few were placed, a coordinator can tell from the counts how high someone had listed their own project.
+- **A coordinator** invites people, says who is a student or a supervisor, and opens, locks and closes rounds. They see who has made a list, every placement, and how many students got their first choice, their second and so on. A coordinator can be a supervisor too.
+- Only its author sees a list, so a coordinator sees none. A supervisor is told who has listed their projects only in a two-stage round. If few were placed, a coordinator can tell from the counts how high someone had listed their own project.
 
 People:
 - A pasted list of people is invited in full or not at all. It's refused if it has an address twice, or one that already has an account.
 - Inviting someone again before they've accepted sends a new link, and replaces their name and their side.
-- Withdrawing an invitation ends its link and frees its address. The name is kept only if they were in a closed round.
+- Withdrawing an invitation ends its link and frees its address. The name is kept only if they were in a closed round. One that was lost before names were kept stays lost, as "Someone who has left".
 - Disabling someone takes them out of the round. If they're enabled, they have to be let in again, and then find their list as they left it.
 - A place stands even if its student or its supervisor later stops taking part.
 - Someone who changes sides still sees the result that they had in each closed round.
@@ -41,15 +43,30 @@ Rounds:
 - Nobody is placed by hand, and a closed round can't be reopened. The unplaced get a follow-up. Students who have a place sit out every later round.
 - A change is for the round that its screen showed. If that has closed, it's refused, even once the next has opened.
 - A closed round keeps its projects, its people and their addresses on every screen, whoever joins, leaves or changes sides later. Names and profiles belong to people, so it shows those as they are now.
-- The date that lists are due is a reminder. They can be changed until a coordinator closes the round. The date can be moved, but not into the past.
+- The date that lists are due is a reminder. They can be changed until a coordinator locks them or closes the round. The date can be moved, but not into the past.
+
+Two-stage rounds:
+- Opening any round has a box, "Show supervisors their applicants". It starts unticked, and the choice is final. Ticked, it makes a two-stage round. No other round can be locked, including those that were saved before there was a box.
+- Wherever students make their list in one, they're told that each supervisor will see which of that supervisor's projects they listed, but never the order. No screen promises more privacy than that.
+- It can't be closed until a coordinator has pressed "Lock students' lists". That warns how many students have no list, and can't be undone. Like closing, it's refused if the title or the date has changed since they looked.
+- Locking asks for the date when rankings are due, which replaces the round's date and follows its rules. Everyone can see that lists are locked. Each supervisor with a project on offer gets one email, with a link and no names.
+- After the lock, no student can start or change a list, even one who's let in later, and nobody can advertise a project. Notes, profiles, rankings and loads can still be changed, and projects edited, withdrawn and restored.
+
+Applicants, once lists are locked:
+- A supervisor's applicants are the round's students who have listed one of that supervisor's projects that's on offer. So they follow withdrawals and restorations, and students who leave or come back. A note doesn't make an applicant. A closed round's are those of its closing.
+- The Students screen shows applicants first, by name, each with the projects that they listed, by title. The other students follow under their own heading, with those who sent a note first.
+- Earlier rankings are kept, and any student can still be ranked. A ranked student who hasn't applied is marked so.
+- A supervisor's home screen says how many of their applicants they've ranked. A coordinator sees each supervisor's number of applicants, and no names.
+- A supervisor with no applicants doesn't owe a ranking. Nor does one who has made any ranking, even if it has none of their applicants.
 
 Intakes:
 - To open any round but the first, a coordinator chooses "Follow-up" or "New intake". Neither is preselected, and the choice is final. Everyone can see that a round is a follow-up.
 - An intake is a round together with the follow-ups that come straight after it. The first round is a new intake, and so is each that was saved before there were follow-ups.
-- A new intake starts with no projects, and with loads of 1. A follow-up starts with every project and load as the last round left them, so withdrawn projects stay withdrawn until they're restored. In both, lists and notes start empty.
+- A new intake starts with no projects, and with loads of 1. A follow-up starts with every project and load as the last round left them, so withdrawn projects stay withdrawn until they're restored. That includes those of a supervisor who was out when it closed. In both, lists and notes start empty.
 - Sizes and loads are totals for the intake. Every place from its earlier rounds counts against both, even if the student has left or the project has been renamed or withdrawn.
 - A size or a load below the students that it already has is refused, with that number in the message.
 - While a follow-up is open, students and supervisors see how many places are left beside each size and load, but not who holds other people's. A full project stays on offer and can be listed.
+- Wherever a student chooses or reviews a project in an open follow-up, it says if its supervisor is full, which means that their load is used up. It can still be listed.
 - In a follow-up, a supervisor with no room isn't shown as owing a ranking. They have no room if their load is used up, or if they have projects on offer and every one is full.
 
 Projects:
