@@ -62,7 +62,8 @@ fieldset[name=code] { display: contents }
 .summary :is(h2, h3) a:hover { color: var(--primary-text); text-decoration: underline }
 .withdrawn { color: var(--muted-foreground) }
 .tags { display: flex; flex-wrap: wrap; align-items: center; gap: 0.25rem 0.75rem; font-size: 0.875rem; color: var(--muted-foreground) }
-.tags strong { font-weight: 500; color: var(--foreground) }
+.tags strong { font-weight: 500 }
+.tags strong:not(.warning) { color: var(--foreground) }
 .about, .excerpt { font-size: 0.875rem; color: var(--muted-foreground) }
 .about { white-space: pre-line }
 .excerpt { display: -webkit-box; -webkit-box-orient: vertical; -webkit-line-clamp: 2; overflow: hidden }

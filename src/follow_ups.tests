@@ -246,6 +246,35 @@ test "while a follow-up is open, each size and load has the places that are left
   })
 }
 
+fn warnings(tab: BrowserTab) -> List<Text> { tab.texts(css("strong.warning, small.warning")) }
+
+test "wherever a student chooses or reviews a project, it says if its supervisor is full"
+    with test_tabs {
+  play(() => {
+    school = followed_up_school()
+    cy = school.people["cy"].open_tab("/projects")
+    expect cy.texts(css(".catalog strong")) == ["bohr", "bohr is full", "curie", "curie"]
+    for title in ["Radium", "Atoms"] { cy.click("Add {title}") }
+    expect cy.texts(css(".ranked small")) == ["curie", "bohr is full"]
+    for path in ["/", "/projects/{school.ids["Atoms"]}"] {
+      cy.visit(path)
+      expect warnings(cy) == ["bohr is full"]
+    }
+
+    cy.visit("/projects/{school.ids["Radium"]}")
+    expect warnings(cy).is_empty()
+
+    if each(false, true) {
+      choose_load(school.people["bohr"], 2)
+    } else {
+      close_round(school.coordinator)
+    }
+
+    cy.visit("/projects")
+    expect warnings(cy).is_empty()
+  })
+}
+
 test "a supervisor with no room isn't shown as owing a ranking" with test_tabs {
   play(() => {
     school = followed_up_school()

@@ -5,7 +5,7 @@ import ../../src/catalog { Listing }
 import ./filter_bar { FilterBar, has_every_word }
 import ./layout { Shell }
 import ./my_choices { ChooseButton, MyChoices }
-import ./project_tags { ProjectTags }
+import ./project_tags { full_warning, ProjectTags }
 import ../../src/choices
 
 view CatalogScreen(edit search: Text = "", edit area: Area? = none) at "/projects" in Shell {
@@ -61,6 +61,7 @@ view ListingSummary(listing: Listing) {
       advert={listing.advert}
       supervisor={listing.supervisor}
       places_left={listing.places_left}
+      warning={full_warning(listing)}
     />
     <p class="excerpt">{listing.advert.description}</p>
   </div>

@@ -1,6 +1,7 @@
 // A student's list, and the button that adds a project to it.
 import ../../src/catalog { Listing }
 import ../../src/choices { Choices }
+import ./project_tags { full_warning }
 import ./ranked_list { AddButton, Entry, RankedList, with_pending }
 
 helper chosen(choices: Choices) {
@@ -32,7 +33,11 @@ fn entry_for(listing: Listing) -> Entry {
     id: listing.id,
     title: listing.advert.title,
     detail: listing.supervisor,
-    warning: if listing.is_on_offer { none } else { "Withdrawn, so it will be skipped" },
+    warning: if listing.is_on_offer {
+      full_warning(listing)
+    } else {
+      "Withdrawn, so it will be skipped"
+    },
   }
 }
 

@@ -6,7 +6,7 @@ import ./layout { Shell }
 import ./my_choices { ChooseButton, may_choose }
 import ./note_form { NoteForm }
 import ./parts { Contact }
-import ./project_tags { PlacesLeft, ProjectTags, students }
+import ./project_tags { full_warning, PlacesLeft, ProjectTags, students }
 import ../../src/choices
 
 view ProjectScreen(id: Text) at "/projects/{id}" in Shell {
@@ -19,7 +19,12 @@ view ProjectScreen(id: Text) at "/projects/{id}" in Shell {
   <main class="flow">
     <a class="row back" href="/projects"><Icon name={icons.arrow_left}/>"All projects"</a>
     <div class="summary">
-      <h1>{@advert.title}</h1><ProjectTags advert={@advert} places_left={@listing.places_left}/>
+      <h1>{@advert.title}</h1>
+      <ProjectTags
+        advert={@advert}
+        places_left={@listing.places_left}
+        warning={full_warning(@listing)}
+      />
     </div>
     if not @listing.is_on_offer {
       <p class="alert warning">"This project has been withdrawn."</p>

@@ -3,7 +3,7 @@ import icons { Icon }
 import extra/sortable { Sortable }
 import ../../share/ordering { Change }
 
-// An entry that has a warning is left out of the matching.
+// A warning says why an entry can't lead to a place as things stand.
 pub data Entry { key id: Text, title: Text, detail: Text, warning: Text? = none }
 
 // The list as it will be once the changes that are on their way have been saved.
