@@ -5,13 +5,14 @@ import ../share/ordering { Change }
 import ./access { Student }
 import ./catalog { Listing }
 import ./fair_closing { saved_list }
-import ./state { State }
+import ./state { Stage, State }
 
-pub data Choices { round: Int, may_change: Bool, listings: List<Listing> }
+pub data Choices { round: Int, stage: Stage, may_change: Bool, listings: List<Listing> }
 
 pub fn Choices.new(db: State, me: Student, round: Int) -> Choices {
   Choices {
     round,
+    stage: db.stage_of(round),
     may_change: db.is_open(round) and db.is_student_in(round, me.id),
     listings: access.own_choices(db, me, round).map(id => catalog.listing(db, id)),
   }

@@ -1,5 +1,5 @@
-// A note that a student sends to a project's supervisor. Lists are private, so this is how a
-// supervisor hears that someone is interested. It has no effect on the matching.
+// A note that a student sends to a project's supervisor. Even while lists are private, it lets
+// a supervisor hear that someone is interested. It has no effect on the matching.
 import calls { Edit }
 import server/backend { User }
 import ./access

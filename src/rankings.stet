@@ -6,7 +6,7 @@ import ./access { Supervisor }
 import ./account
 import ./fair_closing { saved_list }
 import ./profiles { Profile, profile_of }
-import ./state { State }
+import ./state { Stage, State }
 
 pub data Note { key project_id: Text, project: Text, text: Text }
 pub data Candidate { key id: Text, name: Text, email: Text, profile: Profile, notes: List<Note> }
@@ -14,7 +14,7 @@ pub data Candidate { key id: Text, name: Text, email: Text, profile: Profile, no
 // A ranked student may have stopped taking part, and is then no longer a candidate.
 pub data Ranked { key id: Text, name: Text }
 
-pub data Ranking { round: Int, may_change: Bool, ranked: List<Ranked>, candidates: List<Candidate> }
+pub data Ranking { round: Int, stage: Stage, may_change: Bool, ranked: List<Ranked>, candidates: List<Candidate> }
 
 // The ranking for the latest round. Nothing in it depends on any student's list.
 export query mine(user: User, db: State) -> Ranking {
@@ -22,6 +22,7 @@ export query mine(user: User, db: State) -> Ranking {
   notes = notes_by_student(db, me, round)
   Ranking {
     round,
+    stage: db.stage_of(round),
     may_change: db.is_open(round),
     ranked: access.own_ranking(db, me, round)
       .map(id => Ranked { id, name: account.name_of(db, id) }),

@@ -6,10 +6,17 @@ import ./access
 import ./state { InRound, Loads, Project, Projects, State }
 
 pub type Schedule = state.Schedule
+pub type Stage = state.Stage
 
 pub type Kind = follow_up | new_intake
 
-pub data Round { key number: Int, schedule: Schedule, closed_at: Moment?, is_follow_up: Bool }
+pub data Round {
+  key number: Int,
+  schedule: Schedule,
+  closed_at: Moment?,
+  is_follow_up: Bool,
+  stage: Stage,
+}
 
 pub fn Round.new(number: Int, saved: state.Round) -> Round {
   Round {
@@ -17,6 +24,7 @@ pub fn Round.new(number: Int, saved: state.Round) -> Round {
     schedule: saved.schedule,
     closed_at: saved.closed_at,
     is_follow_up: saved.is_follow_up(),
+    stage: saved.stage,
   }
 }
 
@@ -34,6 +42,7 @@ export mutation open(
   now: Now,
   schedule: Schedule,
   kind: Kind?,
+  is_two_stage: Bool = false,
 ) {
   last = db.latest_round()
   if db.is_open(last) { fail calls.invalid("A round is already open.") }
@@ -42,12 +51,18 @@ export mutation open(
     fail calls.invalid("Choose “Follow-up” or “New intake”.", field: "kind")
   }
 
+  stage: Stage = if is_two_stage { :listing } else { :single }
   if kind == :follow_up {
     if last == 0 { fail calls.invalid("There's no round to follow up.") }
-    db.rounds.insert(last + 1, state.Round { schedule, earlier_rounds: db.intake_through(last) })
+    db.rounds.insert(last + 1, state.Round {
+      schedule,
+      earlier_rounds: db.intake_through(last),
+      stage,
+    })
+
     carry_over(edit db, edit tx, last)
   } else {
-    db.rounds.insert(last + 1, state.Round { schedule })
+    db.rounds.insert(last + 1, state.Round { schedule, stage })
   }
 }
 

@@ -12,9 +12,9 @@ pub fn schedule(title: state.Title = "Spring theses", due: Str = "2027-03-19") -
 }
 
 // Opens a round, and returns the coordinator.
-pub fn opened() -> TestClient {
+pub fn opened(is_two_stage: Bool = false) -> TestClient {
   coordinator = signed_in("admin")
-  coordinator.send(Server.rounds.open(schedule(), none))
+  coordinator.send(Server.rounds.open(schedule(), none, is_two_stage: is_two_stage))
   coordinator
 }
 

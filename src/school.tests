@@ -21,11 +21,14 @@ import ./rounds { opened, schedule }
 
 pub data School { coordinator: TestClient, people: Map<Text, TestClient>, ids: Map<Text, Text> }
 
-// The round is open. Curie and bohr are supervisors, and anyone else is a student.
-pub fn school_of(names: [Str]) -> School {
-  var school = School { coordinator: opened(), people: Map(), ids: Map() }
+// Anyone else is a student.
+fn is_supervisor(name: Str) -> Bool { name is "curie" | "bohr" | "dirac" }
+
+// The round is open.
+pub fn school_of(names: [Str], is_two_stage: Bool = false) -> School {
+  var school = School { coordinator: opened(is_two_stage: is_two_stage), people: Map(), ids: Map() }
   for name in names {
-    (client, id) = invited(name, if name is "curie" | "bohr" { :supervisor } else { :student })
+    (client, id) = invited(name, if is_supervisor(name) { :supervisor } else { :student })
     school.people[name] = client
     school.ids[name] = id
   }
@@ -57,7 +60,7 @@ pub const lists: List<(Text, List<Text>)> = [
 
 pub fn School.hand_in(self, author: Str, list: [Text], round: Int = 1) {
   ids = list.map(name => @ids[name])
-  if author is "curie" | "bohr" {
+  if is_supervisor(author) {
     rank(@people[author], ids, round: round)
   } else {
     choose(@people[author], ids, round: round)
@@ -86,8 +89,8 @@ pub fn School.open_second_round(edit self) {
 }
 
 // Opens a follow-up. Each title on offer then stands for the project's id in that round.
-pub fn School.follow_up(edit self) {
-  @coordinator.send(Server.rounds.open(schedule(title: "Second chance"), :follow_up))
+pub fn School.follow_up(edit self, is_two_stage: Bool = false) {
+  @coordinator.send(Server.rounds.open(schedule(title: "Second chance"), :follow_up, is_two_stage: is_two_stage))
   for listing in @coordinator.send(Server.catalog.list()) {
     @ids[listing.advert.title] = listing.id
   }

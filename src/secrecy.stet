@@ -217,7 +217,7 @@ pub fn mutations_hide_lists(
 
 // This leaves out `people.invite`, which reads the mail settings, and closing, which is below.
 pub type StaffMutation =
-  | open(schedule: Schedule, kind: rounds.Kind?)
+  | open(schedule: Schedule, kind: rounds.Kind?, is_two_stage: Bool)
   | reschedule(round: Int, change: Edit<Schedule>)
   | set_side(id: Text, side: Side?)
   | set_role(id: Text, role: Role)
@@ -234,9 +234,9 @@ pub fn staff_mutations_hide_lists(
   claim result
 
   match mutation {
-    :open(schedule, kind) => worlds.stay_alike(
+    :open(schedule, kind, is_two_stage) => worlds.stay_alike(
       onlooker_id,
-      (db, tx) => rounds.open(staff, edit db, edit tx, now, schedule, kind),
+      (db, tx) => rounds.open(staff, edit db, edit tx, now, schedule, kind, is_two_stage: is_two_stage),
     )
     :reschedule(round, change) => worlds.stay_alike(
       onlooker_id,

@@ -36,12 +36,17 @@ pub data Profile { area: Area? = none, about: Prose = "" }
 
 pub data Schedule { title: Title, due: time.Date }
 
+// A two-stage round goes from `listing` to `locked`, when supervisors are shown their applicants.
+// Any other round is `single` throughout.
+pub type Stage = single | listing | locked
+
 // An intake is a round together with the follow-ups that come straight after it.
 pub data Round {
   schedule: Schedule,
   closed_at: Moment? = none,
   placed_by_choice: List<Int> = [],  // how many got their first choice, their second and so on
   earlier_rounds: List<Int> = [],    // those of its own intake, so only a follow-up has any
+  stage: Stage = :single,
 }
 
 pub fn Round.is_follow_up(self) -> Bool { not @earlier_rounds.is_empty() }
@@ -179,6 +184,13 @@ pub fn State.is_open(self, round: Int) -> Bool {
   claim result == (@rounds.row(round) is some(saved) and saved.closed_at is none)
 
   @rounds.get(round) is some(saved) and saved.closed_at is none
+}
+
+pub fn State.stage_of(self, round: Int) -> Stage {
+  // The rules and the code both call this, so only this claim would notice a mistake in it.
+  claim result == (@rounds.row(round)?.stage else :single)
+
+  @rounds.get(round)?.stage else :single
 }
 
 pub fn State.is_open_follow_up(self, round: Int) -> Bool {

@@ -4,7 +4,7 @@ import ../../share/physics { Area }
 import ../../src/catalog { Listing }
 import ./filter_bar { FilterBar, has_every_word }
 import ./layout { Shell }
-import ./my_choices { ChooseButton, MyChoices }
+import ./my_choices { ChooseButton, MyChoices, TwoStageNotice }
 import ./project_tags { full_warning, ProjectTags }
 import ../../src/choices
 
@@ -19,6 +19,7 @@ view CatalogScreen(edit search: Text = "", edit area: Area? = none) at "/project
       <h1>"Projects"</h1>
       <p>"{@listings.size.with_noun("project", "projects")} on offer"</p>
     </hgroup>
+    if @choices is some(choices) { <TwoStageNotice choices={choices}/> }
     <div class.with-aside={@choices is not none}>
       <div class="stack">
         <FilterBar label="Search projects" search={edit @search} area={edit @area}/>

@@ -24,8 +24,22 @@ pub view MyChoices(choices: Choices, others: List<Listing> = []) {
     empty="You haven't listed any projects."
     on.change={Server.choices.change(choices.round, value)}
   >
-    "Only you can see this. Put what you want most first, since aiming high can't cost you a lower choice. You won't be given a project that you leave off."
+    if choices.stage == :single { "Only you can see this. " } else { "{what_is_shown(choices)} " }
+    "Put what you want most first, since aiming high can't cost you a lower choice. You won't be given a project that you leave off."
   </RankedList>
+}
+
+fn what_is_shown(choices: Choices) -> Str {
+  if choices.stage == :locked {
+    "Lists are locked. Each supervisor sees which of their own projects you listed, but never the order."
+  } else {
+    "Once lists are locked, each supervisor will see which of their own projects you listed, but never the order."
+  }
+}
+
+// Goes on each screen that has a ChooseButton, since the list itself isn't always in view there.
+pub view TwoStageNotice(choices: Choices) {
+  if choices.stage != :single { <p class="alert two-stage">{what_is_shown(choices)}</p> }
 }
 
 fn entry_for(listing: Listing) -> Entry {

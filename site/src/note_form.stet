@@ -3,8 +3,9 @@ import editing { Draft }
 import widgets/toasts
 import ../../src/catalog { Listing }
 import ../../src/notes { NoteText }
+import ../../src/rounds { Stage }
 
-pub view NoteForm(listing: Listing, note: NoteText) {
+pub view NoteForm(listing: Listing, note: NoteText, stage: Stage) {
   var draft = Draft.of(note)
 
   <form
@@ -18,7 +19,8 @@ pub view NoteForm(listing: Listing, note: NoteText) {
   >
     <h2>"Tell {listing.supervisor} that you're interested"</h2>
     <p class="muted">
-      "They can't see your list, and can only take students whom they've ranked. A note appears beside your name when they do that. It doesn't add the project to your list."
+      if stage == :single { "They can't see your list, and can" } else { "They can" }
+      " only take students whom they've ranked. A note appears beside your name when they do that. It doesn't add the project to your list."
     </p>
     <div><label>"Your note" <textarea rows="3" value={edit @draft}></textarea></label></div>
     <footer>

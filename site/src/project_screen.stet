@@ -3,7 +3,7 @@ import icons { Icon }
 import ../../src/catalog { Listing }
 import ../../src/notes
 import ./layout { Shell }
-import ./my_choices { ChooseButton, may_choose }
+import ./my_choices { ChooseButton, may_choose, TwoStageNotice }
 import ./note_form { NoteForm }
 import ./parts { Contact }
 import ./project_tags { full_warning, PlacesLeft, ProjectTags, students }
@@ -29,11 +29,12 @@ view ProjectScreen(id: Text) at "/projects/{id}" in Shell {
     if not @listing.is_on_offer {
       <p class="alert warning">"This project has been withdrawn."</p>
     }
+    if @choices is some(choices) and choices.round == @listing.round { <TwoStageNotice choices={choices}/> }
     <div class="with-aside">
       <div class="stack roomy">
         <p class="prose">{@advert.description}</p>
         if @note is some(note) and @choices is some(choices) and may_choose(choices, @listing) {
-          <NoteForm listing={@listing} note={note}/>
+          <NoteForm listing={@listing} note={note} stage={choices.stage}/>
         }
       </div>
       <SupervisorCard listing={@listing}>

@@ -17,7 +17,16 @@ pub view OpenRoundForm(is_first: Bool) {
       <Field label="Title" name="title" placeholder="Master's theses, autumn" required/>
       <Field label="Lists are due" name="due" type="date" required/>
     </div>
-    <p class="muted">"The date is a reminder. Lists can be changed until you close the round."</p>
+    <p class="muted">"The date is a reminder. Lists can be changed until you lock them or close the round."</p>
+    <div class="kinds stack">
+      <label>
+        <input type="checkbox" name="is_two_stage" aria-describedby="two-stage-hint"/>
+        "Show supervisors their applicants"
+      </label>
+      <small id="two-stage-hint" class="muted">
+        "You lock students' lists first. Each supervisor then sees who listed their projects, and can rank them before you close the round. This can't be changed later."
+      </small>
+    </div>
     <footer><button class="primary">"Open the round"</button></footer>
   </form>
 }

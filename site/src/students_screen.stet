@@ -2,6 +2,7 @@
 import locale
 import ../../share/physics { Area }
 import ../../src/rankings { Candidate, Ranking }
+import ../../src/rounds { Stage }
 import ./filter_bar { FilterBar, has_every_word }
 import ./layout { Shell }
 import ./parts { Initials }
@@ -18,7 +19,7 @@ view StudentsScreen(edit search: Text = "", edit area: Area? = none) at "/studen
   <main class="flow">
     <hgroup>
       <h1>"Students"</h1>
-      <p>"Their lists are private, so rank everyone whom you'd be glad to supervise."</p>
+      <p>{advice(@ranking.stage)}</p>
     </hgroup>
     <div class="with-aside">
       <div class="stack">
@@ -57,6 +58,12 @@ view StudentsScreen(edit search: Text = "", edit area: Area? = none) at "/studen
       </aside>
     </div>
   </main>
+}
+
+table advice(stage: Stage) -> Str {
+  :single => "Their lists are private, so rank everyone whom you'd be glad to supervise."
+  :listing => "You'll see who has listed your projects once the coordinator locks students' lists. You can start ranking now."
+  :locked => "Students' lists are locked. You can see who listed your projects, but not in what order."
 }
 
 // Those who have sent a note come first.

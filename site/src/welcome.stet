@@ -9,7 +9,7 @@ pub view Welcome() {
       <Icon name={icons.atom}/>
       <h1>"Find your thesis project"</h1>
       <p class="muted">
-        "Students rank projects, and supervisors rank students, all in private. Nobody is placed with someone they left off their list."
+        "Students rank projects, and supervisors rank students. Nobody is shown the order of anyone else's list. Nobody is placed with someone they left off their own."
       </p>
     </div>
     <SignInForm/>
