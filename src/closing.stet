@@ -37,13 +37,15 @@ export mutation close(_staff: Staff, edit db: State, edit tx: Tx, seen: Seen<Rou
     db.rounds.row(key)?.schedule == (old db).rounds.row(key)?.schedule
   }
 
-  // It's only refused if the round has closed, or isn't as the coordinator saw it.
+  // It's only refused if the round has closed, has yet to be locked, or isn't as the coordinator
+  // saw it.
   claim if (old db).rounds.row(closed) is some(saved) and saved.closed_at is none {
-    succeeds == (seen.value == Round(closed, saved))
+    succeeds == (saved.stage != :listing and seen.value == Round(closed, saved))
   }
 
   number = seen.value.number
   var round = access.round_to_change(db, number)
+  if round.stage == :listing { fail calls.invalid("Lock students' lists before you close the round.") }
   seen.check_unchanged(Round(number, round))
 
   gathered = gather(db, number)

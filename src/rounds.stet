@@ -1,5 +1,6 @@
-// A round is one run of the matching. A coordinator opens it, and says when lists are due.
-import calls { Edit }
+// A round is one run of the matching. A coordinator opens it, and says when lists are due. If it has
+// two stages, they also lock the students' lists before they close it.
+import calls { Edit, Seen }
 import time
 import server/backend { Now, Staff, Tx }
 import ./access
@@ -113,6 +114,23 @@ export mutation reschedule(
   if schedule.due != saved.schedule.due { check_not_past(schedule.due, now) }
   db.rounds.put(number, state.Round { ..saved, schedule })
   schedule
+}
+
+// Ends a two-stage round's first stage. `due` is when rankings are due. If another coordinator has
+// just moved the date, `seen` keeps this from locking the lists early.
+export mutation lock(_staff: Staff, edit db: State, now: Now, seen: Seen<Round>, due: time.Date) {
+  number = seen.value.number
+  var round = access.round_to_change(db, number)
+  match round.stage {
+    :single => fail calls.invalid("This round doesn't have two stages, so it can't be locked.")
+    :locked => fail calls.invalid("Students' lists are already locked.")
+    :listing => seen.check_unchanged(Round(number, round))
+  }
+
+  check_not_past(due, now)
+  round.stage = :locked
+  round.schedule.due = due
+  db.rounds.put(number, round)
 }
 
 // The server doesn't know the school's time zone, so a day has only passed once it has everywhere.

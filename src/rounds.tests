@@ -7,8 +7,10 @@ import ./people { invited }
 
 with scenarios
 
+pub fn day(text: Str) -> time.Date { time.Date.parse(text) else panic("that isn't a date") }
+
 pub fn schedule(title: state.Title = "Spring theses", due: Str = "2027-03-19") -> Schedule {
-  Schedule { title, due: time.Date.parse(due) else panic("that isn't a date") }
+  Schedule { title, due: day(due) }
 }
 
 // Opens a round, and returns the coordinator.
@@ -19,6 +21,10 @@ pub fn opened(is_two_stage: Bool = false) -> TestClient {
 }
 
 pub fn latest_round(coordinator: TestClient) -> Round { coordinator.send(Server.rounds.list())[0] }
+
+pub fn lock_lists(coordinator: TestClient, due: Str = "2027-03-26") {
+  coordinator.send(Server.rounds.lock(Seen.of(latest_round(coordinator)), day(due)))
+}
 
 test "a coordinator opens a round, and moves its date" with test_tabs {
   play(() => {

@@ -109,6 +109,12 @@ pub State is saved_state.Stored {
     )
     proved require kept_intakes
 
+    kept_stages = tx.keeps_rule(
+      "only a two-stage round is locked, for good, and it isn't closed until it has been",
+      are_stages_in_order(before, after),
+    )
+    proved require kept_stages
+
     kept_places = tx.keeps_rule(
       "no size or load is set below the students that it already has",
       are_earlier_places_kept(before, after),
@@ -198,6 +204,17 @@ fn are_in_intakes(before: State, after: State) -> Bool {
     if was is some(saved) { return round.earlier_rounds == saved.earlier_rounds }
     last = number - 1
     not round.is_follow_up() or round.earlier_rounds == before.earlier_rounds(last) + [last]
+  })
+}
+
+fn are_stages_in_order(before: State, after: State) -> Bool {
+  after.rounds.all_changes(before.rounds, (_, was, now) => {
+    round = now else return true
+    match was?.stage {
+      none => round.stage != :locked
+      some(:listing) => round.stage != :single and round.closed_at is none
+      some(stage) => round.stage == stage
+    }
   })
 }
 

@@ -1,7 +1,8 @@
 // Proves that nobody's list shows in what anyone else is sent, not even through a count, an order
 // or a refusal. Each proof makes a call in two worlds, which differ in other people's private rows,
 // and compares the replies. Nothing calls this code, and `stet prove` proves it.
-import calls { Edit }
+import calls { Edit, Seen }
+import time
 import server/backend { Now, Staff, Tx, User }
 import ../share/ordering { Change }
 import ./account
@@ -219,6 +220,7 @@ pub fn mutations_hide_lists(
 pub type StaffMutation =
   | open(schedule: Schedule, kind: rounds.Kind?, is_two_stage: Bool)
   | reschedule(round: Int, change: Edit<Schedule>)
+  | lock(seen: Seen<rounds.Round>, due: time.Date)
   | set_side(id: Text, side: Side?)
   | set_role(id: Text, role: Role)
   | set_disabled(id: Text, is_disabled: Bool)
@@ -242,6 +244,8 @@ pub fn staff_mutations_hide_lists(
       onlooker_id,
       (db, _) => rounds.reschedule(staff, edit db, now, round, change),
     )
+    :lock(seen, due) =>
+      worlds.stay_alike(onlooker_id, (db, _) => rounds.lock(staff, edit db, now, seen, due))
     :set_side(id, side) =>
       worlds.stay_alike(onlooker_id, (db, tx) => people.set_side(staff, edit db, edit tx, id, side))
     :set_role(id, role) =>

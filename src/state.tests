@@ -102,6 +102,32 @@ test "a round starts an intake or joins the last round's, and stays in it" {
   })
 }
 
+fn state_in(stage: Stage) -> State {
+  var db = sample_state()
+  db.rounds.put(2, Round { ..open_round(), stage })
+  db
+}
+
+test "only a two-stage round is locked, for good, and it isn't closed until it has been" {
+  (was, now) = (each(Stage.all), each(Stage.all))
+  staging = broken_rule_from(state_in(was), "cora", db => db.rounds.put(2, Round {
+    ..open_round(),
+    stage: now,
+  }))
+
+  expect (staging is none) == (was == now or (was == :listing and now == :locked))
+  closing = broken_rule_from(state_in(was), "cora", db => db.rounds.put(2, Round {
+    ..closed_round(),
+    stage: now,
+  }))
+
+  expect (closing is none) == (was == now and was != :listing)
+  expect (now != :locked) == is_allowed("cora", db => {
+    db.rounds.put(2, closed_round())
+    db.rounds.put(3, Round { ..open_round(), stage: now })
+  })
+}
+
 test "only its supervisor changes a project, and only while its round is open" {
   expect is_allowed("curie", db => db.projects.put("new", project(2, "curie")))
   expect not is_allowed("curie", db => db.projects.put("new", project(1, "curie")))

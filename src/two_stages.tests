@@ -6,13 +6,14 @@
 //   dirac       1     Sea (1)
 //
 // Ann lists Radium, Atoms. Bo lists Radium, Polonium. Cy lists Atoms. Di has no list.
+import calls { Edit, Seen }
 import test_tabs { css }
-import server/scenarios { anonymous }
+import server/scenarios { anonymous, wait }
 import ./account { signed_in }
 import ./closing { close_round }
 import ./main { play }
 import ./projects { advertise, choose_load }
-import ./rounds { latest_round, opened }
+import ./rounds { day, latest_round, lock_lists, opened, schedule }
 import ./school { School, school_of }
 
 with scenarios
@@ -30,6 +31,12 @@ pub fn listed_school(is_two_stage: Bool = true) -> School {
   school.hand_in("bo", ["Radium", "Polonium"])
   school.hand_in("cy", ["Atoms"])
   school.hand_in("curie", ["di"])
+  school
+}
+
+pub fn locked_school() -> School {
+  school = listed_school()
+  lock_lists(school.coordinator)
   school
 }
 
@@ -76,5 +83,84 @@ test "wherever students make their list, they're told what supervisors will see"
     curie = school.people["curie"].open_tab("/students")
     expect curie.has_text(css("main"), "Their lists are private") != is_two_stage
     expect not anonymous().open_tab("/").has_text(css("main"), "private")
+  })
+}
+
+test "a coordinator is warned and locks the lists, which everyone can then see" with test_tabs {
+  play(() => {
+    school = listed_school()
+    tab = school.coordinator.open_tab("/round")
+    expect not tab.is_visible("Close the round")
+    tab.click("Lock students' lists")
+    expect tab.has_text(css("dialog"), "1 student has no list")
+    expect tab.has_text(css("dialog"), "This can't be undone.")
+    tab.type("Rankings are due", "2027-02-27")
+    tab.click("Lock the lists")
+    expect tab.is_visible("That date has passed.")
+    tab.type("Rankings are due", "2027-03-26")
+    tab.click("Lock the lists")
+    expect tab.is_visible("Close the round") and not tab.is_visible("Lock students' lists")
+
+    status = "Lists locked Open Rankings are due on Mar 26, 2027"
+    expect tab.texts(css("hgroup p")) == [status]
+    for name in ["ann", "curie"] {
+      expect school.people[name].open_tab("/").texts(css("hgroup p")) == [status]
+    }
+
+    tab.click("Change title or date")
+    tab.type("Rankings are due", "2027-04-02")
+    tab.click("Save")
+    expect tab.texts(css("hgroup p")) == ["Lists locked Open Rankings are due on Apr 2, 2027"]
+  })
+}
+
+test "a two-stage round is locked once, by a coordinator, before it's closed" {
+  play(() => {
+    school = listed_school()
+    coordinator = school.coordinator
+    expect close_round(coordinator) fails e
+      and e.message == "Lock students' lists before you close the round."
+    locking = Server.rounds.lock(Seen.of(latest_round(coordinator)), day("2027-03-26"))
+    expect school.people["curie"].send(locking) fails e and e.kind is :forbidden
+
+    coordinator.send(locking)
+    expect lock_lists(coordinator, due: "2027-04-02") fails e
+      and e.message == "Students' lists are already locked."
+    expect latest_round(coordinator).schedule == schedule(due: "2027-03-26")
+
+    close_round(coordinator)
+    coordinator.send(Server.rounds.open(schedule(), :follow_up, is_two_stage: true))
+    expect coordinator.send(locking) fails e and e.message == "That round has already closed."
+    expect latest_round(coordinator).stage == :listing
+  })
+}
+
+test "lists aren't locked if their date was moved since the coordinator looked" {
+  play(() => {
+    coordinator = opened(is_two_stage: true)
+    locking = Server.rounds.lock(Seen.of(latest_round(coordinator)), day("2027-03-26"))
+    _ = coordinator.send(
+      Server.rounds.reschedule(1, Edit.of(schedule(), schedule(due: "2027-04-01")))
+    )
+    expect coordinator.send(locking) fails e and e.code == "changed_elsewhere"
+  })
+}
+
+test "rankings can't be due on the round's own date once that has passed" {
+  play(() => {
+    _ = opened(is_two_stage: true)
+    wait(480h)
+    expect lock_lists(signed_in("admin"), due: "2027-03-19") fails e
+      and e.message == "That date has passed."
+  })
+}
+
+test "a round with one stage can't be locked" with test_tabs {
+  play(() => {
+    coordinator = opened()
+    expect not coordinator.open_tab("/round").is_visible("Lock students' lists")
+    expect lock_lists(coordinator) fails e
+      and e.message == "This round doesn't have two stages, so it can't be locked."
+    close_round(coordinator)
   })
 }

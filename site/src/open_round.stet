@@ -8,11 +8,12 @@ import ../../src/progress { Progress, StudentRow, SupervisorRow }
 import ../../src/rounds { Round }
 import ./parts { Contact }
 import ./round_status { RoundStatus }
-import ./schedule_forms { ScheduleDialog }
+import ./schedule_forms { LockDialog, ScheduleDialog }
 
 pub view OpenRound(round: Round, progress: Progress, waiting: Int) {
   live decision = calls.deciding_on(round)
   var is_editing = false
+  var is_locking = false
 
   action close() {
     skip if running
@@ -26,8 +27,19 @@ pub view OpenRound(round: Round, progress: Progress, waiting: Int) {
   <header>
     <hgroup><h1>{round.schedule.title}</h1><RoundStatus round={round}/></hgroup>
     <button on.click={@is_editing = true}>"Change title or date"</button>
-    <button class="primary" on.click={close()}>"Close the round"</button>
+    if round.stage == :listing {
+      <button class="primary" on.click={@is_locking = true}>"Lock students' lists"</button>
+    } else {
+      <button class="primary" on.click={close()}>"Close the round"</button>
+    }
   </header>
+  if @is_locking and round.stage == :listing {
+    <LockDialog
+      round={round}
+      without_list={progress.students.count(student => not student.has_list)}
+      on.close={@is_locking = false}
+    />
+  }
   if @is_editing {
     <ScheduleDialog round={round} on.close={@is_editing = false}/>
   }

@@ -1,9 +1,11 @@
-// The forms in which a coordinator opens a round, and changes its title or its date.
+// The forms in which a coordinator opens a round, changes its title or its date, and locks its lists.
+import calls
 import editing { Draft }
 import router
 import widgets/dialog
 import ../../src/rounds { Round }
 import ./layout { Field }
+import ./round_status { whats_due }
 
 pub view OpenRoundForm(is_first: Bool) {
   <form
@@ -77,10 +79,38 @@ pub view ScheduleDialog(round: Round, on.close) {
     >
       <h2>"Change the round"</h2>
       <Field label="Title" value={edit @draft.title} required/>
-      <Field label="Lists are due" type="date" value={edit @draft.due} required/>
+      <Field label="{whats_due(round)} are due" type="date" value={edit @draft.due} required/>
       <footer>
         <button type="button" on.click={on.close()}>"Cancel"</button>
         <button class="primary">"Save"</button>
+      </footer>
+    </form>
+  </dialog.Dialog>
+}
+
+pub view LockDialog(round: Round, without_list: Int, on.close) {
+  live decision = calls.deciding_on(round)
+
+  <dialog.Dialog aria-label="Lock students' lists?" on.close={on.close()}>
+    <form
+      on.submit={
+        await Server.rounds.lock(@decision.seen, form)
+        on.close()
+      }
+    >
+      <h2>"Lock students' lists?"</h2>
+      if without_list > 0 {
+        <p class="alert warning">
+          "{without_list.with_noun("student has", "students have")} no list, and won't be able to make one."
+        </p>
+      }
+      <p>
+        "Supervisors are emailed, and see who listed their projects. No list can then be changed, and no project added. This can't be undone."
+      </p>
+      <Field label="Rankings are due" name="due" type="date" required/>
+      <footer>
+        <button type="button" on.click={on.close()}>"Cancel"</button>
+        <button class="primary">"Lock the lists"</button>
       </footer>
     </form>
   </dialog.Dialog>
