@@ -7,13 +7,15 @@ import ./catalog { Listing }
 import ./fair_closing { saved_list }
 import ./state { Stage, State }
 
-pub data Choices { round: Int, stage: Stage, may_change: Bool, listings: List<Listing> }
+pub data Choices { round: Int, stage: Stage, may_change: Bool, may_send_notes: Bool, listings: List<Listing> }
 
 pub fn Choices.new(db: State, me: Student, round: Int) -> Choices {
+  (stage, is_open_to_me) = (db.stage_of(round), db.is_open(round) and db.is_student_in(round, me.id))
   Choices {
     round,
-    stage: db.stage_of(round),
-    may_change: db.is_open(round) and db.is_student_in(round, me.id),
+    stage,
+    may_change: is_open_to_me and stage != :locked,
+    may_send_notes: is_open_to_me,
     listings: access.own_choices(db, me, round).map(id => catalog.listing(db, id)),
   }
 }
@@ -31,6 +33,7 @@ export mutation change(user: User, edit db: State, round: Int, step: Change) {
 
   me = access.student(db, user)
   access.check_open_to(db, me, round)
+  access.check_unlocked(db, round, "yours can no longer be changed")
   if step is :add(id) { _ = access.project_on_offer(db, round, id) }
   ids = ordering.changed(access.own_choices(db, me, round), step)
     else fail calls.invalid("Your list has been changed somewhere else, so nothing was moved.")

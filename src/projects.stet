@@ -20,6 +20,7 @@ fn OwnProject.new(db: State, id: Str, saved: state.Project) -> OwnProject {
 pub data Offer {
   round: Int,
   is_open: Bool,
+  may_advertise: Bool,
   load: Load,
   load_left: Int?,
   projects: List<OwnProject>,
@@ -28,13 +29,15 @@ pub data Offer {
 
 export query mine(user: User, db: State) -> Offer {
   (me, round) = (access.supervisor(db, user), db.latest_round())
+  may_advertise = db.is_open(round) and db.stage_of(round) != :locked
   Offer {
     round,
     is_open: db.is_open(round),
+    may_advertise,
     load: db.load_of(round, me.id),
     load_left: if db.is_open_follow_up(round) { db.load_left(round, me.id) } else { none },
     projects: db.projects_of(round, me.id).map(((id, saved)) => OwnProject(db, id, saved)),
-    earlier: if db.is_open(round) { earlier_projects(db, me.id, round) } else { [] },
+    earlier: if may_advertise { earlier_projects(db, me.id, round) } else { [] },
   }
 }
 
@@ -62,6 +65,7 @@ export query one(user: User, db: State, id: Text) -> OwnProject {
 export mutation add(user: User, edit db: State, edit tx: Tx, round: Int, advert: Advert) -> Text {
   me = access.supervisor(db, user)
   access.check_open(db, round)
+  access.check_unlocked(db, round, "nobody could list a new project")
   id = tx.new_id()
   db.projects.insert(id, state.Project { round, supervisor_id: me.id, advert })
   id

@@ -115,6 +115,12 @@ pub State is saved_state.Stored {
     )
     proved require kept_stages
 
+    kept_lock = tx.keeps_rule(
+      "once a round is locked, no student's list changes and no project is added",
+      is_lock_kept(before, after),
+    )
+    proved require kept_lock
+
     kept_places = tx.keeps_rule(
       "no size or load is set below the students that it already has",
       are_earlier_places_kept(before, after),
@@ -215,6 +221,17 @@ fn are_stages_in_order(before: State, after: State) -> Bool {
       some(:listing) => round.stage != :single and round.closed_at is none
       some(stage) => round.stage == stage
     }
+  })
+}
+
+fn is_lock_kept(before: State, after: State) -> Bool {
+  in_lists = after.choices.all_changes(before.choices, ((round, _), _, _) => {
+    before.stage_of(round) != :locked
+  })
+
+  in_lists and after.projects.all_changes(before.projects, (_, was, now) => {
+    project = now else return true
+    was is not none or before.stage_of(project.round) != :locked
   })
 }
 

@@ -128,6 +128,22 @@ test "only a two-stage round is locked, for good, and it isn't closed until it h
   })
 }
 
+test "once a round is locked, no student's list changes and no project is added" {
+  before = state_in(each(Stage.all))
+  is_locked = before.stage_of(2) == :locked
+  list: List<Text> = each(["xrays", "radium"], [])
+  expect is_locked
+    == (broken_rule_from(before, "ann", db => save_list(edit db.choices, (2, "ann"), list))
+      is not none)
+  expect is_locked
+    == (broken_rule_from(before, "curie", db => db.projects.put("new", project(2, "curie")))
+      is not none)
+  expect broken_rule_from(before, "curie", db => {
+    db.projects.put("radium", Project { ..project(2, "curie"), is_withdrawn: true })
+    save_list(edit db.rankings, (2, "curie"), ["ann"])
+  }) is none
+}
+
 test "only its supervisor changes a project, and only while its round is open" {
   expect is_allowed("curie", db => db.projects.put("new", project(2, "curie")))
   expect not is_allowed("curie", db => db.projects.put("new", project(1, "curie")))

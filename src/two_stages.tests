@@ -8,10 +8,12 @@
 // Ann lists Radium, Atoms. Bo lists Radium, Polonium. Cy lists Atoms. Di has no list.
 import calls { Edit, Seen }
 import test_tabs { css }
-import server/scenarios { anonymous, wait }
+import server/scenarios { anonymous, becomes_true, wait }
 import ./account { signed_in }
+import ./choices { choose, ranked }
 import ./closing { close_round }
 import ./main { play }
+import ./people { invited }
 import ./projects { advertise, choose_load }
 import ./rounds { day, latest_round, lock_lists, opened, schedule }
 import ./school { School, school_of }
@@ -162,5 +164,70 @@ test "a round with one stage can't be locked" with test_tabs {
     expect lock_lists(coordinator) fails e
       and e.message == "This round doesn't have two stages, so it can't be locked."
     close_round(coordinator)
+  })
+}
+
+const too_late = "Students' lists are locked, so yours can no longer be changed."
+
+test "a list can't be changed after the lock, even from a screen that was open" with test_tabs {
+  play(() => {
+    school = listed_school()
+    tab = school.people["ann"].open_tab("/projects")
+    tab.set_network(:offline)
+    lock_lists(school.coordinator)
+    tab.click(each("Add Sea", "Move Atoms up", "Remove Radium"))
+    tab.set_network(:ok)
+    expect becomes_true(10s, () => tab.has_text(css("body"), too_late))
+    expect becomes_true(15s, () => tab.is_visible("Locked"))
+    expect ranked(tab) == ["Radium", "Atoms"] and tab.count(css("main button")) == 0
+    expect tab.has_text(css(".two-stage"), "Lists are locked.")
+  })
+}
+
+test "nobody starts a list after the lock, but notes and profiles can be changed" with test_tabs {
+  play(() => {
+    school = locked_school()
+    (di, radium) = (school.people["di"], school.ids["Radium"])
+    for student in [di, invited("ed", :student).0] {
+      expect choose(student, [radium]) fails e and e.message == too_late
+    }
+
+    tab = di.open_tab("/")
+    expect tab.has_text(css(".steps"), "You've listed 0 of the 4 on offer. Lists are locked")
+    tab.click("Edit profile")
+    tab.type("About you", "I like radium.")
+    tab.click("Save profile")
+    tab.visit("/projects/{radium}")
+    expect not tab.is_visible("Add Radium")
+    tab.type("Your note", "Could we meet?")
+    tab.click("Send note")
+
+    curie = school.people["curie"].open_tab("/students")
+    expect curie.is_visible("Could we meet?") and curie.is_visible("I like radium.")
+  })
+}
+
+test "nobody advertises after the lock, but projects and loads can be changed" with test_tabs {
+  play(() => {
+    school = locked_school()
+    curie = school.people["curie"]
+    expect advertise(curie, "Radon") fails e
+      and e.message == "Students' lists are locked, so nobody could list a new project."
+
+    tab = curie.open_tab("/my-projects")
+    expect not tab.is_visible("Advertise a project")
+    tab.click("Edit Radium")
+    tab.type("Places", "2")
+    tab.click("Save")
+    choose_load(curie, 3)
+    offer = curie.send(Server.projects.mine())
+    expect offer.load == 3 and offer.projects.map(it => it.advert.size) == [2, 2]
+
+    close_round(school.coordinator)
+    school.coordinator.send(Server.rounds.open(schedule(), :new_intake, is_two_stage: true))
+    tab.reload()
+    expect tab.is_visible("Advertise Radium again")
+    lock_lists(school.coordinator)
+    expect becomes_true(15s, () => not tab.is_visible("Advertise Radium again"))
   })
 }

@@ -25,7 +25,8 @@ pub view MyChoices(choices: Choices, others: List<Listing> = []) {
     on.change={Server.choices.change(choices.round, value)}
   >
     if choices.stage == :single { "Only you can see this. " } else { "{what_is_shown(choices)} " }
-    "Put what you want most first, since aiming high can't cost you a lower choice. You won't be given a project that you leave off."
+    if choices.stage != :locked { "Put what you want most first, since aiming high can't cost you a lower choice. " }
+    "You won't be given a project that you leave off."
   </RankedList>
 }
 
@@ -55,8 +56,8 @@ fn entry_for(listing: Listing) -> Entry {
   }
 }
 
-pub fn may_choose(choices: Choices, listing: Listing) -> Bool {
-  choices.may_change and listing.is_on_offer and listing.round == choices.round
+pub fn is_offered_to(choices: Choices, listing: Listing) -> Bool {
+  listing.is_on_offer and listing.round == choices.round
 }
 
 pub view ChooseButton(listing: Listing, choices: Choices) {
@@ -66,7 +67,7 @@ pub view ChooseButton(listing: Listing, choices: Choices) {
     id={listing.id}
     title={listing.advert.title}
     ids={@list.ids}
-    may_add={may_choose(choices, listing)}
+    may_add={choices.may_change and is_offered_to(choices, listing)}
     on.add={Server.choices.change(choices.round, :add(listing.id))}
   />
 }

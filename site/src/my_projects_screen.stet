@@ -8,15 +8,19 @@ import ./project_tags { places, PlacesLeft, ProjectTags }
 
 view MyProjectsScreen() at "/my-projects" in Shell {
   live offer = await Server.projects.mine()
+  live is_locked = @offer.is_open and not @offer.may_advertise
 
   <title>"My projects"</title>
   <main class="flow">
     <header>
       <hgroup>
         <h1>"My projects"</h1>
-        <p>"Advertise as many as you like. Your load limits how many students you get."</p>
+        <p>
+          if not @is_locked { "Advertise as many as you like. " }
+          "Your load limits how many students you get."
+        </p>
       </hgroup>
-      if @offer.is_open {
+      if @offer.may_advertise {
         <a class="button primary" href="/my-projects/new">
           <Icon name={icons.plus}/>"Advertise a project"
         </a>
@@ -24,6 +28,8 @@ view MyProjectsScreen() at "/my-projects" in Shell {
     </header>
     if not @offer.is_open {
       <p class="alert">"Projects can only be changed while a round is open."</p>
+    } else if @is_locked {
+      <p class="alert">"Students' lists are locked, so nobody could list a new project."</p>
     }
     <div class="with-aside">
       <div class="stack roomy">

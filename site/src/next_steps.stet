@@ -24,7 +24,12 @@ pub view StudentSteps(progress: StudentProgress) {
           link="Browse projects"
           href="/projects"
         >
-          "You've listed {@listed} of the {progress.projects_on_offer} on offer. Popular ones fill up, so list several, with more than one supervisor."
+          "You've listed {@listed} of the {progress.projects_on_offer} on offer. "
+          if progress.choices.may_change {
+            "Popular ones fill up, so list several, with more than one supervisor."
+          } else {
+            "Lists are locked, but you can still send supervisors notes."
+          }
         </Step>
       </ol>
       <HowItWorks/>
@@ -33,7 +38,7 @@ pub view StudentSteps(progress: StudentProgress) {
   </div>
 }
 
-pub view SupervisorSteps(progress: SupervisorProgress) {
+pub view SupervisorSteps(progress: SupervisorProgress, is_locked: Bool) {
   <ol class="steps">
     <Step
       title="Advertise your projects"
@@ -42,6 +47,7 @@ pub view SupervisorSteps(progress: SupervisorProgress) {
       href="/my-projects"
     >
       "You have {progress.projects.with_noun("project", "projects")} on offer."
+      if is_locked { " No more can be added, since students' lists are locked." }
     </Step>
     <Step title="Set your load" is_done={progress.has_set_load} link="Set load" href="/my-projects">
       "You'll get at most {students(progress.load)}, over all of your projects."

@@ -3,7 +3,7 @@ import icons { Icon }
 import ../../src/catalog { Listing }
 import ../../src/notes
 import ./layout { Shell }
-import ./my_choices { ChooseButton, may_choose, TwoStageNotice }
+import ./my_choices { ChooseButton, is_offered_to, TwoStageNotice }
 import ./note_form { NoteForm }
 import ./parts { Contact }
 import ./project_tags { full_warning, PlacesLeft, ProjectTags, students }
@@ -33,7 +33,7 @@ view ProjectScreen(id: Text) at "/projects/{id}" in Shell {
     <div class="with-aside">
       <div class="stack roomy">
         <p class="prose">{@advert.description}</p>
-        if @note is some(note) and @choices is some(choices) and may_choose(choices, @listing) {
+        if @note is some(note) and @choices is some(choices) and choices.may_send_notes and is_offered_to(choices, @listing) {
           <NoteForm listing={@listing} note={note} stage={choices.stage}/>
         }
       </div>
