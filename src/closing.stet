@@ -13,7 +13,7 @@ import ./fair_closing {
 import ./matching/deferred_acceptance
 import ./matching/market { Market, Places }
 import ./matching/obstacles { missed_choices, obstacle }
-import ./result_mail
+import ./round_mail
 import ./rounds { Round }
 import ./state { InRound, Lists, Miss, Outcome, Outcomes, Placement, Placements, Roster, State }
 
@@ -56,7 +56,7 @@ export mutation close(_staff: Staff, edit db: State, edit tx: Tx, seen: Seen<Rou
   round.closed_at = tx.now
   round.placed_by_choice = count_by_choice(gathered, places)
   db.rounds.put(number, round)
-  for id in gathered.choices.keys() + gathered.supervisors.keys() { result_mail.queue(edit tx, id) }
+  for id in gathered.choices.keys() + gathered.supervisors.keys() { round_mail.queue_result(edit tx, id) }
 }
 
 // Leaves out withdrawn projects, and anyone who no longer takes part. Places that were given

@@ -4,6 +4,7 @@ import calls { Edit, Seen }
 import time
 import server/backend { Now, Staff, Tx }
 import ./access
+import ./round_mail
 import ./state { InRound, Loads, Project, Projects, State }
 
 pub type Schedule = state.Schedule
@@ -118,7 +119,7 @@ export mutation reschedule(
 
 // Ends a two-stage round's first stage. `due` is when rankings are due. If another coordinator has
 // just moved the date, `seen` keeps this from locking the lists early.
-export mutation lock(_staff: Staff, edit db: State, now: Now, seen: Seen<Round>, due: time.Date) {
+export mutation lock(_staff: Staff, edit db: State, edit tx: Tx, now: Now, seen: Seen<Round>, due: time.Date) {
   number = seen.value.number
   var round = access.round_to_change(db, number)
   match round.stage {
@@ -131,6 +132,8 @@ export mutation lock(_staff: Staff, edit db: State, now: Now, seen: Seen<Round>,
   round.stage = :locked
   round.schedule.due = due
   db.rounds.put(number, round)
+  offering = db.projects_on_offer(number).map(((_, project)) => project.supervisor_id)
+  for id in Set.of(offering) { round_mail.queue_lock(edit tx, id) }
 }
 
 // The server doesn't know the school's time zone, so a day has only passed once it has everywhere.

@@ -15,7 +15,7 @@ import ./projects
 import ./rankings
 import ./report
 import ./reset
-import ./result_mail
+import ./round_mail
 import ./rounds
 import ./state { database }
 
@@ -46,7 +46,8 @@ pub fn add(edit router: backend.Router) {
   backend.add_sign_out(edit router, database)
   router.background(() => account_mail.send_codes(database))
   router.background(() => account_mail.send_links(database))
-  router.background(() => result_mail.send_all())
+  router.background(() => round_mail.send_locks())
+  router.background(() => round_mail.send_results())
 }
 
 // Says who sent each request.

@@ -245,7 +245,7 @@ pub fn staff_mutations_hide_lists(
       (db, _) => rounds.reschedule(staff, edit db, now, round, change),
     )
     :lock(seen, due) =>
-      worlds.stay_alike(onlooker_id, (db, _) => rounds.lock(staff, edit db, now, seen, due))
+      worlds.stay_alike(onlooker_id, (db, tx) => rounds.lock(staff, edit db, edit tx, now, seen, due))
     :set_side(id, side) =>
       worlds.stay_alike(onlooker_id, (db, tx) => people.set_side(staff, edit db, edit tx, id, side))
     :set_role(id, role) =>
