@@ -83,7 +83,9 @@ pub fn check_open_to(db: State, me: Student, round: Int) {
 
 // Once students' lists are locked, none can be changed, and so a new project couldn't be listed.
 pub fn check_unlocked(db: State, round: Int, refused: Str) {
-  if db.stage_of(round) == :locked { fail calls.forbidden("Students' lists are locked, so {refused}.") }
+  if db.stage_of(round) == :locked {
+    fail calls.forbidden("Students' lists are locked, so {refused}.")
+  }
 }
 
 pub fn round_to_change(db: State, number: Int) -> Round {

@@ -7,10 +7,17 @@ import ./catalog { Listing }
 import ./fair_closing { saved_list }
 import ./state { Stage, State }
 
-pub data Choices { round: Int, stage: Stage, may_change: Bool, may_send_notes: Bool, listings: List<Listing> }
+pub data Choices {
+  round: Int,
+  stage: Stage,
+  may_change: Bool,
+  may_send_notes: Bool,
+  listings: List<Listing>,
+}
 
 pub fn Choices.new(db: State, me: Student, round: Int) -> Choices {
-  (stage, is_open_to_me) = (db.stage_of(round), db.is_open(round) and db.is_student_in(round, me.id))
+  (stage, is_open_to_me) =
+    (db.stage_of(round), db.is_open(round) and db.is_student_in(round, me.id))
   Choices {
     round,
     stage,

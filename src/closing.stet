@@ -1,5 +1,5 @@
-// Closing a round, which assigns its places for good. This is the only code that reads everyone's
-// lists, and it sends nothing back.
+// Closing a round, which assigns its places for good. It reads everyone's lists, and sends nothing
+// back.
 import calls { Seen }
 import server/backend { Staff, Tx }
 import server/private_rows { Private }
@@ -45,7 +45,10 @@ export mutation close(_staff: Staff, edit db: State, edit tx: Tx, seen: Seen<Rou
 
   number = seen.value.number
   var round = access.round_to_change(db, number)
-  if round.stage == :listing { fail calls.invalid("Lock students' lists before you close the round.") }
+  if round.stage == :listing {
+    fail calls.invalid("Lock students' lists before you close the round.")
+  }
+
   seen.check_unchanged(Round(number, round))
 
   gathered = gather(db, number)
@@ -56,7 +59,9 @@ export mutation close(_staff: Staff, edit db: State, edit tx: Tx, seen: Seen<Rou
   round.closed_at = tx.now
   round.placed_by_choice = count_by_choice(gathered, places)
   db.rounds.put(number, round)
-  for id in gathered.choices.keys() + gathered.supervisors.keys() { round_mail.queue_result(edit tx, id) }
+  for id in gathered.choices.keys() + gathered.supervisors.keys() {
+    round_mail.queue_result(edit tx, id)
+  }
 }
 
 // Leaves out withdrawn projects, and anyone who no longer takes part. Places that were given

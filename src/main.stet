@@ -13,6 +13,7 @@ import server/http
 import server/private_rows
 import server/saved_state
 import ./access
+import ./applicants
 import ./closing
 import ./history
 import ./people
@@ -25,6 +26,7 @@ import ./state { database }
 claim never uses private_rows.read_as except [
   access.read_as_student,
   access.read_as_supervisor,
+  applicants.own,
   closing.read_list,
   state.State.rules,
 ]

@@ -4,6 +4,7 @@ import server/backend { User }
 import ../share/ordering { Change }
 import ./access { Supervisor }
 import ./account
+import ./applicants { Applicant }
 import ./fair_closing { saved_list }
 import ./profiles { Profile, profile_of }
 import ./state { Stage, State }
@@ -14,9 +15,16 @@ pub data Candidate { key id: Text, name: Text, email: Text, profile: Profile, no
 // A ranked student may have stopped taking part, and is then no longer a candidate.
 pub data Ranked { key id: Text, name: Text }
 
-pub data Ranking { round: Int, stage: Stage, may_change: Bool, ranked: List<Ranked>, candidates: List<Candidate> }
+pub data Ranking {
+  round: Int,
+  stage: Stage,
+  may_change: Bool,
+  ranked: List<Ranked>,
+  candidates: List<Candidate>,
+  applicants: List<Applicant>?,
+}
 
-// The ranking for the latest round. Nothing in it depends on any student's list.
+// The ranking for the latest round. Only `applicants` depends on any student's list.
 export query mine(user: User, db: State) -> Ranking {
   (me, round) = (access.supervisor(db, user), db.latest_round())
   notes = notes_by_student(db, me, round)
@@ -33,6 +41,7 @@ export query mine(user: User, db: State) -> Ranking {
       profile: profile_of(db, id),
       notes: notes.get(id) else [],
     }),
+    applicants: applicants.own(db, me, round),
   }
 }
 

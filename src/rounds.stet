@@ -1,5 +1,5 @@
-// A round is one run of the matching. A coordinator opens it, and says when lists are due. If it has
-// two stages, they also lock the students' lists before they close it.
+// A round is one run of the matching. A coordinator opens it, and says when lists are due. If it
+// has two stages, they also lock the students' lists before they close it.
 import calls { Edit, Seen }
 import time
 import server/backend { Now, Staff, Tx }
@@ -119,7 +119,14 @@ export mutation reschedule(
 
 // Ends a two-stage round's first stage. `due` is when rankings are due. If another coordinator has
 // just moved the date, `seen` keeps this from locking the lists early.
-export mutation lock(_staff: Staff, edit db: State, edit tx: Tx, now: Now, seen: Seen<Round>, due: time.Date) {
+export mutation lock(
+  _staff: Staff,
+  edit db: State,
+  edit tx: Tx,
+  now: Now,
+  seen: Seen<Round>,
+  due: time.Date,
+) {
   number = seen.value.number
   var round = access.round_to_change(db, number)
   match round.stage {

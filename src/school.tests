@@ -90,7 +90,9 @@ pub fn School.open_second_round(edit self) {
 
 // Opens a follow-up. Each title on offer then stands for the project's id in that round.
 pub fn School.follow_up(edit self, is_two_stage: Bool = false) {
-  @coordinator.send(Server.rounds.open(schedule(title: "Second chance"), :follow_up, is_two_stage: is_two_stage))
+  @coordinator.send(
+    Server.rounds.open(schedule(title: "Second chance"), :follow_up, is_two_stage: is_two_stage)
+  )
   for listing in @coordinator.send(Server.catalog.list()) {
     @ids[listing.advert.title] = listing.id
   }

@@ -238,14 +238,24 @@ pub fn staff_mutations_hide_lists(
   match mutation {
     :open(schedule, kind, is_two_stage) => worlds.stay_alike(
       onlooker_id,
-      (db, tx) => rounds.open(staff, edit db, edit tx, now, schedule, kind, is_two_stage: is_two_stage),
+      (db, tx) => rounds.open(
+        staff,
+        edit db,
+        edit tx,
+        now,
+        schedule,
+        kind,
+        is_two_stage: is_two_stage,
+      ),
     )
     :reschedule(round, change) => worlds.stay_alike(
       onlooker_id,
       (db, _) => rounds.reschedule(staff, edit db, now, round, change),
     )
-    :lock(seen, due) =>
-      worlds.stay_alike(onlooker_id, (db, tx) => rounds.lock(staff, edit db, edit tx, now, seen, due))
+    :lock(seen, due) => worlds.stay_alike(
+      onlooker_id,
+      (db, tx) => rounds.lock(staff, edit db, edit tx, now, seen, due),
+    )
     :set_side(id, side) =>
       worlds.stay_alike(onlooker_id, (db, tx) => people.set_side(staff, edit db, edit tx, id, side))
     :set_role(id, role) =>

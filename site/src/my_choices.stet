@@ -25,7 +25,9 @@ pub view MyChoices(choices: Choices, others: List<Listing> = []) {
     on.change={Server.choices.change(choices.round, value)}
   >
     if choices.stage == :single { "Only you can see this. " } else { "{what_is_shown(choices)} " }
-    if choices.stage != :locked { "Put what you want most first, since aiming high can't cost you a lower choice. " }
+    if choices.stage != :locked {
+      "Put what you want most first, since aiming high can't cost you a lower choice. "
+    }
     "You won't be given a project that you leave off."
   </RankedList>
 }

@@ -29,11 +29,16 @@ view ProjectScreen(id: Text) at "/projects/{id}" in Shell {
     if not @listing.is_on_offer {
       <p class="alert warning">"This project has been withdrawn."</p>
     }
-    if @choices is some(choices) and choices.round == @listing.round { <TwoStageNotice choices={choices}/> }
+    if @choices is some(choices) and choices.round == @listing.round {
+      <TwoStageNotice choices={choices}/>
+    }
     <div class="with-aside">
       <div class="stack roomy">
         <p class="prose">{@advert.description}</p>
-        if @note is some(note) and @choices is some(choices) and choices.may_send_notes and is_offered_to(choices, @listing) {
+        if @note is some(note)
+            and @choices is some(choices)
+            and choices.may_send_notes
+            and is_offered_to(choices, @listing) {
           <NoteForm listing={@listing} note={note} stage={choices.stage}/>
         }
       </div>

@@ -2,7 +2,9 @@ import locale
 import ../../src/rounds { Round }
 
 // What a round's date is for.
-pub fn whats_due(round: Round) -> Str { if round.stage == :locked { "Rankings" } else { "Lists" } }
+pub fn whats_due(round: Round) -> Str {
+  if round.stage == :locked { "Rankings" } else { "Lists" }
+}
 
 // Says whether a round is a follow-up, whether it's open or locked, and what's due when.
 pub view RoundStatus(round: Round) {
@@ -11,7 +13,9 @@ pub view RoundStatus(round: Round) {
 
   <p>
     if round.is_follow_up { <span class="badge primary">"Follow-up"</span> " " }
-    if round.stage == :locked and round.closed_at is none { <span class="badge">"Lists locked"</span> " " }
+    if round.stage == :locked and round.closed_at is none {
+      <span class="badge">"Lists locked"</span> " "
+    }
     if round.closed_at is some(closed_at) {
       <span class="badge">"Closed"</span>
       " Places were assigned on {locale.moment_date(closed_at)}"

@@ -1,4 +1,5 @@
-// The forms in which a coordinator opens a round, changes its title or its date, and locks its lists.
+// The forms in which a coordinator opens a round, changes its title or its date, and locks its
+// lists.
 import calls
 import editing { Draft }
 import router
@@ -19,7 +20,9 @@ pub view OpenRoundForm(is_first: Bool) {
       <Field label="Title" name="title" placeholder="Master's theses, autumn" required/>
       <Field label="Lists are due" name="due" type="date" required/>
     </div>
-    <p class="muted">"The date is a reminder. Lists can be changed until you lock them or close the round."</p>
+    <p class="muted">
+      "The date is a reminder. Lists can be changed until you lock them or close the round."
+    </p>
     <div class="kinds stack">
       <label>
         <input type="checkbox" name="is_two_stage" aria-describedby="two-stage-hint"/>

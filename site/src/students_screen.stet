@@ -1,6 +1,7 @@
 // Where a supervisor reads about the students, and ranks those whom they would take.
 import locale
 import ../../share/physics { Area }
+import ../../src/applicants { ListedProject }
 import ../../src/rankings { Candidate, Ranking }
 import ../../src/rounds { Stage }
 import ./filter_bar { FilterBar, has_every_word }
@@ -29,20 +30,11 @@ view StudentsScreen(edit search: Text = "", edit area: Area? = none) at "/studen
         } else if @shown.is_empty() {
           <p class="empty">"No student matches that."</p>
         }
-        <ul class="list catalog">
-          for student in @shown {
-            <li>
-              <CandidateSummary student={student}/>
-              <AddButton
-                id={student.id}
-                title={student.name}
-                ids={@ids}
-                may_add={@ranking.may_change}
-                on.add={Server.rankings.change(@ranking.round, :add(student.id))}
-              />
-            </li>
-          }
-        </ul>
+        if @ranking.applicants is none {
+          <Candidates students={notes_first(@shown)} ranking={@ranking} ids={@ids}/>
+        } else {
+          <ApplicantsFirst students={@shown} ranking={@ranking} ids={@ids}/>
+        }
       </div>
       <aside class="first-on-phone">
         <RankedList
@@ -61,12 +53,11 @@ view StudentsScreen(edit search: Text = "", edit area: Area? = none) at "/studen
 }
 
 table advice(stage: Stage) -> Str {
-  :single => "Their lists are private, so rank everyone whom you'd be glad to supervise."
+  :single  => "Their lists are private, so rank everyone whom you'd be glad to supervise."
   :listing => "You'll see who has listed your projects once the coordinator locks students' lists. You can start ranking now."
-  :locked => "Students' lists are locked. You can see who listed your projects, but not in what order."
+  :locked  => "Students' lists are locked. You can see who listed your projects, but not in what order."
 }
 
-// Those who have sent a note come first.
 fn matching(candidates: [Candidate], search: Str, area: Area?) -> List<Candidate> {
   var found = candidates.filter(student => {
     text = "{student.name} {student.email} {student.profile.about}"
@@ -74,20 +65,76 @@ fn matching(candidates: [Candidate], search: Str, area: Area?) -> List<Candidate
   })
 
   locale.sort_by(edit found, student => student.name)
-  found.sort_by(student => student.notes.is_empty())
   found
+}
+
+fn notes_first(students: [Candidate]) -> List<Candidate> {
+  students.sorted_by(student => student.notes.is_empty())
+}
+
+// The supervisor's projects that a student is known to have listed, by title.
+fn listed_by(ranking: Ranking, student_id: Str) -> List<ListedProject> {
+  applicants = ranking.applicants else return []
+  var projects: List<ListedProject> =
+    applicants.first_where(it => it.id == student_id)?.projects else []
+  locale.sort_by(edit projects, project => project.title)
+  projects
 }
 
 fn entry_for(ranking: Ranking, id: Str) -> Entry {
   if ranking.candidates.first_where(it => it.id == id) is some(student) {
-    return Entry { id, title: student.name, detail: student.email }
+    is_marked = ranking.applicants is not none and listed_by(ranking, id).is_empty()
+    return Entry {
+      id,
+      title: student.name,
+      detail: student.email,
+      warning: if is_marked { "Hasn't applied" } else { none },
+    }
   }
 
   title = ranking.ranked.first_where(it => it.id == id)?.name else ""
   Entry { id, title, detail: "", warning: "Not in this round, so they'll be skipped" }
 }
 
-view CandidateSummary(student: Candidate) {
+view ApplicantsFirst(students: List<Candidate>, ranking: Ranking, ids: List<Text>) {
+  live applied = students.filter(student => not listed_by(ranking, student.id).is_empty())
+  live others = students.filter(student => listed_by(ranking, student.id).is_empty())
+
+  if ranking.applicants?.size == 0 {
+    <p class="empty">"You have no applicants."</p>
+  } else if not @applied.is_empty() {
+    <div class="applicants">
+      <h2>"Applicants"</h2>
+      <Candidates students={@applied} ranking={ranking} ids={ids}/>
+    </div>
+  }
+  if not @others.is_empty() {
+    <div class="others">
+      <h2>"Other students"</h2>
+      <Candidates students={notes_first(@others)} ranking={ranking} ids={ids}/>
+    </div>
+  }
+}
+
+// `ids` is the ranking as it will be once it has been saved.
+view Candidates(students: List<Candidate>, ranking: Ranking, ids: List<Text>) {
+  <ul class="list catalog">
+    for student in students {
+      <li>
+        <CandidateSummary student={student} listed={listed_by(ranking, student.id)}/>
+        <AddButton
+          id={student.id}
+          title={student.name}
+          ids={ids}
+          may_add={ranking.may_change}
+          on.add={Server.rankings.change(ranking.round, :add(student.id))}
+        />
+      </li>
+    }
+  </ul>
+}
+
+view CandidateSummary(student: Candidate, listed: List<ListedProject>) {
   <Initials name={student.name}/>
   <div class="summary">
     <h3>{student.name}</h3>
@@ -95,6 +142,12 @@ view CandidateSummary(student: Candidate) {
       if student.profile.area is some(area) { <AreaBadge area={area}/> }
       <a href="mailto:{student.email}">{student.email}</a>
     </p>
+    if not listed.is_empty() {
+      <p class="tags listed">
+        <span>"Listed"</span>
+        for project in listed { <strong>{project.title}</strong> }
+      </p>
+    }
     if not student.profile.about.is_blank() { <About text={student.profile.about}/> }
     for note in student.notes {
       <blockquote class="note">

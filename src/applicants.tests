@@ -1,0 +1,140 @@
+// Who is shown a supervisor's applicants. The school is the one in two_stages.tests.
+import calls { Edit }
+import test_tabs { BrowserTab, css }
+import server/scenarios { becomes_true }
+import ./choices { ranked }
+import ./closing { close_round }
+import ./main { play }
+import ./results { reasons, result_of }
+import ./rounds { lock_lists }
+import ./school { School }
+import ./two_stages { listed_school, locked_school }
+import ./notes
+import ./people
+import ./projects
+
+with scenarios
+
+// Each applicant's name, and then the projects that they listed.
+fn applicants_on(tab: BrowserTab) -> Text {
+  tab.texts(css(".applicants h3, .applicants .listed strong")).join(" ")
+}
+
+fn shown_to(school: School, supervisor: Str) -> Text {
+  applicants_on(school.people[supervisor].open_tab("/students"))
+}
+
+fn others_on(tab: BrowserTab) -> List<Text> { tab.texts(css(".others h3")) }
+
+test "once lists are locked, each supervisor sees their applicants first" with test_tabs {
+  play(() => {
+    school = listed_school()
+    curie = school.people["curie"].open_tab("/students")
+    expect curie.texts(css("main h2")) == ["Your ranking"]
+    expect curie.texts(css(".ranked small")) == ["di@example.com"]
+
+    lock_lists(school.coordinator)
+    expect becomes_true(15s, () => applicants_on(curie) == "ann Radium bo Polonium Radium")
+    expect curie.texts(css("main h2")) == ["Applicants", "Other students", "Your ranking"]
+    expect others_on(curie) == ["cy", "di"]
+    for name in ["bo", "cy"] { curie.click("Add {name}") }
+    expect ranked(curie) == ["di", "bo", "cy"]
+    expect curie.texts(css(".ranked small"))
+      == ["Hasn't applied", "bo@example.com", "Hasn't applied"]
+    curie.type("Search students", "bo")
+    expect applicants_on(curie) == "bo Polonium Radium" and others_on(curie).is_empty()
+
+    expect shown_to(school, "bohr") == "ann Atoms cy Atoms"
+    dirac = school.people["dirac"].open_tab("/students")
+    expect dirac.is_visible("You have no applicants.")
+    expect others_on(dirac) == ["ann", "bo", "cy", "di"]
+  })
+}
+
+test "a note doesn't make an applicant, or move one up" with test_tabs {
+  play(() => {
+    school = locked_school()
+    for name in ["di", "bo"] {
+      _ = school.people[name].send(Server.notes.change(school.ids["Radium"], Edit.of("", "Hello")))
+    }
+
+    curie = school.people["curie"].open_tab("/students")
+    expect applicants_on(curie) == "ann Radium bo Polonium Radium"
+    expect others_on(curie) == ["di", "cy"]
+  })
+}
+
+test "applicants follow withdrawals, and students who leave and come back" with test_tabs {
+  play(() => {
+    school = locked_school()
+    (coordinator, curie, ids) = (school.coordinator, school.people["curie"], school.ids)
+    curie.send(Server.projects.set_withdrawn(ids["Radium"], true))
+    expect shown_to(school, "curie") == "bo Polonium"
+    curie.send(Server.projects.set_withdrawn(ids["Radium"], false))
+    expect shown_to(school, "curie") == "ann Radium bo Polonium Radium"
+
+    coordinator.send(Server.people.set_disabled(ids["cy"], true))
+    expect shown_to(school, "bohr") == "ann Atoms"
+    coordinator.send(Server.people.set_disabled(ids["cy"], false))
+    expect shown_to(school, "bohr") == "ann Atoms"
+    coordinator.send(Server.people.set_side(ids["cy"], :student))
+    expect shown_to(school, "bohr") == "ann Atoms cy Atoms"
+  })
+}
+
+fn closed_school() -> School {
+  school = locked_school()
+  school.hand_in("curie", ["bo", "ann"])
+  school.hand_in("bohr", ["cy", "ann"])
+  close_round(school.coordinator)
+  school
+}
+
+test "closing uses the locked lists, and keeps the applicants that it had" with test_tabs {
+  play(() => {
+    school = closed_school()
+    places = ["ann", "bo", "cy", "di"].map(
+      name => "{result_of(school.people[name]).place?.advert.title else "none"}"
+    )
+    expect places == ["none", "Radium", "Atoms", "none"]
+    expect reasons(school.people["ann"].open_tab("/")) == [
+      "Its only place went to another student.",
+      "The project had room, but bohr takes 1 student in all, and that load was filled.",
+    ]
+
+    school.coordinator.send(Server.people.set_disabled(school.ids["cy"], true))
+    expect shown_to(school, "bohr") == "ann Atoms cy Atoms"
+  })
+}
+
+test "whoever was out at closing neither is nor has an applicant once they're back" with test_tabs {
+  play(() => {
+    school = locked_school()
+    (coordinator, ids) = (school.coordinator, school.ids)
+    for name in ["bohr", "bo"] { coordinator.send(Server.people.set_side(ids[name], none)) }
+    close_round(coordinator)
+    coordinator.send(Server.people.set_side(ids["bohr"], :supervisor))
+    coordinator.send(Server.people.set_side(ids["bo"], :student))
+    expect shown_to(school, "bohr") == "" and shown_to(school, "curie") == "ann Radium"
+  })
+}
+
+test "a two-stage follow-up starts unlocked, and has its own applicants" with test_tabs {
+  play(() => {
+    var school = closed_school()
+    school.follow_up(is_two_stage: true)
+    di = school.people["di"].open_tab("/projects")
+    expect di.texts(css(".catalog h3, .catalog .places-left, .catalog strong.warning")) == [
+      "Atoms", "1 place left", "bohr is full",
+      "Polonium", "2 places left",
+      "Radium", "0 places left",
+      "Sea", "1 place left",
+    ]
+    di.click("Add Atoms")
+    school.hand_in("ann", ["Polonium"], round: 2)
+    expect shown_to(school, "curie") == ""
+
+    lock_lists(school.coordinator)
+    expect shown_to(school, "curie") == "ann Polonium" and shown_to(school, "bohr") == "di Atoms"
+  })
+}
