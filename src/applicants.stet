@@ -1,6 +1,7 @@
 // Who has applied to a supervisor. This is all that anyone is shown of someone else's list, and
 // only once a two-stage round is locked. Nothing is saved, since a locked list never changes, and
 // nor do a closed round's people or projects.
+import server/backend { Staff }
 import server/private_rows
 import ./access { Supervisor }
 import ./fair_closing { saved_list }
@@ -26,6 +27,18 @@ pub fn own(db: State, me: Supervisor, round: Int) -> List<Applicant>? {
 fn listed_among(offered: [ListedProject], choices: Lists, key: InRound) -> List<ListedProject> {
   list = read_list(choices, key)
   offered.filter(project => list.has(project.id))
+}
+
+// How many applicants each of these supervisors has. Returns none unless the round has been locked.
+pub fn counts(_staff: Staff, db: State, round: Int, supervisor_ids: [Text]) -> Map<Text, Int>? {
+  if db.stage_of(round) != :locked { return none }
+  owners = Map.of(db.projects_on_offer(round), ((id, project)) => (id, project.supervisor_id))
+  applied_to = db.students_in(round).map(
+    id => Set.of(
+      read_list(db.choices, (round, id)).filter_map(project_id => copy owners.get(project_id))
+    )
+  )
+  Map.of(supervisor_ids, id => (id, applied_to.count(supervisors => supervisors.has(id))))
 }
 
 fn read_list(choices: Lists, key: InRound) -> List<Text> {

@@ -11,7 +11,10 @@ import ./school { School }
 import ./two_stages { listed_school, locked_school }
 import ./notes
 import ./people
+import ./progress
 import ./projects
+import ./rankings
+import ./home
 
 with scenarios
 
@@ -22,6 +25,11 @@ fn applicants_on(tab: BrowserTab) -> Text {
 
 fn shown_to(school: School, supervisor: Str) -> Text {
   applicants_on(school.people[supervisor].open_tab("/students"))
+}
+
+// Curie's, bohr's and dirac's, as the coordinator is sent them.
+fn counted(school: School) -> List<Int?> {
+  school.coordinator.send(Server.progress.latest()).supervisors.map(row => row.applicants)
 }
 
 fn others_on(tab: BrowserTab) -> List<Text> { tab.texts(css(".others h3")) }
@@ -69,16 +77,77 @@ test "applicants follow withdrawals, and students who leave and come back" with 
     school = locked_school()
     (coordinator, curie, ids) = (school.coordinator, school.people["curie"], school.ids)
     curie.send(Server.projects.set_withdrawn(ids["Radium"], true))
-    expect shown_to(school, "curie") == "bo Polonium"
+    expect shown_to(school, "curie") == "bo Polonium" and counted(school) == [1, 2, 0]
     curie.send(Server.projects.set_withdrawn(ids["Radium"], false))
     expect shown_to(school, "curie") == "ann Radium bo Polonium Radium"
 
     coordinator.send(Server.people.set_disabled(ids["cy"], true))
-    expect shown_to(school, "bohr") == "ann Atoms"
+    expect shown_to(school, "bohr") == "ann Atoms" and counted(school) == [2, 1, 0]
     coordinator.send(Server.people.set_disabled(ids["cy"], false))
     expect shown_to(school, "bohr") == "ann Atoms"
     coordinator.send(Server.people.set_side(ids["cy"], :student))
     expect shown_to(school, "bohr") == "ann Atoms cy Atoms"
+  })
+}
+
+// What a supervisor's home screen says about their ranking, and whether that's ticked.
+fn ranking_step(school: School, supervisor: Str) -> Text {
+  tab = school.people[supervisor].open_tab("/")
+  is_done = tab.count(css(".steps li:last-child .tick.done")) == 1
+  "{tab.texts(css(".steps p"))[2]} {if is_done { "Done" } else { "To do" }}"
+}
+
+test "a supervisor is told how many of their applicants they've ranked" with test_tabs {
+  play(() => {
+    school = locked_school()
+    only_those = "Only those can be placed with you."
+    expect ranking_step(school, "curie")
+      == "You've ranked 0 of your 2 applicants. {only_those} Done"
+    expect ranking_step(school, "bohr")
+      == "You've ranked 0 of your 2 applicants. {only_those} To do"
+    expect ranking_step(school, "dirac")
+      == "You have no applicants, so you needn't rank anyone. Done"
+    school.hand_in("curie", ["bo", "cy"])
+    expect ranking_step(school, "curie")
+      == "You've ranked 1 of your 2 applicants. {only_those} Done"
+  })
+}
+
+test "a coordinator sees the numbers, and a supervisor with none owes no ranking" with test_tabs {
+  play(() => {
+    school = listed_school()
+    tab = school.coordinator.open_tab("/round")
+    expect not tab.has_text(css("main"), "Applicants")
+      and tab.texts(css(".stats dd"))[1] == "1 of 3"
+    lock_lists(school.coordinator)
+    expect becomes_true(15s, () => tab.texts(css(".stats dd"))[1] == "1 of 2")
+    expect tab.texts(css(".supervisors tbody td")) == [
+      "bohr", "1", "1", "1", "2", "Not yet",
+      "curie", "2", "2", "2", "2", "Made",
+      "dirac", "1", "1", "1", "0", "No applicants",
+    ]
+    tab.click("Close the round")
+    expect tab.has_text(css("dialog"), "1 supervisor has projects but no ranking")
+  })
+}
+
+fn expect_no_applicants(school: School) {
+  curie = school.people["curie"]
+  expect counted(school) == [none, none, none]
+    and curie.send(Server.rankings.mine()).applicants is none
+  if curie.send(Server.home.overview(1))?.standing is some(:offering(progress)) {
+    expect progress.applicants is none
+  }
+}
+
+test "nobody is sent an applicant or a count before the lock, or ever in a round with one stage" {
+  play(() => {
+    is_two_stage = each(false, true)
+    school = listed_school(is_two_stage: is_two_stage)
+    expect_no_applicants(school)
+    if is_two_stage { return }
+    close_round(school.coordinator)
+    expect_no_applicants(school)
   })
 }
 
@@ -103,7 +172,7 @@ test "closing uses the locked lists, and keeps the applicants that it had" with 
     ]
 
     school.coordinator.send(Server.people.set_disabled(school.ids["cy"], true))
-    expect shown_to(school, "bohr") == "ann Atoms cy Atoms"
+    expect shown_to(school, "bohr") == "ann Atoms cy Atoms" and counted(school) == [2, 2, 0]
   })
 }
 
@@ -136,5 +205,9 @@ test "a two-stage follow-up starts unlocked, and has its own applicants" with te
 
     lock_lists(school.coordinator)
     expect shown_to(school, "curie") == "ann Polonium" and shown_to(school, "bohr") == "di Atoms"
+    expect school.coordinator.open_tab("/round").texts(css(".supervisors .status"))
+      == ["No room", "Not yet", "No applicants"]
+    expect ranking_step(school, "bohr")
+      == "You've ranked 0 of your 1 applicant. You have no room left, so you needn't rank anyone unless you make some. Done"
   })
 }

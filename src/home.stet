@@ -2,6 +2,7 @@
 import calls
 import server/backend { User }
 import ./access { Student, Supervisor }
+import ./applicants
 import ./choices { Choices }
 import ./profiles { Profile, profile_of }
 import ./results { StudentResult, SupervisorResult }
@@ -9,6 +10,8 @@ import ./rounds { Round }
 import ./state { State }
 
 pub data StudentProgress { has_profile: Bool, choices: Choices, projects_on_offer: Int }
+
+pub data ApplicantProgress { ranked: Int, total: Int }
 
 pub data SupervisorProgress {
   projects: Int,
@@ -18,6 +21,7 @@ pub data SupervisorProgress {
   needs_ranking: Bool,
   ranked: Int,
   students: Int,
+  applicants: ApplicantProgress?,  // only once the round is locked
 }
 
 pub type Standing =
@@ -69,14 +73,20 @@ fn supervisor_standing(db: State, me: Supervisor, round: Int) -> Standing {
     return :supervisor_result(results.for_supervisor(db, me, round))
   }
 
-  offered = db.offered_by(round, me.id)
+  (offered, ranking) = (db.offered_by(round, me.id), access.own_ranking(db, me, round))
+  applied = applicants.own(db, me, round).map(students => ApplicantProgress {
+    ranked: students.count(student => ranking.has(student.id)),
+    total: students.size,
+  })
+
   :offering(SupervisorProgress {
     projects: offered.size,
     load: db.load_of(round, me.id),
     load_left: if db.is_open_follow_up(round) { db.load_left(round, me.id) } else { none },
     has_set_load: db.loads.has((round, me.id)),
-    needs_ranking: db.needs_ranking(round, me.id, offered),
-    ranked: access.own_ranking(db, me, round).count(id => db.is_student_in(round, id)),
+    needs_ranking: db.needs_ranking(round, me.id, offered, applied?.total),
+    ranked: ranking.count(id => db.is_student_in(round, id)),
     students: db.students_in(round).size,
+    applicants: applied,
   })
 }

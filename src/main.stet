@@ -26,6 +26,7 @@ import ./state { database }
 claim never uses private_rows.read_as except [
   access.read_as_student,
   access.read_as_supervisor,
+  applicants.counts,
   applicants.own,
   closing.read_list,
   state.State.rules,

@@ -1,8 +1,9 @@
 // How far everyone has got in the open round, for the coordinator. It shows who has made a list,
-// but nothing of what's on one.
+// and once they're locked, how many applicants each supervisor has.
 import fields
 import server/backend { Staff }
 import ./account
+import ./applicants
 import ./state { State }
 
 pub data StudentRow { key id: Text, name: Text, email: Text?, has_list: Bool }
@@ -14,6 +15,7 @@ pub data SupervisorRow {
   projects: Int,
   load: Int,
   places: Int,
+  applicants: Int?,  // only once the round is locked
   has_ranking: Bool,
   owes_ranking: Bool,
 }
@@ -23,9 +25,10 @@ pub SupervisorRow is fields.Fields
 
 pub data Progress { students: List<StudentRow>, supervisors: List<SupervisorRow> }
 
-export query latest(_staff: Staff, db: State) -> Progress {
+export query latest(staff: Staff, db: State) -> Progress {
   round = db.latest_round()
   supervisor_ids = db.people_in(round).filter(id => db.side_in(round, id) == :supervisor)
+  counts = applicants.counts(staff, db, round, supervisor_ids)
   Progress {
     students: db.students_in(round).map(id => StudentRow {
       id,
@@ -33,11 +36,11 @@ export query latest(_staff: Staff, db: State) -> Progress {
       email: db.email_in(round, id),
       has_list: db.choices.has((round, id)),
     }),
-    supervisors: supervisor_ids.map(id => supervisor_row(db, round, id)),
+    supervisors: supervisor_ids.map(id => supervisor_row(db, round, id, counts?.get(id))),
   }
 }
 
-fn supervisor_row(db: State, round: Int, id: Str) -> SupervisorRow {
+fn supervisor_row(db: State, round: Int, id: Str, applicant_count: Int?) -> SupervisorRow {
   (offered, has_ranking) = (db.offered_by(round, id), db.rankings.has((round, id)))
   SupervisorRow {
     id,
@@ -45,7 +48,8 @@ fn supervisor_row(db: State, round: Int, id: Str) -> SupervisorRow {
     projects: offered.size,
     load: db.load_of(round, id),
     places: db.room_of(round, id, offered),
+    applicants: applicant_count,
     has_ranking,
-    owes_ranking: not has_ranking and db.needs_ranking(round, id, offered),
+    owes_ranking: not has_ranking and db.needs_ranking(round, id, offered, applicant_count),
   }
 }

@@ -36,10 +36,7 @@ view RoundOverview(overview: Overview) {
   <hgroup><h1>{overview.round.schedule.title}</h1><RoundStatus round={overview.round}/></hgroup>
   match overview.standing {
     :choosing(progress) => <StudentSteps progress={progress}/>
-    :offering(progress) => <SupervisorSteps
-      progress={progress}
-      is_locked={overview.round.stage == :locked}
-    />
+    :offering(progress) => <SupervisorSteps progress={progress}/>
     :student_result(result) => <StudentResultView result={result}/>
     :supervisor_result(result) => <SupervisorResultView result={result}/>
     :absent => <p class="empty">"You aren't in this round."</p>

@@ -38,7 +38,7 @@ pub view StudentSteps(progress: StudentProgress) {
   </div>
 }
 
-pub view SupervisorSteps(progress: SupervisorProgress, is_locked: Bool) {
+pub view SupervisorSteps(progress: SupervisorProgress) {
   <ol class="steps">
     <Step
       title="Advertise your projects"
@@ -47,7 +47,9 @@ pub view SupervisorSteps(progress: SupervisorProgress, is_locked: Bool) {
       href="/my-projects"
     >
       "You have {progress.projects.with_noun("project", "projects")} on offer."
-      if is_locked { " No more can be added, since students' lists are locked." }
+      if progress.applicants is not none {
+        " No more can be added, since students' lists are locked."
+      }
     </Step>
     <Step title="Set your load" is_done={progress.has_set_load} link="Set load" href="/my-projects">
       "You'll get at most {students(progress.load)}, over all of your projects."
@@ -59,14 +61,23 @@ pub view SupervisorSteps(progress: SupervisorProgress, is_locked: Bool) {
       link="Rank students"
       href="/students"
     >
-      if progress.needs_ranking {
-        "You've ranked {progress.ranked} of {progress.students}. Only those can be placed with you."
-      } else {
-        "You have no room left, so you needn't rank anyone unless you make some."
-      }
+      {ranking_status(progress)}
     </Step>
   </ol>
   <HowItWorks/>
+}
+
+fn ranking_status(progress: SupervisorProgress) -> Text {
+  no_room = "You have no room left, so you needn't rank anyone unless you make some."
+  only_those = "Only those can be placed with you."
+  some(applicants) = progress.applicants else {
+    if not progress.needs_ranking { return no_room }
+    return "You've ranked {progress.ranked} of {progress.students}. {only_those}"
+  }
+
+  if applicants.total == 0 { return "You have no applicants, so you needn't rank anyone." }
+  total = applicants.total.with_noun("applicant", "applicants")
+  "You've ranked {applicants.ranked} of your {total}. {if progress.needs_ranking { only_those } else { no_room }}"
 }
 
 view Step(title: Str, is_done: Bool, link: Str, href: Href, children: view()) {

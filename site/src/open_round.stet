@@ -53,7 +53,7 @@ pub view OpenRound(round: Round, progress: Progress, waiting: Int) {
   }
   <Totals progress={progress}/>
   <div class="with-aside">
-    <Supervisors rows={progress.supervisors}/>
+    <Supervisors rows={progress.supervisors} is_locked={round.stage == :locked}/>
     <Stragglers students={progress.students}/>
   </div>
 }
@@ -94,14 +94,15 @@ view Totals(progress: Progress) {
   </dl>
 }
 
-view Supervisors(rows: List<SupervisorRow>) {
+view Supervisors(rows: List<SupervisorRow>, is_locked: Bool) {
   live columns = [
     data_table.column("name", "Name"),
     data_table.column("projects", "Projects", width: 100, numeric: true),
     data_table.column("load", "Load", width: 80, numeric: true),
     data_table.column("places", "Places", width: 90, numeric: true),
+    data_table.column("applicants", "Applicants", width: 110, numeric: true),
     data_table.column("has_ranking", "Ranking", width: 130),
-  ]
+  ].filter(column => is_locked or column.field != "applicants")
   live table =
     data_table.table(rows, row => row.id, @columns, default_sort: "name", is_paged: false)
 
@@ -116,6 +117,7 @@ view Supervisors(rows: List<SupervisorRow>) {
         match field {
           "has_ranking" if row.has_ranking => <span class="status success">"Made"</span>
           "has_ranking" if row.owes_ranking => <span class="status warning">"Not yet"</span>
+          "has_ranking" if row.applicants == 0 => <span class="status">"No applicants"</span>
           "has_ranking" => <span class="status">"No room"</span>
           else => "{@table.cell_text(row, field)}"
         }
