@@ -1,12 +1,13 @@
 // Who is shown a supervisor's applicants. The school is the one in two_stages.tests.
-import calls { Edit }
+import calls { Edit, Seen }
+import tasks
 import test_tabs { BrowserTab, css }
 import server/scenarios { becomes_true }
 import ./choices { ranked }
 import ./closing { close_round }
 import ./main { play }
 import ./results { reasons, result_of }
-import ./rounds { lock_lists }
+import ./rounds { day, latest_round, lock_lists }
 import ./school { School }
 import ./two_stages { listed_school, locked_school }
 import ./notes
@@ -209,5 +210,24 @@ test "a two-stage follow-up starts unlocked, and has its own applicants" with te
       == ["No room", "Not yet", "No applicants"]
     expect ranking_step(school, "bohr")
       == "You've ranked 0 of your 1 applicant. You have no room left, so you needn't rank anyone unless you make some. Done"
+  })
+}
+
+test "a change that races the lock is either refused, or saved and shown to its supervisor" {
+  play(() => {
+    school = listed_school()
+    (students, adding) =
+      (["ann", "bo", "cy", "di"], Server.choices.change(1, :add(school.ids["Sea"])))
+    locking = Server.rounds.lock(Seen.of(latest_round(school.coordinator)), day("2027-03-26"))
+    statuses = tasks.map_index(5, turn => match turn {
+      2 => school.coordinator.post_call(locking).status()
+      0..=1 => school.people[students[turn]].post_call(adding).status()
+      else => school.people[students[turn - 1]].post_call(adding).status()
+    })
+
+    expect statuses[2] == 200 and statuses.all(status => status is 200 | 403)
+    accepted = (statuses[..2] + statuses[3..]).map(status => status == 200)
+    shown = school.people["dirac"].send(Server.rankings.mine()).applicants else panic("it's locked")
+    expect students.map(name => shown.any(it => it.id == school.ids[name])) == accepted
   })
 }

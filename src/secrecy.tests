@@ -8,7 +8,9 @@ import ./closing { close_round }
 import ./main { play }
 import ./people { invited, Invitee }
 import ./projects { advert, advertise }
+import ./rounds { lock_lists }
 import ./school { advertised_school, ranked_school, School }
+import ./two_stages { listed_school }
 import ./rankings
 import ./choices
 import ./notes
@@ -172,6 +174,62 @@ test "a follow-up's result says no more about a ranking than the intake's placem
     )
 
     close_round(school.coordinator)
+    try_projects(outsiders, school.ids["Radium"])
+  })
+}
+
+test "nobody else can tell the order of a list, before the lock or after it" {
+  set_time_limit(5m)
+  is_locked = each(false, true)
+  two_worlds.run(
+    play,
+    worlds => {
+      school = listed_school()
+      (bo, ids) = (school.people["bo"], school.ids)
+      outsiders = clients(school, ["ann", "curie"]) + [school.coordinator]
+      _ = worlds.secretly_either(
+        owner: bo,
+        outsiders: outsiders,
+        () => bo.post_call(Server.choices.change(1, :move(ids["Radium"], none))),
+        () => bo.post_call(Server.choices.change(1, :move(ids["Polonium"], none))),
+      )
+
+      if is_locked { lock_lists(school.coordinator) }
+      try_projects(outsiders, ids["Radium"])
+    },
+    except: ["POST /_calls/closing/close"],
+  )
+}
+
+test "nobody else can tell who has listed a project until the lock" {
+  set_time_limit(5m)
+  two_worlds.run(
+    play,
+    worlds => {
+      school = listed_school()
+      cy = school.people["cy"]
+      _ = worlds.secretly(
+        owner: cy,
+        outsiders: clients(school, ["dirac"]) + [school.coordinator],
+        () => cy.post_call(Server.choices.change(1, :add(school.ids["Sea"]))),
+      )
+    },
+    except: ["POST /_calls/rounds/lock"],
+  )
+}
+
+test "after the lock, no student or other supervisor can tell who has listed a project" {
+  set_time_limit(5m)
+  two_worlds.run(play, worlds => {
+    school = listed_school()
+    (cy, outsiders) = (school.people["cy"], clients(school, ["ann", "curie", "bohr"]))
+    _ = worlds.secretly(
+      owner: cy,
+      outsiders: outsiders,
+      () => cy.post_call(Server.choices.change(1, :add(school.ids["Sea"]))),
+    )
+
+    lock_lists(school.coordinator)
     try_projects(outsiders, school.ids["Radium"])
   })
 }
