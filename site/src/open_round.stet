@@ -96,12 +96,17 @@ view Totals(progress: Progress) {
 
 view Supervisors(rows: List<SupervisorRow>, is_locked: Bool) {
   live columns = [
-    data_table.column("name", "Name"),
+    data_table.column(
+      "name",
+      "Name",
+      width: if is_locked { 140 } else { none },
+      cell_class: "wrap",
+    ),
     data_table.column("projects", "Projects", width: 100, numeric: true),
     data_table.column("load", "Load", width: 80, numeric: true),
     data_table.column("places", "Places", width: 90, numeric: true),
     data_table.column("applicants", "Applicants", width: 110, numeric: true),
-    data_table.column("has_ranking", "Ranking", width: 130),
+    data_table.column("has_ranking", "Ranking", width: if is_locked { 170 } else { 130 }),
   ].filter(column => is_locked or column.field != "applicants")
   live table =
     data_table.table(rows, row => row.id, @columns, default_sort: "name", is_paged: false)

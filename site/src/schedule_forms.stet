@@ -108,7 +108,7 @@ pub view LockDialog(round: Round, without_list: Int, on.close) {
         </p>
       }
       <p>
-        "Supervisors are emailed, and see who listed their projects. No list can then be changed, and no project added. This can't be undone."
+        "Supervisors are emailed, and see who listed their projects. Students can't then change their lists, and nobody can add a project. This can't be undone."
       </p>
       <Field label="Rankings are due" name="due" type="date" required/>
       <footer>
