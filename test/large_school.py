@@ -1,7 +1,8 @@
 #!/usr/bin/env python3
 # Runs a round, its follow-up and a new intake at a large school, through the built server. Each
 # student's place and reasons are compared with a version of deferred acceptance that's written
-# differently, in which everyone applies at once.
+# differently, in which everyone applies at once. The first two rounds have two stages, and each
+# supervisor's applicants are compared too.
 import collections, concurrent.futures, contextlib, csv, http.client, io, json, os, random, re, subprocess, time, uuid
 
 STUDENTS, SUPERVISORS, PROJECTS_EACH, CHOICES = 300, 50, 4, 12
@@ -112,8 +113,30 @@ def shown_result(student, number):
     return result.get("place") and result["place"]["advert"]["title"], missed
 
 
-def open_round(coordinator, kind):
-    coordinator.call("rounds/open", schedule={"title": "Theses", "due": "2999-01-01"}, kind=kind)
+def check_applicants(coordinator, clients, supervisors, choices, projects, is_locked):
+    """`choices` are those of the students who take part, and `projects` are those on offer."""
+    started = time.monotonic()
+    counts = {row["name"]: row.get("applicants") for row in coordinator.call("progress/latest")["supervisors"]}
+    print(f"The coordinator's progress took {time.monotonic() - started:.2f} s.")
+    for name in supervisors:
+        ranking = clients[name].call("rankings/mine")
+        if not is_locked:
+            assert ranking.get("applicants") is None and counts.get(name) is None, name
+            continue
+        own = {title for title, it in projects.items() if it["supervisor"] == name}
+        expected = {student: own & set(titles) for student, titles in choices.items() if own & set(titles)}
+        names = {it["id"]: it["name"] for it in ranking["candidates"]}
+        shown = {names[it["id"]]: {project["title"] for project in it["projects"]} for it in ranking["applicants"]}
+        assert shown == expected and counts.get(name, 0) == len(expected), name
+
+
+def has_two_stages(number):
+    return number < 3
+
+
+def open_round(coordinator, number, kind):
+    schedule = {"title": "Theses", "due": "2999-01-01"}
+    coordinator.call("rounds/open", schedule=schedule, kind=kind, is_two_stage=has_two_stages(number))
 
 
 def open_intake(number, rng, coordinator, clients, supervisors):
@@ -125,7 +148,7 @@ def open_intake(number, rng, coordinator, clients, supervisors):
     }
     loads = {name: rng.randint(0, 7) for name in supervisors}
 
-    open_round(coordinator, "new_intake")
+    open_round(coordinator, number, "new_intake")
     for name, load in loads.items():
         if load != 1:
             clients[name].call("projects/set_load", round=number, load={"was": 1, "now": load})
@@ -137,7 +160,7 @@ def open_intake(number, rng, coordinator, clients, supervisors):
 
 def open_follow_up(number, rng, coordinator, clients, projects, loads, places):
     """Some supervisors raise their loads. Returns what `places` have left of each limit."""
-    open_round(coordinator, "follow_up")
+    open_round(coordinator, number, "follow_up")
     projects_left = {title: dict(project) for title, project in projects.items()}
     loads_left = {name: load + rng.randint(0, 4) for name, load in loads.items()}
     for name, load in loads_left.items():
@@ -166,6 +189,9 @@ def run_round(number, rng, coordinator, clients, students, projects, loads):
             clients[name].call(export, round=number, step={"add": ids[entry]})
 
     in_parallel(hand_in, students + supervisors)
+    if has_two_stages(number):
+        coordinator.call("rounds/lock", seen=coordinator.call("rounds/list")[0], due="2999-02-01")
+    check_applicants(coordinator, clients, supervisors, choices, projects, has_two_stages(number))
 
     # Some projects are withdrawn, and some people are out at closing and then come back.
     for title in rng.sample(list(projects), 10):
@@ -181,6 +207,7 @@ def run_round(number, rng, coordinator, clients, students, projects, loads):
 
     choices = {name: titles for name, titles in choices.items() if name not in absent}
     projects = {title: it for title, it in projects.items() if it["supervisor"] not in absent}
+    check_applicants(coordinator, clients, supervisors, choices, projects, has_two_stages(number))
     places = expected_places(choices, rankings, projects, loads)
     assert len(choices) / 3 < len(places) < len(choices), len(places)
 
