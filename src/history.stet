@@ -1,8 +1,9 @@
 // Proves that a closed round is shown as it was when it closed, whoever takes part by now. Nothing
 // calls this code, and `stet prove` proves it.
 import server/backend { User }
+import ./applications { has_applied }
 import ./catalog
-import ./fair_closing { is_closed_fairly, needs_place, offered_project }
+import ./fair_closing { is_closed_fairly, needs_place, offered_project, saved_list }
 import ./home
 import ./state { State }
 
@@ -49,6 +50,31 @@ pub proof fn listing_stays(
     listing.round != round
       or listing.is_on_offer == (offered_project(before, round, id) is not none)
   }
+}
+
+// A closed round's applicants are those who had listed a project that the matching was given.
+pub proof fn applicants_stay(
+  before: State,
+  closed: State,
+  later: State,
+  round: Int,
+  student: Str,
+  supervisor: Str,
+  id: Str,
+) {
+  require is_later(before, closed, later, round), later.rounds.row(round)?.stage == :locked
+  require identical(later.choices.row((round, student)), before.choices.row((round, student)))
+
+  // A place that they've been given since is in this round or a later one.
+  require match before.placements.row(student) {
+    some(place) => later.placements.row(student) == place
+    none => (later.placements.row(student)?.round else round) >= round
+  }
+
+  claim has_applied(later, round, student, supervisor, id)
+    == (needs_place(before, round, student)
+      and offered_project(before, round, id)?.supervisor == supervisor
+      and saved_list(before.choices, (round, student)).has(id))
 }
 
 // Whoever was in a round is shown their result, whichever side they take part on by now.

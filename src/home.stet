@@ -2,7 +2,7 @@
 import calls
 import server/backend { User }
 import ./access { Student, Supervisor }
-import ./applicants
+import ./applicants { Applicant }
 import ./choices { Choices }
 import ./profiles { Profile, profile_of }
 import ./results { StudentResult, SupervisorResult }
@@ -74,11 +74,7 @@ fn supervisor_standing(db: State, me: Supervisor, round: Int) -> Standing {
   }
 
   (offered, ranking) = (db.offered_by(round, me.id), access.own_ranking(db, me, round))
-  applied = applicants.own(db, me, round).map(students => ApplicantProgress {
-    ranked: students.count(student => ranking.has(student.id)),
-    total: students.size,
-  })
-
+  applied = progress_with(applicants.own(db, me, round), ranking)
   :offering(SupervisorProgress {
     projects: offered.size,
     load: db.load_of(round, me.id),
@@ -89,4 +85,12 @@ fn supervisor_standing(db: State, me: Supervisor, round: Int) -> Standing {
     students: db.students_in(round).size,
     applicants: applied,
   })
+}
+
+fn progress_with(found: List<Applicant>?, ranking: [Text]) -> ApplicantProgress? {
+  students = try found
+  ApplicantProgress {
+    ranked: students.count(student => ranking.has(student.id)),
+    total: students.size,
+  }
 }

@@ -36,7 +36,7 @@ export query latest(staff: Staff, db: State) -> Progress {
       email: db.email_in(round, id),
       has_list: db.choices.has((round, id)),
     }),
-    supervisors: supervisor_ids.map(id => supervisor_row(db, round, id, counts?.get(id))),
+    supervisors: counts.map(((id, count)) => supervisor_row(db, round, id, count)),
   }
 }
 

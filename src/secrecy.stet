@@ -1,14 +1,17 @@
 // Proves that nobody's list shows in what anyone else is sent, not even through a count, an order
-// or a refusal. Each proof makes a call in two worlds, which differ in other people's private rows,
-// and compares the replies. Nothing calls this code, and `stet prove` proves it.
+// or a refusal, apart from a locked round's applicants. Each proof makes a call in two worlds,
+// which differ in other people's private rows, and compares the replies. Nothing calls this code,
+// and `stet prove` proves it.
 import calls { Edit, Seen }
 import time
 import server/backend { Now, Staff, Tx, User }
 import ../share/ordering { Change }
 import ./account
+import ./applicants { on_offer_from }
+import ./applications { applicant_count, applicants_of, as_applicant, has_applied, is_applicant }
 import ./catalog
 import ./choices
-import ./fair_closing { is_closed_fairly, needs_place, saved_misses }
+import ./fair_closing { is_closed_fairly, needs_place, saved_list, saved_misses }
 import ./home
 import ./notes
 import ./people
@@ -42,6 +45,30 @@ spec fn are_alike_to(user_id: Str, db: State, other: State) -> Bool {
   }
 }
 
+// The same students have applied to each of this person's projects. That's so of any two worlds
+// unless the person is a supervisor in a locked round.
+spec fn have_same_applicants(user_id: Str, db: State, other: State) -> Bool {
+  opaque
+
+  every round: Int {
+    every student: Text {
+      every id: Text {
+        has_applied(db, round, student, user_id, id)
+          == has_applied(other, round, student, user_id, id)
+      }
+    }
+  }
+}
+
+// In a round that isn't locked, every count is 0.
+spec fn have_same_counts(db: State, other: State) -> Bool {
+  every round: Int {
+    every id: Text {
+      applicant_count(db, round, id) == applicant_count(other, round, id)
+    }
+  }
+}
+
 type Reply<T, E> = sent(T) | refused(E)
 
 fn reply<T, E>(call: fn() -> T fails E) -> Reply<T, E> {
@@ -50,18 +77,17 @@ fn reply<T, E>(call: fn() -> T fails E) -> Reply<T, E> {
 
 // ## Queries
 
-// Every query that takes a User, with its arguments. Add a case for each new one.
+// Every query that takes a User and shows no applicants, with its arguments. Add a case for each
+// new one.
 pub type Query =
   | me
   | catalog
   | listing(id: Text)
   | own_choices
-  | overview(round: Int?)
   | own_note(project_id: Text)
   | own_profile
   | own_projects
   | own_project(id: Text)
-  | own_ranking
 
 pub fn queries_hide_lists(db: State, other: State, user: User, query: Query) -> ProofOnly<Bool>
     fails nothing {
@@ -72,20 +98,81 @@ pub fn queries_hide_lists(db: State, other: State, user: User, query: Query) -> 
     :catalog => agree(db, other, it => catalog.list(user, it))
     :listing(id) => agree(db, other, it => catalog.one(user, it, id))
     :own_choices => agree(db, other, it => choices.mine(user, it))
-    :overview(round) => agree(db, other, it => home.overview(user, it, round))
     :own_note(id) => agree(db, other, it => notes.mine(user, it, id))
     :own_profile => agree(db, other, it => profiles.mine(user, it))
     :own_projects => agree(db, other, it => projects.mine(user, it))
     :own_project(id) => agree(db, other, it => projects.one(user, it, id))
-    :own_ranking => agree(db, other, it => rankings.mine(user, it))
   }
 
   proof_only(if are_alike_to(user.id, db, other) { same })
 }
 
+// These two may also show the caller's own applicants.
+pub fn ranking_query_hides_lists(db: State, other: State, user: User) -> ProofOnly<Bool>
+    fails nothing {
+  claim result
+
+  spec are_alike = are_alike_to(user.id, db, other) and have_same_applicants(user.id, db, other)
+  prove every round: Int {
+    if are_alike {
+      identical(applicants_of(db, round, user.id), applicants_of(other, round, user.id))
+    }
+  } by {
+    same_applicants_look_alike(db, other, round, user.id)
+  }
+
+  same = agree(db, other, it => rankings.mine(user, it))
+  proof_only(if are_alike { same })
+}
+
+pub fn overview_hides_lists(db: State, other: State, user: User, asked: Int?) -> ProofOnly<Bool>
+    fails nothing {
+  claim result
+
+  spec are_alike = are_alike_to(user.id, db, other) and have_same_applicants(user.id, db, other)
+  prove every round: Int {
+    if are_alike {
+      identical(applicants_of(db, round, user.id), applicants_of(other, round, user.id))
+    }
+  } by {
+    same_applicants_look_alike(db, other, round, user.id)
+  }
+
+  same = agree(db, other, it => home.overview(user, it, asked))
+  proof_only(if are_alike { same })
+}
+
+proof fn same_applicants_look_alike(db: State, other: State, round: Int, supervisor: Str) {
+  require differ_only_in_private_rows(db, other), have_same_applicants(supervisor, db, other)
+  claim identical(applicants_of(db, round, supervisor), applicants_of(other, round, supervisor))
+
+  (offered, students) = (on_offer_from(db, round, supervisor), db.students_in(round))
+  prove identical(offered, on_offer_from(other, round, supervisor))
+    and identical(students, other.students_in(round))
+  prove every id in students {
+    identical(
+      as_applicant(db, round, id, supervisor, offered),
+      as_applicant(other, round, id, supervisor, offered),
+    )
+  } by {
+    filter_same(
+      offered,
+      it => has_applied(db, round, id, supervisor, it.id),
+      it => has_applied(other, round, id, supervisor, it.id),
+    )
+  }
+
+  map_same(
+    students,
+    id => as_applicant(db, round, id, supervisor, offered),
+    id => as_applicant(other, round, id, supervisor, offered),
+  )
+}
+
 pub type StaffQuery = progress | report(round: Int) | all_rounds
 
-// A coordinator may see who has a list, and who was in a closed round.
+// A coordinator may see who has a list, how many applicants each supervisor has, and who was in a
+// closed round.
 pub fn staff_queries_hide_lists(
   db: State,
   other: State,
@@ -104,7 +191,8 @@ pub fn staff_queries_hide_lists(
     if differ_only_in_private_rows(db, other)
         and identical(db.outcomes, other.outcomes)
         and have_same_authors(db.choices, other.choices)
-        and have_same_authors(db.rankings, other.rankings) {
+        and have_same_authors(db.rankings, other.rankings)
+        and have_same_counts(db, other) {
       same
     }
   )
@@ -117,6 +205,54 @@ spec fn have_same_authors(lists: Lists, others: Lists) -> Bool {
 fn agree<T, E>(db: State, other: State, query: fn(State) -> T fails E) -> ProofOnly<Bool> {
   (first, second) = (reply(() => query(db)), reply(() => query(other)))
   proof_only(identical(first, second))
+}
+
+// So the order of a list shows in no query, since it makes no difference to who has applied.
+pub proof fn applicants_hide_order(db: State, other: State, user_id: Str) {
+  require differ_only_in_private_rows(db, other)
+  require every key: InRound {
+    is_permutation(saved_list(db.choices, key), saved_list(other.choices, key))
+  }
+
+  claim have_same_applicants(user_id, db, other) and have_same_counts(db, other)
+
+  prove every key: InRound {
+    every id: Text {
+      saved_list(db.choices, key).has(id) == saved_list(other.choices, key).has(id)
+    }
+  }
+
+  prove every id: Text { have_same_applicants(id, db, other) }
+  prove every round: Int {
+    every id: Text {
+      applicant_count(db, round, id) == applicant_count(other, round, id)
+    }
+  } by {
+    count_same(
+      db.students_in(round),
+      student => is_applicant(db, round, student, id),
+      student => is_applicant(other, round, student, id),
+    )
+  }
+}
+
+// Nor does anything about the lists of a round that isn't locked, even if others are.
+pub proof fn applicants_need_a_lock(db: State, other: State, user_id: Str) {
+  require differ_only_in_private_rows(db, other)
+  require every key: InRound {
+    if db.rounds.row(key.0)?.stage == :locked {
+      identical(db.choices.row(key), other.choices.row(key))
+    }
+  }
+
+  claim have_same_applicants(user_id, db, other) and have_same_counts(db, other)
+}
+
+// And students learn nothing, since only someone who supervises in a round has applicants in it.
+pub proof fn only_supervisors_have_applicants(db: State, other: State, user_id: Str) {
+  require differ_only_in_private_rows(db, other)
+  require every round: Int { db.side_in(round, user_id) != :supervisor }
+  claim have_same_applicants(user_id, db, other)
 }
 
 // ## Mutations
