@@ -147,8 +147,6 @@ proof fn same_applicants_look_alike(db: State, other: State, round: Int, supervi
   claim identical(applicants_of(db, round, supervisor), applicants_of(other, round, supervisor))
 
   (offered, students) = (on_offer_from(db, round, supervisor), db.students_in(round))
-  prove identical(offered, on_offer_from(other, round, supervisor))
-    and identical(students, other.students_in(round))
   prove every id in students {
     identical(
       as_applicant(db, round, id, supervisor, offered),
@@ -216,24 +214,7 @@ pub proof fn applicants_hide_order(db: State, other: State, user_id: Str) {
 
   claim have_same_applicants(user_id, db, other) and have_same_counts(db, other)
 
-  prove every key: InRound {
-    every id: Text {
-      saved_list(db.choices, key).has(id) == saved_list(other.choices, key).has(id)
-    }
-  }
-
   prove every id: Text { have_same_applicants(id, db, other) }
-  prove every round: Int {
-    every id: Text {
-      applicant_count(db, round, id) == applicant_count(other, round, id)
-    }
-  } by {
-    count_same(
-      db.students_in(round),
-      student => is_applicant(db, round, student, id),
-      student => is_applicant(other, round, student, id),
-    )
-  }
 }
 
 // Nor does anything about the lists of a round that isn't locked, even if others are.
