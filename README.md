@@ -1,6 +1,6 @@
 # Thesis Match
 
-A web app that assigns thesis places at a graduate school. Supervisors advertise projects and say how many students they can take in all. Students rank projects, and supervisors rank students, each in private. When the coordinator closes the round, deferred acceptance assigns the places, and each student is told what blocked their higher choices. The unplaced can get a follow-up, which gives out the room that's left. A round and its follow-ups are an intake. NOTES.md has the rules, and any open question.
+A web app that assigns thesis places at a graduate school. Supervisors advertise projects and say how many students they can take in all. Students rank projects, and supervisors rank students, each in private. When the coordinator closes the round, deferred acceptance assigns the places, and each student is told what blocked their higher choices. The unplaced can get a follow-up, which gives out the room that's left. A round and its follow-ups are an intake. In a two-stage round, the coordinator first locks students' lists, and each supervisor then sees who has listed their projects, but not in what order. NOTES.md has the rules, and any open question.
 
     ADMIN_EMAIL=you@example.com ADMIN_PASSWORD=a-long-password stet run --watch
 
@@ -20,11 +20,13 @@ It shows these of closing a round, whichever mutation does it (src/fair_closing.
 - Just its places are saved, along with the counts of first choices and so on. Every student in the round gets a reason for each higher choice, in their list's order.
 - So in the saved rows, closing takes no project or supervisor over its limit for the intake, places nobody against either list, and gives no project to someone whom its supervisor ranked below a student who missed it. Each reason is true of the intake's saved places.
 
-A coordinator's request to close an open round is only refused if its title or date has changed since they looked.
+A coordinator's request to close an open round is only refused if it has two stages and isn't locked yet, or if its title, date or stage has changed since they looked.
 
 It shows these of every mutation (src/rules.stet):
-- Only a coordinator lets people take part, sets someone else's name, or opens, changes or closes a round. A new round takes the next number, once the last has closed. It starts an intake or joins the last round's, and stays in it.
+- Only a coordinator lets people take part, sets someone else's name, or opens, changes, locks or closes a round. A new round takes the next number, once the last has closed. It starts an intake or joins the last round's, and stays in it.
 - Only its owner changes a list, a note, a project, a load or a profile. The exception is opening a follow-up, which can only add copies of the last round's projects and loads, each project linked to its earlier versions. That link never changes.
+- Whether a round has two stages never changes. Only a two-stage round is locked, it stays locked, and it isn't closed until it has been.
+- Once a round is locked, no student's list in it is started, changed or removed, and no project is added. So the locked lists are the ones that closing is given.
 - No size or load is changed to less than the students that it already has.
 - Nobody who was in a closed round loses their name.
 - Results, and the roster of who took part, are saved only as their round closes. After that they never change, and nor do that round's lists, notes, projects or loads.
@@ -33,18 +35,21 @@ It shows these of what people do and see:
 - An accepted change to a list is saved as it was asked for, in the round that it names, and leaves the other entries in their order.
 - A student's result has just their saved place and reasons.
 - Someone who was in a closed round is still shown their result if they change sides.
-- A closed round's people, and which of its projects are shown as on offer, are those of its closing, whoever takes part later (src/history.stet).
+- The applicants that are worked out for a supervisor are just the round's students who listed a project that the supervisor has on offer, each with just those projects. The coordinator's count is the number of those students. Neither exists unless the round is locked (src/applicants.stet).
+- A closed round's people, its applicants, and which of its projects are shown as on offer, are those of its closing, whoever takes part later (src/history.stet).
 
-It shows that lists are secret (src/secrecy.stet), in any round:
-- What a student's or a supervisor's queries and mutations send back, including a refusal, doesn't depend on anyone else's list or reasons. None copies a list to another table.
-- A coordinator's progress, report and list of rounds depend on who has made a list, and not on what's in one. Their mutations' replies don't depend on anyone else's list.
+It shows that lists are secret (src/secrecy.stet), apart from a locked round's applicants:
+- What a student's or a supervisor's queries and mutations send back, including a refusal, doesn't depend on anyone else's list or reasons. None copies a list to another table. The exception is that a supervisor's ranking and home screen depend on who has listed each of their projects on offer in a locked round.
+- A coordinator's progress, report and list of rounds depend on who has made a list, and on each supervisor's number of applicants in a locked round, and on nothing else that's in a list. Their mutations' replies don't depend on anyone else's list.
+- Neither exception depends on the order of a list, or on any list in a round that isn't locked, and a student has no applicants. So until a round closes, the order of a student's list shows in nobody else's reply.
 - Closing turns the lists into places, counts and reasons, and saves nothing else of them. Given the same places, a student's reasons are the same whatever anyone else's list was. The places and the coordinator's counts do say something about the lists, as NOTES.md explains.
 
-Lists and reasons are saved as private rows. The compiler checks that only closing a round, the rules, and two functions in src/access.stet can open one. Those two are proved to open only the row of the student or supervisor that they're given.
+Lists and reasons are saved as private rows. The compiler checks that only closing a round, the rules, two functions in src/applicants.stet and two in src/access.stet can open one. The last two are proved to open only the row of the student or supervisor that they're given.
 
 ### Where the proofs stop
 - An intake's limits are proved of each closing and each edit, and not as one claim about a whole run of rounds. That a follow-up gets every project and load is only tested. So is the count of earlier students that an edit is held to, which the rule shares with the code.
 - They take Stet's store and sign-in on trust, and say nothing of a call that panics or of how long one takes. The rules are about this release's changes, and not about rows that are already saved.
+- The claims about applicants share two tests with the code: who is a student in a round, and whether a project is on offer. Those are proved to agree with closing in a closed round, and are only tested in an open one. The proof about the coordinator's queries also assumes that its count of applicants can be worked out.
 - The proofs of secrecy cover the exports that src/secrecy.stet names, so a new one has to be added there. They leave out the list of people, invitations, the wording of a refusal to close, the CSV, the mail, and joining, signing in and passwords. Nor do they show that the coordinator's report is the same whatever students' reasons were.
 
 ## What's checked at run time
@@ -56,13 +61,15 @@ Each closing also checks both limits, over the whole intake, and both lists agai
 - That a supervisor's result and the coordinator's report show the saved places, and that the rest of a closed round's screens stay the same as people come and go (src/history.tests).
 - That a screen which is out of date can't change the next round, and that a pasted list is invited in full or not at all.
 - That the coordinator's choice of a follow-up or a new intake is the one that's saved, the places that are shown as left or taken, who owes a ranking, and what can be advertised again (src/follow_ups.tests).
+- That the box's choice is the one that's saved, the lock's date and warning, what students are told about privacy, and what can still be changed after the lock (src/two_stages.tests).
+- How applicants are shown, sorted and marked, how many of them a supervisor has ranked, and that one with none owes no ranking (src/applicants.tests). That a full supervisor is said to be (src/follow_ups.tests).
 - That no student gains by handing in a false list.
 - The page and its wording, the progress counts, the CSV and the mail, and what happens in a race, a crash or a bad network.
 
-The matching is also compared with a search of every possible matching. src/intakes.tests compares random runs of rounds with a model. test/large_school.py runs 300 students through a round, a follow-up and a new intake on the built server, and compares every place and reason with a version of its own. Run the tests with `stet test --scripts`.
+The matching is also compared with a search of every possible matching. src/intakes.tests compares random runs of rounds with a model. test/large_school.py runs 300 students through a round, a follow-up and a new intake on the built server, and compares every applicant, place and reason with a version of its own. Run the tests with `stet test --scripts`.
 
 ## The code
-src/ is the server. Start at state.stet, rules.stet and access.stet. fair_closing.stet, promises.stet, history.stet and secrecy.stet are only for proofs. Each other file there serves a screen or two in site/src/, and share/ has what both sides use. After changing a saved type, run `stet accept`.
+src/ is the server. Start at state.stet, rules.stet and access.stet. fair_closing.stet, applications.stet, promises.stet, history.stet and secrecy.stet are only for proofs. Each other file there serves a screen or two in site/src/, and share/ has what both sides use. After changing a saved type, run `stet accept`.
 
 The page uses Stet's look, data_table, sortable, dialog, menus, toasts, avatar and icons. It leaves these parts:
 - combobox's MultiSelect, for making a list, since people choose by reading descriptions and profiles, and the order matters.
