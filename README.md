@@ -41,7 +41,7 @@ It shows these of what people do and see:
 It shows that lists are secret (src/secrecy.stet), apart from a locked round's applicants:
 - What a student's or a supervisor's queries and mutations send back, including a refusal, doesn't depend on anyone else's list or reasons. None copies a list to another table. The exception is that a supervisor's ranking and home screen depend on who has listed each of their projects on offer in a locked round.
 - A coordinator's progress, report and list of rounds depend on who has made a list, and on each supervisor's number of applicants in a locked round, and on nothing else that's in a list. Their mutations' replies don't depend on anyone else's list.
-- Neither exception depends on the order of a list, or on any list in a round that isn't locked, and a student has no applicants. So until a round closes, the order of a student's list shows in nobody else's reply.
+- Neither exception depends on the order of a list, or on any list in a round that isn't locked, and neither applies to a student who has never been a supervisor. So until a round closes, the order of a student's list shows in nobody else's reply.
 - Closing turns the lists into places, counts and reasons, and saves nothing else of them. Given the same places, a student's reasons are the same whatever anyone else's list was. The places and the coordinator's counts do say something about the lists, as NOTES.md explains.
 
 Lists and reasons are saved as private rows. The compiler checks that only closing a round, the rules, two functions in src/applicants.stet and two in src/access.stet can open one. The last two are proved to open only the row of the student or supervisor that they're given.
