@@ -1,8 +1,8 @@
 # Notes
 
 ## Open questions
-- **Should students be told that results can hint at their order?** No screen shows it, so we tell them "never the order", as the ticket asks. But once a round has closed, a supervisor whose top applicant was placed elsewhere can tell that they preferred that place.
-- **May a coordinator's counts follow students who leave?** We say yes, as applicants do. So a coordinator who takes one student out of a locked round can tell, from the counts that drop, which supervisors they applied to. Counts that were fixed at the lock would hide that, but would go out of date.
+- **May a coordinator be told who has listed only withdrawn projects?** The ticket has everyone who is reminded named and counted, but for these students that clashes with rule 8. If Atoms is the only withdrawn project, naming Cy shows that his list is just Atoms. And by taking supervisors out for a moment, a coordinator could find out who had listed whose projects, in any round. So these students are emailed, but aren't named or counted, and the screen says so.
+- **Should people be reminded when it can't help them yet?** We follow the ticket's two lists. So students are reminded even while no project is on offer. And outside a follow-up, a supervisor with no project or a load of 0 still owes a ranking, so they're reminded, and their home screen doesn't count that as having no room.
 
 ## Rules that must always hold
 1. Over all the rounds of an intake, no project has more students than its size.
@@ -18,6 +18,9 @@
 11. Once a round is closed, its lists, projects and placements never change, whatever is done in a follow-up. It's shown with the people who were taking part when it closed, and goes on naming them.
 12. Until a round closes, nothing that anyone else is sent depends on the order of a student's list.
 13. A locked list never changes, and it's the one that closing uses.
+14. Only a coordinator sends reminders, and only for an open round.
+15. One sending of reminders emails each person once at most, and never someone with nothing to do.
+16. Sending reminders changes no list, ranking, date or result.
 
 ## Other rules
 Who may see and do what:
@@ -25,7 +28,7 @@ Who may see and do what:
 - **Someone who has joined** sees nothing of the school until a coordinator makes them a student or a supervisor.
 - **A student** sees the projects, their supervisors and both limits. They rank projects, write a profile and send notes to supervisors. After the round they see their own place, and nobody else's.
 - **A supervisor** sees the projects, every student's name, address and profile, and the notes about their own projects. They advertise projects, set their load and keep one ranking of students for all of their projects. After the round they see their own students.
-- **A coordinator** invites people, says who is a student or a supervisor, and opens, locks and closes rounds. They see who has made a list, every placement, and how many students got their first choice, their second and so on. A coordinator can be a supervisor too.
+- **A coordinator** invites people, says who is a student or a supervisor, opens, locks and closes rounds, and sends reminders. They see who has made a list, every placement, and how many students got their first choice, their second and so on. A coordinator can be a supervisor too.
 - Only its author sees a list, so a coordinator sees none. A supervisor is told who has listed their projects only in a two-stage round. If few were placed, a coordinator can tell from the counts how high someone had listed their own project.
 
 People:
@@ -47,7 +50,7 @@ Rounds:
 
 Two-stage rounds:
 - Opening any round has a box, "Show supervisors their applicants". It starts unticked, and the choice is final. Ticked, it makes a two-stage round. No other round can be locked, including those that were saved before there was a box.
-- Wherever students make their list in one, they're told that each supervisor will see which of that supervisor's projects they listed, but never the order. No screen promises more privacy than that.
+- Wherever students make their list in one, they're told that each supervisor will see which of that supervisor's projects they listed, but never the order, and that results may hint at it. No screen promises more privacy than that.
 - It can't be closed until a coordinator has pressed "Lock students' lists". That warns how many students have no list, and can't be undone. Like closing, it's refused if the title or the date has changed since they looked.
 - Locking asks for the date when rankings are due, which replaces the round's date and follows its rules. Everyone can see that lists are locked. Each supervisor with a project on offer gets one email, with a link and no names.
 - After the lock, no student can start or change a list, even one who's let in later, and nobody can advertise a project. Notes, profiles, rankings and loads can still be changed, and projects edited, withdrawn and restored.
@@ -56,8 +59,16 @@ Applicants, once lists are locked:
 - A supervisor's applicants are the round's students who have listed one of that supervisor's projects that's on offer. So they follow withdrawals and restorations, and students who leave or come back. A note doesn't make an applicant. A closed round's are those of its closing.
 - The Students screen shows applicants first, by name, each with the projects that they listed, by title. The other students follow under their own heading, with those who sent a note first.
 - Earlier rankings are kept, and any student can still be ranked. A ranked student who hasn't applied is marked so.
-- A supervisor's home screen says how many of their applicants they've ranked. A coordinator sees each supervisor's number of applicants, and no names.
+- A supervisor's home screen says how many of their applicants they've ranked. It ticks "Rank the students" only once they've ranked one, or if they have no applicants or no room.
+- A coordinator sees each supervisor's number of applicants, and no names. The numbers follow students who leave, though a coordinator who takes one out can then tell which supervisors they applied to.
 - A supervisor with no applicants doesn't owe a ranking. Nor does one who has made any ranking, even if it has none of their applicants.
+
+Reminders:
+- While a round is open, its screen has "Send reminders". That emails each of the round's students who hasn't listed any project that's on offer, unless lists are locked, and each supervisor who owes a ranking, unless the round has two stages and isn't locked yet.
+- It first names them, and asks to confirm. Who is emailed is decided on confirming, and the screen then says how many were. If there's nobody, it says so. Reminders can be sent again at any time.
+- A student whose list has only withdrawn projects is emailed, but isn't named or counted. Whenever there could be one, the screen says so and lets the coordinator send, whether or not there is.
+- The email gives the round's title and date as they are when it goes out, and says what's missing. It links a student to Projects and a supervisor to Students, and names nobody.
+- If mail is held up, a reminder is dropped once it can't be acted on: the round has closed, the student's list is locked, or the person has left or changed sides. One that may have gone out already, as in a crash, isn't tried again.
 
 Intakes:
 - To open any round but the first, a coordinator chooses "Follow-up" or "New intake". Neither is preselected, and the choice is final. Everyone can see that a round is a follow-up.
