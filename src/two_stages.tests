@@ -68,7 +68,7 @@ test "wherever students make their list, they're told what supervisors will see"
     is_two_stage = each(false, true)
     school = listed_school(is_two_stage: is_two_stage)
     ann = school.people["ann"].open_tab("/")
-    told = "each supervisor will see which of their own projects you listed, but never the order"
+    told = "each supervisor will see which of their own projects you listed, but never the order, though results may hint at it."
     for (path, promise) in [
       ("/", "Only you can see this."),
       ("/projects", "Only you can see this."),
@@ -181,6 +181,7 @@ test "a list can't be changed after the lock, even from a screen that was open" 
     expect becomes_true(15s, () => tab.is_visible("Locked"))
     expect ranked(tab) == ["Radium", "Atoms"] and tab.count(css("main button")) == 0
     expect tab.has_text(css(".two-stage"), "Lists are locked.")
+    expect tab.has_text(css(".two-stage"), "never the order, though results may hint at it.")
   })
 }
 

@@ -34,9 +34,9 @@ pub view MyChoices(choices: Choices, others: List<Listing> = []) {
 
 fn what_is_shown(choices: Choices) -> Str {
   if choices.stage == :locked {
-    "Lists are locked. Each supervisor sees which of their own projects you listed, but never the order."
+    "Lists are locked. Each supervisor sees which of their own projects you listed, but never the order, though results may hint at it."
   } else {
-    "Once lists are locked, each supervisor will see which of their own projects you listed, but never the order."
+    "Once lists are locked, each supervisor will see which of their own projects you listed, but never the order, though results may hint at it."
   }
 }
 
