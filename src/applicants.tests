@@ -98,19 +98,25 @@ fn ranking_step(school: School, supervisor: Str) -> Text {
   "{tab.texts(css(".steps p"))[2]} {if is_done { "Done" } else { "To do" }}"
 }
 
-test "a supervisor is told how many of their applicants they've ranked" with test_tabs {
+test "a supervisor is told how many applicants they've ranked, and one earns the tick"
+    with test_tabs {
   play(() => {
     school = locked_school()
     only_those = "Only those can be placed with you."
     expect ranking_step(school, "curie")
-      == "You've ranked 0 of your 2 applicants. {only_those} Done"
+      == "You've ranked 0 of your 2 applicants. {only_those} To do"
     expect ranking_step(school, "bohr")
       == "You've ranked 0 of your 2 applicants. {only_those} To do"
     expect ranking_step(school, "dirac")
       == "You have no applicants, so you needn't rank anyone. Done"
+    tab = school.coordinator.open_tab("/round")
+    expect tab.texts(css(".supervisors .status")) == ["Not yet", "Made", "No applicants"]
+
     school.hand_in("curie", ["bo", "cy"])
     expect ranking_step(school, "curie")
       == "You've ranked 1 of your 2 applicants. {only_those} Done"
+    tab.reload()
+    expect tab.texts(css(".supervisors .status")) == ["Not yet", "Made", "No applicants"]
   })
 }
 

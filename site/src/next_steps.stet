@@ -57,7 +57,7 @@ pub view SupervisorSteps(progress: SupervisorProgress) {
     </Step>
     <Step
       title="Rank the students"
-      is_done={progress.ranked > 0 or not progress.needs_ranking}
+      is_done={(progress.applicants?.ranked else progress.ranked) > 0 or not progress.needs_ranking}
       link="Rank students"
       href="/students"
     >
