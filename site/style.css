@@ -71,6 +71,7 @@ fieldset[name=code] { display: contents }
 .note { padding: 0.5rem 0.75rem; border-inline-start: 3px solid var(--primary); background: var(--muted); font-size: 0.875rem; white-space: pre-line; color: inherit }
 .listed strong { padding: 0.125rem 0.5rem; border-radius: var(--radius); background: var(--muted) }
 .applicants > h2, .others > h2 { margin-block: 1rem 0.5rem }
+.candidates > li { align-items: start; column-gap: 0.75rem }
 .filter-bar { display: grid; grid-template-columns: 1fr auto; gap: 0.5rem }
 .person { display: flex; align-items: center; gap: 0.75rem; min-width: 0 }
 .person > div { display: grid; min-width: 0; overflow-wrap: anywhere }

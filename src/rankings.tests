@@ -4,6 +4,7 @@ import ./choices { ranked }
 import ./main { play }
 import ./people { invited }
 import ./rounds { opened }
+import ./two_stages { locked_school }
 
 with scenarios
 
@@ -61,6 +62,21 @@ test "only its author sees a ranking, and only while they're a supervisor" {
     for other in [ann, coordinator, curie] {
       expect other.send(Server.rankings.mine()) fails e and e.kind is :forbidden
       expect rank(other, [ann_id]) fails e and e.kind is :forbidden
+    }
+  })
+}
+
+test "a row's picture and name are in the same place whether or not it's ranked" with test_tabs {
+  play(() => {
+    tab = locked_school().people["curie"].open_tab("/students")
+    tab.resize(each(390, 1280), 900)
+    tab.click("Add bo")
+    expect tab.count(css(".catalog button")) == 2 and tab.count(css(".catalog .position")) == 2
+    pictures = tab.bounding_boxes(css(".catalog > li > :first-child"))
+    names = tab.bounding_boxes(css(".catalog h3"))
+    expect names.size == 4
+    for i, name in names {
+      expect name.x == names[0].x and (pictures[i].x, pictures[i].y) == (pictures[0].x, name.y)
     }
   })
 }

@@ -118,7 +118,7 @@ view ApplicantsFirst(students: List<Candidate>, ranking: Ranking, ids: List<Text
 
 // `ids` is the ranking as it will be once it has been saved.
 view Candidates(students: List<Candidate>, ranking: Ranking, ids: List<Text>) {
-  <ul class="list catalog">
+  <ul class="list catalog candidates">
     for student in students {
       <li>
         <CandidateSummary student={student} listed={listed_by(ranking, student.id)}/>
