@@ -55,7 +55,7 @@ fn set_up_users(name: Str) -> Customer {
     staff: [copy admin],            // They may see every user's data.
     staff_only: [
       "/_calls/people/*", "/_calls/closing/*", "/_calls/progress/*", "/_calls/rounds/*",
-      "/_calls/report/*", "/rounds/*",
+      "/_calls/reminders/*", "/_calls/report/*", "/rounds/*",
     ],
     refused: [(signed_out, "/_calls/account/me")],
     leavers: [(leaver, admin.new_call(Server.people.set_disabled(leaver_id, true)))],

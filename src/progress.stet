@@ -25,8 +25,9 @@ pub SupervisorRow is fields.Fields
 
 pub data Progress { students: List<StudentRow>, supervisors: List<SupervisorRow> }
 
-export query latest(staff: Staff, db: State) -> Progress {
-  round = db.latest_round()
+export query latest(staff: Staff, db: State) -> Progress { of_round(staff, db, db.latest_round()) }
+
+pub fn of_round(staff: Staff, db: State, round: Int) -> Progress {
   supervisor_ids = db.people_in(round).filter(id => db.side_in(round, id) == :supervisor)
   counts = applicants.counts(staff, db, round, supervisor_ids)
   Progress {

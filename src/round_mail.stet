@@ -1,12 +1,14 @@
-// The mail that tells people that a round has been locked, or has closed. It has only a link, so
-// that no applicant's name and nobody's result is left in a mailbox.
+// The mail that tells people that a round has been locked or has closed, or reminds them of it. It
+// links to the app, so that no applicant's name and nobody's result is left in a mailbox.
 import error
+import json { Json }
 import smtp
+import time
 import server/backend { Tx }
 import server/jobs
 import server/mail
 import ./mail_settings { Mailer }
-import ./state { database }
+import ./state { database, Schedule, Side }
 
 // Each job holds the id of someone to tell.
 data LockMails {}
@@ -18,7 +20,25 @@ ResultMails is jobs.Queue { name = "result_mails" }
 pub fn queue_lock(edit tx: Tx, user_id: Str) { LockMails {}.add(edit tx, "locking", user_id) }
 pub fn queue_result(edit tx: Tx, user_id: Str) { ResultMails {}.add(edit tx, "closing", user_id) }
 
-// These two send their mail until the server stops. account_mail logs what's wrong with the
+data Reminder { round: Int, user_id: Text, is_student: Bool }
+Reminder is Json { is_saved = true }
+
+data ReminderMails {}
+
+ReminderMails is jobs.Queue {
+  name = "reminder_mails"
+  Value = Reminder
+}
+
+pub fn queue_reminder(edit tx: Tx, round: Int, user_id: Str, side: Side) {
+  ReminderMails {}.add(edit tx, "reminding", Reminder {
+    round,
+    user_id,
+    is_student: side == :student,
+  })
+}
+
+// These three send their mail until the server stops. account_mail logs what's wrong with the
 // settings.
 pub fn send_locks() {
   (mailer, site_url) = (mail_settings.mailer(), mail_settings.site_url()) catch _ { return }
@@ -41,9 +61,53 @@ pub fn send_results() {
   )
 }
 
+pub fn send_reminders() {
+  (mailer, site_url) = (mail_settings.mailer(), mail_settings.site_url()) catch _ { return }
+  ReminderMails {}.run_calls(database, :one_peer, job => send_reminder(mailer, site_url, job))
+}
+
+fn send_reminder(mailer: Mailer, site_url: Href, job: jobs.Job<Reminder>) {
+  Reminder { round: number, user_id, is_student } = job.value
+  round = database.state().rounds.get(number) else panic("a round is kept")
+  (subject, text) = reminder_wording(site_url, round.schedule, is_student)
+  verdict = try_send(mailer, user_id, subject, text, job.idempotency_key) else return
+  jobs.require_sent(verdict)
+}
+
+// Returns the subject and the text. They have to read well after the date has passed, too.
+fn reminder_wording(site_url: Href, schedule: Schedule, is_student: Bool) -> (Text, Text) {
+  Schedule { title, due } = schedule
+  date = "{time.month_names[due.month - 1]} {due.day}, {due.year}"
+  if is_student {
+    link: Href = "{site_url}/projects"
+    missing = "You haven't listed any project that's on offer in “{title}”."
+    (
+      "Reminder: list your projects",
+      "{missing} The due date is {date}. Sign in to make your list:\n\n{link}\n",
+    )
+  } else {
+    link: Href = "{site_url}/students"
+    missing = "You haven't ranked any students in “{title}”."
+    (
+      "Reminder: rank the students",
+      "{missing} The due date is {date}. Sign in to rank them:\n\n{link}\n",
+    )
+  }
+}
+
 fn send(mailer: Mailer, subject: Str, text: Str, job: jobs.Job<Text>) {
-  // There's no address for someone who has stopped taking part since their mail was queued.
-  email = database.state().participants.get(job.value)?.email else return
+  jobs.require_sent(try_send(mailer, job.value, subject, text, job.idempotency_key) else return)
+}
+
+// Returns none for someone who has stopped taking part since their mail was queued.
+fn try_send(
+  mailer: Mailer,
+  user_id: Str,
+  subject: Str,
+  text: Str,
+  key: Str,
+) -> error.Verdict<Text>? {
+  email = try database.state().participants.get(user_id)?.email
   address =
     smtp.Address.parse_international(email) else fail jobs.give_up(error.other("bad address"))
   message = smtp.Mail {
@@ -53,7 +117,5 @@ fn send(mailer: Mailer, subject: Str, text: Str, job: jobs.Job<Text>) {
     text,
   }
 
-  with mail.Transport = mailer.relay {
-    jobs.require_sent(mail.try_send(job.idempotency_key, message))
-  }
+  with mail.Transport = mailer.relay { mail.try_send(key, message) }
 }

@@ -13,6 +13,7 @@ import ./profiles
 import ./progress
 import ./projects
 import ./rankings
+import ./reminders
 import ./report
 import ./reset
 import ./round_mail
@@ -39,6 +40,7 @@ pub fn add(edit router: backend.Router) {
   progress.add_routes(edit router)
   projects.add_routes(edit router)
   rankings.add_routes(edit router)
+  reminders.add_routes(edit router)
   report.add_routes(edit router)
   report.add_download(edit router)
   reset.add_routes(edit router)
@@ -47,6 +49,7 @@ pub fn add(edit router: backend.Router) {
   router.background(() => account_mail.send_codes(database))
   router.background(() => account_mail.send_links(database))
   router.background(() => round_mail.send_locks())
+  router.background(() => round_mail.send_reminders())
   router.background(() => round_mail.send_results())
 }
 

@@ -1,0 +1,125 @@
+// Who is reminded, and what they're sent. The school is the one in two_stages.tests.
+import tasks
+import server/scenarios { Checkpoint, checkpoint, last_as_reply, wait }
+import ./closing { close_round }
+import ./main { play }
+import ./rounds { lock_lists }
+import ./school { School }
+import ./two_stages { listed_school }
+import ./choices
+import ./people
+
+with scenarios
+
+fn one_stage_school() -> School { listed_school(is_two_stage: false) }
+
+fn names(reminders: Reminders) -> Text { reminders.named.map(it => it.name).sorted().join(" ") }
+
+// Has a name for each reminder that has arrived.
+fn mailed(since: Checkpoint) -> Text {
+  wait(1m)
+  since.outgoing_calls("MAIL")
+    .filter(it => it.header("subject").starts_with("Reminder"))
+    .map(it => Text(it.text.words().list()[1].cut('@').0))
+    .sorted()
+    .join(" ")
+}
+
+fn mail_to(name: Str, since: Checkpoint) -> Text {
+  last_as_reply(since.outgoing_calls("MAIL {name}@example.com")).body.words().list().join(" ")
+}
+
+// Sends reminders, and returns who got one. They have to be those whom the coordinator is told of.
+fn reminded(school: School, round: Int = 1) -> Text {
+  since = checkpoint()
+  shown = school.coordinator.send(Server.reminders.preview(round))
+  expect school.coordinator.send(Server.reminders.send(round)) == shown
+  expect mailed(since) == names(shown)
+  names(shown)
+}
+
+test "a reminder has the round's title and date, what's missing and a link" {
+  play(() => {
+    (school, since) = (one_stage_school(), checkpoint())
+    expect reminded(school) == "bohr di dirac"
+    expect mail_to("di", since)
+      == "You haven't listed any project that's on offer in “Spring theses”. The due date is March 19, 2027. Sign in to make your list: https://app.example/projects"
+    for name in ["bohr", "dirac"] {
+      expect mail_to(name, since)
+        == "You haven't ranked any students in “Spring theses”. The due date is March 19, 2027. Sign in to rank them: https://app.example/students"
+    }
+  })
+}
+
+test "a student who empties their list is reminded, and one who is disabled isn't" {
+  play(() => {
+    school = one_stage_school()
+    school.people["cy"].send(Server.choices.change(1, :remove(school.ids["Atoms"])))
+    school.coordinator.send(Server.people.set_disabled(school.ids["di"], true))
+    expect reminded(school) == "bohr cy dirac"
+  })
+}
+
+test "with two stages, students are reminded before the lock and supervisors after it" {
+  play(() => {
+    school = listed_school()
+    expect reminded(school) == "di"
+    lock_lists(school.coordinator, due: "2027-04-02")
+    since = checkpoint()
+    expect reminded(school) == "bohr"
+    expect mail_to("bohr", since).contains("The due date is April 2, 2027.")
+  })
+}
+
+test "a follow-up reminds no student who has a place, and no supervisor who has no room" {
+  play(() => {
+    var school = one_stage_school()
+    school.hand_in("curie", ["bo", "ann"])
+    school.hand_in("bohr", ["cy", "ann"])
+    close_round(school.coordinator)
+    school.follow_up()
+    since = checkpoint()
+    expect reminded(school, round: 2) == "ann curie di dirac"
+    expect mail_to("ann", since).contains("“Second chance”")
+  })
+}
+
+test "only a coordinator asks about reminders or sends them, and only for an open round" {
+  play(() => {
+    var school = one_stage_school()
+    since = checkpoint()
+    (asking, sending) = (Server.reminders.preview(1), Server.reminders.send(1))
+    for call in [copy asking, copy sending] {
+      for name in ["curie", "ann"] {
+        expect school.people[name].send(call) fails e and e.kind is :forbidden
+      }
+    }
+
+    expect school.coordinator.send(Server.reminders.send(2)) fails e and e.kind is :not_found
+    close_round(school.coordinator)
+    if each(false, true) { school.follow_up() }
+    for call in [asking, sending] {
+      expect school.coordinator.send(call) fails e and e.message == "That round has already closed."
+    }
+
+    expect mailed(since) == ""
+  })
+}
+
+test "sendings at the same time each email just those whom they count" {
+  play(() => {
+    (school, since) = (one_stage_school(), checkpoint())
+    told = tasks.map_index(3, turn => {
+      if turn != 1 {
+        return school.coordinator.send(Server.reminders.send(1)).named
+      }
+
+      school.hand_in("di", ["Sea"])
+      []
+    })
+
+    everyone = told[0] + told[2]
+    expect everyone.count(it => it.name == "bohr") == 2
+    expect mailed(since) == everyone.map(it => it.name).sorted().join(" ")
+  })
+}
