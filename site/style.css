@@ -117,6 +117,12 @@ textarea.tall { min-height: 10rem }
 
 .kinds small.muted { margin-block: -0.625rem 0.25rem; padding-inline-start: 1.625rem }
 
+/* Reminders */
+
+.recipients { max-height: 45dvh; overflow-y: auto }
+.recipients > li { flex-wrap: nowrap; align-items: center; padding-block: 0.5rem }
+.recipients > li > .muted { flex: none; font-size: 0.875rem }
+
 /* Results */
 
 .result { padding: clamp(1.25rem, 4vw, 2.25rem) }

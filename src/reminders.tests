@@ -1,6 +1,7 @@
 // Who is reminded, and what they're sent. The school is the one in two_stages.tests.
 import tasks
-import server/scenarios { Checkpoint, checkpoint, last_as_reply, wait }
+import test_tabs { BrowserTab, css }
+import server/scenarios { Checkpoint, becomes_true, checkpoint, last_as_reply, wait }
 import ./closing { close_round }
 import ./main { play }
 import ./rounds { lock_lists }
@@ -121,5 +122,100 @@ test "sendings at the same time each email just those whom they count" {
     everyone = told[0] + told[2]
     expect everyone.count(it => it.name == "bohr") == 2
     expect mailed(since) == everyone.map(it => it.name).sorted().join(" ")
+  })
+}
+
+// ## The Round screen
+
+// Presses the button, and returns who is shown.
+fn ask(tab: BrowserTab) -> Text {
+  tab.click("Send reminders")
+  tab.texts(css(".recipients strong")).join(" ")
+}
+
+test "a coordinator is shown who will be reminded, and can cancel, send and send again"
+    with test_tabs {
+  play(() => {
+    (tab, since) = (one_stage_school().coordinator.open_tab("/round"), checkpoint())
+    expect ask(tab) == "bohr di dirac"
+    expect tab.texts(css(".recipients .muted")) == ["No ranking", "No list", "No ranking"]
+    tab.click("Cancel")
+    expect mailed(since) == ""
+
+    for arrived in ["bohr di dirac", "bohr bohr di di dirac dirac"] {
+      expect ask(tab) == "bohr di dirac"
+      tab.click("Send the emails")
+      expect tab.is_visible("Reminded 3 people.") and tab.count(css("dialog")) == 0
+      expect mailed(since) == arrived
+    }
+  })
+}
+
+test "who is emailed is decided on confirming, and the screen says if there's nobody"
+    with test_tabs {
+  play(() => {
+    school = one_stage_school()
+    (tab, since) = (school.coordinator.open_tab("/round"), checkpoint())
+    expect ask(tab) == "bohr di dirac"
+    school.hand_in("bohr", ["cy"])
+    tab.click("Send the emails")
+    expect tab.is_visible("Reminded 2 people.") and mailed(since) == "di dirac"
+
+    has_asked = each(false, true)
+    if has_asked { expect ask(tab) == "di dirac" }
+    school.hand_in("di", ["Sea"])
+    school.hand_in("dirac", ["di"])
+    tab.click(if has_asked { "Send the emails" } else { "Send reminders" })
+    expect tab.is_visible("There's nobody to remind.") and tab.count(css("dialog")) == 0
+    expect mailed(since) == "di dirac"
+  })
+}
+
+test "the button is there before and after the lock, but not once the round has closed"
+    with test_tabs {
+  play(() => {
+    school = listed_school()
+    tab = school.coordinator.open_tab("/round")
+    expect ask(tab) == "di"
+    tab.click("Send the emails")
+    expect tab.is_visible("Reminded 1 person.")
+    lock_lists(school.coordinator)
+    expect ask(tab) == "bohr"
+    tab.click("Cancel")
+    close_round(school.coordinator)
+    expect becomes_true(15s, () => tab.address() == "/round/1")
+    expect not tab.is_visible("Send reminders")
+  })
+}
+
+test "confirming on a screen from before the closing is refused, even in the next round"
+    with test_tabs {
+  play(() => {
+    var school = one_stage_school()
+    (tab, since) = (school.coordinator.open_tab("/round"), checkpoint())
+    expect ask(tab) == "bohr di dirac"
+    tab.set_network(:offline)
+    close_round(school.coordinator)
+    if each(false, true) { school.follow_up() }
+    tab.click("Send the emails")
+    tab.set_network(:ok)
+    expect becomes_true(10s, () => tab.has_text(css("body"), "That round has already closed."))
+    expect mailed(since) == ""
+  })
+}
+
+test "a dialog that's still open when the next round is shown doesn't send for that"
+    with test_tabs {
+  play(() => {
+    var school = one_stage_school()
+    (tab, since) = (school.coordinator.open_tab("/round"), checkpoint())
+    expect ask(tab) == "bohr di dirac"
+    tab.set_network(:offline)
+    close_round(school.coordinator)
+    school.follow_up()
+    tab.set_network(:ok)
+    expect becomes_true(1m, () => tab.count(css("h1", text: "Second chance")) == 1)
+    tab.click("Send the emails")
+    expect tab.is_visible("That round has already closed.") and mailed(since) == ""
   })
 }

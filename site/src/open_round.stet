@@ -7,6 +7,7 @@ import ../../src/closing
 import ../../src/progress { Progress, StudentRow, SupervisorRow }
 import ../../src/rounds { Round }
 import ./parts { Contact }
+import ./reminder_dialog { RemindButton }
 import ./round_status { RoundStatus }
 import ./schedule_forms { LockDialog, ScheduleDialog }
 
@@ -27,6 +28,7 @@ pub view OpenRound(round: Round, progress: Progress, waiting: Int) {
   <header>
     <hgroup><h1>{round.schedule.title}</h1><RoundStatus round={round}/></hgroup>
     <button on.click={@is_editing = true}>"Change title or date"</button>
+    <RemindButton round={round.number}/>
     if round.stage == :listing {
       <button class="primary" on.click={@is_locking = true}>"Lock students' lists"</button>
     } else {

@@ -1,0 +1,58 @@
+// Where a coordinator sees who will be reminded, and confirms it.
+import locale
+import widgets/dialog
+import widgets/toasts
+import ../../src/reminders { Recipient, Reminders }
+import ./parts { Contact }
+
+const nobody = "There's nobody to remind."
+
+pub view RemindButton(round: Int) {
+  var preview: Reminders? = none
+
+  fn ask() {
+    found = await Server.reminders.preview(round)
+    if found.named.is_empty() { toasts.show(nobody) } else { @preview = found }
+  }
+
+  <button on.click={await ask()}>"Send reminders"</button>
+  if @preview is some(preview) { <ReminderDialog preview={preview} on.close={@preview = none}/> }
+}
+
+// This sends for the round that was asked about, even if the screen has moved on to the next.
+view ReminderDialog(preview: Reminders, on.close) {
+  <dialog.Dialog aria-label="Send reminders?" on.close={on.close()}>
+    <form
+      on.submit={
+        sent = await Server.reminders.send(preview.round)
+        toasts.show(outcome(sent))
+        on.close()
+      }
+    >
+      <h2>"Send reminders?"</h2>
+      <p>"Each of these people gets an email that says what's missing, and when it's due."</p>
+      <ul class="list recipients" tabindex="0" aria-label="Who will be reminded">
+        for person in by_name(preview.named) {
+          <li>
+            <Contact name={person.name} email={person.email}/>
+            <span class="muted">{if person.side == :student { "No list" } else { "No ranking" }}</span>
+          </li>
+        }
+      </ul>
+      <footer>
+        <button type="button" on.click={on.close()}>"Cancel"</button>
+        <button class="primary">"Send the emails"</button>
+      </footer>
+    </form>
+  </dialog.Dialog>
+}
+
+fn by_name(take people: List<Recipient>) -> List<Recipient> {
+  locale.sort_by(edit people, person => person.name)
+  people
+}
+
+fn outcome(sent: Reminders) -> Text {
+  if sent.named.is_empty() { return nobody }
+  "Reminded {sent.named.size.with_noun("person", "people")}."
+}
