@@ -18,6 +18,7 @@ import ./closing
 import ./history
 import ./people
 import ./promises
+import ./reminders
 import ./routes
 import ./secrecy
 import ./state { database }
@@ -29,6 +30,7 @@ claim never uses private_rows.read_as except [
   applicants.counts,
   applicants.own,
   closing.read_list,
+  reminders.with_nothing_on_offer,
   state.State.rules,
 ]
 

@@ -9,6 +9,7 @@ import ./school { School }
 import ./two_stages { listed_school }
 import ./choices
 import ./people
+import ./projects
 
 with scenarios
 
@@ -59,6 +60,32 @@ test "a student who empties their list is reminded, and one who is disabled isn'
     school.coordinator.send(Server.people.set_disabled(school.ids["di"], true))
     expect reminded(school) == "bohr cy dirac"
   })
+}
+
+// Cy has listed only Atoms, and ann has listed Radium too.
+test "a student who has listed only withdrawn projects is reminded, but isn't named" {
+  play(() => {
+    school = listed_school()
+    has_left = each(false, true)
+    if has_left {
+      school.coordinator.send(Server.people.set_side(school.ids["bohr"], none))
+    } else {
+      withdraw_atoms(school)
+    }
+
+    since = checkpoint()
+    sent = school.coordinator.send(Server.reminders.send(1))
+    expect names(sent) == "di" and sent.may_be_others and mailed(since) == "cy di"
+    expect mail_to("cy", since) == mail_to("di", since)
+
+    lock_lists(school.coordinator)
+    expect reminded(school) == ""
+    expect not school.coordinator.send(Server.reminders.preview(1)).may_be_others
+  })
+}
+
+fn withdraw_atoms(school: School) {
+  school.people["bohr"].send(Server.projects.set_withdrawn(school.ids["Atoms"], true))
 }
 
 test "with two stages, students are reminded before the lock and supervisors after it" {
@@ -168,6 +195,23 @@ test "who is emailed is decided on confirming, and the screen says if there's no
     tab.click(if has_asked { "Send the emails" } else { "Send reminders" })
     expect tab.is_visible("There's nobody to remind.") and tab.count(css("dialog")) == 0
     expect mailed(since) == "di dirac"
+  })
+}
+
+test "the screen says when there may be others, and lets them be reminded" with test_tabs {
+  play(() => {
+    school = listed_school()
+    withdraw_atoms(school)
+    (tab, since) = (school.coordinator.open_tab("/round"), checkpoint())
+    others = "any student who has listed only withdrawn projects"
+    expect ask(tab) == "di" and tab.has_text(css("dialog"), "they aren't named or counted")
+    tab.click("Send the emails")
+    expect tab.is_visible("Reminded 1 person. Also reminded {others}.") and mailed(since) == "cy di"
+
+    school.hand_in("di", ["Sea"])
+    expect ask(tab) == "" and tab.has_text(css("dialog"), "they aren't named or counted")
+    tab.click("Send the emails")
+    expect tab.is_visible("Reminded {others}.") and mailed(since) == "cy cy di"
   })
 }
 

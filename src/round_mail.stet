@@ -8,7 +8,7 @@ import server/backend { Tx }
 import server/jobs
 import server/mail
 import ./mail_settings { Mailer }
-import ./state { database, Schedule, Side }
+import ./state { database, Schedule }
 
 // Each job holds the id of someone to tell.
 data LockMails {}
@@ -30,12 +30,8 @@ ReminderMails is jobs.Queue {
   Value = Reminder
 }
 
-pub fn queue_reminder(edit tx: Tx, round: Int, user_id: Str, side: Side) {
-  ReminderMails {}.add(edit tx, "reminding", Reminder {
-    round,
-    user_id,
-    is_student: side == :student,
-  })
+pub fn queue_reminder(edit tx: Tx, round: Int, user_id: Str, is_student: Bool) {
+  ReminderMails {}.add(edit tx, "reminding", Reminder { round, user_id, is_student })
 }
 
 // These three send their mail until the server stops. account_mail logs what's wrong with the

@@ -14,6 +14,7 @@ import ./two_stages { listed_school }
 import ./rankings
 import ./choices
 import ./notes
+import ./reminders
 
 with scenarios
 
@@ -80,6 +81,24 @@ test "nobody else can tell what's on a student's list" {
       () => ann.post_call(Server.choices.change(1, :add(school.ids["Radium"]))),
       () => ann.post_call(Server.choices.change(1, :add(school.ids["Atoms"]))),
     )
+  })
+}
+
+test "nobody else can tell that a student has listed only withdrawn projects" {
+  set_time_limit(5m)
+  two_worlds.run(play, worlds => {
+    school = advertised_school()
+    ann = school.people["ann"]
+    _ = worlds.secretly_either(
+      owner: ann,
+      outsiders: clients(school, ["bo", "bohr"]) + [school.coordinator],
+      () => ann.post_call(Server.choices.change(1, :add(school.ids["Ether"]))),
+      () => ann.post_call(Server.choices.change(1, :add(school.ids["Atoms"]))),
+    )
+
+    school.withdraw_ether()
+    _ = school.coordinator.send(Server.reminders.preview(1))
+    _ = school.coordinator.send(Server.reminders.send(1))
   })
 }
 

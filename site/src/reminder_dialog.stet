@@ -12,7 +12,7 @@ pub view RemindButton(round: Int) {
 
   fn ask() {
     found = await Server.reminders.preview(round)
-    if found.named.is_empty() { toasts.show(nobody) } else { @preview = found }
+    if found.named.is_empty() and not found.may_be_others { toasts.show(nobody) } else { @preview = found }
   }
 
   <button on.click={await ask()}>"Send reminders"</button>
@@ -30,15 +30,17 @@ view ReminderDialog(preview: Reminders, on.close) {
       }
     >
       <h2>"Send reminders?"</h2>
-      <p>"Each of these people gets an email that says what's missing, and when it's due."</p>
-      <ul class="list recipients" tabindex="0" aria-label="Who will be reminded">
-        for person in by_name(preview.named) {
-          <li>
-            <Contact name={person.name} email={person.email}/>
-            <span class="muted">{if person.side == :student { "No list" } else { "No ranking" }}</span>
-          </li>
-        }
-      </ul>
+      if preview.named.is_empty() {
+        <p>"Nobody needs a reminder to start a list or a ranking."</p>
+      } else {
+        <p>"Each of these people gets an email that says what's missing, and when it's due."</p>
+        <Recipients people={preview.named}/>
+      }
+      if preview.may_be_others {
+        <p class="alert">
+          "Any student who has listed only withdrawn projects will be reminded. Lists are private, so they aren't named or counted."
+        </p>
+      }
       <footer>
         <button type="button" on.click={on.close()}>"Cancel"</button>
         <button class="primary">"Send the emails"</button>
@@ -47,12 +49,29 @@ view ReminderDialog(preview: Reminders, on.close) {
   </dialog.Dialog>
 }
 
+view Recipients(people: List<Recipient>) {
+  <ul class="list recipients" tabindex="0" aria-label="Who will be reminded">
+    for person in by_name(people) {
+      <li>
+        <Contact name={person.name} email={person.email}/>
+        <span class="muted">{if person.side == :student { "No list" } else { "No ranking" }}</span>
+      </li>
+    }
+  </ul>
+}
+
 fn by_name(take people: List<Recipient>) -> List<Recipient> {
   locale.sort_by(edit people, person => person.name)
   people
 }
 
 fn outcome(sent: Reminders) -> Text {
-  if sent.named.is_empty() { return nobody }
-  "Reminded {sent.named.size.with_noun("person", "people")}."
+  people = sent.named.size.with_noun("person", "people")
+  others = "any student who has listed only withdrawn projects"
+  match (sent.named.is_empty(), sent.may_be_others) {
+    (true, false) => nobody
+    (true, true) => "Reminded {others}."
+    (false, false) => "Reminded {people}."
+    (false, true) => "Reminded {people}. Also reminded {others}."
+  }
 }
