@@ -1,7 +1,9 @@
 // Who is reminded, and what they're sent. The school is the one in two_stages.tests.
 import tasks
 import test_tabs { BrowserTab, css }
-import server/scenarios { Checkpoint, becomes_true, checkpoint, last_as_reply, wait }
+import server/scenarios {
+  Checkpoint, becomes_true, checkpoint, last_as_reply, PeerResponse, set_peer, wait,
+}
 import ./closing { close_round }
 import ./main { play }
 import ./rounds { lock_lists }
@@ -149,6 +151,70 @@ test "sendings at the same time each email just those whom they count" {
     everyone = told[0] + told[2]
     expect everyone.count(it => it.name == "bohr") == 2
     expect mailed(since) == everyone.map(it => it.name).sorted().join(" ")
+  })
+}
+
+// ## Mail that's held up
+
+test "a reminder waits for the relay, and is dropped if it can no longer be acted on" {
+  play(() => {
+    school = one_stage_school()
+    (coordinator, since) = (school.coordinator, checkpoint())
+    set_peer("smtp", :down)
+    _ = coordinator.send(Server.reminders.send(1))
+    wait(20m)
+    (meanwhile, arrived) = each(("nothing", "bohr di dirac"), ("sides", "dirac"), ("closing", ""))
+    if meanwhile == "closing" { close_round(coordinator) }
+    if meanwhile == "sides" {
+      coordinator.send(Server.people.set_side(school.ids["bohr"], :student))
+      coordinator.send(Server.people.set_side(school.ids["di"], each(none, some(Side.supervisor))))
+    }
+
+    set_peer("smtp", :ok)
+    wait(20m)
+    expect mailed(since) == arrived
+  })
+}
+
+test "a student's reminder is dropped if lists are locked before it goes out" {
+  play(() => {
+    (school, since) = (listed_school(), checkpoint())
+    set_peer("smtp", :down)
+    expect names(school.coordinator.send(Server.reminders.send(1))) == "di"
+    lock_lists(school.coordinator)
+    _ = school.coordinator.send(Server.reminders.send(1))
+    set_peer("smtp", :ok)
+    wait(20m)
+    expect mailed(since) == "bohr"
+  })
+}
+
+test "nobody gets two from one sending, even if the server crashes or the relay fails" {
+  set_time_limit(3m)
+  play(() => {
+    (school, since) = (one_stage_school(), checkpoint())
+    same_call = school.coordinator.with_header("idempotency-key", "reminding")
+    simulate(() => {
+      _ = same_call.post_call(Server.reminders.send(1))
+      wait(2s)
+    })
+
+    expect names(same_call.send(Server.reminders.send(1))) == "bohr di dirac"
+    wait(20m)
+    arrived = mailed(since).words().list()
+    expect arrived == ["bohr", "di", "dirac"].filter(name => arrived.has(name))
+  })
+}
+
+test "a reminder isn't sent again if the relay may have taken it" {
+  play(() => {
+    (school, since) = (listed_school(), checkpoint())
+    set_peer("smtp", each(PeerResponse.drop, :stall))
+    _ = school.coordinator.send(Server.reminders.send(1))
+    wait(20m)
+    set_peer("smtp", :ok)
+    wait(20m)
+    expect mailed(since) == "di"
   })
 }
 

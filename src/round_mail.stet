@@ -2,13 +2,14 @@
 // links to the app, so that no applicant's name and nobody's result is left in a mailbox.
 import error
 import json { Json }
+import logging
 import smtp
 import time
 import server/backend { Tx }
 import server/jobs
 import server/mail
 import ./mail_settings { Mailer }
-import ./state { database, Schedule }
+import ./state { database, Schedule, State }
 
 // Each job holds the id of someone to tell.
 data LockMails {}
@@ -59,15 +60,35 @@ pub fn send_results() {
 
 pub fn send_reminders() {
   (mailer, site_url) = (mail_settings.mailer(), mail_settings.site_url()) catch _ { return }
-  ReminderMails {}.run_calls(database, :one_peer, job => send_reminder(mailer, site_url, job))
+  ReminderMails {}.run_calls(database, :one_peer, job => send_reminder(mailer, site_url, job),
+    options: jobs.Options { give_up: :after_tries(1) },  // A failed try may still have been sent.
+  )
 }
 
 fn send_reminder(mailer: Mailer, site_url: Href, job: jobs.Job<Reminder>) {
   Reminder { round: number, user_id, is_student } = job.value
   round = database.state().rounds.get(number) else panic("a round is kept")
+  if not can_still_act(database.state(), job.value) { return }
   (subject, text) = reminder_wording(site_url, round.schedule, is_student)
   verdict = try_send(mailer, user_id, subject, text, job.idempotency_key) else return
+
+  // The relay hasn't taken it, so another try can't make a second copy.
+  if verdict is :retry(reason) | :busy(reason) {
+    logging.warn("a reminder will be tried again: {reason}")
+    fail jobs.again_in(5m)
+  }
+
   jobs.require_sent(verdict)
+}
+
+// Mail can be held up for days.
+fn can_still_act(db: State, reminder: Reminder) -> Bool {
+  Reminder { round, user_id, is_student } = reminder
+  db.is_open(round) and match db.side_of(user_id) {
+    some(:student) => is_student and db.stage_of(round) != :locked
+    some(:supervisor) => not is_student
+    none => false
+  }
 }
 
 // Returns the subject and the text. They have to read well after the date has passed, too.
