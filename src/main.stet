@@ -19,6 +19,7 @@ import ./history
 import ./people
 import ./promises
 import ./reminders
+import ./round_mail
 import ./routes
 import ./secrecy
 import ./state { database }
@@ -33,6 +34,9 @@ claim never uses private_rows.read_as except [
   reminders.with_nothing_on_offer,
   state.State.rules,
 ]
+
+// Nothing else reminds anyone, and only a coordinator can call that.
+claim never uses round_mail.queue_reminder except [reminders.send]
 
 fn main() {
   system.private_file_modes()  // so that this machine's other users can't read what it saves

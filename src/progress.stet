@@ -25,11 +25,8 @@ pub SupervisorRow is fields.Fields
 
 pub data Progress { students: List<StudentRow>, supervisors: List<SupervisorRow> }
 
-export query latest(staff: Staff, db: State) -> Progress { of_round(staff, db, db.latest_round()) }
-
-pub fn of_round(staff: Staff, db: State, round: Int) -> Progress {
-  supervisor_ids = db.people_in(round).filter(id => db.side_in(round, id) == :supervisor)
-  counts = applicants.counts(staff, db, round, supervisor_ids)
+export query latest(staff: Staff, db: State) -> Progress {
+  round = db.latest_round()
   Progress {
     students: db.students_in(round).map(id => StudentRow {
       id,
@@ -37,8 +34,14 @@ pub fn of_round(staff: Staff, db: State, round: Int) -> Progress {
       email: db.email_in(round, id),
       has_list: db.choices.has((round, id)),
     }),
-    supervisors: counts.map(((id, count)) => supervisor_row(db, round, id, count)),
+    supervisors: supervisors_in(staff, db, round),
   }
+}
+
+pub fn supervisors_in(staff: Staff, db: State, round: Int) -> List<SupervisorRow> {
+  supervisor_ids = db.people_in(round).filter(id => db.side_in(round, id) == :supervisor)
+  counts = applicants.counts(staff, db, round, supervisor_ids)
+  counts.map(((id, count)) => supervisor_row(db, round, id, count))
 }
 
 fn supervisor_row(db: State, round: Int, id: Str, applicant_count: Int?) -> SupervisorRow {

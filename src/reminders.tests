@@ -8,6 +8,7 @@ import ./closing { close_round }
 import ./main { play }
 import ./rounds { lock_lists }
 import ./school { School }
+import ./state { Side }
 import ./two_stages { listed_school }
 import ./choices
 import ./people

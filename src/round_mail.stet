@@ -60,7 +60,10 @@ pub fn send_results() {
 
 pub fn send_reminders() {
   (mailer, site_url) = (mail_settings.mailer(), mail_settings.site_url()) catch _ { return }
-  ReminderMails {}.run_calls(database, :one_peer, job => send_reminder(mailer, site_url, job),
+  ReminderMails {}.run_calls(
+    database,
+    :one_peer,
+    job => send_reminder(mailer, site_url, job),
     options: jobs.Options { give_up: :after_tries(1) },  // A failed try may still have been sent.
   )
 }

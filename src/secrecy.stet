@@ -14,12 +14,14 @@ import ./choices
 import ./fair_closing { is_closed_fairly, needs_place, saved_list, saved_misses }
 import ./home
 import ./notes
+import ./owing { is_named, named_ids }
 import ./people
 import ./profiles { Profile }
 import ./progress
 import ./projects
 import ./promises { nobody_is_forgotten, nobody_is_misled, plain_reason }
 import ./rankings
+import ./reminders
 import ./report
 import ./roles { Role }
 import ./rounds
@@ -194,6 +196,34 @@ pub fn staff_queries_hide_lists(
       same
     }
   )
+}
+
+// Nor do reminders show any more, though who is emailed does depend on what's listed.
+pub fn reminders_hide_lists(db: State, other: State, staff: Staff, round: Int) -> ProofOnly<Bool>
+    fails nothing {
+  claim result
+
+  spec are_alike = differ_only_in_private_rows(db, other)
+    and have_same_authors(db.choices, other.choices)
+    and have_same_authors(db.rankings, other.rankings)
+    and have_same_counts(db, other)
+  prove if are_alike { identical(named_ids(db, round), named_ids(other, round)) } by {
+    if are_alike { same_people_are_named(db, other, round) }
+  }
+
+  same = agree(db, other, it => reminders.preview(staff, it, round))
+  proof_only(if are_alike { same })
+}
+
+proof fn same_people_are_named(db: State, other: State, round: Int) {
+  require differ_only_in_private_rows(db, other), have_same_counts(db, other)
+  require have_same_authors(db.choices, other.choices),
+    have_same_authors(db.rankings, other.rankings)
+  claim identical(named_ids(db, round), named_ids(other, round))
+
+  prove every id: Text { is_named(db, round, id) == is_named(other, round, id) }
+
+  filter_same(db.people_in(round), id => is_named(db, round, id), id => is_named(other, round, id))
 }
 
 spec fn have_same_authors(lists: Lists, others: Lists) -> Bool {

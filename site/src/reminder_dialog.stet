@@ -12,11 +12,17 @@ pub view RemindButton(round: Int) {
 
   fn ask() {
     found = await Server.reminders.preview(round)
-    if found.named.is_empty() and not found.may_be_others { toasts.show(nobody) } else { @preview = found }
+    if found.named.is_empty() and not found.may_be_others {
+      toasts.show(nobody)
+    } else {
+      @preview = found
+    }
   }
 
   <button on.click={await ask()}>"Send reminders"</button>
-  if @preview is some(preview) { <ReminderDialog preview={preview} on.close={@preview = none}/> }
+  if @preview is some(preview) {
+    <ReminderDialog preview={preview} on.close={@preview = none}/>
+  }
 }
 
 // This sends for the round that was asked about, even if the screen has moved on to the next.
@@ -54,7 +60,9 @@ view Recipients(people: List<Recipient>) {
     for person in by_name(people) {
       <li>
         <Contact name={person.name} email={person.email}/>
-        <span class="muted">{if person.side == :student { "No list" } else { "No ranking" }}</span>
+        <span class="muted">
+          {if person.is_student { "No list" } else { "No ranking" }}
+        </span>
       </li>
     }
   </ul>
