@@ -221,8 +221,6 @@ proof fn same_people_are_named(db: State, other: State, round: Int) {
     have_same_authors(db.rankings, other.rankings)
   claim identical(named_ids(db, round), named_ids(other, round))
 
-  prove every id: Text { is_named(db, round, id) == is_named(other, round, id) }
-
   filter_same(db.people_in(round), id => is_named(db, round, id), id => is_named(other, round, id))
 }
 
