@@ -2,7 +2,7 @@
 # Runs a round, its follow-up and a new intake at a large school, through the built server. Each
 # student's place and reasons are compared with a version of deferred acceptance that's written
 # differently, in which everyone applies at once. The first two rounds have two stages, and each
-# supervisor's applicants are compared too.
+# supervisor's applicants are compared too. Everyone is reminded as each round starts.
 import collections, concurrent.futures, contextlib, csv, http.client, io, json, os, random, re, subprocess, time, uuid
 
 STUDENTS, SUPERVISORS, PROJECTS_EACH, CHOICES = 300, 50, 4, 12
@@ -130,6 +130,21 @@ def check_applicants(coordinator, clients, supervisors, choices, projects, is_lo
         assert shown == expected and counts.get(name, 0) == len(expected), name
 
 
+def check_reminders(coordinator, number, expected):
+    start = len(open("log").read())
+    started = time.monotonic()
+    shown = coordinator.call("reminders/preview", round=number)
+    assert coordinator.call("reminders/send", round=number) == shown
+    print(f"Asking about {len(expected)} reminders and sending them took {time.monotonic() - started:.2f} s.")
+    assert sorted(it["name"] for it in shown["named"]) == sorted(expected)
+
+    def mailed():
+        return re.findall(r"(\w+)@example\.com.*Reminder: ", open("log").read()[start:])
+
+    wait_for(lambda: len(mailed()) >= len(expected))
+    assert sorted(mailed()) == sorted(expected)
+
+
 def has_two_stages(number):
     return number < 3
 
@@ -188,9 +203,12 @@ def run_round(number, rng, coordinator, clients, students, projects, loads):
         for entry in entries:
             clients[name].call(export, round=number, step={"add": ids[entry]})
 
+    check_reminders(coordinator, number, students if has_two_stages(number) else students + supervisors)
     in_parallel(hand_in, students + supervisors)
+    check_reminders(coordinator, number, students[:1])
     if has_two_stages(number):
         coordinator.call("rounds/lock", seen=coordinator.call("rounds/list")[0], due="2999-02-01")
+        check_reminders(coordinator, number, [])
     check_applicants(coordinator, clients, supervisors, choices, projects, has_two_stages(number))
 
     # Some projects are withdrawn, and some people are out at closing and then come back.
