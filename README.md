@@ -1,6 +1,6 @@
 # Thesis Match
 
-A web app that assigns thesis places at a graduate school. Supervisors advertise projects and say how many students they can take in all. Students rank projects, and supervisors rank students, each in private. When the coordinator closes the round, deferred acceptance assigns the places, and each student is told what blocked their higher choices. The unplaced can get a follow-up, which gives out the room that's left. A round and its follow-ups are an intake. In a two-stage round, the coordinator first locks students' lists, and each supervisor then sees who has listed their projects, but not in what order. NOTES.md has the rules, and any open question.
+A web app that assigns thesis places at a graduate school. Supervisors advertise projects and say how many students they can take in all. Students rank projects, and supervisors rank students, each in private. When the coordinator closes the round, deferred acceptance assigns the places, and each student is told what blocked their higher choices. The unplaced can get a follow-up, which gives out the room that's left. A round and its follow-ups are an intake. In a two-stage round, the coordinator first locks students' lists, and each supervisor then sees who has listed their projects, but not in what order. While a round is open, the coordinator can email reminders to those who still owe a list or a ranking. NOTES.md has the rules, and any open question.
 
     ADMIN_EMAIL=you@example.com ADMIN_PASSWORD=a-long-password stet run --watch
 
@@ -38,18 +38,25 @@ It shows these of what people do and see:
 - The applicants that are worked out for a supervisor are just the round's students who listed a project that the supervisor has on offer, each with just those projects. The coordinator's count is the number of those students. Neither exists unless the round is locked (src/applicants.stet).
 - A closed round's people, its applicants, and which of its projects are shown as on offer, are those of its closing, whoever takes part later (src/history.stet).
 
+It shows these of sending reminders (src/reminders.stet and src/owing.stet):
+- A coordinator's request is accepted if its round is open, and otherwise queues nothing. No other code queues a reminder.
+- It queues exactly one for each of the round's students who has listed no project on offer, unless lists are locked, and for each supervisor who owes a ranking, unless the round has yet to be locked. It queues none for anyone else. Delivering them is only tested.
+- It changes no list, ranking, date, result or other row of the school's.
+- The people whom it names are worked out to be just those, less any student who has a list, and its reply is the same as a preview at that moment.
+
 It shows that lists are secret (src/secrecy.stet), apart from a locked round's applicants:
 - What a student's or a supervisor's queries and mutations send back, including a refusal, doesn't depend on anyone else's list or reasons. None copies a list to another table. The exception is that a supervisor's ranking and home screen depend on who has listed each of their projects on offer in a locked round.
-- A coordinator's progress, report and list of rounds depend on who has made a list, and on each supervisor's number of applicants in a locked round, and on nothing else that's in a list. Their mutations' replies don't depend on anyone else's list.
+- A coordinator's progress, report, list of rounds and replies about reminders depend on who has made a list, and on each supervisor's number of applicants in a locked round, and on nothing else that's in a list. Their other mutations' replies don't depend on anyone else's list.
 - Neither exception depends on the order of a list, or on any list in a round that isn't locked, and neither applies to a student who has never been a supervisor. So until a round closes, the order of a student's list shows in nobody else's reply.
 - Closing turns the lists into places, counts and reasons, and saves nothing else of them. Given the same places, a student's reasons are the same whatever anyone else's list was. The places and the coordinator's counts do say something about the lists, as NOTES.md explains.
 
-Lists and reasons are saved as private rows. The compiler checks that only closing a round, the rules, two functions in src/applicants.stet and two in src/access.stet can open one. The last two are proved to open only the row of the student or supervisor that they're given.
+Lists and reasons are saved as private rows. The compiler checks that only closing a round, the rules, one function in src/reminders.stet, two in src/applicants.stet and two in src/access.stet can open one. The last two are proved to open only the row of the student or supervisor that they're given.
 
 ### Where the proofs stop
 - An intake's limits are proved of each closing and each edit, and not as one claim about a whole run of rounds. That a follow-up gets every project and load is only tested. So is the count of earlier students that an edit is held to, which the rule shares with the code.
 - They take Stet's store and sign-in on trust, and say nothing of a call that panics or of how long one takes. The rules are about this release's changes, and not about rows that are already saved.
-- The claims about applicants share two tests with the code: who is a student in a round, and whether a project is on offer. Those are proved to agree with closing in a closed round, and are only tested in an open one. The proof about the coordinator's queries also assumes that its count of applicants can be worked out.
+- The claims about applicants share two tests with the code: who is a student in a round, and whether a project is on offer. Those are proved to agree with closing in a closed round, and are only tested in an open one. The proofs about the coordinator's queries also assume that their count of applicants can be worked out.
+- The claims about reminders share those two tests, and also whether a supervisor has room in a follow-up, which is only tested. That only a coordinator can send them rests on Stet's sign-in.
 - The proofs of secrecy cover the exports that src/secrecy.stet names, so a new one has to be added there. They leave out the list of people, invitations, the wording of a refusal to close, the CSV, the mail, and joining, signing in and passwords. Nor do they show that the coordinator's report is the same whatever students' reasons were.
 
 ## What's checked at run time
@@ -57,23 +64,24 @@ Each closing also checks both limits, over the whole intake, and both lists agai
 
 ## What's only tested
 - That the routes which those proofs leave out give away no list, and that a note or an address is private. src/secrecy.tests plays each scene twice with a different secret, and finds new routes by itself. It doesn't compare mail.
-- Who may see everything else, and that valid requests other than closing are accepted.
+- Who may see everything else, and that valid requests other than closing and reminding are accepted.
 - That a supervisor's result and the coordinator's report show the saved places, and that the rest of a closed round's screens stay the same as people come and go (src/history.tests).
 - That a screen which is out of date can't change the next round, and that a pasted list is invited in full or not at all.
 - That the coordinator's choice of a follow-up or a new intake is the one that's saved, the places that are shown as left or taken, who owes a ranking, and what can be advertised again (src/follow_ups.tests).
 - That the box's choice is the one that's saved, the lock's date and warning, what students are told about privacy, and what can still be changed after the lock (src/two_stages.tests).
-- How applicants are shown, sorted and marked, how many of them a supervisor has ranked, and that one with none owes no ranking (src/applicants.tests). That a full supervisor is said to be (src/follow_ups.tests).
+- How applicants are shown, sorted and marked, how many of them a supervisor has ranked, when that step is ticked, and that one with none owes no ranking (src/applicants.tests). That a full supervisor is said to be (src/follow_ups.tests).
+- What a reminder says, when the screen says that there may be others, and that a queued reminder arrives once at most, waits for a relay that's down, and is dropped once it can't be acted on (src/reminders.tests).
 - That no student gains by handing in a false list.
 - The page and its wording, the progress counts, the CSV and the mail, and what happens in a race, a crash or a bad network.
 
-The matching is also compared with a search of every possible matching. src/intakes.tests compares random runs of rounds with a model. test/large_school.py runs 300 students through a round, a follow-up and a new intake on the built server, and compares every applicant, place and reason with a version of its own. Run the tests with `stet test --scripts`.
+The matching is also compared with a search of every possible matching. src/intakes.tests compares random runs of rounds with a model. test/large_school.py runs 300 students through a round, a follow-up and a new intake on the built server, and compares every applicant, reminder, place and reason with a version of its own. Run the tests with `stet test --scripts`.
 
 ## The code
-src/ is the server. Start at state.stet, rules.stet and access.stet. fair_closing.stet, applications.stet, promises.stet, history.stet and secrecy.stet are only for proofs. Each other file there serves a screen or two in site/src/, and share/ has what both sides use. After changing a saved type, run `stet accept`.
+src/ is the server. Start at state.stet, rules.stet and access.stet. fair_closing.stet, applications.stet, owing.stet, promises.stet, history.stet and secrecy.stet are only for proofs. Each other file there serves a screen or two in site/src/, and share/ has what both sides use. After changing a saved type, run `stet accept`.
 
 The page uses Stet's look, data_table, sortable, dialog, menus, toasts, avatar and icons. It leaves these parts:
 - combobox's MultiSelect, for making a list, since people choose by reading descriptions and profiles, and the order matters.
-- data_table, for the lists of projects and of students to rank, whose rows are paragraphs and not columns.
+- data_table, for the lists of projects and of students to rank, whose rows are paragraphs and not columns, and for the people to remind, who are a plain list in a dialog.
 - panes, since the panel beside those lists doesn't need resizing, and tabs, since each screen has its own address.
 
 ## Putting it online
