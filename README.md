@@ -7,12 +7,14 @@ A web app that assigns thesis places at a graduate school. Supervisors advertise
 Open http://127.0.0.1:8081 and sign in with those, as the coordinator. Open a round, and invite people on the People screen. `stet run` prints the mail that it would send, with each person's link. It needs Node 22.15 or later, and the tests also need Chromium and Python 3.
 
 ## What's proved
+The proofs are about the server. What the screens and the emails say is only tested.
+
 `stet prove` shows these of the matching (src/matching/), for any lists and limits:
 - No project gets more students than its size, and no supervisor gets more than their load.
 - A student only gets a project that they listed, and whose supervisor ranked them.
 - A student only misses a higher choice if it isn't on offer, its supervisor left them off, or it or its supervisor is full of students whom that supervisor prefers.
 - No student would do better in any other matching that keeps those three rules. So the result is the same whatever order the lists arrived in.
-- The reason for each missed choice is true. Given the same places and limits, it's the same whatever the rankings were. So a student who was left off is told of a limit if one was reached, and can otherwise tell that they were left off.
+- The reason for each missed choice is true, and comes from the places and limits alone. So a student who was left off a ranking is told of a limit if one was reached. If none was, they can tell that they were left off.
 - The matching always ends.
 
 It shows these of closing a round, whichever mutation does it (src/fair_closing.stet and src/promises.stet):
@@ -35,19 +37,20 @@ It shows these of what people do and see:
 - An accepted change to a list is saved as it was asked for, in the round that it names, and leaves the other entries in their order.
 - A student's result has just their saved place and reasons.
 - Someone who was in a closed round is still shown their result if they change sides.
-- The applicants that are worked out for a supervisor are just the round's students who listed a project that the supervisor has on offer, each with just those projects. The coordinator's count is the number of those students. Neither exists unless the round is locked (src/applicants.stet).
+- A supervisor's applicants are just the round's students who listed one of their projects on offer, each with just those projects. The coordinator's count is the number of those students. There are no applicants or counts unless the round is locked (src/applicants.stet).
 - A closed round's people, its applicants, and which of its projects are shown as on offer, are those of its closing, whoever takes part later (src/history.stet).
 
 It shows these of sending reminders (src/reminders.stet and src/owing.stet):
-- A coordinator's request is accepted if its round is open, and otherwise queues nothing. No other code queues a reminder.
-- It queues exactly one for each of the round's students who has listed no project on offer, unless lists are locked, and for each supervisor who owes a ranking, unless the round has yet to be locked. It queues none for anyone else. Delivering them is only tested.
-- It changes no list, ranking, date, result or other row of the school's.
-- The people whom it names are worked out to be just those, less any student who has a list, and its reply is the same as a preview at that moment.
+- A coordinator can send them whenever the round is open, and at no other time. Nothing else sends them.
+- A sending picks each of the round's students who has listed no project on offer, unless lists are locked. It picks each supervisor who owes a ranking, unless the round has two stages and isn't locked yet. It picks nobody else, and nobody twice. That each of them then gets one email is only tested.
+- A supervisor who has made a ranking is never picked, and nor is one with no applicants in a locked round. Which of the others owe a ranking is only tested, in any kind of round.
+- The people to name to the coordinator are those same people, apart from students who have listed only withdrawn projects. Showing their names is only tested. The reply to a sending is what a preview would show at that moment.
+- Sending changes no list, ranking, date, result or anything else of the school's.
 
 It shows that lists are secret (src/secrecy.stet), apart from a locked round's applicants:
 - What a student's or a supervisor's queries and mutations send back, including a refusal, doesn't depend on anyone else's list or reasons. None copies a list to another table. The exception is that a supervisor's ranking and home screen depend on who has listed each of their projects on offer in a locked round.
-- A coordinator's progress, report, list of rounds and replies about reminders depend on who has made a list, and on each supervisor's number of applicants in a locked round, and on nothing else that's in a list. Their other mutations' replies don't depend on anyone else's list.
-- Neither exception depends on the order of a list, or on any list in a round that isn't locked, and neither applies to a student who has never been a supervisor. So until a round closes, the order of a student's list shows in nobody else's reply.
+- A coordinator's progress, report, list of rounds and replies about reminders depend on who has made a list, and on each supervisor's number of applicants in a locked round, and on nothing else that's in a list. Their other mutations' replies don't depend on anyone else's list. But by taking a student out of a locked round and watching those numbers, a coordinator can tell which supervisors that student applied to.
+- Applicants and their numbers don't depend on the order of a list, or on any list in a round that isn't locked. So until a round closes, the order of a student's list shows in nobody else's reply. A student is sent neither, unless they're a coordinator or have been a supervisor.
 - Closing turns the lists into places, counts and reasons, and saves nothing else of them. Given the same places, a student's reasons are the same whatever anyone else's list was. The places and the coordinator's counts do say something about the lists, as NOTES.md explains.
 
 Lists and reasons are saved as private rows. The compiler checks that only closing a round, the rules, one function in src/reminders.stet, two in src/applicants.stet and two in src/access.stet can open one. The last two are proved to open only the row of the student or supervisor that they're given.
@@ -55,8 +58,8 @@ Lists and reasons are saved as private rows. The compiler checks that only closi
 ### Where the proofs stop
 - An intake's limits are proved of each closing and each edit, and not as one claim about a whole run of rounds. That a follow-up gets every project and load is only tested. So is the count of earlier students that an edit is held to, which the rule shares with the code.
 - They take Stet's store and sign-in on trust, and say nothing of a call that panics or of how long one takes. The rules are about this release's changes, and not about rows that are already saved.
-- The claims about applicants share two tests with the code: who is a student in a round, and whether a project is on offer. Those are proved to agree with closing in a closed round, and are only tested in an open one. The proofs about the coordinator's queries also assume that their count of applicants can be worked out.
-- The claims about reminders share those two tests, and also whether a supervisor has room in a follow-up, which is only tested. That only a coordinator can send them rests on Stet's sign-in.
+- The proofs about applicants and reminders take the code's word for who is in a round, and for which projects are on offer. Both are proved for a closed round, and only tested for an open one. The proofs about the coordinator's queries also assume that their count of applicants can be worked out.
+- That only a coordinator can send reminders rests on Stet's sign-in. It isn't proved that everyone who is reminded has something useful to do (see the open questions in NOTES.md).
 - The proofs of secrecy cover the exports that src/secrecy.stet names, so a new one has to be added there. They leave out the list of people, invitations, the wording of a refusal to close, the CSV, the mail, and joining, signing in and passwords. Nor do they show that the coordinator's report is the same whatever students' reasons were.
 
 ## What's checked at run time
