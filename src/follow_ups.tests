@@ -55,7 +55,7 @@ fn offer_of(school: School, supervisor: Str) -> List<Text> {
   )
 }
 
-fn reword(school: School, supervisor: Str, title: Str, new_advert: state.Advert) {
+pub fn reword(school: School, supervisor: Str, title: Str, new_advert: state.Advert) {
   (client, id) = (school.people[supervisor], school.ids[title])
   saved = client.send(Server.projects.one(id)).advert
   _ = client.send(Server.projects.change(id, Edit.of(saved, new_advert)))

@@ -12,9 +12,11 @@ import server/scenarios { anonymous, becomes_true, wait }
 import ./account { signed_in }
 import ./choices { choose, ranked }
 import ./closing { close_round }
+import ./follow_ups { reword }
 import ./main { play }
 import ./people { invited }
-import ./projects { advertise, choose_load }
+import ./projects { Advert, advert, advertise, choose_load }
+import ./results { result_of }
 import ./rounds { day, latest_round, lock_lists, opened, schedule }
 import ./school { School, school_of }
 
@@ -230,5 +232,95 @@ test "nobody advertises after the lock, but projects and loads can be changed" w
     expect tab.is_visible("Advertise Radium again")
     lock_lists(school.coordinator)
     expect becomes_true(15s, () => not tab.is_visible("Advertise Radium again"))
+  })
+}
+
+// ## What students listed
+
+const stays_as_listed = "Students' lists are locked, so a project's title, area, method and description can no longer be changed."
+
+fn atoms() -> Advert { advert("Atoms", size: 2) }
+
+fn saved_atoms(school: School) -> Advert {
+  school.people["bohr"].send(Server.projects.one(school.ids["Atoms"])).advert
+}
+
+test "after the lock, a project can be resized, withdrawn and restored, but not rewritten" {
+  play(() => {
+    school = locked_school()
+    for rewritten in [
+      Advert { ..atoms(), title: "Glaciers" },
+      Advert { ..atoms(), area: :climate },
+      Advert { ..atoms(), method: :observation },
+      Advert { ..atoms(), description: "All about ice." },
+      Advert { ..atoms(), title: "Glaciers", size: 3 },
+    ] {
+      expect reword(school, "bohr", "Atoms", rewritten) fails e and e.message == stays_as_listed
+      expect saved_atoms(school) == atoms()
+    }
+
+    reword(school, "bohr", "Atoms", advert("Atoms", size: 3))
+    for is_withdrawn in [true, false] {
+      school.people["bohr"].send(Server.projects.set_withdrawn(school.ids["Atoms"], is_withdrawn))
+    }
+
+    school.hand_in("bohr", ["cy"])
+    close_round(school.coordinator)
+    expect result_of(school.people["cy"]).place?.advert == advert("Atoms", size: 3)
+  })
+}
+
+test "the screen for editing says why only the size can be changed after the lock" with test_tabs {
+  play(() => {
+    school = listed_school()
+    is_locked = each(false, true)
+    if is_locked { lock_lists(school.coordinator) }
+    tab = school.people["bohr"].open_tab("/my-projects")
+    tab.click("Edit Atoms")
+    expect tab.has_text(css("main"), "Students' lists are locked") == is_locked
+    for field in ["Title", "Area", "Method", "Description"] {
+      expect tab.is_disabled(field) == is_locked
+    }
+
+    tab.type("Places", "3")
+    tab.click("Save")
+    expect saved_atoms(school) == advert("Atoms", size: 3)
+  })
+}
+
+test "a form from before the lock saves nothing until its rewriting is taken back" with test_tabs {
+  play(() => {
+    school = listed_school()
+    tab = school.people["bohr"].open_tab("/my-projects/edit/{school.ids["Atoms"]}")
+    tab.type("Title", "Glaciers")
+    tab.type("Places", "3")
+    if each(false, true) { tab.set_network(:offline) }
+    lock_lists(school.coordinator)
+    wait(5s)
+    tab.click("Save")
+    tab.set_network(:ok)
+    expect becomes_true(15s, () => tab.is_visible(stays_as_listed))
+    expect saved_atoms(school) == atoms()
+
+    tab.type("Title", "Atoms")
+    tab.click("Save")
+    expect saved_atoms(school) == advert("Atoms", size: 3)
+  })
+}
+
+test "a project can be renamed until its own round is locked" {
+  play(() => {
+    var school = listed_school()
+    reword(school, "bohr", "Atoms", advert("Ions"))
+    lock_lists(school.coordinator)
+    school.hand_in("bohr", ["cy"])
+    close_round(school.coordinator)
+
+    school.follow_up(is_two_stage: true)
+    reword(school, "bohr", "Ions", advert("Plasmas"))
+    lock_lists(school.coordinator)
+    expect reword(school, "bohr", "Ions", advert("Glaciers")) fails e
+      and e.message == stays_as_listed
+    expect result_of(school.people["cy"]).place?.advert == advert("Ions")
   })
 }
