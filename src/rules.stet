@@ -121,6 +121,12 @@ pub State is saved_state.Stored {
     )
     proved require kept_lock
 
+    kept_listed = tx.keeps_rule(
+      "once a round is locked, a project only changes in its size and whether it's withdrawn",
+      are_projects_as_listed(before, after),
+    )
+    proved require kept_listed
+
     kept_places = tx.keeps_rule(
       "no size or load is set below the students that it already has",
       are_earlier_places_kept(before, after),
@@ -232,6 +238,20 @@ fn is_lock_kept(before: State, after: State) -> Bool {
   in_lists and after.projects.all_changes(before.projects, (_, was, now) => {
     project = now else return true
     was is not none or before.stage_of(project.round) != :locked
+  })
+}
+
+// This names what may change, so a field that's added later is locked too.
+fn are_projects_as_listed(before: State, after: State) -> Bool {
+  after.projects.all_changes(before.projects, (_, was, now) => {
+    listed = was else return true
+    if before.stage_of(listed.round) != :locked { return true }
+    project = now else return false
+    project == Project {
+      ..listed,
+      advert: Advert { ..listed.advert, size: project.advert.size },
+      is_withdrawn: project.is_withdrawn,
+    }
   })
 }
 

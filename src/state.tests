@@ -144,6 +144,20 @@ test "once a round is locked, no student's list changes and no project is added"
   }) is none
 }
 
+test "once a round is locked, a project only changes in its size and whether it's withdrawn" {
+  (before, radium) = (state_in(each(Stage.all)), project(2, "curie"))
+  (edited, is_rewritten) = each(
+    (Advert { ..radium.advert, title: "Radon" }, true),
+    (Advert { ..radium.advert, area: :climate }, true),
+    (Advert { ..radium.advert, method: :observation }, true),
+    (Advert { ..radium.advert, description: "" }, true),
+    (Advert { ..radium.advert, size: 2 }, false),
+  )
+  changed = Project { ..radium, advert: edited, is_withdrawn: each(false, true) }
+  expect (broken_rule_from(before, "curie", db => db.projects.put("radium", changed)) is not none)
+    == (is_rewritten and before.stage_of(2) == :locked)
+}
+
 test "only its supervisor changes a project, and only while its round is open" {
   expect is_allowed("curie", db => db.projects.put("new", project(2, "curie")))
   expect not is_allowed("curie", db => db.projects.put("new", project(1, "curie")))
