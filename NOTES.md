@@ -17,7 +17,7 @@
 10. Only a coordinator lets people take part, and opens, locks or closes a round.
 11. Once a round is closed, its lists, projects and placements never change, whatever is done in a follow-up. It's shown with the people who were taking part when it closed, and goes on naming them.
 12. Until a round closes, nothing that anyone else is sent depends on the order of a student's list.
-13. A locked list never changes, and it's the one that closing uses.
+13. A locked list never changes, and it's the one that closing uses. Once lists are locked, a project stays what its students listed, apart from its size and whether it's on offer.
 14. Only a coordinator sends reminders, and only for an open round.
 15. One sending of reminders emails each person once at most, and never someone with nothing to do.
 16. Sending reminders changes no list, ranking, date or result.
@@ -53,7 +53,8 @@ Two-stage rounds:
 - Wherever students make their list in one, they're told that each supervisor will see which of that supervisor's projects they listed, but never the order, and that results may hint at it. No screen promises more privacy than that.
 - It can't be closed until a coordinator has pressed "Lock students' lists". That warns how many students have no list, and can't be undone. Like closing, it's refused if the title or the date has changed since they looked.
 - Locking asks for the date when rankings are due, which replaces the round's date and follows its rules. Everyone can see that lists are locked. Each supervisor with a project on offer gets one email, with a link and no names.
-- After the lock, no student can start or change a list, even one who's let in later, and nobody can advertise a project. Notes, profiles, rankings and loads can still be changed, and projects edited, withdrawn and restored.
+- After the lock, no student can start or change a list, even one who's let in later, and nobody can advertise a project. Notes, profiles, rankings and loads can still be changed, and projects resized, withdrawn and restored.
+- An edit of a locked round's project is refused in full if it changes the title, area, method or description. The screen for editing says why, and disables those fields, but for one that was typed in before the lock. A follow-up's copy can be edited until that round is locked.
 
 Applicants, once lists are locked:
 - A supervisor's applicants are the round's students who have listed one of that supervisor's projects that's on offer. So they follow withdrawals and restorations, and students who leave or come back. A note doesn't make an applicant. A closed round's are those of its closing.

@@ -28,7 +28,7 @@ It shows these of every mutation (src/rules.stet):
 - Only a coordinator lets people take part, sets someone else's name, or opens, changes, locks or closes a round. A new round takes the next number, once the last has closed. It starts an intake or joins the last round's, and stays in it.
 - Only its owner changes a list, a note, a project, a load or a profile. The exception is opening a follow-up, which can only add copies of the last round's projects and loads, each project linked to its earlier versions. That link never changes.
 - Whether a round has two stages never changes. Only a two-stage round is locked, it stays locked, and it isn't closed until it has been.
-- Once a round is locked, no student's list in it is started, changed or removed, and no project is added. So the locked lists are the ones that closing is given.
+- Once a round is locked, no student's list in it is started, changed or removed, and no project is added. So the locked lists are the ones that closing is given. Its projects change only in their sizes and whether they're withdrawn.
 - No size or load is changed to less than the students that it already has.
 - Nobody who was in a closed round loses their name.
 - Results, and the roster of who took part, are saved only as their round closes. After that they never change, and nor do that round's lists, notes, projects or loads.

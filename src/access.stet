@@ -81,7 +81,8 @@ pub fn check_open_to(db: State, me: Student, round: Int) {
   }
 }
 
-// Once students' lists are locked, none can be changed, and so a new project couldn't be listed.
+// Once students' lists are locked, none can be changed. So a new project couldn't be listed, and
+// one that was rewritten couldn't be taken off.
 pub fn check_unlocked(db: State, round: Int, refused: Str) {
   if db.stage_of(round) == :locked {
     fail calls.forbidden("Students' lists are locked, so {refused}.")

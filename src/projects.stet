@@ -9,11 +9,23 @@ pub type Advert = state.Advert
 pub type Load = state.Load
 
 // `places_left` is none unless its round is an open follow-up, and so is an Offer's `load_left`.
-pub data OwnProject { key id: Text, advert: Advert, is_withdrawn: Bool, places_left: Int? = none }
+pub data OwnProject {
+  key id: Text,
+  advert: Advert,
+  is_withdrawn: Bool,
+  is_locked: Bool = false,
+  places_left: Int? = none,
+}
 
 fn OwnProject.new(db: State, id: Str, saved: state.Project) -> OwnProject {
   places_left: Int? = if db.is_open_follow_up(saved.round) { db.places_left(saved) } else { none }
-  OwnProject { id, advert: saved.advert, is_withdrawn: not db.is_on_offer(saved), places_left }
+  OwnProject {
+    id,
+    advert: saved.advert,
+    is_withdrawn: not db.is_on_offer(saved),
+    is_locked: db.stage_of(saved.round) == :locked,
+    places_left,
+  }
 }
 
 // What a supervisor offers in the latest round. `earlier` has what they could advertise again.
@@ -73,7 +85,13 @@ export mutation add(user: User, edit db: State, edit tx: Tx, round: Int, advert:
 
 export mutation change(user: User, edit db: State, id: Text, advert: Edit<Advert>) -> Advert {
   var project = access.project_to_change(db, access.supervisor(db, user), id)
-  project.advert = advert.over(project.advert)
+  edited = advert.over(project.advert)
+  if edited != Advert { ..project.advert, size: edited.size } {
+    refused = "a project's title, area, method and description can no longer be changed"
+    access.check_unlocked(db, project.round, refused)
+  }
+
+  project.advert = edited
   placed = db.placed_on(project.earlier_ids)
   if project.advert.size < placed {
     students = placed.with_noun("student", "students")

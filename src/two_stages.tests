@@ -19,6 +19,7 @@ import ./projects { Advert, advert, advertise, choose_load }
 import ./results { result_of }
 import ./rounds { day, latest_round, lock_lists, opened, schedule }
 import ./school { School, school_of }
+import ./state
 
 with scenarios
 
@@ -272,8 +273,9 @@ test "after the lock, a project can be resized, withdrawn and restored, but not 
 
 test "the screen for editing says why only the size can be changed after the lock" with test_tabs {
   play(() => {
-    school = listed_school()
-    is_locked = each(false, true)
+    (school, is_locked) = (listed_school(), each(false, true))
+    description: state.Prose = each("", " Two lines,\r\nas they were pasted. ")
+    reword(school, "bohr", "Atoms", Advert { ..atoms(), description })
     if is_locked { lock_lists(school.coordinator) }
     tab = school.people["bohr"].open_tab("/my-projects")
     tab.click("Edit Atoms")
@@ -284,7 +286,7 @@ test "the screen for editing says why only the size can be changed after the loc
 
     tab.type("Places", "3")
     tab.click("Save")
-    expect saved_atoms(school) == advert("Atoms", size: 3)
+    expect saved_atoms(school) == Advert { ..atoms(), description, size: 3 }
   })
 }
 
@@ -302,7 +304,14 @@ test "a form from before the lock saves nothing until its rewriting is taken bac
     expect becomes_true(15s, () => tab.is_visible(stays_as_listed))
     expect saved_atoms(school) == atoms()
 
-    tab.type("Title", "Atoms")
+    if each(false, true) {
+      tab.type("Title", "Atoms")
+    } else {
+      tab.click("Cancel")
+      tab.click("Edit Atoms")
+      tab.type("Places", "3")
+    }
+
     tab.click("Save")
     expect saved_atoms(school) == advert("Atoms", size: 3)
   })

@@ -35,6 +35,11 @@ view EditAdvertScreen(id: Text) at "/my-projects/edit/{id}" in Shell {
   <title>"Edit a project"</title>
   <main class="flow narrow">
     <h1>"Edit a project"</h1>
+    if @project.is_locked {
+      <p class="alert">
+        "Students' lists are locked, so this project has to stay what they listed. Only its number of places can be changed."
+      </p>
+    }
     <form
       class="card"
       edits={edit @draft}
@@ -44,18 +49,39 @@ view EditAdvertScreen(id: Text) at "/my-projects/edit/{id}" in Shell {
         router.push("/my-projects")
       }
     >
-      <AdvertFields advert={edit @draft} action="Save" places_left={@project.places_left}/>
+      <AdvertFields
+        advert={edit @draft}
+        action="Save"
+        places_left={@project.places_left}
+        locked={if @project.is_locked { some(@project.advert) } else { none }}
+      />
     </form>
   </main>
 }
 
-view AdvertFields(edit advert: Draft<Advert>, action: Str, places_left: Int? = none) {
-  <Field label="Title" value={edit @advert.title} required/>
+// `locked` is the advert as students listed it. A field that was typed in before the lock stays
+// enabled until it matches that again, since the form can't be saved otherwise.
+view AdvertFields(
+  edit advert: Draft<Advert>,
+  action: Str,
+  places_left: Int? = none,
+  locked: Advert? = none,
+) {
+  <Field
+    label="Title"
+    value={edit @advert.title}
+    disabled={is_fixed(@advert.title.value(), locked?.title)}
+    required
+  />
   <div class="columns short-fields">
     <div>
       <label>
         "Area"
-        <select value={edit @advert.area} required>
+        <select
+          value={edit @advert.area}
+          disabled={is_fixed(@advert.area.value(), locked?.area)}
+          required
+        >
           <option value="">"Choose…"</option>
           for area in Area.all { <option value={area.name}>{area.label}</option> }
         </select>
@@ -64,7 +90,11 @@ view AdvertFields(edit advert: Draft<Advert>, action: Str, places_left: Int? = n
     <div>
       <label>
         "Method"
-        <select value={edit @advert.method} required>
+        <select
+          value={edit @advert.method}
+          disabled={is_fixed(@advert.method.value(), locked?.method)}
+          required
+        >
           <option value="">"Choose…"</option>
           for method in Method.all { <option value={method.name}>{method.label}</option> }
         </select>
@@ -82,6 +112,7 @@ view AdvertFields(edit advert: Draft<Advert>, action: Str, places_left: Int? = n
         class="tall"
         placeholder="What is the question, what will the student do, and what should they know already?"
         value={edit @advert.description}
+        disabled={is_fixed(@advert.description.value(), locked?.description)}
       ></textarea>
     </label>
   </div>
@@ -90,3 +121,5 @@ view AdvertFields(edit advert: Draft<Advert>, action: Str, places_left: Int? = n
     <button class="primary">{action}</button>
   </footer>
 }
+
+fn is_fixed<T: Equal>(typed: T?, locked: T?) -> Bool { locked is not none and typed == locked }
