@@ -6,13 +6,13 @@ import server/scenarios {
 }
 import ./closing { close_round }
 import ./main { play }
+import ./projects { choose_load }
 import ./rounds { lock_lists }
 import ./school { School }
 import ./state { Side }
 import ./two_stages { listed_school }
 import ./choices
 import ./people
-import ./projects
 
 with scenarios
 
@@ -279,6 +279,32 @@ test "the screen says when there may be others, and lets them be reminded" with 
     expect ask(tab) == "" and tab.has_text(css("dialog"), "they aren't named or counted")
     tab.click("Send the emails")
     expect tab.is_visible("Reminded {others}.") and mailed(since) == "cy cy di"
+  })
+}
+
+test "a supervisor whose load is 0 has no room, even in a first round" with test_tabs {
+  play(() => {
+    school = one_stage_school()
+    choose_load(school.people["dirac"], 0)
+    tab = school.coordinator.open_tab("/round")
+    expect tab.texts(css(".supervisors .status")) == ["Not yet", "Made", "No room"]
+    home = school.people["dirac"].open_tab("/")
+    expect home.count(css(".steps li:last-child .tick.done")) == 1
+    expect reminded(school) == "bohr di"
+    tab.click("Close the round")
+    expect tab.has_text(css("dialog"), "1 supervisor has projects but no ranking")
+    tab.click("Cancel")
+
+    school.coordinator.send(Server.people.set_disabled(school.ids["di"], true))
+    choose_load(school.people["curie"], 0)
+    since = checkpoint()
+    expect ask(tab) == "bohr"
+    tab.click("Send the emails")
+    expect tab.is_visible("Reminded 1 person.") and mailed(since) == "bohr"
+
+    choose_load(school.people["dirac"], 1)
+    expect reminded(school) == "bohr dirac"
+    expect tab.texts(css(".supervisors .status")) == ["Not yet", "Made", "Not yet"]
   })
 }
 
