@@ -275,6 +275,17 @@ pub fn State.needs_ranking(
   offered: [(Text, Project)],
   applicants: Int?,
 ) -> Bool {
+  spec could_take_someone = applicants != 0
+    and @load_left(round, supervisor_id) > 0
+    and (offered.is_empty() or any (_, project) in offered { @places_left(project) > 0 })
+
+  // The screens, the reminders and their proofs all call this, so only these claims would notice a
+  // mistake in it. The rules keep a project from being over its size.
+  claim if result { could_take_someone }
+  claim if could_take_someone and every (_, project) in offered { @places_left(project) >= 0 } {
+    result
+  }
+
   if applicants == 0 { return false }
   if @earlier_rounds(round).is_empty() { return true }
   if offered.is_empty() { return @load_left(round, supervisor_id) > 0 }
