@@ -1,8 +1,7 @@
 # Notes
 
 ## Open questions
-- **May a coordinator be told who has listed only withdrawn projects?** The ticket has everyone who is reminded named and counted, but for these students that clashes with rule 8. If Atoms is the only withdrawn project, naming Cy shows that his list is just Atoms. And by taking supervisors out for a moment, a coordinator could find out who had listed whose projects, in any round. So these students are emailed, but aren't named or counted, and the screen says so.
-- **Should people be reminded when it can't help them yet?** We follow the ticket's two lists. So students are reminded even while no project is on offer. And outside a follow-up, a supervisor with no project or a load of 0 still owes a ranking, so they're reminded, and their home screen doesn't count that as having no room.
+None.
 
 ## Rules that must always hold
 1. Over all the rounds of an intake, no project has more students than its size.
@@ -46,6 +45,7 @@ Rounds:
 - Nobody is placed by hand, and a closed round can't be reopened. The unplaced get a follow-up. Students who have a place sit out every later round.
 - A change is for the round that its screen showed. If that has closed, it's refused, even once the next has opened.
 - A closed round keeps its projects, its people and their addresses on every screen, whoever joins, leaves or changes sides later. Names and profiles belong to people, so it shows those as they are now.
+- A supervisor with no room doesn't owe a ranking. They have no room if their load is 0 or used up, or if they have projects on offer and every one is full. Having no project isn't having no room.
 - The date that lists are due is a reminder. They can be changed until a coordinator locks them or closes the round. The date can be moved, but not into the past.
 
 Two-stage rounds:
@@ -66,8 +66,9 @@ Applicants, once lists are locked:
 
 Reminders:
 - While a round is open, its screen has "Send reminders". That emails each of the round's students who hasn't listed any project that's on offer, unless lists are locked, and each supervisor who owes a ranking, unless the round has two stages and isn't locked yet.
+- Students are reminded even while no project is on offer.
 - It first names them, and asks to confirm. Who is emailed is decided on confirming, and the screen then says how many were. If there's nobody, it says so. Reminders can be sent again at any time.
-- A student whose list has only withdrawn projects is emailed, but isn't named or counted. Whenever there could be one, the screen says so and lets the coordinator send, whether or not there is.
+- A student whose list has only withdrawn projects is emailed, but isn't named or counted, since that would show what's on it. Whenever there could be one, the screen says so and lets the coordinator send, whether or not there is.
 - The email gives the round's title and date as they are when it goes out, and says what's missing. It links a student to Projects and a supervisor to Students, and names nobody.
 - If mail is held up, a reminder is dropped once it can't be acted on: the round has closed, the student's list is locked, or the person has left or changed sides. One that may have gone out already, as in a crash, isn't tried again.
 
@@ -79,7 +80,6 @@ Intakes:
 - A size or a load below the students that it already has is refused, with that number in the message.
 - While a follow-up is open, students and supervisors see how many places are left beside each size and load, but not who holds other people's. A full project stays on offer and can be listed.
 - Wherever a student chooses or reviews a project in an open follow-up, it says if its supervisor is full, which means that their load is used up. It can still be listed.
-- In a follow-up, a supervisor with no room isn't shown as owing a ranking. They have no room if their load is used up, or if they have projects on offer and every one is full.
 
 Projects:
 - A project has 1 to 10 places. A load is 0 to 30 students, and is 1 until the supervisor sets it.

@@ -266,8 +266,8 @@ pub fn State.room_of(self, round: Int, supervisor_id: Str, offered: [(Text, Proj
   min(@load_left(round, supervisor_id), on_projects)
 }
 
-// A follow-up doesn't ask for one from a supervisor whose load or projects are full. Nor does a
-// locked round from one with no applicants, and only a locked round has a number of them.
+// No round asks for one from a supervisor whose load or projects leave no room. Nor does a locked
+// round from one with no applicants, and only a locked round has a number of them.
 pub fn State.needs_ranking(
   self,
   round: Int,
@@ -287,7 +287,6 @@ pub fn State.needs_ranking(
   }
 
   if applicants == 0 { return false }
-  if @earlier_rounds(round).is_empty() { return true }
   if offered.is_empty() { return @load_left(round, supervisor_id) > 0 }
   @room_of(round, supervisor_id, offered) > 0
 }
