@@ -13,6 +13,7 @@ import ./state { Side }
 import ./two_stages { listed_school }
 import ./choices
 import ./people
+import ./rankings
 
 with scenarios
 
@@ -279,6 +280,62 @@ test "the screen says when there may be others, and lets them be reminded" with 
     expect ask(tab) == "" and tab.has_text(css("dialog"), "they aren't named or counted")
     tab.click("Send the emails")
     expect tab.is_visible("Reminded {others}.") and mailed(since) == "cy cy di"
+  })
+}
+
+// Curie has ranked only di, unless she's made to rank ann instead.
+test "a supervisor who has ranked none of the round's students is reminded, but isn't named"
+    with test_tabs {
+  play(() => {
+    (school, has_ranked_ann) = (one_stage_school(), each(false, true))
+    if has_ranked_ann {
+      school.hand_in("curie", ["ann"])
+      school.people["curie"].send(Server.rankings.change(1, :remove(school.ids["di"])))
+    }
+
+    school.coordinator.send(Server.people.set_disabled(school.ids["di"], true))
+    (tab, since) = (school.coordinator.open_tab("/round"), checkpoint())
+    expect tab.texts(css(".supervisors .status")) == ["Not yet", "Made", "Not yet"]
+    expect ask(tab) == "bohr dirac"
+    warnings = tab.texts(css("dialog .alert"))
+    tab.click("Send the emails")
+    others = "any supervisor who has ranked none of the round's students"
+    told = tab.is_visible("Reminded 2 people. Also reminded {others}.")
+    expect mailed(since) == if has_ranked_ann { "bohr dirac" } else { "bohr curie dirac" }
+    expect told
+      and warnings == [
+        "Any supervisor who has ranked none of the round's students will be reminded. Rankings are private, so they aren't named or counted.",
+      ]
+    if not has_ranked_ann {
+      expect mail_to("curie", since)
+        == "Nobody on your ranking is a student in “Spring theses” any more. The due date is March 19, 2027. Sign in to rank its students: https://app.example/students"
+    }
+  })
+}
+
+test "a supervisor who has ranked none of their applicants is reminded, but isn't named"
+    with test_tabs {
+  play(() => {
+    school = listed_school()
+    (tab, since) = (school.coordinator.open_tab("/round"), checkpoint())
+    expect ask(tab) == "di" and tab.count(css("dialog .alert")) == 0
+    tab.click("Send the emails")
+    expect tab.is_visible("Reminded 1 person.") and mailed(since) == "di"
+
+    lock_lists(school.coordinator)
+    others = "any supervisor who has ranked none of their applicants"
+    expect ask(tab) == "bohr"
+    tab.click("Send the emails")
+    expect tab.is_visible("Reminded 1 person. Also reminded {others}.")
+    expect mailed(since) == "bohr curie di"
+    expect mail_to("curie", since)
+      == "You've ranked none of your applicants in “Spring theses”. The due date is March 26, 2027. Sign in to rank them: https://app.example/students"
+
+    school.hand_in("curie", ["bo"])
+    school.hand_in("bohr", ["cy"])
+    expect ask(tab) == "" and tab.has_text(css("dialog"), "they aren't named or counted")
+    tab.click("Send the emails")
+    expect tab.is_visible("Reminded {others}.") and mailed(since) == "bohr curie di"
   })
 }
 
