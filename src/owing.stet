@@ -1,6 +1,6 @@
 // What it means to have something to do in a round. These definitions are only used in proofs, so
 // don't merge them with the code in reminders.stet or progress.stet.
-import ./applications { applicant_count }
+import ./applications { applicant_count, is_applicant }
 import ./fair_closing { saved_list }
 import ./state { State }
 
@@ -16,19 +16,34 @@ pub spec fn is_offered(db: State, round: Int, project_id: Text) -> Bool {
     and db.is_on_offer(project)
 }
 
-// Before a two-stage round is locked, a ranking isn't due yet.
+// A ranking that could place nobody is no better than none.
 pub spec fn owes_ranking_now(db: State, round: Int, id: Str) -> Bool {
+  is_ranking_due(db, round, id) and every student in saved_list(db.rankings, (round, id)) {
+    not could_be_placed_with(db, round, student, id)
+  }
+}
+
+// Until the lock, any of the round's students could yet list one of their projects.
+pub spec fn could_be_placed_with(db: State, round: Int, student: Str, supervisor: Str) -> Bool {
+  if db.rounds.row(round)?.stage == :locked {
+    is_applicant(db, round, student, supervisor)
+  } else {
+    db.is_student_in(round, student)
+  }
+}
+
+// Before a two-stage round is locked, a ranking isn't due yet.
+pub spec fn is_ranking_due(db: State, round: Int, id: Str) -> Bool {
   stage = db.rounds.row(round)?.stage
   db.side_in(round, id) == :supervisor
     and stage != :listing
-    and db.rankings.row((round, id)) is none
     and not (stage == :locked and applicant_count(db, round, id) == 0)
     and db.needs_ranking(round, id, db.offered_by(round, id), none)
 }
 
-// A coordinator is told of everyone who owes something, but for a student who has a list.
+// A coordinator is told of everyone who owes something, but for those who have a list or a ranking.
 pub spec fn is_named(db: State, round: Int, id: Str) -> Bool {
-  owes_ranking_now(db, round, id)
+  (is_ranking_due(db, round, id) and db.rankings.row((round, id)) is none)
     or (owes_list(db, round, id) and db.choices.row((round, id)) is none)
 }
 

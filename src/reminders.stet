@@ -4,7 +4,7 @@ import server/private_rows
 import ./access
 import ./account
 import ./fair_closing { saved_list }
-import ./owing { is_named, is_offered, named_ids, owes_list, owes_ranking_now }
+import ./owing { is_named, is_offered, is_ranking_due, named_ids, owes_list, owes_ranking_now }
 import ./progress
 import ./round_mail
 import ./state { InRound, Lists, State }
@@ -55,7 +55,9 @@ fn has_no_list(db: State, round: Int, id: Str) -> Bool {
 }
 
 fn without_ranking(staff: Staff, db: State, round: Int) -> Set<Text> {
-  claim every id: Text { result.has(id) == owes_ranking_now(db, round, id) }
+  claim every id: Text {
+    result.has(id) == (is_ranking_due(db, round, id) and not db.rankings.has((round, id)))
+  }
 
   if db.stage_of(round) == :listing { return Set() }
   rows = progress.supervisors_in(staff, db, round)
@@ -63,7 +65,10 @@ fn without_ranking(staff: Staff, db: State, round: Int) -> Set<Text> {
     rows.any(it => it.id == id) == (db.side_in(round, id) == :supervisor)
   }
 
-  prove every row in rows { row.owes_ranking == owes_ranking_now(db, round, row.id) }
+  prove every row in rows {
+    row.owes_ranking == (is_ranking_due(db, round, row.id) and not row.has_ranking)
+  }
+
   Set.of(rows.filter(row => row.owes_ranking).map(row => row.id))
 }
 
