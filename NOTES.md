@@ -20,6 +20,7 @@ None.
 14. Only a coordinator sends reminders, and only for an open round.
 15. One sending of reminders emails each person once at most, and never someone with nothing to do.
 16. Sending reminders changes no list, ranking, date or result.
+17. Nothing about reminders tells the coordinator who is on a supervisor's ranking.
 
 ## Other rules
 Who may see and do what:
@@ -62,14 +63,15 @@ Applicants, once lists are locked:
 - Earlier rankings are kept, and any student can still be ranked. A ranked student who hasn't applied is marked so.
 - A supervisor's home screen says how many of their applicants they've ranked. It ticks "Rank the students" only once they've ranked one, or if they have no applicants or no room.
 - A coordinator sees each supervisor's number of applicants, and no names. The numbers follow students who leave, though a coordinator who takes one out can then tell which supervisors they applied to.
-- A supervisor with no applicants doesn't owe a ranking. Nor does one who has made any ranking, even if it has none of their applicants.
+- A supervisor with no applicants doesn't owe a ranking.
 
 Reminders:
 - While a round is open, its screen has "Send reminders". That emails each of the round's students who hasn't listed any project that's on offer, unless lists are locked, and each supervisor who owes a ranking, unless the round has two stages and isn't locked yet.
 - Students are reminded even while no project is on offer.
 - It first names them, and asks to confirm. Who is emailed is decided on confirming, and the screen then says how many were. If there's nobody, it says so. Reminders can be sent again at any time.
 - A student whose list has only withdrawn projects is emailed, but isn't named or counted, since that would show what's on it. Whenever there could be one, the screen says so and lets the coordinator send, whether or not there is.
-- The email gives the round's title and date as they are when it goes out, and says what's missing. It links a student to Projects and a supervisor to Students, and names nobody.
+- So is a supervisor whose ranking has none of the round's students, or after a lock none of their applicants, just when they'd be reminded if they had no ranking. The coordinator still sees "Made". Whenever any supervisor has a ranking and would be reminded without it, the screen says that there may be such people, and lets the coordinator send.
+- The email gives the round's title and date as they are when it goes out, and says what was missing when the coordinator sent it. It links a student to Projects and a supervisor to Students, and names nobody.
 - If mail is held up, a reminder is dropped once it can't be acted on: the round has closed, the student's list is locked, or the person has left or changed sides. One that may have gone out already, as in a crash, isn't tried again.
 
 Intakes:

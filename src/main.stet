@@ -31,6 +31,7 @@ claim never uses private_rows.read_as except [
   applicants.counts,
   applicants.own,
   closing.read_list,
+  reminders.with_nobody_to_place,
   reminders.with_nothing_on_offer,
   state.State.rules,
 ]

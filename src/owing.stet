@@ -41,6 +41,13 @@ pub spec fn is_ranking_due(db: State, round: Int, id: Str) -> Bool {
     and db.needs_ranking(round, id, db.offered_by(round, id), none)
 }
 
+// Whether there could be a supervisor who owes a ranking, and isn't named.
+pub spec fn is_any_due_ranking_made(db: State, round: Int) -> Bool {
+  any id: Text {
+    is_ranking_due(db, round, id) and db.rankings.row((round, id)) is not none
+  }
+}
+
 // A coordinator is told of everyone who owes something, but for those who have a list or a ranking.
 pub spec fn is_named(db: State, round: Int, id: Str) -> Bool {
   (is_ranking_due(db, round, id) and db.rankings.row((round, id)) is none)

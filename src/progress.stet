@@ -16,6 +16,7 @@ pub data SupervisorRow {
   load: Int,
   places: Int,
   applicants: Int?,  // only once the round is locked
+  needs_ranking: Bool,
   has_ranking: Bool,
   owes_ranking: Bool,
 }
@@ -46,6 +47,7 @@ pub fn supervisors_in(staff: Staff, db: State, round: Int) -> List<SupervisorRow
 
 fn supervisor_row(db: State, round: Int, id: Str, applicant_count: Int?) -> SupervisorRow {
   (offered, has_ranking) = (db.offered_by(round, id), db.rankings.has((round, id)))
+  needs_ranking = db.needs_ranking(round, id, offered, applicant_count)
   SupervisorRow {
     id,
     name: account.name_of(db, id),
@@ -53,7 +55,8 @@ fn supervisor_row(db: State, round: Int, id: Str, applicant_count: Int?) -> Supe
     load: db.load_of(round, id),
     places: db.room_of(round, id, offered),
     applicants: applicant_count,
+    needs_ranking,
     has_ranking,
-    owes_ranking: not has_ranking and db.needs_ranking(round, id, offered, applicant_count),
+    owes_ranking: needs_ranking and not has_ranking,
   }
 }

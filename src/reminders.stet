@@ -3,40 +3,60 @@ import server/backend { Staff, Tx }
 import server/private_rows
 import ./access
 import ./account
+import ./applicants
 import ./fair_closing { saved_list }
-import ./owing { is_named, is_offered, is_ranking_due, named_ids, owes_list, owes_ranking_now }
+import ./owing {
+  could_be_placed_with, is_any_due_ranking_made, is_named, is_offered, is_ranking_due, named_ids,
+  owes_list, owes_ranking_now,
+}
 import ./progress
 import ./round_mail
 import ./state { InRound, Lists, State }
 
 pub data Recipient { key id: Text, name: Text, email: Text?, is_student: Bool }
 
-// A student who has listed only withdrawn projects is reminded too, but naming or counting them
-// would show what's on their list. `may_be_others` only says that there could be such a student.
-pub data Reminders { round: Int, named: List<Recipient>, may_be_others: Bool }
+// A student who has listed only withdrawn projects is reminded too, and so is a supervisor whose
+// ranking could place nobody. Naming or counting them would show what's on their list, so this only
+// says that there could be such people.
+pub data Reminders {
+  round: Int,
+  is_locked: Bool,
+  named: List<Recipient>,
+  may_be_other_students: Bool,
+  may_be_other_supervisors: Bool,
+}
 
 // Who would be reminded now.
 export query preview(staff: Staff, db: State, round: Int) -> Reminders {
-  stage = access.round_to_change(db, round).stage
+  claim if succeeds {
+    result.may_be_other_supervisors == is_any_due_ranking_made(db, round)
+  }
+
+  is_locked = access.round_to_change(db, round).stage == :locked
+  due = due_to_rank(staff, db, round)
   Reminders {
     round,
-    named: named_in(staff, db, round).map(id => Recipient {
+    is_locked,
+    named: named_in(db, round, due).map(id => Recipient {
       id,
       name: account.name_of(db, id),
       email: db.email_in(round, id),
       is_student: db.is_student_in(round, id),
     }),
-    may_be_others: stage != :locked
+    may_be_other_students: not is_locked
       and db.students_in(round).any(id => db.choices.has((round, id)))
       and db.projects_in(round).any(((_, project)) => not db.is_on_offer(project)),
+    may_be_other_supervisors: due.any(id => db.rankings.has((round, id))),
   }
 }
 
-fn named_in(staff: Staff, db: State, round: Int) -> List<Text> {
+fn named_in(db: State, round: Int, due: [Text]) -> List<Text> {
+  proved require every id: Text { due.has(id) == is_ranking_due(db, round, id) }
   claim identical(result, named_ids(db, round))
   claim every id: Text { result.has(id) == is_named(db, round, id) }
 
-  (is_locked, supervisors) = (db.stage_of(round) == :locked, without_ranking(staff, db, round))
+  is_locked = db.stage_of(round) == :locked
+  supervisors = Set.of(due.filter(id => not db.rankings.has((round, id))))
   everyone = db.people_in(round)
   prove every id: Text {
     if is_named(db, round, id) { everyone.has(id) }
@@ -54,22 +74,18 @@ fn has_no_list(db: State, round: Int, id: Str) -> Bool {
   db.is_student_in(round, id) and not db.choices.has((round, id))
 }
 
-fn without_ranking(staff: Staff, db: State, round: Int) -> Set<Text> {
-  claim every id: Text {
-    result.has(id) == (is_ranking_due(db, round, id) and not db.rankings.has((round, id)))
-  }
+// The supervisors who would be reminded if they had no ranking.
+fn due_to_rank(staff: Staff, db: State, round: Int) -> List<Text> {
+  claim every id: Text { result.has(id) == is_ranking_due(db, round, id) }
 
-  if db.stage_of(round) == :listing { return Set() }
+  if db.stage_of(round) == :listing { return [] }
   rows = progress.supervisors_in(staff, db, round)
   prove every id: Text {
     rows.any(it => it.id == id) == (db.side_in(round, id) == :supervisor)
   }
 
-  prove every row in rows {
-    row.owes_ranking == (is_ranking_due(db, round, row.id) and not row.has_ranking)
-  }
-
-  Set.of(rows.filter(row => row.owes_ranking).map(row => row.id))
+  prove every row in rows { row.needs_ranking == is_ranking_due(db, round, row.id) }
+  rows.filter(row => row.needs_ranking).map(row => row.id)
 }
 
 // Returns who was reminded, which is decided now, whatever the coordinator was shown.
@@ -81,8 +97,9 @@ export mutation send(staff: Staff, edit db: State, edit tx: Tx, round: Int) -> R
   claim if succeeds { identical(result, preview(staff, db, round)) }
 
   // Each email is for this round, to someone who has that to do in it and hasn't been sent one yet.
-  claim before round_mail.queue_reminder(_, about, id, is_student) {
+  claim before round_mail.queue_reminder(_, about, id, is_student, has_ranking) {
     about == round
+      and has_ranking == (old db).rankings.has((round, id))
       and (old db).is_open(round)
       and (if is_student {
         owes_list(old db, round, id)
@@ -102,19 +119,26 @@ export mutation send(staff: Staff, edit db: State, edit tx: Tx, round: Int) -> R
 
   reminders = preview(staff, db, round)
   for id in recipients(staff, db, round) {
-    round_mail.queue_reminder(edit tx, round, id, is_student: db.is_student_in(round, id))
+    round_mail.queue_reminder(
+      edit tx,
+      round,
+      id,
+      is_student: db.is_student_in(round, id),
+      has_ranking: db.rankings.has((round, id)),
+    )
   }
 
   reminders
 }
 
-// Unlike `named_in`, this has the students who have listed only withdrawn projects.
+// Unlike `named_in`, this depends on what's listed.
 fn recipients(staff: Staff, db: State, round: Int) -> Set<Text> {
   claim every id: Text {
     result.has(id) == (owes_list(db, round, id) or owes_ranking_now(db, round, id))
   }
 
-  Set.of(named_in(staff, db, round) + with_nothing_on_offer(db, round))
+  supervisors = with_nobody_to_place(db, round, due_to_rank(staff, db, round))
+  Set.of(with_nothing_on_offer(db, round) + supervisors)
 }
 
 // The students who could still list a project on offer, and haven't. This reads their lists, so it
@@ -130,10 +154,35 @@ fn with_nothing_on_offer(db: State, round: Int) -> List<Text> {
   students.filter(id => not lists_any(db.choices, (round, id), offered))
 }
 
+// The supervisors whose ranking is due, and could place nobody. This reads their rankings, so it
+// mustn't reach a reply either.
+fn with_nobody_to_place(db: State, round: Int, due: [Text]) -> List<Text> {
+  proved require every id: Text { due.has(id) == is_ranking_due(db, round, id) }
+  claim every id: Text { result.has(id) == owes_ranking_now(db, round, id) }
+
+  due.filter(id => not could_place_anyone(db, round, id))
+}
+
+fn could_place_anyone(db: State, round: Int, supervisor_id: Str) -> Bool {
+  claim result == any student in saved_list(db.rankings, (round, supervisor_id)) {
+    could_be_placed_with(db, round, student, supervisor_id)
+  }
+
+  ranked = read_list(db.rankings, (round, supervisor_id)).filter(id => db.is_student_in(round, id))
+  if db.stage_of(round) != :locked { return not ranked.is_empty() }
+  offered = Set.of(applicants.on_offer_from(db, round, supervisor_id).map(project => project.id))
+  ranked.any(id => lists_any(db.choices, (round, id), offered))
+}
+
 fn lists_any(choices: Lists, key: InRound, project_ids: Set<Text>) -> Bool {
   claim result == saved_list(choices, key).any(id => project_ids.has(id))
 
-  stored = choices.get(key) else return false
-  list = stored.read(private_rows.read_as(key.1)) else panic("a list is saved under its owner's id")
-  list.ids.any(id => project_ids.has(id))
+  read_list(choices, key).any(id => project_ids.has(id))
+}
+
+fn read_list(lists: Lists, key: InRound) -> List<Text> {
+  claim result == saved_list(lists, key)
+
+  stored = lists.get(key) else return []
+  stored.read(private_rows.read_as(key.1))?.ids else panic("a list is saved under its owner's id")
 }

@@ -35,12 +35,12 @@ fn mail_to(name: Str, since: Checkpoint) -> Text {
   last_as_reply(since.outgoing_calls("MAIL {name}@example.com")).body.words().list().join(" ")
 }
 
-// Sends reminders, and returns who got one. They have to be those whom the coordinator is told of.
-fn reminded(school: School, round: Int = 1) -> Text {
+// Sends reminders, and returns whom the coordinator is told of. Just they and `unnamed` get one.
+fn reminded(school: School, round: Int = 1, unnamed: [Text] = []) -> Text {
   since = checkpoint()
   shown = school.coordinator.send(Server.reminders.preview(round))
   expect school.coordinator.send(Server.reminders.send(round)) == shown
-  expect mailed(since) == names(shown)
+  expect mailed(since) == (shown.named.map(it => it.name) + unnamed).sorted().join(" ")
   names(shown)
 }
 
@@ -62,7 +62,7 @@ test "a student who empties their list is reminded, and one who is disabled isn'
     school = one_stage_school()
     school.people["cy"].send(Server.choices.change(1, :remove(school.ids["Atoms"])))
     school.coordinator.send(Server.people.set_disabled(school.ids["di"], true))
-    expect reminded(school) == "bohr cy dirac"
+    expect reminded(school, unnamed: ["curie"]) == "bohr cy dirac"
   })
 }
 
@@ -79,12 +79,12 @@ test "a student who has listed only withdrawn projects is reminded, but isn't na
 
     since = checkpoint()
     sent = school.coordinator.send(Server.reminders.send(1))
-    expect names(sent) == "di" and sent.may_be_others and mailed(since) == "cy di"
+    expect names(sent) == "di" and sent.may_be_other_students and mailed(since) == "cy di"
     expect mail_to("cy", since) == mail_to("di", since)
 
     lock_lists(school.coordinator)
-    expect reminded(school) == ""
-    expect not school.coordinator.send(Server.reminders.preview(1)).may_be_others
+    expect reminded(school, unnamed: ["curie"]) == ""
+    expect not school.coordinator.send(Server.reminders.preview(1)).may_be_other_students
   })
 }
 
@@ -98,8 +98,30 @@ test "with two stages, students are reminded before the lock and supervisors aft
     expect reminded(school) == "di"
     lock_lists(school.coordinator, due: "2027-04-02")
     since = checkpoint()
-    expect reminded(school) == "bohr"
+    expect reminded(school, unnamed: ["curie"]) == "bohr"
     expect mail_to("bohr", since).contains("The due date is April 2, 2027.")
+  })
+}
+
+// Bohr ranks bo, who hasn't applied to him, and cy, who has. Dirac has no applicants.
+test "after the lock, a ranking stops counting when its last applicant does" {
+  play(() => {
+    school = listed_school()
+    school.hand_in("curie", ["ann", "bo"])
+    school.hand_in("bohr", ["bo", "cy"])
+    school.hand_in("dirac", ["di", "bo"])
+    lock_lists(school.coordinator)
+    expect reminded(school) == ""
+    school.coordinator.send(Server.people.set_side(school.ids["cy"], none))
+    expect reminded(school, unnamed: ["bohr"]) == ""
+
+    // Bo is then curie's only applicant.
+    curie = school.people["curie"]
+    curie.send(Server.rankings.change(1, :remove(school.ids["bo"])))
+    curie.send(Server.projects.set_withdrawn(school.ids["Radium"], true))
+    expect reminded(school, unnamed: ["bohr", "curie"]) == ""
+    choose_load(curie, 0)
+    expect reminded(school, unnamed: ["bohr"]) == ""
   })
 }
 
@@ -187,7 +209,7 @@ test "a student's reminder is dropped if lists are locked before it goes out" {
     _ = school.coordinator.send(Server.reminders.send(1))
     set_peer("smtp", :ok)
     wait(20m)
-    expect mailed(since) == "bohr"
+    expect mailed(since) == "bohr curie"
   })
 }
 
@@ -222,6 +244,8 @@ test "a reminder isn't sent again if the relay may have taken it" {
 
 // ## The Round screen
 
+const without_students = "any supervisor who has ranked none of the round's students"
+
 // Presses the button, and returns who is shown.
 fn ask(tab: BrowserTab) -> Text {
   tab.click("Send reminders")
@@ -240,29 +264,35 @@ test "a coordinator is shown who will be reminded, and can cancel, send and send
     for arrived in ["bohr di dirac", "bohr bohr di di dirac dirac"] {
       expect ask(tab) == "bohr di dirac"
       tab.click("Send the emails")
-      expect tab.is_visible("Reminded 3 people.") and tab.count(css("dialog")) == 0
+      expect tab.is_visible("Reminded 3 people. Also reminded {without_students}.")
+        and tab.count(css("dialog")) == 0
       expect mailed(since) == arrived
     }
   })
 }
 
-test "who is emailed is decided on confirming, and the screen says if there's nobody"
-    with test_tabs {
+test "who is emailed is decided on confirming" with test_tabs {
   play(() => {
     school = one_stage_school()
     (tab, since) = (school.coordinator.open_tab("/round"), checkpoint())
     expect ask(tab) == "bohr di dirac"
     school.hand_in("bohr", ["cy"])
     tab.click("Send the emails")
-    expect tab.is_visible("Reminded 2 people.") and mailed(since) == "di dirac"
+    expect tab.is_visible("Reminded 2 people. Also reminded {without_students}.")
+    expect mailed(since) == "di dirac"
+  })
+}
 
+test "the screen says if there's nobody to remind, even once it has asked" with test_tabs {
+  play(() => {
+    school = listed_school()
+    (tab, since) = (school.coordinator.open_tab("/round"), checkpoint())
     has_asked = each(false, true)
-    if has_asked { expect ask(tab) == "di dirac" }
+    if has_asked { expect ask(tab) == "di" }
     school.hand_in("di", ["Sea"])
-    school.hand_in("dirac", ["di"])
     tab.click(if has_asked { "Send the emails" } else { "Send reminders" })
     expect tab.is_visible("There's nobody to remind.") and tab.count(css("dialog")) == 0
-    expect mailed(since) == "di dirac"
+    expect mailed(since) == ""
   })
 }
 
@@ -283,6 +313,18 @@ test "the screen says when there may be others, and lets them be reminded" with 
   })
 }
 
+test "the screen says when there may be both other students and other supervisors" with test_tabs {
+  play(() => {
+    school = one_stage_school()
+    withdraw_atoms(school)
+    tab = school.coordinator.open_tab("/round")
+    expect ask(tab) == "bohr di dirac" and tab.count(css("dialog .alert")) == 2
+    tab.click("Send the emails")
+    students = "any student who has listed only withdrawn projects"
+    expect tab.is_visible("Reminded 3 people. Also reminded {students}, and {without_students}.")
+  })
+}
+
 // Curie has ranked only di, unless she's made to rank ann instead.
 test "a supervisor who has ranked none of the round's students is reminded, but isn't named"
     with test_tabs {
@@ -299,13 +341,11 @@ test "a supervisor who has ranked none of the round's students is reminded, but 
     expect ask(tab) == "bohr dirac"
     warnings = tab.texts(css("dialog .alert"))
     tab.click("Send the emails")
-    others = "any supervisor who has ranked none of the round's students"
-    told = tab.is_visible("Reminded 2 people. Also reminded {others}.")
+    expect tab.is_visible("Reminded 2 people. Also reminded {without_students}.")
     expect mailed(since) == if has_ranked_ann { "bohr dirac" } else { "bohr curie dirac" }
-    expect told
-      and warnings == [
-        "Any supervisor who has ranked none of the round's students will be reminded. Rankings are private, so they aren't named or counted.",
-      ]
+    expect warnings == [
+      "Any supervisor who has ranked none of the round's students will be reminded. Rankings are private, so they aren't named or counted.",
+    ]
     if not has_ranked_ann {
       expect mail_to("curie", since)
         == "Nobody on your ranking is a student in “Spring theses” any more. The due date is March 19, 2027. Sign in to rank its students: https://app.example/students"

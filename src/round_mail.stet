@@ -9,7 +9,7 @@ import server/backend { Tx }
 import server/jobs
 import server/mail
 import ./mail_settings { Mailer }
-import ./state { database, Schedule, State }
+import ./state { database, Round, Schedule, State }
 
 // Each job holds the id of someone to tell.
 data LockMails {}
@@ -21,7 +21,7 @@ ResultMails is jobs.Queue { name = "result_mails" }
 pub fn queue_lock(edit tx: Tx, user_id: Str) { LockMails {}.add(edit tx, "locking", user_id) }
 pub fn queue_result(edit tx: Tx, user_id: Str) { ResultMails {}.add(edit tx, "closing", user_id) }
 
-data Reminder { round: Int, user_id: Text, is_student: Bool }
+data Reminder { round: Int, user_id: Text, is_student: Bool, has_ranking: Bool = false }
 Reminder is Json { is_saved = true }
 
 data ReminderMails {}
@@ -31,8 +31,8 @@ ReminderMails is jobs.Queue {
   Value = Reminder
 }
 
-pub fn queue_reminder(edit tx: Tx, round: Int, user_id: Str, is_student: Bool) {
-  ReminderMails {}.add(edit tx, "reminding", Reminder { round, user_id, is_student })
+pub fn queue_reminder(edit tx: Tx, round: Int, user_id: Str, is_student: Bool, has_ranking: Bool) {
+  ReminderMails {}.add(edit tx, "reminding", Reminder { round, user_id, is_student, has_ranking })
 }
 
 // These three send their mail until the server stops. account_mail logs what's wrong with the
@@ -69,10 +69,10 @@ pub fn send_reminders() {
 }
 
 fn send_reminder(mailer: Mailer, site_url: Href, job: jobs.Job<Reminder>) {
-  Reminder { round: number, user_id, is_student } = job.value
+  Reminder { round: number, user_id, .. } = job.value
   round = database.state().rounds.get(number) else panic("a round is kept")
   if not can_still_act(database.state(), job.value) { return }
-  (subject, text) = reminder_wording(site_url, round.schedule, is_student)
+  (subject, text) = reminder_wording(site_url, round, job.value)
   verdict = try_send(mailer, user_id, subject, text, job.idempotency_key) else return
 
   // The relay hasn't taken it, so another try can't make a second copy.
@@ -86,7 +86,7 @@ fn send_reminder(mailer: Mailer, site_url: Href, job: jobs.Job<Reminder>) {
 
 // Mail can be held up for days.
 fn can_still_act(db: State, reminder: Reminder) -> Bool {
-  Reminder { round, user_id, is_student } = reminder
+  Reminder { round, user_id, is_student, .. } = reminder
   db.is_open(round) and match db.side_of(user_id) {
     some(:student) => is_student and db.stage_of(round) != :locked
     some(:supervisor) => not is_student
@@ -95,10 +95,10 @@ fn can_still_act(db: State, reminder: Reminder) -> Bool {
 }
 
 // Returns the subject and the text. They have to read well after the date has passed, too.
-fn reminder_wording(site_url: Href, schedule: Schedule, is_student: Bool) -> (Text, Text) {
-  Schedule { title, due } = schedule
+fn reminder_wording(site_url: Href, round: Round, reminder: Reminder) -> (Text, Text) {
+  Schedule { title, due } = round.schedule
   date = "{time.month_names[due.month - 1]} {due.day}, {due.year}"
-  if is_student {
+  if reminder.is_student {
     link: Href = "{site_url}/projects"
     missing = "You haven't listed any project that's on offer in “{title}”."
     (
@@ -107,10 +107,15 @@ fn reminder_wording(site_url: Href, schedule: Schedule, is_student: Bool) -> (Te
     )
   } else {
     link: Href = "{site_url}/students"
-    missing = "You haven't ranked any students in “{title}”."
+    (missing, whom) = match (reminder.has_ranking, round.stage) {
+      (false, _) => ("You haven't ranked any students in “{title}”.", "them")
+      (true, :locked) => ("You've ranked none of your applicants in “{title}”.", "them")
+      (true, _) => ("Nobody on your ranking is a student in “{title}” any more.", "its students")
+    }
+
     (
       "Reminder: rank the students",
-      "{missing} The due date is {date}. Sign in to rank them:\n\n{link}\n",
+      "{missing} The due date is {date}. Sign in to rank {whom}:\n\n{link}\n",
     )
   }
 }

@@ -102,6 +102,37 @@ test "nobody else can tell that a student has listed only withdrawn projects" {
   })
 }
 
+// Di isn't an applicant, and leaves the round that has one stage. So curie is only emailed if she
+// has ranked nobody else.
+test "nobody else can tell that a supervisor's ranking could place nobody" {
+  set_time_limit(5m)
+  is_two_stage = each(false, true)
+  two_worlds.run(
+    play,
+    worlds => {
+      school = listed_school(is_two_stage: is_two_stage)
+      (curie, coordinator) = (school.people["curie"], school.coordinator)
+      outsiders = clients(school, ["bohr"]) + [coordinator]
+      _ = worlds.secretly(
+        owner: curie,
+        outsiders: outsiders,
+        () => curie.post_call(Server.rankings.change(1, :add(school.ids["ann"]))),
+      )
+
+      if is_two_stage {
+        lock_lists(coordinator)
+      } else {
+        coordinator.send(Server.people.set_disabled(school.ids["di"], true))
+      }
+
+      _ = coordinator.send(Server.reminders.preview(1))
+      _ = coordinator.send(Server.reminders.send(1))
+      try_projects(outsiders, school.ids["Radium"])
+    },
+    except: ["POST /_calls/closing/close"],
+  )
+}
+
 // Either way, cy misses three choices and gets Atoms.
 test "a result doesn't show anyone else which choices a student missed" {
   set_time_limit(5m)

@@ -12,7 +12,7 @@ pub view RemindButton(round: Int) {
 
   fn ask() {
     found = await Server.reminders.preview(round)
-    if found.named.is_empty() and not found.may_be_others {
+    if found.named.is_empty() and others_in(found).is_empty() {
       toasts.show(nobody)
     } else {
       @preview = found
@@ -42,9 +42,9 @@ view ReminderDialog(preview: Reminders, on.close) {
         <p>"Each of these people gets an email that says what's missing, and when it's due."</p>
         <Recipients people={preview.named}/>
       }
-      if preview.may_be_others {
+      for (who, private) in others_in(preview) key who {
         <p class="alert">
-          "Any student who has listed only withdrawn projects will be reminded. Lists are private, so they aren't named or counted."
+          "Any {who} will be reminded. {private} are private, so they aren't named or counted."
         </p>
       }
       <footer>
@@ -73,13 +73,28 @@ fn by_name(take people: List<Recipient>) -> List<Recipient> {
   people
 }
 
+// The people who would be emailed without being named, each with what's private about them.
+fn others_in(reminders: Reminders) -> List<(Text, Text)> {
+  var others = List<(Text, Text)>()
+  if reminders.may_be_other_students {
+    others.push(("student who has listed only withdrawn projects", "Lists"))
+  }
+
+  if reminders.may_be_other_supervisors {
+    whom = if reminders.is_locked { "their applicants" } else { "the round's students" }
+    others.push(("supervisor who has ranked none of {whom}", "Rankings"))
+  }
+
+  others
+}
+
 fn outcome(sent: Reminders) -> Text {
   people = sent.named.size.with_noun("person", "people")
-  others = "any student who has listed only withdrawn projects"
-  match (sent.named.is_empty(), sent.may_be_others) {
-    (true, false) => nobody
-    (true, true) => "Reminded {others}."
-    (false, false) => "Reminded {people}."
-    (false, true) => "Reminded {people}. Also reminded {others}."
+  others = others_in(sent).map(((who, _)) => "any {who}").join(", and ")
+  match (sent.named.is_empty(), others.is_empty()) {
+    (true, true) => nobody
+    (true, false) => "Reminded {others}."
+    (false, true) => "Reminded {people}."
+    (false, false) => "Reminded {people}. Also reminded {others}."
   }
 }
