@@ -2,7 +2,7 @@
 import tasks
 import test_tabs { BrowserTab, css }
 import server/scenarios {
-  Checkpoint, becomes_true, checkpoint, last_as_reply, PeerResponse, set_peer, wait,
+  Checkpoint, becomes_true, checkpoint, last_as_reply, PeerResponse, set_peer, start, wait,
 }
 import ./closing { close_round }
 import ./main { play }
@@ -179,6 +179,23 @@ test "sendings at the same time each email just those whom they count" {
 }
 
 // ## Mail that's held up
+
+test "reminders are refused while the site can't send mail, and don't go out later" with test_tabs {
+  play(() => {
+    (school, since) = (one_stage_school(), checkpoint())
+    start(["SITE_URL="])
+    tab = school.coordinator.open_tab("/round")
+    expect ask(tab) == "bohr di dirac"
+    tab.click("Send the emails")
+    expect tab.is_visible("This site can't send email yet.")
+    expect not tab.has_text(css("body"), "Reminded")
+
+    start(["SITE_URL=https://app.example"])
+    wait(20m)
+    expect mailed(since) == ""
+    expect reminded(school) == "bohr di dirac"
+  })
+}
 
 test "a reminder waits for the relay, and is dropped if it can no longer be acted on" {
   play(() => {
