@@ -3,6 +3,7 @@ import server/backend { Staff, Tx }
 import server/private_rows
 import ./access
 import ./account
+import ./account_mail
 import ./applicants
 import ./fair_closing { saved_list }
 import ./owing {
@@ -90,6 +91,7 @@ fn due_to_rank(staff: Staff, db: State, round: Int) -> List<Text> {
 
 // Returns who was reminded, which is decided now, whatever the coordinator was shown.
 export mutation send(staff: Staff, edit db: State, edit tx: Tx, round: Int) -> Reminders {
+  claim if succeeds { account_mail.check_can_send returned _ }
   claim succeeds == (old db).is_open(round)
   claim identical(db, old db)
 
