@@ -41,7 +41,7 @@ It shows these of what people do and see:
 - A closed round's people, its applicants, and which of its projects are shown as on offer, are those of its closing, whoever takes part later (src/history.stet).
 
 It shows these of sending reminders (src/reminders.stet and src/owing.stet):
-- A coordinator can send them whenever the round is open, and at no other time. Nothing else sends them.
+- A coordinator can send them whenever the round is open and the mail settings pass the check that invitations get, and at no other time. Nothing else sends them.
 - A sending picks each of the round's students who has listed no project on offer, unless lists are locked. It picks each supervisor who owes a ranking, unless the round has two stages and isn't locked yet. It picks nobody else, and nobody twice. That each of them then gets one email is only tested.
 - A supervisor who has made a ranking is never picked, and nor is one with no applicants in a locked round. Which of the others owe a ranking is only tested, in any kind of round.
 - The people to name to the coordinator are those same people, apart from students who have listed only withdrawn projects. Showing their names is only tested. The reply to a sending is what a preview would show at that moment.
@@ -95,4 +95,4 @@ For a hosting service, run `stet release --verify --target x86_64-linux-gnu` and
 - STET_BEHIND_PROXY=https says that a proxy in front of it handles TLS. With no proxy, as on a local network, set it to `none`. Passwords and cookies then travel unencrypted.
 - DATA is the folder that it saves in, which has to be on a disk that lasts. After the first start, set DATA_THERE=1, so that it won't start empty if that disk is missing. Back it up with `out/backup --from FOLDER --to NEW_FOLDER`, and never with cp.
 - ADMIN_EMAIL and ADMIN_PASSWORD add a coordinator. Use an address that's yours, since its mail can reset the password. Any coordinator can demote or disable another. If none can sign in, a new address adds one.
-- SMTP is the mail relay's HOST:PORT, and SMTP_LOGIN is user:password@HOST if it needs a login. MAIL_FROM is the sender's address, and SITE_URL is where a mail's links lead. Without them the server starts, but nobody can join or be invited.
+- SMTP is the mail relay's HOST:PORT, and SMTP_LOGIN is user:password@HOST if it needs a login. MAIL_FROM is the sender's address, and SITE_URL is where a mail's links lead. Without them the server starts, but nobody can join, be invited or be reminded.

@@ -37,7 +37,7 @@ claim never uses private_rows.read_as except [
 ]
 
 // Nothing else reminds anyone, and only a coordinator can call that.
-claim never uses round_mail.queue_reminder except [reminders.send]
+claim never uses round_mail.queue_reminder except [reminders.Sending.save]
 
 fn main() {
   system.private_file_modes()  // so that this machine's other users can't read what it saves

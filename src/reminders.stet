@@ -1,5 +1,5 @@
 // A coordinator's reminders to those who still owe a list or a ranking in the open round.
-import server/backend { Staff, Tx }
+import server/backend { After, Staff, Tx }
 import server/private_rows
 import ./access
 import ./account
@@ -89,48 +89,62 @@ fn due_to_rank(staff: Staff, db: State, round: Int) -> List<Text> {
   rows.filter(row => row.needs_ranking).map(row => row.id)
 }
 
-// Returns who was reminded, which is decided now, whatever the coordinator was shown.
-export mutation send(staff: Staff, edit db: State, edit tx: Tx, round: Int) -> Reminders {
-  claim if succeeds { account_mail.check_can_send returned _ }
-  claim succeeds == (old db).is_open(round)
-  claim identical(db, old db)
-
-  // It tells the coordinator no more than a preview would.
-  claim if succeeds { identical(result, preview(staff, db, round)) }
-
-  // Each email is for this round, to someone who has that to do in it and hasn't been sent one yet.
-  claim before round_mail.queue_reminder(_, about, id, is_student, has_ranking) {
-    about == round
-      and has_ranking == (old db).rankings.has((round, id))
-      and (old db).is_open(round)
-      and (if is_student {
-        owes_list(old db, round, id)
-      } else {
-        owes_ranking_now(old db, round, id)
-      })
-      and not round_mail.queue_reminder(user_id: id) called
+// Returns who was reminded, which is decided now, whatever the coordinator was shown. As for an
+// invitation, the mail settings are checked before the transaction, which is Sending's `save`.
+export mutation send(_: Staff, round: Int) -> After<Sending, Reminders> {
+  claim succeeds == (account_mail.check_can_send returned _)
+  claim if succeeds {
+    identical(result, After<Sending, Reminders>(Sending { round }))
   }
 
-  claim if succeeds {
-    every id: Text {
-      if owes_list(db, round, id) or owes_ranking_now(db, round, id) {
-        round_mail.queue_reminder(user_id: id) called
+  account_mail.check_can_send()
+  After(Sending { round })
+}
+
+data Sending { round: Int }
+
+Sending is backend.Change {
+  fn save(self, staff: Staff, edit db: State, edit tx: Tx) -> Reminders {
+    claim succeeds == (old db).is_open(@round)
+    claim identical(db, old db)
+
+    // It tells the coordinator no more than a preview would.
+    claim if succeeds { identical(result, preview(staff, db, @round)) }
+
+    // Each email is for this round, to someone who has that to do in it and hasn't had one yet.
+    claim before round_mail.queue_reminder(_, about, id, is_student, has_ranking) {
+      about == @round
+        and has_ranking == (old db).rankings.has((@round, id))
+        and (old db).is_open(@round)
+        and (if is_student {
+          owes_list(old db, @round, id)
+        } else {
+          owes_ranking_now(old db, @round, id)
+        })
+        and not round_mail.queue_reminder(user_id: id) called
+    }
+
+    claim if succeeds {
+      every id: Text {
+        if owes_list(db, @round, id) or owes_ranking_now(db, @round, id) {
+          round_mail.queue_reminder(user_id: id) called
+        }
       }
     }
-  }
 
-  reminders = preview(staff, db, round)
-  for id in recipients(staff, db, round) {
-    round_mail.queue_reminder(
-      edit tx,
-      round,
-      id,
-      is_student: db.is_student_in(round, id),
-      has_ranking: db.rankings.has((round, id)),
-    )
-  }
+    reminders = preview(staff, db, @round)
+    for id in recipients(staff, db, @round) {
+      round_mail.queue_reminder(
+        edit tx,
+        @round,
+        id,
+        is_student: db.is_student_in(@round, id),
+        has_ranking: db.rankings.has((@round, id)),
+      )
+    }
 
-  reminders
+    reminders
+  }
 }
 
 // Unlike `named_in`, this depends on what's listed.
