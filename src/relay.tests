@@ -1,0 +1,91 @@
+// Reminders through a relay that behaves as hosted ones do, which Stet's own fake can't.
+import net
+import streams
+import tasks
+import server/scenarios { becomes_true, wait }
+import ./main { play_beside }
+import ./people { Invitee }
+import ./reminders
+import ./school { School }
+import ./two_stages { listed_school }
+
+type Mailroom { max_connections: Int, connections: Int = 0, arrived: List<(Text, Text)> = [] }
+
+shared port Relay = Mailroom { admit, hang_up, accept, recipients }
+
+fn Mailroom.admit(edit self) -> Bool {
+  if @connections >= @max_connections { return false }
+  @connections += 1
+  true
+}
+
+fn Mailroom.hang_up(edit self) { @connections -= 1 }
+fn Mailroom.accept(edit self, name: Str, subject: Str) { @arrived.push((name, subject)) }
+
+// Has a name for each mail whose subject starts like this.
+fn Mailroom.recipients(self, subject: Str) -> List<Text> {
+  @arrived.filter(it => it.1.starts_with(subject)).map(it => it.0).sorted()
+}
+
+fn serve() {
+  listener = net.listen("127.0.0.1", 2525) catch e { panic("{e}") }
+  tasks.workers(
+    () => listener.next_client(),
+    client => {
+      if Relay.admit() {
+        converse(client) catch _ {}
+        Relay.hang_up()
+      } else {
+        client.add("421 4.3.2 Too many concurrent connections\r\n") catch _ {}
+      }
+    },
+  )
+}
+
+fn converse(client: net.Conn) {
+  var lines = streams.LineReader.new_fail_fast(1_000), name = "", subject = "", is_in_mail = false
+  client.add("220 Ready\r\n")
+  while client.next_line(edit lines) {
+    line = lines.line().utf8_lossy()
+    if is_in_mail and line == "." {
+      _ = tasks.sleep(300ms)
+      Relay.accept(name, subject)
+      client.add("250 Accepted\r\n")
+      is_in_mail = false
+    } else if is_in_mail {
+      if line.strip_prefix("Subject: ") is some(text) { subject = text }
+    } else if line == "DATA" {
+      client.add("354 Go on\r\n")
+      is_in_mail = true
+    } else if line == "QUIT" {
+      return client.add("221 Bye\r\n")
+    } else {
+      if line.strip_prefix("RCPT TO:<") is some(address) { name = address.cut('@').0 }
+      client.add("250 OK\r\n")
+    }
+  }
+}
+
+// Returns the ticket's school with that many more students, who have no list, and who owes
+// something.
+fn crowded_school(more: Int) -> (School, List<Text>) {
+  school = listed_school(is_two_stage: false)
+  names = List.filled_by(more, n => "student{n}")
+  invitees = names.map(name => Invitee { name, email: "{name}@example.com" })
+  school.coordinator.send(Server.people.invite(invitees, :student))
+  wait(1m)
+  scenarios.start(["SMTP=127.0.0.1:2525"])
+  (school, (names + ["bohr", "di", "dirac"]).sorted())
+}
+
+test "200 reminders get through a relay that takes three connections, within two minutes"
+    with scenarios, Relay = Mailroom { max_connections: 3 } {
+  play_beside(serve, () => {
+    (school, owing) = crowded_school(200)
+    _ = school.coordinator.send(Server.reminders.send(1))
+    wait(2m)
+    expect Relay.recipients("Reminder").size == owing.size
+    wait(20m)
+    expect Relay.recipients("Reminder") == owing
+  })
+}
