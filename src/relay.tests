@@ -3,15 +3,40 @@ import net
 import streams
 import tasks
 import server/scenarios { becomes_true, wait }
+import ./closing { close_round }
 import ./main { play_beside }
 import ./people { Invitee }
 import ./reminders
 import ./school { School }
 import ./two_stages { listed_school }
 
-type Mailroom { max_connections: Int, connections: Int = 0, arrived: List<(Text, Text)> = [] }
+type Step = greeting | recipient | end_of_mail
 
-shared port Relay = Mailroom { admit, hang_up, accept, recipients }
+// The relay gives this reply to the next `times` mails that reach the step.
+data Trouble { step: Step, reply: Text, times: Int }
+
+type Mailroom {
+  max_connections: Int = 3,
+  trouble: Trouble? = none,
+  connections: Int = 0,
+  arrived: List<(Text, Text)> = [],
+}
+
+shared port Relay = Mailroom { behave, admit, hang_up, refusal_at, accept, recipients }
+
+fn Mailroom.behave(edit self, max_connections: Int, take trouble: Trouble?) {
+  @max_connections = max_connections
+  @trouble = trouble
+}
+
+fn Mailroom.refusal_at(edit self, step: Step) -> Text? {
+  if edit @trouble is some(trouble) and trouble.step == step and trouble.times > 0 {
+    trouble.times -= 1
+    return "{trouble.reply}\r\n"
+  }
+
+  none
+}
 
 fn Mailroom.admit(edit self) -> Bool {
   if @connections >= @max_connections { return false }
@@ -44,11 +69,13 @@ fn serve() {
 
 fn converse(client: net.Conn) {
   var lines = streams.LineReader.new_fail_fast(1_000), name = "", subject = "", is_in_mail = false
+  if Relay.refusal_at(:greeting) is some(reply) { return client.add(reply) }
   client.add("220 Ready\r\n")
   while client.next_line(edit lines) {
     line = lines.line().utf8_lossy()
     if is_in_mail and line == "." {
       _ = tasks.sleep(300ms)
+      if Relay.refusal_at(:end_of_mail) is some(reply) { return client.add(reply) }
       Relay.accept(name, subject)
       client.add("250 Accepted\r\n")
       is_in_mail = false
@@ -59,8 +86,10 @@ fn converse(client: net.Conn) {
       is_in_mail = true
     } else if line == "QUIT" {
       return client.add("221 Bye\r\n")
+    } else if line.strip_prefix("RCPT TO:<") is some(address) {
+      name = address.cut('@').0
+      client.add(Relay.refusal_at(:recipient) else "250 OK\r\n")
     } else {
-      if line.strip_prefix("RCPT TO:<") is some(address) { name = address.cut('@').0 }
       client.add("250 OK\r\n")
     }
   }
@@ -79,7 +108,7 @@ fn crowded_school(more: Int) -> (School, List<Text>) {
 }
 
 test "200 reminders get through a relay that takes three connections, within two minutes"
-    with scenarios, Relay = Mailroom { max_connections: 3 } {
+    with scenarios, Relay = Mailroom {} {
   play_beside(serve, () => {
     (school, owing) = crowded_school(200)
     _ = school.coordinator.send(Server.reminders.send(1))
@@ -87,5 +116,41 @@ test "200 reminders get through a relay that takes three connections, within two
     expect Relay.recipients("Reminder").size == owing.size
     wait(20m)
     expect Relay.recipients("Reminder") == owing
+  })
+}
+
+// Returns how long it takes for that many mails with the subject to arrive.
+fn time_to_deliver(subject: Str, count: Int) -> Duration {
+  started = Clock.monotonic()
+  expect becomes_true(30m, () => Relay.recipients(subject).size >= count)
+  Clock.monotonic() - started
+}
+
+test "however a relay holds mail back, reminders arrive once each, about as fast as results"
+    with scenarios, Relay = Mailroom {} {
+  set_time_limit(3m)
+  play_beside(serve, () => {
+    (school, owing) = crowded_school(30)
+    max_connections = each(1, 3, 100)
+    trouble: Trouble? = if each(false, true) {
+      Trouble {
+        step: each(Step.all),
+        reply: each("421 4.7.0 Slow down", "451 4.3.0 Try again later"),
+        times: 10,
+      }
+    } else {
+      none
+    }
+
+    Relay.behave(max_connections, trouble)
+    _ = school.coordinator.send(Server.reminders.send(1))
+    for_reminders = time_to_deliver("Reminder", owing.size)
+    wait(20m)
+    expect Relay.recipients("Reminder") == owing
+
+    Relay.behave(max_connections, trouble)
+    close_round(school.coordinator)
+    for_results = time_to_deliver("Thesis places", owing.size + 4)  // Ann, bo, cy and curie
+    expect for_reminders <= for_results * 2 + 5s
   })
 }
