@@ -73,7 +73,7 @@ Reminders:
 - So is a supervisor whose ranking has none of the round's students, or after a lock none of their applicants, just when they'd be reminded if they had no ranking. The coordinator still sees "Made". Whenever any supervisor has a ranking and would be reminded without it, the screen says that there may be such people, and lets the coordinator send.
 - The email gives the round's title and date as they are when it goes out, and says what was missing when the coordinator sent it. It links a student to Projects and a supervisor to Students, and names nobody.
 - Reminders are refused with "This site can't send email yet." whenever invitations are, and none goes out later because of that. Locking and closing work without mail.
-- If mail is held up, a reminder is dropped once it can't be acted on: the round has closed, the student's list is locked, or the person has left or changed sides. One that may have gone out already, as in a crash, isn't tried again.
+- Reminders go out at the relay's pace, as results do, and wait for as long as it's down. One is dropped once it can't be acted on: the round has closed, the student's list is locked, or the person has left or changed sides. One that may have gone out already, as in a crash, isn't tried again.
 
 Intakes:
 - To open any round but the first, a coordinator chooses "Follow-up" or "New intake". Neither is preselected, and the choice is final. Everyone can see that a round is a follow-up.

@@ -2,7 +2,7 @@
 import net
 import streams
 import tasks
-import server/scenarios { becomes_true, wait }
+import server/scenarios { becomes_true, kill, start, stored_rows, wait }
 import ./closing { close_round }
 import ./main { play_beside }
 import ./people { Invitee }
@@ -95,15 +95,15 @@ fn converse(client: net.Conn) {
   }
 }
 
-// Returns the ticket's school with that many more students, who have no list, and who owes
-// something.
+// Adds students who have no list to the school in two_stages.tests, and switches to this relay.
+// Returns the school, and who owes something.
 fn crowded_school(more: Int) -> (School, List<Text>) {
   school = listed_school(is_two_stage: false)
   names = List.filled_by(more, n => "student{n}")
   invitees = names.map(name => Invitee { name, email: "{name}@example.com" })
   school.coordinator.send(Server.people.invite(invitees, :student))
   wait(1m)
-  scenarios.start(["SMTP=127.0.0.1:2525"])
+  start(["SMTP=127.0.0.1:2525"])
   (school, (names + ["bohr", "di", "dirac"]).sorted())
 }
 
@@ -152,5 +152,39 @@ test "however a relay holds mail back, reminders arrive once each, about as fast
     close_round(school.coordinator)
     for_results = time_to_deliver("Thesis places", owing.size + 4)  // Ann, bo, cy and curie
     expect for_reminders <= for_results * 2 + 5s
+  })
+}
+
+test "a reminder that the relay refuses for good isn't tried again, and holds up no other"
+    with scenarios, Relay = Mailroom {} {
+  play_beside(serve, () => {
+    (school, _) = crowded_school(0)
+    (step, reply) = each(
+      (Step.recipient, "550 5.1.1 No such user"),
+      (Step.end_of_mail, "552 5.3.4 Message too big"),
+    )
+    Relay.behave(3, Trouble { step, reply, times: 1 })
+    _ = school.coordinator.send(Server.reminders.send(1))
+    for time in [5s, 20m] {
+      wait(time)
+      expect Relay.recipients("Reminder").size == 2
+    }
+
+    expect stored_rows("handed_over").is_empty()
+  })
+}
+
+// The relay takes any mail that it has seen all of, so none is lost either.
+test "everyone gets one reminder, even if the server is killed while the relay is taking them"
+    with scenarios, Relay = Mailroom {} {
+  play_beside(serve, () => {
+    (school, owing) = crowded_school(30)
+    _ = school.coordinator.send(Server.reminders.send(1))
+    wait(150ms)
+    expect stored_rows("handed_over").size == 3
+    kill()
+    start([])
+    wait(1m)
+    expect Relay.recipients("Reminder") == owing and stored_rows("handed_over").is_empty()
   })
 }

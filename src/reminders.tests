@@ -217,6 +217,20 @@ test "a reminder waits for the relay, and is dropped if it can no longer be acte
   })
 }
 
+test "a reminder waits for as long as the relay is down, even across a restart" {
+  play(() => {
+    (school, since) = (one_stage_school(), checkpoint())
+    set_peer("smtp", :down)
+    _ = school.coordinator.send(Server.reminders.send(1))
+    wait(100h, jumps: 10)
+    start([])
+    wait(1h, jumps: 10)
+    set_peer("smtp", :ok)
+    wait(5m)
+    expect mailed(since) == "bohr di dirac"
+  })
+}
+
 test "a student's reminder is dropped if lists are locked before it goes out" {
   play(() => {
     (school, since) = (listed_school(), checkpoint())

@@ -8,6 +8,7 @@ import time
 import server/backend { Tx }
 import server/jobs
 import server/mail
+import server/rules
 import ./mail_settings { Mailer }
 import ./state { database, Round, Schedule, State }
 
@@ -60,28 +61,50 @@ pub fn send_results() {
 
 pub fn send_reminders() {
   (mailer, site_url) = (mail_settings.mailer(), mail_settings.site_url()) catch _ { return }
-  ReminderMails {}.run_calls(
+  ReminderMails {}.run(
     database,
     :one_peer,
-    job => send_reminder(mailer, site_url, job),
-    options: jobs.Options { give_up: :after_tries(1) },  // A failed try may still have been sent.
+    job => {
+      send_reminder(mailer, site_url, job)
+      job.idempotency_key
+    },
+    (db, _, _, key) => db.handed_over.remove(key),
+    options: jobs.Options { waits: jobs.doubling(1s, 5m), give_up: :not_ever },
   )
 }
 
+// The queue retries a reminder as it does any mail, at the relay's pace. To keep that from making a
+// second copy, each is marked as handed over just before the relay can take it.
 fn send_reminder(mailer: Mailer, site_url: Href, job: jobs.Job<Reminder>) {
-  Reminder { round: number, user_id, .. } = job.value
-  round = database.state().rounds.get(number) else panic("a round is kept")
-  if not can_still_act(database.state(), job.value) { return }
-  (subject, text) = reminder_wording(site_url, round, job.value)
-  verdict = try_send(mailer, user_id, subject, text, job.idempotency_key) else return
+  (reminder, key) = (job.value, job.idempotency_key)
+  if is_handed_over(key) { return log_given_up("an earlier try was cut short") }
+  if not can_still_act(database.state(), reminder) { return }
+  round = database.state().rounds.get(reminder.round) else panic("a round is kept")
+  (subject, text) = reminder_wording(site_url, round, reminder)
+  message = mail_to(mailer, reminder.user_id, subject, text) else return
+  verdict = mail.try_send_smtp_if(mailer.relay, key, message, confirm: () => {
+    database.change(rules.no_caller(), (db, tx) => db.handed_over.put(key, tx.now))
+    true
+  })
 
-  // The relay hasn't taken it, so another try can't make a second copy.
-  if verdict is :retry(reason) | :busy(reason) {
-    logging.warn("a reminder will be tried again: {reason}")
-    fail jobs.again_in(5m)
+  match verdict {
+    :done(_) => {}
+    :give_up(reason, _) | :outcome_unknown(reason) => log_given_up("{reason}")
+    :retry(_) | :busy(_) => {
+      // The relay hasn't taken it, even if it has seen all of it.
+      if is_handed_over(key) {
+        database.change(rules.no_caller(), (db, _) => db.handed_over.remove(key))
+      }
+
+      jobs.require_sent(verdict)
+    }
   }
+}
 
-  jobs.require_sent(verdict)
+fn is_handed_over(key: Str) -> Bool { database.state().handed_over.has(key) }
+
+fn log_given_up(reason: LogLine) {
+  logging.error("a reminder may not have arrived, and won't be tried again: {reason}")
 }
 
 // Mail can be held up for days.
@@ -121,26 +144,21 @@ fn reminder_wording(site_url: Href, round: Round, reminder: Reminder) -> (Text, 
 }
 
 fn send(mailer: Mailer, subject: Str, text: Str, job: jobs.Job<Text>) {
-  jobs.require_sent(try_send(mailer, job.value, subject, text, job.idempotency_key) else return)
+  message = mail_to(mailer, job.value, subject, text) else return
+  with mail.Transport = mailer.relay {
+    jobs.require_sent(mail.try_send(job.idempotency_key, message))
+  }
 }
 
 // Returns none for someone who has stopped taking part since their mail was queued.
-fn try_send(
-  mailer: Mailer,
-  user_id: Str,
-  subject: Str,
-  text: Str,
-  key: Str,
-) -> error.Verdict<Text>? {
+fn mail_to(mailer: Mailer, user_id: Str, subject: Str, text: Str) -> smtp.Mail? {
   email = try database.state().participants.get(user_id)?.email
   address =
     smtp.Address.parse_international(email) else fail jobs.give_up(error.other("bad address"))
-  message = smtp.Mail {
+  smtp.Mail {
     sender: smtp.Mailbox { name: "Thesis Match", address: mailer.sender },
     to: [smtp.Mailbox { name: "", address }],
     subject,
     text,
   }
-
-  with mail.Transport = mailer.relay { mail.try_send(key, message) }
 }

@@ -22,6 +22,7 @@ pub State is saved_state.Stored {
       notes: _,
       outcomes,
       placements,
+      handed_over: _,
     } = after
 
     (user, is_coordinator) = (tx.user_id, tx.role >= Role.coordinator.rank())

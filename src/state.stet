@@ -130,6 +130,10 @@ pub type State {
 
   // The key is the student's id, so nobody can have two places.
   pub placements: Placements = store.Table(),
+
+  // When each reminder that's still queued was handed to the relay, by its job's key. How many
+  // there are depends on people's lists, so only round_mail.stet should read this.
+  pub handed_over: store.Table<Text, Moment> = store.Table(),
 }
 
 pub State is store.Tables
