@@ -130,13 +130,14 @@ def check_applicants(coordinator, clients, supervisors, choices, projects, is_lo
         assert shown == expected and counts.get(name, 0) == len(expected), name
 
 
-def check_reminders(coordinator, number, expected):
+def check_reminders(coordinator, number, named, unnamed=()):
+    expected = [*named, *unnamed]
     start = len(open("log").read())
     started = time.monotonic()
     shown = coordinator.call("reminders/preview", round=number)
     assert coordinator.call("reminders/send", round=number) == shown
     print(f"Asking about {len(expected)} reminders and sending them took {time.monotonic() - started:.2f} s.")
-    assert sorted(it["name"] for it in shown["named"]) == sorted(expected)
+    assert sorted(it["name"] for it in shown["named"]) == sorted(named)
 
     def mailed():
         return re.findall(r"(\w+)@example\.com.*Reminder: ", open("log").read()[start:])
@@ -195,6 +196,15 @@ def run_round(number, rng, coordinator, clients, students, projects, loads):
     choices = {name: rng.sample(list(projects), CHOICES) for name in students}
     rankings = {name: rng.sample(students, len(students) // 3) for name in supervisors}
     choices[students[0]] = []
+    applicants = {
+        name: {student for student in students if any(projects[title]["supervisor"] == name for title in choices[student])}
+        for name in supervisors
+    }
+    for name in supervisors[:5] if has_two_stages(number) else []:  # These rank none of their applicants.
+        rankings[name] = [students[0]] + [it for it in rankings[name] if it not in applicants[name] | {students[0]}]
+    offering = {it["supervisor"] for it in projects.values()}
+    with_places = {it["supervisor"] for it in projects.values() if it["size"] > 0}
+    with_room = [name for name in supervisors if loads[name] > 0 and (name in with_places or name not in offering)]
     ids = {person["name"]: person["id"] for person in coordinator.call("people/list")}
     ids |= {it["advert"]["title"]: it["id"] for it in coordinator.call("catalog/list")}
 
@@ -203,12 +213,14 @@ def run_round(number, rng, coordinator, clients, students, projects, loads):
         for entry in entries:
             clients[name].call(export, round=number, step={"add": ids[entry]})
 
-    check_reminders(coordinator, number, students if has_two_stages(number) else students + supervisors)
+    check_reminders(coordinator, number, students if has_two_stages(number) else students + with_room)
     in_parallel(hand_in, students + supervisors)
     check_reminders(coordinator, number, students[:1])
     if has_two_stages(number):
         coordinator.call("rounds/lock", seen=coordinator.call("rounds/list")[0], due="2999-02-01")
-        check_reminders(coordinator, number, [])
+        unnamed = [name for name in with_room if applicants[name] and applicants[name].isdisjoint(rankings[name])]
+        assert unnamed
+        check_reminders(coordinator, number, [], unnamed)
     check_applicants(coordinator, clients, supervisors, choices, projects, has_two_stages(number))
 
     # Some projects are withdrawn, and some people are out at closing and then come back.
