@@ -9,6 +9,7 @@ import ./fair_closing {
 import ./matching/fairness { choices_missed, is_fair, is_full_above }
 import ./matching/market { Market, Places }
 import ./matching/obstacles { obstacle, Obstacle, obstacles_are_true }
+import ./owing { owes_ranking_now }
 import ./state { State }
 
 pub proof fn nobody_gets_too_many(before: State, after: State, round: Int, id: Str) {
@@ -50,6 +51,22 @@ pub proof fn nobody_is_placed_against_their_will(
       and saved_list(before.choices, (round, student)).has(place.project_id)
       and saved_list(before.rankings, (round, place.supervisor_id)).has(student)
   }
+}
+
+// A supervisor is never reminded needlessly: closing the round instead would have given them
+// nobody.
+pub proof fn reminded_supervisor_would_get_nobody(
+  before: State,
+  after: State,
+  round: Int,
+  supervisor: Str,
+  student: Str,
+) {
+  require is_closed_fairly(before, after, round), before.rosters.row(round) is none
+  require owes_ranking_now(before, round, supervisor), before.placements.row(student) is none
+  claim after.placements.row(student)?.supervisor_id != supervisor
+
+  nobody_is_placed_against_their_will(before, after, round, student)
 }
 
 // What a student is told they missed is the top of their own list, down to their place or its end.
