@@ -66,11 +66,10 @@ Applicants, once lists are locked:
 - A supervisor with no applicants doesn't owe a ranking.
 
 Reminders:
-- While a round is open, its screen has "Send reminders". That emails each of the round's students who hasn't listed any project that's on offer, unless lists are locked, and each supervisor who owes a ranking, unless the round has two stages and isn't locked yet.
-- Students are reminded even while no project is on offer.
+- While a round is open, its screen has "Send reminders". That emails each of the round's students who hasn't listed any project that's on offer, unless lists are locked, and each supervisor who owes a ranking, unless the round has two stages and isn't locked yet. Students are reminded even while no project is on offer.
 - It first names them, and asks to confirm. Who is emailed is decided on confirming, and the screen then says how many were. If there's nobody, it says so. Reminders can be sent again at any time.
 - A student whose list has only withdrawn projects is emailed, but isn't named or counted, since that would show what's on it. Whenever there could be one, the screen says so and lets the coordinator send, whether or not there is.
-- So is a supervisor whose ranking has none of the round's students, or after a lock none of their applicants, just when they'd be reminded if they had no ranking. The coordinator still sees "Made". Whenever any supervisor has a ranking and would be reminded without it, the screen says that there may be such people, and lets the coordinator send.
+- A supervisor whose ranking has none of the round's students, or after a lock none of their applicants, is emailed just when they would be if they had no ranking. They aren't named or counted either, and the coordinator still sees "Made". Whenever any supervisor has a ranking and would be reminded without it, the screen says that there may be such people, and lets the coordinator send.
 - The email gives the round's title and date as they are when it goes out, and says what was missing when the coordinator sent it. It links a student to Projects and a supervisor to Students, and names nobody.
 - Reminders are refused with "This site can't send email yet." whenever invitations are, and none goes out later because of that. Locking and closing work without mail.
 - Reminders go out at the relay's pace, as results do, and wait for as long as it's down. One is dropped once it can't be acted on: the round has closed, the student's list is locked, or the person has left or changed sides. One that may have gone out already, as in a crash, isn't tried again.

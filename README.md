@@ -42,9 +42,10 @@ It shows these of what people do and see:
 
 It shows these of sending reminders (src/reminders.stet and src/owing.stet):
 - A coordinator can send them whenever the round is open and the mail settings pass the check that invitations get, and at no other time. Nothing else sends them.
-- A sending picks each of the round's students who has listed no project on offer, unless lists are locked. It picks each supervisor who owes a ranking, unless the round has two stages and isn't locked yet. It picks nobody else, and nobody twice. That each of them then gets one email is only tested.
-- A supervisor who has made a ranking is never picked, and nor is one with no applicants in a locked round. Which of the others owe a ranking is only tested, in any kind of round.
-- The people to name to the coordinator are those same people, apart from students who have listed only withdrawn projects. Showing their names is only tested. The reply to a sending is what a preview would show at that moment.
+- A sending picks each of the round's students who has listed no project on offer, unless lists are locked. It picks each supervisor whose ranking is due, and who has ranked none of the round's students, or after a lock none of their applicants. It picks nobody else, and nobody twice. That each of them then gets one email is only tested.
+- A ranking is due from just the supervisors who have room, in any kind of round. With two stages it's only due after the lock, and from those who have applicants. Working out how many places a follow-up has left is only tested here.
+- A supervisor who is picked would have got nobody if the round had closed instead (src/promises.stet).
+- The people to name to the coordinator are those same people, apart from those who have a list or a ranking. The coordinator is told that there may be other supervisors just when one whose ranking is due has made one. Showing all this is only tested. The reply to a sending is what a preview would show at that moment.
 - Sending changes no list, ranking, date, result or anything else of the school's.
 
 It shows that lists are secret (src/secrecy.stet), apart from a locked round's applicants:
@@ -53,14 +54,14 @@ It shows that lists are secret (src/secrecy.stet), apart from a locked round's a
 - Applicants and their numbers don't depend on the order of a list, or on any list in a round that isn't locked. So until a round closes, the order of a student's list shows in nobody else's reply. A student is sent neither, unless they're a coordinator or have been a supervisor.
 - Closing turns the lists into places, counts and reasons, and saves nothing else of them. Given the same places, a student's reasons are the same whatever anyone else's list was. The places and the coordinator's counts do say something about the lists, as NOTES.md explains.
 
-Lists and reasons are saved as private rows. The compiler checks that only closing a round, the rules, one function in src/reminders.stet, two in src/applicants.stet and two in src/access.stet can open one. The last two are proved to open only the row of the student or supervisor that they're given.
+Lists and reasons are saved as private rows. The compiler checks that only closing a round, the rules, two functions in src/reminders.stet, two in src/applicants.stet and two in src/access.stet can open one. The last two are proved to open only the row of the student or supervisor that they're given.
 
 ### Where the proofs stop
 - An intake's limits are proved of each closing and each edit, and not as one claim about a whole run of rounds. That a follow-up gets every project and load is only tested. So is the count of earlier students that an edit is held to, which the rule shares with the code.
 - They take Stet's store and sign-in on trust, and say nothing of a call that panics or of how long one takes. The rules are about this release's changes, and not about rows that are already saved.
 - The proofs about applicants and reminders take the code's word for who is in a round, and for which projects are on offer. Both are proved for a closed round, and only tested for an open one. The proofs about the coordinator's queries also assume that their count of applicants can be worked out.
-- That only a coordinator can send reminders rests on Stet's sign-in. It isn't proved that everyone who is reminded has something useful to do (see the open questions in NOTES.md).
-- The proofs of secrecy cover the exports that src/secrecy.stet names, so a new one has to be added there. They leave out the list of people, invitations, the wording of a refusal to close, the CSV, the mail, and joining, signing in and passwords. Nor do they show that the coordinator's report is the same whatever students' reasons were.
+- That only a coordinator can send reminders rests on Stet's sign-in. It isn't proved that a reminder can help: students are reminded while no project is on offer, and so is a supervisor who has no project yet.
+- The proofs of secrecy cover the exports that src/secrecy.stet names, so a new one has to be added there. They leave out the list of people, invitations, the wording of a refusal to close, the CSV, the mail and the record of which reminders are on their way, and joining, signing in and passwords. Nor do they show that the coordinator's report is the same whatever students' reasons were.
 
 ## What's checked at run time
 Each closing also checks both limits, over the whole intake, and both lists against all of the saved rows, and saves nothing if one is broken.
@@ -71,9 +72,9 @@ Each closing also checks both limits, over the whole intake, and both lists agai
 - That a supervisor's result and the coordinator's report show the saved places, and that the rest of a closed round's screens stay the same as people come and go (src/history.tests).
 - That a screen which is out of date can't change the next round, and that a pasted list is invited in full or not at all.
 - That the coordinator's choice of a follow-up or a new intake is the one that's saved, the places that are shown as left or taken, who owes a ranking, and what can be advertised again (src/follow_ups.tests).
-- That the box's choice is the one that's saved, the lock's date and warning, what students are told about privacy, and what can still be changed after the lock (src/two_stages.tests).
+- That the box's choice is the one that's saved, the lock's date and warning, what students are told about privacy, what can still be changed after the lock, and what the screen for editing then says (src/two_stages.tests).
 - How applicants are shown, sorted and marked, how many of them a supervisor has ranked, when that step is ticked, and that one with none owes no ranking (src/applicants.tests). That a full supervisor is said to be (src/follow_ups.tests).
-- What a reminder says, when the screen says that there may be others, and that a queued reminder arrives once at most, waits for a relay that's down, and is dropped once it can't be acted on (src/reminders.tests).
+- What a reminder says, when the screen says that there may be other students, and that a queued reminder arrives once at most, waits for a relay that's down, and is dropped once it can't be acted on (src/reminders.tests). That reminders keep up with results through a relay that limits or defers mail (src/relay.tests). Which mail settings count as wrong, and that locking and closing work without them (src/account_mail.tests).
 - That no student gains by handing in a false list.
 - The page and its wording, the progress counts, the CSV and the mail, and what happens in a race, a crash or a bad network.
 

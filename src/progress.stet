@@ -15,8 +15,8 @@ pub data SupervisorRow {
   projects: Int,
   load: Int,
   places: Int,
-  applicants: Int?,  // only once the round is locked
-  needs_ranking: Bool,
+  applicants: Int?,     // only once the round is locked
+  needs_ranking: Bool,  // whether or not they've made one
   has_ranking: Bool,
   owes_ranking: Bool,
 }
