@@ -6,11 +6,11 @@ import ./people { Invitee }
 import ./reminders
 import ./reset
 import ./rounds { lock_lists }
-import ./two_stages { listed_school }
+import ./school { listed_school }
 
 test "whichever mail setting is wrong, nobody is told that an email is coming" with scenarios {
   play(() => {
-    (coordinator, visitor, since) = (listed_school().coordinator, anonymous(), checkpoint())
+    (coordinator, visitor, since) = (listed_school(:listing).coordinator, anonymous(), checkpoint())
     start([
       each(
         "SITE_URL=",

@@ -1,4 +1,4 @@
-// Who is shown a supervisor's applicants. The school is the one in two_stages.tests.
+// Who is shown a supervisor's applicants.
 import calls { Edit, Seen }
 import tasks
 import test_tabs { BrowserTab, css }
@@ -8,8 +8,8 @@ import ./closing { close_round }
 import ./main { play }
 import ./results { reasons, result_of }
 import ./rounds { day, latest_round, lock_lists }
-import ./school { School }
-import ./two_stages { listed_school, locked_school }
+import ./school { listed_school, listed_school_after_closing, School }
+import ./state { Stage }
 import ./notes
 import ./people
 import ./progress
@@ -37,7 +37,7 @@ fn others_on(tab: BrowserTab) -> List<Text> { tab.texts(css(".others h3")) }
 
 test "once lists are locked, each supervisor sees their applicants first" with test_tabs {
   play(() => {
-    school = listed_school()
+    school = listed_school(:listing)
     curie = school.people["curie"].open_tab("/students")
     expect curie.texts(css("main h2")) == ["Your ranking"]
     expect curie.texts(css(".ranked small")) == ["di@example.com"]
@@ -62,7 +62,7 @@ test "once lists are locked, each supervisor sees their applicants first" with t
 
 test "a note doesn't make an applicant, or move one up" with test_tabs {
   play(() => {
-    school = locked_school()
+    school = listed_school(:locked)
     for name in ["di", "bo"] {
       _ = school.people[name].send(Server.notes.change(school.ids["Radium"], Edit.of("", "Hello")))
     }
@@ -75,7 +75,7 @@ test "a note doesn't make an applicant, or move one up" with test_tabs {
 
 test "applicants follow withdrawals, and students who leave and come back" with test_tabs {
   play(() => {
-    school = locked_school()
+    school = listed_school(:locked)
     (coordinator, curie, ids) = (school.coordinator, school.people["curie"], school.ids)
     curie.send(Server.projects.set_withdrawn(ids["Radium"], true))
     expect shown_to(school, "curie") == "bo Polonium" and counted(school) == [1, 2, 0]
@@ -101,7 +101,7 @@ fn ranking_step(school: School, supervisor: Str) -> Text {
 test "a supervisor is told how many applicants they've ranked, and one earns the tick"
     with test_tabs {
   play(() => {
-    school = locked_school()
+    school = listed_school(:locked)
     only_those = "Only those can be placed with you."
     expect ranking_step(school, "curie")
       == "You've ranked 0 of your 2 applicants. {only_those} To do"
@@ -122,7 +122,7 @@ test "a supervisor is told how many applicants they've ranked, and one earns the
 
 test "a coordinator sees the numbers, and a supervisor with none owes no ranking" with test_tabs {
   play(() => {
-    school = listed_school()
+    school = listed_school(:listing)
     tab = school.coordinator.open_tab("/round")
     expect not tab.has_text(css("main"), "Applicants")
       and tab.texts(css(".stats dd"))[1] == "1 of 3"
@@ -149,26 +149,18 @@ fn expect_no_applicants(school: School) {
 
 test "nobody is sent an applicant or a count before the lock, or ever in a round with one stage" {
   play(() => {
-    is_two_stage = each(false, true)
-    school = listed_school(is_two_stage: is_two_stage)
+    stage = each(Stage.single, :listing)
+    school = listed_school(stage)
     expect_no_applicants(school)
-    if is_two_stage { return }
+    if stage == :listing { return }
     close_round(school.coordinator)
     expect_no_applicants(school)
   })
 }
 
-fn closed_school() -> School {
-  school = locked_school()
-  school.hand_in("curie", ["bo", "ann"])
-  school.hand_in("bohr", ["cy", "ann"])
-  close_round(school.coordinator)
-  school
-}
-
 test "closing uses the locked lists, and keeps the applicants that it had" with test_tabs {
   play(() => {
-    school = closed_school()
+    school = listed_school_after_closing(:locked)
     places = ["ann", "bo", "cy", "di"].map(
       name => "{result_of(school.people[name]).place?.advert.title else "none"}"
     )
@@ -185,7 +177,7 @@ test "closing uses the locked lists, and keeps the applicants that it had" with 
 
 test "whoever was out at closing neither is nor has an applicant once they're back" with test_tabs {
   play(() => {
-    school = locked_school()
+    school = listed_school(:locked)
     (coordinator, ids) = (school.coordinator, school.ids)
     for name in ["bohr", "bo"] { coordinator.send(Server.people.set_side(ids[name], none)) }
     close_round(coordinator)
@@ -197,7 +189,7 @@ test "whoever was out at closing neither is nor has an applicant once they're ba
 
 test "a two-stage follow-up starts unlocked, and has its own applicants" with test_tabs {
   play(() => {
-    var school = closed_school()
+    var school = listed_school_after_closing(:locked)
     school.follow_up(is_two_stage: true)
     di = school.people["di"].open_tab("/projects")
     expect di.texts(css(".catalog h3, .catalog .places-left, .catalog strong.warning")) == [
@@ -221,7 +213,7 @@ test "a two-stage follow-up starts unlocked, and has its own applicants" with te
 
 test "a change that races the lock is either refused, or saved and shown to its supervisor" {
   play(() => {
-    school = listed_school()
+    school = listed_school(:listing)
     (students, adding) =
       (["ann", "bo", "cy", "di"], Server.choices.change(1, :add(school.ids["Sea"])))
     locking = Server.rounds.lock(Seen.of(latest_round(school.coordinator)), day("2027-03-26"))

@@ -7,7 +7,7 @@ import ./people { invited }
 import ./projects { advert, advertise, choose_load, Offer }
 import ./rankings { rank, Ranking }
 import ./rounds { latest_round, opened, schedule }
-import ./school { ranked_school, School }
+import ./school { contested_school, School }
 
 with scenarios
 
@@ -147,7 +147,7 @@ fn latest_entries(school: School) -> (Offer, Ranking, Choices?) {
 test "whatever is pressed on the last round's screen is refused, and leaves the next alone"
     with test_tabs {
   play(() => {
-    var school = ranked_school()
+    var school = contested_school()
     (tab, button) = ready_for(each(Press.all), school)
     tab.set_network(:offline)
     school.open_second_round()

@@ -1,8 +1,4 @@
-// Most of these tests start from this closed round, in which cy and di weren't placed.
-//
-//   Supervisor  Load  Projects                         Students
-//   curie       2     Radium (1 place), Polonium (2)   ann, on Radium
-//   bohr        1     Atoms (2)                        bo, on Atoms
+// Follow-ups, and the room that earlier rounds leave them.
 import calls { Edit }
 import tasks
 import test_tabs { BrowserTab, css }
@@ -12,7 +8,7 @@ import ./main { play }
 import ./projects { advert, advertise, choose_load }
 import ./results { reasons, result_of }
 import ./rounds { schedule }
-import ./school { School, school_of }
+import ./school { half_placed_school, half_placed_school_in_follow_up, School, school_of }
 import ./choices
 import ./notes
 import ./people
@@ -22,30 +18,6 @@ import ./report
 import ./state
 
 with scenarios
-
-fn closed_school() -> School {
-  var school = school_of(["curie", "bohr", "ann", "bo", "cy", "di"])
-  (curie, bohr) = (copy school.people["curie"], copy school.people["bohr"])
-  school.ids["Radium"] = advertise(curie, "Radium")
-  school.ids["Polonium"] = advertise(curie, "Polonium", size: 2)
-  school.ids["Atoms"] = advertise(bohr, "Atoms", size: 2)
-  choose_load(curie, 2)
-  for (student, title) in [("ann", "Radium"), ("bo", "Atoms"), ("cy", "Radium")] {
-    school.hand_in(student, [title])
-  }
-
-  school.hand_in("curie", ["ann"])
-  school.hand_in("bohr", ["bo"])
-  _ = school.people["cy"].send(Server.notes.change(school.ids["Radium"], Edit.of("", "Hello")))
-  close_round(school.coordinator)
-  school
-}
-
-fn followed_up_school() -> School {
-  var school = closed_school()
-  school.follow_up()
-  school
-}
 
 // A supervisor's load and projects in the latest round.
 fn offer_of(school: School, supervisor: Str) -> List<Text> {
@@ -63,7 +35,7 @@ pub fn reword(school: School, supervisor: Str, title: Str, new_advert: state.Adv
 
 test "a follow-up starts with the last round's projects and loads, and no lists or notes" {
   play(() => {
-    var school = followed_up_school()
+    var school = half_placed_school_in_follow_up()
     (curie, cy) = (copy school.people["curie"], copy school.people["cy"])
     expect offer_of(school, "curie") == ["load 2", "Radium 1", "Polonium 2"]
     expect offer_of(school, "bohr") == ["load 1", "Atoms 2"]
@@ -87,7 +59,7 @@ test "a follow-up starts with the last round's projects and loads, and no lists 
 
 test "a supervisor who comes back finds their projects, withdrawn if they missed a closing" {
   play(() => {
-    var school = closed_school()
+    var school = half_placed_school()
     (coordinator, id) = (copy school.coordinator, copy school.ids["curie"])
     coordinator.send(Server.people.set_side(id, none))
     school.follow_up()
@@ -105,7 +77,7 @@ test "a supervisor who comes back finds their projects, withdrawn if they missed
 test "a place that was given in the first round isn't given again" {
   play(() => {
     var school = school_of(["curie", "ann", "bo"])
-    school.ids["Radium"] = advertise(school.people["curie"], "Radium")
+    school.advertise("curie", "Radium")
     school.hand_in("ann", ["Radium"])
     school.hand_in("curie", ["ann"])
     close_round(school.coordinator)
@@ -137,7 +109,7 @@ fn outcome_of(school: School, student: Str) -> List<Text> {
 
 test "earlier places count against both limits, and in the reasons" with test_tabs {
   play(() => {
-    school = followed_up_school()
+    school = half_placed_school_in_follow_up()
     compete(school)
     expect outcome_of(school, "cy") == ["project_full", "supervisor_full", "Polonium"]
     di = school.people["di"].open_tab("/")
@@ -152,7 +124,7 @@ test "earlier places count against both limits, and in the reasons" with test_ta
 
 test "a limit can be raised, but not set below the students that it has" with test_tabs {
   play(() => {
-    var school = followed_up_school()
+    var school = half_placed_school_in_follow_up()
     choose_load(school.people["bohr"], 3)
     compete(school)
     expect outcome_of(school, "cy") == ["project_full", "Atoms"]
@@ -175,7 +147,7 @@ test "a limit can be raised, but not set below the students that it has" with te
 
 test "a second follow-up counts the places from both rounds before it" {
   play(() => {
-    var school = followed_up_school()
+    var school = half_placed_school_in_follow_up()
     compete(school)
     school.follow_up()
     school.hand_in("di", ["Polonium"], round: 3)
@@ -190,7 +162,7 @@ test "a second follow-up counts the places from both rounds before it" {
 
 test "if several requests open a follow-up at once, its projects are copied once" {
   play(() => {
-    (school, opening) = (closed_school(), Server.rounds.open(schedule(), :follow_up))
+    (school, opening) = (half_placed_school(), Server.rounds.open(schedule(), :follow_up))
     statuses = tasks.map_index(3, _ => school.coordinator.post_call(opening).status())
     expect statuses.sorted() == [200, 400, 400]
     expect offer_of(school, "curie") == ["load 2", "Radium 1", "Polonium 2"]
@@ -199,7 +171,7 @@ test "if several requests open a follow-up at once, its projects are copied once
 
 test "a follow-up's results list its own students, and count the whole intake" with test_tabs {
   play(() => {
-    school = followed_up_school()
+    school = half_placed_school_in_follow_up()
     compete(school)
     sheet = school.coordinator.get("/rounds/2/placements.csv").body.replace("\"", "")
     expect sheet.lines()[1..] == ["cy,cy@example.com,Polonium,curie", "di,di@example.com,,"]
@@ -223,7 +195,7 @@ fn places_left(tab: BrowserTab) -> List<Text> { tab.texts(css(".places-left")) }
 
 test "while a follow-up is open, each size and load has the places that are left" with test_tabs {
   play(() => {
-    school = followed_up_school()
+    school = half_placed_school_in_follow_up()
     cy = school.people["cy"].open_tab("/projects")
     expect cy.texts(css(".catalog h3")) == ["Atoms", "Polonium", "Radium"]
     expect places_left(cy) == ["1 place left", "2 places left", "0 places left"]
@@ -251,7 +223,7 @@ fn warnings(tab: BrowserTab) -> List<Text> { tab.texts(css("strong.warning, smal
 test "wherever a student chooses or reviews a project, it says if its supervisor is full"
     with test_tabs {
   play(() => {
-    school = followed_up_school()
+    school = half_placed_school_in_follow_up()
     cy = school.people["cy"].open_tab("/projects")
     expect cy.texts(css(".catalog strong")) == ["bohr", "bohr is full", "curie", "curie"]
     for title in ["Radium", "Atoms"] { cy.click("Add {title}") }
@@ -277,7 +249,7 @@ test "wherever a student chooses or reviews a project, it says if its supervisor
 
 test "a supervisor with no room isn't shown as owing a ranking" with test_tabs {
   play(() => {
-    school = followed_up_school()
+    school = half_placed_school_in_follow_up()
     tab = school.coordinator.open_tab("/round")
     expect tab.texts(css(".stats dd")) == ["0 of 2", "0 of 1", "3", "1"]
     expect tab.texts(css(".supervisors tbody td")) == [
@@ -302,7 +274,7 @@ fn owing(school: School) -> List<Text> {
 
 test "having room takes a place left in the load, and one on a project" {
   play(() => {
-    school = followed_up_school()
+    school = half_placed_school_in_follow_up()
     choose_load(school.people["bohr"], 2)
     expect owing(school) == ["curie", "bohr"]
     school.people["curie"].send(Server.projects.set_withdrawn(school.ids["Polonium"], true))
@@ -318,7 +290,7 @@ fn offered_again(school: School) -> List<Text> {
 test "a place counts after its student leaves, and its project is renamed and withdrawn"
     with test_tabs {
   play(() => {
-    var school = closed_school()
+    var school = half_placed_school()
     school.coordinator.send(Server.people.set_disabled(school.ids["ann"], true))
     school.follow_up()
     reword(school, "curie", "Radium", advert("Radon"))
@@ -338,7 +310,7 @@ test "a place counts after its student leaves, and its project is renamed and wi
 
 test "a new intake counts none of the earlier places" with test_tabs {
   play(() => {
-    var school = closed_school()
+    var school = half_placed_school()
     school.coordinator.send(Server.rounds.open(schedule(), :new_intake))
     expect offer_of(school, "curie") == ["load 1"] and offer_of(school, "bohr") == ["load 1"]
     school.people["curie"].open_tab("/my-projects").click("Advertise Radium again")
@@ -356,7 +328,7 @@ test "a new intake counts none of the earlier places" with test_tabs {
 
 test "the next intake can advertise each project again, as it was last on offer" {
   play(() => {
-    school = followed_up_school()
+    school = half_placed_school_in_follow_up()
     reword(school, "curie", "Radium", advert("Radon"))
     school.people["curie"].send(Server.projects.set_withdrawn(school.ids["Polonium"], true))
     close_round(school.coordinator)

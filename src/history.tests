@@ -12,7 +12,7 @@ import ./progress { Progress }
 import ./rankings { Ranking }
 import ./report { Report }
 import ./projects
-import ./school { ranked_school, School }
+import ./school { contested_school, School }
 import ./state
 import ./reset
 
@@ -46,7 +46,7 @@ fn shown(school: School) -> Shown {
 
 test "a closed round looks the same after people leave, change sides or join" {
   play(() => {
-    school = ranked_school()
+    school = contested_school()
     close_round(school.coordinator)
     at_closing = shown(school)
     expect at_closing.catalog.map(it => Text(it.advert.title)) == ["Radium", "X-rays", "Atoms"]
@@ -68,7 +68,7 @@ test "a closed round looks the same after people leave, change sides or join" {
 
 test "a supervisor who was out at closing stays out of that round" with test_tabs {
   play(() => {
-    school = ranked_school()
+    school = contested_school()
     school.coordinator.send(Server.people.set_side(school.ids["bohr"], none))
     close_round(school.coordinator)
     at_closing = shown(school)
@@ -91,7 +91,7 @@ test "a supervisor who was out at closing stays out of that round" with test_tab
 
 test "a student who becomes a supervisor still sees the place that they got" with test_tabs {
   play(() => {
-    school = ranked_school()
+    school = contested_school()
     close_round(school.coordinator)
     school.coordinator.send(Server.people.set_side(school.ids["bo"], :supervisor))
 
@@ -103,7 +103,7 @@ test "a student who becomes a supervisor still sees the place that they got" wit
 
 test "everyone's own result stays the same, whichever side they're moved to" {
   play(() => {
-    school = ranked_school()
+    school = contested_school()
     close_round(school.coordinator)
     for name, person in school.people {
       at_closing = person.send(Server.home.overview(1))
@@ -124,7 +124,7 @@ fn invite_eve(school: School, side: state.Side?) -> Text {
 
 test "a closed round still names a student whose invitation is withdrawn" {
   play(() => {
-    (school, since) = (ranked_school(), checkpoint())
+    (school, since) = (contested_school(), checkpoint())
     id = invite_eve(school, :student)
     code = mailed_code("eve", since)
     close_round(school.coordinator)
@@ -141,7 +141,7 @@ test "a closed round still names a student whose invitation is withdrawn" {
 
 test "a closed round names an invitee on either side, even one who has since been taken out" {
   play(() => {
-    school = ranked_school()
+    school = contested_school()
     id = invite_eve(school, each(state.Side.all))
     close_round(school.coordinator)
     at_closing = shown(school)

@@ -3,7 +3,7 @@ import server/scenarios { wait }
 import ./account { signed_in }
 import ./main { play }
 import ./people { invited }
-import ./school { ranked_school }
+import ./school { contested_school }
 
 with scenarios
 
@@ -11,7 +11,7 @@ fn steps(tab: BrowserTab) -> List<Text> { tab.texts(css(".steps p")) }
 
 test "a student sees what they've done, and a withdrawn project doesn't count" with test_tabs {
   play(() => {
-    school = ranked_school()
+    school = contested_school()
     cy = school.people["cy"].open_tab("/")
     expect steps(cy)[1].starts_with("You've listed 3 of the 3 on offer.")
     expect cy.texts(css(".ranked strong")) == ["Ether", "X-rays", "Radium", "Atoms"]
@@ -27,7 +27,7 @@ test "a student sees what they've done, and a withdrawn project doesn't count" w
 
 test "a supervisor sees what they've done, and a student who left doesn't count" with test_tabs {
   play(() => {
-    school = ranked_school()
+    school = contested_school()
     school.coordinator.send(Server.people.set_side(school.ids["bo"], none))
     bohr = school.people["bohr"].open_tab("/")
     expect steps(bohr) == [
@@ -48,7 +48,7 @@ test "a supervisor sees what they've done, and a student who left doesn't count"
 
 test "lists can still be changed after their date has passed" with test_tabs {
   play(() => {
-    _ = ranked_school()
+    _ = contested_school()
     wait(480h)
     tab = signed_in("ed").open_tab("/")
     expect tab.texts(css("hgroup p")) == ["Still open Lists were due on Mar 19, 2027"]

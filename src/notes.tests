@@ -2,13 +2,13 @@ import test_tabs { css }
 import server/scenarios { becomes_true }
 import ./closing { close_round }
 import ./main { play }
-import ./school { advertised_school }
+import ./school { contested_school_before_lists }
 
 with scenarios
 
 test "a note is seen by that project's supervisor alone, until it's taken back" with test_tabs {
   play(() => {
-    school = advertised_school()
+    school = contested_school_before_lists()
     radium = school.ids["Radium"]
     di = school.people["di"].open_tab("/projects/{radium}")
     di.type("Your note", "Could we meet?")
@@ -28,7 +28,7 @@ test "a note is seen by that project's supervisor alone, until it's taken back" 
 
 test "only a student sends a note, about a project that's on offer in an open round" {
   play(() => {
-    school = advertised_school()
+    school = contested_school_before_lists()
     school.withdraw_ether()
     ann = copy school.people["ann"]
     hello: Edit<NoteText> = Edit.of("", "Hello")

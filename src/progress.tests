@@ -5,13 +5,13 @@ import ./main { play }
 import ./people { invited }
 import ./projects { advertise }
 import ./rounds { opened }
-import ./school { ranked_school }
+import ./school { contested_school }
 
 with scenarios
 
 test "a coordinator sees who has made a list, and is warned before closing" with test_tabs {
   play(() => {
-    school = ranked_school()
+    school = contested_school()
     _ = (advertise(invited("dirac", :supervisor).0, "Spinors", size: 3), joined("flo"))
     _ = invited("idle", :supervisor)
     tab = school.coordinator.open_tab("/round")

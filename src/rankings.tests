@@ -4,7 +4,7 @@ import ./choices { ranked }
 import ./main { play }
 import ./people { invited }
 import ./rounds { opened }
-import ./two_stages { locked_school }
+import ./school { listed_school }
 
 with scenarios
 
@@ -68,7 +68,7 @@ test "only its author sees a ranking, and only while they're a supervisor" {
 
 test "a row's picture and name are in the same place whether or not it's ranked" with test_tabs {
   play(() => {
-    tab = locked_school().people["curie"].open_tab("/students")
+    tab = listed_school(:locked).people["curie"].open_tab("/students")
     tab.resize(each(390, 1280), 900)
     tab.click("Add bo")
     expect tab.count(css(".catalog button")) == 2 and tab.count(css(".catalog .position")) == 2

@@ -7,8 +7,7 @@ import ./closing { close_round }
 import ./main { play_beside }
 import ./people { Invitee }
 import ./reminders
-import ./school { School }
-import ./two_stages { listed_school }
+import ./school { listed_school, School }
 
 type Step = greeting | recipient | end_of_mail
 
@@ -95,10 +94,10 @@ fn converse(client: net.Conn) {
   }
 }
 
-// Adds students who have no list to the school in two_stages.tests, and switches to this relay.
+// Adds students who have no list to the listed school, and switches to this relay.
 // Returns the school, and who owes something.
 fn crowded_school(more: Int) -> (School, List<Text>) {
-  school = listed_school(is_two_stage: false)
+  school = listed_school(:single)
   names = List.filled_by(more, n => "student{n}")
   invitees = names.map(name => Invitee { name, email: "{name}@example.com" })
   school.coordinator.send(Server.people.invite(invitees, :student))

@@ -1,4 +1,4 @@
-// Who is reminded, and what they're sent. The school is the one in two_stages.tests.
+// Who is reminded, and what they're sent.
 import tasks
 import test_tabs { BrowserTab, css }
 import server/scenarios {
@@ -8,16 +8,13 @@ import ./closing { close_round }
 import ./main { play }
 import ./projects { choose_load }
 import ./rounds { lock_lists }
-import ./school { School }
+import ./school { listed_school, listed_school_after_closing, School }
 import ./state { Side }
-import ./two_stages { listed_school }
 import ./choices
 import ./people
 import ./rankings
 
 with scenarios
-
-fn one_stage_school() -> School { listed_school(is_two_stage: false) }
 
 fn names(reminders: Reminders) -> Text { reminders.named.map(it => it.name).sorted().join(" ") }
 
@@ -46,7 +43,7 @@ fn reminded(school: School, round: Int = 1, unnamed: [Text] = []) -> Text {
 
 test "a reminder has the round's title and date, what's missing and a link" {
   play(() => {
-    (school, since) = (one_stage_school(), checkpoint())
+    (school, since) = (listed_school(:single), checkpoint())
     expect reminded(school) == "bohr di dirac"
     expect mail_to("di", since)
       == "You haven't listed any project that's on offer in “Spring theses”. The due date is March 19, 2027. Sign in to make your list: https://app.example/projects"
@@ -59,7 +56,7 @@ test "a reminder has the round's title and date, what's missing and a link" {
 
 test "a student who empties their list is reminded, and one who is disabled isn't" {
   play(() => {
-    school = one_stage_school()
+    school = listed_school(:single)
     school.people["cy"].send(Server.choices.change(1, :remove(school.ids["Atoms"])))
     school.coordinator.send(Server.people.set_disabled(school.ids["di"], true))
     expect reminded(school, unnamed: ["curie"]) == "bohr cy dirac"
@@ -69,7 +66,7 @@ test "a student who empties their list is reminded, and one who is disabled isn'
 // Cy has listed only Atoms, and ann has listed Radium too.
 test "a student who has listed only withdrawn projects is reminded, but isn't named" {
   play(() => {
-    school = listed_school()
+    school = listed_school(:listing)
     has_left = each(false, true)
     if has_left {
       school.coordinator.send(Server.people.set_side(school.ids["bohr"], none))
@@ -94,7 +91,7 @@ fn withdraw_atoms(school: School) {
 
 test "with two stages, students are reminded before the lock and supervisors after it" {
   play(() => {
-    school = listed_school()
+    school = listed_school(:listing)
     expect reminded(school) == "di"
     lock_lists(school.coordinator, due: "2027-04-02")
     since = checkpoint()
@@ -106,7 +103,7 @@ test "with two stages, students are reminded before the lock and supervisors aft
 // Bohr ranks bo, who hasn't applied to him, and cy, who has. Dirac has no applicants.
 test "after the lock, a ranking stops counting when its last applicant does" {
   play(() => {
-    school = listed_school()
+    school = listed_school(:listing)
     school.hand_in("curie", ["ann", "bo"])
     school.hand_in("bohr", ["bo", "cy"])
     school.hand_in("dirac", ["di", "bo"])
@@ -127,10 +124,7 @@ test "after the lock, a ranking stops counting when its last applicant does" {
 
 test "a follow-up reminds no student who has a place, and no supervisor who has no room" {
   play(() => {
-    var school = one_stage_school()
-    school.hand_in("curie", ["bo", "ann"])
-    school.hand_in("bohr", ["cy", "ann"])
-    close_round(school.coordinator)
+    var school = listed_school_after_closing(:single)
     school.follow_up()
     since = checkpoint()
     expect reminded(school, round: 2) == "ann curie di dirac"
@@ -140,7 +134,7 @@ test "a follow-up reminds no student who has a place, and no supervisor who has 
 
 test "only a coordinator asks about reminders or sends them, and only for an open round" {
   play(() => {
-    var school = one_stage_school()
+    var school = listed_school(:single)
     since = checkpoint()
     (asking, sending) = (Server.reminders.preview(1), Server.reminders.send(1))
     for call in [copy asking, copy sending] {
@@ -162,7 +156,7 @@ test "only a coordinator asks about reminders or sends them, and only for an ope
 
 test "sendings at the same time each email just those whom they count" {
   play(() => {
-    (school, since) = (one_stage_school(), checkpoint())
+    (school, since) = (listed_school(:single), checkpoint())
     told = tasks.map_index(3, turn => {
       if turn != 1 {
         return school.coordinator.send(Server.reminders.send(1)).named
@@ -182,7 +176,7 @@ test "sendings at the same time each email just those whom they count" {
 
 test "reminders are refused while the site can't send mail, and don't go out later" with test_tabs {
   play(() => {
-    (school, since) = (one_stage_school(), checkpoint())
+    (school, since) = (listed_school(:single), checkpoint())
     start(["SITE_URL="])
     tab = school.coordinator.open_tab("/round")
     expect ask(tab) == "bohr di dirac"
@@ -199,7 +193,7 @@ test "reminders are refused while the site can't send mail, and don't go out lat
 
 test "a reminder waits for the relay, and is dropped if it can no longer be acted on" {
   play(() => {
-    school = one_stage_school()
+    school = listed_school(:single)
     (coordinator, since) = (school.coordinator, checkpoint())
     set_peer("smtp", :down)
     _ = coordinator.send(Server.reminders.send(1))
@@ -219,7 +213,7 @@ test "a reminder waits for the relay, and is dropped if it can no longer be acte
 
 test "a reminder waits for as long as the relay is down, even across a restart" {
   play(() => {
-    (school, since) = (one_stage_school(), checkpoint())
+    (school, since) = (listed_school(:single), checkpoint())
     set_peer("smtp", :down)
     _ = school.coordinator.send(Server.reminders.send(1))
     wait(100h, jumps: 10)
@@ -233,7 +227,7 @@ test "a reminder waits for as long as the relay is down, even across a restart" 
 
 test "a student's reminder is dropped if lists are locked before it goes out" {
   play(() => {
-    (school, since) = (listed_school(), checkpoint())
+    (school, since) = (listed_school(:listing), checkpoint())
     set_peer("smtp", :down)
     expect names(school.coordinator.send(Server.reminders.send(1))) == "di"
     lock_lists(school.coordinator)
@@ -247,7 +241,7 @@ test "a student's reminder is dropped if lists are locked before it goes out" {
 test "nobody gets two from one sending, even if the server crashes or the relay fails" {
   set_time_limit(3m)
   play(() => {
-    (school, since) = (one_stage_school(), checkpoint())
+    (school, since) = (listed_school(:single), checkpoint())
     same_call = school.coordinator.with_header("idempotency-key", "reminding")
     simulate(() => {
       _ = same_call.post_call(Server.reminders.send(1))
@@ -263,7 +257,7 @@ test "nobody gets two from one sending, even if the server crashes or the relay 
 
 test "a reminder isn't sent again if the relay may have taken it" {
   play(() => {
-    (school, since) = (listed_school(), checkpoint())
+    (school, since) = (listed_school(:listing), checkpoint())
     set_peer("smtp", each(PeerResponse.drop, :stall))
     _ = school.coordinator.send(Server.reminders.send(1))
     wait(20m)
@@ -286,7 +280,7 @@ fn ask(tab: BrowserTab) -> Text {
 test "a coordinator is shown who will be reminded, and can cancel, send and send again"
     with test_tabs {
   play(() => {
-    (tab, since) = (one_stage_school().coordinator.open_tab("/round"), checkpoint())
+    (tab, since) = (listed_school(:single).coordinator.open_tab("/round"), checkpoint())
     expect ask(tab) == "bohr di dirac"
     expect tab.texts(css(".recipients .muted")) == ["No ranking", "No list", "No ranking"]
     tab.click("Cancel")
@@ -304,7 +298,7 @@ test "a coordinator is shown who will be reminded, and can cancel, send and send
 
 test "who is emailed is decided on confirming" with test_tabs {
   play(() => {
-    school = one_stage_school()
+    school = listed_school(:single)
     (tab, since) = (school.coordinator.open_tab("/round"), checkpoint())
     expect ask(tab) == "bohr di dirac"
     school.hand_in("bohr", ["cy"])
@@ -316,7 +310,7 @@ test "who is emailed is decided on confirming" with test_tabs {
 
 test "the screen says if there's nobody to remind, even once it has asked" with test_tabs {
   play(() => {
-    school = listed_school()
+    school = listed_school(:listing)
     (tab, since) = (school.coordinator.open_tab("/round"), checkpoint())
     has_asked = each(false, true)
     if has_asked { expect ask(tab) == "di" }
@@ -329,7 +323,7 @@ test "the screen says if there's nobody to remind, even once it has asked" with 
 
 test "the screen says when there may be others, and lets them be reminded" with test_tabs {
   play(() => {
-    school = listed_school()
+    school = listed_school(:listing)
     withdraw_atoms(school)
     (tab, since) = (school.coordinator.open_tab("/round"), checkpoint())
     others = "any student who has listed only withdrawn projects"
@@ -346,7 +340,7 @@ test "the screen says when there may be others, and lets them be reminded" with 
 
 test "the screen says when there may be both other students and other supervisors" with test_tabs {
   play(() => {
-    school = one_stage_school()
+    school = listed_school(:single)
     withdraw_atoms(school)
     tab = school.coordinator.open_tab("/round")
     expect ask(tab) == "bohr di dirac" and tab.count(css("dialog .alert")) == 2
@@ -360,7 +354,7 @@ test "the screen says when there may be both other students and other supervisor
 test "a supervisor who has ranked none of the round's students is reminded, but isn't named"
     with test_tabs {
   play(() => {
-    (school, has_ranked_ann) = (one_stage_school(), each(false, true))
+    (school, has_ranked_ann) = (listed_school(:single), each(false, true))
     if has_ranked_ann {
       school.hand_in("curie", ["ann"])
       school.people["curie"].send(Server.rankings.change(1, :remove(school.ids["di"])))
@@ -387,7 +381,7 @@ test "a supervisor who has ranked none of the round's students is reminded, but 
 test "a supervisor who has ranked none of their applicants is reminded, but isn't named"
     with test_tabs {
   play(() => {
-    school = listed_school()
+    school = listed_school(:listing)
     (tab, since) = (school.coordinator.open_tab("/round"), checkpoint())
     expect ask(tab) == "di" and tab.count(css("dialog .alert")) == 0
     tab.click("Send the emails")
@@ -412,7 +406,7 @@ test "a supervisor who has ranked none of their applicants is reminded, but isn'
 
 test "a supervisor whose load is 0 has no room, even in a first round" with test_tabs {
   play(() => {
-    school = one_stage_school()
+    school = listed_school(:single)
     choose_load(school.people["dirac"], 0)
     tab = school.coordinator.open_tab("/round")
     expect tab.texts(css(".supervisors .status")) == ["Not yet", "Made", "No room"]
@@ -439,7 +433,7 @@ test "a supervisor whose load is 0 has no room, even in a first round" with test
 test "the button is there before and after the lock, but not once the round has closed"
     with test_tabs {
   play(() => {
-    school = listed_school()
+    school = listed_school(:listing)
     tab = school.coordinator.open_tab("/round")
     expect ask(tab) == "di"
     tab.click("Send the emails")
@@ -456,7 +450,7 @@ test "the button is there before and after the lock, but not once the round has 
 test "confirming on a screen from before the closing is refused, even in the next round"
     with test_tabs {
   play(() => {
-    var school = one_stage_school()
+    var school = listed_school(:single)
     (tab, since) = (school.coordinator.open_tab("/round"), checkpoint())
     expect ask(tab) == "bohr di dirac"
     tab.set_network(:offline)
@@ -472,7 +466,7 @@ test "confirming on a screen from before the closing is refused, even in the nex
 test "a dialog that's still open when the next round is shown doesn't send for that"
     with test_tabs {
   play(() => {
-    var school = one_stage_school()
+    var school = listed_school(:single)
     (tab, since) = (school.coordinator.open_tab("/round"), checkpoint())
     expect ask(tab) == "bohr di dirac"
     tab.set_network(:offline)

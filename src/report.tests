@@ -7,13 +7,13 @@ import ./people { invited }
 import ./projects { advertise }
 import ./rankings { rank }
 import ./rounds { opened }
-import ./school { ranked_school }
+import ./school { contested_school }
 
 with scenarios
 
 test "a coordinator sees every placement, and how full each supervisor is" with test_tabs {
   play(() => {
-    school = ranked_school()
+    school = contested_school()
     (dirac, _) = invited("dirac", :supervisor)
     dirac.send(Server.projects.set_withdrawn(advertise(dirac, "Spinors"), true))
     close_round(school.coordinator)
@@ -36,7 +36,7 @@ test "a coordinator sees every placement, and how full each supervisor is" with 
 
 test "a second round has its own report, and leaves the first one's alone" with test_tabs {
   play(() => {
-    school = ranked_school()
+    school = contested_school()
     close_round(school.coordinator)
     first = school.coordinator.send(Server.report.of_round(1))
     tab = school.coordinator.open_tab("/round")
@@ -60,7 +60,7 @@ test "a second round has its own report, and leaves the first one's alone" with 
 
 test "only a coordinator downloads the placements, once there are some" {
   play(() => {
-    (school, path) = (ranked_school(), "/rounds/1/placements.csv")
+    (school, path) = (contested_school(), "/rounds/1/placements.csv")
     expect school.coordinator.get(path).status() == 404
     close_round(school.coordinator)
     lines = school.coordinator.get(path).body.replace("\"", "").lines()

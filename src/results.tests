@@ -9,7 +9,7 @@ import ./people { invited }
 import ./projects { advertise, choose_load }
 import ./rankings { rank }
 import ./rounds { latest_round, schedule }
-import ./school { advertised_school, lists, ranked_school, School }
+import ./school { contested_lists, contested_school, contested_school_before_lists, School }
 import ./home
 
 with scenarios
@@ -32,7 +32,7 @@ pub fn reasons(tab: BrowserTab) -> List<Text> { tab.texts(css(".missed .reason")
 
 test "each student sees their place, and what blocked each higher choice" with test_tabs {
   play(() => {
-    school = ranked_school()
+    school = contested_school()
     close_round(school.coordinator)
 
     ann = school.people["ann"].open_tab("/")
@@ -57,7 +57,7 @@ test "each student sees their place, and what blocked each higher choice" with t
 
 test "a student who has no place is told why" with test_tabs {
   play(() => {
-    school = ranked_school()
+    school = contested_school()
     close_round(school.coordinator)
 
     di = school.people["di"].open_tab("/")
@@ -70,7 +70,7 @@ test "a student who has no place is told why" with test_tabs {
 
 test "a student is told if a supervisor took nobody, or a larger project filled" with test_tabs {
   play(() => {
-    school = ranked_school()
+    school = contested_school()
     choose_load(school.people["curie"], 0)
     close_round(school.coordinator)
     expect reasons(school.people["di"].open_tab("/")) == [
@@ -82,7 +82,7 @@ test "a student is told if a supervisor took nobody, or a larger project filled"
 
 test "a supervisor sees their own students as soon as the round closes" with test_tabs {
   play(() => {
-    school = ranked_school()
+    school = contested_school()
     curie = school.people["curie"].open_tab("/")
     close_round(school.coordinator)
     expect becomes_true(15s, () => curie.is_visible("You have 2 students"))
@@ -99,11 +99,14 @@ test "a supervisor sees their own students as soon as the round closes" with tes
 
 test "the places are the same if the lists arrive in reverse, or all at once" {
   play(() => {
-    school = advertised_school()
+    school = contested_school_before_lists()
     if each(false, true) {
-      for (author, list) in lists.reversed() { school.hand_in(author, list) }
+      for (author, list) in contested_lists.reversed() { school.hand_in(author, list) }
     } else {
-      _ = tasks.map_index(lists.size, i => school.hand_in(lists[i].0, lists[i].1))
+      _ = tasks.map_index(
+        contested_lists.size,
+        i => school.hand_in(contested_lists[i].0, contested_lists[i].1),
+      )
     }
 
     school.withdraw_ether()
@@ -114,7 +117,7 @@ test "the places are the same if the lists arrive in reverse, or all at once" {
 
 test "a change that races the closing is either counted or refused" {
   play(() => {
-    school = ranked_school()
+    school = contested_school()
     closing = Server.closing.close(calls.Seen.of(latest_round(school.coordinator)))
     removing = Server.choices.change(1, :remove(school.ids["Radium"]))
     simulate(only: [], () => {
@@ -137,7 +140,7 @@ test "a change that races the closing is either counted or refused" {
 test "a round closes once and in full, even if the server crashes or its disk fails" {
   set_time_limit(3m)
   play(() => {
-    school = ranked_school()
+    school = contested_school()
     closing = Server.closing.close(calls.Seen.of(latest_round(school.coordinator)))
     same_call = school.coordinator.with_header("idempotency-key", "closing")
     _ = simulate(() => same_call.post_call(closing))
@@ -150,7 +153,7 @@ test "a round closes once and in full, even if the server crashes or its disk fa
 
 test "those who have left are left out, and their places go to others" {
   play(() => {
-    school = ranked_school()
+    school = contested_school()
     school.coordinator.send(Server.people.set_side(school.ids["ann"], none))
     school.coordinator.send(Server.people.set_disabled(school.ids["bohr"], true))
     close_round(school.coordinator)
@@ -162,7 +165,7 @@ test "those who have left are left out, and their places go to others" {
 
 test "results can still be read when the next round opens" with test_tabs {
   play(() => {
-    school = ranked_school()
+    school = contested_school()
     close_round(school.coordinator)
     school.coordinator.send(Server.rounds.open(schedule(title: "Second chance"), :new_intake))
     expect school.people["bo"].open_tab("/").texts(css(".result h2")) == ["X-rays"]
@@ -185,7 +188,7 @@ test "results can still be read when the next round opens" with test_tabs {
 
 test "a later round has its own limits, and a place in it doesn't show in an earlier one" {
   play(() => {
-    school = ranked_school()
+    school = contested_school()
     (curie, di, ed) = (school.people["curie"], school.people["di"], school.people["ed"])
     close_round(school.coordinator)
     school.coordinator.send(Server.rounds.open(schedule(), :new_intake))

@@ -7,12 +7,11 @@ import ./main { play }
 import ./people { invited }
 import ./projects { advertise }
 import ./rounds { day, latest_round }
-import ./school { ranked_school }
-import ./two_stages { listed_school }
+import ./school { contested_school, listed_school }
 
 test "everyone in the round is told once that it has closed, and not their result" with scenarios {
   play(() => {
-    (school, _) = (ranked_school(), joined("flo"))
+    (school, _) = (contested_school(), joined("flo"))
     since = checkpoint()
     close_round(school.coordinator)
     wait(1m)
@@ -30,7 +29,7 @@ test "everyone in the round is told once that it has closed, and not their resul
 test "however many lock at once, each supervisor with a project on offer gets one link"
     with scenarios {
   play(() => {
-    school = listed_school()
+    school = listed_school(:listing)
     (coordinator, (fermi, _), (gone, gone_id)) =
       (school.coordinator, invited("fermi", :supervisor), invited("gone", :supervisor))
     fermi.send(Server.projects.set_withdrawn(advertise(fermi, "Pile"), true))

@@ -7,10 +7,10 @@ import ./account { signed_in }
 import ./closing { close_round }
 import ./main { play }
 import ./people { invited, Invitee }
-import ./projects { advert, advertise }
+import ./projects { advert }
 import ./rounds { lock_lists }
-import ./school { advertised_school, ranked_school, School }
-import ./two_stages { listed_school }
+import ./school { contested_school, contested_school_before_lists, listed_school, School }
+import ./state { Stage }
 import ./rankings
 import ./choices
 import ./notes
@@ -38,7 +38,7 @@ test "nobody else can tell whom a supervisor has ranked" {
   two_worlds.run(
     play,
     worlds => {
-      school = advertised_school()
+      school = contested_school_before_lists()
       curie = school.people["curie"]
       school.hand_in("ann", ["Radium"])
       _ = worlds.secretly_either(
@@ -56,7 +56,7 @@ test "nobody else can tell whom a supervisor has ranked" {
 test "a result says no more about a ranking than the placements do" {
   set_time_limit(5m)
   two_worlds.run(play, worlds => {
-    school = ranked_school()
+    school = contested_school()
     curie = school.people["curie"]
     _ = worlds.secretly_either(
       owner: curie,
@@ -73,7 +73,7 @@ test "a result says no more about a ranking than the placements do" {
 test "nobody else can tell what's on a student's list" {
   set_time_limit(5m)
   two_worlds.run(play, worlds => {
-    school = advertised_school()
+    school = contested_school_before_lists()
     ann = school.people["ann"]
     _ = worlds.secretly_either(
       owner: ann,
@@ -87,7 +87,7 @@ test "nobody else can tell what's on a student's list" {
 test "nobody else can tell that a student has listed only withdrawn projects" {
   set_time_limit(5m)
   two_worlds.run(play, worlds => {
-    school = advertised_school()
+    school = contested_school_before_lists()
     ann = school.people["ann"]
     _ = worlds.secretly_either(
       owner: ann,
@@ -106,11 +106,11 @@ test "nobody else can tell that a student has listed only withdrawn projects" {
 // has ranked nobody else.
 test "nobody else can tell that a supervisor's ranking could place nobody" {
   set_time_limit(5m)
-  is_two_stage = each(false, true)
+  stage = each(Stage.single, :listing)
   two_worlds.run(
     play,
     worlds => {
-      school = listed_school(is_two_stage: is_two_stage)
+      school = listed_school(stage)
       (curie, coordinator) = (school.people["curie"], school.coordinator)
       outsiders = clients(school, ["bohr"]) + [coordinator]
       _ = worlds.secretly(
@@ -119,7 +119,7 @@ test "nobody else can tell that a supervisor's ranking could place nobody" {
         () => curie.post_call(Server.rankings.change(1, :add(school.ids["ann"]))),
       )
 
-      if is_two_stage {
+      if stage == :listing {
         lock_lists(coordinator)
       } else {
         coordinator.send(Server.people.set_disabled(school.ids["di"], true))
@@ -137,7 +137,7 @@ test "nobody else can tell that a supervisor's ranking could place nobody" {
 test "a result doesn't show anyone else which choices a student missed" {
   set_time_limit(5m)
   two_worlds.run(play, worlds => {
-    school = ranked_school()
+    school = contested_school()
     (cy, ids) = (school.people["cy"], school.ids)
     outsiders = clients(school, ["bo", "curie", "bohr"]) + [school.coordinator]
     _ = worlds.secretly_either(
@@ -156,7 +156,7 @@ test "a result doesn't show anyone else which choices a student missed" {
 test "a ranking stays secret in the next round, even from a student who becomes a supervisor" {
   set_time_limit(5m)
   two_worlds.run(play, worlds => {
-    var school = ranked_school()
+    var school = contested_school()
     (curie, ids) = (copy school.people["curie"], copy school.ids)
     _ = worlds.secretly_either(
       owner: curie,
@@ -175,7 +175,7 @@ test "a ranking stays secret in the next round, even from a student who becomes 
 test "a student's list stays secret in the next round" {
   set_time_limit(5m)
   two_worlds.run(play, worlds => {
-    var school = ranked_school()
+    var school = contested_school()
     (di, ids) = (copy school.people["di"], copy school.ids)
     _ = worlds.secretly_either(
       owner: di,
@@ -192,7 +192,7 @@ test "a student's list stays secret in the next round" {
 test "a second round's result says no more about a ranking than its placements do" {
   set_time_limit(5m)
   two_worlds.run(play, worlds => {
-    var school = ranked_school()
+    var school = contested_school()
     school.open_second_round()
     curie = school.people["curie"]
     outsiders = clients(school, ["ed", "bohr"]) + [school.coordinator]
@@ -212,7 +212,7 @@ test "a second round's result says no more about a ranking than its placements d
 test "a follow-up's result says no more about a ranking than the intake's placements do" {
   set_time_limit(5m)
   two_worlds.run(play, worlds => {
-    var school = ranked_school()
+    var school = contested_school()
     close_round(school.coordinator)
     school.follow_up()
     school.hand_in("ed", ["Radium", "X-rays"], round: 2)
@@ -234,7 +234,7 @@ test "nobody else can tell the order of a list, before the lock or after it" {
   two_worlds.run(
     play,
     worlds => {
-      school = listed_school()
+      school = listed_school(:listing)
       (bo, ids) = (school.people["bo"], school.ids)
       outsiders = clients(school, ["ann", "curie"]) + [school.coordinator]
       _ = worlds.secretly_either(
@@ -256,7 +256,7 @@ test "nobody else can tell who has listed a project until the lock" {
   two_worlds.run(
     play,
     worlds => {
-      school = listed_school()
+      school = listed_school(:listing)
       cy = school.people["cy"]
       _ = worlds.secretly(
         owner: cy,
@@ -271,7 +271,7 @@ test "nobody else can tell who has listed a project until the lock" {
 test "after the lock, no student or other supervisor can tell who has listed a project" {
   set_time_limit(5m)
   two_worlds.run(play, worlds => {
-    school = listed_school()
+    school = listed_school(:listing)
     (cy, outsiders) = (school.people["cy"], clients(school, ["ann", "curie", "bohr"]))
     _ = worlds.secretly(
       owner: cy,
@@ -287,7 +287,7 @@ test "after the lock, no student or other supervisor can tell who has listed a p
 test "only a project's supervisor can tell that a student has sent a note about it" {
   set_time_limit(5m)
   two_worlds.run(play, worlds => {
-    school = advertised_school()
+    school = contested_school_before_lists()
     ann = school.people["ann"]
     _ = worlds.secretly(
       owner: ann,

@@ -1,11 +1,4 @@
-// Most of these tests start from this two-stage round.
-//
-//   Supervisor  Load  Projects                        Ranking
-//   curie       2     Radium (1 place), Polonium (2)  di
-//   bohr        1     Atoms (2)
-//   dirac       1     Sea (1)
-//
-// Ann lists Radium, Atoms. Bo lists Radium, Polonium. Cy lists Atoms. Di has no list.
+// Rounds that have two stages, and what the lock between them holds still.
 import calls { Edit, Seen }
 import test_tabs { css }
 import server/scenarios { anonymous, becomes_true, wait }
@@ -18,32 +11,10 @@ import ./people { invited }
 import ./projects { Advert, advert, advertise, choose_load }
 import ./results { result_of }
 import ./rounds { day, latest_round, lock_lists, opened, schedule }
-import ./school { School, school_of }
+import ./school { listed_school, School }
 import ./state
 
 with scenarios
-
-pub fn listed_school(is_two_stage: Bool = true) -> School {
-  names: [Str] = ["curie", "bohr", "dirac", "di", "cy", "bo", "ann"]
-  var school = school_of(names, is_two_stage: is_two_stage)
-  curie = copy school.people["curie"]
-  school.ids["Radium"] = advertise(curie, "Radium")
-  school.ids["Polonium"] = advertise(curie, "Polonium", size: 2)
-  school.ids["Atoms"] = advertise(school.people["bohr"], "Atoms", size: 2)
-  school.ids["Sea"] = advertise(school.people["dirac"], "Sea")
-  choose_load(curie, 2)
-  school.hand_in("ann", ["Radium", "Atoms"])
-  school.hand_in("bo", ["Radium", "Polonium"])
-  school.hand_in("cy", ["Atoms"])
-  school.hand_in("curie", ["di"])
-  school
-}
-
-pub fn locked_school() -> School {
-  school = listed_school()
-  lock_lists(school.coordinator)
-  school
-}
 
 test "any round can be opened with two stages, by a box that starts unticked" with test_tabs {
   play(() => {
@@ -69,7 +40,7 @@ test "any round can be opened with two stages, by a box that starts unticked" wi
 test "wherever students make their list, they're told what supervisors will see" with test_tabs {
   play(() => {
     is_two_stage = each(false, true)
-    school = listed_school(is_two_stage: is_two_stage)
+    school = listed_school(if is_two_stage { :listing } else { :single })
     ann = school.people["ann"].open_tab("/")
     told = "each supervisor will see which of their own projects you listed, but never the order, though results may hint at it."
     for (path, promise) in [
@@ -93,7 +64,7 @@ test "wherever students make their list, they're told what supervisors will see"
 
 test "a coordinator is warned and locks the lists, which everyone can then see" with test_tabs {
   play(() => {
-    school = listed_school()
+    school = listed_school(:listing)
     tab = school.coordinator.open_tab("/round")
     expect not tab.is_visible("Close the round")
     tab.click("Lock students' lists")
@@ -121,7 +92,7 @@ test "a coordinator is warned and locks the lists, which everyone can then see" 
 
 test "a two-stage round is locked once, by a coordinator, before it's closed" {
   play(() => {
-    school = listed_school()
+    school = listed_school(:listing)
     coordinator = school.coordinator
     expect close_round(coordinator) fails e
       and e.message == "Lock students' lists before you close the round."
@@ -174,7 +145,7 @@ const too_late = "Students' lists are locked, so yours can no longer be changed.
 
 test "a list can't be changed after the lock, even from a screen that was open" with test_tabs {
   play(() => {
-    school = listed_school()
+    school = listed_school(:listing)
     tab = school.people["ann"].open_tab("/projects")
     tab.set_network(:offline)
     lock_lists(school.coordinator)
@@ -190,7 +161,7 @@ test "a list can't be changed after the lock, even from a screen that was open" 
 
 test "nobody starts a list after the lock, but notes and profiles can be changed" with test_tabs {
   play(() => {
-    school = locked_school()
+    school = listed_school(:locked)
     (di, radium) = (school.people["di"], school.ids["Radium"])
     for student in [di, invited("ed", :student).0] {
       expect choose(student, [radium]) fails e and e.message == too_late
@@ -213,7 +184,7 @@ test "nobody starts a list after the lock, but notes and profiles can be changed
 
 test "nobody advertises after the lock, but projects and loads can be changed" with test_tabs {
   play(() => {
-    school = locked_school()
+    school = listed_school(:locked)
     curie = school.people["curie"]
     expect advertise(curie, "Radon") fails e
       and e.message == "Students' lists are locked, so nobody could list a new project."
@@ -248,7 +219,7 @@ fn saved_atoms(school: School) -> Advert {
 
 test "after the lock, a project can be resized, withdrawn and restored, but not rewritten" {
   play(() => {
-    school = locked_school()
+    school = listed_school(:locked)
     for rewritten in [
       Advert { ..atoms(), title: "Glaciers" },
       Advert { ..atoms(), area: :climate },
@@ -273,7 +244,7 @@ test "after the lock, a project can be resized, withdrawn and restored, but not 
 
 test "the screen for editing says why only the size can be changed after the lock" with test_tabs {
   play(() => {
-    (school, is_locked) = (listed_school(), each(false, true))
+    (school, is_locked) = (listed_school(:listing), each(false, true))
     description: state.Prose = each("", " Two lines,\r\nas they were pasted. ")
     reword(school, "bohr", "Atoms", Advert { ..atoms(), description })
     if is_locked { lock_lists(school.coordinator) }
@@ -292,7 +263,7 @@ test "the screen for editing says why only the size can be changed after the loc
 
 test "a form from before the lock saves nothing until its rewriting is taken back" with test_tabs {
   play(() => {
-    school = listed_school()
+    school = listed_school(:listing)
     tab = school.people["bohr"].open_tab("/my-projects/edit/{school.ids["Atoms"]}")
     tab.type("Title", "Glaciers")
     tab.type("Places", "3")
@@ -319,7 +290,7 @@ test "a form from before the lock saves nothing until its rewriting is taken bac
 
 test "a project can be renamed until its own round is locked" {
   play(() => {
-    var school = listed_school()
+    var school = listed_school(:listing)
     reword(school, "bohr", "Atoms", advert("Ions"))
     lock_lists(school.coordinator)
     school.hand_in("bohr", ["cy"])
