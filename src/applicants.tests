@@ -11,9 +11,7 @@ import ./rounds { day, latest_round, lock_lists }
 import ./school { listed_school, listed_school_after_closing, School }
 import ./state { Stage }
 import ./notes
-import ./people
 import ./progress
-import ./projects
 import ./rankings
 import ./home
 
@@ -76,17 +74,16 @@ test "a note doesn't make an applicant, or move one up" with test_tabs {
 test "applicants follow withdrawals, and students who leave and come back" with test_tabs {
   play(() => {
     school = listed_school(:locked)
-    (coordinator, curie, ids) = (school.coordinator, school.people["curie"], school.ids)
-    curie.send(Server.projects.set_withdrawn(ids["Radium"], true))
+    school.withdraw("Radium")
     expect shown_to(school, "curie") == "bo Polonium" and counted(school) == [1, 2, 0]
-    curie.send(Server.projects.set_withdrawn(ids["Radium"], false))
+    school.restore("Radium")
     expect shown_to(school, "curie") == "ann Radium bo Polonium Radium"
 
-    coordinator.send(Server.people.set_disabled(ids["cy"], true))
+    school.disable("cy")
     expect shown_to(school, "bohr") == "ann Atoms" and counted(school) == [2, 1, 0]
-    coordinator.send(Server.people.set_disabled(ids["cy"], false))
+    school.enable("cy")
     expect shown_to(school, "bohr") == "ann Atoms"
-    coordinator.send(Server.people.set_side(ids["cy"], :student))
+    school.set_side("cy", :student)
     expect shown_to(school, "bohr") == "ann Atoms cy Atoms"
   })
 }
@@ -170,7 +167,7 @@ test "closing uses the locked lists, and keeps the applicants that it had" with 
       "The project had room, but bohr takes 1 student in all, and that load was filled.",
     ]
 
-    school.coordinator.send(Server.people.set_disabled(school.ids["cy"], true))
+    school.disable("cy")
     expect shown_to(school, "bohr") == "ann Atoms cy Atoms" and counted(school) == [2, 2, 0]
   })
 }
@@ -178,11 +175,10 @@ test "closing uses the locked lists, and keeps the applicants that it had" with 
 test "whoever was out at closing neither is nor has an applicant once they're back" with test_tabs {
   play(() => {
     school = listed_school(:locked)
-    (coordinator, ids) = (school.coordinator, school.ids)
-    for name in ["bohr", "bo"] { coordinator.send(Server.people.set_side(ids[name], none)) }
-    close_round(coordinator)
-    coordinator.send(Server.people.set_side(ids["bohr"], :supervisor))
-    coordinator.send(Server.people.set_side(ids["bo"], :student))
+    for name in ["bohr", "bo"] { school.set_side(name, none) }
+    close_round(school.coordinator)
+    school.set_side("bohr", :supervisor)
+    school.set_side("bo", :student)
     expect shown_to(school, "bohr") == "" and shown_to(school, "curie") == "ann Radium"
   })
 }

@@ -3,7 +3,7 @@ import server/scenarios
 import ./account { joined }
 import ./main { play }
 import ./people { invited }
-import ./projects { advert, advertise, choose_load }
+import ./projects { advert, advertise, choose_load, withdraw_project }
 import ./rounds { opened }
 
 with scenarios
@@ -15,7 +15,7 @@ test "a student browses what's on offer, searches it and reads about a project" 
     choose_load(curie, 3)
     _ = advertise(curie, "Radium", size: 2)
     _ = bohr.send(Server.projects.add(1, Advert { ..advert("Pulsars"), area: :astrophysics }))
-    bohr.send(Server.projects.set_withdrawn(advertise(bohr, "Ether"), true))
+    withdraw_project(bohr, advertise(bohr, "Ether"))
     (leaver, leaver_id) = invited("leaver", :supervisor)
     _ = advertise(leaver, "N-rays")
     coordinator.send(Server.people.set_disabled(leaver_id, true))

@@ -5,7 +5,7 @@ import ./account { signed_in }
 import ./closing { close_round }
 import ./main { play }
 import ./people { invited }
-import ./projects { advertise }
+import ./projects { advertise, withdraw_project }
 import ./rounds { opened }
 
 with scenarios
@@ -117,7 +117,7 @@ test "a withdrawn project is marked on the lists that have it, and can't be adde
     (ann, curie, ids) = set_up()
     choose(ann, [ids[0]])
     tab = ann.open_tab("/projects")
-    for id in ids[..2] { curie.send(Server.projects.set_withdrawn(id, true)) }
+    for id in ids[..2] { withdraw_project(curie, id) }
     expect becomes_true(15s, () => tab.is_visible("Withdrawn, so it will be skipped"))
     expect choose(ann, [ids[1]]) fails e and e.message == "That project is no longer on offer."
     expect choose(ann, ["made up"]) fails e and e.kind is :not_found

@@ -4,7 +4,7 @@ import server/scenarios { TestClient, becomes_true, wait }
 import ./choices { Choices, choose }
 import ./main { play }
 import ./people { invited }
-import ./projects { advert, advertise, choose_load, Offer }
+import ./projects { advert, advertise, choose_load, Offer, withdraw_project }
 import ./rankings { rank, Ranking }
 import ./rounds { latest_round, opened, schedule }
 import ./school { contested_school, School }
@@ -76,7 +76,7 @@ test "nothing in a round can be changed once it has closed" {
     expect rank(curie, [ann_id]) fails e and e.message == closed
     expect choose_load(curie, 2) fails e and e.message == closed
     expect advertise(curie, "Radon") fails e and e.message == closed
-    expect curie.send(Server.projects.set_withdrawn(radium, true)) fails e and e.message == closed
+    expect withdraw_project(curie, radium) fails e and e.message == closed
     resizing = Server.projects.change(radium, Edit.of(advert("Radium"), advert("Radium", size: 2)))
     expect curie.send(resizing) fails e and e.message == closed
   })

@@ -1,5 +1,4 @@
 // Follow-ups, and the room that earlier rounds leave them.
-import calls { Edit }
 import tasks
 import test_tabs { BrowserTab, css }
 import server/scenarios
@@ -15,7 +14,6 @@ import ./people
 import ./progress
 import ./rankings
 import ./report
-import ./state
 
 with scenarios
 
@@ -25,12 +23,6 @@ fn offer_of(school: School, supervisor: Str) -> List<Text> {
   ["load {offer.load}"] + offer.projects.map(
     it => "{it.advert.title} {it.advert.size}{if it.is_withdrawn { " withdrawn" } else { "" }}"
   )
-}
-
-pub fn reword(school: School, supervisor: Str, title: Str, new_advert: state.Advert) {
-  (client, id) = (school.people[supervisor], school.ids[title])
-  saved = client.send(Server.projects.one(id)).advert
-  _ = client.send(Server.projects.change(id, Edit.of(saved, new_advert)))
 }
 
 test "a follow-up starts with the last round's projects and loads, and no lists or notes" {
@@ -43,8 +35,8 @@ test "a follow-up starts with the last round's projects and loads, and no lists 
     expect cy.send(Server.choices.mine())?.listings.size == 0
     expect cy.send(Server.notes.mine(school.ids["Radium"])) == ""
 
-    reword(school, "curie", "Radium", advert("Radon", size: 3))
-    curie.send(Server.projects.set_withdrawn(school.ids["Polonium"], true))
+    school.reword("Radium", advert("Radon", size: 3))
+    school.withdraw("Polonium")
     _ = advertise(curie, "Neon", round: 2)
     choose_load(curie, 4)
     close_round(school.coordinator)
@@ -60,16 +52,15 @@ test "a follow-up starts with the last round's projects and loads, and no lists 
 test "a supervisor who comes back finds their projects, withdrawn if they missed a closing" {
   play(() => {
     var school = half_placed_school()
-    (coordinator, id) = (copy school.coordinator, copy school.ids["curie"])
-    coordinator.send(Server.people.set_side(id, none))
+    school.set_side("curie", none)
     school.follow_up()
-    coordinator.send(Server.people.set_side(id, :supervisor))
+    school.set_side("curie", :supervisor)
     expect offer_of(school, "curie") == ["load 2", "Radium 1", "Polonium 2"]
 
-    coordinator.send(Server.people.set_side(id, none))
-    close_round(coordinator)
+    school.set_side("curie", none)
+    close_round(school.coordinator)
     school.follow_up()
-    coordinator.send(Server.people.set_side(id, :supervisor))
+    school.set_side("curie", :supervisor)
     expect offer_of(school, "curie") == ["load 2", "Radium 1 withdrawn", "Polonium 2 withdrawn"]
   })
 }
@@ -277,7 +268,7 @@ test "having room takes a place left in the load, and one on a project" {
     school = half_placed_school_in_follow_up()
     choose_load(school.people["bohr"], 2)
     expect owing(school) == ["curie", "bohr"]
-    school.people["curie"].send(Server.projects.set_withdrawn(school.ids["Polonium"], true))
+    school.withdraw("Polonium")
     _ = people.invited("dirac", :supervisor)  // who may yet advertise one
     expect owing(school) == ["bohr", "dirac"]
   })
@@ -291,10 +282,10 @@ test "a place counts after its student leaves, and its project is renamed and wi
     with test_tabs {
   play(() => {
     var school = half_placed_school()
-    school.coordinator.send(Server.people.set_disabled(school.ids["ann"], true))
+    school.disable("ann")
     school.follow_up()
-    reword(school, "curie", "Radium", advert("Radon"))
-    school.people["curie"].send(Server.projects.set_withdrawn(school.ids["Radium"], true))
+    school.reword("Radium", advert("Radon"))
+    school.withdraw("Radium")
     close_round(school.coordinator)
 
     school.follow_up()
@@ -321,7 +312,7 @@ test "a new intake counts none of the earlier places" with test_tabs {
     expect school.coordinator.open_tab("/round").texts(css(".loads li > *")) == ["curie", "1 of 1"]
 
     school.follow_up()
-    reword(school, "curie", "Radium", advert("Radon"))
+    school.reword("Radium", advert("Radon"))
     expect offered_again(school) == ["Polonium"]
   })
 }
@@ -329,8 +320,8 @@ test "a new intake counts none of the earlier places" with test_tabs {
 test "the next intake can advertise each project again, as it was last on offer" {
   play(() => {
     school = half_placed_school_in_follow_up()
-    reword(school, "curie", "Radium", advert("Radon"))
-    school.people["curie"].send(Server.projects.set_withdrawn(school.ids["Polonium"], true))
+    school.reword("Radium", advert("Radon"))
+    school.withdraw("Polonium")
     close_round(school.coordinator)
     school.coordinator.send(Server.rounds.open(schedule(), :new_intake))
     expect offered_again(school) == ["Radon", "Polonium"]

@@ -7,7 +7,7 @@ import ./choices { Choices }
 import ./closing { close_round }
 import ./home { Overview }
 import ./main { play }
-import ./people { invited, Invitee }
+import ./people { choose_side, invited, Invitee }
 import ./progress { Progress }
 import ./rankings { Ranking }
 import ./report { Report }
@@ -51,13 +51,13 @@ test "a closed round looks the same after people leave, change sides or join" {
     at_closing = shown(school)
     expect at_closing.catalog.map(it => Text(it.advert.title)) == ["Radium", "X-rays", "Atoms"]
 
-    for id in [school.ids["bohr"], school.ids["ann"]] {
+    for name in ["bohr", "ann"] {
       for side in [none, some(state.Side.student), some(state.Side.supervisor)] {
-        school.coordinator.send(Server.people.set_side(id, side))
+        school.set_side(name, side)
         expect shown(school) == at_closing
       }
 
-      school.coordinator.send(Server.people.set_disabled(id, true))
+      school.disable(name)
       expect shown(school) == at_closing
     }
 
@@ -69,10 +69,10 @@ test "a closed round looks the same after people leave, change sides or join" {
 test "a supervisor who was out at closing stays out of that round" with test_tabs {
   play(() => {
     school = contested_school()
-    school.coordinator.send(Server.people.set_side(school.ids["bohr"], none))
+    school.set_side("bohr", none)
     close_round(school.coordinator)
     at_closing = shown(school)
-    school.coordinator.send(Server.people.set_side(school.ids["bohr"], :supervisor))
+    school.set_side("bohr", :supervisor)
     expect shown(school) == at_closing
     expect at_closing.report.supervisors.map(it => it.name) == ["curie"]
 
@@ -93,7 +93,7 @@ test "a student who becomes a supervisor still sees the place that they got" wit
   play(() => {
     school = contested_school()
     close_round(school.coordinator)
-    school.coordinator.send(Server.people.set_side(school.ids["bo"], :supervisor))
+    school.set_side("bo", :supervisor)
 
     bo = school.people["bo"].open_tab("/?round=1")
     expect bo.texts(css(".result h2")) == ["X-rays"]
@@ -108,7 +108,7 @@ test "everyone's own result stays the same, whichever side they're moved to" {
     for name, person in school.people {
       at_closing = person.send(Server.home.overview(1))
       for side in state.Side.all {
-        school.coordinator.send(Server.people.set_side(school.ids[name], side))
+        school.set_side(name, side)
         expect person.send(Server.home.overview(1)) == at_closing
       }
     }
@@ -145,7 +145,7 @@ test "a closed round names an invitee on either side, even one who has since bee
     id = invite_eve(school, each(state.Side.all))
     close_round(school.coordinator)
     at_closing = shown(school)
-    if each(false, true) { school.coordinator.send(Server.people.set_side(id, none)) }
+    if each(false, true) { choose_side(school.coordinator, id, none) }
     school.coordinator.send(Server.people.withdraw(id))
     expect shown(school) == at_closing
   })

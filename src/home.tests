@@ -28,7 +28,7 @@ test "a student sees what they've done, and a withdrawn project doesn't count" w
 test "a supervisor sees what they've done, and a student who left doesn't count" with test_tabs {
   play(() => {
     school = contested_school()
-    school.coordinator.send(Server.people.set_side(school.ids["bo"], none))
+    school.set_side("bo", none)
     bohr = school.people["bohr"].open_tab("/")
     expect steps(bohr) == [
       "You have 1 project on offer.",

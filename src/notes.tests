@@ -29,7 +29,7 @@ test "a note is seen by that project's supervisor alone, until it's taken back" 
 test "only a student sends a note, about a project that's on offer in an open round" {
   play(() => {
     school = contested_school_before_lists()
-    school.withdraw_ether()
+    school.withdraw("Ether")
     ann = copy school.people["ann"]
     hello: Edit<NoteText> = Edit.of("", "Hello")
     expect ann.send(Server.notes.change(school.ids["Ether"], hello)) fails e and e.kind is :invalid

@@ -22,6 +22,10 @@ pub fn invited_coordinator(name: Str) -> (TestClient, Text) {
   (client, id)
 }
 
+pub fn choose_side(coordinator: TestClient, id: Str, side: Side?) {
+  coordinator.send(Server.people.set_side(id, side))
+}
+
 pub fn id_of(staff: TestClient, name: Str) -> Text {
   everyone = staff.send(Server.people.list())
   copy (everyone.first_where(it => it.email == "{name}@example.com") else panic("not listed")).id

@@ -21,6 +21,10 @@ pub fn advertise(
   supervisor.send(Server.projects.add(round, advert(title, size: size)))
 }
 
+pub fn withdraw_project(supervisor: TestClient, id: Str) {
+  supervisor.send(Server.projects.set_withdrawn(id, true))
+}
+
 pub fn choose_load(supervisor: TestClient, load: Load) {
   offer = supervisor.send(Server.projects.mine())
   _ = supervisor.send(Server.projects.set_load(offer.round, Edit.of(offer.load, load)))

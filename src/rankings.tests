@@ -2,7 +2,7 @@ import test_tabs { css }
 import server/scenarios { TestClient, becomes_true }
 import ./choices { ranked }
 import ./main { play }
-import ./people { invited }
+import ./people { choose_side, invited }
 import ./rounds { opened }
 import ./school { listed_school }
 
@@ -42,7 +42,7 @@ test "a student who leaves is marked in a ranking, and can't be added to one" wi
     (_, ann_id) = invited("ann", :student)
     rank(curie, [ann_id])
     tab = curie.open_tab("/students")
-    coordinator.send(Server.people.set_side(ann_id, none))
+    choose_side(coordinator, ann_id, none)
     expect becomes_true(15s, () => tab.is_visible("Not in this round, so they'll be skipped"))
     tab.click("Remove ann")
     for id in [ann_id, curie_id, "made up"] {
@@ -58,7 +58,7 @@ test "only its author sees a ranking, and only while they're a supervisor" {
     rank(curie, [ann_id])
     expect bohr.send(Server.rankings.mine()).ranked.is_empty()
 
-    coordinator.send(Server.people.set_side(curie_id, :student))
+    choose_side(coordinator, curie_id, :student)
     for other in [ann, coordinator, curie] {
       expect other.send(Server.rankings.mine()) fails e and e.kind is :forbidden
       expect rank(other, [ann_id]) fails e and e.kind is :forbidden

@@ -2,16 +2,15 @@
 import tasks
 import test_tabs { BrowserTab, css }
 import server/scenarios {
-  Checkpoint, becomes_true, checkpoint, last_as_reply, PeerResponse, set_peer, start, wait,
+  Checkpoint, becomes_true, checkpoint, PeerResponse, set_peer, start, wait,
 }
 import ./closing { close_round }
 import ./main { play }
 import ./projects { choose_load }
 import ./rounds { lock_lists }
-import ./school { listed_school, listed_school_after_closing, School }
+import ./school { listed_school, listed_school_after_closing, last_mail_to, School }
 import ./state { Side }
 import ./choices
-import ./people
 import ./rankings
 
 with scenarios
@@ -28,10 +27,6 @@ fn mailed(since: Checkpoint) -> Text {
     .join(" ")
 }
 
-fn mail_to(name: Str, since: Checkpoint) -> Text {
-  last_as_reply(since.outgoing_calls("MAIL {name}@example.com")).body.words().list().join(" ")
-}
-
 // Sends reminders, and returns whom the coordinator is told of. Just they and `unnamed` get one.
 fn reminded(school: School, round: Int = 1, unnamed: [Text] = []) -> Text {
   since = checkpoint()
@@ -45,10 +40,10 @@ test "a reminder has the round's title and date, what's missing and a link" {
   play(() => {
     (school, since) = (listed_school(:single), checkpoint())
     expect reminded(school) == "bohr di dirac"
-    expect mail_to("di", since)
+    expect last_mail_to("di", since)
       == "You haven't listed any project that's on offer in “Spring theses”. The due date is March 19, 2027. Sign in to make your list: https://app.example/projects"
     for name in ["bohr", "dirac"] {
-      expect mail_to(name, since)
+      expect last_mail_to(name, since)
         == "You haven't ranked any students in “Spring theses”. The due date is March 19, 2027. Sign in to rank them: https://app.example/students"
     }
   })
@@ -58,7 +53,7 @@ test "a student who empties their list is reminded, and one who is disabled isn'
   play(() => {
     school = listed_school(:single)
     school.people["cy"].send(Server.choices.change(1, :remove(school.ids["Atoms"])))
-    school.coordinator.send(Server.people.set_disabled(school.ids["di"], true))
+    school.disable("di")
     expect reminded(school, unnamed: ["curie"]) == "bohr cy dirac"
   })
 }
@@ -68,25 +63,17 @@ test "a student who has listed only withdrawn projects is reminded, but isn't na
   play(() => {
     school = listed_school(:listing)
     has_left = each(false, true)
-    if has_left {
-      school.coordinator.send(Server.people.set_side(school.ids["bohr"], none))
-    } else {
-      withdraw_atoms(school)
-    }
+    if has_left { school.set_side("bohr", none) } else { school.withdraw("Atoms") }
 
     since = checkpoint()
     sent = school.coordinator.send(Server.reminders.send(1))
     expect names(sent) == "di" and sent.may_be_other_students and mailed(since) == "cy di"
-    expect mail_to("cy", since) == mail_to("di", since)
+    expect last_mail_to("cy", since) == last_mail_to("di", since)
 
     lock_lists(school.coordinator)
     expect reminded(school, unnamed: ["curie"]) == ""
     expect not school.coordinator.send(Server.reminders.preview(1)).may_be_other_students
   })
-}
-
-fn withdraw_atoms(school: School) {
-  school.people["bohr"].send(Server.projects.set_withdrawn(school.ids["Atoms"], true))
 }
 
 test "with two stages, students are reminded before the lock and supervisors after it" {
@@ -96,7 +83,7 @@ test "with two stages, students are reminded before the lock and supervisors aft
     lock_lists(school.coordinator, due: "2027-04-02")
     since = checkpoint()
     expect reminded(school, unnamed: ["curie"]) == "bohr"
-    expect mail_to("bohr", since).contains("The due date is April 2, 2027.")
+    expect last_mail_to("bohr", since).contains("The due date is April 2, 2027.")
   })
 }
 
@@ -109,13 +96,13 @@ test "after the lock, a ranking stops counting when its last applicant does" {
     school.hand_in("dirac", ["di", "bo"])
     lock_lists(school.coordinator)
     expect reminded(school) == ""
-    school.coordinator.send(Server.people.set_side(school.ids["cy"], none))
+    school.set_side("cy", none)
     expect reminded(school, unnamed: ["bohr"]) == ""
 
     // Bo is then curie's only applicant.
     curie = school.people["curie"]
     curie.send(Server.rankings.change(1, :remove(school.ids["bo"])))
-    curie.send(Server.projects.set_withdrawn(school.ids["Radium"], true))
+    school.withdraw("Radium")
     expect reminded(school, unnamed: ["bohr", "curie"]) == ""
     choose_load(curie, 0)
     expect reminded(school, unnamed: ["bohr"]) == ""
@@ -128,7 +115,7 @@ test "a follow-up reminds no student who has a place, and no supervisor who has 
     school.follow_up()
     since = checkpoint()
     expect reminded(school, round: 2) == "ann curie di dirac"
-    expect mail_to("ann", since).contains("“Second chance”")
+    expect last_mail_to("ann", since).contains("“Second chance”")
   })
 }
 
@@ -201,8 +188,8 @@ test "a reminder waits for the relay, and is dropped if it can no longer be acte
     (meanwhile, arrived) = each(("nothing", "bohr di dirac"), ("sides", "dirac"), ("closing", ""))
     if meanwhile == "closing" { close_round(coordinator) }
     if meanwhile == "sides" {
-      coordinator.send(Server.people.set_side(school.ids["bohr"], :student))
-      coordinator.send(Server.people.set_side(school.ids["di"], each(none, some(Side.supervisor))))
+      school.set_side("bohr", :student)
+      school.set_side("di", each(none, some(Side.supervisor)))
     }
 
     set_peer("smtp", :ok)
@@ -324,7 +311,7 @@ test "the screen says if there's nobody to remind, even once it has asked" with 
 test "the screen says when there may be others, and lets them be reminded" with test_tabs {
   play(() => {
     school = listed_school(:listing)
-    withdraw_atoms(school)
+    school.withdraw("Atoms")
     (tab, since) = (school.coordinator.open_tab("/round"), checkpoint())
     others = "any student who has listed only withdrawn projects"
     expect ask(tab) == "di" and tab.has_text(css("dialog"), "they aren't named or counted")
@@ -341,7 +328,7 @@ test "the screen says when there may be others, and lets them be reminded" with 
 test "the screen says when there may be both other students and other supervisors" with test_tabs {
   play(() => {
     school = listed_school(:single)
-    withdraw_atoms(school)
+    school.withdraw("Atoms")
     tab = school.coordinator.open_tab("/round")
     expect ask(tab) == "bohr di dirac" and tab.count(css("dialog .alert")) == 2
     tab.click("Send the emails")
@@ -360,7 +347,7 @@ test "a supervisor who has ranked none of the round's students is reminded, but 
       school.people["curie"].send(Server.rankings.change(1, :remove(school.ids["di"])))
     }
 
-    school.coordinator.send(Server.people.set_disabled(school.ids["di"], true))
+    school.disable("di")
     (tab, since) = (school.coordinator.open_tab("/round"), checkpoint())
     expect tab.texts(css(".supervisors .status")) == ["Not yet", "Made", "Not yet"]
     expect ask(tab) == "bohr dirac"
@@ -372,7 +359,7 @@ test "a supervisor who has ranked none of the round's students is reminded, but 
       "Any supervisor who has ranked none of the round's students will be reminded. Rankings are private, so they aren't named or counted.",
     ]
     if not has_ranked_ann {
-      expect mail_to("curie", since)
+      expect last_mail_to("curie", since)
         == "Nobody on your ranking is a student in “Spring theses” any more. The due date is March 19, 2027. Sign in to rank its students: https://app.example/students"
     }
   })
@@ -393,7 +380,7 @@ test "a supervisor who has ranked none of their applicants is reminded, but isn'
     tab.click("Send the emails")
     expect tab.is_visible("Reminded 1 person. Also reminded {others}.")
     expect mailed(since) == "bohr curie di"
-    expect mail_to("curie", since)
+    expect last_mail_to("curie", since)
       == "You've ranked none of your applicants in “Spring theses”. The due date is March 26, 2027. Sign in to rank them: https://app.example/students"
 
     school.hand_in("curie", ["bo"])
@@ -417,7 +404,7 @@ test "a supervisor whose load is 0 has no room, even in a first round" with test
     expect tab.has_text(css("dialog"), "1 supervisor has projects but no ranking")
     tab.click("Cancel")
 
-    school.coordinator.send(Server.people.set_disabled(school.ids["di"], true))
+    school.disable("di")
     choose_load(school.people["curie"], 0)
     since = checkpoint()
     expect ask(tab) == "bohr"

@@ -4,7 +4,7 @@ import ./choices { choose }
 import ./closing { close_round }
 import ./main { play }
 import ./people { invited }
-import ./projects { advertise }
+import ./projects { advertise, withdraw_project }
 import ./rankings { rank }
 import ./rounds { opened }
 import ./school { contested_school }
@@ -15,7 +15,7 @@ test "a coordinator sees every placement, and how full each supervisor is" with 
   play(() => {
     school = contested_school()
     (dirac, _) = invited("dirac", :supervisor)
-    dirac.send(Server.projects.set_withdrawn(advertise(dirac, "Spinors"), true))
+    withdraw_project(dirac, advertise(dirac, "Spinors"))
     close_round(school.coordinator)
     tab = school.coordinator.open_tab("/round")
     expect tab.texts(css(".bars dt"))

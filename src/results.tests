@@ -109,7 +109,7 @@ test "the places are the same if the lists arrive in reverse, or all at once" {
       )
     }
 
-    school.withdraw_ether()
+    school.withdraw("Ether")
     close_round(school.coordinator)
     expect places(school) == expected_places
   })
@@ -154,8 +154,8 @@ test "a round closes once and in full, even if the server crashes or its disk fa
 test "those who have left are left out, and their places go to others" {
   play(() => {
     school = contested_school()
-    school.coordinator.send(Server.people.set_side(school.ids["ann"], none))
-    school.coordinator.send(Server.people.set_disabled(school.ids["bohr"], true))
+    school.set_side("ann", none)
+    school.disable("bohr")
     close_round(school.coordinator)
     expect result_of(school.people["bo"]).place?.advert.title == "Radium"
     expect result_of(school.people["di"]).missed.map(it => it.obstacle)

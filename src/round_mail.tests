@@ -1,13 +1,13 @@
 import calls { Seen }
 import tasks
-import server/scenarios { checkpoint, last_as_reply, wait }
+import server/scenarios { checkpoint, wait }
 import ./account { joined }
 import ./closing { close_round }
 import ./main { play }
-import ./people { invited }
-import ./projects { advertise }
+import ./people { choose_side, invited }
+import ./projects { advertise, withdraw_project }
 import ./rounds { day, latest_round }
-import ./school { contested_school, listed_school }
+import ./school { contested_school, count_mail_to, listed_school, last_mail_to }
 
 test "everyone in the round is told once that it has closed, and not their result" with scenarios {
   play(() => {
@@ -16,13 +16,12 @@ test "everyone in the round is told once that it has closed, and not their resul
     close_round(school.coordinator)
     wait(1m)
     for name in school.people.keys() {
-      mails = since.outgoing_calls("MAIL {name}@example.com")
-      expect mails.size == 1
-      expect last_as_reply(mails).body.words().list().join(" ")
+      expect count_mail_to(name, since) == 1
+      expect last_mail_to(name, since)
         == "The round has closed. Sign in to see your result: https://app.example"
     }
 
-    expect since.outgoing_calls("MAIL flo@example.com").is_empty()
+    expect count_mail_to("flo", since) == 0
   })
 }
 
@@ -32,9 +31,9 @@ test "however many lock at once, each supervisor with a project on offer gets on
     school = listed_school(:listing)
     (coordinator, (fermi, _), (gone, gone_id)) =
       (school.coordinator, invited("fermi", :supervisor), invited("gone", :supervisor))
-    fermi.send(Server.projects.set_withdrawn(advertise(fermi, "Pile"), true))
+    withdraw_project(fermi, advertise(fermi, "Pile"))
     _ = (advertise(gone, "N-rays"), invited("idle", :supervisor))
-    coordinator.send(Server.people.set_side(gone_id, :student))
+    choose_side(coordinator, gone_id, :student)
 
     since = checkpoint()
     locking = Server.rounds.lock(Seen.of(latest_round(coordinator)), day("2027-03-26"))
@@ -42,14 +41,13 @@ test "however many lock at once, each supervisor with a project on offer gets on
       == [200, 400, 400]
     wait(1m)
     for name in ["curie", "bohr", "dirac"] {
-      mails = since.outgoing_calls("MAIL {name}@example.com")
-      expect mails.size == 1
-      expect last_as_reply(mails).body.words().list().join(" ")
+      expect count_mail_to(name, since) == 1
+      expect last_mail_to(name, since)
         == "Students' lists are locked. Sign in to see who has applied, and to rank them: https://app.example/students"
     }
 
     for name in ["fermi", "gone", "idle", "ann", "di", "admin"] {
-      expect since.outgoing_calls("MAIL {name}@example.com").is_empty()
+      expect count_mail_to(name, since) == 0
     }
   })
 }

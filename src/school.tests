@@ -1,22 +1,22 @@
 // The three schools that scenes start from, and the steps that they take in one. A step that needs
 // no school is beside the tests of the module that it calls, as `close_round` is in closing.tests.
 import calls { Edit }
-import server/scenarios { TestClient }
+import server/scenarios { Checkpoint, last_as_reply, TestClient }
 import ./catalog
 import ./choices { choose }
 import ./closing { close_round }
 import ./notes
-import ./people { invited }
-import ./projects { choose_load }
+import ./people { choose_side, invited }
+import ./projects { choose_load, withdraw_project }
 import ./rankings { rank }
 import ./rounds { lock_lists, opened, schedule }
-import ./state { ProjectSize, Stage, Title }
+import ./state { Advert, ProjectSize, Side, Stage, Title }
 
-// `ids` has each person's by their name, and each project's by its title.
 pub data School {
   coordinator: TestClient,
-  people: Map<Text, TestClient> = Map(),
-  ids: Map<Text, Text> = Map(),
+  people: Map<Text, TestClient> = Map(),  // by name
+  ids: Map<Text, Text> = Map(),           // by a person's name, or a project's title
+  owners: Map<Text, Text> = Map(),        // the name of each project's supervisor, by its title
 }
 
 // Anyone else is a student.
@@ -52,7 +52,7 @@ pub fn school_of(names: [Str], is_two_stage: Bool = false) -> School {
 pub fn contested_school() -> School {
   school = contested_school_before_lists()
   for (author, list) in contested_lists { school.hand_in(author, list) }
-  school.withdraw_ether()
+  school.withdraw("Ether")
   school
 }
 
@@ -161,10 +161,32 @@ pub fn School.advertise(
   round: Int = 1,
 ) {
   @ids[title] = projects.advertise(@people[supervisor], title, size: size, round: round)
+  @owners[title] = supervisor
 }
 
-pub fn School.withdraw_ether(self) {
-  @people["bohr"].send(Server.projects.set_withdrawn(@ids["Ether"], true))
+fn School.owner_of(self, title: Str) -> TestClient { @people[@owners[title]] }
+
+// The project goes on being known by its old title.
+pub fn School.reword(self, title: Str, new_advert: Advert) {
+  (owner, id) = (@owner_of(title), @ids[title])
+  saved = owner.send(Server.projects.one(id)).advert
+  _ = owner.send(Server.projects.change(id, Edit.of(saved, new_advert)))
+}
+
+pub fn School.withdraw(self, title: Str) { withdraw_project(@owner_of(title), @ids[title]) }
+
+pub fn School.restore(self, title: Str) {
+  @owner_of(title).send(Server.projects.set_withdrawn(@ids[title], false))
+}
+
+pub fn School.set_side(self, name: Str, side: Side?) { choose_side(@coordinator, @ids[name], side) }
+
+pub fn School.disable(self, name: Str) {
+  @coordinator.send(Server.people.set_disabled(@ids[name], true))
+}
+
+pub fn School.enable(self, name: Str) {
+  @coordinator.send(Server.people.set_disabled(@ids[name], false))
 }
 
 pub fn School.hand_in(self, author: Str, list: [Text], round: Int = 1) {
@@ -183,5 +205,17 @@ pub fn School.follow_up(edit self, is_two_stage: Bool = false) {
   )
   for listing in @coordinator.send(Server.catalog.list()) {
     @ids[listing.advert.title] = listing.id
+    @owners[listing.advert.title] = listing.supervisor
   }
+}
+
+// ## Mail
+
+pub fn count_mail_to(name: Str, since: Checkpoint) -> Int {
+  since.outgoing_calls("MAIL {name}@example.com").size
+}
+
+// Returns its text, on one line.
+pub fn last_mail_to(name: Str, since: Checkpoint) -> Text {
+  last_as_reply(since.outgoing_calls("MAIL {name}@example.com")).body.words().list().join(" ")
 }

@@ -96,7 +96,7 @@ test "nobody else can tell that a student has listed only withdrawn projects" {
       () => ann.post_call(Server.choices.change(1, :add(school.ids["Atoms"]))),
     )
 
-    school.withdraw_ether()
+    school.withdraw("Ether")
     _ = school.coordinator.send(Server.reminders.preview(1))
     _ = school.coordinator.send(Server.reminders.send(1))
   })
@@ -119,11 +119,7 @@ test "nobody else can tell that a supervisor's ranking could place nobody" {
         () => curie.post_call(Server.rankings.change(1, :add(school.ids["ann"]))),
       )
 
-      if stage == :listing {
-        lock_lists(coordinator)
-      } else {
-        coordinator.send(Server.people.set_disabled(school.ids["di"], true))
-      }
+      if stage == :listing { lock_lists(coordinator) } else { school.disable("di") }
 
       _ = coordinator.send(Server.reminders.preview(1))
       _ = coordinator.send(Server.reminders.send(1))
@@ -167,7 +163,7 @@ test "a ranking stays secret in the next round, even from a student who becomes 
 
     _ = curie.send(Server.rankings.mine())  // Not even curie can read it once the next round opens.
     school.open_second_round()
-    school.coordinator.send(Server.people.set_side(ids["cy"], :supervisor))
+    school.set_side("cy", :supervisor)
   })
 }
 

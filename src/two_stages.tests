@@ -5,7 +5,6 @@ import server/scenarios { anonymous, becomes_true, wait }
 import ./account { signed_in }
 import ./choices { choose, ranked }
 import ./closing { close_round }
-import ./follow_ups { reword }
 import ./main { play }
 import ./people { invited }
 import ./projects { Advert, advert, advertise, choose_load }
@@ -227,15 +226,13 @@ test "after the lock, a project can be resized, withdrawn and restored, but not 
       Advert { ..atoms(), description: "All about ice." },
       Advert { ..atoms(), title: "Glaciers", size: 3 },
     ] {
-      expect reword(school, "bohr", "Atoms", rewritten) fails e and e.message == stays_as_listed
+      expect school.reword("Atoms", rewritten) fails e and e.message == stays_as_listed
       expect saved_atoms(school) == atoms()
     }
 
-    reword(school, "bohr", "Atoms", advert("Atoms", size: 3))
-    for is_withdrawn in [true, false] {
-      school.people["bohr"].send(Server.projects.set_withdrawn(school.ids["Atoms"], is_withdrawn))
-    }
-
+    school.reword("Atoms", advert("Atoms", size: 3))
+    school.withdraw("Atoms")
+    school.restore("Atoms")
     school.hand_in("bohr", ["cy"])
     close_round(school.coordinator)
     expect result_of(school.people["cy"]).place?.advert == advert("Atoms", size: 3)
@@ -246,7 +243,7 @@ test "the screen for editing says why only the size can be changed after the loc
   play(() => {
     (school, is_locked) = (listed_school(:listing), each(false, true))
     description: state.Prose = each("", " Two lines,\r\nas they were pasted. ")
-    reword(school, "bohr", "Atoms", Advert { ..atoms(), description })
+    school.reword("Atoms", Advert { ..atoms(), description })
     if is_locked { lock_lists(school.coordinator) }
     tab = school.people["bohr"].open_tab("/my-projects")
     tab.click("Edit Atoms")
@@ -291,16 +288,15 @@ test "a form from before the lock saves nothing until its rewriting is taken bac
 test "a project can be renamed until its own round is locked" {
   play(() => {
     var school = listed_school(:listing)
-    reword(school, "bohr", "Atoms", advert("Ions"))
+    school.reword("Atoms", advert("Ions"))
     lock_lists(school.coordinator)
     school.hand_in("bohr", ["cy"])
     close_round(school.coordinator)
 
     school.follow_up(is_two_stage: true)
-    reword(school, "bohr", "Ions", advert("Plasmas"))
+    school.reword("Ions", advert("Plasmas"))
     lock_lists(school.coordinator)
-    expect reword(school, "bohr", "Ions", advert("Glaciers")) fails e
-      and e.message == stays_as_listed
+    expect school.reword("Ions", advert("Glaciers")) fails e and e.message == stays_as_listed
     expect result_of(school.people["cy"]).place?.advert == advert("Ions")
   })
 }
