@@ -6,6 +6,7 @@ import server/scenarios { becomes_true }
 import ./choices { ranked }
 import ./closing { close_round }
 import ./main { play }
+import ./projects { choose_load }
 import ./results { reasons, result_of }
 import ./rounds { day, latest_round, lock_lists }
 import ./school { listed_school, listed_school_after_closing, School }
@@ -18,7 +19,7 @@ import ./home
 with scenarios
 
 // Each applicant's name, and then the projects that they listed.
-fn applicants_on(tab: BrowserTab) -> Text {
+pub fn applicants_on(tab: BrowserTab) -> Text {
   tab.texts(css(".applicants h3, .applicants .listed strong")).join(" ")
 }
 
@@ -132,6 +133,37 @@ test "a coordinator sees the numbers, and a supervisor with none owes no ranking
     ]
     tab.click("Close the round")
     expect tab.has_text(css("dialog"), "1 supervisor has projects but no ranking")
+  })
+}
+
+// Once lists are locked, bohr has two applicants and dirac has none.
+test "a supervisor with no room needn't rank at any stage, but having no applicants is said first"
+    with test_tabs {
+  set_time_limit(2m)
+  play(() => {
+    stage = each(Stage.all)
+    school = listed_school(stage)
+    for name in ["bohr", "dirac"] { choose_load(school.people[name], 0) }
+    no_room = "You have no room left, so you needn't rank anyone unless you make some. Done"
+    shown = school.coordinator.open_tab("/round").texts(css(".supervisors .status"))
+    if stage == :locked {
+      expect shown == ["No room", "Made", "No applicants"]
+      expect ranking_step(school, "bohr") == "You've ranked 0 of your 2 applicants. {no_room}"
+      expect ranking_step(school, "dirac")
+        == "You have no applicants, so you needn't rank anyone. Done"
+    } else {
+      expect shown == ["No room", "Made", "No room"] and ranking_step(school, "bohr") == no_room
+    }
+  })
+}
+
+test "a ranking that's only due after the lock is shown as missing before it" with test_tabs {
+  play(() => {
+    school = listed_school(:listing)
+    expect school.coordinator.open_tab("/round").texts(css(".supervisors .status"))
+      == ["Not yet", "Made", "Not yet"]
+    expect ranking_step(school, "dirac")
+      == "You've ranked 0 of 4. Only those can be placed with you. To do"
   })
 }
 

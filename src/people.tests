@@ -1,10 +1,13 @@
 import test_tabs { css }
 import server/scenarios { TestClient, anonymous, checkpoint }
 import ./account { joined, mailed_code, signed_in }
+import ./catalog
+import ./choices { ranked }
 import ./main { play }
 import ./people
 import ./reset
 import ./rounds { opened }
+import ./school { listed_school }
 import ./home
 import ./progress
 
@@ -102,6 +105,20 @@ test "a coordinator promotes someone, demotes them and disables them" with scena
     expect ann.send(Server.people.list()) fails e and e.kind is :signed_out
     expect coordinator.send(Server.people.list()).all(person => person.side is none)
     expect coordinator.send(Server.people.set_side(id, :student)) fails e and e.kind is :invalid
+  })
+}
+
+test "a student who is enabled again has to be let in, and then finds their list"
+    with scenarios, test_tabs {
+  play(() => {
+    school = listed_school(:single)
+    school.disable("ann")
+    school.enable("ann")
+    ann = signed_in("ann")
+    expect ann.open_tab("/").is_visible("You're nearly in")
+    expect ann.send(Server.catalog.list()) fails e and e.kind is :forbidden
+    school.set_side("ann", :student)
+    expect ranked(ann.open_tab("/")) == ["Radium", "Atoms"]
   })
 }
 

@@ -4,6 +4,7 @@ import ./closing { close_round }
 import ./main { play }
 import ./people { invited }
 import ./rounds { opened, schedule }
+import ./school { listed_school }
 
 with scenarios
 
@@ -69,6 +70,27 @@ test "a supervisor sees how their load compares with the places on offer" with t
     expect tab.is_visible("You're offering 3 places, and at most 3 will be filled.")
     tab.click("Restore Polonium")
     expect tab.is_visible("You're offering 6 places, and at most 4 will be filled.")
+  })
+}
+
+test "a project has at most 10 places, and a load is at most 30" with test_tabs {
+  play(() => {
+    school = listed_school(:single)
+    tab = school.people["bohr"].open_tab("/my-projects")
+    tab.click("Edit Atoms")
+    tab.type("Places", "11")
+    tab.click("Save")
+    expect tab.is_visible("Choose from 1 to 10 places.")
+    tab.type("Places", "10")
+    tab.click("Save")
+
+    tab.type("Students in all", "31")
+    tab.click("Save load")
+    expect tab.is_visible("Choose from 0 to 30 students.")
+    tab.type("Students in all", "30")
+    tab.click("Save load")
+    expect school.coordinator.open_tab("/round").texts(css(".supervisors tbody td"))[..4]
+      == ["bohr", "1", "30", "10"]
   })
 }
 

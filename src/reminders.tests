@@ -1,16 +1,19 @@
 // Who is reminded, and what they're sent.
+import calls { Edit }
 import tasks
 import test_tabs { BrowserTab, css }
 import server/scenarios {
   Checkpoint, becomes_true, checkpoint, PeerResponse, set_peer, start, wait,
 }
+import ./applicants { applicants_on }
 import ./closing { close_round }
 import ./main { play }
 import ./projects { choose_load }
-import ./rounds { lock_lists }
+import ./rounds { lock_lists, schedule }
 import ./school { listed_school, listed_school_after_closing, last_mail_to, School }
 import ./state { Side }
 import ./choices
+import ./people
 import ./rankings
 
 with scenarios
@@ -84,6 +87,22 @@ test "with two stages, students are reminded before the lock and supervisors aft
     since = checkpoint()
     expect reminded(school, unnamed: ["curie"]) == "bohr"
     expect last_mail_to("bohr", since).contains("The due date is April 2, 2027.")
+  })
+}
+
+test "a coordinator who supervises is shown only her own applicants, and isn't named"
+    with test_tabs {
+  play(() => {
+    school = listed_school(:listing)
+    school.coordinator.send(Server.people.set_role(school.ids["curie"], :coordinator))
+    curie = school.people["curie"]
+    lock_lists(curie)
+    tab = curie.open_tab("/students")
+    expect applicants_on(tab) == "ann Radium bo Polonium Radium"
+    tab.click("Round")
+    expect tab.texts(css(".supervisors tbody td:nth-child(1), .supervisors tbody td:nth-child(5)"))
+      == ["bohr", "2", "curie", "2", "dirac", "0"]
+    expect reminded(School { ..school, coordinator: curie }, unnamed: ["curie"]) == "bohr"
   })
 }
 
@@ -209,6 +228,22 @@ test "a reminder waits for as long as the relay is down, even across a restart" 
     set_peer("smtp", :ok)
     wait(5m)
     expect mailed(since) == "bohr di dirac"
+  })
+}
+
+test "a reminder that's held up has the round's title and date as they are when it goes out" {
+  play(() => {
+    (school, since) = (listed_school(:single), checkpoint())
+    set_peer("smtp", :down)
+    _ = school.coordinator.send(Server.reminders.send(1))
+    moved = Edit.of(schedule(), schedule(title: "Summer theses", due: "2027-04-02"))
+    _ = school.coordinator.send(Server.rounds.reschedule(1, moved))
+    set_peer("smtp", :ok)
+    wait(20m)
+    expect mailed(since) == "bohr di dirac"
+    for name in ["bohr", "di", "dirac"] {
+      expect last_mail_to(name, since).contains("“Summer theses”. The due date is April 2, 2027.")
+    }
   })
 }
 

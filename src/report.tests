@@ -1,13 +1,14 @@
+import calls { Edit }
 import test_tabs { css }
 import server/scenarios { anonymous }
 import ./choices { choose }
 import ./closing { close_round }
 import ./main { play }
 import ./people { invited }
-import ./projects { advertise, withdraw_project }
+import ./projects { advert, advertise, withdraw_project }
 import ./rankings { rank }
 import ./rounds { opened }
-import ./school { contested_school }
+import ./school { contested_school, listed_school }
 
 with scenarios
 
@@ -68,6 +69,18 @@ test "only a coordinator downloads the placements, once there are some" {
     expect lines[2] == "bo,bo@example.com,X-rays,curie" and lines[4] == "di,di@example.com,,"
     expect school.people["curie"].get(path).status() == 403
       and anonymous().get(path).status() == 401
+  })
+}
+
+test "the CSV quotes a name, and keeps a title from being run as a formula" {
+  play(() => {
+    school = listed_school(:single)
+    _ = school.people["cy"].send(Server.account.rename(Edit.of("cy", `Cy "Zoë" Ng, Jr`)))
+    school.reword("Atoms", advert("=1+1", size: 2))
+    school.hand_in("bohr", ["cy"])
+    close_round(school.coordinator)
+    expect school.coordinator.get("/rounds/1/placements.csv").body.lines()[3]
+      == `"Cy ""Zoë"" Ng, Jr","cy@example.com","'=1+1","bohr"`
   })
 }
 

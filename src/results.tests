@@ -1,7 +1,7 @@
 import calls
 import tasks
 import test_tabs { BrowserTab, css }
-import server/scenarios { TestClient, becomes_true, kill, start }
+import server/scenarios { TestClient, becomes_true, checkpoint, kill, start, wait }
 import ./choices { choose }
 import ./closing { close_round }
 import ./main { play }
@@ -9,7 +9,10 @@ import ./people { invited }
 import ./projects { advertise, choose_load }
 import ./rankings { rank }
 import ./rounds { latest_round, schedule }
-import ./school { contested_lists, contested_school, contested_school_before_lists, School }
+import ./school {
+  contested_lists, contested_school, contested_school_before_lists, count_mail_to, listed_school,
+  School,
+}
 import ./home
 
 with scenarios
@@ -77,6 +80,30 @@ test "a student is told if a supervisor took nobody, or a larger project filled"
       "Its 2 places went to other students.",
       "The project had room, but curie took no students in this round.",
     ]
+  })
+}
+
+test "a lowered load blocks a project that has room, and a reordered list counts" with test_tabs {
+  play(() => {
+    school = listed_school(:single)
+    (bo, ids) = (school.people["bo"], school.ids)
+    choose_load(school.people["curie"], 1)
+    school.hand_in("curie", ["bo", "ann"])
+    school.hand_in("bohr", ["cy", "ann"])
+    bo.send(Server.choices.change(1, :move(ids["Polonium"], ids["Radium"])))
+    school.withdraw("Sea")
+    since = checkpoint()
+    close_round(school.coordinator)
+
+    expect result_of(bo).place?.advert.title == "Polonium"
+    expect result_of(school.people["cy"]).place?.advert.title == "Atoms"
+    ann = school.people["ann"].open_tab("/")
+    expect ann.is_visible("You weren't placed in this round")
+    expect ann.texts(css(".missed h3, .missed .badge"))
+      == ["Radium", "Supervisor's load", "Atoms", "Supervisor's load"]
+
+    wait(1m)
+    for name in school.people.keys() { expect count_mail_to(name, since) == Int(name != "dirac") }
   })
 }
 

@@ -206,6 +206,25 @@ test "nobody advertises after the lock, but projects and loads can be changed" w
   })
 }
 
+test "a supervisor is told that no project can be added just while an open round is locked"
+    with test_tabs {
+  play(() => {
+    stage = each(state.Stage.all)
+    school = listed_school(stage)
+    tab = school.people["curie"].open_tab("/")
+    expect tab.has_text(css(".steps"), "No more can be added") == (stage == :locked)
+    tab.click("My projects")
+    expect tab.has_text(css("main"), "nobody could list a new project") == (stage == :locked)
+    expect tab.has_text(css("main"), "Advertise as many as you like.") == (stage != :locked)
+
+    if stage == :listing { return }
+    close_round(school.coordinator)
+    tab.reload()
+    expect tab.texts(css(".alert")) == ["Projects can only be changed while a round is open."]
+    expect tab.has_text(css("main"), "Advertise as many as you like.")
+  })
+}
+
 // ## What students listed
 
 const stays_as_listed = "Students' lists are locked, so a project's title, area, method and description can no longer be changed."
