@@ -2,12 +2,11 @@
 // only once a two-stage round is locked. Nothing is saved, since a locked list never changes, and
 // nor do a closed round's people or projects.
 import server/backend { Staff }
-import server/private_rows
 import ./access { Supervisor }
 import ./applications {
   applicant_count, applicants_of, as_applicant, has_applied, is_applicant, offers,
 }
-import ./fair_closing { saved_list }
+import ./private_lists { read_list, saved_list }
 import ./state { InRound, Lists, State }
 
 pub data ListedProject { key id: Text, title: Text }
@@ -131,11 +130,4 @@ fn owners_of(project_ids: [Text], owners: Map<Text, Text>) -> List<Text> {
   }
 
   project_ids.filter_map(id => copy owners.get(id))
-}
-
-fn read_list(choices: Lists, key: InRound) -> List<Text> {
-  claim result == saved_list(choices, key)
-
-  stored = choices.get(key) else return []
-  stored.read(private_rows.read_as(key.1))?.ids else panic("a list is saved under its owner's id")
 }

@@ -1,7 +1,7 @@
 // What it means to have applied to a supervisor. These definitions are only used in proofs, so
 // don't merge them with the code in applicants.stet.
 import ./applicants { Applicant, ListedProject, on_offer_from }
-import ./fair_closing { saved_list }
+import ./private_lists { saved_list }
 import ./state { State }
 
 // The round is locked, and its student has listed a project that the supervisor has on offer in it.

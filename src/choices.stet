@@ -4,7 +4,7 @@ import server/backend { User }
 import ../share/ordering { Change }
 import ./access { Student }
 import ./catalog { Listing }
-import ./fair_closing { saved_list }
+import ./private_lists { save_list, saved_list }
 import ./state { Stage, State }
 
 pub data Choices {
@@ -44,5 +44,5 @@ export mutation change(user: User, edit db: State, round: Int, step: Change) {
   if step is :add(id) { _ = access.project_on_offer(db, round, id) }
   ids = ordering.changed(access.own_choices(db, me, round), step)
     else fail calls.invalid("Your list has been changed somewhere else, so nothing was moved.")
-  state.save_list(edit db.choices, (round, me.id), ids)
+  save_list(edit db.choices, (round, me.id), ids)
 }

@@ -7,15 +7,15 @@ import ./access
 import ./fair_closing {
   added_to_project, added_to_supervisor, are_choices_counted, are_choices_of, are_misses_of,
   are_places_counted, are_places_saved, are_reasons_saved, are_supervisors_of, earlier_on_project,
-  earlier_with_supervisor, is_closed_fairly, is_market_of, is_project_of, needs_place,
-  offered_project, saved_list, saved_misses,
+  earlier_with_supervisor, is_closed_fairly, is_market_of, is_project_of, needs_place, saved_misses,
 }
 import ./matching/deferred_acceptance
 import ./matching/market { Market, Places }
 import ./matching/obstacles { missed_choices, obstacle }
+import ./private_lists { read_list }
 import ./round_mail
 import ./rounds { Round }
-import ./state { InRound, Lists, Miss, Outcome, Outcomes, Placement, Placements, Roster, State }
+import ./state { InRound, Miss, Outcome, Outcomes, Placement, Placements, Roster, State }
 
 // If another coordinator has just moved the date, `seen` keeps this from closing the round early.
 export mutation close(_staff: Staff, edit db: State, edit tx: Tx, seen: Seen<Round>) {
@@ -102,13 +102,6 @@ fn gather_choices(db: State, round: Int) -> Map<Text, List<Text>> {
   students = db.students_in(round)
   prove every id: Text { students.has(id) == needs_place(db, round, id) }
   Map.of(students, id => (id, read_list(db.choices, (round, id))))
-}
-
-fn read_list(lists: Lists, key: InRound) -> List<Text> {
-  claim result == saved_list(lists, key)
-
-  stored = lists.get(key) else return []
-  stored.read(private_rows.read_as(key.1))?.ids else panic("a list is saved under its owner's id")
 }
 
 fn save_places(edit placements: Placements, round: Int, gathered: Market, places: Places) {

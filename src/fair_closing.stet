@@ -1,10 +1,11 @@
 // What it means to close a round properly, in terms of the saved rows. These definitions are only
 // used in proofs. They read the tables for themselves, so don't have them call the code's helpers.
-import server/private_rows { Private }
+import server/private_rows
 import ./matching/fairness { choices_missed, is_best_for_students }
 import ./matching/market { count_on_project, Market, Places, Supervisor }
 import ./matching/obstacles { obstacle }
-import ./state { InRound, Lists, Miss, Outcomes, Placement, Placements, State }
+import ./private_lists { saved_list }
+import ./state { InRound, Miss, Outcomes, Placement, Placements, State }
 
 // The round's results are the matching of its saved lists, and its roster has everyone who took
 // part.
@@ -84,11 +85,6 @@ pub spec fn earlier_on_project(db: State, id: Str) -> Int {
 pub spec fn earlier_with_supervisor(db: State, round: Int, id: Str) -> Int {
   earlier = db.rounds.row(round)?.earlier_rounds else []
   db.placements.entries().count(((_, it)) => it.supervisor_id == id and earlier.has(it.round))
-}
-
-pub spec fn saved_list(lists: Lists, key: InRound) -> List<Text> {
-  stored = lists.row(key) else return []
-  stored.read(private_rows.read_as(key.1))?.ids else []
 }
 
 // ## What's saved of its answer

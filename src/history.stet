@@ -3,8 +3,9 @@
 import server/backend { User }
 import ./applications { has_applied }
 import ./catalog
-import ./fair_closing { is_closed_fairly, needs_place, offered_project, saved_list }
+import ./fair_closing { is_closed_fairly, needs_place, offered_project }
 import ./home
+import ./private_lists { saved_list }
 import ./state { State }
 
 // The round closed between `before` and `closed`, and `later` is any time after that. State.rules

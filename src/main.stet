@@ -24,13 +24,14 @@ import ./routes
 import ./secrecy
 import ./state { database }
 
-// Nothing else can look inside someone's list.
+// Nothing else can look inside someone's list. Whatever calls a function that's named here is let
+// off too, so never name `private_lists.read_list`, which any module can call.
 claim never uses private_rows.read_as except [
   access.read_as_student,
   access.read_as_supervisor,
   applicants.counts,
   applicants.own,
-  closing.read_list,
+  closing.gather,
   reminders.with_nobody_to_place,
   reminders.with_nothing_on_offer,
   state.State.rules,

@@ -1,7 +1,7 @@
 // What it means to have something to do in a round. These definitions are only used in proofs, so
 // don't merge them with the code in reminders.stet or progress.stet.
 import ./applications { applicant_count, is_applicant }
-import ./fair_closing { saved_list }
+import ./private_lists { saved_list }
 import ./state { State }
 
 pub spec fn owes_list(db: State, round: Int, id: Str) -> Bool {

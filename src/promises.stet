@@ -4,12 +4,13 @@
 // them.
 import ./fair_closing {
   added_to_project, added_to_supervisor, earlier_on_project, earlier_with_supervisor,
-  is_closed_fairly, needs_place, offered_project, saved_list, saved_misses,
+  is_closed_fairly, needs_place, offered_project, saved_misses,
 }
 import ./matching/fairness { choices_missed, is_fair, is_full_above }
 import ./matching/market { Market, Places }
 import ./matching/obstacles { obstacle, Obstacle, obstacles_are_true }
 import ./owing { owes_ranking_now }
+import ./private_lists { saved_list }
 import ./state { State }
 
 pub proof fn nobody_gets_too_many(before: State, after: State, round: Int, id: Str) {

@@ -5,7 +5,7 @@ import ../share/ordering { Change }
 import ./access { Supervisor }
 import ./account
 import ./applicants { Applicant }
-import ./fair_closing { saved_list }
+import ./private_lists { save_list, saved_list }
 import ./profiles { Profile, profile_of }
 import ./state { Stage, State }
 
@@ -71,5 +71,5 @@ export mutation change(user: User, edit db: State, round: Int, step: Change) {
 
   ids = ordering.changed(access.own_ranking(db, me, round), step)
     else fail calls.invalid("Your ranking has been changed somewhere else, so nothing was moved.")
-  state.save_list(edit db.rankings, (round, me.id), ids)
+  save_list(edit db.rankings, (round, me.id), ids)
 }

@@ -1,15 +1,14 @@
 // A coordinator's reminders to those who still owe a list or a ranking in the open round.
 import server/backend { After, Staff, Tx }
-import server/private_rows
 import ./access
 import ./account
 import ./account_mail
 import ./applicants
-import ./fair_closing { saved_list }
 import ./owing {
   could_be_placed_with, is_any_due_ranking_made, is_named, is_offered, is_ranking_due, named_ids,
   owes_list, owes_ranking_now,
 }
+import ./private_lists { read_list, saved_list }
 import ./progress
 import ./round_mail
 import ./state { InRound, Lists, State }
@@ -194,11 +193,4 @@ fn lists_any(choices: Lists, key: InRound, project_ids: Set<Text>) -> Bool {
   claim result == saved_list(choices, key).any(id => project_ids.has(id))
 
   read_list(choices, key).any(id => project_ids.has(id))
-}
-
-fn read_list(lists: Lists, key: InRound) -> List<Text> {
-  claim result == saved_list(lists, key)
-
-  stored = lists.get(key) else return []
-  stored.read(private_rows.read_as(key.1))?.ids else panic("a list is saved under its owner's id")
 }

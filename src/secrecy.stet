@@ -11,11 +11,12 @@ import ./applicants { on_offer_from }
 import ./applications { applicant_count, applicants_of, as_applicant, has_applied, is_applicant }
 import ./catalog
 import ./choices
-import ./fair_closing { is_closed_fairly, needs_place, saved_list, saved_misses }
+import ./fair_closing { is_closed_fairly, needs_place, saved_misses }
 import ./home
 import ./notes
 import ./owing { is_named, named_ids }
 import ./people
+import ./private_lists { saved_list }
 import ./profiles { Profile }
 import ./progress
 import ./projects

@@ -87,15 +87,6 @@ pub data Preferences { ids: List<Text> }
 
 pub type Lists = store.Table<InRound, Private<Preferences>>
 
-// An empty list has no row, so a coordinator can tell who has made one without looking inside.
-pub fn save_list(edit lists: Lists, key: InRound, ids: List<Text>) {
-  if ids.is_empty() {
-    lists.remove(key)
-  } else {
-    lists.put(key, Private(key.1, Preferences { ids }))
-  }
-}
-
 pub data Placement { round: Int, project_id: Text, supervisor_id: Text }
 pub data PlacementIndexes { project: store.Index<Text>, supervisor: store.Index<InRound> }
 

@@ -1,5 +1,6 @@
 // These tests break each rule in rules.stet on purpose. The mutations never do, so nothing else
 // would notice if a rule were weakened or removed.
+import ./private_lists { save_list }
 import ./projects { advert }
 import ./rounds { schedule }
 
