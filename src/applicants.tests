@@ -118,7 +118,8 @@ test "a supervisor is told how many applicants they've ranked, and one earns the
   })
 }
 
-test "a coordinator sees the numbers, and a supervisor with none owes no ranking" with test_tabs {
+test "a coordinator sees the numbers, and a supervisor with none has no ranking due"
+    with test_tabs {
   play(() => {
     school = listed_school(:listing)
     tab = school.coordinator.open_tab("/round")

@@ -238,7 +238,7 @@ test "wherever a student chooses or reviews a project, it says if its supervisor
   })
 }
 
-test "a supervisor with no room isn't shown as owing a ranking" with test_tabs {
+test "a supervisor with no room isn't shown as missing a ranking" with test_tabs {
   play(() => {
     school = half_placed_school_in_follow_up()
     tab = school.coordinator.open_tab("/round")
@@ -258,19 +258,19 @@ test "a supervisor with no room isn't shown as owing a ranking" with test_tabs {
   })
 }
 
-fn owing(school: School) -> List<Text> {
+fn missing_rankings(school: School) -> List<Text> {
   rows = school.coordinator.send(Server.progress.latest()).supervisors
-  rows.filter(row => row.owes_ranking).map(row => row.name)
+  rows.filter(row => row.is_ranking_missing).map(row => row.name)
 }
 
 test "having room takes a place left in the load, and one on a project" {
   play(() => {
     school = half_placed_school_in_follow_up()
     choose_load(school.people["bohr"], 2)
-    expect owing(school) == ["curie", "bohr"]
+    expect missing_rankings(school) == ["curie", "bohr"]
     school.withdraw("Polonium")
     _ = people.invited("dirac", :supervisor)  // who may yet advertise one
-    expect owing(school) == ["bohr", "dirac"]
+    expect missing_rankings(school) == ["bohr", "dirac"]
   })
 }
 

@@ -7,7 +7,7 @@ import ./choices { Choices }
 import ./profiles { Profile, profile_of }
 import ./results { StudentResult, SupervisorResult }
 import ./rounds { Round }
-import ./state { State }
+import ./state { RankingDue, State }
 
 pub data StudentProgress { has_profile: Bool, choices: Choices, projects_on_offer: Int }
 
@@ -18,7 +18,7 @@ pub data SupervisorProgress {
   load: Int,
   load_left: Int?,  // only in a follow-up
   has_set_load: Bool,
-  needs_ranking: Bool,
+  ranking_due: RankingDue,
   ranked: Int,
   students: Int,
   applicants: ApplicantProgress?,  // only once the round is locked
@@ -80,7 +80,7 @@ fn supervisor_standing(db: State, me: Supervisor, round: Int) -> Standing {
     load: db.load_of(round, me.id),
     load_left: if db.is_open_follow_up(round) { db.load_left(round, me.id) } else { none },
     has_set_load: db.loads.has((round, me.id)),
-    needs_ranking: db.needs_ranking(round, me.id, offered, applied?.total),
+    ranking_due: db.ranking_due(round, me.id, offered, applied?.total),
     ranked: ranking.count(id => db.is_student_in(round, id)),
     students: db.students_in(round).size,
     applicants: applied,

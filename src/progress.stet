@@ -4,7 +4,7 @@ import fields
 import server/backend { Staff }
 import ./account
 import ./applicants
-import ./state { State }
+import ./state { RankingDue, State }
 
 pub data StudentRow { key id: Text, name: Text, email: Text?, has_list: Bool }
 
@@ -15,10 +15,10 @@ pub data SupervisorRow {
   projects: Int,
   load: Int,
   places: Int,
-  applicants: Int?,     // only once the round is locked
-  needs_ranking: Bool,  // whether or not they've made one
+  applicants: Int?,  // only once the round is locked
+  ranking_due: RankingDue,
   has_ranking: Bool,
-  owes_ranking: Bool,
+  is_ranking_missing: Bool,  // It's due, now or after the lock, and none is saved.
 }
 
 pub StudentRow is fields.Fields
@@ -47,7 +47,7 @@ pub fn supervisors_in(staff: Staff, db: State, round: Int) -> List<SupervisorRow
 
 fn supervisor_row(db: State, round: Int, id: Str, applicant_count: Int?) -> SupervisorRow {
   (offered, has_ranking) = (db.offered_by(round, id), db.rankings.has((round, id)))
-  needs_ranking = db.needs_ranking(round, id, offered, applicant_count)
+  ranking_due = db.ranking_due(round, id, offered, applicant_count)
   SupervisorRow {
     id,
     name: account.name_of(db, id),
@@ -55,8 +55,8 @@ fn supervisor_row(db: State, round: Int, id: Str, applicant_count: Int?) -> Supe
     load: db.load_of(round, id),
     places: db.room_of(round, id, offered),
     applicants: applicant_count,
-    needs_ranking,
+    ranking_due,
     has_ranking,
-    owes_ranking: needs_ranking and not has_ranking,
+    is_ranking_missing: ranking_due is :now | :after_lock and not has_ranking,
   }
 }

@@ -9,7 +9,7 @@ import ./fair_closing {
 import ./matching/fairness { choices_missed, is_fair, is_full_above }
 import ./matching/market { Market, Places }
 import ./matching/obstacles { obstacle, Obstacle, obstacles_are_true }
-import ./owing { owes_ranking_now }
+import ./owing { secretly_owes_ranking }
 import ./private_lists { saved_list }
 import ./state { State }
 
@@ -64,7 +64,7 @@ pub proof fn reminded_supervisor_would_get_nobody(
   student: Str,
 ) {
   require is_closed_fairly(before, after, round), before.rosters.row(round) is none
-  require owes_ranking_now(before, round, supervisor), before.placements.row(student) is none
+  require secretly_owes_ranking(before, round, supervisor), before.placements.row(student) is none
   claim after.placements.row(student)?.supervisor_id != supervisor
 
   nobody_is_placed_against_their_will(before, after, round, student)

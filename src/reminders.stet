@@ -6,7 +6,7 @@ import ./account_mail
 import ./applicants
 import ./owing {
   could_be_placed_with, is_any_due_ranking_made, is_named, is_offered, is_ranking_due, named_ids,
-  owes_list, owes_ranking_now,
+  secretly_owes_list, secretly_owes_ranking,
 }
 import ./private_lists { read_list, saved_list }
 import ./progress
@@ -33,7 +33,7 @@ export query preview(staff: Staff, db: State, round: Int) -> Reminders {
   }
 
   is_locked = access.round_to_change(db, round).stage == :locked
-  due = due_to_rank(staff, db, round)
+  due = with_ranking_due(staff, db, round)
   Reminders {
     round,
     is_locked,
@@ -74,8 +74,7 @@ fn has_no_list(db: State, round: Int, id: Str) -> Bool {
   db.is_student_in(round, id) and not db.choices.has((round, id))
 }
 
-// The supervisors who would be reminded if they had no ranking.
-fn due_to_rank(staff: Staff, db: State, round: Int) -> List<Text> {
+fn with_ranking_due(staff: Staff, db: State, round: Int) -> List<Text> {
   claim every id: Text { result.has(id) == is_ranking_due(db, round, id) }
 
   if db.stage_of(round) == :listing { return [] }
@@ -84,8 +83,11 @@ fn due_to_rank(staff: Staff, db: State, round: Int) -> List<Text> {
     rows.any(it => it.id == id) == (db.side_in(round, id) == :supervisor)
   }
 
-  prove every row in rows { row.needs_ranking == is_ranking_due(db, round, row.id) }
-  rows.filter(row => row.needs_ranking).map(row => row.id)
+  prove every row in rows {
+    (row.ranking_due == :now) == is_ranking_due(db, round, row.id)
+  }
+
+  rows.filter(row => row.ranking_due == :now).map(row => row.id)
 }
 
 // Returns who was reminded, which is decided now, whatever the coordinator was shown. As for an
@@ -116,16 +118,16 @@ Sending is backend.Change {
         and has_ranking == (old db).rankings.has((@round, id))
         and (old db).is_open(@round)
         and (if is_student {
-          owes_list(old db, @round, id)
+          secretly_owes_list(old db, @round, id)
         } else {
-          owes_ranking_now(old db, @round, id)
+          secretly_owes_ranking(old db, @round, id)
         })
         and not round_mail.queue_reminder(user_id: id) called
     }
 
     claim if succeeds {
       every id: Text {
-        if owes_list(db, @round, id) or owes_ranking_now(db, @round, id) {
+        if secretly_owes_list(db, @round, id) or secretly_owes_ranking(db, @round, id) {
           round_mail.queue_reminder(user_id: id) called
         }
       }
@@ -146,20 +148,21 @@ Sending is backend.Change {
   }
 }
 
-// Unlike `named_in`, this depends on what's listed.
+// ## Who is emailed
+// Everything from here on depends on what's listed and ranked, so it mustn't reach a reply.
+
 fn recipients(staff: Staff, db: State, round: Int) -> Set<Text> {
   claim every id: Text {
-    result.has(id) == (owes_list(db, round, id) or owes_ranking_now(db, round, id))
+    result.has(id) == (secretly_owes_list(db, round, id) or secretly_owes_ranking(db, round, id))
   }
 
-  supervisors = with_nobody_to_place(db, round, due_to_rank(staff, db, round))
+  supervisors = with_nobody_to_place(db, round, with_ranking_due(staff, db, round))
   Set.of(with_nothing_on_offer(db, round) + supervisors)
 }
 
-// The students who could still list a project on offer, and haven't. This reads their lists, so it
-// mustn't reach a reply.
+// The students who could still list a project on offer, and haven't.
 fn with_nothing_on_offer(db: State, round: Int) -> List<Text> {
-  claim every id: Text { result.has(id) == owes_list(db, round, id) }
+  claim every id: Text { result.has(id) == secretly_owes_list(db, round, id) }
 
   if db.stage_of(round) == :locked { return [] }
   offered = Set.of(db.projects_on_offer(round).map(((id, _)) => id))
@@ -169,11 +172,10 @@ fn with_nothing_on_offer(db: State, round: Int) -> List<Text> {
   students.filter(id => not lists_any(db.choices, (round, id), offered))
 }
 
-// The supervisors whose ranking is due, and could place nobody. This reads their rankings, so it
-// mustn't reach a reply either.
+// The supervisors whose ranking is due, and could place nobody.
 fn with_nobody_to_place(db: State, round: Int, due: [Text]) -> List<Text> {
   proved require every id: Text { due.has(id) == is_ranking_due(db, round, id) }
-  claim every id: Text { result.has(id) == owes_ranking_now(db, round, id) }
+  claim every id: Text { result.has(id) == secretly_owes_ranking(db, round, id) }
 
   due.filter(id => not could_place_anyone(db, round, id))
 }

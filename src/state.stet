@@ -261,17 +261,9 @@ pub fn State.room_of(self, round: Int, supervisor_id: Str, offered: [(Text, Proj
   min(@load_left(round, supervisor_id), on_projects)
 }
 
-// No round asks for one from a supervisor whose load or projects leave no room. Nor does a locked
-// round from one with no applicants, and only a locked round has a number of them.
-pub fn State.needs_ranking(
-  self,
-  round: Int,
-  supervisor_id: Str,
-  offered: [(Text, Project)],
-  applicants: Int?,
-) -> Bool {
-  spec could_take_someone = applicants != 0
-    and @load_left(round, supervisor_id) > 0
+// Having no project isn't having no room, since they may yet advertise one.
+pub fn State.has_room(self, round: Int, supervisor_id: Str, offered: [(Text, Project)]) -> Bool {
+  spec could_take_someone = @load_left(round, supervisor_id) > 0
     and (offered.is_empty() or any (_, project) in offered { @places_left(project) > 0 })
 
   // The screens, the reminders and their proofs all call this, so only these claims would notice a
@@ -281,9 +273,28 @@ pub fn State.needs_ranking(
     result
   }
 
-  if applicants == 0 { return false }
   if offered.is_empty() { return @load_left(round, supervisor_id) > 0 }
   @room_of(round, supervisor_id, offered) > 0
+}
+
+// When a supervisor's ranking is due, or else why none is. It doesn't depend on whom they've
+// ranked, so a coordinator may know it.
+pub type RankingDue = now | after_lock | no_applicants | no_room
+
+// Only a locked round has a number of `applicants`.
+pub fn State.ranking_due(
+  self,
+  round: Int,
+  supervisor_id: Str,
+  offered: [(Text, Project)],
+  applicants: Int?,
+) -> RankingDue {
+  claim (result is :now | :after_lock)
+    == (applicants != 0 and @has_room(round, supervisor_id, offered))
+
+  if applicants == 0 { return :no_applicants }
+  if not @has_room(round, supervisor_id, offered) { return :no_room }
+  if @stage_of(round) == :listing { :after_lock } else { :now }
 }
 
 pub const database = saved_state.Database<State>.new()

@@ -57,7 +57,7 @@ pub view SupervisorSteps(progress: SupervisorProgress) {
     </Step>
     <Step
       title="Rank the students"
-      is_done={(progress.applicants?.ranked else progress.ranked) > 0 or not progress.needs_ranking}
+      is_done={is_ranking_done(progress)}
       link="Rank students"
       href="/students"
     >
@@ -67,17 +67,23 @@ pub view SupervisorSteps(progress: SupervisorProgress) {
   <HowItWorks/>
 }
 
+fn is_ranking_done(progress: SupervisorProgress) -> Bool {
+  (progress.applicants?.ranked else progress.ranked) > 0
+    or progress.ranking_due is :no_applicants | :no_room
+}
+
 fn ranking_status(progress: SupervisorProgress) -> Text {
-  no_room = "You have no room left, so you needn't rank anyone unless you make some."
-  only_those = "Only those can be placed with you."
-  some(applicants) = progress.applicants else {
-    if not progress.needs_ranking { return no_room }
-    return "You've ranked {progress.ranked} of {progress.students}. {only_those}"
+  so_far = match progress.applicants {
+    some(it) => "You've ranked {it.ranked} of your {it.total.with_noun("applicant", "applicants")}."
+    none => "You've ranked {progress.ranked} of {progress.students}."
   }
 
-  if applicants.total == 0 { return "You have no applicants, so you needn't rank anyone." }
-  total = applicants.total.with_noun("applicant", "applicants")
-  "You've ranked {applicants.ranked} of your {total}. {if progress.needs_ranking { only_those } else { no_room }}"
+  no_room = "You have no room left, so you needn't rank anyone unless you make some."
+  match progress.ranking_due {
+    :now | :after_lock => "{so_far} Only those can be placed with you."
+    :no_applicants => "You have no applicants, so you needn't rank anyone."
+    :no_room => if progress.applicants is none { no_room } else { "{so_far} {no_room}" }
+  }
 }
 
 view Step(title: Str, is_done: Bool, link: Str, href: Href, children: view()) {

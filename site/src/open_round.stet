@@ -69,7 +69,7 @@ fn closing_warning(progress: Progress) -> Text {
     )
   }
 
-  supervisors = progress.supervisors.count(it => it.projects > 0 and it.owes_ranking)
+  supervisors = progress.supervisors.count(it => it.projects > 0 and it.is_ranking_missing)
   if supervisors > 0 {
     who = supervisors.with_noun("supervisor has", "supervisors have")
     warning.add("{who} projects but no ranking, and will get nobody. ")
@@ -89,7 +89,7 @@ view Totals(progress: Progress) {
     </div>
     <div>
       <dt>"Supervisors with a ranking"</dt>
-      <dd>"{ranked} of {ranked + supervisors.count(it => it.owes_ranking)}"</dd>
+      <dd>"{ranked} of {ranked + supervisors.count(it => it.is_ranking_missing)}"</dd>
     </div>
     <div><dt>"Projects on offer"</dt><dd>"{supervisors.sum(it => it.projects)}"</dd></div>
     <div><dt>"Places within both limits"</dt><dd>"{supervisors.sum(it => it.places)}"</dd></div>
@@ -122,15 +122,24 @@ view Supervisors(rows: List<SupervisorRow>, is_locked: Bool) {
     >
       view cell(row, field) {
         match field {
-          "has_ranking" if row.has_ranking => <span class="status success">"Made"</span>
-          "has_ranking" if row.owes_ranking => <span class="status warning">"Not yet"</span>
-          "has_ranking" if row.applicants == 0 => <span class="status">"No applicants"</span>
-          "has_ranking" => <span class="status">"No room"</span>
+          "has_ranking" => <RankingStatus row={row}/>
           else => "{@table.cell_text(row, field)}"
         }
       }
     </data_table.Table>
   </div>
+}
+
+view RankingStatus(row: SupervisorRow) {
+  if row.has_ranking {
+    <span class="status success">"Made"</span>
+  } else {
+    match row.ranking_due {
+      :now | :after_lock => <span class="status warning">"Not yet"</span>
+      :no_applicants => <span class="status">"No applicants"</span>
+      :no_room => <span class="status">"No room"</span>
+    }
+  }
 }
 
 view Stragglers(students: List<StudentRow>) {
