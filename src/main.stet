@@ -18,8 +18,8 @@ import ./closing
 import ./history
 import ./people
 import ./promises
+import ./reminder_mail
 import ./reminders
-import ./round_mail
 import ./routes
 import ./secrecy
 import ./state { database }
@@ -38,7 +38,7 @@ claim never uses private_rows.read_as except [
 ]
 
 // Nothing else reminds anyone, and only a coordinator can call that.
-claim never uses round_mail.queue_reminder except [reminders.Sending.save]
+claim never uses reminder_mail.queue except [reminders.Sending.save]
 
 fn main() {
   system.private_file_modes()  // so that this machine's other users can't read what it saves

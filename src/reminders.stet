@@ -10,7 +10,7 @@ import ./owing {
 }
 import ./private_lists { read_list, saved_list }
 import ./progress
-import ./round_mail
+import ./reminder_mail { Missing }
 import ./state { InRound, Lists, State }
 
 pub data Recipient { key id: Text, name: Text, email: Text?, is_student: Bool }
@@ -113,35 +113,29 @@ Sending is backend.Change {
     claim if succeeds { identical(result, preview(staff, db, @round)) }
 
     // Each email is for this round, to someone who has that to do in it and hasn't had one yet.
-    claim before round_mail.queue_reminder(_, about, id, is_student, has_ranking) {
+    claim before reminder_mail.queue(_, about, id, missing) {
       about == @round
-        and has_ranking == (old db).rankings.has((@round, id))
         and (old db).is_open(@round)
-        and (if is_student {
+        and (if missing == :project_on_offer {
           secretly_owes_list(old db, @round, id)
         } else {
           secretly_owes_ranking(old db, @round, id)
+            and (missing == :student_to_place) == (old db).rankings.has((@round, id))
         })
-        and not round_mail.queue_reminder(user_id: id) called
+        and not reminder_mail.queue(user_id: id) called
     }
 
     claim if succeeds {
       every id: Text {
         if secretly_owes_list(db, @round, id) or secretly_owes_ranking(db, @round, id) {
-          round_mail.queue_reminder(user_id: id) called
+          reminder_mail.queue(user_id: id) called
         }
       }
     }
 
     reminders = preview(staff, db, @round)
     for id in recipients(staff, db, @round) {
-      round_mail.queue_reminder(
-        edit tx,
-        @round,
-        id,
-        is_student: db.is_student_in(@round, id),
-        has_ranking: db.rankings.has((@round, id)),
-      )
+      reminder_mail.queue(edit tx, @round, id, missing_for(db, @round, id))
     }
 
     reminders
@@ -158,6 +152,11 @@ fn recipients(staff: Staff, db: State, round: Int) -> Set<Text> {
 
   supervisors = with_nobody_to_place(db, round, with_ranking_due(staff, db, round))
   Set.of(with_nothing_on_offer(db, round) + supervisors)
+}
+
+fn missing_for(db: State, round: Int, recipient_id: Str) -> Missing {
+  if db.is_student_in(round, recipient_id) { return :project_on_offer }
+  if db.rankings.has((round, recipient_id)) { :student_to_place } else { :ranking }
 }
 
 // The students who could still list a project on offer, and haven't.

@@ -13,6 +13,7 @@ import ./profiles
 import ./progress
 import ./projects
 import ./rankings
+import ./reminder_mail
 import ./reminders
 import ./report
 import ./reset
@@ -48,9 +49,9 @@ pub fn add(edit router: backend.Router) {
   backend.add_sign_out(edit router, database)
   router.background(() => account_mail.send_codes(database))
   router.background(() => account_mail.send_links(database))
-  router.background(() => round_mail.send_locks())
-  router.background(() => round_mail.send_reminders())
-  router.background(() => round_mail.send_results())
+  router.background(() => reminder_mail.run_queue())
+  router.background(() => round_mail.run_lock_queue())
+  router.background(() => round_mail.run_result_queue())
 }
 
 // Says who sent each request.

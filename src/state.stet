@@ -123,7 +123,7 @@ pub type State {
   pub placements: Placements = store.Table(),
 
   // When each reminder that's still queued was handed to the relay, by its job's key. How many
-  // there are depends on people's lists, so only round_mail.stet should read this.
+  // there are depends on people's lists, so only reminder_mail.stet should read this.
   pub handed_over: store.Table<Text, Moment> = store.Table(),
 }
 
