@@ -19,7 +19,6 @@ pub data Listing {
 }
 
 fn Listing.new(db: State, id: Str, project: Project) -> Listing {
-  shows_room = db.is_open_follow_up(project.round)
   Listing {
     id,
     round: project.round,
@@ -28,8 +27,8 @@ fn Listing.new(db: State, id: Str, project: Project) -> Listing {
     supervisor: account.name_of(db, project.supervisor_id),
     supervisor_email: db.email_in(project.round, project.supervisor_id),
     load: db.load_of(project.round, project.supervisor_id),
-    places_left: if shows_room { db.places_left(project) } else { none },
-    load_left: if shows_room { db.load_left(project.round, project.supervisor_id) } else { none },
+    places_left: db.shown_places_left(project),
+    load_left: db.shown_load_left(project.round, project.supervisor_id),
   }
 }
 

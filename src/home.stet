@@ -78,7 +78,7 @@ fn supervisor_standing(db: State, me: Supervisor, round: Int) -> Standing {
   :offering(SupervisorProgress {
     projects: offered.size,
     load: db.load_of(round, me.id),
-    load_left: if db.is_open_follow_up(round) { db.load_left(round, me.id) } else { none },
+    load_left: db.shown_load_left(round, me.id),
     has_set_load: db.loads.has((round, me.id)),
     ranking_due: db.ranking_due(round, me.id, offered, applied?.total),
     ranked: ranking.count(id => db.is_student_in(round, id)),

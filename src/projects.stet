@@ -18,13 +18,12 @@ pub data OwnProject {
 }
 
 fn OwnProject.new(db: State, id: Str, saved: state.Project) -> OwnProject {
-  places_left: Int? = if db.is_open_follow_up(saved.round) { db.places_left(saved) } else { none }
   OwnProject {
     id,
     advert: saved.advert,
     is_withdrawn: not db.is_on_offer(saved),
     is_locked: db.stage_of(saved.round) == :locked,
-    places_left,
+    places_left: db.shown_places_left(saved),
   }
 }
 
@@ -47,7 +46,7 @@ export query mine(user: User, db: State) -> Offer {
     is_open: db.is_open(round),
     may_advertise,
     load: db.load_of(round, me.id),
-    load_left: if db.is_open_follow_up(round) { db.load_left(round, me.id) } else { none },
+    load_left: db.shown_load_left(round, me.id),
     projects: db.projects_of(round, me.id).map(((id, saved)) => OwnProject(db, id, saved)),
     earlier: if may_advertise { earlier_projects(db, me.id, round) } else { [] },
   }

@@ -188,10 +188,6 @@ pub fn State.stage_of(self, round: Int) -> Stage {
   @rounds.get(round)?.stage else :single
 }
 
-pub fn State.is_open_follow_up(self, round: Int) -> Bool {
-  @is_open(round) and not @earlier_rounds(round).is_empty()
-}
-
 // The rounds of its intake, up to and including this one.
 pub fn State.intake_through(self, round: Int) -> List<Int> { @earlier_rounds(round) + [round] }
 
@@ -253,6 +249,19 @@ pub fn State.places_left(self, project: Project) -> Int {
 
 pub fn State.load_left(self, round: Int, supervisor_id: Str) -> Int {
   @load_of(round, supervisor_id) - @placed_with(@earlier_rounds(round), supervisor_id)
+}
+
+// Students and supervisors are only shown what's left while a follow-up is open.
+fn State.shows_room_left(self, round: Int) -> Bool {
+  @rounds.read(round, saved => saved.is_follow_up() and saved.closed_at is none) == true
+}
+
+pub fn State.shown_places_left(self, project: Project) -> Int? {
+  if @shows_room_left(project.round) { @places_left(project) } else { none }
+}
+
+pub fn State.shown_load_left(self, round: Int, supervisor_id: Str) -> Int? {
+  if @shows_room_left(round) { @load_left(round, supervisor_id) } else { none }
 }
 
 // The most students that a supervisor can get in a round, given their load and their projects.
