@@ -7,13 +7,14 @@ import ./choices { Choices }
 import ./profiles { Profile, profile_of }
 import ./results { StudentResult, SupervisorResult }
 import ./rounds { Round }
-import ./state { RankingDue, State }
+import ./state { RankingDue, Stage, State }
 
 pub data StudentProgress { has_profile: Bool, choices: Choices, projects_on_offer: Int }
 
 pub data ApplicantProgress { ranked: Int, total: Int }
 
 pub data SupervisorProgress {
+  stage: Stage,
   projects: Int,
   load: Int,
   load_left: Int?,  // only in a follow-up
@@ -76,6 +77,7 @@ fn supervisor_standing(db: State, me: Supervisor, round: Int) -> Standing {
   (offered, ranking) = (db.offered_by(round, me.id), access.own_ranking(db, me, round))
   applied = progress_with(applicants.own(db, me, round), ranking)
   :offering(SupervisorProgress {
+    stage: db.stage_of(round),
     projects: offered.size,
     load: db.load_of(round, me.id),
     load_left: db.shown_load_left(round, me.id),

@@ -3,7 +3,7 @@
 import calls { Edit }
 import server/backend { Tx, User }
 import ./access
-import ./state { State }
+import ./state { Stage, State }
 
 pub type Advert = state.Advert
 pub type Load = state.Load
@@ -13,7 +13,7 @@ pub data OwnProject {
   key id: Text,
   advert: Advert,
   is_withdrawn: Bool,
-  is_locked: Bool = false,
+  stage: Stage = :single,  // its round's
   places_left: Int? = none,
 }
 
@@ -22,7 +22,7 @@ fn OwnProject.new(db: State, id: Str, saved: state.Project) -> OwnProject {
     id,
     advert: saved.advert,
     is_withdrawn: not db.is_on_offer(saved),
-    is_locked: db.stage_of(saved.round) == :locked,
+    stage: db.stage_of(saved.round),
     places_left: db.shown_places_left(saved),
   }
 }
@@ -30,6 +30,7 @@ fn OwnProject.new(db: State, id: Str, saved: state.Project) -> OwnProject {
 // What a supervisor offers in the latest round. `earlier` has what they could advertise again.
 pub data Offer {
   round: Int,
+  stage: Stage,
   is_open: Bool,
   may_advertise: Bool,
   load: Load,
@@ -40,10 +41,12 @@ pub data Offer {
 
 export query mine(user: User, db: State) -> Offer {
   (me, round) = (access.supervisor(db, user), db.latest_round())
-  may_advertise = db.is_open(round) and db.stage_of(round) != :locked
+  (stage, is_open) = (db.stage_of(round), db.is_open(round))
+  may_advertise = is_open and stage != :locked
   Offer {
     round,
-    is_open: db.is_open(round),
+    stage,
+    is_open,
     may_advertise,
     load: db.load_of(round, me.id),
     load_left: db.shown_load_left(round, me.id),

@@ -11,7 +11,7 @@ import ./owing {
 import ./private_lists { read_list, saved_list }
 import ./progress
 import ./reminder_mail { Missing }
-import ./state { InRound, Lists, State }
+import ./state { InRound, Lists, Stage, State }
 
 pub data Recipient { key id: Text, name: Text, email: Text?, is_student: Bool }
 
@@ -20,7 +20,7 @@ pub data Recipient { key id: Text, name: Text, email: Text?, is_student: Bool }
 // says that there could be such people.
 pub data Reminders {
   round: Int,
-  is_locked: Bool,
+  stage: Stage,
   named: List<Recipient>,
   may_be_other_students: Bool,
   may_be_other_supervisors: Bool,
@@ -32,18 +32,18 @@ export query preview(staff: Staff, db: State, round: Int) -> Reminders {
     result.may_be_other_supervisors == is_any_due_ranking_made(db, round)
   }
 
-  is_locked = access.round_to_change(db, round).stage == :locked
+  stage = access.round_to_change(db, round).stage
   due = with_ranking_due(staff, db, round)
   Reminders {
     round,
-    is_locked,
+    stage,
     named: named_in(db, round, due).map(id => Recipient {
       id,
       name: account.name_of(db, id),
       email: db.email_in(round, id),
       is_student: db.is_student_in(round, id),
     }),
-    may_be_other_students: not is_locked
+    may_be_other_students: stage != :locked
       and db.students_in(round).any(id => db.choices.has((round, id)))
       and db.projects_in(round).any(((_, project)) => not db.is_on_offer(project)),
     may_be_other_supervisors: due.any(id => db.rankings.has((round, id))),

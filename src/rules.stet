@@ -116,17 +116,17 @@ pub State is saved_state.Stored {
     )
     proved require kept_stages
 
-    kept_lock = tx.keeps_rule(
-      "once a round is locked, no student's list changes and no project is added",
-      is_lock_kept(before, after),
+    kept_locked_lists = tx.keeps_rule(
+      "once a round is locked, no student's list changes",
+      are_locked_lists_kept(before, after),
     )
-    proved require kept_lock
+    proved require kept_locked_lists
 
-    kept_listed = tx.keeps_rule(
-      "once a round is locked, a project only changes in its size and whether it's withdrawn",
-      are_projects_as_listed(before, after),
+    kept_locked_projects = tx.keeps_rule(
+      "once a round is locked, its projects are only resized, withdrawn or restored",
+      are_locked_projects_kept(before, after),
     )
-    proved require kept_listed
+    proved require kept_locked_projects
 
     kept_places = tx.keeps_rule(
       "no size or load is set below the students that it already has",
@@ -231,21 +231,19 @@ fn are_stages_in_order(before: State, after: State) -> Bool {
   })
 }
 
-fn is_lock_kept(before: State, after: State) -> Bool {
-  in_lists = after.choices.all_changes(before.choices, ((round, _), _, _) => {
-    before.stage_of(round) != :locked
-  })
-
-  in_lists and after.projects.all_changes(before.projects, (_, was, now) => {
-    project = now else return true
-    was is not none or before.stage_of(project.round) != :locked
-  })
+fn are_locked_lists_kept(before: State, after: State) -> Bool {
+  after.choices.all_changes(before.choices, ((round, _), _, _) => before.stage_of(round) != :locked)
 }
 
-// This names what may change, so a field that's added later is locked too.
-fn are_projects_as_listed(before: State, after: State) -> Bool {
+// No project is added or removed. This names what may change in one, so a field that's added later
+// is locked too.
+fn are_locked_projects_kept(before: State, after: State) -> Bool {
   after.projects.all_changes(before.projects, (_, was, now) => {
-    listed = was else return true
+    listed = was else {
+      added = now else return true
+      return before.stage_of(added.round) != :locked
+    }
+
     if before.stage_of(listed.round) != :locked { return true }
     project = now else return false
     project == Project {

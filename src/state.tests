@@ -129,20 +129,23 @@ test "only a two-stage round is locked, for good, and it isn't closed until it h
   })
 }
 
-test "once a round is locked, no student's list changes and no project is added" {
+test "once a round is locked, no student's list changes, though a ranking can" {
   before = state_in(each(Stage.all))
-  is_locked = before.stage_of(2) == :locked
   list: List<Text> = each(["xrays", "radium"], [])
-  expect is_locked
-    == (broken_rule_from(before, "ann", db => save_list(edit db.choices, (2, "ann"), list))
+  expect (broken_rule_from(before, "ann", db => save_list(edit db.choices, (2, "ann"), list))
       is not none)
-  expect is_locked
-    == (broken_rule_from(before, "curie", db => db.projects.put("new", project(2, "curie")))
-      is not none)
+    == (before.stage_of(2) == :locked)
   expect broken_rule_from(before, "curie", db => {
     db.projects.put("radium", Project { ..project(2, "curie"), is_withdrawn: true })
     save_list(edit db.rankings, (2, "curie"), ["ann"])
   }) is none
+}
+
+test "once a round is locked, no project is added" {
+  before = state_in(each(Stage.all))
+  expect (broken_rule_from(before, "curie", db => db.projects.put("new", project(2, "curie")))
+      is not none)
+    == (before.stage_of(2) == :locked)
 }
 
 test "once a round is locked, a project only changes in its size and whether it's withdrawn" {

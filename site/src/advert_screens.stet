@@ -35,7 +35,7 @@ view EditAdvertScreen(id: Text) at "/my-projects/edit/{id}" in Shell {
   <title>"Edit a project"</title>
   <main class="flow narrow">
     <h1>"Edit a project"</h1>
-    if @project.is_locked {
+    if @project.stage == :locked {
       <p class="alert">
         "Students' lists are locked, so this project has to stay what they listed. Only its number of places can be changed."
       </p>
@@ -53,7 +53,7 @@ view EditAdvertScreen(id: Text) at "/my-projects/edit/{id}" in Shell {
         advert={edit @draft}
         action="Save"
         places_left={@project.places_left}
-        locked={if @project.is_locked { some(@project.advert) } else { none }}
+        locked={if @project.stage == :locked { some(@project.advert) } else { none }}
       />
     </form>
   </main>

@@ -8,7 +8,7 @@ import ./project_tags { places, PlacesLeft, ProjectTags }
 
 view MyProjectsScreen() at "/my-projects" in Shell {
   live offer = await Server.projects.mine()
-  live is_locked = @offer.is_open and not @offer.may_advertise
+  live is_locked = @offer.is_open and @offer.stage == :locked
 
   <title>"My projects"</title>
   <main class="flow">

@@ -25,7 +25,7 @@ pub view StudentSteps(progress: StudentProgress) {
           href="/projects"
         >
           "You've listed {@listed} of the {progress.projects_on_offer} on offer. "
-          if progress.choices.may_change {
+          if progress.choices.stage != :locked {
             "Popular ones fill up, so list several, with more than one supervisor."
           } else {
             "Lists are locked, but you can still send supervisors notes."
@@ -47,7 +47,7 @@ pub view SupervisorSteps(progress: SupervisorProgress) {
       href="/my-projects"
     >
       "You have {progress.projects.with_noun("project", "projects")} on offer."
-      if progress.applicants is not none {
+      if progress.stage == :locked {
         " No more can be added, since students' lists are locked."
       }
     </Step>
@@ -82,7 +82,7 @@ fn ranking_status(progress: SupervisorProgress) -> Text {
   match progress.ranking_due {
     :now | :after_lock => "{so_far} Only those can be placed with you."
     :no_applicants => "You have no applicants, so you needn't rank anyone."
-    :no_room => if progress.applicants is none { no_room } else { "{so_far} {no_room}" }
+    :no_room => if progress.stage == :locked { "{so_far} {no_room}" } else { no_room }
   }
 }
 

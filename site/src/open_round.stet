@@ -5,7 +5,7 @@ import extra/data_table
 import widgets/dialog
 import ../../src/closing
 import ../../src/progress { Progress, StudentRow, SupervisorRow }
-import ../../src/rounds { Round }
+import ../../src/rounds { Round, Stage }
 import ./parts { Contact }
 import ./reminder_dialog { RemindButton }
 import ./round_status { RoundStatus }
@@ -55,7 +55,7 @@ pub view OpenRound(round: Round, progress: Progress, waiting: Int) {
   }
   <Totals progress={progress}/>
   <div class="with-aside">
-    <Supervisors rows={progress.supervisors} is_locked={round.stage == :locked}/>
+    <Supervisors rows={progress.supervisors} stage={round.stage}/>
     <Stragglers students={progress.students}/>
   </div>
 }
@@ -96,20 +96,20 @@ view Totals(progress: Progress) {
   </dl>
 }
 
-view Supervisors(rows: List<SupervisorRow>, is_locked: Bool) {
+view Supervisors(rows: List<SupervisorRow>, stage: Stage) {
   live columns = [
     data_table.column(
       "name",
       "Name",
-      width: if is_locked { 140 } else { none },
+      width: if stage == :locked { 140 } else { none },
       cell_class: "wrap",
     ),
     data_table.column("projects", "Projects", width: 100, numeric: true),
     data_table.column("load", "Load", width: 80, numeric: true),
     data_table.column("places", "Places", width: 90, numeric: true),
     data_table.column("applicants", "Applicants", width: 110, numeric: true),
-    data_table.column("has_ranking", "Ranking", width: if is_locked { 170 } else { 130 }),
-  ].filter(column => is_locked or column.field != "applicants")
+    data_table.column("has_ranking", "Ranking", width: if stage == :locked { 170 } else { 130 }),
+  ].filter(column => stage == :locked or column.field != "applicants")
   live table =
     data_table.table(rows, row => row.id, @columns, default_sort: "name", is_paged: false)
 

@@ -81,7 +81,7 @@ fn others_in(reminders: Reminders) -> List<(Text, Text)> {
   }
 
   if reminders.may_be_other_supervisors {
-    whom = if reminders.is_locked { "their applicants" } else { "the round's students" }
+    whom = if reminders.stage == :locked { "their applicants" } else { "the round's students" }
     others.push(("supervisor who has ranked none of {whom}", "Rankings"))
   }
 
