@@ -29,7 +29,7 @@ fn mailer() -> Mailer {
   Mailer { relay, sender: address }
 }
 
-// Start a link with this, as in "{site_url}/items/{id}", which escapes the values.
+// Start a link with this, as in "{site_url}/reset#{code}", which escapes the values.
 fn site_url() -> Href {
   url = settings.url("SITE_URL") catch invalid { fail error.other("mail: {invalid}") }
   if url is some(public_url) { return "{public_url}" }

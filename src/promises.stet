@@ -13,14 +13,6 @@ import ./owing { secretly_owes_ranking }
 import ./private_lists { saved_list }
 import ./state { State }
 
-pub proof fn nobody_gets_too_many(before: State, after: State, round: Int, id: Str) {
-  require is_closed_fairly(before, after, round)
-  claim added_to_project(before.placements, after.placements, id)
-    <= (before.projects.row(id)?.advert.size else 0)
-  claim added_to_supervisor(before.placements, after.placements, id)
-    <= (before.loads.row((round, id)) else 1)
-}
-
 // Whoever gets a student is within their limit, counting those from earlier in the intake.
 pub proof fn no_intake_is_overfilled(before: State, after: State, round: Int, id: Str) {
   require is_closed_fairly(before, after, round)

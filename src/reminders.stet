@@ -155,6 +155,8 @@ fn recipients(staff: Staff, db: State, round: Int) -> Set<Text> {
 }
 
 fn missing_for(db: State, round: Int, recipient_id: Str) -> Missing {
+  claim (result == :project_on_offer) == db.is_student_in(round, recipient_id)
+
   if db.is_student_in(round, recipient_id) { return :project_on_offer }
   if db.rankings.has((round, recipient_id)) { :student_to_place } else { :ranking }
 }

@@ -8,7 +8,7 @@ import server/backend { Now, Staff, Tx, User }
 import ../share/ordering { Change }
 import ./account
 import ./applicants { on_offer_from }
-import ./applications { applicant_count, applicants_of, as_applicant, has_applied, is_applicant }
+import ./applications { applicant_count, applicants_of, as_applicant, has_applied }
 import ./catalog
 import ./choices
 import ./fair_closing { is_closed_fairly, needs_place, saved_misses }
@@ -110,9 +110,15 @@ pub fn queries_hide_lists(db: State, other: State, user: User, query: Query) -> 
   proof_only(if are_alike_to(user.id, db, other) { same })
 }
 
-// These two may also show the caller's own applicants.
-pub fn ranking_query_hides_lists(db: State, other: State, user: User) -> ProofOnly<Bool>
-    fails nothing {
+// These may also show the caller's own applicants.
+pub type ApplicantQuery = own_ranking | overview(round: Int?)
+
+pub fn applicant_queries_hide_lists(
+  db: State,
+  other: State,
+  user: User,
+  query: ApplicantQuery,
+) -> ProofOnly<Bool> fails nothing {
   claim result
 
   spec are_alike = are_alike_to(user.id, db, other) and have_same_applicants(user.id, db, other)
@@ -124,24 +130,11 @@ pub fn ranking_query_hides_lists(db: State, other: State, user: User) -> ProofOn
     same_applicants_look_alike(db, other, round, user.id)
   }
 
-  same = agree(db, other, it => rankings.mine(user, it))
-  proof_only(if are_alike { same })
-}
-
-pub fn overview_hides_lists(db: State, other: State, user: User, asked: Int?) -> ProofOnly<Bool>
-    fails nothing {
-  claim result
-
-  spec are_alike = are_alike_to(user.id, db, other) and have_same_applicants(user.id, db, other)
-  prove every round: Int {
-    if are_alike {
-      identical(applicants_of(db, round, user.id), applicants_of(other, round, user.id))
-    }
-  } by {
-    same_applicants_look_alike(db, other, round, user.id)
+  same = match query {
+    :own_ranking => agree(db, other, it => rankings.mine(user, it))
+    :overview(round) => agree(db, other, it => home.overview(user, it, round))
   }
 
-  same = agree(db, other, it => home.overview(user, it, asked))
   proof_only(if are_alike { same })
 }
 

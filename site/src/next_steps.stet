@@ -47,9 +47,7 @@ pub view SupervisorSteps(progress: SupervisorProgress) {
       href="/my-projects"
     >
       "You have {progress.projects.with_noun("project", "projects")} on offer."
-      if progress.stage == :locked {
-        " No more can be added, since students' lists are locked."
-      }
+      if progress.stage == :locked { " No more can be added, since students' lists are locked." }
     </Step>
     <Step title="Set your load" is_done={progress.has_set_load} link="Set load" href="/my-projects">
       "You'll get at most {students(progress.load)}, over all of your projects."
